@@ -18,3 +18,27 @@ pub data Point { x: F64, y: F64 }
 pub fn to_float(length: Mm) -> F64 { F64(length.units) / 10.0 }
 
 pub fn Spot.point(self) -> Point { Point { x: to_float(@x), y: to_float(@y) } }
+
+pub fn squared_distance(a: Point, b: Point) -> F64 {
+  (b.x - a.x) * (b.x - a.x) + (b.y - a.y) * (b.y - a.y)
+}
+
+pub fn distance(a: Point, b: Point) -> F64 { squared_distance(a, b).sqrt() }
+
+// This is positive if `point` is on the left for someone who looks from `a` toward `b`.
+pub fn leftward(a: Point, b: Point, point: Point) -> F64 {
+  (b.x - a.x) * (point.y - a.y) - (b.y - a.y) * (point.x - a.x)
+}
+
+// The point that's `share` of the way from `a` to `b`.
+pub fn between(a: Point, b: Point, share: F64) -> Point {
+  Point { x: a.x + (b.x - a.x) * share, y: a.y + (b.y - a.y) * share }
+}
+
+// The point of the straight line from `a` to `b` that's nearest to `point`.
+pub fn nearest_between(a: Point, b: Point, point: Point) -> Point {
+  squared_length = squared_distance(a, b)
+  if squared_length == 0.0 { return a }
+  share = ((point.x - a.x) * (b.x - a.x) + (point.y - a.y) * (b.y - a.y)) / squared_length
+  between(a, b, share.clamp(0.0, 1.0))
+}

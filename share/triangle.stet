@@ -1,0 +1,173 @@
+// Where two bars meet. The claims here allow for the rounding of every float operation.
+import ./geometry { Point, distance }
+
+// The claims are written with these two, which share nothing with the code.
+spec fn squared_gap(a: Point, b: Point) -> F64 {
+  (b.x - a.x) * (b.x - a.x) + (b.y - a.y) * (b.y - a.y)
+}
+
+// Twice the triangle's area, which is negative if its corners go clockwise.
+pub spec fn signed_area(a: Point, b: Point, c: Point) -> F64 {
+  (b.x - a.x) * (c.y - a.y) - (b.y - a.y) * (c.x - a.x)
+}
+
+// Squares that differ by this much put a bar of 1 mm or more within 0.001 mm of its length.
+pub spec fn are_apart_by(a: Point, b: Point, length: F64) -> Bool {
+  (squared_gap(a, b) - length * length).abs() <= 0.001
+}
+
+// No chain of a machine's bars is long enough to leave this range.
+fn is_in_range(point: Point) -> Bool { point.x.abs() <= 1e4 and point.y.abs() <= 1e4 }
+
+// A free joint that came any nearer to the line through its anchors could go either way from there.
+pub const clearance = 0.5
+
+// Returns the point that's `to_a` from `a` and `to_b` from `b`, on the left as one looks from `a`
+// toward `b`. It's none if there's no such point, or if that's too near the line through them and
+// the triangle may not be flat.
+pub fn apex(a: Point, to_a: F64, b: Point, to_b: F64, may_be_flat: Bool) -> Point? {
+  require is_in_range(a), is_in_range(b), 1.0 <= to_a <= 300.0, 1.0 <= to_b <= 300.0
+
+  claim if result is some(top) { are_apart_by(a, top, to_a) and are_apart_by(b, top, to_b) }
+  claim if result is some(top) {
+    signed_area(a, b, top) >= if may_be_flat { -0.001 } else { 0.1 }
+  }
+
+  base = distance(a, b)
+  if not (clearance <= base <= 601.0) { return none }
+  (along, height) = try foot_and_height(base, to_a, to_b, may_be_flat)
+  offset_from(a, b, along, height)
+}
+
+// How far along a triangle's base its apex is, and how far above it.
+fn foot_and_height(base: F64, to_a: F64, to_b: F64, may_be_flat: Bool) -> (F64, F64)? {
+  require 0.5 <= base <= 601.0, 1.0 <= to_a <= 300.0, 1.0 <= to_b <= 300.0
+
+  claim if result is some((along, height)) {
+    along.abs() <= 301.0
+      and (if may_be_flat { 0.0 } else { 0.49 }) <= height <= 301.0
+      and (along * along + height * height - to_a * to_a).abs() <= 1e-4
+      and ((along - base) * (along - base) + height * height - to_b * to_b).abs() <= 2e-4
+  }
+
+  along = (base * base + to_a * to_a - to_b * to_b) / (2.0 * base)
+  squared_height = to_a * to_a - along * along
+
+  // Rounding can leave a flat triangle's squared height just below zero.
+  least = if may_be_flat { -1e-5 } else { clearance * clearance }
+  if squared_height < least or along.abs() > 301.0 { return none }
+  (along, max(squared_height, 0.0).sqrt())
+}
+
+// Goes `along` from `a` toward `b`, and then `height` to the left.
+fn offset_from(a: Point, b: Point, along: F64, height: F64) -> Point {
+  require is_in_range(a), is_in_range(b), along.abs() <= 301.0, height.abs() <= 301.0
+  require 0.5 <= distance(a, b) <= 601.0
+
+  spec past_b = along - distance(a, b)
+  claim (squared_gap(a, result) - (along * along + height * height)).abs() <= 1e-4
+  claim (squared_gap(b, result) - (past_b * past_b + height * height)).abs() <= 1e-4
+  claim (signed_area(a, b, result) - height * distance(a, b)).abs() <= 1e-4
+
+  base = distance(a, b)
+  (ux, uy) = ((b.x - a.x) / base, (b.y - a.y) / base)
+  top = Point { x: a.x + along * ux - height * uy, y: a.y + along * uy + height * ux }
+  prove faces(a, b, base, ux, uy)
+  proof offset_is_right(a, b, base, ux, uy, along, height, top)
+  top
+}
+
+// Returns the point that's `radius` from `center`, counterclockwise from its right by `degrees`.
+pub fn on_circle(center: Point, radius: F64, degrees: Int) -> Point {
+  require is_in_range(center), 1.0 <= radius <= 300.0
+
+  claim are_apart_by(center, result, radius)
+
+  radians = F64(degrees).to_radians()
+  ahead = Point { x: center.x + radians.cos(), y: center.y + radians.sin() }
+
+  // This only takes a direction from the sine and the cosine, so the proof needn't trust them.
+  offset_from(center, ahead, radius, 0.0)
+}
+
+// ## Lemmas
+
+spec fn is_unit(ux: F64, uy: F64) -> Bool {
+  (ux * ux + uy * uy - 1.0).abs() <= 1e-13 and ux.abs() <= 1.01 and uy.abs() <= 1.01
+}
+
+// The unit vector (ux, uy) points from `a` to `b`, which are `base` apart.
+spec fn faces(a: Point, b: Point, base: F64, ux: F64, uy: F64) -> Bool {
+  is_unit(ux, uy)
+    and (ux * base - (b.x - a.x)).abs() <= 1e-10
+    and (uy * base - (b.y - a.y)).abs() <= 1e-10
+}
+
+proof fn offset_is_right(
+  a: Point,
+  b: Point,
+  base: F64,
+  ux: F64,
+  uy: F64,
+  along: F64,
+  height: F64,
+  top: Point,
+) {
+  require is_in_range(a), is_in_range(b), along.abs() <= 301.0, height.abs() <= 301.0
+  require 0.5 <= base <= 601.0, faces(a, b, base, ux, uy)
+  require top.x == a.x + along * ux - height * uy, top.y == a.y + along * uy + height * ux
+
+  claim (squared_gap(a, top) - (along * along + height * height)).abs() <= 5e-5
+  claim (squared_gap(b, top) - ((along - base) * (along - base) + height * height)).abs() <= 5e-5
+  claim (signed_area(a, b, top) - height * base).abs() <= 5e-5
+
+  (x, y) = (top.x - a.x, top.y - a.y)
+  turning_keeps_length(ux, uy, along, height, x, y)
+  turning_keeps_area(ux, uy, along, height, base, b.x - a.x, b.y - a.y, x, y)
+  prove (top.x - b.x - ((along - base) * ux - height * uy)).abs() <= 1e-9
+  prove (top.y - b.y - ((along - base) * uy + height * ux)).abs() <= 1e-9
+  turning_keeps_length(ux, uy, along - base, height, top.x - b.x, top.y - b.y)
+}
+
+// (x, y) is (along, height), turned to face the unit vector (ux, uy).
+spec fn is_turned(ux: F64, uy: F64, along: F64, height: F64, x: F64, y: F64) -> Bool {
+  is_unit(ux, uy)
+    and along.abs() <= 1000.0
+    and height.abs() <= 301.0
+    and x.abs() <= 3e4
+    and y.abs() <= 3e4
+    and (x - (along * ux - height * uy)).abs() <= 1e-9
+    and (y - (along * uy + height * ux)).abs() <= 1e-9
+}
+
+proof fn turning_keeps_length(ux: F64, uy: F64, along: F64, height: F64, x: F64, y: F64) {
+  require is_turned(ux, uy, along, height, x, y)
+  claim (x * x + y * y - (along * along + height * height)).abs() <= 5e-5
+
+  (true_x, true_y) = (along * ux - height * uy, along * uy + height * ux)
+  prove (true_x * true_x + true_y * true_y - (along * along + height * height)).abs() <= 1e-6
+  prove (x * x - true_x * true_x).abs() <= 1e-5
+  prove (y * y - true_y * true_y).abs() <= 1e-5
+}
+
+// (dx, dy) is the unit vector times `base`.
+proof fn turning_keeps_area(
+  ux: F64,
+  uy: F64,
+  along: F64,
+  height: F64,
+  base: F64,
+  dx: F64,
+  dy: F64,
+  x: F64,
+  y: F64,
+) {
+  require is_turned(ux, uy, along, height, x, y), 0.5 <= base <= 601.0
+  require (ux * base - dx).abs() <= 1e-10, (uy * base - dy).abs() <= 1e-10
+  claim (dx * y - dy * x - height * base).abs() <= 5e-5
+
+  (true_x, true_y) = (along * ux - height * uy, along * uy + height * ux)
+  prove ((ux * base) * true_y - (uy * base) * true_x - height * base).abs() <= 1e-6
+  prove (dx * y - (ux * base) * true_y).abs() <= 1e-5
+  prove (dy * x - (uy * base) * true_x).abs() <= 1e-5
+}
