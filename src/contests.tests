@@ -1,25 +1,12 @@
 import server/scenarios { TestClient, anonymous, kill, start }
-import ../share/geometry { Spot }
-import ../share/target { Target }
+import ../share/target
 import ./account { joined }
 import ./main { play }
 import ./people { invited }
 
 with scenarios
 
-// A square of 100 mm, in the middle of the board.
-pub const square = Challenge {
-  target: Target {
-    corners: [
-      Spot { x: 150, y: 100 },
-      Spot { x: 250, y: 100 },
-      Spot { x: 250, y: 200 },
-      Spot { x: 150, y: 200 },
-    ],
-    is_loop: true,
-  },
-  bar_price: 0.25,
-}
+pub const square = Challenge { target: target.square, bar_price: 0.25 }
 
 pub fn new_host(name: Str) -> TestClient { invited(name, :host).0 }
 

@@ -1,0 +1,17 @@
+// The targets here are shared by the other tests.
+
+// A square of 100 mm, in the middle of the board.
+pub const square = Target {
+  corners: [
+    Spot { x: 150, y: 100 },
+    Spot { x: 250, y: 100 },
+    Spot { x: 250, y: 200 },
+    Spot { x: 150, y: 200 },
+  ],
+  is_loop: true,
+}
+
+test "only a loop's path goes back to its first corner" {
+  expect square.path().size == 5 and square.path()[4] == square.path()[0]
+  expect Target { ..square, is_loop: false }.path().size == 4
+}
