@@ -1,9 +1,41 @@
 // Who may do what. Queries and mutations get their rows from these functions, and don't test the
 // user themselves.
+import calls
 import server/backend { User }
-import ./state { Contest, State }
+import server/private_rows { Private }
+import ./state { Contest, Draft, State }
 
 // ## Contests
 // Everyone who is signed in may see them all.
 
 pub fn all_contests(db: State, _user: User) -> List<(Int, Contest)> { db.contests.all().to_list() }
+
+pub fn contest(db: State, _user: User, number: Int) -> Contest {
+  db.contests.get(number) else fail calls.not_found("There's no such contest.")
+}
+
+// ## Drafts
+// Only its owner may see one.
+
+pub fn own_draft(db: State, user: User, id: Str) -> Draft {
+  if db.drafts.get((user.id, id)) is some(stored) and open(user, stored) is some(draft) {
+    return draft
+  }
+
+  fail calls.not_found("That draft has been published or deleted, or it isn't yours.")
+}
+
+// Each comes with its id.
+pub fn own_drafts(db: State, user: User) -> List<(Text, Draft)> {
+  db.drafts.all()
+    .under(user.id)
+    .to_list()
+    .filter_map(((key, stored)) => (key.1, try open(user, stored)))
+}
+
+// Returns none if the draft is someone else's.
+pub fn open(user: User, stored: Private<Draft>) -> Draft? {
+  claim (result is not none) == (stored.owner == user.id)
+
+  stored.read(private_rows.read_as(user.id))
+}

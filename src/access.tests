@@ -1,9 +1,13 @@
+import calls { Edit, Seen }
 import server/access_test { Customer }
-import server/scenarios { anonymous }
+import server/scenarios { TestClient, anonymous }
 import server/two_worlds
+import ../share/machine { compass, lambda }
 import ./account { joined, signed_in }
+import ./contests { post_square }
 import ./main { play }
 import ./people { invited }
+import ./drafts
 
 // This fails if a user can see or change what's another's, or use what's only for staff. It finds
 // each export by itself. What the app is meant to share is listed here.
@@ -13,6 +17,7 @@ test "each route keeps users apart" with scenarios {
     :shared("/_calls/account/join"),
     :shared("/_calls/reset/*"),
     :shared("/_calls/contests/list"),
+    :shared_input("POST /_calls/drafts/start", "contest"),
   ])
 }
 
@@ -31,6 +36,30 @@ test "only hosts can tell what a member's email address is" with scenarios {
   })
 }
 
+test "nobody can tell what's in another player's draft" with scenarios {
+  set_time_limit(5m)
+  two_worlds.run(play, worlds => {
+    (admin, ann, bo) = (signed_in("admin"), joined("ann"), joined("bo"))
+    contest = post_square(admin)
+    _ = worlds.secretly_either(
+      owner: ann,
+      outsiders: [bo, admin, anonymous()],
+      () => ann.post_call(Server.drafts.start(contest, lambda())),
+      () => ann.post_call(Server.drafts.start(contest, compass(50))),
+    )
+
+    work_on_drafts(bo, contest)
+  })
+}
+
+// The tests can't make up a machine, so this shows them a working call of each kind.
+fn work_on_drafts(player: TestClient, contest: Int) {
+  _ = player.send(Server.drafts.start(contest, compass(50)))
+  id = player.send(Server.drafts.start(contest, compass(50)))
+  _ = player.send(Server.drafts.save(id, Edit.of(compass(50), lambda())))
+  player.send(Server.drafts.delete(id, Seen.of(lambda())))
+}
+
 // List what a lower role may use after `except`, so that a route that's added later is refused too.
 const only_for_admins = """
   /_calls/people/* except /_calls/people/list /_calls/people/invite /_calls/people/withdraw
@@ -44,6 +73,9 @@ fn set_up_users(name: Str) -> Customer {
   expect signed_out.post("/_calls/sign_out", "").status() == 204
   ((clerk, _), (leaver, leaver_id)) =
     (invited("clerk-{name}", :host), invited("left-{name}", :host))
+  contest = post_square(admin)
+  work_on_drafts(user, contest)
+  work_on_drafts(leaver, contest)
   Customer {
     people: [user],
     staff: [copy admin, copy clerk],  // They may see every user's data.

@@ -1,9 +1,11 @@
 // What the server saves, and the rules that it follows. Rows are held in memory, and each change is
 // synced to a log on disk before the reply is sent.
 import server/members
+import server/private_rows { Private }
 import server/saved_state
 import server/store
 import ../share/contest { Challenge, Notice }
+import ../share/machine { Machine }
 import ./roles { Role }
 
 // A form shows the message that follows each `where`.
@@ -12,12 +14,17 @@ pub type UserName = Text
 
 pub data Contest { host_id: Text, challenge: Challenge, notice: Notice }
 
+pub data Draft { contest: Int, machine: Machine, edited: Moment }
+
 pub type State {
   // By user id. Show these to others, and not email addresses.
   pub names: store.Table<Text, UserName> = store.Table(),
 
   // Contests are numbered from 1.
   pub contests: store.Table<Int, Contest> = store.Table(),
+
+  // By their owner's id, and then their own.
+  pub drafts: store.Table<(Text, Text), Private<Draft>> = store.Table(),
 }
 
 pub State is store.Tables
@@ -43,7 +50,7 @@ pub State is saved_state.Stored {
   // This runs after every change, whichever mutation, job or sign-up made it. If a rule is broken,
   // nothing is saved. Each `proved require` shows that no mutation ever breaks its rule.
   fn rules(before: State, after: State, edit tx: saved_state.Tx) {
-    State { names, contests } = after
+    State { names, contests, drafts } = after
 
     only_own_name = names.all_changes(before.names, (member_id, _, _) => member_id == tx.user_id)
     tx.guard_rule(
@@ -65,5 +72,12 @@ pub State is saved_state.Stored {
 
     kept_challenges = tx.keeps_rule("a contest's target and price never change", has_same_challenge)
     proved require kept_challenges
+
+    only_own_drafts = drafts.all_changes(before.drafts, (key, _, draft) => {
+      key.0 == tx.user_id and (draft is none or draft?.owner == tx.user_id)
+    })
+
+    kept_drafts = tx.keeps_rule("only its owner changes a draft", only_own_drafts)
+    proved require kept_drafts
   }
 }

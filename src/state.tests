@@ -1,5 +1,6 @@
 // These tests break each rule in `State.rules` on purpose. The mutations never do, so nothing else
 // would notice if a rule were weakened or removed.
+import ../share/machine { compass }
 import ./contests { square }
 
 const host = Role.host.rank()
@@ -8,10 +9,15 @@ fn contest_of(host_id: Str) -> Contest {
   Contest { host_id, challenge: square, notice: Notice { title: "Square" } }
 }
 
-// Hal hosts contest 1.
+fn draft_of(owner: Str) -> Private<Draft> {
+  Private(owner, Draft { contest: 1, machine: compass(50), edited: Moment.epoch() })
+}
+
+// Hal hosts contest 1, and Ann has a draft for it.
 fn sample_state() -> State {
   var sample = State {}
   sample.contests.insert(1, contest_of("hal"))
+  sample.drafts.insert(("ann", "a"), draft_of("ann"))
   sample
 }
 
@@ -43,4 +49,11 @@ test "a contest's target and price never change" {
   changed = each(cheaper, opened)
   expect broken_rule("hal", host, db => db.contests.put(1, changed)).contains("never change")
   expect broken_rule("hal", host, db => db.contests.remove(1)).contains("never change")
+}
+
+test "only its owner changes a draft" {
+  expect broken_rule("ann", db => db.drafts.remove(("ann", "a"))) == ""
+  expect broken_rule("hal", host, db => db.drafts.remove(("ann", "a"))).contains("only its owner")
+  key = each(("ann", "b"), ("bo", "b"))
+  expect broken_rule("bo", db => db.drafts.put(key, draft_of("ann"))).contains("only its owner")
 }

@@ -1,0 +1,69 @@
+// The machines that a player is still working on, which nobody else can see.
+import calls { Edit, Seen }
+import server/backend { Now, Tx, User }
+import server/private_rows { Private }
+import ../share/machine { Machine }
+import ./access
+import ./contests
+import ./contests { ShownContest }
+import ./state { Draft, State }
+
+const max_drafts = 50
+
+pub data ShownDraft { key id: Text, contest: ShownContest, machine: Machine, edited: Moment }
+
+fn shown(db: State, user: User, id: Str, draft: Draft, now: Moment) -> ShownDraft {
+  contest = contests.shown(db, draft.contest, access.contest(db, user, draft.contest), now)
+  ShownDraft { id, contest, machine: draft.machine, edited: draft.edited }
+}
+
+// Gives the most recently edited first.
+export query mine(user: User, db: State, now: Now) -> List<ShownDraft> {
+  drafts = access.own_drafts(db, user).map(((id, draft)) => shown(db, user, id, draft, now))
+  drafts.sorted_by(draft => draft.edited).reversed()
+}
+
+export query one(user: User, db: State, now: Now, id: Text) -> ShownDraft {
+  shown(db, user, id, access.own_draft(db, user, id), now)
+}
+
+// Returns the new draft's id.
+export mutation start(
+  user: User,
+  edit db: State,
+  edit tx: Tx,
+  contest: Int,
+  machine: Machine,
+) -> Text {
+  _ = access.contest(db, user, contest)
+  add(edit db, edit tx, Draft { contest, machine, edited: tx.now })
+}
+
+fn add(edit db: State, edit tx: Tx, take draft: Draft) -> Text {
+  if db.drafts.count_under(tx.user_id) >= max_drafts {
+    fail calls.invalid("You have {max_drafts} drafts. Delete one to make room for another.")
+  }
+
+  id = tx.new_id()
+  db.drafts.insert((tx.user_id, id), Private(tx.user_id, draft))
+  id
+}
+
+// An Edit can't overwrite what was saved from another tab or device.
+export mutation save(
+  user: User,
+  edit db: State,
+  edit tx: Tx,
+  id: Text,
+  change: Edit<Machine>,
+) -> Machine {
+  saved = access.own_draft(db, user, id)
+  machine = change.over(saved.machine)
+  db.drafts.put((tx.user_id, id), Private(tx.user_id, Draft { ..saved, machine, edited: tx.now }))
+  machine
+}
+
+export mutation delete(user: User, edit db: State, edit tx: Tx, id: Text, seen: Seen<Machine>) {
+  seen.check_unchanged(access.own_draft(db, user, id).machine)
+  db.drafts.remove((tx.user_id, id))
+}

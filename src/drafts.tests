@@ -1,0 +1,99 @@
+import server/scenarios { TestClient, kill, start, wait }
+import ../share/machine { compass, lambda }
+import ./account { joined, signed_in }
+import ./contests { new_host, post_square }
+import ./main { play }
+
+with scenarios
+
+fn machine_in(owner: TestClient, id: Str) -> Machine { owner.send(Server.drafts.one(id)).machine }
+
+test "a player starts a draft, saves it, finds it after a restart, and deletes it" {
+  play(() => {
+    (contest, ann) = (post_square(new_host("hal")), joined("ann"))
+    id = ann.send(Server.drafts.start(contest, compass(50)))
+    _ = ann.send(Server.drafts.save(id, Edit.of(compass(50), lambda())))
+    kill()
+    scenarios.start([])
+    expect machine_in(ann, id) == lambda()
+    ann.send(Server.drafts.delete(id, Seen.of(lambda())))
+    expect ann.send(Server.drafts.mine()).is_empty()
+  })
+}
+
+test "the draft that was edited last is listed first" {
+  play(() => {
+    (contest, ann) = (post_square(new_host("hal")), joined("ann"))
+    ids = [compass(10), compass(20), compass(30)].map(machine => {
+      wait(1s)
+      ann.send(Server.drafts.start(contest, machine))
+    })
+
+    wait(1s)
+    _ = ann.send(Server.drafts.save(ids[1], Edit.of(compass(20), compass(21))))
+    expect ann.send(Server.drafts.mine()).map(it => it.id) == [ids[1], ids[2], ids[0]]
+  })
+}
+
+test "a tab that's behind can't overwrite or delete newer work" {
+  play(() => {
+    (contest, ann) = (post_square(new_host("hal")), joined("ann"))
+    id = ann.send(Server.drafts.start(contest, compass(50)))
+    _ = ann.send(Server.drafts.save(id, Edit.of(compass(50), lambda())))
+    expect ann.send(Server.drafts.save(id, Edit.of(compass(50), compass(60)))) fails e
+      and e.code == "changed_elsewhere"
+    expect ann.send(Server.drafts.delete(id, Seen.of(compass(50)))) fails e
+      and e.code == "changed_elsewhere"
+    expect machine_in(ann, id) == lambda()
+  })
+}
+
+test "nobody else can see or change a draft, not even its host or an admin" {
+  play(() => {
+    (hal, ann) = (new_host("hal"), joined("ann"))
+    id = ann.send(Server.drafts.start(post_square(hal), lambda()))
+    for other in [joined("bo"), hal, signed_in("admin")] {
+      expect other.send(Server.drafts.mine()).is_empty()
+      expect other.send(Server.drafts.one(id)) fails e and e.kind is :not_found
+      expect other.send(Server.drafts.save(id, Edit.of(lambda(), compass(9)))) fails e
+        and e.kind is :not_found
+      expect other.send(Server.drafts.delete(id, Seen.of(lambda()))) fails e
+        and e.kind is :not_found
+    }
+  })
+}
+
+test "a draft needs a contest, and a player has at most 50" {
+  play(() => {
+    (contest, ann) = (post_square(new_host("hal")), joined("ann"))
+    expect ann.send(Server.drafts.start(2, lambda())) fails e
+      and e.message == "There's no such contest."
+    for _ in 0..50 { _ = ann.send(Server.drafts.start(contest, compass(50))) }
+    expect ann.send(Server.drafts.start(contest, lambda())) fails e
+      and e.message.starts_with("You have 50 drafts.")
+    _ = joined("bo").send(Server.drafts.start(contest, lambda()))
+  })
+}
+
+test "a caller who goes round the page can't save a machine that makes no sense" {
+  play(() => {
+    (_, ann) = (post_square(new_host("hal")), joined("ann"))
+    sound = """
+      \{"contest":1,"machine":\{"pivots":[\{"x":"1","y":"1"}],"crank":"9","pen":"crank","joints":[\{
+      "first":\{"anchor":"crank","length":"20"},"second":\{"anchor":\{"pivot":0},"length":"20"},
+      "side":"left"}]}}
+      """
+    expect ann.post("/_calls/drafts/start", sound).status() == 200
+    for (part, spoiled, reason) in [
+      (`{"pivot":0}`, `{"joint":0}`, "earlier points"),
+      (`{"pivot":0}`, `{"pivot":1}`, "earlier points"),
+      (`{"pivot":0}`, `"crank"`, "two different points"),
+      (`"pen":"crank"`, `"pen":{"joint":1}`, "The pen has to be"),
+      (`"crank":"9"`, `"crank":"0"`, "from 2 to 300"),
+      (`"x":"1"`, `"x":"401"`, "from 0 to 400"),
+    ] {
+      reply = ann.post("/_calls/drafts/start", sound.replace(part, spoiled))
+      expect reply.status() == 400 and reply.contains(reason)
+    }
+  })
+}
