@@ -3,15 +3,24 @@
 import calls
 import server/backend { User }
 import server/private_rows { Private }
-import ./state { Contest, Draft, State }
+import ./state { Contest, Draft, Entry, State }
 
-// ## Contests
+// ## Contests and entries
 // Everyone who is signed in may see them all.
 
 pub fn all_contests(db: State, _user: User) -> List<(Int, Contest)> { db.contests.all().to_list() }
 
 pub fn contest(db: State, _user: User, number: Int) -> Contest {
   db.contests.get(number) else fail calls.not_found("There's no such contest.")
+}
+
+pub fn entry(db: State, _user: User, number: Int) -> Entry {
+  db.entries.get(number) else fail calls.not_found("There's no such entry.")
+}
+
+// Each comes with its number, and the oldest is first.
+pub fn entries_in(db: State, _user: User, contest: Int) -> List<(Int, Entry)> {
+  db.entries.all_with_key(it => it.contest, contest).to_list()
 }
 
 // ## Drafts

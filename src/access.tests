@@ -5,6 +5,7 @@ import server/two_worlds
 import ../share/machine { compass, lambda }
 import ./account { joined, signed_in }
 import ./contests { post_square }
+import ./entries { enter }
 import ./main { play }
 import ./people { invited }
 import ./drafts
@@ -17,6 +18,7 @@ test "each route keeps users apart" with scenarios {
     :shared("/_calls/account/join"),
     :shared("/_calls/reset/*"),
     :shared("/_calls/contests/list"),
+    :shared("/_calls/entries/ranking"),
     :shared_input("POST /_calls/drafts/start", "contest"),
   ])
 }
@@ -76,6 +78,7 @@ fn set_up_users(name: Str) -> Customer {
   contest = post_square(admin)
   work_on_drafts(user, contest)
   work_on_drafts(leaver, contest)
+  _ = enter(user, contest, lambda(), "{name}'s machine")
   Customer {
     people: [user],
     staff: [copy admin, copy clerk],  // They may see every user's data.

@@ -5,6 +5,7 @@ import ./account
 import ./account_mail
 import ./contests
 import ./drafts
+import ./entries
 import ./people
 import ./reset
 import ./state { database }
@@ -20,6 +21,7 @@ pub fn add(edit router: backend.Router) {
   account.add_routes(edit router)
   contests.add_routes(edit router)
   drafts.add_routes(edit router)
+  entries.add_routes(edit router)
   people.add_routes(edit router)
   reset.add_routes(edit router)
   backend.add_sign_out(edit router, database)

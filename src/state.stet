@@ -4,8 +4,9 @@ import server/members
 import server/private_rows { Private }
 import server/saved_state
 import server/store
-import ../share/contest { Challenge, Notice }
+import ../share/contest { Challenge, Notice, Remarks, Score, Title }
 import ../share/machine { Machine }
+import ../share/scoring
 import ./roles { Role }
 
 // A form shows the message that follows each `where`.
@@ -16,6 +17,26 @@ pub data Contest { host_id: Text, challenge: Challenge, notice: Notice }
 
 pub data Draft { contest: Int, machine: Machine, edited: Moment }
 
+pub data Entry {
+  contest: Int,
+  designer_id: Text,
+  draft_id: Text,  // The draft that it was published from.
+  title: Title,
+  remarks: Remarks,
+  machine: Machine,
+  miss: Score,
+  published: Moment,
+}
+
+pub data EntryIndexes { contest: store.Index<Int>, designer: store.Index<Text> }
+
+pub EntryIndexes is store.Indexes<Int, Entry> {
+  fn add_keys(edit self, _number: Int, entry: Entry) {
+    @contest.add(entry.contest)
+    @designer.add(entry.designer_id)
+  }
+}
+
 pub type State {
   // By user id. Show these to others, and not email addresses.
   pub names: store.Table<Text, UserName> = store.Table(),
@@ -25,6 +46,9 @@ pub type State {
 
   // By their owner's id, and then their own.
   pub drafts: store.Table<(Text, Text), Private<Draft>> = store.Table(),
+
+  // Entries are numbered from 1, across all the contests.
+  pub entries: store.Table<Int, Entry, store.InMemory, EntryIndexes> = store.Table(),
 }
 
 pub State is store.Tables
@@ -50,7 +74,7 @@ pub State is saved_state.Stored {
   // This runs after every change, whichever mutation, job or sign-up made it. If a rule is broken,
   // nothing is saved. Each `proved require` shows that no mutation ever breaks its rule.
   fn rules(before: State, after: State, edit tx: saved_state.Tx) {
-    State { names, contests, drafts } = after
+    State { names, contests, drafts, entries } = after
 
     only_own_name = names.all_changes(before.names, (member_id, _, _) => member_id == tx.user_id)
     tx.guard_rule(
@@ -79,5 +103,33 @@ pub State is saved_state.Stored {
 
     kept_drafts = tx.keeps_rule("only its owner changes a draft", only_own_drafts)
     proved require kept_drafts
+
+    entries_stay = entries.all_old_rows(before.entries, _ => false)
+    kept_entries = tx.keeps_rule("a published entry never changes", entries_stay)
+    proved require kept_entries
+
+    is_own_entry =
+      entries.all_new_values(before.entries, entry => entry.designer_id, id => id == tx.user_id)
+    kept_designers = tx.keeps_rule("nobody publishes in someone else's name", is_own_entry)
+    proved require kept_designers
+
+    is_in_time = entries.all_new_values(
+      before.entries,
+      entry => entry.contest,
+      number => {
+        before.contests.get(number) is some(contest) and contest.notice.is_open(tx.now)
+      },
+    )
+    kept_deadlines = tx.keeps_rule("only an open contest takes entries", is_in_time)
+    proved require kept_deadlines
+
+    is_judged = entries.all_changes(before.entries, (_, _, added) => {
+      entry = added else return true
+      contest = contests.get(entry.contest) else return false
+      scoring.judge(entry.machine, contest.challenge.target) == some(entry.miss)
+    })
+
+    kept_scores = tx.keeps_rule("an entry goes all the way round, and has its true miss", is_judged)
+    proved require kept_scores
   }
 }

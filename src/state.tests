@@ -1,6 +1,6 @@
 // These tests break each rule in `State.rules` on purpose. The mutations never do, so nothing else
 // would notice if a rule were weakened or removed.
-import ../share/machine { compass }
+import ../share/machine { compass, four_bar }
 import ./contests { square }
 
 const host = Role.host.rank()
@@ -13,11 +13,28 @@ fn draft_of(owner: Str) -> Private<Draft> {
   Private(owner, Draft { contest: 1, machine: compass(50), edited: Moment.epoch() })
 }
 
-// Hal hosts contest 1, and Ann has a draft for it.
+fn entry_of(designer_id: Str) -> Entry {
+  Entry {
+    contest: 1,
+    designer_id,
+    draft_id: "a",
+    title: "Circle",
+    remarks: "",
+    machine: compass(50),
+    miss: 6.19,
+    published: Moment.epoch(),
+  }
+}
+
+// Hal hosts contest 1, in which Bo has an entry and Ann has a draft. Contest 9 has just closed.
 fn sample_state() -> State {
   var sample = State {}
   sample.contests.insert(1, contest_of("hal"))
   sample.drafts.insert(("ann", "a"), draft_of("ann"))
+  sample.entries.insert(1, entry_of("bo"))
+  var closed = contest_of("hal")
+  closed.notice.deadline = Moment.epoch()
+  sample.contests.insert(9, closed)
   sample
 }
 
@@ -56,4 +73,27 @@ test "only its owner changes a draft" {
   expect broken_rule("hal", host, db => db.drafts.remove(("ann", "a"))).contains("only its owner")
   key = each(("ann", "b"), ("bo", "b"))
   expect broken_rule("bo", db => db.drafts.put(key, draft_of("ann"))).contains("only its owner")
+}
+
+test "a published entry never changes" {
+  renamed = Entry { ..entry_of("bo"), title: "Ring" }
+  expect broken_rule("bo", db => db.entries.put(1, renamed)).contains("never changes")
+  expect broken_rule("hal", Role.admin.rank(), db => db.entries.remove(1)).contains("never changes")
+}
+
+test "nobody publishes in someone else's name" {
+  expect broken_rule("ann", db => db.entries.put(2, entry_of("ann"))) == ""
+  expect broken_rule("bo", db => db.entries.put(2, entry_of("ann"))).contains("else's name")
+}
+
+test "only an open contest takes entries" {
+  late = Entry { ..entry_of("ann"), contest: each(9, 2) }
+  expect broken_rule("ann", db => db.entries.put(2, late)).contains("open contest")
+}
+
+test "an entry goes all the way round, and has its true miss" {
+  flattered = Entry { ..entry_of("ann"), miss: 6.18 }
+  jammed = Entry { ..entry_of("ann"), machine: four_bar(60, 50, 50, 80) }
+  entry = each(flattered, jammed)
+  expect broken_rule("ann", db => db.entries.put(2, entry)).contains("true miss")
 }

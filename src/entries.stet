@@ -1,0 +1,76 @@
+// Publishing a draft, and reading what has been published.
+import calls { Seen }
+import server/backend { Tx, User }
+import ../share/contest { Remarks, Title }
+import ../share/machine { Machine }
+import ../share/motion
+import ../share/scoring
+import ./access
+import ./account
+import ./standings
+import ./standings { Standing }
+import ./state { Entry, State }
+
+// For each player, in each contest.
+const max_entries = 100
+
+export query ranking(user: User, db: State, contest: Int) -> List<Standing> {
+  standings.all_in(db, user, contest)
+}
+
+// Turns a draft into an entry, and returns its number. `seen` is the machine that the player means
+// to publish, so one that another tab has saved since isn't published unseen.
+export mutation publish(
+  user: User,
+  edit db: State,
+  edit tx: Tx,
+  draft_id: Text,
+  seen: Seen<Machine>,
+  title: Title,
+  remarks: Remarks = "",
+) -> Int {
+  draft = access.own_draft(db, user, draft_id)
+  seen.check_unchanged(draft.machine)
+  contest = access.contest(db, user, draft.contest)
+  if not contest.notice.is_open(tx.now) {
+    fail calls.invalid("This contest has closed, so it takes no more entries.")
+  }
+
+  check_room(db, user, draft.contest, draft.machine)
+  miss = scoring.judge(draft.machine, contest.challenge.target) else fail jam_refusal(draft.machine)
+  number = db.entries.size() + 1
+  db.entries.insert(number, Entry {
+    contest: draft.contest,
+    designer_id: tx.user_id,
+    draft_id,
+    title,
+    remarks,
+    machine: draft.machine,
+    miss,
+    published: tx.now,
+  })
+
+  db.drafts.remove((tx.user_id, draft_id))
+  number
+}
+
+fn check_room(db: State, user: User, contest: Int, machine: Machine) {
+  rivals = access.entries_in(db, user, contest)
+  if rivals.first_where(((_, entry)) => entry.machine == machine) is some((_, twin)) {
+    designer = account.name_of(db, twin.designer_id)
+    fail calls.invalid(
+      "{designer} has already entered this very machine, as “{twin.title}”. Change something first."
+    )
+  }
+
+  if rivals.count(((_, entry)) => entry.designer_id == user.id) >= max_entries {
+    fail calls.invalid(
+      "You have {max_entries} entries in this contest, which is the most that anyone may have."
+    )
+  }
+}
+
+fn jam_refusal(machine: Machine) -> calls.CallError {
+  jam = motion.turn(machine).jam else panic("only a machine that jams has no score")
+  calls.invalid("{jam.message()}. An entry has to go all the way round.")
+}

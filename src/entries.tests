@@ -1,0 +1,118 @@
+import calls { Edit }
+import tasks
+import server/scenarios { TestClient, wait }
+import ../share/geometry { Mm }
+import ../share/machine { compass, four_bar, lambda }
+import ./account { joined }
+import ./contests { new_host, post_square }
+import ./drafts
+import ./main { play }
+
+with scenarios
+
+// Starts a draft and publishes it. Returns the entry's number.
+pub fn enter(player: TestClient, contest: Int, machine: Machine, title: Str) -> Int {
+  id = player.send(Server.drafts.start(contest, machine))
+  player.send(Server.entries.publish(id, Seen.of(machine), title))
+}
+
+fn titles(player: TestClient, contest: Int) -> List<Text> {
+  player.send(Server.entries.ranking(contest)).map(it => it.title)
+}
+
+test "a published draft is scored by the server, and ranked in its own contest" {
+  play(() => {
+    (hal, ann, bo) = (new_host("hal"), joined("ann"), joined("bo"))
+    (first, second) = (post_square(hal), post_square(hal))
+    _ = enter(ann, first, compass(20), "Small")
+    _ = enter(bo, first, compass(50), "Snug")
+    _ = enter(bo, second, compass(55), "Elsewhere")
+    expect titles(ann, first) == ["Snug", "Small"] and titles(ann, second) == ["Elsewhere"]
+
+    [best, mine] = ann.send(Server.entries.ranking(first)) else never
+    expect (best.rank, best.designer, best.is_mine) == (1, "bo", false)
+    expect best.miss == 6.19 and best.bars == 1 and best.score == 6.44
+    expect mine.rank == 2 and mine.is_mine
+    expect ann.send(Server.drafts.mine()).is_empty()
+  })
+}
+
+test "a machine that jams is refused with its angle and joint, and stays a draft" {
+  play(() => {
+    (contest, ann) = (post_square(new_host("hal")), joined("ann"))
+    expect enter(ann, contest, four_bar(60, 50, 50, 80), "Stuck") fails e
+      and e.message == "J1 jams at 90°. An entry has to go all the way round."
+    expect titles(ann, contest).is_empty() and ann.send(Server.drafts.mine()).size == 1
+  })
+}
+
+test "nothing is published after the deadline, even if it was begun before" {
+  play(() => {
+    (contest, ann) = (post_square(new_host("hal"), deadline: Clock.now() + 1h), joined("ann"))
+    wait(59m)
+    _ = enter(ann, contest, compass(50), "In time")
+    id = ann.send(Server.drafts.start(contest, lambda()))
+    wait(1m)
+    expect ann.send(Server.entries.publish(id, Seen.of(lambda()), "Late")) fails e
+      and e.message == "This contest has closed, so it takes no more entries."
+  })
+}
+
+test "a draft is published only by its owner, only as they saw it, and only once" {
+  play(() => {
+    (contest, ann) = (post_square(new_host("hal")), joined("ann"))
+    id = ann.send(Server.drafts.start(contest, compass(50)))
+    _ = ann.send(Server.drafts.save(id, Edit.of(compass(50), lambda())))
+    publishing = Server.entries.publish(id, Seen.of(lambda()), "Lambda")
+    expect joined("bo").send(publishing) fails e and e.kind is :not_found
+    expect ann.send(Server.entries.publish(id, Seen.of(compass(50)), "Old")) fails e
+      and e.code == "changed_elsewhere"
+    _ = ann.send(publishing)
+    expect ann.send(publishing) fails e and e.kind is :not_found
+    expect ann.send(Server.drafts.save(id, Edit.of(lambda(), compass(9)))) fails e
+      and e.kind is :not_found
+    expect ann.send(Server.entries.ranking(contest)).map(it => it.machine) == [lambda()]
+  })
+}
+
+test "of four players who publish the same machine at once, one gets it and the rest are told" {
+  play(() => {
+    simulate(only: [], () => {
+      contest = post_square(new_host("hal"))
+      players = ["ann", "bo", "cy", "di"].map(name => joined(name))
+      ids = players.map(player => player.send(Server.drafts.start(contest, compass(50))))
+      replies = tasks.map_index(players.size, i => {
+        players[i].post_call(Server.entries.publish(ids[i], Seen.of(compass(50)), "Circle"))
+      })
+
+      expect replies.count(reply => reply.status() == 200) == 1
+      expect replies.count(reply => reply.contains("has already entered this very machine")) == 3
+    })
+  })
+}
+
+test "an entry is published once, even if the server crashes or its disk fails" {
+  play(() => {
+    (contest, ann) = (post_square(new_host("hal")), joined("ann"))
+    id = ann.send(Server.drafts.start(contest, compass(50)))
+    same_call = ann.with_header("idempotency-key", "publish")
+    publishing = Server.entries.publish(id, Seen.of(compass(50)), "Circle")
+    _ = simulate(() => same_call.post_call(publishing))
+    expect same_call.send(publishing) == 1
+    expect titles(ann, contest) == ["Circle"] and ann.send(Server.drafts.mine()).is_empty()
+  })
+}
+
+test "a player has at most 100 entries in a contest" {
+  set_time_limit(120s)
+  play(() => {
+    (contest, ann) = (post_square(new_host("hal")), joined("ann"))
+    for i in 0..100 {
+      _ = enter(ann, contest, compass(Mm.units(100 + i)), "Circle {i}")
+    }
+
+    expect enter(ann, contest, compass(50), "One more") fails e
+      and e.message.starts_with("You have 100 entries")
+    _ = enter(joined("bo"), contest, compass(50), "Bo's")
+  })
+}

@@ -1,0 +1,55 @@
+// A contest's entries, as its ranking shows them.
+import fields
+import server/backend { User }
+import ../share/contest { Score }
+import ../share/machine { Machine }
+import ./access
+import ./account
+import ./ranking { Result }
+import ./state { State }
+
+pub data Standing {
+  key number: Int,
+  rank: Int,
+  title: Text,
+  designer: Text,
+  is_mine: Bool,
+  machine: Machine,
+  miss: Score,
+  bars: Int,
+  score: Score,
+  published: Moment,
+}
+
+pub Standing is fields.Fields
+
+// Gives the best first.
+pub fn ranked(db: State, user: User, contest: Int) -> List<Result> {
+  results = access.entries_in(db, user, contest).map(((number, entry)) => {
+    Result { number, miss: entry.miss, bars: entry.machine.bar_count() }
+  })
+
+  ranking.rank(results, access.contest(db, user, contest).challenge.bar_price)
+}
+
+// `place` is the entry's position in `ranked`, counted from 0.
+pub fn standing(db: State, user: User, place: Size, result: Result) -> Standing {
+  entry = access.entry(db, user, result.number)
+  Standing {
+    number: result.number,
+    rank: place + 1,
+    title: entry.title,
+    designer: account.name_of(db, entry.designer_id),
+    is_mine: entry.designer_id == user.id,
+    machine: entry.machine,
+    miss: result.miss,
+    bars: result.bars,
+    score: result.score(access.contest(db, user, entry.contest).challenge.bar_price),
+    published: entry.published,
+  }
+}
+
+pub fn all_in(db: State, user: User, contest: Int) -> List<Standing> {
+  results = ranked(db, user, contest)
+  List.filled_by(results.size, place => standing(db, user, place, results[place]))
+}
