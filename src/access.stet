@@ -23,6 +23,11 @@ pub fn entries_in(db: State, _user: User, contest: Int) -> List<(Int, Entry)> {
   db.entries.all_with_key(it => it.contest, contest).to_list()
 }
 
+// The numbers of the entries that were copied straight from this one.
+pub fn copies_of(db: State, _user: User, number: Int) -> List<Int> {
+  db.entries.all_with_key(it => it.source, number).keys()
+}
+
 // ## Drafts
 // Only its owner may see one.
 

@@ -19,6 +19,9 @@ test "each route keeps users apart" with scenarios {
     :shared("/_calls/reset/*"),
     :shared("/_calls/contests/list"),
     :shared("/_calls/entries/ranking"),
+    :shared("/_calls/entries/one"),
+    :shared_input("POST /_calls/drafts/copy_entry", "entry"),
+    :shared_input("POST /_calls/drafts/copy_entry", "contest"),
     :shared_input("POST /_calls/drafts/start", "contest"),
   ])
 }

@@ -6,15 +6,23 @@ import ../share/machine { Machine }
 import ./access
 import ./contests
 import ./contests { ShownContest }
+import ./credits { Credit, credits_for }
 import ./state { Draft, State }
 
 const max_drafts = 50
 
-pub data ShownDraft { key id: Text, contest: ShownContest, machine: Machine, edited: Moment }
+pub data ShownDraft {
+  key id: Text,
+  contest: ShownContest,
+  machine: Machine,
+  credits: List<Credit>,
+  edited: Moment,
+}
 
 fn shown(db: State, user: User, id: Str, draft: Draft, now: Moment) -> ShownDraft {
   contest = contests.shown(db, draft.contest, access.contest(db, user, draft.contest), now)
-  ShownDraft { id, contest, machine: draft.machine, edited: draft.edited }
+  credits = credits_for(db, user, draft.source)
+  ShownDraft { id, contest, machine: draft.machine, credits, edited: draft.edited }
 }
 
 // Gives the most recently edited first.
@@ -36,7 +44,21 @@ export mutation start(
   machine: Machine,
 ) -> Text {
   _ = access.contest(db, user, contest)
-  add(edit db, edit tx, Draft { contest, machine, edited: tx.now })
+  add(edit db, edit tx, Draft { contest, source: none, machine, edited: tx.now })
+}
+
+// Starts a draft from a published entry, for its own contest or for another. Returns the draft's
+// id.
+export mutation copy_entry(
+  user: User,
+  edit db: State,
+  edit tx: Tx,
+  entry: Int,
+  contest: Int,
+) -> Text {
+  _ = access.contest(db, user, contest)
+  machine = access.entry(db, user, entry).machine
+  add(edit db, edit tx, Draft { contest, source: entry, machine, edited: tx.now })
 }
 
 fn add(edit db: State, edit tx: Tx, take draft: Draft) -> Text {

@@ -1,12 +1,15 @@
 // Publishing a draft, and reading what has been published.
 import calls { Seen }
-import server/backend { Tx, User }
+import server/backend { Now, Tx, User }
 import ../share/contest { Remarks, Title }
 import ../share/machine { Machine }
 import ../share/motion
 import ../share/scoring
 import ./access
 import ./account
+import ./contests
+import ./contests { ShownContest }
+import ./credits { Credit, credit, credits_for }
 import ./standings
 import ./standings { Standing }
 import ./state { Entry, State }
@@ -16,6 +19,27 @@ const max_entries = 100
 
 export query ranking(user: User, db: State, contest: Int) -> List<Standing> {
   standings.all_in(db, user, contest)
+}
+
+pub data ShownEntry {
+  standing: Standing,
+  contest: ShownContest,
+  remarks: Text,
+  credits: List<Credit>,
+  copies: List<Credit>,
+}
+
+export query one(user: User, db: State, now: Now, number: Int) -> ShownEntry {
+  entry = access.entry(db, user, number)
+  results = standings.ranked(db, user, entry.contest)
+  place = results.find_where(it => it.number == number) else panic("every entry is ranked")
+  ShownEntry {
+    standing: standings.standing(db, user, place, results[place]),
+    contest: contests.shown(db, entry.contest, access.contest(db, user, entry.contest), now),
+    remarks: entry.remarks,
+    credits: credits_for(db, user, entry.source),
+    copies: access.copies_of(db, user, number).map(it => credit(db, user, it)),
+  }
 }
 
 // Turns a draft into an entry, and returns its number. `seen` is the machine that the player means
@@ -42,6 +66,7 @@ export mutation publish(
   db.entries.insert(number, Entry {
     contest: draft.contest,
     designer_id: tx.user_id,
+    source: draft.source,
     draft_id,
     title,
     remarks,

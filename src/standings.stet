@@ -18,6 +18,7 @@ pub data Standing {
   miss: Score,
   bars: Int,
   score: Score,
+  source: Int?,
   published: Moment,
 }
 
@@ -45,6 +46,7 @@ pub fn standing(db: State, user: User, place: Size, result: Result) -> Standing 
     miss: result.miss,
     bars: result.bars,
     score: result.score(access.contest(db, user, entry.contest).challenge.bar_price),
+    source: entry.source,
     published: entry.published,
   }
 }

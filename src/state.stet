@@ -15,11 +15,13 @@ pub type UserName = Text
 
 pub data Contest { host_id: Text, challenge: Challenge, notice: Notice }
 
-pub data Draft { contest: Int, machine: Machine, edited: Moment }
+// In a draft or an entry, `source` is the entry that it was copied from.
+pub data Draft { contest: Int, source: Int?, machine: Machine, edited: Moment }
 
 pub data Entry {
   contest: Int,
   designer_id: Text,
+  source: Int?,
   draft_id: Text,  // The draft that it was published from.
   title: Title,
   remarks: Remarks,
@@ -28,12 +30,17 @@ pub data Entry {
   published: Moment,
 }
 
-pub data EntryIndexes { contest: store.Index<Int>, designer: store.Index<Text> }
+pub data EntryIndexes {
+  contest: store.Index<Int>,
+  designer: store.Index<Text>,
+  source: store.Index<Int>,
+}
 
 pub EntryIndexes is store.Indexes<Int, Entry> {
   fn add_keys(edit self, _number: Int, entry: Entry) {
     @contest.add(entry.contest)
     @designer.add(entry.designer_id)
+    if entry.source is some(source) { @source.add(source) }
   }
 }
 
@@ -131,5 +138,36 @@ pub State is saved_state.Stored {
 
     kept_scores = tx.keeps_rule("an entry goes all the way round, and has its true miss", is_judged)
     proved require kept_scores
+
+    // These two rules carry the credit from a copy's first draft to its entry.
+    reader = private_rows.read_as(tx.user_id)
+    keeps_source = drafts.all_changes(before.drafts, (_, was, now) => {
+      (some(old_row), some(new_row)) = (was, now) else return true
+      old_row.read(reader)?.source == new_row.read(reader)?.source
+    })
+
+    kept_sources = tx.keeps_rule("a draft never forgets what it was copied from", keeps_source)
+    proved require kept_sources
+
+    gives_credit = entries.all_changes(before.entries, (_, _, added) => {
+      entry = added else return true
+      row = before.drafts.get((tx.user_id, entry.draft_id)) else return false
+      row.read(reader) is some(draft)
+        and draft.source == entry.source
+        and draft.machine == entry.machine
+    })
+
+    kept_credit = tx.keeps_rule("an entry has its draft's machine and credit", gives_credit)
+    proved require kept_credit
+  }
+
+  // A server also tests this on the rows that it starts with.
+  fn invariants(before: State, after: State, edit checks: saved_state.Checks) {
+    has_earlier_source = after.entries.all_changes(before.entries, (number, _, entry) => {
+      source = entry?.source else return true
+      source < number and after.entries.has(source)
+    })
+
+    checks.guard_rule("a copy's source is an earlier entry", has_earlier_source)
   }
 }

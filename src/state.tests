@@ -9,14 +9,15 @@ fn contest_of(host_id: Str) -> Contest {
   Contest { host_id, challenge: square, notice: Notice { title: "Square" } }
 }
 
-fn draft_of(owner: Str) -> Private<Draft> {
-  Private(owner, Draft { contest: 1, machine: compass(50), edited: Moment.epoch() })
+fn draft_of(owner: Str, source: Int? = 1) -> Private<Draft> {
+  Private(owner, Draft { contest: 1, source, machine: compass(50), edited: Moment.epoch() })
 }
 
 fn entry_of(designer_id: Str) -> Entry {
   Entry {
     contest: 1,
     designer_id,
+    source: 1,
     draft_id: "a",
     title: "Circle",
     remarks: "",
@@ -26,12 +27,12 @@ fn entry_of(designer_id: Str) -> Entry {
   }
 }
 
-// Hal hosts contest 1, in which Bo has an entry and Ann has a draft. Contest 9 has just closed.
+// Hal hosts contest 1, in which Bo has an entry and Ann has copied it. Contest 9 has just closed.
 fn sample_state() -> State {
   var sample = State {}
   sample.contests.insert(1, contest_of("hal"))
   sample.drafts.insert(("ann", "a"), draft_of("ann"))
-  sample.entries.insert(1, entry_of("bo"))
+  sample.entries.insert(1, Entry { ..entry_of("bo"), source: none })
   var closed = contest_of("hal")
   closed.notice.deadline = Moment.epoch()
   sample.contests.insert(9, closed)
@@ -96,4 +97,22 @@ test "an entry goes all the way round, and has its true miss" {
   jammed = Entry { ..entry_of("ann"), machine: four_bar(60, 50, 50, 80) }
   entry = each(flattered, jammed)
   expect broken_rule("ann", db => db.entries.put(2, entry)).contains("true miss")
+}
+
+test "a draft never forgets what it was copied from" {
+  forgetful = draft_of("ann", source: each(none, some(2)))
+  expect broken_rule("ann", db => db.drafts.put(("ann", "a"), forgetful)).contains("never forgets")
+}
+
+test "an entry has its draft's machine and credit" {
+  uncredited = Entry { ..entry_of("ann"), source: none }
+  undrafted = Entry { ..entry_of("ann"), draft_id: "b" }
+  miss = scoring.judge(compass(40), square.target) else never
+  swapped = Entry { ..entry_of("ann"), machine: compass(40), miss }
+  entry = each(uncredited, undrafted, swapped)
+  expect broken_rule("ann", db => db.entries.put(2, entry)).contains("machine and credit")
+}
+
+test "a copy's source is an earlier entry" {
+  expect broken_rule("ann", db => db.entries.put(0, entry_of("ann"))).contains("earlier entry")
 }

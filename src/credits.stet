@@ -1,0 +1,41 @@
+// Who a copy owes credit to. An entry saves only the one that it was copied from, and entries never
+// change, so following those links always finds the same chain.
+import server/backend { User }
+import ./access
+import ./account
+import ./state { State }
+
+pub data Credit { key number: Int, title: Text, designer: Text }
+
+pub fn credit(db: State, user: User, number: Int) -> Credit {
+  entry = access.entry(db, user, number)
+  Credit { number, title: entry.title, designer: account.name_of(db, entry.designer_id) }
+}
+
+// Everyone before a copy of `source`, from that entry back to the original design.
+pub fn credits_for(db: State, user: User, source: Int?) -> List<Credit> {
+  chain(db, source).map(number => credit(db, user, number))
+}
+
+fn chain(db: State, source: Int?) -> List<Int> {
+  // It starts at the source, skips nobody, and doesn't stop until an entry that isn't a copy.
+  claim result.first() == source
+  claim every i in 0..result.size {
+    db.entries.row(result[i]) is some(entry) and entry.source == result.get(i + 1)
+  }
+
+  var numbers = List<Int>(), next = source
+  while next is some(number) {
+    invariant (if numbers.is_empty() { next } else { numbers.first() }) == source
+    invariant every i in 0..numbers.size {
+      db.entries.row(numbers[i]) is some(entry)
+        and entry.source == if i + 1 < numbers.size { some(numbers[i + 1]) } else { next }
+    }
+
+    copied = db.entries.get(number) else panic("entries are never removed")
+    numbers.push(number)
+    next = copied.source
+  }
+
+  numbers
+}

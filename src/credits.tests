@@ -1,0 +1,85 @@
+import calls { Edit, Seen }
+import server/scenarios { TestClient, kill, start, wait }
+import ../share/machine { Machine, compass, lambda }
+import ./account { joined, signed_in }
+import ./contests { new_host, post_square }
+import ./drafts
+import ./entries { enter }
+import ./main { play }
+import ./people { invited }
+
+with scenarios
+
+// Copies an entry, changes its machine and publishes that. Returns the new entry's number.
+pub fn improve(player: TestClient, entry: Int, contest: Int, machine: Machine, title: Str) -> Int {
+  id = player.send(Server.drafts.copy_entry(entry, contest))
+  copied = player.send(Server.drafts.one(id)).machine
+  _ = player.send(Server.drafts.save(id, Edit.of(copied, machine)))
+  player.send(Server.entries.publish(id, Seen.of(machine), title))
+}
+
+fn credited(player: TestClient, entry: Int) -> List<Text> {
+  player.send(Server.entries.one(entry)).credits.map(it => "{it.title} by {it.designer}")
+}
+
+test "a copy credits the whole chain, and no other branch" {
+  play(() => {
+    contest = post_square(new_host("hal"))
+    (ann, bo, cy) = (joined("ann"), joined("bo"), joined("cy"))
+    first = enter(ann, contest, compass(20), "First")
+    second = improve(bo, first, contest, compass(30), "Second")
+    _ = improve(cy, first, contest, compass(35), "Aside")
+    third = improve(ann, second, contest, compass(40), "Third")
+    fourth = improve(cy, third, contest, lambda(), "Nothing left of it")
+    kill()
+    start([])
+    expect credited(bo, fourth) == ["Third by ann", "Second by bo", "First by ann"]
+    expect credited(bo, first).is_empty()
+    expect bo.send(Server.entries.one(first)).copies.map(it => it.title) == ["Second", "Aside"]
+    expect bo.send(Server.entries.one(first)).standing.machine == compass(20)
+  })
+}
+
+test "a copy starts as the same machine, and can't be published until it's changed" {
+  play(() => {
+    (contest, bo) = (post_square(new_host("hal")), joined("bo"))
+    id = bo.send(
+      Server.drafts.copy_entry(enter(joined("ann"), contest, lambda(), "Lambda"), contest)
+    )
+    draft = bo.send(Server.drafts.one(id))
+    expect draft.machine == lambda() and draft.credits.map(it => it.designer) == ["ann"]
+    expect bo.send(Server.entries.publish(id, Seen.of(lambda()), "Mine")) fails e
+      and e.message
+        == "ann has already entered this very machine, as “Lambda”. Change something first."
+  })
+}
+
+test "the credit follows a copy from a closed contest into an open one" {
+  play(() => {
+    (hal, bo) = (new_host("hal"), joined("bo"))
+    (old_contest, new_contest) = (post_square(hal, deadline: Clock.now() + 1h), post_square(hal))
+    original = enter(joined("ann"), old_contest, lambda(), "Lambda")
+    wait(2h)
+    expect credited(bo, improve(bo, original, new_contest, lambda(), "Again")) == ["Lambda by ann"]
+  })
+}
+
+test "a designer whose account is disabled is still credited" {
+  play(() => {
+    (contest, (ann, ann_id), bo) = (post_square(new_host("hal")), invited("ann"), joined("bo"))
+    original = enter(ann, contest, lambda(), "Lambda")
+    signed_in("admin").send(Server.people.set_disabled(ann_id, true))
+    expect credited(bo, improve(bo, original, contest, compass(50), "Circle")) == ["Lambda by ann"]
+  })
+}
+
+test "only an entry that exists can be copied, and only into a contest that does" {
+  play(() => {
+    (contest, ann) = (post_square(new_host("hal")), joined("ann"))
+    entry = enter(ann, contest, lambda(), "Lambda")
+    expect ann.send(Server.drafts.copy_entry(2, contest)) fails e
+      and e.message == "There's no such entry."
+    expect ann.send(Server.drafts.copy_entry(entry, 2)) fails e
+      and e.message == "There's no such contest."
+  })
+}
