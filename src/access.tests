@@ -18,6 +18,7 @@ test "each route keeps users apart" with scenarios {
     :shared("/_calls/account/join"),
     :shared("/_calls/reset/*"),
     :shared("/_calls/contests/list"),
+    :shared("/_calls/contests/one"),
     :shared("/_calls/entries/ranking"),
     :shared("/_calls/entries/one"),
     :shared_input("POST /_calls/drafts/copy_entry", "entry"),
@@ -85,7 +86,10 @@ fn set_up_users(name: Str) -> Customer {
   Customer {
     people: [user],
     staff: [copy admin, copy clerk],  // They may see every user's data.
-    staff_only: ["/_calls/people/*", "/_calls/contests/post"],
+    staff_only: [
+      "/_calls/people/*", "/_calls/contests/post", "/_calls/contests/update",
+      "/_calls/contests/close",
+    ],
     refused: [(signed_out, "/_calls/account/my_name"), (clerk, only_for_admins)],
     leavers: [(leaver, admin.new_call(Server.people.set_disabled(leaver_id, true)))],
   }

@@ -1,9 +1,11 @@
-// Posting contests and listing them.
-import calls
+// Posting contests, running them and listing them.
+import calls { Edit }
 import server/backend { Now, Staff, Tx, User }
 import ../share/contest { Challenge, Notice }
 import ./access
 import ./account
+import ./standings
+import ./standings { Standing }
 import ./state { Contest, State }
 
 pub data ShownContest {
@@ -12,23 +14,37 @@ pub data ShownContest {
   challenge: Challenge,
   notice: Notice,
   is_open: Bool,
+  may_manage: Bool,
 }
 
-pub fn shown(db: State, number: Int, contest: Contest, now: Moment) -> ShownContest {
+pub data ListedContest { contest: ShownContest, entry_count: Int, leader: Standing? }
+
+pub fn shown(db: State, user: User, number: Int, now: Moment) -> ShownContest {
+  contest = access.contest(db, user, number)
   ShownContest {
     number,
     host: account.name_of(db, contest.host_id),
     challenge: contest.challenge,
     notice: contest.notice,
     is_open: contest.notice.is_open(now),
+    may_manage: access.may_manage(user.id, user.role, contest),
   }
 }
 
 // Gives the newest first.
-export query list(user: User, db: State, now: Now) -> List<ShownContest> {
-  access.all_contests(db, user)
-    .reversed()
-    .map(((number, contest)) => shown(db, number, contest, now))
+export query list(user: User, db: State, now: Now) -> List<ListedContest> {
+  access.contest_numbers(db, user).reversed().map(number => {
+    results = standings.ranked(db, user, number)
+    ListedContest {
+      contest: shown(db, user, number, now),
+      entry_count: results.size,
+      leader: results.first().map(best => standings.standing(db, user, 0, best)),
+    }
+  })
+}
+
+export query one(user: User, db: State, now: Now, number: Int) -> ShownContest {
+  shown(db, user, number, now)
 }
 
 // Returns the new contest's number.
@@ -43,6 +59,27 @@ export mutation post(
   number = db.contests.size() + 1
   db.contests.insert(number, Contest { host_id: tx.user_id, challenge, notice })
   number
+}
+
+export mutation update(
+  _host: Staff,
+  edit db: State,
+  edit tx: Tx,
+  number: Int,
+  change: Edit<Notice>,
+) -> Notice {
+  saved = access.contest_to_change(db, tx, number)
+  notice = change.over(saved.notice)
+  check_deadline(notice, tx.now)
+  db.contests.put(number, Contest { ..saved, notice })
+  notice
+}
+
+// Brings the deadline forward to this moment.
+export mutation close(_host: Staff, edit db: State, edit tx: Tx, number: Int) {
+  var contest = access.contest_to_change(db, tx, number)
+  contest.notice.deadline = tx.now
+  db.contests.put(number, contest)
 }
 
 fn check_deadline(notice: Notice, now: Moment) {

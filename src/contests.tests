@@ -1,6 +1,8 @@
-import server/scenarios { TestClient, anonymous, kill, start }
+import server/scenarios { TestClient, anonymous, kill, start, wait }
+import ../share/machine { compass }
 import ../share/target
-import ./account { joined }
+import ./account { joined, signed_in }
+import ./entries { enter }
 import ./main { play }
 import ./people { invited }
 
@@ -19,7 +21,7 @@ test "a host posts contests, and players see the newest first" {
   play(() => {
     hal = new_host("hal")
     expect post_square(hal, "First") == 1 and post_square(hal, "Second") == 2
-    listed = joined("ann").send(Server.contests.list())
+    listed = joined("ann").send(Server.contests.list()).map(it => it.contest)
     expect listed.map(it => "{it.notice.title} by {it.host}") == ["Second by hal", "First by hal"]
     expect listed[0].challenge == square and listed[0].is_open
   })
@@ -48,5 +50,80 @@ test "a contest is posted once, even if it's sent again after the server is kill
     start([])
     expect post_square(same_call) == 1
     expect hal.send(Server.contests.list()).size == 1
+  })
+}
+
+fn renaming(viewer: TestClient, contest: Int, title: Str) -> calls.ExportCall<Notice> {
+  seen = viewer.send(Server.contests.one(contest)).notice
+  Server.contests.update(contest, Edit.of(seen, Notice { ..seen, title }))
+}
+
+test "a contest is changed only by its own host or an admin, and the page is told just that" {
+  play(() => {
+    ((hal, hal_id), admin) = (invited("hal", :host), signed_in("admin"))
+    contest = post_square(hal)
+    for manager in [copy hal, copy admin] {
+      expect manager.send(Server.contests.one(contest)).may_manage
+      _ = manager.send(renaming(manager, contest, "Box"))
+    }
+
+    admin.send(Server.people.set_role(hal_id, :player))
+    for other in [new_host("ida"), joined("ann"), hal] {
+      expect not other.send(Server.contests.one(contest)).may_manage
+      expect other.send(renaming(other, contest, "Mine")) fails e and e.kind is :forbidden
+      expect other.send(Server.contests.close(contest)) fails e and e.kind is :forbidden
+    }
+
+    expect admin.send(Server.contests.one(contest)).notice.title == "Box"
+  })
+}
+
+test "an edit from a screen that's behind doesn't undo a newer one" {
+  play(() => {
+    hal = new_host("hal")
+    contest = post_square(hal)
+    late = renaming(hal, contest, "Late")
+    _ = signed_in("admin").send(renaming(hal, contest, "Box"))
+    expect hal.send(late) fails e and e.code == "changed_elsewhere"
+  })
+}
+
+test "a deadline can be put off while the contest is open, but not set in the past" {
+  play(() => {
+    hal = new_host("hal")
+    contest = post_square(hal, deadline: Clock.now() + 1h)
+    seen = hal.send(Server.contests.one(contest)).notice
+    backdated = Edit.of(seen, Notice { ..seen, deadline: Clock.now() - 1h })
+    expect hal.send(Server.contests.update(contest, backdated)) fails e and e.field == "deadline"
+    _ = hal.send(Server.contests.update(contest, Edit.of(seen, Notice { ..seen, deadline: none })))
+    wait(2h)
+    expect hal.send(Server.contests.one(contest)).is_open
+  })
+}
+
+test "a contest that has closed, by hand or by its deadline, takes no entries and never reopens" {
+  play(() => {
+    hal = new_host("hal")
+    contest = post_square(hal, deadline: Clock.now() + 1h)
+    if each(true, false) { hal.send(Server.contests.close(contest)) } else { wait(1h) }
+    closed = hal.send(Server.contests.one(contest))
+    expect not closed.is_open
+    expect enter(hal, contest, compass(50), "Late") fails e and e.message.contains("has closed")
+    reopening = Edit.of(closed.notice, Notice { ..closed.notice, deadline: none })
+    expect signed_in("admin").send(Server.contests.update(contest, reopening)) fails e
+      and e.message == "This contest has closed, so it can't be changed."
+  })
+}
+
+test "the list has each contest's leader and its number of entries" {
+  play(() => {
+    (hal, ann) = (new_host("hal"), joined("ann"))
+    (busy, _) = (post_square(hal), post_square(hal))
+    for (machine, title) in [(compass(20), "Small"), (compass(50), "Snug"), (compass(90), "Big")] {
+      _ = enter(ann, busy, machine, title)
+    }
+
+    listed = ann.send(Server.contests.list())
+    expect listed.map(it => (it.entry_count, it.leader?.title else "")) == [(0, ""), (3, "Snug")]
   })
 }

@@ -20,7 +20,7 @@ pub data ShownDraft {
 }
 
 fn shown(db: State, user: User, id: Str, draft: Draft, now: Moment) -> ShownDraft {
-  contest = contests.shown(db, draft.contest, access.contest(db, user, draft.contest), now)
+  contest = contests.shown(db, user, draft.contest, now)
   credits = credits_for(db, user, draft.source)
   ShownDraft { id, contest, machine: draft.machine, credits, edited: draft.edited }
 }

@@ -35,11 +35,25 @@ export query one(user: User, db: State, now: Now, number: Int) -> ShownEntry {
   place = results.find_where(it => it.number == number) else panic("every entry is ranked")
   ShownEntry {
     standing: standings.standing(db, user, place, results[place]),
-    contest: contests.shown(db, entry.contest, access.contest(db, user, entry.contest), now),
+    contest: contests.shown(db, user, entry.contest, now),
     remarks: entry.remarks,
     credits: credits_for(db, user, entry.source),
     copies: access.copies_of(db, user, number).map(it => credit(db, user, it)),
   }
+}
+
+pub data OwnEntries { contest: ShownContest, standings: List<Standing> }
+
+// Gives the newest contest first, and leaves out those that the player hasn't entered.
+export query mine(user: User, db: State, now: Now) -> List<OwnEntries> {
+  entered = Set.of(access.own_entries(db, user).map(((_, entry)) => entry.contest))
+  access.contest_numbers(db, user)
+    .reversed()
+    .filter(number => entered.has(number))
+    .map(number => OwnEntries {
+      contest: contests.shown(db, user, number, now),
+      standings: standings.all_in(db, user, number).filter(it => it.is_mine),
+    })
 }
 
 // Turns a draft into an entry, and returns its number. `seen` is the machine that the player means

@@ -116,3 +116,15 @@ test "a player has at most 100 entries in a contest" {
     _ = enter(joined("bo"), contest, compass(50), "Bo's")
   })
 }
+
+test "a player's own entries are listed by contest, with their ranks among everyone's" {
+  play(() => {
+    (hal, ann, bo) = (new_host("hal"), joined("ann"), joined("bo"))
+    (first, second, third) = (post_square(hal), post_square(hal), post_square(hal))
+    _ = (enter(ann, first, compass(20), "Small"), enter(ann, third, compass(20), "Small"))
+    _ = (enter(bo, first, compass(50), "Snug"), enter(bo, second, compass(50), "Snug"))
+    mine = ann.send(Server.entries.mine())
+    expect mine.map(it => it.contest.number) == [third, first]
+    expect mine.flat_map(it => it.standings.map(standing => standing.rank)) == [1, 2]
+  })
+}

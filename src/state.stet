@@ -104,6 +104,17 @@ pub State is saved_state.Stored {
     kept_challenges = tx.keeps_rule("a contest's target and price never change", has_same_challenge)
     proved require kept_challenges
 
+    is_own_contest = contests.all_old_rows(before.contests, contest => {
+      contest.host_id == tx.user_id or tx.role >= Role.admin.rank()
+    })
+
+    kept_contests = tx.keeps_rule("only its host or an admin changes a contest", is_own_contest)
+    proved require kept_contests
+
+    was_open = contests.all_old_rows(before.contests, contest => contest.notice.is_open(tx.now))
+    kept_closed = tx.keeps_rule("a contest that has closed never changes", was_open)
+    proved require kept_closed
+
     only_own_drafts = drafts.all_changes(before.drafts, (key, _, draft) => {
       key.0 == tx.user_id and (draft is none or draft?.owner == tx.user_id)
     })

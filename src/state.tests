@@ -69,6 +69,19 @@ test "a contest's target and price never change" {
   expect broken_rule("hal", host, db => db.contests.remove(1)).contains("never change")
 }
 
+test "only its host or an admin changes a contest" {
+  var renamed = contest_of("hal")
+  renamed.notice.title = "Box"
+  expect broken_rule("hal", host, db => db.contests.put(1, renamed)) == ""
+  expect broken_rule("ida", Role.admin.rank(), db => db.contests.put(1, renamed)) == ""
+  expect broken_rule("ida", host, db => db.contests.put(1, renamed)).contains("only its host")
+}
+
+test "a contest that has closed never changes" {
+  expect broken_rule("hal", host, db => db.contests.put(9, contest_of("hal")))
+    .contains("has closed")
+}
+
 test "only its owner changes a draft" {
   expect broken_rule("ann", db => db.drafts.remove(("ann", "a"))) == ""
   expect broken_rule("hal", host, db => db.drafts.remove(("ann", "a"))).contains("only its owner")

@@ -8,7 +8,7 @@ view ContestsScreen() at "/" in Shell {
   <main class="flow">
     <h1>"Contests"</h1>
     <ul class="list">
-      for contest in @listed { <li>{contest.notice.title}</li> }
+      for it in @listed key it.contest.number { <li>{it.contest.notice.title}</li> }
     </ul>
   </main>
 }
