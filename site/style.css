@@ -1,9 +1,27 @@
 @import "stet/look";
+@import "./drawing.css";
 
 @palette { color: #1f5aa6; gray: warm }
 
+:root { --font-heading: Rockwell, "Roboto Slab", "Bitstream Charter", Charter, Georgia, serif }
+
 .me { display: flex; align-items: center; gap: 0.5rem; color: inherit; text-decoration: none }
 
+/* Cards with a drawing on top. The link in a card's heading covers the whole card. */
+.tiles { display: grid; grid-template-columns: repeat(auto-fill, minmax(16rem, 1fr)); gap: 1.25rem; padding: 0; list-style: none }
+.tiles:empty { display: none }
+.tile { position: relative; display: grid; grid-template-rows: auto 1fr; overflow: hidden; border: 1px solid var(--border); border-radius: var(--radius); background: var(--card) }
+.tile:hover, .tile:focus-within { border-color: var(--primary); box-shadow: 0 4px 16px #0002 }
+.tile > div { display: flex; flex-direction: column; gap: 0.35rem; min-width: 0; padding: 1rem; overflow-wrap: anywhere }
+.tile > div > :last-child { margin-top: auto; padding-top: 0.35rem }
+.tile h3 { font-size: 1.2rem }
+.tile h3 a { color: inherit; text-decoration: none }
+.tile h3 a::after { content: ""; position: absolute; inset: 0 }
+.tile .sheet { aspect-ratio: 16 / 10; border-radius: 0 }
+.leader { display: flex; align-items: center; gap: 0.4rem }
+.leader svg { flex: none; color: light-dark(#a86b00, #f2b544) }
+
+/* Signing in */
 .sign-in { width: 100%; max-width: 24rem; margin-inline: auto }
 .signed-out { visibility: hidden }
 .sign-in-again { width: 26rem; border: 0; background: none; box-shadow: none }

@@ -1,0 +1,14 @@
+import locale
+import widgets/relative_time { RelativeTime }
+import ../../src/contests { ShownContest }
+
+// Says whether a contest is open, and until when.
+pub view ContestStatus(contest: ShownContest) {
+  <span class="status" class.success={contest.is_open}>
+    match contest.notice.deadline {
+      none => "Open"
+      some(deadline) if contest.is_open => <span>"Closes " <RelativeTime at={deadline}/></span>
+      some(deadline) => "Closed {locale.date_time(deadline)}"
+    }
+  </span>
+}

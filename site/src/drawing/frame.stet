@@ -1,0 +1,44 @@
+// The part of the board that a drawing shows.
+import /share/geometry
+import /share/geometry { Point }
+
+// Every drawing is three quarters as high as it's wide.
+const shape = 0.75
+
+// Both are in millimeters.
+pub data Frame { center: Point, width: F64 }
+
+pub const whole_board = Frame { center: Point { x: 200.0, y: 150.0 }, width: 440.0 }
+
+// The smallest frame that shows all the points, with a margin round them.
+pub fn Frame.around(points: [Point]) -> Frame {
+  var low = points[0], high = points[0]
+  for point in points {
+    low = Point { x: min(low.x, point.x), y: min(low.y, point.y) }
+    high = Point { x: max(high.x, point.x), y: max(high.y, point.y) }
+  }
+
+  width = max(20.0, max(high.x - low.x, (high.y - low.y) / shape))
+  Frame { center: geometry.between(low, high, 0.5), width: width * 1.25 }
+}
+
+pub fn Frame.height(self) -> F64 { @width * shape }
+pub fn Frame.left(self) -> F64 { @center.x - @width / 2.0 }
+pub fn Frame.bottom(self) -> F64 { @center.y - @height() / 2.0 }
+
+// SVG's y points down and the board's points up, so drawings are flipped, and so is this.
+pub fn Frame.view_box(self) -> Text {
+  [@left(), -@bottom() - @height(), @width, @height()].map(it => it.to_fixed(2)).join(" ")
+}
+
+// The point at a pixel of a drawing that's `pixels` wide.
+pub fn Frame.point_at(self, x: F64, y: F64, pixels: F64) -> Point {
+  scale = @width / pixels
+  Point { x: @left() + x * scale, y: @bottom() + @height() - y * scale }
+}
+
+// The SVG transform for a marker at `point`, which is upright and the same size in any frame.
+pub fn Frame.marker_at(self, point: Point) -> Text {
+  scale = (@width / 800.0).to_fixed(4)
+  "translate({point.x.to_fixed(2)} {point.y.to_fixed(2)}) scale({scale} -{scale})"
+}

@@ -1,0 +1,13 @@
+test "a frame fits a wide set of points, or a tall one, with a margin" {
+  corner = Point { x: 100.0, y: 100.0 }
+  expect Frame.around([corner, Point { x: 180.0, y: 110.0 }]).view_box()
+    == "90.00 -142.50 100.00 75.00"
+  expect Frame.around([Point { x: 90.0, y: 160.0 }, corner]).view_box()
+    == "45.00 -167.50 100.00 75.00"
+  expect Frame.around([corner]).width == 25.0
+}
+
+test "pixels count from the top left, and the board from the bottom left" {
+  expect whole_board.point_at(0.0, 0.0, 880.0) == Point { x: -20.0, y: 315.0 }
+  expect whole_board.point_at(440.0, 630.0, 880.0) == Point { x: 200.0, y: 0.0 }
+}

@@ -1,0 +1,65 @@
+// The blueprint that machines are drawn on, and the lines on it. Its styles are in drawing.css.
+import /share/geometry { Point, board_height, board_width }
+import /share/machine { Machine }
+import /share/motion
+import /share/target { Target }
+import ./frame { Frame }
+
+// Its children are drawn in the board's own coordinates.
+pub view Sheet(frame: Frame, children: view(), ...svg) {
+  <svg class="sheet" viewBox={frame.view_box()} ...>
+    <g transform="scale(1 -1)">
+      <rect class="board" width={board_width} height={board_height}/>
+      <path class="grid" d={fine_grid}/>
+      <path class="grid bold" d={bold_grid}/>
+      <Rulers frame={frame}/>
+      children()
+    </g>
+  </svg>
+}
+
+const fine_grid = grid_lines(10)
+const bold_grid = grid_lines(50)
+
+fn grid_lines(spacing: Int) -> Text {
+  var path = ""
+  for x in 0..=400 by spacing { path.add("M{x} 0V300") }
+  for y in 0..=300 by spacing { path.add("M0 {y}H400") }
+  path
+}
+
+// The numbers follow the frame's edges, so they stay in sight when it moves.
+view Rulers(frame: Frame) {
+  <g class="rulers" aria-hidden="true">
+    for x in 0..=400 by 50 {
+      <g transform={frame.marker_at(Point { x: F64(x), y: frame.bottom() })}>
+        <text class="marker" y="-8" text-anchor="middle">"{x}"</text>
+      </g>
+    }
+    for y in 0..=300 by 50 {
+      <g transform={frame.marker_at(Point { x: frame.left(), y: F64(y) })}>
+        <text class="marker" x="7" y="4">"{y}"</text>
+      </g>
+    }
+  </g>
+}
+
+pub view Line(points: [Point], ...polyline) {
+  <polyline points={points.map(it => "{it.x.to_fixed(2)},{it.y.to_fixed(2)}").join(" ")} .../>
+}
+
+// A small picture of a target, with what a machine draws over it.
+pub view Thumbnail(target: Target, machine: Machine? = none) {
+  live trace = if machine is some(it) { motion.turn(it).trace(it) } else { [] }
+
+  <svg
+    class="sheet thumbnail"
+    viewBox={Frame.around(target.path() + @trace).view_box()}
+    aria-hidden="true"
+  >
+    <g transform="scale(1 -1)">
+      <Line class="target" points={target.path()}/>
+      <Line class="trace" points={@trace}/>
+    </g>
+  </svg>
+}
