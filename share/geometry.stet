@@ -42,3 +42,11 @@ pub fn nearest_between(a: Point, b: Point, point: Point) -> Point {
   share = ((point.x - a.x) * (b.x - a.x) + (point.y - a.y) * (b.y - a.y)) / squared_length
   between(a, b, share.clamp(0.0, 1.0))
 }
+
+// Rounds to a tenth of a millimeter.
+pub fn to_mm(length: F64) -> Mm { Mm.units((length * 10.0).round().to_int_clamped()) }
+
+// Returns none if the point is off the board.
+pub fn Point.spot(self) -> Spot? {
+  Spot { x: try BoardX.of(to_mm(@x)), y: try BoardY.of(to_mm(@y)) }
+}

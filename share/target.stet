@@ -1,5 +1,5 @@
-// The path that a contest's machines try to draw, and the text that a host enters it as.
-import ./geometry { BoardX, BoardY, Mm, Point, Spot }
+// The path that a contest's machines try to draw.
+import ./geometry { Point, Spot }
 
 pub const max_points = 60
 

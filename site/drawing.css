@@ -17,3 +17,4 @@
 .sheet .target { fill: none; stroke: var(--target); stroke-width: 2.5; stroke-dasharray: 6 7 }
 .sheet .trace { fill: none; stroke: var(--ink); stroke-width: 2.5 }
 .sheet.thumbnail { background: radial-gradient(var(--board), var(--blueprint)) }
+.sheet .corner { fill: var(--chalk); font-size: 12px }

@@ -21,6 +21,11 @@
 .leader { display: flex; align-items: center; gap: 0.4rem }
 .leader svg { flex: none; color: light-dark(#a86b00, #f2b544) }
 
+/* A drawing with a column beside it, which goes below it in a narrow window. */
+.stage-and-side { display: grid; grid-template-columns: minmax(0, 1fr) 22rem; gap: 1.75rem; align-items: start; max-width: none }
+@media (width < 60rem) { .stage-and-side { grid-template-columns: minmax(0, 1fr) } }
+textarea.points { height: 8rem; field-sizing: fixed; font-variant-numeric: tabular-nums }
+
 /* Signing in */
 .sign-in { width: 100%; max-width: 24rem; margin-inline: auto }
 .signed-out { visibility: hidden }

@@ -18,6 +18,9 @@ view ContestsScreen() at "/" in Shell {
         <h1>"Contests"</h1>
         <p>"Pick a path, and build a machine that draws it with one turn of a crank."</p>
       </hgroup>
+      if @is_staff {
+        <a class="button primary" href="/post"><Icon name={icons.plus}/>"Post a contest"</a>
+      }
     </header>
     if @open.is_empty() {
       <p class="empty">

@@ -1,0 +1,116 @@
+// Where a host posts a contest. Its target can be typed, clicked out or started from a shape.
+import router
+import ../../src/account
+import ../../src/contests
+import /share/contest { BarPrice, Challenge, Notice, Remarks, Title }
+import /share/geometry { Point }
+import /share/target { Target }
+import ./drawing/frame { whole_board }
+import ./drawing/sheet { Line, Sheet }
+import ./layout { Field, Shell }
+import ./target_text { Shape, read_corners, read_spots, with_spot }
+
+view NewContestScreen() at "/post" in Shell {
+  live is_staff = await Server.account.is_staff()
+
+  <title>"Post a contest"</title>
+  <main class="flow">
+    <h1>"Post a contest"</h1>
+    if @is_staff {
+      <NewContestForm/>
+    } else {
+      <p>"Only a host can post a contest. An admin can make you one."</p>
+    }
+  </main>
+}
+
+view NewContestForm() {
+  var typed = ""
+  var is_loop = true
+
+  fn post(title: Title, brief: Remarks, points: Text, bar_price: BarPrice, deadline: Moment?) {
+    target = Target { corners: read_corners(points), is_loop: @is_loop }
+    number =
+      await Server.contests.post(Challenge { target, bar_price }, Notice { title, brief, deadline })
+    router.push("/contests/{number}")
+  }
+
+  <form class="stage-and-side" key={1} on.submit={await post(form)}>
+    <div class="stack">
+      <TargetPicker typed={edit @typed} is_loop={@is_loop}/>
+      <div class="row" role="group" aria-label="Ready-made shapes">
+        <span class="muted">"Start from"</span>
+        for shape in Shape.all {
+          <button
+            type="button"
+            class="small"
+            on.click={(@typed, @is_loop) = (shape.text(), shape.is_loop)}
+          >
+            {shape.label}
+          </button>
+        }
+      </div>
+    </div>
+    <div class="stack">
+      <Field label="Title" name="title" required autocomplete="off"/>
+      <label>"Brief" <textarea name="brief" rows="2"></textarea></label>
+      <div>
+        <label>
+          "Points"
+          <textarea
+            class="points"
+            name="points"
+            placeholder="140, 180"
+            value={edit @typed}
+          ></textarea>
+        </label>
+        <small class="muted">
+          "Put x and y on each line, in millimeters, or click on the board."
+        </small>
+      </div>
+      <label>
+        <input type="checkbox" checked={edit @is_loop}/> "Join the last point to the first"
+      </label>
+      <div>
+        <Field label="Price of a bar" name="bar_price" inputmode="decimal" value="0.10" required/>
+        <small class="muted">"Each bar adds this many millimeters to an entry's score."</small>
+      </div>
+      <Field label="Deadline, if any" name="deadline" type="datetime-local"/>
+      <footer>
+        <p class="muted">"The points and the price can't be changed afterward."</p>
+        <button class="primary">"Post contest"</button>
+      </footer>
+    </div>
+  </form>
+}
+
+// Draws what has been typed so far, and adds a point wherever the board is clicked.
+view TargetPicker(edit typed: Text, is_loop: Bool) {
+  live corners = (read_spots(@typed) catch _ { [] }).map(spot => spot.point())
+  live path = if is_loop and @corners.first() is some(start) {
+    @corners + [start]
+  } else {
+    @corners
+  }
+
+  fn add_point(point: Point) {
+    spot = Point { x: point.x.round(), y: point.y.round() }.spot() else return
+    @typed = with_spot(@typed, spot)
+  }
+
+  <Sheet
+    frame={whole_board}
+    role="img"
+    aria-label="The target"
+    style.cursor="crosshair"
+    on.click={add_point(whole_board.point_at(event.x, event.y, event.width))}
+  >
+    <Line class="target" points={@path}/>
+    for i, corner in @corners key i {
+      <g class="corner" transform={whole_board.marker_at(corner)}>
+        <circle r="4"/>
+        <text x="7" y="-7">"{i + 1}"</text>
+      </g>
+    }
+  </Sheet>
+}

@@ -1,0 +1,58 @@
+import test_tabs { css }
+import time
+import server/scenarios
+import /share/geometry { Spot }
+import ../account { joined }
+import ../contests { new_host }
+import ../main { play }
+
+with scenarios, test_tabs
+
+test "a host types a target, is told of each mistake, and posts it" {
+  play(() => {
+    hal = new_host("hal")
+    tab = hal.open_tab("/")
+    tab.click("Post a contest")
+    tab.type("Title", "Ramp")
+    tab.type("Points", "100, 100\n500, 120")
+    tab.click("Join the last point to the first")
+    tab.type("Price of a bar", "0.5")
+    tab.type("Deadline, if any", "2027-02-01T12:00")
+    tab.click("Post contest")
+    expect tab.is_visible("Line 2 is off the board, which is 400 wide and 300 high.")
+
+    tab.type("Points", "100, 100\n200, 120.5")
+    expect tab.attribute(css(".target"), "points") == "100.00,100.00 200.00,120.50"
+    tab.click("Post contest")
+    expect tab.is_visible("That time has already passed.")
+
+    tab.type("Deadline, if any", "2027-04-01T12:00")
+    tab.click("Post contest")
+    expect tab.address() == "/contests/1"
+    posted = hal.send(Server.contests.one(1))
+    expect posted.challenge.target.corners == [Spot { x: 100, y: 100 }, Spot { x: 200, y: 120.5 }]
+    expect not posted.challenge.target.is_loop and posted.challenge.bar_price == 0.5
+    expect posted.notice.deadline == time.parse("2027-04-01T12:00:00Z")
+  })
+}
+
+test "a host starts from a shape, and adds a point by clicking on the board" {
+  play(() => {
+    tab = new_host("hal").open_tab("/post")
+    tab.click("Straight line")
+    tab.point_at("The target", 300.0, -90.0)
+    tab.pointer_down()
+    tab.pointer_up()
+    expect tab.value("Points") == "140, 180\n260, 180\n300.0, 90.0"
+    expect not tab.is_checked("Join the last point to the first")
+  })
+}
+
+test "a player isn't offered the form" {
+  play(() => {
+    tab = joined("ann").open_tab("/")
+    expect not tab.is_visible("Post a contest")
+    tab.visit("/post")
+    expect tab.is_visible("Only a host can post a contest. An admin can make you one.")
+  })
+}
