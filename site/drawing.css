@@ -18,3 +18,28 @@
 .sheet .trace { fill: none; stroke: var(--ink); stroke-width: 2.5 }
 .sheet.thumbnail { background: radial-gradient(var(--board), var(--blueprint)) }
 .sheet .corner { fill: var(--chalk); font-size: 12px }
+.sheet .gaps { stroke: #ffffff73; stroke-width: 1 }
+
+/* A machine. Its bars and markers are thinner and larger in a small drawing. */
+.stage { display: grid; grid-template-columns: minmax(0, 1fr); gap: 0.6rem; container-type: inline-size }
+.sheet .orbit { fill: none; stroke: #f2b54466; stroke-dasharray: 2 5; vector-effect: non-scaling-stroke }
+.sheet .bar { fill: none; stroke: #dbe7f7cc; stroke-width: var(--bar-width, 6) }
+.sheet .bar.plate { fill: #dbe7f722 }
+.sheet .bar.crank { stroke: var(--brass) }
+.sheet .pin circle { fill: var(--blueprint); stroke: var(--chalk); stroke-width: 2.5 }
+.sheet .pin.pen circle { fill: var(--ink) }
+.sheet .pin .stand { fill: #6e8fbd; stroke: #a9c3e6; stroke-width: 2 }
+.sheet .pin text { fill: var(--chalk); stroke: var(--board); stroke-width: 4; paint-order: stroke; font-size: 14px; font-weight: 600 }
+@container (width < 32rem) {
+  .sheet { --bar-width: 4 }
+  .sheet .marker { transform: scale(1.7) }
+}
+
+.crank-controls { display: flex; align-items: center; gap: 0.75rem }
+.crank-controls input { flex: 1; min-width: 0 }
+.crank-controls .angle { width: 2.6rem; text-align: end }
+.legend { display: flex; flex-wrap: wrap; align-items: center; gap: 0.4rem 1.25rem; color: var(--muted-foreground); font-size: 0.875rem }
+.legend > span::before { content: ""; display: inline-block; width: 1.5rem; margin-inline-end: 0.4rem; vertical-align: middle }
+.legend .key-target::before { border-top: 3px dashed light-dark(#3d86d6, var(--target)) }
+.legend .key-trace::before { border-top: 3px solid var(--ink) }
+.legend label { margin-inline-start: auto; font-weight: 400 }

@@ -24,7 +24,29 @@
 /* A drawing with a column beside it, which goes below it in a narrow window. */
 .stage-and-side { display: grid; grid-template-columns: minmax(0, 1fr) 22rem; gap: 1.75rem; align-items: start; max-width: none }
 @media (width < 60rem) { .stage-and-side { grid-template-columns: minmax(0, 1fr) } }
+.side-column { display: grid; grid-template-columns: minmax(0, 1fr); gap: 1.5rem }
+.side-column h2 { margin-bottom: 0.5rem; font-size: 1.05rem }
+.back { display: inline-flex; align-items: center; gap: 0.3rem; text-decoration: none }
+.prose { white-space: pre-line; overflow-wrap: anywhere }
+h1 { overflow-wrap: anywhere }
 textarea.points { height: 8rem; field-sizing: fixed; font-variant-numeric: tabular-nums }
+
+/* The miss, plus the bars, equals the score. */
+.score-card { display: grid; grid-template-columns: 1fr 1fr 1fr; margin: 0; border: 1px solid var(--border); border-radius: var(--radius); background: var(--card) }
+.score-card > div { position: relative; padding: 0.7rem 0.25rem; text-align: center; white-space: nowrap }
+.score-card > div + div::before { content: "+"; position: absolute; bottom: 0.9rem; inset-inline-start: -0.3rem; color: var(--muted-foreground) }
+.score-card > div:last-child::before { content: "=" }
+.score-card dt { color: var(--muted-foreground); font-size: 0.8rem }
+.score-card dd { margin: 0; font-size: 1.35rem; font-weight: 600; font-variant-numeric: tabular-nums }
+.score-card dd small { display: inline; font-size: 0.75rem; font-weight: 400 }
+.score-card > div:last-child dd { color: var(--primary-text) }
+
+.credits, .parts-list { display: grid; gap: 0.6rem; margin: 0; padding: 0; list-style: none }
+.credits li, .parts-list li { position: relative; display: flex; align-items: center; gap: 0.6rem; margin: 0; overflow-wrap: anywhere }
+.credits.chain li + li::before { content: ""; position: absolute; bottom: 100%; inset-inline-start: calc(1rem - 1px); height: 0.6rem; border-inline-start: 2px solid var(--muted-foreground) }
+.parts-list { font-size: 0.9rem }
+.tag { display: inline-grid; flex: none; place-items: center; width: 2rem; height: 1.6rem; border-radius: 0.8rem; background: var(--board); color: var(--chalk); font-size: 0.78rem }
+.tag.pen { background: var(--ink); color: var(--blueprint) }
 
 /* Signing in */
 .sign-in { width: 100%; max-width: 24rem; margin-inline: auto }

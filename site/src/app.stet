@@ -5,6 +5,7 @@ import site
 import ./layout { Layout }
 import ./account_screen
 import ./contests_screen
+import ./entry_screen
 import ./new_contest_screen
 import ./people_screen
 import ./reset_screens

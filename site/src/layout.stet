@@ -5,6 +5,7 @@ import router
 import widgets/dialog
 import widgets/toasts
 import ../../src/account
+import ../../src/contests { ShownContest }
 import ./sign_in { SignInAgain }
 
 // Goes around every screen, including the sign-in form.
@@ -60,6 +61,12 @@ view NavLink(section: Str, children: view(), ...a) {
 
 // Goes around the screens that are used without signing in.
 pub view Narrow(children: view()) in Layout { <main class="flow narrow">children()</main> }
+
+pub view BackLink(contest: ShownContest) {
+  <a class="back" href="/contests/{contest.number}">
+    <Icon name={icons.arrow_left}/>{contest.notice.title}
+  </a>
+}
 
 // An input and its label. If what's typed is refused, Stet puts the reason after the label, inside
 // the div.

@@ -1,6 +1,9 @@
 // The part of the board that a drawing shows.
 import /share/geometry
 import /share/geometry { Point }
+import /share/machine { Machine }
+import /share/motion { Run }
+import /share/target { Target }
 
 // Every drawing is three quarters as high as it's wide.
 const shape = 0.75
@@ -20,6 +23,14 @@ pub fn Frame.around(points: [Point]) -> Frame {
 
   width = max(20.0, max(high.x - low.x, (high.y - low.y) / shape))
   Frame { center: geometry.between(low, high, 0.5), width: width * 1.25 }
+}
+
+// Shows the target, and everywhere that the machine goes.
+pub fn Frame.fitting(machine: Machine, run: Run, target: Target) -> Frame {
+  var points = target.path() + machine.pivots.map(pivot => pivot.point())
+  for pose in run.poses { points.extend(pose.joints + [pose.crank]) }
+  if run.jam is some(jam) { points.extend(jam.pose.joints + [jam.pose.crank]) }
+  Frame.around(points)
 }
 
 pub fn Frame.height(self) -> F64 { @width * shape }

@@ -2,6 +2,7 @@
 import /share/geometry { Point, board_height, board_width }
 import /share/machine { Machine }
 import /share/motion
+import /share/scoring { Gap }
 import /share/target { Target }
 import ./frame { Frame }
 
@@ -45,7 +46,25 @@ view Rulers(frame: Frame) {
 }
 
 pub view Line(points: [Point], ...polyline) {
-  <polyline points={points.map(it => "{it.x.to_fixed(2)},{it.y.to_fixed(2)}").join(" ")} .../>
+  <polyline points={points.map(coordinates).join(" ")} .../>
+}
+
+// A hair for each of the distances that the miss is the average of.
+pub view Gaps(gaps: [Gap]) {
+  <path
+    class="gaps"
+    d={gaps.map(gap => "M{coordinates(gap.from)}L{coordinates(gap.to)}").join("")}
+  />
+}
+
+fn coordinates(point: Point) -> Text { "{point.x.to_fixed(2)},{point.y.to_fixed(2)}" }
+
+pub view Legend(edit shows_gaps: Bool) {
+  <div class="legend">
+    <span class="key-target">"Target"</span>
+    <span class="key-trace">"Pen's path"</span>
+    <label><input type="checkbox" role="switch" checked={edit @shows_gaps}/> "Show the gaps"</label>
+  </div>
 }
 
 // A small picture of a target, with what a machine draws over it.

@@ -1,0 +1,34 @@
+// A published machine at work on its target.
+import extra/zoomable { Zoomable }
+import /share/machine { Machine }
+import /share/motion
+import /share/scoring
+import /share/target { Target }
+import ./crank { CrankControls, crank }
+import ./frame { Frame }
+import ./linkage { Linkage }
+import ./sheet { Gaps, Legend, Line, Sheet }
+
+pub view Player(machine: Machine, target: Target, label: Str) {
+  live run = motion.turn(machine)
+  live trace = @run.trace(machine)
+  live path = target.path()
+  live frame = Frame.fitting(machine, @run, target)
+  live turning = crank(jam_angle: none, starts_turning: true)
+  var shows_gaps = false
+
+  <div class="stage">
+    <Zoomable label={label}>
+      <Sheet frame={@frame} role="img" aria-label={label}>
+        if @shows_gaps { <Gaps gaps={scoring.gaps(@trace, target)}/> }
+        <Line class="target" points={@path}/>
+        <Line class="trace" points={@trace}/>
+        if @run.poses.get(@turning.angle) is some(pose) {
+          <Linkage machine={machine} pose={pose} frame={@frame}/>
+        }
+      </Sheet>
+    </Zoomable>
+    <CrankControls crank={@turning}/>
+    <Legend shows_gaps={edit @shows_gaps}/>
+  </div>
+}

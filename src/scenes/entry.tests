@@ -1,0 +1,76 @@
+import test_tabs { css }
+import server/scenarios { wait }
+import /share/machine { compass, lambda }
+import ../account { joined }
+import ../contests { new_host, post_square }
+import ../credits { improve }
+import ../entries { enter }
+import ../main { play }
+
+with scenarios, test_tabs
+
+test "an entry shows its rank, its sum, its whole chain of credit and its copies" {
+  play(() => {
+    contest = post_square(new_host("hal"))
+    (ann, bo, cy) = (joined("ann"), joined("bo"), joined("cy"))
+    second = improve(bo, enter(ann, contest, compass(20), "First"), contest, compass(55), "Second")
+    third = improve(cy, second, contest, compass(50), "Third")
+    _ = improve(ann, third, contest, lambda(), "Fourth")
+
+    tab = bo.open_tab("/entries/{third}")
+    expect tab.has_text(css("hgroup"), "Rank 2 · Published by cy on Mar 1, 2027")
+    expect tab.texts(css(".score-card dt")) == ["Miss", "1 bar at 0.25", "Score"]
+    expect tab.texts(css(".score-card dd")) == ["6.19 mm", "0.25", "6.44"]
+    expect tab.texts(css("[aria-label='Earlier designs'] p")) == ["Second by bo", "First by ann"]
+    expect tab.texts(css("[aria-label=Copies] p")) == ["Fourth by ann"]
+
+    tab.click("First")
+    expect tab.is_visible("Nothing. This is an original design.")
+  })
+}
+
+test "an entry's parts are listed, and drawn where they are at each angle" {
+  play(() => {
+    ann = joined("ann")
+    tab = ann.open_tab("/entries/{enter(ann, post_square(new_host("hal")), lambda(), "Lambda")}")
+    expect tab.texts(css(".parts-list span")) == [
+      "Pivot at 100.0, 100.0",
+      "Pivot at 180.0, 100.0",
+      "Crank, 40.0 from P1",
+      "100.0 from C and 100.0 from P2, on the left",
+      "200.0 from C and 100.0 from J1, on the left, with the pen",
+    ]
+    expect tab.texts(css(".score-card dd"))[1] == "1.25"
+
+    // At 180°, the triangles' sides are 60, 80 and 100.
+    tab.type("Crank angle", "180")
+    expect tab.attribute(css(".bar.crank"), "points") == "100.00,100.00 60.00,100.00"
+    expect tab.attribute(css(".bar:not(.crank, .plate)"), "points")
+      == "60.00,100.00 120.00,180.00 180.00,100.00"
+    expect tab.attribute(css(".bar.plate"), "points") == "60.00,100.00 180.00,260.00 120.00,180.00"
+    expect (tab.attribute(css(".pin.pen"), "transform") else "").starts_with(
+      "translate(180.00 260.00)"
+    )
+    expect (tab.attribute(css(".trace"), "points") else "").words().list()[90] == "260.00,260.00"
+  })
+}
+
+test "the crank turns by itself, until it's stopped" {
+  play(() => {
+    ann = joined("ann")
+    tab = ann.open_tab("/entries/{enter(ann, post_square(new_host("hal")), lambda(), "Lambda")}")
+    tab.click("Stop the crank")
+    tab.type("Crank angle", "320")
+    wait(1s)
+    expect tab.texts(css(".angle")) == ["320°"]
+    tab.click("Turn the crank")
+    wait(1s)
+    expect 35 <= (tab.value("Crank angle").to_int() else 0) <= 45
+  })
+}
+
+test "an entry that doesn't exist says so" {
+  play(() => {
+    expect joined("ann").open_tab("/entries/7").is_visible("There's no such entry.")
+  })
+}
