@@ -23,7 +23,8 @@
 
 /* A drawing with a column beside it, which goes below it in a narrow window. */
 .stage-and-side { display: grid; grid-template-columns: minmax(0, 1fr) 22rem; gap: 1.75rem; align-items: start; max-width: none }
-@media (width < 60rem) { .stage-and-side { grid-template-columns: minmax(0, 1fr) } }
+.contest-columns { display: grid; grid-template-columns: minmax(0, 5fr) minmax(0, 6fr); gap: 2rem; align-items: start }
+@media (width < 60rem) { .stage-and-side, .contest-columns { grid-template-columns: minmax(0, 1fr) } }
 .side-column { display: grid; grid-template-columns: minmax(0, 1fr); gap: 1.5rem }
 .side-column h2 { margin-bottom: 0.5rem; font-size: 1.05rem }
 .back { display: inline-flex; align-items: center; gap: 0.3rem; text-decoration: none }
@@ -47,6 +48,18 @@ textarea.points { height: 8rem; field-sizing: fixed; font-variant-numeric: tabul
 .parts-list { font-size: 0.9rem }
 .tag { display: inline-grid; flex: none; place-items: center; width: 2rem; height: 1.6rem; border-radius: 0.8rem; background: var(--board); color: var(--chalk); font-size: 0.78rem }
 .tag.pen { background: var(--ink); color: var(--blueprint) }
+
+/* A contest's entries. */
+.rank { display: inline-grid; place-items: center; min-width: 1.75rem; height: 1.75rem; border-radius: 1rem; font-weight: 600 }
+.rank[data-rank="1"] { background: #f2c14e; color: #3d2c00 }
+.rank[data-rank="2"] { background: #cfd6df; color: #242b33 }
+.rank[data-rank="3"] { background: #e0a878; color: #3f2208 }
+.entry-cell { display: flex; align-items: center; gap: 0.75rem; padding-block: 0.2rem; overflow-wrap: anywhere }
+.entry-cell small { display: block }
+.entry-cell .sheet { flex: none; width: 4rem; border-radius: 0.3rem }
+.entry-cell .sheet :is(.target, .trace) { stroke-width: 1.25; stroke-dasharray: none }
+.family-tree { max-height: 70vh }
+.corners { columns: 8rem; color: var(--muted-foreground); font-variant-numeric: tabular-nums; list-style-position: inside; padding: 0 }
 
 /* Signing in */
 .sign-in { width: 100%; max-width: 24rem; margin-inline: auto }

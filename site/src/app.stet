@@ -4,6 +4,7 @@ import calls { CallError }
 import site
 import ./layout { Layout }
 import ./account_screen
+import ./contest_screen
 import ./contests_screen
 import ./entry_screen
 import ./new_contest_screen

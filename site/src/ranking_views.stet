@@ -1,0 +1,66 @@
+// Two ways to look at a contest's entries: by rank, and by who copied whom.
+import router
+import extra/data_table { DataTable }
+import extra/tree_view
+import extra/viewers/trees
+import ../../src/standings { Standing }
+import /share/target { Target }
+import ./drawing/sheet { Thumbnail }
+
+pub view RankingTable(standings: List<Standing>, target: Target) {
+  live columns = [
+    data_table.column("rank", "Rank", cell_class: "card-top", searchable: false),
+    data_table.column("title", "Entry", cell_class: "wrap card-top", also_shows: ["designer"]),
+    data_table.column("miss", "Miss", searchable: false),
+    data_table.column("bars", "Bars", searchable: false),
+    data_table.column("score", "Score", searchable: false),
+  ]
+  live table = data_table.table(standings, it => "{it.number}", @columns, default_sort: "rank")
+
+  <DataTable table={@table} label="Ranking" empty="Nobody has entered yet.">
+    view cell(standing, field) {
+      match field {
+        "rank" => <span class="rank" data-rank={standing.rank}>"{standing.rank}"</span>
+        "title" => <EntryCell standing={standing} target={target}/>
+        "miss" => "{standing.miss}"
+        "bars" => "{standing.bars}"
+        else => <b>"{standing.score}"</b>
+      }
+    }
+  </DataTable>
+}
+
+view EntryCell(standing: Standing, target: Target) {
+  <div class="entry-cell">
+    <Thumbnail target={target} machine={standing.machine}/>
+    <div>
+      <a class="row-link" href="/entries/{standing.number}">{standing.title}</a>
+      <small class="muted">
+        {standing.designer}
+        if standing.is_mine { " (you)" }
+      </small>
+    </div>
+  </div>
+}
+
+// Each copy is under the entry that it was made from, if that's in this contest.
+pub view FamilyTree(standings: List<Standing>) {
+  live outline = trees.from_records(
+    standings.sorted_by(it => it.number),
+    it => trees.Item {
+      id: "{it.number}",
+      label: "{it.title} by {it.designer}",
+      detail: "{it.score}",
+      starts_open: true,
+    },
+    it => it.source.map(source => "{source}"),
+  )
+  live tree =
+    tree_view.tree(@outline, selects_branches: true, on.select: router.push("/entries/{value}"))
+
+  if standings.is_empty() {
+    <p class="empty">"Each copy will show here, under the entry that it was made from."</p>
+  } else {
+    <tree_view.Rows tree={@tree} label="Family tree" class="family-tree"/>
+  }
+}
