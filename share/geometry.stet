@@ -50,3 +50,7 @@ pub fn to_mm(length: F64) -> Mm { Mm.units((length * 10.0).round().to_int_clampe
 pub fn Point.spot(self) -> Spot? {
   Spot { x: try BoardX.of(to_mm(@x)), y: try BoardY.of(to_mm(@y)) }
 }
+
+pub fn Point.nearest_spot(self) -> Spot {
+  Spot { x: to_mm(@x.clamp(0.0, board_width)), y: to_mm(@y.clamp(0.0, board_height)) }
+}
