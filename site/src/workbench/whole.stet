@@ -1,0 +1,100 @@
+// Changes to a whole machine, which move, turn or resize its drawing and keep the drawing's shape.
+import /share/geometry { Point, Spot, to_float, to_mm }
+import /share/machine { Bar, Joint, Length, Machine }
+import /share/motion
+import /share/target { Target }
+import ../drawing/frame { Frame }
+
+pub table Change | label: Str         | degrees: F64 | scale: F64 {
+  turn_left      | "Turn left by 5°"  | 5.0          | 1.0
+  turn_right     | "Turn right by 5°" | -5.0         | 1.0
+  enlarge        | "Enlarge by 5%"    | 0.0          | 1.05
+  shrink         | "Shrink by 5%"     | 0.0          | 0.95
+  mirror         | "Mirror"           | 0.0          | 1.0
+}
+
+// The drawing's middle stays where it is. Like the other functions here, this returns none if a
+// pivot would leave the board, or a bar would be too long or too short.
+pub fn apply(machine: Machine, change: Change) -> Machine? {
+  middle = frame_of_drawing(machine).center
+  if change is :mirror { return mirrored(machine, middle.x) }
+  with_pivots(
+    try resized(machine, change.scale),
+    point => swung(point, middle, change.degrees, change.scale),
+  )
+}
+
+pub fn shifted(machine: Machine, dx: F64, dy: F64) -> Machine? {
+  with_pivots(machine, point => Point { x: point.x + dx, y: point.y + dy })
+}
+
+// A four-bar linkage whose drawing is about the target's size and lies over it, if that fits.
+pub fn starter_for(target: Target) -> Machine {
+  (wanted, drawn) = (Frame.around(target.path()), frame_of_drawing(four_bar))
+  scale = (wanted.width / drawn.width).clamp(0.3, 1.2)
+  (dx, dy) = (wanted.center.x - drawn.center.x, wanted.center.y - drawn.center.y)
+  sized = resized(four_bar, scale) else return four_bar
+  [0.0, 180.0, 90.0, 270.0]
+      .filter_map(degrees => with_pivots(sized, point => {
+        turned = swung(point, drawn.center, degrees, scale)
+        Point { x: turned.x + dx, y: turned.y + dy }
+      }))
+      .first()
+    else four_bar
+}
+
+const four_bar = Machine {
+  pivots: [Spot { x: 170, y: 70 }, Spot { x: 250, y: 70 }],
+  crank: 30,
+  joints: [
+    Joint {
+      first: Bar { anchor: :crank, length: 80 },
+      second: Bar { anchor: :pivot(1), length: 65 },
+      side: :left,
+    },
+    Joint {
+      first: Bar { anchor: :crank, length: 90 },
+      second: Bar { anchor: :joint(0), length: 55 },
+      side: :left,
+    },
+  ],
+  pen: :joint(1),
+}
+
+fn frame_of_drawing(machine: Machine) -> Frame {
+  trace = motion.turn(machine).trace(machine)
+  Frame.around(if trace.is_empty() { [machine.pivots[0].point()] } else { trace })
+}
+
+fn swung(point: Point, about: Point, degrees: F64, scale: F64) -> Point {
+  (x, y) = ((point.x - about.x) * scale, (point.y - about.y) * scale)
+  (cos, sin) = (degrees.to_radians().cos(), degrees.to_radians().sin())
+  Point { x: about.x + x * cos - y * sin, y: about.y + x * sin + y * cos }
+}
+
+fn with_pivots(machine: Machine, move: fn(Point) -> Point) -> Machine? {
+  var pivots = List<Spot>()
+  for pivot in machine.pivots { pivots.push(try move(pivot.point()).spot()) }
+  Machine { ..machine, pivots }
+}
+
+fn resized(machine: Machine, scale: F64) -> Machine? {
+  var joints = copy machine.joints
+  for edit joint in joints {
+    joint.first.length = try scaled(joint.first.length, scale)
+    joint.second.length = try scaled(joint.second.length, scale)
+  }
+
+  Machine { ..machine, crank: try scaled(machine.crank, scale), joints }
+}
+
+fn scaled(length: Length, scale: F64) -> Length? { Length.of(to_mm(to_float(length) * scale)) }
+
+fn mirrored(machine: Machine, axis: F64) -> Machine? {
+  joints = machine.joints.map(joint => Joint {
+    ..joint,
+    side: if joint.side is :left { :right } else { :left },
+  })
+
+  with_pivots(Machine { ..machine, joints }, point => Point { x: 2.0 * axis - point.x, y: point.y })
+}

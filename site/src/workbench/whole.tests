@@ -1,0 +1,43 @@
+import /share/geometry { distance }
+import /share/machine { compass, lambda }
+import /share/target { square }
+
+test "enlarging scales every bar, and the gap between the pivots" {
+  larger = apply(lambda(), :enlarge) else never
+  expect larger.crank == 42 and larger.joints.map(it => it.first.length) == [105, 210]
+  expect larger.joints.map(it => it.second.length) == [105, 105]
+  expect larger.pivots[1].x - larger.pivots[0].x == 84
+}
+
+test "turning left lifts the pivot that's on the right" {
+  turned = apply(lambda(), :turn_left) else never
+  expect (to_float(turned.pivots[1].y - turned.pivots[0].y) - 6.97).abs() <= 0.1
+  expect turned.joints == lambda().joints
+}
+
+test "mirroring swaps the pivots' places and the joints' sides" {
+  // The lambda's drawing is symmetric about P2.
+  flipped = apply(lambda(), :mirror) else never
+  expect flipped.pivots == [Spot { x: 260, y: 100 }, Spot { x: 180, y: 100 }]
+  expect flipped.joints.all(it => it.side is :right)
+}
+
+test "no change moves the drawing's middle far" (change: Change) {
+  changed = apply(four_bar, change) else never
+  expect distance(frame_of_drawing(changed).center, frame_of_drawing(four_bar).center) < 1.5
+}
+
+test "a change that would break a limit isn't made" {
+  expect shifted(lambda(), 220.0, -100.0)?.pivots == [Spot { x: 320, y: 0 }, Spot { x: 400, y: 0 }]
+  expect shifted(lambda(), 220.1, 0.0) is none
+  expect apply(compass(300), :enlarge) is none and apply(compass(2), :shrink) is none
+}
+
+test "the starter is drawn over its target" {
+  expect distance(frame_of_drawing(starter_for(square)).center, Point { x: 200.0, y: 150.0 }) < 0.5
+}
+
+test "the starter goes round, whatever the target" (a: Spot, b: Spot) {
+  if a == b { return }
+  expect motion.turn(starter_for(Target { corners: [a, b], is_loop: false })).jam is none
+}
