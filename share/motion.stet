@@ -119,6 +119,11 @@ fn cause_of_jam(machine: Machine, pose: Pose, joint: Joint) -> Cause {
   if distance(a, b) > longer { :too_far_apart } else { :too_close }
 }
 
+// From a jam's angle on, this is the pose that the machine is stuck in.
+pub fn Run.pose_at(self, angle: Int) -> Pose {
+  @poses.get(angle) else (@jam?.pose else panic("only a jam cuts a run short"))
+}
+
 // The line that the pen has drawn. It ends where it began, unless the machine jams.
 pub fn Run.trace(self, machine: Machine) -> List<Point> {
   @poses.map(pose => place_of(machine, pose, machine.pen))

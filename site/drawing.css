@@ -5,6 +5,7 @@
   --chalk: #e9f1fc;
   --target: #8fc4ff;
   --ink: #ff8a70;
+  --jam: #ff5470;
   --brass: #f2b544;
 }
 
@@ -26,6 +27,8 @@
 .sheet .bar { fill: none; stroke: #dbe7f7cc; stroke-width: var(--bar-width, 6) }
 .sheet .bar.plate { fill: #dbe7f722 }
 .sheet .bar.crank { stroke: var(--brass) }
+.sheet .bar.loose { stroke: var(--jam); opacity: 0.8 }
+.sheet .stuck .pin circle { stroke: var(--jam) }
 .sheet .pin circle { fill: var(--blueprint); stroke: var(--chalk); stroke-width: 2.5 }
 .sheet .pin.pen circle { fill: var(--ink) }
 .sheet .pin .stand { fill: #6e8fbd; stroke: #a9c3e6; stroke-width: 2 }

@@ -1,5 +1,6 @@
 @import "stet/look";
 @import "./drawing.css";
+@import "./workbench.css";
 
 @palette { color: #1f5aa6; gray: warm }
 

@@ -11,6 +11,7 @@ import ./new_contest_screen
 import ./people_screen
 import ./reset_screens
 import ./sign_in { SignInForm }
+import ./workbench/screen
 
 const config = site.Config {}
 

@@ -1,6 +1,9 @@
 // One contest: its target, its ranking, and the machine that's in the lead.
+import icons { Icon }
+import router
 import widgets/tabs
 import ../../src/contests { ShownContest }
+import ../../src/drafts
 import ../../src/entries
 import ../../src/standings { Standing }
 import ./contest_status { ContestStatus }
@@ -9,6 +12,7 @@ import ./drawing/player { Player }
 import ./drawing/sheet { Line, Sheet }
 import ./layout { Shell }
 import ./ranking_views { FamilyTree, RankingTable }
+import ./workbench/whole { starter_for }
 
 table Tab | label: Str {
   ranking | "Ranking"
@@ -27,6 +31,17 @@ view ContestScreen(number: Int, edit tab: Tab = :ranking) at "/contests/{number}
         <h1>{@contest.notice.title}</h1>
         <p class="row">"Hosted by {@contest.host}" <ContestStatus contest={@contest}/></p>
       </hgroup>
+      if @contest.is_open {
+        <button
+          class="primary"
+          on.click={
+            id = await Server.drafts.start(number, starter_for(@target))
+            router.push("/drafts/{id}")
+          }
+        >
+          <Icon name={icons.wrench}/>"Design a machine"
+        </button>
+      }
     </header>
     if not @contest.notice.brief.is_blank() { <p class="prose">{@contest.notice.brief}</p> }
     <div class="contest-columns">

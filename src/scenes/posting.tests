@@ -16,6 +16,10 @@ test "a host types a target, is told of each mistake, and posts it" {
     tab.type("Title", "Ramp")
     tab.type("Points", "100, 100\n500, 120")
     tab.click("Join the last point to the first")
+    tab.type("Price of a bar", "11")
+    tab.click("Post contest")
+    expect tab.is_visible("Enter a price from 0 to 10.")
+
     tab.type("Price of a bar", "0.5")
     tab.type("Deadline, if any", "2027-02-01T12:00")
     tab.click("Post contest")

@@ -23,9 +23,7 @@ pub view Player(machine: Machine, target: Target, label: Str) {
         if @shows_gaps { <Gaps gaps={scoring.gaps(@trace, target)}/> }
         <Line class="target" points={@path}/>
         <Line class="trace" points={@trace}/>
-        if @run.poses.get(@turning.angle) is some(pose) {
-          <Linkage machine={machine} pose={pose} frame={@frame}/>
-        }
+        <Linkage machine={machine} pose={@run.pose_at(@turning.angle)} frame={@frame}/>
       </Sheet>
     </Zoomable>
     <CrankControls crank={@turning}/>

@@ -1,0 +1,89 @@
+// The machine that's on the workbench. Each change is a step to undo, and is saved at once.
+import calls { CallError, Edit }
+import router
+import extra/undo
+import ../../../src/drafts
+import /share/machine { Machine }
+
+// `stored` is the machine that the server has.
+pub helper editor(draft_id: Text, stored: Machine) {
+  pub var machine = stored
+  var history = undo.History<Machine>.new(max_steps: 200)
+
+  // What the server had when this tab last agreed with it.
+  var base = stored
+
+  // Why the last save failed.
+  pub var problem: CallError? = none
+
+  pub live is_saved = @machine == @base and not save.running
+  pub live can_undo = @history.can_undo()
+  pub live can_redo = @history.can_redo()
+
+  task follow_other_tabs {
+    restart on stored
+
+    if @is_saved and stored != @base { use_stored() }
+  }
+
+  task guard_unsaved_work {
+    run while @problem is not none
+
+    await router.ask_before_leaving("Your latest changes haven't been saved. Leave anyway?")
+  }
+
+  pub fn change(changed: Machine) {
+    @history.change(edit @machine, it => { it = changed })
+    save()
+  }
+
+  pub fn undo() {
+    if @history.undo(edit @machine) { save() }
+  }
+
+  pub fn redo() {
+    if @history.redo(edit @machine) { save() }
+  }
+
+  // These two settle a clash with another tab.
+  pub fn use_stored() {
+    @history.record(@machine)
+    (@machine, @base, @problem) = (stored, stored, none)
+  }
+
+  pub fn keep_mine() {
+    @base = stored
+    save()
+  }
+
+  // Changes that are made while one is on its way go together in the next.
+  pub action save() {
+    skip if running
+
+    @problem = none
+    while @machine != @base {
+      sent = @machine
+      await Server.drafts.save(draft_id, Edit.of(@base, sent)) catch failure {
+        @problem = failure
+        return
+      }
+
+      @base = sent
+    }
+  }
+}
+
+pub view SaveProblem(editor: editor) {
+  if editor.problem is some(problem) {
+    <div class="alert warning save-problem" role="alert">
+      if problem.code == "changed_elsewhere" {
+        <p>"This draft has been changed in another tab, so your change wasn't saved."</p>
+        <button class="small" on.click={editor.keep_mine()}>"Keep this one"</button>
+        <button class="small" on.click={editor.use_stored()}>"Use the other"</button>
+      } else {
+        <p>{problem.message}</p>
+        <button class="small" on.click={editor.save()}>"Save again"</button>
+      }
+    </div>
+  }
+}

@@ -1,0 +1,28 @@
+/* The drawing stays in sight, and fits the window's height, while the parts scroll beside it. */
+@media (width >= 60rem) {
+  .workbench .stage-and-side { grid-template-columns: minmax(0, max(30rem, (100dvh - 16.5rem) * 4 / 3)) minmax(22rem, 1fr) }
+  .workbench .stage { position: sticky; top: 4.25rem }
+}
+main.workbench { padding-top: 1rem }
+.workbench > header + * { margin-top: 1rem }
+.workbench .side-column { gap: 0.75rem }
+.workbench [role=status].stack { --gap: 0.5rem }
+
+/* It keeps its height, so that the fields below don't move as the verdict changes. */
+.verdict { display: flex; align-items: center; min-height: 4.25rem; margin: 0 }
+.save-problem { display: flex; flex-wrap: wrap; align-items: center; gap: 0.5rem }
+.save-problem p { flex: 1 1 16rem; margin: 0 }
+
+.parts { outline: none }
+.parts > header { display: flex; align-items: center; justify-content: space-between; margin-block: 0.75rem 0.4rem }
+.parts > header h2 { margin: 0 }
+.part { display: grid; grid-template-columns: auto minmax(0, 1fr) 3.75rem; gap: 0.6rem; align-items: start; padding: 0.4rem; border-top: 1px solid var(--border) }
+.part.jammed { background: color-mix(in srgb, var(--destructive) 9%, transparent) }
+.part > .tag { margin-top: 0.2rem }
+.part > div:not(.part-buttons) { display: grid; gap: 0.3rem }
+.part .fields { display: grid; grid-template-columns: 1fr 1fr; gap: 0.6rem; align-items: center }
+.part label { display: flex; align-items: center; gap: 0.4rem; min-width: 0; color: var(--muted-foreground); font-weight: 400 }
+.part :is(input, select) { flex: 1; width: 100%; min-width: 0; color: var(--foreground); font-variant-numeric: tabular-nums }
+.fixed-anchor { color: var(--muted-foreground) }
+.part-buttons { display: flex; justify-content: end; margin-top: 0.15rem }
+.part-buttons [aria-pressed=true] { background: var(--ink); color: var(--blueprint) }

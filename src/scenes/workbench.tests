@@ -1,0 +1,168 @@
+import calls { Edit }
+import test_tabs { BrowserTab, css }
+import server/scenarios { TestClient, becomes_true, wait }
+import /share/machine { Machine, compass, four_bar, joint, lambda }
+import ../account { joined }
+import ../contests { new_host, post_square }
+import ../drafts
+import ../entries { enter }
+import ../main { play }
+
+with scenarios, test_tabs
+
+// Returns Ann, and her tab with this machine on its workbench. The target is the square.
+pub fn open_workbench(machine: Machine) -> (TestClient, BrowserTab) {
+  (contest, ann) = (post_square(new_host("hal")), joined("ann"))
+  tab = ann.open_tab("/drafts/{ann.send(Server.drafts.start(contest, machine))}")
+  (ann, tab)
+}
+
+pub fn saved_machine(owner: TestClient) -> Machine {
+  copy owner.send(Server.drafts.mine())[0].machine
+}
+
+pub fn set(tab: BrowserTab, field: Str, text: Str) {
+  tab.type(field, text)
+  tab.press("enter")
+}
+
+fn verdict(tab: BrowserTab) -> Text { copy tab.texts(css(".verdict"))[0] }
+
+test "a new design starts as a four-bar linkage that goes round" {
+  play(() => {
+    tab = joined("ann").open_tab("/contests/{post_square(new_host("hal"))}")
+    tab.click("Design a machine")
+    expect tab.address().starts_with("/drafts/")
+    expect verdict(tab) == "It goes all the way round. It would take the lead."
+    expect tab.texts(css(".part .tag")) == ["P1", "P2", "C", "J1", "J2"]
+  })
+}
+
+test "a player enters Chebyshev's lambda by hand, and it's all there after a reload" {
+  play(() => {
+    (ann, tab) = open_workbench(compass(40))
+    tab.click("Add a pivot")
+    for (field, text) in [("P1 x", "100"), ("P1 y", "100"), ("P2 x", "180"), ("P2 y", "100")] {
+      set(tab, field, text)
+    }
+
+    tab.click("Add a joint")
+    tab.click("Add a joint")
+    for field in ["J1 first length", "J1 second length", "J2 second length"] {
+      set(tab, field, "100")
+    }
+
+    set(tab, "J2 first length", "200")
+    expect tab.is_visible("Saved") and saved_machine(ann) == lambda()
+    tab.reload()
+    expect tab.value("J2 first length") == "200.0"
+  })
+}
+
+test "the score and the rank follow each change" {
+  play(() => {
+    (_, tab) = open_workbench(compass(20))
+    bo = joined("bo")
+    _ = (enter(bo, 1, compass(50), "Snug"), enter(bo, 1, compass(5), "Tiny"))
+    wait(2s)
+    set(tab, "Crank length", "50")
+    expect tab.texts(css(".score-card dd")) == ["6.19 mm", "0.25", "6.44"]
+    expect verdict(tab)
+      == "It goes all the way round. It would rank 2 of 3. The score to beat is 6.44."
+    set(tab, "Crank length", "55")
+    expect verdict(tab) == "It goes all the way round. It would take the lead."
+    tab.click("Show the gaps")
+    expect (tab.attribute(css(".gaps"), "d") else "").bytes.count(byte => byte == 'M') == 400
+  })
+}
+
+test "a jam is reported with its angle and joint, and the crank stops there" {
+  play(() => {
+    (_, tab) = open_workbench(four_bar(60, 100, 100, 80))
+    for field in ["J1 first length", "J1 second length"] { set(tab, field, "50") }
+    expect verdict(tab)
+      == "J1 jams at 90°. C and P2 are too far apart for its bars. Try longer ones."
+    expect tab.texts(css(".score-card dd")) == ["–", "0.75", "–"]
+    expect tab.texts(css(".jammed .tag")) == ["J1"]
+    tab.click("Turn the crank")
+    wait(3s)
+    expect tab.texts(css(".angle")) == ["90°"] and tab.is_visible("Turn the crank")
+    expect tab.attribute(css(".loose.first"), "points") == "100.00,160.00 140.00,130.00"
+    expect tab.attribute(css(".loose.second"), "points") == "180.00,100.00 140.00,130.00"
+  })
+}
+
+test "a joint's side, anchors and pen can be changed, and a point that's needed stays" {
+  play(() => {
+    (ann, tab) = open_workbench(lambda())
+    tab.click("Remove J1")
+    expect tab.is_visible("J1 can't be removed. J2 hangs from it.")
+    tab.click("Remove J2")
+    tab.type("J1 side", "right")
+    expect saved_machine(ann) == four_bar(40, 100, 100, 80, :right)
+    tab.type("J1 first anchor", "P2")
+    tab.click("Put the pen on C")
+    expect saved_machine(ann).joints == [joint(:pivot(1), 100, :crank, 100, :left)]
+    expect saved_machine(ann).pen == :crank
+  })
+}
+
+test "a length that's out of range is explained, and isn't saved" {
+  play(() => {
+    (ann, tab) = open_workbench(compass(50))
+    set(tab, "Crank length", each("300.1", "1.9", "50.25", ""))
+    expect tab.is_visible("Crank length has to be from 2.0 to 300.0, to one decimal place.")
+    expect tab.value("Crank length") == "50.0" and saved_machine(ann) == compass(50)
+  })
+}
+
+// ## Saving
+
+test "changes are saved once and in order, whatever the network does" {
+  play(() => {
+    (ann, tab) = open_workbench(compass(50))
+    tab.set_network(each(:lost_request(1), :lost_reply(1), :late_request(3s), :repeat(5s)))
+    for length in ["51", "52", "53"] { set(tab, "Crank length", length) }
+    wait(45s)
+    expect tab.is_visible("Saved") and tab.value("Crank length") == "53.0"
+    expect saved_machine(ann) == compass(53)
+  })
+}
+
+test "work that's done in an outage stays on the screen, and can be saved afterward" {
+  play(() => {
+    (ann, tab) = open_workbench(compass(50))
+    tab.set_network(:offline)
+    set(tab, "Crank length", "60")
+    wait(1m)
+    expect tab.is_visible("Not saved") and tab.value("Crank length") == "60.0"
+    tab.set_network(:ok)
+    tab.click("Save again")
+    expect tab.is_visible("Saved") and saved_machine(ann) == compass(60)
+  })
+}
+
+test "a second tab follows the first" {
+  play(() => {
+    (ann, laptop) = open_workbench(compass(50))
+    phone = ann.open_tab(laptop.address(), browser: "phone")
+    set(laptop, "Crank length", "60")
+    expect becomes_true(5s, () => phone.value("Crank length") == "60.0")
+  })
+}
+
+test "if two tabs change a draft at once, the later one asks which to keep" {
+  play(() => {
+    (ann, laptop) = open_workbench(compass(50))
+    phone = ann.open_tab(laptop.address(), browser: "phone")
+    phone.set_network(:late_request(2s))
+    set(phone, "Crank length", "70")
+    set(laptop, "Crank length", "60")
+    wait(5s)
+    phone.set_network(:ok)
+    expect saved_machine(ann) == compass(60) and phone.is_visible("Not saved")
+    (choice, kept) = each(("Keep this one", compass(70)), ("Use the other", compass(60)))
+    phone.click(choice)
+    expect saved_machine(ann) == kept and phone.value("Crank length") == "{kept.crank}"
+  })
+}
