@@ -56,6 +56,9 @@ pub fn turn(machine: Machine) -> Run {
   Run { poses, jam: none }
 }
 
+// The machine at one angle, whether or not its crank could get there. It may lack later joints.
+pub fn set_up_at(machine: Machine, angle: Int) -> Pose { assemble(machine, angle, previous: none) }
+
 // Places the joints in order, and stops at the first one that jams.
 fn assemble(machine: Machine, angle: Int, previous: Pose?) -> Pose {
   claim result.joints.size <= machine.joints.size

@@ -26,3 +26,10 @@ main.workbench { padding-top: 1rem }
 .fixed-anchor { color: var(--muted-foreground) }
 .part-buttons { display: flex; justify-content: end; margin-top: 0.15rem }
 .part-buttons [aria-pressed=true] { background: var(--ink); color: var(--blueprint) }
+
+.canvas { position: relative }
+.canvas .sheet { touch-action: none; cursor: move }
+.canvas .sheet :is(.pin circle, .trace) { cursor: grab }
+.canvas .pin circle:hover { stroke: var(--brass); stroke-width: 5 }
+.canvas.dragging .sheet, .canvas.dragging .sheet * { cursor: grabbing }
+.tools { position: absolute; top: 0.6rem; inset-inline-end: 0.6rem; display: flex; gap: 0.25rem }

@@ -1,4 +1,5 @@
 // The part of the board that a drawing shows.
+import extra/gestures { Motion }
 import /share/geometry
 import /share/geometry { Point }
 import /share/machine { Machine }
@@ -7,6 +8,9 @@ import /share/target { Target }
 
 // Every drawing is three quarters as high as it's wide.
 const shape = 0.75
+
+pub const narrowest = 20.0
+const widest = 4000.0
 
 // Both are in millimeters.
 pub data Frame { center: Point, width: F64 }
@@ -21,7 +25,7 @@ pub fn Frame.around(points: [Point]) -> Frame {
     high = Point { x: max(high.x, point.x), y: max(high.y, point.y) }
   }
 
-  width = max(20.0, max(high.x - low.x, (high.y - low.y) / shape))
+  width = max(narrowest, max(high.x - low.x, (high.y - low.y) / shape))
   Frame { center: geometry.between(low, high, 0.5), width: width * 1.25 }
 }
 
@@ -46,6 +50,21 @@ pub fn Frame.view_box(self) -> Text {
 pub fn Frame.point_at(self, x: F64, y: F64, pixels: F64) -> Point {
   scale = @width / pixels
   Point { x: @left() + x * scale, y: @bottom() + @height() - y * scale }
+}
+
+pub fn Frame.zoomed(self, scale: F64) -> Frame {
+  Frame { ..self, width: (@width / scale).clamp(narrowest, widest) }
+}
+
+// Pans and zooms, so that what was under the gesture stays under it.
+pub fn Frame.after(self, gesture: Motion, pixels: F64) -> Frame {
+  held = @point_at(gesture.x - gesture.dx, gesture.y - gesture.dy, pixels)
+  resized = @zoomed(gesture.scale)
+  under = resized.point_at(gesture.x, gesture.y, pixels)
+  Frame {
+    ..resized,
+    center: Point { x: @center.x + held.x - under.x, y: @center.y + held.y - under.y },
+  }
 }
 
 // The SVG transform for a marker at `point`, which is upright and the same size in any frame.

@@ -11,3 +11,9 @@ test "pixels count from the top left, and the board from the bottom left" {
   expect whole_board.point_at(0.0, 0.0, 880.0) == Point { x: -20.0, y: 315.0 }
   expect whole_board.point_at(440.0, 630.0, 880.0) == Point { x: 200.0, y: 0.0 }
 }
+
+test "what's under a pinch stays under it" {
+  pinched = whole_board.after(Motion { x: 100.0, y: 60.0, dx: 20.0, dy: -10.0, scale: 2.0 }, 880.0)
+  expect pinched.width == 220.0
+  expect pinched.point_at(100.0, 60.0, 880.0) == whole_board.point_at(80.0, 70.0, 880.0)
+}

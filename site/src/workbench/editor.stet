@@ -37,6 +37,14 @@ pub helper editor(draft_id: Text, stored: Machine) {
     save()
   }
 
+  // Shows a machine partway through a drag, which is one step once it's kept.
+  pub fn preview(changed: Machine) { @machine = changed }
+
+  pub fn keep_preview(before: Machine) {
+    if @machine != before { @history.record(before) }
+    save()
+  }
+
   pub fn undo() {
     if @history.undo(edit @machine) { save() }
   }

@@ -1,17 +1,18 @@
 // Where a player designs a machine.
+import widgets/shortcuts
 import ../../../src/drafts { ShownDraft }
 import ../../../src/entries
 import ../../../src/standings { Standing }
 import /share/motion
 import /share/scoring
 import ../drawing/crank { CrankControls, crank }
-import ../drawing/frame { Frame }
-import ../drawing/linkage { Linkage }
-import ../drawing/sheet { Gaps, Legend, Line, Sheet }
+import ../drawing/sheet { Legend }
 import ../layout { BackLink, Shell }
 import ../score_card { ScoreCard }
+import ./canvas { Canvas }
 import ./editor { SaveProblem, editor }
 import ./parts_panel { PartsPanel }
+import ./tools { Tools, commands, run_shortcut }
 import ./verdict { JamReport, Prospects }
 
 view WorkbenchScreen(id: Text) at "/drafts/{id}" in Shell {
@@ -32,10 +33,17 @@ view Workbench(draft: ShownDraft, rivals: List<Standing>?) {
   live miss = if @run.jam is none { some(scoring.miss_of(@gaps)) } else { none }
   live turning = crank(jam_angle: @run.jam?.angle, starts_turning: false)
   live pose = @run.pose_at(@turning.angle)
-  live frame = Frame.fitting(@machine, @run, @challenge.target)
   var shows_gaps = false
+  var keys = shortcuts.Listener()
 
-  <main class="flow workbench">
+  <main
+    class="flow workbench"
+    on.keydown={
+      if @keys.press(event, commands) is some(shortcut) {
+        run_shortcut(shortcut, @editing, @turning)
+      }
+    }
+  >
     <header>
       <hgroup>
         <BackLink contest={draft.contest}/>
@@ -54,12 +62,15 @@ view Workbench(draft: ShownDraft, rivals: List<Standing>?) {
     <SaveProblem editor={@editing}/>
     <div class="stage-and-side">
       <div class="stage">
-        <Sheet frame={@frame} role="img" aria-label="Your machine">
-          if @shows_gaps { <Gaps gaps={@gaps}/> }
-          <Line class="target" points={@challenge.target.path()}/>
-          <Line class="trace" points={@trace}/>
-          <Linkage machine={@machine} pose={@pose} frame={@frame}/>
-        </Sheet>
+        <Canvas
+          editor={@editing}
+          crank={@turning}
+          run={@run}
+          target={@challenge.target}
+          gaps={if @shows_gaps { @gaps } else { [] }}
+        >
+          <Tools editor={@editing}/>
+        </Canvas>
         <CrankControls crank={@turning}/>
         <Legend shows_gaps={edit @shows_gaps}/>
       </div>

@@ -25,7 +25,9 @@ pub fn apply(machine: Machine, change: Change) -> Machine? {
 }
 
 pub fn shifted(machine: Machine, dx: F64, dy: F64) -> Machine? {
-  with_pivots(machine, point => Point { x: point.x + dx, y: point.y + dy })
+  // Rounding first moves every pivot by just the same amount.
+  (x, y) = (to_float(to_mm(dx)), to_float(to_mm(dy)))
+  with_pivots(machine, point => Point { x: point.x + x, y: point.y + y })
 }
 
 // A four-bar linkage whose drawing is about the target's size and lies over it, if that fits.

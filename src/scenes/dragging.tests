@@ -1,0 +1,103 @@
+import test_tabs { BrowserTab, css }
+import server/scenarios
+import /share/geometry { Mm, Spot }
+import /share/machine { compass, four_bar, lambda }
+import ../main { play }
+import ./workbench { open_workbench, saved_machine }
+
+with scenarios, test_tabs
+
+// The drawing's own y points down.
+fn point_at(tab: BrowserTab, place: (F64, F64)) {
+  tab.point_at(css(".canvas .sheet"), place.0, -place.1)
+}
+
+fn drag(tab: BrowserTab, from: (F64, F64), to: (F64, F64)) {
+  point_at(tab, from)
+  tab.pointer_down()
+  point_at(tab, ((from.0 + to.0) / 2.0, (from.1 + to.1) / 2.0))
+  point_at(tab, to)
+  tab.pointer_up()
+}
+
+// A pixel is about a third of a millimeter here.
+fn is_about(length: Mm, expected: Mm) -> Bool { expected - 0.5 <= length <= expected + 0.5 }
+
+fn view_of(tab: BrowserTab) -> Text { tab.attribute(css(".canvas .sheet"), "viewBox") else "" }
+
+test "dragging a joint across its anchors sets its lengths and its side, as one step to undo" {
+  play(() => {
+    (ann, tab) = open_workbench(four_bar(20, 80, 60, 120))
+    tab.click("Zoom out")
+    drag(tab, (184.0, 148.0), (156.0, 52.0))
+    dragged = saved_machine(ann)
+    joint = dragged.joints[0]
+    expect is_about(joint.first.length, 60)
+      and is_about(joint.second.length, 80)
+      and joint.side is :right
+
+    tab.click("Undo")
+    expect saved_machine(ann) == four_bar(20, 80, 60, 120) and tab.is_disabled("Undo")
+    tab.press("control+shift+z")
+    expect saved_machine(ann) == dragged
+  })
+}
+
+test "dragging the crank's tip turns it and changes its length" {
+  play(() => {
+    (ann, tab) = open_workbench(compass(50))
+    drag(tab, (250.0, 150.0), (200.0, 110.0))
+    expect is_about(saved_machine(ann).crank, 40) and tab.texts(css(".angle")) == ["270°"]
+  })
+}
+
+test "dragging a pivot moves only that, and dragging the pen's path moves the whole machine" {
+  play(() => {
+    (ann, tab) = open_workbench(lambda())
+    drag(tab, (180.0, 260.0), (200.0, 230.0))
+    moved = saved_machine(ann)
+    expect is_about(moved.pivots[0].x, 120) and is_about(moved.pivots[0].y, 70)
+    expect moved.pivots[1] == Spot { x: moved.pivots[0].x + 80, y: moved.pivots[0].y }
+
+    drag(tab, (200.0, 70.0), (210.0, 80.0))
+    expect saved_machine(ann).pivots[0] == moved.pivots[0]
+      and saved_machine(ann).joints == lambda().joints
+    expect is_about(saved_machine(ann).pivots[1].x, 210)
+      and is_about(saved_machine(ann).pivots[1].y, 80)
+  })
+}
+
+test "a stuck joint can be dragged free" {
+  play(() => {
+    (_, tab) = open_workbench(four_bar(10, 30, 30, 120))
+    expect tab.has_text(css(".verdict"), "J1 jams at 0°.")
+    drag(tab, (140.0, 100.0), (160.0, 160.0))
+    expect tab.has_text(css(".verdict"), "It goes all the way round.")
+  })
+}
+
+test "dragging the board pans it, and changes nothing" {
+  play(() => {
+    (_, tab) = open_workbench(compass(20))
+    fitted = view_of(tab)
+    drag(tab, (240.0, 120.0), (220.0, 130.0))
+    expect view_of(tab) != fitted and tab.is_disabled("Undo")
+    tab.click("Show all")
+    expect view_of(tab) == fitted
+  })
+}
+
+test "the whole machine can be resized, unless that would break a limit" {
+  play(() => {
+    (ann, tab) = open_workbench(compass(280))
+    for _ in 0..2 {
+      tab.click("Whole machine")
+      tab.click("Enlarge by 5%")
+    }
+
+    expect saved_machine(ann) == compass(294)
+    expect tab.is_visible(
+      "That would take a pivot off the board, or make a bar too long or too short."
+    )
+  })
+}
