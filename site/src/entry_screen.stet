@@ -2,6 +2,7 @@
 import locale
 import ../../src/entries
 import /share/machine { Machine, Node }
+import ./copy_buttons { CopyButtons }
 import ./credit_list { CreditList }
 import ./drawing/player { Player }
 import ./layout { BackLink, Shell }
@@ -22,6 +23,7 @@ view EntryScreen(number: Int) at "/entries/{number}" in Shell {
           "Rank {@standing.rank} · Published by {@standing.designer} on {locale.date_time(@standing.published)}"
         </p>
       </hgroup>
+      <CopyButtons entry={number} contest={@contest.number}/>
     </header>
     <div class="stage-and-side">
       <Player

@@ -5,12 +5,14 @@ import ../../../src/entries
 import ../../../src/standings { Standing }
 import /share/motion
 import /share/scoring
+import ../credit_list { CreditList }
 import ../drawing/crank { CrankControls, crank }
 import ../drawing/sheet { Legend }
 import ../layout { BackLink, Shell }
 import ../score_card { ScoreCard }
 import ./canvas { Canvas }
 import ./editor { SaveProblem, editor }
+import ./finishing { DeleteButton, PublishButton }
 import ./parts_panel { PartsPanel }
 import ./tools { Tools, commands, run_shortcut }
 import ./verdict { JamReport, Prospects }
@@ -58,6 +60,8 @@ view Workbench(draft: ShownDraft, rivals: List<Standing>?) {
           "Not saved"
         }
       </span>
+      <DeleteButton draft={draft} editor={@editing}/>
+      <PublishButton draft={draft} editor={@editing} is_jammed={@run.jam is not none}/>
     </header>
     <SaveProblem editor={@editing}/>
     <div class="stage-and-side">
@@ -79,6 +83,10 @@ view Workbench(draft: ShownDraft, rivals: List<Standing>?) {
           <ScoreCard miss={@miss} bars={@machine.bar_count()} bar_price={@challenge.bar_price}/>
           if @run.jam is some(jam) {
             <JamReport machine={@machine} jam={jam}/>
+          } else if not draft.contest.is_open {
+            <p class="alert warning verdict">
+              "The contest has closed. You can go on tinkering, but you can't publish."
+            </p>
           } else if @miss is some(miss) and rivals is some(known) {
             bars = @machine.bar_count()
             <Prospects
@@ -89,6 +97,12 @@ view Workbench(draft: ShownDraft, rivals: List<Standing>?) {
           }
         </div>
         <PartsPanel editor={@editing} pose={@pose} jammed={@run.jam?.joint}/>
+        if not draft.credits.is_empty() {
+          <div>
+            <h2>"Built on"</h2>
+            <CreditList class="chain" credits={draft.credits}/>
+          </div>
+        }
       </div>
     </div>
   </main>
