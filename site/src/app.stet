@@ -12,6 +12,7 @@ import ./people_screen
 import ./reset_screens
 import ./sign_in { SignInForm }
 import ./workbench/screen
+import ./workshop_screen
 
 const config = site.Config {}
 

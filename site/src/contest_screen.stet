@@ -1,9 +1,10 @@
 // One contest: its target, its ranking, and the machine that's in the lead.
 import icons { Icon }
 import router
+import widgets/relative_time { RelativeTime }
 import widgets/tabs
 import ../../src/contests { ShownContest }
-import ../../src/drafts
+import ../../src/drafts { ShownDraft }
 import ../../src/entries
 import ../../src/standings { Standing }
 import ./contest_status { ContestStatus }
@@ -13,6 +14,7 @@ import ./drawing/sheet { Line, Sheet }
 import ./layout { Shell }
 import ./ranking_views { FamilyTree, RankingTable }
 import ./workbench/whole { starter_for }
+import ./workshop_screen { progress_of }
 
 table Tab | label: Str {
   ranking | "Ranking"
@@ -22,6 +24,7 @@ table Tab | label: Str {
 view ContestScreen(number: Int, edit tab: Tab = :ranking) at "/contests/{number}" in Shell {
   live contest = await Server.contests.one(number)
   live standings = await Server.entries.ranking(number)
+  live my_drafts = await Server.drafts.mine()
   live target = @contest.challenge.target
 
   <title>{@contest.notice.title}</title>
@@ -47,6 +50,7 @@ view ContestScreen(number: Int, edit tab: Tab = :ranking) at "/contests/{number}
     <div class="contest-columns">
       <div class="side-column">
         <Showcase contest={@contest} leader={@standings.first()}/>
+        <MyDrafts drafts={@my_drafts.filter(draft => draft.contest.number == number)}/>
         <Terms contest={@contest}/>
       </div>
       <div class="stack">
@@ -86,6 +90,22 @@ view Showcase(contest: ShownContest, leader: Standing?) {
     <Sheet frame={Frame.around(@target.path())} role="img" aria-label="The target">
       <Line class="target" points={@target.path()}/>
     </Sheet>
+  }
+}
+
+view MyDrafts(drafts: [ShownDraft]) {
+  if not drafts.is_empty() {
+    <div class="my-drafts">
+      <h2>"Your drafts"</h2>
+      <ul class="list">
+        for draft in drafts {
+          <li>
+            <a href="/drafts/{draft.id}">{progress_of(draft)}</a>
+            <RelativeTime class="muted end" at={draft.edited} is_past={true}/>
+          </li>
+        }
+      </ul>
+    </div>
   }
 }
 

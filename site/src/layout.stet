@@ -35,9 +35,14 @@ pub view Shell(children: view()) in Layout {
     <header>
       <a class="brand" href="/"><Icon name={icons.drafting_compass}/>"Linkage Contest"</a>
       <nav>
-        <NavLink section="" href="/"><Icon name={icons.trophy}/>"Contests"</NavLink>
+        <NavLink sections={["", "contests", "entries", "post"]} href="/">
+          <Icon name={icons.trophy}/>"Contests"
+        </NavLink>
+        <NavLink sections={["workshop", "drafts"]} href="/workshop">
+          <Icon name={icons.wrench}/>"My workshop"
+        </NavLink>
         if @is_staff {
-          <NavLink section="people" href="/people"><Icon name={icons.users}/>"People"</NavLink>
+          <NavLink sections={["people"]} href="/people"><Icon name={icons.users}/>"People"</NavLink>
         }
       </nav>
       <div class="row">
@@ -52,9 +57,9 @@ pub view Shell(children: view()) in Layout {
   </div>
 }
 
-// `section` is the first part of the addresses that the link stands for.
-view NavLink(section: Str, children: view(), ...a) {
-  live is_current = (router.segments().first() else "") == section
+// `sections` has the first parts of the addresses that the link stands for.
+view NavLink(sections: [Str], children: view(), ...a) {
+  live is_current = sections.has(router.segments().first() else "")
 
   <a aria-current={if @is_current { "page" }} ...>
     children()

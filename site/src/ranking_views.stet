@@ -1,23 +1,30 @@
 // Two ways to look at a contest's entries: by rank, and by who copied whom.
 import router
-import extra/data_table { DataTable }
+import extra/data_table
 import extra/tree_view
 import extra/viewers/trees
 import ../../src/standings { Standing }
 import /share/target { Target }
 import ./drawing/sheet { Thumbnail }
 
-pub view RankingTable(standings: List<Standing>, target: Target) {
+pub view RankingTable(standings: List<Standing>, target: Target, has_search: Bool = true) {
   live columns = [
-    data_table.column("rank", "Rank", cell_class: "card-top", searchable: false),
-    data_table.column("title", "Entry", cell_class: "wrap card-top", also_shows: ["designer"]),
+    data_table.column("rank", "Rank", searchable: false),
+    data_table.column("title", "Entry", cell_class: "wrap", also_shows: ["designer"]),
     data_table.column("miss", "Miss", searchable: false),
     data_table.column("bars", "Bars", searchable: false),
     data_table.column("score", "Score", searchable: false),
   ]
   live table = data_table.table(standings, it => "{it.number}", @columns, default_sort: "rank")
 
-  <DataTable table={@table} label="Ranking" empty="Nobody has entered yet.">
+  if has_search and not standings.is_empty() { <data_table.Search table={@table}/> }
+  <data_table.Table
+    table={@table}
+    label="Ranking"
+    cards={false}
+    class="ranking"
+    empty="Nobody has entered yet."
+  >
     view cell(standing, field) {
       match field {
         "rank" => <span class="rank" data-rank={standing.rank}>"{standing.rank}"</span>
@@ -27,7 +34,8 @@ pub view RankingTable(standings: List<Standing>, target: Target) {
         else => <b>"{standing.score}"</b>
       }
     }
-  </DataTable>
+  </data_table.Table>
+  if standings.size > 25 { <data_table.Footer table={@table}/> }
 }
 
 view EntryCell(standing: Standing, target: Target) {

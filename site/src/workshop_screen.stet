@@ -1,0 +1,75 @@
+// A player's own drafts and entries.
+import widgets/relative_time { RelativeTime }
+import ../../src/drafts { ShownDraft }
+import ../../src/entries
+import /share/motion
+import /share/scoring
+import ./contest_status { ContestStatus }
+import ./drawing/sheet { Thumbnail }
+import ./layout { Shell }
+import ./ranking_views { RankingTable }
+
+view WorkshopScreen() at "/workshop" in Shell {
+  live my_drafts = await Server.drafts.mine()
+  live entered = await Server.entries.mine()
+
+  <title>"My workshop"</title>
+  <main class="flow">
+    <header>
+      <hgroup>
+        <h1>"My workshop"</h1>
+        <p>"Nobody else can see your drafts until you publish them."</p>
+      </hgroup>
+    </header>
+    if @my_drafts.is_empty() {
+      <p class="empty">
+        <span>
+          "You have no drafts. "
+          <a href="/">"Pick a contest"</a>
+          ", and design a machine or copy one."
+        </span>
+      </p>
+    }
+    <ul class="tiles" aria-label="Drafts">
+      for draft in @my_drafts { <DraftCard draft={draft}/> }
+    </ul>
+    for group in @entered key group.contest.number {
+      <section>
+        <header>
+          <h2>
+            "Your entries in "
+            <a href="/contests/{group.contest.number}">{group.contest.notice.title}</a>
+          </h2>
+          <ContestStatus contest={group.contest}/>
+        </header>
+        <RankingTable
+          standings={group.standings}
+          target={group.contest.challenge.target}
+          has_search={false}
+        />
+      </section>
+    }
+  </main>
+}
+
+view DraftCard(draft: ShownDraft) {
+  <li class="tile">
+    <Thumbnail target={draft.contest.challenge.target} machine={draft.machine}/>
+    <div>
+      <h3><a href="/drafts/{draft.id}">{draft.contest.notice.title}</a></h3>
+      <p class="progress">{progress_of(draft)}</p>
+      if draft.credits.first() is some(source) {
+        <p class="muted">"Copied from {source.title} by {source.designer}"</p>
+      }
+      <p class="muted">"Edited " <RelativeTime at={draft.edited} is_past={true}/></p>
+    </div>
+  </li>
+}
+
+pub fn progress_of(draft: ShownDraft) -> Text {
+  (challenge, bars) = (draft.contest.challenge, draft.machine.bar_count())
+  run = motion.turn(draft.machine)
+  if run.jam is some(jam) { return jam.message() }
+  miss = scoring.miss_of(scoring.gaps(run.trace(draft.machine), challenge.target))
+  "Scores {scoring.score_of(miss, bars, challenge.bar_price)} with {bars.with_noun("bar")}"
+}
