@@ -11,6 +11,7 @@ import ./contest_status { ContestStatus }
 import ./drawing/frame { Frame }
 import ./drawing/player { Player }
 import ./drawing/sheet { Line, Sheet }
+import ./host_tools { HostTools }
 import ./layout { Shell }
 import ./ranking_views { FamilyTree, RankingTable }
 import ./workbench/whole { starter_for }
@@ -35,6 +36,7 @@ view ContestScreen(number: Int, edit tab: Tab = :ranking) at "/contests/{number}
         <p class="row">"Hosted by {@contest.host}" <ContestStatus contest={@contest}/></p>
       </hgroup>
       if @contest.is_open {
+        if @contest.may_manage { <HostTools contest={@contest}/> }
         <button
           class="primary"
           on.click={
