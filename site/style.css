@@ -63,6 +63,14 @@ textarea.points { height: 8rem; field-sizing: fixed; font-variant-numeric: tabul
 .corners { columns: 8rem; color: var(--muted-foreground); font-variant-numeric: tabular-nums; list-style-position: inside; padding: 0 }
 
 /* Signing in */
+.welcome { display: grid; grid-template-columns: 24rem minmax(0, 1fr); gap: 1.5rem 3.5rem; align-content: center; max-width: 72rem; min-height: 100dvh; margin-inline: auto; padding: 2rem 1.25rem }
+.welcome h1 { margin-bottom: 0.6rem; font-size: 2.4rem; line-height: 1.1 }
+.welcome .sign-in { align-self: start }
+.welcome .stage { grid-area: 1 / 2 / 3; align-self: center }
+@media (width < 60rem) {
+  .welcome { grid-template-columns: minmax(0, 1fr); max-width: 26.5rem }
+  .welcome .stage { grid-area: auto }
+}
 .sign-in { width: 100%; max-width: 24rem; margin-inline: auto }
 .signed-out { visibility: hidden }
 .sign-in-again { width: 26rem; border: 0; background: none; box-shadow: none }

@@ -7,10 +7,11 @@ import ./account_screen
 import ./contest_screen
 import ./contests_screen
 import ./entry_screen
+import ./guide_screen
 import ./new_contest_screen
 import ./people_screen
 import ./reset_screens
-import ./sign_in { SignInForm }
+import ./welcome { Welcome }
 import ./workbench/screen
 import ./workshop_screen
 
@@ -21,7 +22,7 @@ const config = site.Config {}
 view ErrorPage(error: CallError) at else in Layout {
   // If a session has just ended, the layout is already offering a sign-in.
   if error.kind is :signed_out and not Server.session_ended {
-    <main class="flow narrow"><SignInForm/></main>
+    <Welcome/>
   } else {
     <main class="flow narrow">
       <h1>{error.message}</h1>

@@ -41,6 +41,9 @@ pub view Shell(children: view()) in Layout {
         <NavLink sections={["workshop", "drafts"]} href="/workshop">
           <Icon name={icons.wrench}/>"My workshop"
         </NavLink>
+        <NavLink sections={["guide"]} href="/guide">
+          <Icon name={icons.book_open}/>"How it works"
+        </NavLink>
         if @is_staff {
           <NavLink sections={["people"]} href="/people"><Icon name={icons.users}/>"People"</NavLink>
         }

@@ -1,0 +1,65 @@
+// The rules, for someone who has never built a linkage.
+import ./example { Example }
+import ./layout { Shell }
+
+view GuideScreen() at "/guide" in Shell {
+  <title>"How it works"</title>
+  <main class="flow">
+    <h1>"How it works"</h1>
+    <div class="contest-columns guide">
+      <div class="stack">
+        <Example/>
+        <p class="muted">
+          "This is a leg of Theo Jansen's Strandbeest, with two pivots, five joints and 11 bars."
+        </p>
+      </div>
+      <div class="side-column">
+        <Topic title="The parts">
+          <p>
+            <b>"Pivots"</b>
+            " (P1, P2…) are fixed to the board, which is 400 by 300 mm. The "
+            <b>"crank"</b>
+            " (C) turns about P1, counterclockwise from the right."
+          </p>
+          <p>
+            "A "
+            <b>"joint"</b>
+            " (J1, J2…) hangs by two bars from two earlier points. Those bars could meet in two places, so you choose the left or the right, looking from the first point toward the second. It then stays on that side."
+          </p>
+          <p>
+            "If the two points are themselves joined by a bar, the three make a rigid plate, which is drawn shaded. The "
+            <b>"pen"</b>
+            " goes on any joint, or on the crank."
+          </p>
+        </Topic>
+        <Topic title="Jams">
+          <p>
+            "The crank turns a degree at a time. If a joint's bars can't meet, or line up so that it could flip over, the machine jams, and you're told the angle and the joint. Only a machine that goes all the way round can be published."
+          </p>
+        </Topic>
+        <Topic title="Scores">
+          <p>
+            "The "
+            <b>"miss"</b>
+            " is the average gap from the target to the pen's path, and from that path back to the target. Each bar then adds the contest's price. The crank is one bar, and each joint is two."
+          </p>
+          <p>
+            "The lowest score wins. A tie goes to fewer bars, and then to whoever published first."
+          </p>
+        </Topic>
+        <Topic title="Copying">
+          <p>
+            "A published entry never changes. Anyone may copy it and improve it, and the copy credits every designer before them."
+          </p>
+        </Topic>
+        <Topic title="One to try">
+          <p>
+            "Chebyshev drew a nearly straight line with five bars. Put P2 50 mm to the right of P1, and make the crank 25. Hang J1 62.5 from both C and P2, on the left. Hang J2 125 from C and 62.5 from J1, and give it the pen."
+          </p>
+        </Topic>
+      </div>
+    </div>
+  </main>
+}
+
+view Topic(title: Str, children: view()) { <div><h2>{title}</h2>children()</div> }
