@@ -38,6 +38,7 @@
   .sheet .marker { transform: scale(1.7) }
 }
 
+.stage :has(> button[aria-label="Zoom in"]) { flex-direction: column }
 .crank-controls { display: flex; align-items: center; gap: 0.75rem }
 .crank-controls input { flex: 1; min-width: 0 }
 .crank-controls .angle { width: 2.6rem; text-align: end }

@@ -14,7 +14,8 @@
 .tile { position: relative; display: grid; grid-template-rows: auto 1fr; overflow: hidden; border: 1px solid var(--border); border-radius: var(--radius); background: var(--card) }
 .tile:hover, .tile:focus-within { border-color: var(--primary); box-shadow: 0 4px 16px #0002 }
 .tile > div { display: flex; flex-direction: column; gap: 0.35rem; min-width: 0; padding: 1rem; overflow-wrap: anywhere }
-.tile > div > :last-child { margin-top: auto; padding-top: 0.35rem }
+.tile > div > *:last-child { margin-top: auto; padding-top: 0.35rem }
+.tile > div > * { margin: 0 }
 .tile h3 { font-size: 1.2rem }
 .tile h3 a { color: inherit; text-decoration: none }
 .tile h3 a::after { content: ""; position: absolute; inset: 0 }
@@ -30,7 +31,8 @@
 .side-column h2 { margin-bottom: 0.5rem; font-size: 1.05rem }
 .back { display: inline-flex; align-items: center; gap: 0.3rem; text-decoration: none }
 .prose { white-space: pre-line; overflow-wrap: anywhere }
-h1 { overflow-wrap: anywhere }
+.prose + .contest-columns { margin-top: 1.5rem }
+h1, h2 { overflow-wrap: anywhere }
 textarea.points { height: 8rem; field-sizing: fixed; font-variant-numeric: tabular-nums }
 
 /* The miss, plus the bars, equals the score. */
@@ -46,12 +48,14 @@ textarea.points { height: 8rem; field-sizing: fixed; font-variant-numeric: tabul
 .credits, .parts-list { display: grid; gap: 0.6rem; margin: 0; padding: 0; list-style: none }
 .credits li, .parts-list li { position: relative; display: flex; align-items: center; gap: 0.6rem; margin: 0; overflow-wrap: anywhere }
 .credits.chain li + li::before { content: ""; position: absolute; bottom: 100%; inset-inline-start: calc(1rem - 1px); height: 0.6rem; border-inline-start: 2px solid var(--muted-foreground) }
+dialog .credits { max-height: 9rem; overflow-y: auto }
 .parts-list { font-size: 0.9rem }
 .tag { display: inline-grid; flex: none; place-items: center; width: 2rem; height: 1.6rem; border-radius: 0.8rem; background: var(--board); color: var(--chalk); font-size: 0.78rem }
 .tag.pen { background: var(--ink); color: var(--blueprint) }
 
 /* A contest's entries. */
-.rank { display: inline-grid; place-items: center; min-width: 1.75rem; height: 1.75rem; border-radius: 1rem; font-weight: 600 }
+.ranking-search { margin-bottom: 0.5rem }
+.rank { display: inline-grid; flex: none; place-items: center; min-width: 1.75rem; height: 1.75rem; border-radius: 1rem; font-weight: 600 }
 .rank[data-rank="1"] { background: #f2c14e; color: #3d2c00 }
 .rank[data-rank="2"] { background: #cfd6df; color: #242b33 }
 .rank[data-rank="3"] { background: #e0a878; color: #3f2208 }

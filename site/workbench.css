@@ -2,11 +2,13 @@
 @media (width >= 60rem) {
   .workbench .stage-and-side { grid-template-columns: minmax(0, max(30rem, (100dvh - 16.5rem) * 4 / 3)) minmax(22rem, 1fr) }
   .workbench .stage { position: sticky; top: 4.25rem }
+  .judgment { position: sticky; top: 3.25rem; z-index: 1; margin-top: -1rem; padding-block: 1rem 0.5rem; background: var(--background) }
+  .parts :is(input, select, button) { scroll-margin-top: 15rem }
 }
 main.workbench { padding-top: 1rem }
 .workbench > header + * { margin-top: 1rem }
 .workbench .side-column { gap: 0.75rem }
-.workbench [role=status].stack { --gap: 0.5rem }
+.judgment { --gap: 0.5rem }
 
 /* It keeps its height, so that the fields below don't move as the verdict changes. */
 .verdict { display: flex; align-items: center; min-height: 4.25rem; margin: 0 }
@@ -33,3 +35,4 @@ main.workbench { padding-top: 1rem }
 .canvas .pin circle:hover { stroke: var(--brass); stroke-width: 5 }
 .canvas.dragging .sheet, .canvas.dragging .sheet * { cursor: grabbing }
 .tools { position: absolute; top: 0.6rem; inset-inline-end: 0.6rem; display: flex; gap: 0.25rem }
+@container (width < 30rem) { .tools { position: static; justify-content: end; margin-bottom: 0.5rem } }

@@ -89,9 +89,11 @@ view Showcase(contest: ShownContest, leader: Standing?) {
       <Player machine={best.machine} target={@target} label="The best machine, drawing its path"/>
     </div>
   } else {
-    <Sheet frame={Frame.around(@target.path())} role="img" aria-label="The target">
-      <Line class="target" points={@target.path()}/>
-    </Sheet>
+    <div class="stage">
+      <Sheet frame={Frame.around(@target.path())} role="img" aria-label="The target">
+        <Line class="target" points={@target.path()}/>
+      </Sheet>
+    </div>
   }
 }
 

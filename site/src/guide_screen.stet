@@ -6,7 +6,7 @@ view GuideScreen() at "/guide" in Shell {
   <title>"How it works"</title>
   <main class="flow">
     <h1>"How it works"</h1>
-    <div class="contest-columns guide">
+    <div class="contest-columns">
       <div class="stack">
         <Example/>
         <p class="muted">

@@ -36,7 +36,7 @@ view NewContestForm() {
   }
 
   <form class="stage-and-side" key={1} on.submit={await post(form)}>
-    <div class="stack">
+    <div class="stage">
       <TargetPicker typed={edit @typed} is_loop={@is_loop}/>
       <div class="row" role="group" aria-label="Ready-made shapes">
         <span class="muted">"Start from"</span>
@@ -93,8 +93,10 @@ view TargetPicker(edit typed: Text, is_loop: Bool) {
     @corners
   }
 
+  // A click is only good to a pixel or so, so it snaps to the nearest 5 mm.
   fn add_point(point: Point) {
-    spot = Point { x: point.x.round(), y: point.y.round() }.spot() else return
+    spot = Point { x: (point.x / 5.0).round() * 5.0, y: (point.y / 5.0).round() * 5.0 }.spot()
+      else return
     @typed = with_spot(@typed, spot)
   }
 

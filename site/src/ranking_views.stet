@@ -9,25 +9,21 @@ import ./drawing/sheet { Thumbnail }
 
 pub view RankingTable(standings: List<Standing>, target: Target, has_search: Bool = true) {
   live columns = [
-    data_table.column("rank", "Rank", searchable: false),
-    data_table.column("title", "Entry", cell_class: "wrap", also_shows: ["designer"]),
-    data_table.column("miss", "Miss", searchable: false),
-    data_table.column("bars", "Bars", searchable: false),
-    data_table.column("score", "Score", searchable: false),
+    data_table.column("title", "Entry", sortable: false, cell_class: "wrap", also_shows: [
+      "designer",
+    ]),
+    data_table.column("miss", "Miss", width: 80, searchable: false),
+    data_table.column("bars", "Bars", width: 80, searchable: false),
+    data_table.column("score", "Score", width: 80, searchable: false),
   ]
-  live table = data_table.table(standings, it => "{it.number}", @columns, default_sort: "rank")
+  live table = data_table.table(standings, it => "{it.number}", @columns)
 
-  if has_search and not standings.is_empty() { <data_table.Search table={@table}/> }
-  <data_table.Table
-    table={@table}
-    label="Ranking"
-    cards={false}
-    class="ranking"
-    empty="Nobody has entered yet."
-  >
+  if has_search and not standings.is_empty() {
+    <div class="ranking-search"><data_table.Search table={@table}/></div>
+  }
+  <data_table.Table table={@table} label="Ranking" empty="Nobody has entered yet.">
     view cell(standing, field) {
       match field {
-        "rank" => <span class="rank" data-rank={standing.rank}>"{standing.rank}"</span>
         "title" => <EntryCell standing={standing} target={target}/>
         "miss" => "{standing.miss}"
         "bars" => "{standing.bars}"
@@ -40,6 +36,7 @@ pub view RankingTable(standings: List<Standing>, target: Target, has_search: Boo
 
 view EntryCell(standing: Standing, target: Target) {
   <div class="entry-cell">
+    <span class="rank" data-rank={standing.rank}>"{standing.rank}"</span>
     <Thumbnail target={target} machine={standing.machine}/>
     <div>
       <a class="row-link" href="/entries/{standing.number}">{standing.title}</a>

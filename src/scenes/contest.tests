@@ -5,6 +5,7 @@ import /share/machine { Machine, compass, joint }
 import ../account { joined }
 import ../contests { new_host, post_square }
 import ../credits { improve }
+import ../drafts
 import ../entries { enter }
 import ../main { play }
 
@@ -38,12 +39,12 @@ test "the ranking has each entry's rank, designer, miss, bars and score" {
   play(() => {
     tab = hold_contest().open_tab("/")
     tab.click("Square")
-    expect column(tab, 1) == ["1", "2", "3", "4"]
+    expect tab.texts(css(".rank")) == ["1", "2", "3", "4"]
     expect tab.texts(css(".entry-cell a")) == ["Lean", "Plate", "Tiny", "Tinier"]
     expect tab.texts(css(".entry-cell small")) == ["ann (you)", "bo", "ann (you)", "bo"]
-    expect column(tab, 3)[..2] == ["6.19", "6.19"]
-    expect column(tab, 4) == ["1", "3", "1", "1"]
-    expect column(tab, 5)[..2] == ["6.44", "6.94"]
+    expect column(tab, 2)[..2] == ["6.19", "6.19"]
+    expect column(tab, 3) == ["1", "3", "1", "1"]
+    expect column(tab, 4)[..2] == ["6.44", "6.94"]
     expect tab.texts(css("h2")) == ["In the lead: Lean by ann"]
     expect tab.has_text(css(".terms"), "plus 0.25 for each bar")
     tab.click("The target's 4 points")
@@ -73,5 +74,27 @@ test "a new entry takes the lead on everyone's screen, and wins when the contest
     expect becomes_true(5s, () => tab.texts(css("h2")) == ["In the lead: Snug by bo"])
     hal.send(Server.contests.close(1))
     expect becomes_true(5s, () => tab.texts(css("h2")) == ["The winner: Snug by bo"])
+  })
+}
+
+test "a search keeps each entry's own rank" {
+  play(() => {
+    tab = hold_contest().open_tab("/contests/1")
+    tab.type(css(".ranking-search input"), "bo")
+    expect becomes_true(2s, () => tab.texts(css(".rank")) == ["2", "4"])
+  })
+}
+
+test "no screen is wider than a phone" {
+  set_time_limit(120s)
+  play(() => {
+    ann = hold_contest()
+    draft = ann.send(Server.drafts.copy_entry(2, 1))
+    tab = ann.open_tab("/")
+    tab.resize(360, 800)
+    for address in ["/", "/contests/1", "/entries/3", "/drafts/{draft}", "/workshop", "/guide"] {
+      tab.visit(address)
+      expect not tab.overflows_horizontally(css("html"))
+    }
   })
 }

@@ -15,7 +15,7 @@ const widest = 4000.0
 // Both are in millimeters.
 pub data Frame { center: Point, width: F64 }
 
-pub const whole_board = Frame { center: Point { x: 200.0, y: 150.0 }, width: 440.0 }
+pub const whole_board = Frame { center: Point { x: 200.0, y: 150.0 }, width: 470.0 }
 
 // The smallest frame that shows all the points, with a margin round them.
 pub fn Frame.around(points: [Point]) -> Frame {

@@ -1,3 +1,5 @@
+const board = Frame { center: Point { x: 200.0, y: 150.0 }, width: 440.0 }
+
 test "a frame fits a wide set of points, or a tall one, with a margin" {
   corner = Point { x: 100.0, y: 100.0 }
   expect Frame.around([corner, Point { x: 180.0, y: 110.0 }]).view_box()
@@ -8,12 +10,12 @@ test "a frame fits a wide set of points, or a tall one, with a margin" {
 }
 
 test "pixels count from the top left, and the board from the bottom left" {
-  expect whole_board.point_at(0.0, 0.0, 880.0) == Point { x: -20.0, y: 315.0 }
-  expect whole_board.point_at(440.0, 630.0, 880.0) == Point { x: 200.0, y: 0.0 }
+  expect board.point_at(0.0, 0.0, 880.0) == Point { x: -20.0, y: 315.0 }
+  expect board.point_at(440.0, 630.0, 880.0) == Point { x: 200.0, y: 0.0 }
 }
 
 test "what's under a pinch stays under it" {
-  pinched = whole_board.after(Motion { x: 100.0, y: 60.0, dx: 20.0, dy: -10.0, scale: 2.0 }, 880.0)
+  pinched = board.after(Motion { x: 100.0, y: 60.0, dx: 20.0, dy: -10.0, scale: 2.0 }, 880.0)
   expect pinched.width == 220.0
-  expect pinched.point_at(100.0, 60.0, 880.0) == whole_board.point_at(80.0, 70.0, 880.0)
+  expect pinched.point_at(100.0, 60.0, 880.0) == board.point_at(80.0, 70.0, 880.0)
 }

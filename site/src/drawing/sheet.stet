@@ -29,15 +29,18 @@ fn grid_lines(spacing: Int) -> Text {
   path
 }
 
-// The numbers follow the frame's edges, so they stay in sight when it moves.
+// The numbers follow the frame's edges, so they stay in sight when it moves. Those near a corner
+// would overlap, and are left out.
 view Rulers(frame: Frame) {
+  live inner = frame.zoomed(1.15)
+
   <g class="rulers" aria-hidden="true">
-    for x in 0..=400 by 50 {
+    for x in 0..=400 by 50 if (F64(x) - frame.center.x).abs() < @inner.width / 2.0 {
       <g transform={frame.marker_at(Point { x: F64(x), y: frame.bottom() })}>
         <text class="marker" y="-8" text-anchor="middle">"{x}"</text>
       </g>
     }
-    for y in 0..=300 by 50 {
+    for y in 0..=300 by 50 if (F64(y) - frame.center.y).abs() < @inner.height() / 2.0 {
       <g transform={frame.marker_at(Point { x: frame.left(), y: F64(y) })}>
         <text class="marker" x="7" y="4">"{y}"</text>
       </g>

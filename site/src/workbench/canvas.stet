@@ -90,6 +90,7 @@ pub view Canvas(
   }
 
   <div class="canvas" class.dragging={@grip is not none}>
+    children()
     <Sheet
       frame={@frame}
       role="img"
@@ -105,7 +106,6 @@ pub view Canvas(
       <Line class="trace" points={@trace}/>
       <Linkage machine={editor.machine} pose={@pose} frame={@frame}/>
     </Sheet>
-    children()
     <buttons.Buttons
       can_zoom_in={@frame.width > narrowest}
       can_zoom_out={true}

@@ -79,7 +79,7 @@ view Workbench(draft: ShownDraft, rivals: List<Standing>?) {
         <Legend shows_gaps={edit @shows_gaps}/>
       </div>
       <div class="side-column">
-        <div class="stack" role="status">
+        <div class="stack judgment" role="status">
           <ScoreCard miss={@miss} bars={@machine.bar_count()} bar_price={@challenge.bar_price}/>
           if @run.jam is some(jam) {
             <JamReport machine={@machine} jam={jam}/>
