@@ -1,13 +1,13 @@
-// What the server saves, and the rules that it follows. Rows are held in memory, and each change is
-// synced to a log on disk before the reply is sent.
+// What the server saves, and the rules that every change has to follow. Rows are held in memory,
+// and each change is synced to a log on disk before the reply is sent.
 import server/members
 import server/private_rows { Private }
 import server/saved_state
 import server/store
 import ../share/contest { Challenge, Notice, Remarks, Score, Title }
 import ../share/machine { Machine }
-import ../share/scoring
 import ./roles { Role }
+import ./rules
 
 // A form shows the message that follows each `where`.
 pub type UserName = Text
@@ -81,94 +81,70 @@ pub State is saved_state.Stored {
   // This runs after every change, whichever mutation, job or sign-up made it. If a rule is broken,
   // nothing is saved. Each `proved require` shows that no mutation ever breaks its rule.
   fn rules(before: State, after: State, edit tx: saved_state.Tx) {
-    State { names, contests, drafts, entries } = after
+    // A new table won't compile until it's listed here, as a reminder to give it rules.
+    State { names: _, contests: _, drafts: _, entries: _ } = after
+    reader = private_rows.read_as(tx.user_id)
 
-    only_own_name = names.all_changes(before.names, (member_id, _, _) => member_id == tx.user_id)
-    tx.guard_rule(
-      "only a host can set someone else's name",
-      only_own_name or tx.role >= Role.host.rank(),
-    )
+    tx.guard_rule("only a host can set someone else's name", rules.names_are_own(before, after, tx))
 
-    is_posted_by_host = contests.all_new_values(
-      before.contests,
-      contest => contest.host_id,
-      id => id == tx.user_id and tx.role >= Role.host.rank(),
+    kept_hosts = tx.keeps_rule(
+      "only a host posts a contest, in their own name",
+      rules.posted_by_hosts(before, after, tx),
     )
-    kept_hosts = tx.keeps_rule("only a host posts a contest, in their own name", is_posted_by_host)
     proved require kept_hosts
 
-    has_same_challenge = contests.all_changes(before.contests, (_, was, now) => {
-      was is none or now?.challenge == was?.challenge
-    })
-
-    kept_challenges = tx.keeps_rule("a contest's target and price never change", has_same_challenge)
+    kept_challenges = tx.keeps_rule(
+      "a contest's target and price never change",
+      rules.challenges_stay(before, after),
+    )
     proved require kept_challenges
 
-    is_own_contest = contests.all_old_rows(before.contests, contest => {
-      contest.host_id == tx.user_id or tx.role >= Role.admin.rank()
-    })
-
-    kept_contests = tx.keeps_rule("only its host or an admin changes a contest", is_own_contest)
+    kept_contests = tx.keeps_rule(
+      "only its host or an admin changes a contest",
+      rules.contests_are_own(before, after, tx),
+    )
     proved require kept_contests
 
-    was_open = contests.all_old_rows(before.contests, contest => contest.notice.is_open(tx.now))
-    kept_closed = tx.keeps_rule("a contest that has closed never changes", was_open)
+    kept_closed = tx.keeps_rule(
+      "a contest that has closed never changes",
+      rules.contests_were_open(before, after, tx),
+    )
     proved require kept_closed
 
-    only_own_drafts = drafts.all_changes(before.drafts, (key, _, draft) => {
-      key.0 == tx.user_id and (draft is none or draft?.owner == tx.user_id)
-    })
-
-    kept_drafts = tx.keeps_rule("only its owner changes a draft", only_own_drafts)
+    kept_drafts =
+      tx.keeps_rule("only its owner changes a draft", rules.drafts_are_own(before, after, tx))
     proved require kept_drafts
 
-    entries_stay = entries.all_old_rows(before.entries, _ => false)
-    kept_entries = tx.keeps_rule("a published entry never changes", entries_stay)
-    proved require kept_entries
-
-    is_own_entry =
-      entries.all_new_values(before.entries, entry => entry.designer_id, id => id == tx.user_id)
-    kept_designers = tx.keeps_rule("nobody publishes in someone else's name", is_own_entry)
-    proved require kept_designers
-
-    is_in_time = entries.all_new_values(
-      before.entries,
-      entry => entry.contest,
-      number => {
-        before.contests.get(number) is some(contest) and contest.notice.is_open(tx.now)
-      },
+    kept_sources = tx.keeps_rule(
+      "a draft never forgets what it was copied from",
+      rules.sources_stay(before, after, reader),
     )
-    kept_deadlines = tx.keeps_rule("only an open contest takes entries", is_in_time)
-    proved require kept_deadlines
-
-    is_judged = entries.all_changes(before.entries, (_, _, added) => {
-      entry = added else return true
-      contest = contests.get(entry.contest) else return false
-      scoring.judge(entry.machine, contest.challenge.target) == some(entry.miss)
-    })
-
-    kept_scores = tx.keeps_rule("an entry goes all the way round, and has its true miss", is_judged)
-    proved require kept_scores
-
-    // These two rules carry the credit from a copy's first draft to its entry.
-    reader = private_rows.read_as(tx.user_id)
-    keeps_source = drafts.all_changes(before.drafts, (_, was, now) => {
-      (some(old_row), some(new_row)) = (was, now) else return true
-      old_row.read(reader)?.source == new_row.read(reader)?.source
-    })
-
-    kept_sources = tx.keeps_rule("a draft never forgets what it was copied from", keeps_source)
     proved require kept_sources
 
-    gives_credit = entries.all_changes(before.entries, (_, _, added) => {
-      entry = added else return true
-      row = before.drafts.get((tx.user_id, entry.draft_id)) else return false
-      row.read(reader) is some(draft)
-        and draft.source == entry.source
-        and draft.machine == entry.machine
-    })
+    kept_entries =
+      tx.keeps_rule("a published entry never changes", rules.entries_stay(before, after))
+    proved require kept_entries
 
-    kept_credit = tx.keeps_rule("an entry has its draft's machine and credit", gives_credit)
+    kept_designers = tx.keeps_rule(
+      "nobody publishes in someone else's name",
+      rules.entries_are_own(before, after, tx),
+    )
+    proved require kept_designers
+
+    kept_deadlines =
+      tx.keeps_rule("only an open contest takes entries", rules.entered_in_time(before, after, tx))
+    proved require kept_deadlines
+
+    kept_scores = tx.keeps_rule(
+      "an entry goes all the way round, and has its true miss",
+      rules.truly_judged(before, after),
+    )
+    proved require kept_scores
+
+    kept_credit = tx.keeps_rule(
+      "an entry has its draft's machine and credit",
+      rules.true_to_drafts(before, after, reader),
+    )
     proved require kept_credit
   }
 

@@ -1,6 +1,7 @@
 // These tests break each rule in `State.rules` on purpose. The mutations never do, so nothing else
 // would notice if a rule were weakened or removed.
 import ../share/machine { compass, four_bar }
+import ../share/scoring
 import ./contests { square }
 
 const host = Role.host.rank()

@@ -1,0 +1,90 @@
+// What it takes for a change to keep each rule. `State.rules` has the rules' words, and asks these.
+import server/private_rows { Reader }
+import server/saved_state { Tx }
+import ../share/scoring
+import ./roles { Role }
+import ./state { State }
+
+pub fn names_are_own(before: State, after: State, tx: Tx) -> Bool {
+  tx.role >= Role.host.rank()
+    or after.names.all_changes(before.names, (id, _, _) => id == tx.user_id)
+}
+
+// ## Contests
+
+pub fn posted_by_hosts(before: State, after: State, tx: Tx) -> Bool {
+  after.contests.all_new_values(
+    before.contests,
+    contest => contest.host_id,
+    id => id == tx.user_id and tx.role >= Role.host.rank(),
+  )
+}
+
+pub fn challenges_stay(before: State, after: State) -> Bool {
+  after.contests.all_changes(before.contests, (_, was, now) => {
+    was is none or now?.challenge == was?.challenge
+  })
+}
+
+pub fn contests_are_own(before: State, after: State, tx: Tx) -> Bool {
+  after.contests.all_old_rows(before.contests, contest => {
+    contest.host_id == tx.user_id or tx.role >= Role.admin.rank()
+  })
+}
+
+pub fn contests_were_open(before: State, after: State, tx: Tx) -> Bool {
+  after.contests.all_old_rows(before.contests, contest => contest.notice.is_open(tx.now))
+}
+
+// ## Drafts
+// Here and below, `reader` opens the caller's own drafts.
+
+pub fn drafts_are_own(before: State, after: State, tx: Tx) -> Bool {
+  after.drafts.all_changes(before.drafts, (key, _, draft) => {
+    key.0 == tx.user_id and (draft is none or draft?.owner == tx.user_id)
+  })
+}
+
+pub fn sources_stay(before: State, after: State, reader: Reader) -> Bool {
+  after.drafts.all_changes(before.drafts, (_, was, now) => {
+    (some(old_row), some(new_row)) = (was, now) else return true
+    old_row.read(reader)?.source == new_row.read(reader)?.source
+  })
+}
+
+// ## Entries
+
+pub fn entries_stay(before: State, after: State) -> Bool {
+  after.entries.all_old_rows(before.entries, _ => false)
+}
+
+pub fn entries_are_own(before: State, after: State, tx: Tx) -> Bool {
+  after.entries.all_new_values(before.entries, entry => entry.designer_id, id => id == tx.user_id)
+}
+
+pub fn entered_in_time(before: State, after: State, tx: Tx) -> Bool {
+  after.entries.all_new_values(
+    before.entries,
+    entry => entry.contest,
+    number => {
+      before.contests.get(number) is some(contest) and contest.notice.is_open(tx.now)
+    },
+  )
+}
+
+pub fn truly_judged(before: State, after: State) -> Bool {
+  after.entries.all_changes(before.entries, (_, _, added) => {
+    entry = added else return true
+    contest = after.contests.get(entry.contest) else return false
+    scoring.judge(entry.machine, contest.challenge.target) == some(entry.miss)
+  })
+}
+
+pub fn true_to_drafts(before: State, after: State, reader: Reader) -> Bool {
+  after.entries.all_changes(before.entries, (_, _, added) => {
+    entry = added else return true
+    row = before.drafts.get((reader.owner, entry.draft_id)) else return false
+    draft = row.read(reader) else return false
+    draft.source == entry.source and draft.machine == entry.machine
+  })
+}
