@@ -35,6 +35,7 @@ view NewContestForm() {
     router.push("/contests/{number}")
   }
 
+  // allow(unchecked-edit): It only adds a contest, so it shows nothing that it replaces.
   <form class="stage-and-side" key={1} on.submit={await post(form)}>
     <div class="stage">
       <TargetPicker typed={edit @typed} is_loop={@is_loop}/>
@@ -84,7 +85,8 @@ view NewContestForm() {
   </form>
 }
 
-// Draws what has been typed so far, and adds a point wherever the board is clicked.
+// Draws what has been typed so far, and adds a point wherever the board is clicked. Someone
+// with no pointer types the same points, so the drawing isn't a control.
 view TargetPicker(edit typed: Text, is_loop: Bool) {
   live corners = (read_spots(@typed) catch _ { [] }).map(spot => spot.point())
   live path = if is_loop and @corners.first() is some(start) {
@@ -102,8 +104,7 @@ view TargetPicker(edit typed: Text, is_loop: Bool) {
 
   <Sheet
     frame={whole_board}
-    role="img"
-    aria-label="The target"
+    role="presentation"
     style.cursor="crosshair"
     on.click={add_point(whole_board.point_at(event.x, event.y, event.width))}
   >

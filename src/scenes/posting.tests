@@ -44,7 +44,7 @@ test "a host starts from a shape, and adds a point by clicking on the board" {
   play(() => {
     tab = new_host("hal").open_tab("/post")
     tab.click("Straight line")
-    tab.point_at("The target", 300.0, -90.0)
+    tab.point_at(css(".sheet"), 300.0, -90.0)
     tab.pointer_down()
     tab.pointer_up()
     expect tab.value("Points") == "140, 180\n260, 180\n300.0, 90.0"

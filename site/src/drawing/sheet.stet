@@ -71,7 +71,7 @@ pub view Legend(edit shows_gaps: Bool) {
 }
 
 // A small picture of a target, with what a machine draws over it.
-pub view Thumbnail(target: Target, machine: Machine? = none) {
+pub view Thumbnail(target: Target, machine: read Machine? = none) {
   live trace = if machine is some(it) { motion.turn(it).trace(it) } else { [] }
 
   <svg
