@@ -1,5 +1,5 @@
 // Turns a machine's crank, a degree at a time. The page and the server both run this.
-import ./geometry { Point, distance, nearest_between, to_float }
+import ./geometry { Mm, Point, Spot, distance, nearest_between, to_float }
 import ./machine { Bar, Joint, Machine, Node }
 import ./triangle { are_apart_by, clearance, signed_area }
 
@@ -138,7 +138,7 @@ pub fn Run.trace(self, machine: Machine) -> List<Point> {
 spec fn is_assembled(machine: Machine, pose: Pose, count: Int) -> Bool {
   pose.joints.size == count
     and count <= machine.joints.size
-    and are_apart_by(machine.pivots[0].point(), pose.crank, to_float(machine.crank))
+    and are_apart_by(entered_place(machine.pivots[0]), pose.crank, entered(machine.crank))
     and every index in 0..count {
       hangs_at(machine, pose, machine.joints[index], pose.joints[index])
     }
@@ -148,15 +148,19 @@ spec fn hangs_at(machine: Machine, pose: Pose, joint: Joint, place: Point) -> Bo
   a = spot_of(machine, pose, joint.first.anchor) else return false
   b = spot_of(machine, pose, joint.second.anchor) else return false
   area = if joint.side is :left { signed_area(a, b, place) } else { signed_area(b, a, place) }
-  are_apart_by(a, place, to_float(joint.first.length))
-    and are_apart_by(b, place, to_float(joint.second.length))
+  are_apart_by(a, place, entered(joint.first.length))
+    and are_apart_by(b, place, entered(joint.second.length))
     and area >= if machine.is_plate(joint) { -0.001 } else { 0.1 }
 }
 
 spec fn spot_of(machine: Machine, pose: Pose, node: Node) -> Point? {
   match node {
-    :pivot(index) => (try machine.pivots.get(index)).point()
+    :pivot(index) => entered_place(try machine.pivots.get(index))
     :crank => pose.crank
     :joint(index) => pose.joints.get(index)
   }
 }
+
+// The claims read the player's numbers for themselves, so a slip in the code's conversion shows.
+spec fn entered(length: Mm) -> F64 { F64(length.units) / 10.0 }
+spec fn entered_place(spot: Spot) -> Point { Point { x: entered(spot.x), y: entered(spot.y) } }

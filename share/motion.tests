@@ -1,5 +1,4 @@
 import random
-import ./geometry { Mm, Spot }
 import ./machine { Side, compass, four_bar, joint, lambda }
 
 fn is_at(point: Point, x: F64, y: F64) -> Bool { distance(point, Point { x, y }) < 0.001 }
