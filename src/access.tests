@@ -1,5 +1,6 @@
 import calls { Edit, Seen }
 import server/access_test { Customer }
+import server/request_search
 import server/scenarios { TestClient, anonymous }
 import server/two_worlds
 import ../share/machine { compass, lambda }
@@ -56,6 +57,11 @@ test "nobody can tell what's in another player's draft" with scenarios {
 
     work_on_drafts(bo, contest)
   })
+}
+
+test "no request breaks a rule" (seed: request_search.Seed) with scenarios {
+  set_time_limit(5m)
+  request_search.run(play, seed, set_up_users)
 }
 
 // The tests can't make up a machine, so this shows them a working call of each kind.

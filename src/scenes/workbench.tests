@@ -116,6 +116,15 @@ test "a length that's out of range is explained, and isn't saved" {
   })
 }
 
+test "nothing that's clicked or typed at random breaks the page" {
+  set_time_limit(5m)
+  play(() => {
+    (_, tab) = open_workbench(lambda())
+    tab.set_frame_rate(4)
+    tab.run_random_steps(80)
+  })
+}
+
 // ## Saving
 
 test "changes are saved once and in order, whatever the network does" {
@@ -137,8 +146,21 @@ test "work that's done in an outage stays on the screen, and can be saved afterw
     wait(1m)
     expect tab.is_visible("Not saved") and tab.value("Crank length") == "60.0"
     tab.set_network(:ok)
+    tab.click("My workshop")
+    expect tab.browser_messages() == ["Your latest changes haven't been saved. Leave anyway?"]
     tab.click("Save again")
     expect tab.is_visible("Saved") and saved_machine(ann) == compass(60)
+  })
+}
+
+test "changes that are still on their way are saved, though the player has left the screen" {
+  play(() => {
+    (ann, tab) = open_workbench(compass(50))
+    tab.set_network(:late_request(3s))
+    for length in ["51", "52"] { set(tab, "Crank length", length) }
+    tab.click("How it works")
+    wait(15s)
+    expect tab.address() == "/guide" and saved_machine(ann) == compass(52)
   })
 }
 

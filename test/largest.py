@@ -1,0 +1,97 @@
+#!/usr/bin/env python3
+"""Fills a contest with a chain of 100 copies, each of 25 bars, and reads it back after a restart."""
+import contextlib
+import http.client
+import json
+import math
+import os
+import socket
+import subprocess
+import sys
+import tempfile
+import time
+
+EMAIL, PASSWORD = "admin@example.com", "a-long-test-password"
+
+
+class Client:
+    def __init__(self, port):
+        self.connection = http.client.HTTPConnection("127.0.0.1", port, timeout=30)
+        self.headers = {"content-type": "application/json"}
+
+    def call(self, name, **arguments):
+        self.connection.request("POST", f"/_calls/{name}", json.dumps(arguments), self.headers)
+        reply = self.connection.getresponse()
+        body = reply.read()
+        assert reply.status == 200, (name, reply.status, body)
+        if cookie := reply.getheader("set-cookie"):
+            self.headers["cookie"] = cookie.split(";")[0]
+        return json.loads(body)
+
+
+@contextlib.contextmanager
+def signed_in_to_server(data):
+    port = int(os.environ["PORT"])
+    settings = {"DATA": data, "ADMIN_EMAIL": EMAIL, "ADMIN_PASSWORD": PASSWORD}
+    server = subprocess.Popen([os.environ["PROGRAM"]], env=os.environ | settings, stderr=subprocess.DEVNULL)
+    try:
+        wait_for(port)
+        client = Client(port)
+        client.call("account/sign_in", email=EMAIL, password=PASSWORD)
+        yield client
+    finally:
+        server.kill()
+        server.wait()
+
+
+def wait_for(port):
+    for _ in range(300):
+        with contextlib.suppress(OSError), socket.create_connection(("127.0.0.1", port)):
+            return
+        time.sleep(0.1)
+    sys.exit("The server didn't start.")
+
+
+def circle_of_60_points():
+    angles = [math.tau * i / 60 for i in range(60)]
+    corners = [{"x": round(200 + 50 * math.cos(a), 1), "y": round(150 + 50 * math.sin(a), 1)} for a in angles]
+    return {"corners": corners, "is_loop": True}
+
+
+def machine(radius):
+    """Twelve plates turn with the crank, and the last has the pen, `radius` from the middle."""
+    joints = [
+        {
+            "first": {"anchor": {"pivot": 0}, "length": radius if i == 11 else 60},
+            "second": {"anchor": {"joint": i - 1} if i else "crank", "length": 55},
+            "side": "left",
+        }
+        for i in range(12)
+    ]
+    return {"pivots": [{"x": 200, "y": 150}] * 6, "crank": 60, "joints": joints, "pen": {"joint": 11}}
+
+
+def publish_chain(client):
+    challenge = {"target": circle_of_60_points(), "bar_price": 10}
+    contest = client.call("contests/post", challenge=challenge, notice={"title": "Circle"})
+    draft = client.call("drafts/start", contest=contest, machine=machine(111))
+    for radius in range(110, 10, -1):
+        client.call("drafts/save", id=draft, change={"was": machine(radius + 1), "now": machine(radius)})
+        entry = client.call("entries/publish", draft_id=draft, seen=machine(radius), title=str(radius))
+        draft = client.call("drafts/copy_entry", entry=entry, contest=contest)
+    return contest, entry
+
+
+with tempfile.TemporaryDirectory() as folder:
+    with signed_in_to_server(folder) as client:
+        contest, last_entry = publish_chain(client)
+    with signed_in_to_server(folder) as client:
+        ranking = client.call("entries/ranking", contest=contest)
+        credits = client.call("entries/one", number=last_entry)["credits"]
+
+assert len(ranking) == 100 and ranking[0]["title"] == "50" and ranking[-1]["title"] == "110"
+for entry in ranking:
+    # Two circles about the same middle miss by the difference of their radii.
+    assert abs(entry["miss"] - abs(int(entry["title"]) - 50)) <= 0.1, entry
+    assert abs(entry["score"] - entry["miss"] - 250) < 1e-9, entry
+assert [credit["title"] for credit in credits] == [str(radius) for radius in range(12, 111)]
