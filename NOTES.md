@@ -4,6 +4,7 @@
 The brief is silent on these. Each says what the app does today.
 - **How do closeness and bars weigh against each other?** A score is the average miss plus a price for each bar, which the host sets. A price of 0 ranks by closeness alone, with bars breaking ties.
 - **Can a rude entry be taken down?** No, since a published entry never changes. A host can only disable its designer's account.
+- **May a host enter their own contest?** Yes, like any player.
 - **Is it a copy if someone types in another person's machine by hand?** The app can't tell. It only refuses a machine that is already in the contest, number for number.
 
 ## Rules that must always hold
@@ -29,3 +30,18 @@ The brief is silent on these. Each says what the app does today.
 - Nobody ranks above an entry that is at least as close and has fewer bars.
 - A published entry is never changed or removed.
 - Every copy credits the whole chain of earlier designers, and its owner can't drop the credit.
+
+## Other rules
+- The board is 400 by 300 mm, with y pointing up, and measurements go to a tenth of a millimeter. Pivots and targets are on the board, and joints may swing off it.
+- A target has 2 to 60 points, and is either open or a loop. A click on the board adds a point, to the nearest 5 mm.
+- A machine has up to 6 pivots and 12 joints, and a bar is 2 to 300 mm long. The crank is one bar, and each joint is two. Bars may cross.
+- The crank turns about the first pivot, counterclockwise from the right. The pen is on its tip or on a joint.
+- A joint jams if its bars can't meet, if it comes within 0.5 mm of the line through its two anchors, or if those come within 0.5 mm of each other. A jam between two steps is reported at the later one.
+- If a joint's anchors are two pivots, or are joined by a bar, the three are a rigid plate, which may be flat.
+- The miss is the average distance from 200 evenly spaced points on each path to the other path, to a hundredth of a millimeter.
+- The lowest score wins. A tie goes to fewer bars, and then to the earlier entry.
+- A contest closes at its deadline, if it has one, or when its host closes it. Until then its title, brief and deadline can be edited. It's never deleted.
+- An entry can be copied to any contest. A draft for a closed contest can be worked on, but not published.
+- A draft is saved at each change, and publishing uses it up. If two tabs change it at once, the later one asks which to keep.
+- A player has at most 50 drafts, and 100 entries in each contest.
+- Hosts can invite players and disable them. A disabled designer's entries and credits stay.
