@@ -11,7 +11,7 @@ Open http://127.0.0.1:8081, sign in with those, and post a contest. Anyone can j
 
 | Proved | Only tested |
 |-|-|
-| At each one-degree step, every bar is within 0.001 mm of its length, rounding included, and every joint is on the side that its designer chose. A flat plate's joint may be up to 0.003 mm over the line | That nothing jams or flips between two steps, which is compared with a finer model on random machines. Which joints count as plates |
+| At each one-degree step, every bar is within 0.001 mm of its length, rounding included, and every joint is on the side that its designer chose. A flat plate's joint may be over the line by a rounding error | That nothing jams or flips between two steps, which is compared with a finer model on random machines. Which joints count as plates |
 | A crank goes all the way round, or else the report has the angle where it stopped and the first joint that wasn't placed | That the jam is real, its cause, and that the crank points at the angle that's shown |
 | An entry's saved miss is what the judge gives its machine, and the judge gives none to a machine that jams | The judge's measure of closeness, against answers that were worked out by hand |
 | A ranking is in order of score, bars and age, and nobody is above an entry that's at least as close with fewer bars | Gathering a contest's entries, and counting their bars |
