@@ -29,6 +29,8 @@ test "each card has its target, its leader and its count, and closed contests co
     expect tab.texts(css(".leader")) == ["ann leads with 6.44", "bo won with 6.44"]
     expect tab.attribute(css("[aria-label='Open contests'] .target"), "points")
       == "150.00,100.00 250.00,100.00 250.00,200.00 150.00,200.00 150.00,100.00"
+    drawn = tab.attribute(css("[aria-label='Open contests'] .trace"), "points") else ""
+    expect drawn.starts_with("250.00,150.00 249.99,150.87 ")
   })
 }
 

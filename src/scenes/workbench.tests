@@ -92,6 +92,26 @@ test "a jam is reported with its angle and joint, and the crank stops there" {
   })
 }
 
+test "bars that can't fold far enough are explained, and drawn at their true lengths" {
+  play(() => {
+    (_, tab) = open_workbench(four_bar(20, 120, 50, 80))
+    expect verdict(tab).starts_with("J1 jams at 0°. C and P2 come too close for its bars.")
+    expect tab.attribute(css(".loose.first"), "points") == "120.00,100.00 240.00,100.00"
+    expect tab.attribute(css(".loose.second"), "points") == "180.00,100.00 230.00,100.00"
+  })
+}
+
+test "the pen's path follows each change, and a key turns the crank" {
+  play(() => {
+    (_, tab) = open_workbench(compass(20))
+    tab.press("t")
+    expect tab.is_visible("Stop the crank")
+    set(tab, "Crank length", "30")
+    trace = (tab.attribute(css(".trace"), "points") else "").words().list().map(it => Text(it))
+    expect trace.size == 361 and trace[90] == "200.00,180.00"
+  })
+}
+
 test "a joint's side, anchors and pen can be changed, and a point that's needed stays" {
   play(() => {
     (ann, tab) = open_workbench(lambda())
