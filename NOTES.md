@@ -29,6 +29,8 @@ The brief is silent on these. Each says what the app does today.
 - An entry's score is worked out by the server, from the machine itself.
 - Nobody ranks above an entry that is at least as close and has fewer bars.
 - A published entry is never changed or removed.
+- A draft stays in the contest that it was started for, and is published there.
+- A copy starts with the machine of the entry that it credits.
 - Every copy credits the whole chain of earlier designers, and its owner can't drop the credit.
 
 ## Other rules

@@ -56,6 +56,14 @@ export mutation copy_entry(
   entry: Int,
   contest: Int,
 ) -> Text {
+  // `State.rules` can't see which entry was asked for, so it would take a copy with no source for
+  // an original design.
+  claim if succeeds {
+    db.drafts.row((tx.user_id, result)) is some(row)
+      and db.entries.row(entry) is some(copied)
+      and row == Private(tx.user_id, Draft { contest, source: entry, machine: copied.machine, edited: tx.now })
+  }
+
   _ = access.contest(db, user, contest)
   machine = access.entry(db, user, entry).machine
   add(edit db, edit tx, Draft { contest, source: entry, machine, edited: tx.now })

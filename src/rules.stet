@@ -45,10 +45,20 @@ pub fn drafts_are_own(before: State, after: State, tx: Tx) -> Bool {
   })
 }
 
-pub fn sources_stay(before: State, after: State, reader: Reader) -> Bool {
+pub fn origins_stay(before: State, after: State, reader: Reader) -> Bool {
   after.drafts.all_changes(before.drafts, (_, was, now) => {
     (some(old_row), some(new_row)) = (was, now) else return true
     old_row.read(reader)?.source == new_row.read(reader)?.source
+      and old_row.read(reader)?.contest == new_row.read(reader)?.contest
+  })
+}
+
+pub fn true_to_sources(before: State, after: State, reader: Reader) -> Bool {
+  after.drafts.all_changes(before.drafts, (_, was, now) => {
+    (none, some(row)) = (was, now) else return true
+    draft = row.read(reader) else return false
+    source = draft.source else return true
+    before.entries.get(source) is some(entry) and entry.machine == draft.machine
   })
 }
 
@@ -85,6 +95,13 @@ pub fn true_to_drafts(before: State, after: State, reader: Reader) -> Bool {
     entry = added else return true
     row = before.drafts.get((reader.owner, entry.draft_id)) else return false
     draft = row.read(reader) else return false
-    draft.source == entry.source and draft.machine == entry.machine
+    draft.contest == entry.contest and draft.source == entry.source and draft.machine == entry.machine
+  })
+}
+
+pub fn drafts_used_up(before: State, after: State) -> Bool {
+  after.entries.all_changes(before.entries, (_, _, added) => {
+    entry = added else return true
+    not after.drafts.has((entry.designer_id, entry.draft_id))
   })
 }

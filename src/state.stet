@@ -115,11 +115,17 @@ pub State is saved_state.Stored {
       tx.keeps_rule("only its owner changes a draft", rules.drafts_are_own(before, after, tx))
     proved require kept_drafts
 
-    kept_sources = tx.keeps_rule(
-      "a draft never forgets what it was copied from",
-      rules.sources_stay(before, after, reader),
+    kept_origins = tx.keeps_rule(
+      "a draft never forgets its contest, or what it was copied from",
+      rules.origins_stay(before, after, reader),
     )
-    proved require kept_sources
+    proved require kept_origins
+
+    kept_copies = tx.keeps_rule(
+      "a copy starts with the machine of the entry that it credits",
+      rules.true_to_sources(before, after, reader),
+    )
+    proved require kept_copies
 
     kept_entries =
       tx.keeps_rule("a published entry never changes", rules.entries_stay(before, after))
@@ -142,10 +148,14 @@ pub State is saved_state.Stored {
     proved require kept_scores
 
     kept_credit = tx.keeps_rule(
-      "an entry has its draft's machine and credit",
+      "an entry has its draft's contest, machine and credit",
       rules.true_to_drafts(before, after, reader),
     )
     proved require kept_credit
+
+    kept_used_up =
+      tx.keeps_rule("publishing uses up the draft", rules.drafts_used_up(before, after))
+    proved require kept_used_up
   }
 
   // A server also tests this on the rows that it starts with.

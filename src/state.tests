@@ -10,8 +10,13 @@ fn contest_of(host_id: Str) -> Contest {
   Contest { host_id, challenge: square, notice: Notice { title: "Square" } }
 }
 
-fn draft_of(owner: Str, source: Int? = 1) -> Private<Draft> {
-  Private(owner, Draft { contest: 1, source, machine: compass(50), edited: Moment.epoch() })
+fn draft_of(
+  owner: Str,
+  source: Int? = 1,
+  contest: Int = 1,
+  machine: Machine = compass(50),
+) -> Private<Draft> {
+  Private(owner, Draft { contest, source, machine, edited: Moment.epoch() })
 }
 
 fn entry_of(designer_id: Str) -> Entry {
@@ -28,10 +33,12 @@ fn entry_of(designer_id: Str) -> Entry {
   }
 }
 
-// Hal hosts contest 1, in which Bo has an entry and Ann has copied it. Contest 9 has just closed.
+// Hal hosts contests 1 and 8. Bo has an entry in the first, and Ann has copied it. Contest 9 has
+// just closed.
 fn sample_state() -> State {
   var sample = State {}
   sample.contests.insert(1, contest_of("hal"))
+  sample.contests.insert(8, contest_of("hal"))
   sample.drafts.insert(("ann", "a"), draft_of("ann"))
   sample.entries.insert(1, Entry { ..entry_of("bo"), source: none })
   var closed = contest_of("hal")
@@ -47,6 +54,11 @@ fn broken_rule(user_id: Str, role: Int = 0, make_edit: fn(edit State)) -> Text {
   make_edit(edit after)
   saved_state.run_rules(before, after, edit tx)
   if tx.broken_rule is some(rule) { "{rule.text()}" } else { "" }
+}
+
+fn publish_draft(edit db: State, entry: Entry, number: Int = 2) {
+  db.entries.put(number, entry)
+  db.drafts.remove(("ann", "a"))
 }
 
 test "only a host can set someone else's name" {
@@ -97,7 +109,7 @@ test "a published entry never changes" {
 }
 
 test "nobody publishes in someone else's name" {
-  expect broken_rule("ann", db => db.entries.put(2, entry_of("ann"))) == ""
+  expect broken_rule("ann", db => publish_draft(edit db, entry_of("ann"))) == ""
   expect broken_rule("bo", db => db.entries.put(2, entry_of("ann"))).contains("else's name")
 }
 
@@ -113,20 +125,36 @@ test "an entry goes all the way round, and has its true miss" {
   expect broken_rule("ann", db => db.entries.put(2, entry)).contains("true miss")
 }
 
-test "a draft never forgets what it was copied from" {
-  forgetful = draft_of("ann", source: each(none, some(2)))
+test "a draft never forgets its contest, or what it was copied from" {
+  forgetful =
+    each(draft_of("ann", source: none), draft_of("ann", source: 2), draft_of("ann", contest: 8))
   expect broken_rule("ann", db => db.drafts.put(("ann", "a"), forgetful)).contains("never forgets")
 }
 
-test "an entry has its draft's machine and credit" {
+test "a copy starts with the machine of the entry that it credits" {
+  key = ("ann", "b")
+  changed = draft_of("ann", machine: compass(40))
+  expect broken_rule("ann", db => db.drafts.put(key, draft_of("ann", contest: 8))) == ""
+  expect broken_rule("ann", db => db.drafts.put(("ann", "a"), changed)) == ""
+  false_copy = each(copy changed, draft_of("ann", source: 2))
+  expect broken_rule("ann", db => db.drafts.put(key, false_copy)).contains("a copy starts")
+}
+
+test "an entry has its draft's contest, machine and credit" {
+  misplaced = Entry { ..entry_of("ann"), contest: 8 }
   uncredited = Entry { ..entry_of("ann"), source: none }
   undrafted = Entry { ..entry_of("ann"), draft_id: "b" }
   miss = scoring.judge(compass(40), square.target) else never
   swapped = Entry { ..entry_of("ann"), machine: compass(40), miss }
-  entry = each(uncredited, undrafted, swapped)
+  entry = each(misplaced, uncredited, undrafted, swapped)
   expect broken_rule("ann", db => db.entries.put(2, entry)).contains("machine and credit")
 }
 
+test "publishing uses up the draft" {
+  expect broken_rule("ann", db => db.entries.put(2, entry_of("ann"))).contains("uses up")
+}
+
 test "a copy's source is an earlier entry" {
-  expect broken_rule("ann", db => db.entries.put(0, entry_of("ann"))).contains("earlier entry")
+  expect broken_rule("ann", db => publish_draft(edit db, entry_of("ann"), number: 0))
+    .contains("earlier entry")
 }
