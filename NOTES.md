@@ -32,6 +32,7 @@ The brief is silent on these. Each says what the app does today.
 - A draft stays in the contest that it was started for, and is published there.
 - A copy starts with the machine of the entry that it credits.
 - Every copy credits the whole chain of earlier designers, and its owner can't drop the credit.
+- Once someone has published, their name is never changed or removed, by them or by anyone else.
 
 ## Other rules
 - The board is 400 by 300 mm, with y pointing up, and measurements go to a tenth of a millimeter. Pivots and targets are on the board, and joints may swing off it.

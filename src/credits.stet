@@ -14,15 +14,20 @@ pub fn credit(db: State, user: User, number: Int) -> Credit {
 
 // Everyone before a copy of `source`, from that entry back to the original design.
 pub fn credits_for(db: State, user: User, source: Int?) -> List<Credit> {
+  claim succeeds and is_chain(db, source, result.map(it => it.number))
+
+  // Each credit has its own entry's title, and the name of whoever published that entry.
+  claim succeeds and every it in result {
+    db.entries.row(it.number) is some(entry)
+      and it.title == entry.title
+      and if db.names.row(entry.designer_id) is some(name) { it.designer == name }
+  }
+
   chain(db, source).map(number => credit(db, user, number))
 }
 
 fn chain(db: State, source: Int?) -> List<Int> {
-  // It starts at the source, skips nobody, and doesn't stop until an entry that isn't a copy.
-  claim result.first() == source
-  claim every i in 0..result.size {
-    db.entries.row(result[i]) is some(entry) and entry.source == result.get(i + 1)
-  }
+  claim is_chain(db, source, result)
 
   var numbers = List<Int>(), next = source
   while next is some(number) {
@@ -38,4 +43,11 @@ fn chain(db: State, source: Int?) -> List<Int> {
   }
 
   numbers
+}
+
+// It starts at the source, skips nobody, and doesn't stop until an entry that isn't a copy.
+spec fn is_chain(db: State, source: Int?, numbers: [Int]) -> Bool {
+  numbers.first() == source and every i in 0..numbers.size {
+    db.entries.row(numbers[i]) is some(entry) and entry.source == numbers.get(i + 1)
+  }
 }

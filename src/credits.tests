@@ -73,6 +73,24 @@ test "a designer whose account is disabled is still credited" {
   })
 }
 
+test "a designer keeps their name if someone invites them again or withdraws them" {
+  play(() => {
+    ((ann, ann_id), hal, bo) = (invited("ann"), new_host("hal"), joined("bo"))
+    contest = post_square(hal)
+    second = improve(bo, enter(ann, contest, lambda(), "Lambda"), contest, compass(50), "Circle")
+    if each(false, true) { hal.send(Server.people.set_disabled(ann_id, true)) }
+    for staff in [hal, signed_in("admin")] {
+      for email in ["ann@example.com", "ANN@example.com"] {
+        expect staff.send(Server.people.invite("Eve", email, :player)) fails e and e.code == "taken"
+      }
+
+      expect staff.send(Server.people.withdraw(ann_id)) fails e and e.code == "in_use"
+    }
+
+    expect credited(bo, second) == ["Lambda by ann"]
+  })
+}
+
 test "only an entry that exists can be copied, and only into a contest that does" {
   play(() => {
     (contest, ann) = (post_square(new_host("hal")), joined("ann"))

@@ -75,6 +75,7 @@ export mutation publish(
   }
 
   check_room(db, user, draft.contest, draft.machine)
+  if not db.names.has(tx.user_id) { panic("every account is given a name") }
   miss = scoring.judge(draft.machine, contest.challenge.target) else fail jam_refusal(draft.machine)
   number = db.entries.size() + 1
   db.entries.insert(number, Entry {

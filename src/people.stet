@@ -4,6 +4,7 @@
 //
 // Nothing here sets a password or an address, since whoever can do that can sign in as anyone, and
 // read what's private to them. People choose their own passwords, by a link that's mailed to them.
+import calls
 import server/backend { After, Staff, Tx }
 import server/members
 import server/password_reset
@@ -64,6 +65,7 @@ Invitation is backend.Change {
     if @role is not :player { roles.check_at_least(staff.role, :admin) }
     member = password_reset.invite(edit tx, @email, members.as_staff(staff), database)
     members.set_role(edit tx, member.id, @role.rank(), members.as_staff(staff), database)
+    check_never_published(db, member.id)
     db.names.put(member.id, @name)
   }
 }
@@ -71,7 +73,16 @@ Invitation is backend.Change {
 // Removes someone who hasn't accepted, which ends their link and frees their address.
 export mutation withdraw(staff: Staff, edit db: State, edit tx: Tx, id: Text) {
   members.withdraw_invitation(edit tx, id, members.as_staff(staff), database)
+  check_never_published(db, id)
   db.names.remove(id)
+}
+
+// server/members only lets an invitation be renewed or withdrawn until it's accepted, so this never
+// refuses anyone today. With it, the proof that a designer's name stays needn't trust that.
+fn check_never_published(db: State, id: Str) {
+  if db.entries.count_by(it => it.designer, id) > 0 {
+    fail calls.invalid("They've published an entry, so their name has to stay.")
+  }
 }
 
 export mutation set_role(staff: Staff, edit _db: State, edit tx: Tx, id: Text, role: Role) {

@@ -58,3 +58,15 @@ test "an admin can disable another, even the first, but not themselves" with sce
     expect ann.send(Server.people.set_disabled(ann_id, true)) fails e and e.kind is :forbidden
   })
 }
+
+test "until it's accepted, an invitation can be sent again with a new name, or withdrawn"
+    with scenarios {
+  play(() => {
+    (hal, _) = invited("hal", :host)
+    hal.send(Server.people.invite("Sy", "cy@example.com", :player))
+    hal.send(Server.people.invite("Cy", "cy@example.com", :player))
+    expect hal.send(Server.people.list()).map(it => it.name).sorted() == ["Admin", "Cy", "hal"]
+    hal.send(Server.people.withdraw(id_of(hal, "cy")))
+    expect hal.send(Server.people.list()).map(it => it.name).sorted() == ["Admin", "hal"]
+  })
+}

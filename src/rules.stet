@@ -5,9 +5,17 @@ import ../share/scoring
 import ./roles { Role }
 import ./state { State }
 
+// ## Names
+
 pub fn names_are_own(before: State, after: State, tx: Tx) -> Bool {
   tx.role >= Role.host.rank()
     or after.names.all_changes(before.names, (id, _, _) => id == tx.user_id)
+}
+
+pub fn designers_names_stay(before: State, after: State) -> Bool {
+  after.names.all_changes(before.names, (id, was, _) => {
+    was is none or after.entries.count_by(it => it.designer, id) == 0
+  })
 }
 
 // ## Contests
@@ -70,6 +78,10 @@ pub fn entries_stay(before: State, after: State) -> Bool {
 
 pub fn entries_are_own(before: State, after: State, tx: Tx) -> Bool {
   after.entries.all_new_values(before.entries, entry => entry.designer_id, id => id == tx.user_id)
+}
+
+pub fn entries_are_signed(before: State, after: State) -> Bool {
+  after.entries.all_new_values(before.entries, entry => entry.designer_id, id => after.names.has(id))
 }
 
 pub fn entered_in_time(before: State, after: State, tx: Tx) -> Bool {

@@ -87,6 +87,12 @@ pub State is saved_state.Stored {
 
     tx.guard_rule("only a host can set someone else's name", rules.names_are_own(before, after, tx))
 
+    kept_names = tx.keeps_rule(
+      "a published designer's name is never changed or removed",
+      rules.designers_names_stay(before, after),
+    )
+    proved require kept_names
+
     kept_hosts = tx.keeps_rule(
       "only a host posts a contest, in their own name",
       rules.posted_by_hosts(before, after, tx),
@@ -136,6 +142,12 @@ pub State is saved_state.Stored {
       rules.entries_are_own(before, after, tx),
     )
     proved require kept_designers
+
+    kept_signatures = tx.keeps_rule(
+      "an entry's designer has a name to show",
+      rules.entries_are_signed(before, after),
+    )
+    proved require kept_signatures
 
     kept_deadlines =
       tx.keeps_rule("only an open contest takes entries", rules.entered_in_time(before, after, tx))

@@ -37,6 +37,8 @@ fn entry_of(designer_id: Str) -> Entry {
 // just closed.
 fn sample_state() -> State {
   var sample = State {}
+  sample.names.insert("ann", "ann")
+  sample.names.insert("bo", "bo")
   sample.contests.insert(1, contest_of("hal"))
   sample.contests.insert(8, contest_of("hal"))
   sample.drafts.insert(("ann", "a"), draft_of("ann"))
@@ -65,6 +67,17 @@ test "only a host can set someone else's name" {
   expect broken_rule("ann", db => db.names.put("ann", "Ann")) == ""
   expect broken_rule("hal", host, db => db.names.put("ann", "Ann")) == ""
   expect broken_rule("bo", db => db.names.put("ann", "Ann")).contains("someone else's name")
+}
+
+test "a published designer's name is never changed or removed" {
+  expect broken_rule("hal", host, db => db.names.remove("ann")) == ""
+  (who, role) = each(("bo", 0), ("hal", host), ("ida", Role.admin.rank()))
+  expect broken_rule(who, role, db => db.names.put("bo", "Bob")).contains("designer's name")
+  expect broken_rule(who, role, db => db.names.remove("bo")).contains("designer's name")
+}
+
+test "an entry's designer has a name to show" {
+  expect broken_rule("cy", db => db.entries.put(2, entry_of("cy"))).contains("name to show")
 }
 
 test "only a host posts a contest, in their own name" {
