@@ -61,7 +61,12 @@ export mutation copy_entry(
   claim if succeeds {
     db.drafts.row((tx.user_id, result)) is some(row)
       and db.entries.row(entry) is some(copied)
-      and row == Private(tx.user_id, Draft { contest, source: entry, machine: copied.machine, edited: tx.now })
+      and row == Private(tx.user_id, Draft {
+        contest,
+        source: entry,
+        machine: copied.machine,
+        edited: tx.now,
+      })
   }
 
   _ = access.contest(db, user, contest)

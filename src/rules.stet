@@ -81,7 +81,11 @@ pub fn entries_are_own(before: State, after: State, tx: Tx) -> Bool {
 }
 
 pub fn entries_are_signed(before: State, after: State) -> Bool {
-  after.entries.all_new_values(before.entries, entry => entry.designer_id, id => after.names.has(id))
+  after.entries.all_new_values(
+    before.entries,
+    entry => entry.designer_id,
+    id => after.names.has(id),
+  )
 }
 
 pub fn entered_in_time(before: State, after: State, tx: Tx) -> Bool {
@@ -107,7 +111,9 @@ pub fn true_to_drafts(before: State, after: State, reader: Reader) -> Bool {
     entry = added else return true
     row = before.drafts.get((reader.owner, entry.draft_id)) else return false
     draft = row.read(reader) else return false
-    draft.contest == entry.contest and draft.source == entry.source and draft.machine == entry.machine
+    draft.contest == entry.contest
+      and draft.source == entry.source
+      and draft.machine == entry.machine
   })
 }
 
