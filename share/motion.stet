@@ -1,17 +1,18 @@
 // Turns a machine's crank, a degree at a time. The page and the server both run this.
-import ./geometry { Mm, Point, Spot, distance, nearest_between, to_float }
+import ./geometry { Mm, Point, Spot, distance, to_float }
 import ./machine { Bar, Joint, Machine, Node }
 import ./triangle { are_apart_by, clearance, signed_area }
 
 pub const full_turn = 360
 
-// Where the moving points are at one angle of the crank.
-pub data Pose { crank: Point, joints: List<Point> }
+// Where the moving points are at one angle of the crank, in degrees.
+pub data Pose { angle: F64, crank: Point, joints: List<Point> }
 
 // What's wrong with the two points that a jammed joint hangs from.
 pub type Cause = too_far_apart | too_close
 
-// `pose` has the machine at that angle, as far as the joint before the one that jammed.
+// `pose` has the machine where it's stuck, as far as the joint before the one that jammed. That's
+// at `angle`, or on the way there from the step before.
 pub data Jam { angle: Int, joint: Size, cause: Cause, pose: Pose }
 
 // There's a pose for each angle from 0 to 360, or else for each one before the jam.
@@ -43,7 +44,7 @@ pub fn turn(machine: Machine) -> Run {
 
   var poses = List<Pose>()
   for angle in 0..=full_turn {
-    pose = assemble(machine, angle, poses.last())
+    pose = step_to(machine, poses, F64(angle))
     if pose.joints.size < machine.joints.size {
       joint = pose.joints.size
       cause = cause_of_jam(machine, pose, machine.joints[joint])
@@ -57,19 +58,18 @@ pub fn turn(machine: Machine) -> Run {
 }
 
 // The machine at one angle, whether or not its crank could get there. It may lack later joints.
-pub fn set_up_at(machine: Machine, angle: Int) -> Pose { assemble(machine, angle, previous: none) }
+pub fn set_up_at(machine: Machine, angle: Int) -> Pose { assemble(machine, F64(angle)) }
 
 // Places the joints in order, and stops at the first one that jams.
-fn assemble(machine: Machine, angle: Int, previous: Pose?) -> Pose {
+fn assemble(machine: Machine, angle: F64) -> Pose {
   claim result.joints.size <= machine.joints.size
   claim is_assembled(machine, result, result.joints.size)
 
   crank = triangle.on_circle(machine.pivots[0].point(), to_float(machine.crank), angle)
-  var pose = Pose { crank, joints: [] }
+  var pose = Pose { angle, crank, joints: [] }
   for index, joint in machine.joints {
     invariant is_assembled(machine, pose, index)
 
-    if previous is some(before) and folds_between(machine, joint, before, pose) { return pose }
     place = hang(machine, pose, joint) else return pose
     pose.joints.push(place)
   }
@@ -79,6 +79,11 @@ fn assemble(machine: Machine, angle: Int, previous: Pose?) -> Pose {
 
 fn anchors_of(machine: Machine, pose: Pose, joint: Joint) -> (Point, Point) {
   (place_of(machine, pose, joint.first.anchor), place_of(machine, pose, joint.second.anchor))
+}
+
+fn gap_of(machine: Machine, pose: Pose, joint: Joint) -> F64 {
+  (a, b) = anchors_of(machine, pose, joint)
+  distance(a, b)
 }
 
 fn hang(machine: Machine, pose: Pose, joint: Joint) -> Point? {
@@ -93,33 +98,9 @@ fn hang(machine: Machine, pose: Pose, joint: Joint) -> Point? {
   }
 }
 
-// Anchors can pass each other between two steps. "Left" then points the other way, so the joint
-// would jump to its mirror position, though it's on the right side of them in both poses.
-fn folds_between(machine: Machine, joint: Joint, before: Pose, after: Pose) -> Bool {
-  if machine.is_plate(joint) { return false }
-  origin = Point { x: 0.0, y: 0.0 }
-  nearest = nearest_between(span_of(machine, before, joint), span_of(machine, after, joint), origin)
-  folded = (extent_when_folded(joint.first) - extent_when_folded(joint.second)).abs()
-  distance(origin, nearest) < max(folded, clearance)
-}
-
-// How far a bar reaches along the line through the anchors, when its joint is only just clear of
-// it.
-fn extent_when_folded(bar: Bar) -> F64 {
-  length = to_float(bar.length)
-  (length * length - clearance * clearance).sqrt()
-}
-
-// Where a joint's second anchor is, as seen from its first.
-fn span_of(machine: Machine, pose: Pose, joint: Joint) -> Point {
-  (a, b) = anchors_of(machine, pose, joint)
-  Point { x: b.x - a.x, y: b.y - a.y }
-}
-
 fn cause_of_jam(machine: Machine, pose: Pose, joint: Joint) -> Cause {
-  (a, b) = anchors_of(machine, pose, joint)
   longer = to_float(max(joint.first.length, joint.second.length))
-  if distance(a, b) > longer { :too_far_apart } else { :too_close }
+  if gap_of(machine, pose, joint) > longer { :too_far_apart } else { :too_close }
 }
 
 // From a jam's angle on, this is the pose that the machine is stuck in.
@@ -130,6 +111,68 @@ pub fn Run.pose_at(self, angle: Int) -> Pose {
 // The line that the pen has drawn. It ends where it began, unless the machine jams.
 pub fn Run.trace(self, machine: Machine) -> List<Point> {
   @poses.map(pose => place_of(machine, pose, machine.pen))
+}
+
+// ## Between two steps
+// A joint can jam and come free again within a degree, or its anchors can pass each other, so that
+// it would jump to its mirror position. Neither shows in the poses at whole degrees.
+
+// This keeps the work for one step small, whatever machine is sent.
+const max_looks = 100
+
+// A gap that's only over its limit by this much isn't worth a closer look.
+const rounding = 1e-7
+
+// The pose at the next whole degree, unless one of its joints is stuck on the way there.
+fn step_to(machine: Machine, poses: [Pose], angle: F64) -> Pose {
+  after = assemble(machine, angle)
+  before = poses.last() else return after
+
+  // Nearly always, the last two steps show that there's nothing to look for.
+  if poses.size >= 2
+      and stay_clear(machine, after.joints.size, poses[poses.size - 2], before, after) {
+    return after
+  }
+
+  stuck_between(machine, before, after) else after
+}
+
+// Looks for a pose on the way that has fewer joints than `after`, by halving each stretch that's in
+// doubt. The widest go first, so a near miss can't use up the looks that would have found a real
+// jam.
+fn stuck_between(machine: Machine, before: Pose, after: Pose) -> Pose? {
+  var doubts: List<(Pose, Pose)> = [(before, after)]
+  for look in 0..max_looks {
+    (from, to) = copy try doubts.get(look)
+    middle = assemble(machine, (from.angle + to.angle) / 2.0)
+    if middle.joints.size < after.joints.size { return middle }
+    if not stay_clear(machine, after.joints.size, from, middle, to) {
+      doubts.push((from, middle))
+      doubts.push((middle, to))
+    }
+  }
+
+  none
+}
+
+// Whether, for the first `count` joints, the gap between the anchors keeps well within its limits
+// from `from` to `to`. A gap that only curves one way strays from a steady change by at most twice
+// what it does in the middle. This allows for eight times, since some curve both ways.
+fn stay_clear(machine: Machine, count: Size, from: Pose, middle: Pose, to: Pose) -> Bool {
+  machine.joints[..count].all(joint => {
+    if machine.is_plate(joint) { return true }
+    (first, last) = (gap_of(machine, from, joint), gap_of(machine, to, joint))
+    stray = 8.0 * (gap_of(machine, middle, joint) - (first + last) / 2.0).abs() - rounding
+    (a, b) = (extent_of(joint.first), extent_of(joint.second))
+    max((a - b).abs(), clearance) <= min(first, last) - stray and max(first, last) + stray <= a + b
+  })
+}
+
+// How far a bar reaches along the line through the anchors, when its joint is only just clear of
+// it.
+fn extent_of(bar: Bar) -> F64 {
+  length = to_float(bar.length)
+  (length * length - clearance * clearance).sqrt()
 }
 
 // ## What the claims mean

@@ -1,5 +1,8 @@
 import random
+import ./geometry
 import ./machine { Side, compass, four_bar, joint, lambda }
+import ./model
+import ./samples
 
 fn is_at(point: Point, x: F64, y: F64) -> Bool { distance(point, Point { x, y }) < 0.001 }
 
@@ -74,6 +77,40 @@ test "bars that fold flat and open again between two steps are a jam" {
   expect jam_of(machine) == some(("J4 jams at 122°", :too_close))
 }
 
+test "bars that are pulled straight only between two steps are a jam" {
+  // The pivots are 250.0007 apart, so at 202.5° the bars can't reach. At 202° and 203° they can.
+  var machine = four_bar(150, 200, 200, 80)
+  machine.pivots[1] = Spot { x: 331, y: 195.6 }
+  expect set_up_at(machine, each(202, 203)).joints.size == 1
+  expect jam_of(machine) == some(("J1 jams at 203°", :too_far_apart))
+}
+
+test "anchors that pass each other were too close, however far apart they are at the next step" {
+  // The crank's tip passes over P2 at 0.2°, and is 4.2 mm from it at 1°.
+  var machine = four_bar(300, 3, 3, 80)
+  machine.pivots[1] = Spot { x: 400, y: 101 }
+  expect jam_of(machine) == some(("J1 jams at 1°", :too_close))
+}
+
+test "a near miss doesn't hide a jam that comes just after it" {
+  // J5 is all but stuck at 179.375°, and can't fold far enough for a fortieth of a degree after
+  // that.
+  machine = Machine {
+    pivots: [Spot { x: 201.5, y: 245.8 }, Spot { x: 66.6, y: 170.4 }],
+    crank: 101.7,
+    joints: [
+      joint(:crank, 212.6, :pivot(1), 159.9, :right),
+      joint(:pivot(0), 189.8, :crank, 88.1),
+      joint(:joint(1), 42.1, :crank, 130.2),
+      joint(:joint(1), 133.9, :joint(2), 106.6),
+      joint(:joint(0), 207.7, :joint(3), 212.6, :right),
+    ],
+    pen: :joint(4),
+  }
+
+  expect jam_of(machine) == some(("J5 jams at 180°", :too_close))
+}
+
 // ## Against a plain model
 // The model finds a joint by angles, and knows nothing of sides. It takes far smaller steps, and
 // follows whichever of the two places is nearer to where the joint just was, as a real one would.
@@ -95,6 +132,7 @@ fn follow(machine: Machine, from: Pose, degrees: F64) -> Pose? {
   (hub, radius, radians) =
     (machine.pivots[0].point(), to_float(machine.crank), degrees.to_radians())
   var pose = Pose {
+    angle: degrees,
     crank: Point { x: hub.x + radius * radians.cos(), y: hub.y + radius * radians.sin() },
     joints: [],
   }
@@ -161,4 +199,54 @@ test "a jam is only reported if the joint's bars are about to line up, or can't 
     :too_far_apart => expect distance(a, b) > to_a + to_b - 0.01
     :too_close => expect distance(a, b) < (to_a - to_b).abs() + 2.0
   }
+}
+
+// ## On machines that only just go round
+// The model's clearance is a little under or over 0.5 mm, so that rounding doesn't decide a test.
+
+test "no jam is passed over, however little of a degree it lasts" (seed: u64) {
+  var rng = random.new(seed)
+  for _ in 0..10 {
+    machine = samples.tight_machine(edit rng)
+    steps = turn(machine).poses.size
+    expect steps == 0 or model.first_jam(machine, last: steps - 1, clearance: 0.49) is none
+  }
+}
+
+test "a joint is stuck where it's said to be, and for the reason that's given" (seed: u64) {
+  var rng = random.new(seed)
+  for _ in 0..20 {
+    machine = samples.tight_machine(edit rng)
+    jam = turn(machine).jam else continue
+    expect F64(jam.angle - 1) < jam.pose.angle <= F64(jam.angle)
+    (stuck, places) =
+      (machine.joints[jam.joint], model.places_at(machine, jam.pose.angle, clearance: 0.49))
+    expect model.hung(machine, places, stuck, clearance: 0.51) is none
+    gap = model.gap_for(machine, places, stuck.first.anchor, stuck.second.anchor)
+    (to_a, to_b) = (model.mm(stuck.first.length), model.mm(stuck.second.length))
+    match jam.cause {
+      :too_far_apart => expect gap > to_a + to_b - 0.14
+      :too_close => expect gap < max((to_a - to_b).abs() + 0.07, 0.51)
+    }
+  }
+}
+
+test "the random machines include the largest, flat plates, and jams of every kind" {
+  var rng = random.new(1), machines = List<Machine>()
+  for _ in 0..300 { machines.push(samples.tight_machine(edit rng)) }
+  expect machines.any(it => it.joints.size == 12 and it.pivots.size == 6 and it.crank > 200)
+  expect machines.any(machine => turn(machine).jam is none and has_flat_plate(machine))
+  jams = machines.filter_map(machine => turn(machine).jam)
+  for cause in Cause.all {
+    expect jams.any(jam => jam.cause == cause and jam.pose.angle == F64(jam.angle))
+    expect jams.any(jam => jam.cause == cause and jam.pose.angle < F64(jam.angle))
+  }
+}
+
+fn has_flat_plate(machine: Machine) -> Bool {
+  pose = set_up_at(machine, 0)
+  pose.joints.size.any_below(index => {
+    (a, b) = anchors_of(machine, pose, machine.joints[index])
+    geometry.leftward(a, b, pose.joints[index]).abs() < 0.01
+  })
 }

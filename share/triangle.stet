@@ -78,12 +78,12 @@ fn offset_from(a: Point, b: Point, along: F64, height: F64) -> Point {
 }
 
 // Returns the point that's `radius` from `center`, counterclockwise from its right by `degrees`.
-pub fn on_circle(center: Point, radius: F64, degrees: Int) -> Point {
+pub fn on_circle(center: Point, radius: F64, degrees: F64) -> Point {
   require is_in_range(center), 1.0 <= radius <= 300.0
 
   claim are_apart_by(center, result, radius)
 
-  radians = F64(degrees).to_radians()
+  radians = degrees.to_radians()
   ahead = Point { x: center.x + radians.cos(), y: center.y + radians.sin() }
 
   // This only takes a direction from the sine and the cosine, so the proof needn't trust them.

@@ -24,7 +24,7 @@ test "bars meet in a straight line only if the triangle may be flat" {
 }
 
 test "angles go counterclockwise from the right" {
-  expect is_at(on_circle(east, 10.0, 0), 60.0, 0.0)
-  expect is_at(on_circle(east, 10.0, 90), 50.0, 10.0)
-  expect is_at(on_circle(east, 10.0, 210), 41.3397, -5.0)
+  expect is_at(on_circle(east, 10.0, 0.0), 60.0, 0.0)
+  expect is_at(on_circle(east, 10.0, 90.0), 50.0, 10.0)
+  expect is_at(on_circle(east, 10.0, 210.0), 41.3397, -5.0)
 }

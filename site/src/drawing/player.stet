@@ -14,13 +14,15 @@ pub view Player(machine: Machine, target: Target, label: Str) {
   live trace = @run.trace(machine)
   live path = target.path()
   live frame = Frame.fitting(machine, @run, target)
-  live turning = crank(jam_angle: none, starts_turning: true)
+
+  // An entry never changes, so one stays that an earlier release let through with a brief jam.
+  live turning = crank(jam_angle: @run.jam?.angle, starts_turning: true)
   var shows_gaps = false
 
   <div class="stage">
     <Zoomable label={label}>
       <Sheet frame={@frame} role="img" aria-label={label}>
-        if @shows_gaps { <Gaps gaps={scoring.gaps(@trace, target)}/> }
+        if @shows_gaps and @run.jam is none { <Gaps gaps={scoring.gaps(@trace, target)}/> }
         <Line class="target" points={@path}/>
         <Line class="trace" points={@trace}/>
         <Linkage machine={machine} pose={@run.pose_at(@turning.angle)} frame={@frame}/>

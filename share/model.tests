@@ -1,0 +1,86 @@
+// A slow, plain model of how a machine moves, written from NOTES.md. It calls none of the code that
+// it checks. It finds a joint by angles, and creeps round in far smaller steps.
+import ./geometry { Mm, Point, Spot }
+import ./machine { Joint, Machine, Node }
+
+pub fn mm(length: Mm) -> F64 { F64(length.units) / 10.0 }
+pub fn point_at(spot: Spot) -> Point { Point { x: mm(spot.x), y: mm(spot.y) } }
+pub fn gap(a: Point, b: Point) -> F64 { (b.x - a.x).hypot(b.y - a.y) }
+
+fn toward(from: Point, radians: F64, length: F64) -> Point {
+  Point { x: from.x + length * radians.cos(), y: from.y + length * radians.sin() }
+}
+
+// A list of `places` has the crank's tip, and then the joints.
+fn find(machine: Machine, places: [Point], node: Node) -> Point {
+  match node {
+    :pivot(index) => point_at(machine.pivots[index])
+    :crank => places[0]
+    :joint(index) => places[index + 1]
+  }
+}
+
+pub fn gap_for(machine: Machine, places: [Point], a: Node, b: Node) -> F64 {
+  gap(find(machine, places, a), find(machine, places, b))
+}
+
+fn are_tied(machine: Machine, a: Node, b: Node) -> Bool {
+  var bars = List<(Node, Node)>()
+  bars.push((:pivot(0), :crank))
+  for index, it in machine.joints {
+    bars.push((it.first.anchor, :joint(index)))
+    bars.push((it.second.anchor, :joint(index)))
+  }
+
+  (a is :pivot(_) and b is :pivot(_)) or bars.has((a, b)) or bars.has((b, a))
+}
+
+// Returns none if the joint jams, where `clearance` stands for the rules' 0.5 mm.
+pub fn hung(machine: Machine, places: [Point], joint: Joint, clearance: F64) -> Point? {
+  (a, b) = (find(machine, places, joint.first.anchor), find(machine, places, joint.second.anchor))
+  (to_a, to_b, base) = (mm(joint.first.length), mm(joint.second.length), gap(a, b))
+  if base < clearance or base > to_a + to_b + 1e-9 or base < (to_a - to_b).abs() - 1e-9 {
+    return none
+  }
+
+  opening =
+    ((base * base + to_a * to_a - to_b * to_b) / (2.0 * base * to_a)).clamp(-1.0, 1.0).acos()
+  if to_a * opening.sin() < clearance
+      and not are_tied(machine, joint.first.anchor, joint.second.anchor) {
+    return none
+  }
+
+  heading = (b.y - a.y).atan2(b.x - a.x)
+  toward(a, if joint.side is :left { heading + opening } else { heading - opening }, to_a)
+}
+
+// Stops at the first joint that jams.
+pub fn places_at(machine: Machine, degrees: F64, clearance: F64 = 0.5) -> List<Point> {
+  var places: List<Point> = [
+    toward(point_at(machine.pivots[0]), degrees.to_radians(), mm(machine.crank)),
+  ]
+  for joint in machine.joints {
+    places.push(hung(machine, places, joint, clearance) else break)
+  }
+
+  places
+}
+
+// The first angle up to `last` at which a joint jams. No step is over a twentieth of a degree or
+// moves a point by over 0.4 mm, so a joint can't jump the line through its anchors. A rare machine
+// magnifies rounding errors to more than that, so the retries have a limit.
+pub fn first_jam(machine: Machine, last: Int, clearance: F64) -> F64? {
+  var degrees = 0.0, step = 0.05, retries = 0, places = places_at(machine, 0.0, clearance)
+  while places.size > machine.joints.size {
+    if degrees >= F64(last) { return none }
+    further = min(degrees + step, F64(last))
+    next = places_at(machine, further, clearance)
+    if retries < 20_000 and not next.size.all_below(i => gap(places[i], next[i]) <= 0.4) {
+      (step, retries) = (step / 2.0, retries + 1)
+    } else {
+      (degrees, step, places) = (further, (step * 1.1).clamp(1e-9, 0.05), next)
+    }
+  }
+
+  degrees
+}

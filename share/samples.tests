@@ -1,0 +1,49 @@
+// Random machines of every size that a player may enter.
+import random { Rng }
+import ./geometry { Mm, Point, Spot }
+import ./machine { Joint, Length, Machine, Side, joint }
+import ./model
+
+fn any_spot(edit rng: Rng) -> Spot {
+  Spot { x: Mm.units(rng.below(4001)), y: Mm.units(rng.below(3001)) }
+}
+
+// Its bars often only just reach, or only just fold. The last joint may jam at a whole degree, and
+// any of them may jam between two.
+pub fn tight_machine(edit rng: Rng) -> Machine {
+  var pivots = List<Spot>()
+  for _ in 0..=rng.below(6) { pivots.push(any_spot(edit rng)) }
+  crank = Mm.units(20 + rng.below(if rng.chance(0.5) { 2981 } else { 800 }))
+  var machine = Machine { pivots, crank, joints: [], pen: :crank }
+  var steps = List.filled_by(360, angle => model.places_at(machine, F64(angle)))
+  wanted = 1 + rng.below(12)
+  for _ in 0..200 {
+    added = tight_joint(edit rng, machine, steps) else continue
+    track = steps.filter_map(places => model.hung(machine, places, added, clearance: 0.5))
+    if track.size < steps.size and rng.chance(0.97) { continue }
+    machine.joints.push(added)
+    machine.pen = :joint(machine.joints.size - 1)
+    if track.size < steps.size or machine.joints.size == wanted { break }
+    for angle, place in track { steps[angle].push(place) }
+  }
+
+  machine
+}
+
+// The sum of its bars fits its anchors' widest gap, and their difference fits the narrowest.
+fn tight_joint(edit rng: Rng, machine: Machine, steps: [List<Point>]) -> Joint? {
+  [a, b] = rng.sample(machine.nodes(), 2) else return none
+  gaps = steps.map(it => model.gap_for(machine, it, a, b))
+  tenths = gaps.map(gap => (gap * 10.0).round().to_int_clamped())
+  (narrowest, widest) = (try tenths.min(), try tenths.max())
+  sum = widest + if rng.chance(0.4) { rng.below(2) } else { rng.below(2000) }
+  difference = narrowest - if rng.chance(0.3) { rng.below(2) } else { rng.below(narrowest + 1) }
+  longer = try Length.of(Mm.units((sum + difference) / 2))
+  shorter = try Length.of(Mm.units(sum) - longer)
+  side: Side = if rng.chance(0.5) { :left } else { :right }
+  if rng.chance(0.5) {
+    joint(a, longer, b, shorter, side)
+  } else {
+    joint(a, shorter, b, longer, side)
+  }
+}
