@@ -1,12 +1,14 @@
 // Turns a machine's crank, a degree at a time. The page and the server both run this.
 import ./geometry { Mm, Point, Spot, distance, to_float }
 import ./machine { Bar, Joint, Machine, Node }
-import ./triangle { are_apart_by, clearance, signed_area }
+import ./triangle { are_apart_by, clearance, lies_toward, signed_area }
 
 pub const full_turn = 360
 
-// Where the moving points are at one angle of the crank, in degrees.
-pub data Pose { angle: F64, crank: Point, joints: List<Point> }
+pub type Degrees = F64 where 0.0 <= it <= 360.0
+
+// Where the moving points are at one angle of the crank.
+pub data Pose { angle: Degrees, crank: Point, joints: List<Point> }
 
 // What's wrong with the two points that a jammed joint hangs from.
 pub type Cause = too_far_apart | too_close
@@ -32,10 +34,14 @@ pub fn turn(machine: Machine) -> Run {
   // At every step, the bars keep their lengths and no joint is in its mirror position.
   claim every pose in result.poses { is_assembled(machine, pose, machine.joints.size) }
 
+  // The steps are the whole degrees, in order.
+  claim every step, pose in result.poses { pose.angle == F64(step) }
+
   // The crank either goes all the way round, or stops at the angle and the joint that are reported.
   claim if result.jam is some(jam) {
     jam.angle == result.poses.size
       and jam.angle <= 360
+      and max(F64(jam.angle) - 1.0, 0.0) <= jam.pose.angle <= F64(jam.angle)
       and jam.joint < machine.joints.size
       and is_assembled(machine, jam.pose, jam.joint)
   } else {
@@ -61,14 +67,14 @@ pub fn turn(machine: Machine) -> Run {
 pub fn set_up_at(machine: Machine, angle: Int) -> Pose { assemble(machine, F64(angle)) }
 
 // Places the joints in order, and stops at the first one that jams.
-fn assemble(machine: Machine, angle: F64) -> Pose {
+fn assemble(machine: Machine, angle: Degrees) -> Pose {
   claim result.joints.size <= machine.joints.size
-  claim is_assembled(machine, result, result.joints.size)
+  claim result.angle == angle and is_assembled(machine, result, result.joints.size)
 
   crank = triangle.on_circle(machine.pivots[0].point(), to_float(machine.crank), angle)
   var pose = Pose { angle, crank, joints: [] }
   for index, joint in machine.joints {
-    invariant is_assembled(machine, pose, index)
+    invariant pose.angle == angle and is_assembled(machine, pose, index)
 
     place = hang(machine, pose, joint) else return pose
     pose.joints.push(place)
@@ -124,7 +130,13 @@ const max_looks = 100
 const rounding = 1e-7
 
 // The pose at the next whole degree, unless one of its joints is stuck on the way there.
-fn step_to(machine: Machine, poses: [Pose], angle: F64) -> Pose {
+fn step_to(machine: Machine, poses: [Pose], angle: Degrees) -> Pose {
+  proved require if poses.last() is some(before) { before.angle <= angle }
+
+  claim is_assembled(machine, result, result.joints.size)
+  claim (poses.last()?.angle else angle) <= result.angle <= angle
+  claim if result.joints.size == machine.joints.size { result.angle == angle }
+
   after = assemble(machine, angle)
   before = poses.last() else return after
 
@@ -141,10 +153,22 @@ fn step_to(machine: Machine, poses: [Pose], angle: F64) -> Pose {
 // doubt. The widest go first, so a near miss can't use up the looks that would have found a real
 // jam.
 fn stuck_between(machine: Machine, before: Pose, after: Pose) -> Pose? {
+  proved require before.angle <= after.angle
+
+  claim if result is some(pose) {
+    is_assembled(machine, pose, pose.joints.size)
+      and pose.joints.size < after.joints.size
+      and before.angle <= pose.angle <= after.angle
+  }
+
   var doubts: List<(Pose, Pose)> = [(before, after)]
   for look in 0..max_looks {
+    invariant every doubt in doubts {
+      before.angle <= doubt.0.angle <= doubt.1.angle <= after.angle
+    }
+
     (from, to) = copy try doubts.get(look)
-    middle = assemble(machine, (from.angle + to.angle) / 2.0)
+    middle = assemble(machine, halfway(from.angle, to.angle))
     if middle.joints.size < after.joints.size { return middle }
     if not stay_clear(machine, after.joints.size, from, middle, to) {
       doubts.push((from, middle))
@@ -153,6 +177,13 @@ fn stuck_between(machine: Machine, before: Pose, after: Pose) -> Pose? {
   }
 
   none
+}
+
+fn halfway(from: Degrees, to: Degrees) -> Degrees {
+  claim if from <= to { from <= result <= to }
+
+  // The mean is never outside the two, but a proof assumes the worst of each rounding.
+  min(max((from + to) / 2.0, from), to)
 }
 
 // Whether, for the first `count` joints, the gap between the anchors keeps well within its limits
@@ -182,6 +213,7 @@ spec fn is_assembled(machine: Machine, pose: Pose, count: Int) -> Bool {
   pose.joints.size == count
     and count <= machine.joints.size
     and are_apart_by(entered_place(machine.pivots[0]), pose.crank, entered(machine.crank))
+    and lies_toward(entered_place(machine.pivots[0]), pose.crank, pose.angle)
     and every index in 0..count {
       hangs_at(machine, pose, machine.joints[index], pose.joints[index])
     }
@@ -193,7 +225,22 @@ spec fn hangs_at(machine: Machine, pose: Pose, joint: Joint, place: Point) -> Bo
   area = if joint.side is :left { signed_area(a, b, place) } else { signed_area(b, a, place) }
   are_apart_by(a, place, entered(joint.first.length))
     and are_apart_by(b, place, entered(joint.second.length))
-    and area >= if machine.is_plate(joint) { -0.001 } else { 0.1 }
+    and area >= if is_rigid(machine, joint) { -0.001 } else { 0.1 }
+}
+
+// The joint's anchors are both on the board, or are the two ends of one of the machine's bars.
+spec fn is_rigid(machine: Machine, joint: Joint) -> Bool {
+  (joint.first.anchor is :pivot(_) and joint.second.anchor is :pivot(_))
+    or spans(joint, :pivot(0), :crank)
+    or any index, other in machine.joints {
+      spans(joint, other.first.anchor, :joint(index))
+        or spans(joint, other.second.anchor, :joint(index))
+    }
+}
+
+spec fn spans(joint: Joint, a: Node, b: Node) -> Bool {
+  (joint.first.anchor == a and joint.second.anchor == b)
+    or (joint.first.anchor == b and joint.second.anchor == a)
 }
 
 spec fn spot_of(machine: Machine, pose: Pose, node: Node) -> Point? {

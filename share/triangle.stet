@@ -16,6 +16,16 @@ pub spec fn are_apart_by(a: Point, b: Point, length: F64) -> Bool {
   (squared_gap(a, b) - length * length).abs() <= 0.001
 }
 
+// The point is on the ray that leaves `center` at this angle, counterclockwise from the right.
+pub spec fn lies_toward(center: Point, point: Point, degrees: F64) -> Bool {
+  lies_along(center, point, degrees.to_radians().cos(), degrees.to_radians().sin())
+}
+
+spec fn lies_along(center: Point, point: Point, cos: F64, sin: F64) -> Bool {
+  (dx, dy) = (point.x - center.x, point.y - center.y)
+  (cos * dy - sin * dx).abs() <= 0.001 and cos * dx + sin * dy > 0.0
+}
+
 // No chain of a machine's bars is long enough to leave this range.
 fn is_in_range(point: Point) -> Bool { point.x.abs() <= 1e4 and point.y.abs() <= 1e4 }
 
@@ -82,12 +92,27 @@ pub fn on_circle(center: Point, radius: F64, degrees: F64) -> Point {
   require is_in_range(center), 1.0 <= radius <= 300.0
 
   claim are_apart_by(center, result, radius)
+  claim lies_toward(center, result, degrees)
 
   radians = degrees.to_radians()
-  ahead = Point { x: center.x + radians.cos(), y: center.y + radians.sin() }
+  go_along(center, radians.cos(), radians.sin(), radius)
+}
 
-  // This only takes a direction from the sine and the cosine, so the proof needn't trust them.
-  offset_from(center, ahead, radius, 0.0)
+// This only takes a direction from the sine and the cosine, so a bar's length doesn't rest on them.
+fn go_along(center: Point, cos: F64, sin: F64, radius: F64) -> Point {
+  require is_in_range(center), 1.0 <= radius <= 300.0, cos.abs() <= 2.0, sin.abs() <= 2.0
+
+  claim are_apart_by(center, result, radius)
+  claim lies_along(center, result, cos, sin)
+
+  ahead = Point { x: center.x + cos, y: center.y + sin }
+  tip = offset_from(center, ahead, radius, 0.0)
+  spec (dx, dy) = (tip.x - center.x, tip.y - center.y)
+  prove dx.abs() <= 301.0 and dy.abs() <= 301.0
+  prove (ahead.x - center.x - cos).abs() <= 1e-11 and (ahead.y - center.y - sin).abs() <= 1e-11
+  prove ((ahead.x - center.x) * dy - (ahead.y - center.y) * dx).abs() <= 2e-4
+  prove (ahead.x - center.x) * dx + (ahead.y - center.y) * dy >= 0.4
+  tip
 }
 
 // ## Lemmas
