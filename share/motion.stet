@@ -1,7 +1,9 @@
 // Turns a machine's crank, a degree at a time. The page and the server both run this.
 import ./geometry { Mm, Point, Spot, distance, to_float }
 import ./machine { Bar, Joint, Machine, Node }
-import ./triangle { are_apart_by, clearance, lies_toward, signed_area }
+import ./triangle {
+  are_apart_by, clearance, gap_between, is_too_narrow, is_too_wide, lies_toward, signed_area,
+}
 
 pub const full_turn = 360
 
@@ -48,6 +50,12 @@ pub fn turn(machine: Machine) -> Run {
     result.poses.size == 361
   }
 
+  // No machine is stopped for nothing. The joint really is stuck there, for the reason that's
+  // given.
+  claim if result.jam is some(jam) {
+    is_stuck(machine, jam.pose, machine.joints[jam.joint], jam.cause)
+  }
+
   var poses = List<Pose>()
   for angle in 0..=full_turn {
     pose = step_to(machine, poses, F64(angle))
@@ -69,7 +77,7 @@ pub fn set_up_at(machine: Machine, angle: Int) -> Pose { assemble(machine, F64(a
 // Places the joints in order, and stops at the first one that jams.
 fn assemble(machine: Machine, angle: Degrees) -> Pose {
   claim result.joints.size <= machine.joints.size
-  claim result.angle == angle and is_assembled(machine, result, result.joints.size)
+  claim result.angle == angle and goes_as_far_as_it_can(machine, result)
 
   crank = triangle.on_circle(machine.pivots[0].point(), to_float(machine.crank), angle)
   var pose = Pose { angle, crank, joints: [] }
@@ -83,30 +91,35 @@ fn assemble(machine: Machine, angle: Degrees) -> Pose {
   pose
 }
 
-fn anchors_of(machine: Machine, pose: Pose, joint: Joint) -> (Point, Point) {
-  (place_of(machine, pose, joint.first.anchor), place_of(machine, pose, joint.second.anchor))
+// A joint is on the left for someone who looks from the first of these bars' anchors to the second.
+fn bars_of(joint: Joint) -> (Bar, Bar) {
+  match joint.side {
+    :left => (joint.first, joint.second)
+    :right => (joint.second, joint.first)
+  }
 }
 
 fn gap_of(machine: Machine, pose: Pose, joint: Joint) -> F64 {
-  (a, b) = anchors_of(machine, pose, joint)
-  distance(a, b)
+  (near, far) = bars_of(joint)
+  distance(place_of(machine, pose, near.anchor), place_of(machine, pose, far.anchor))
 }
 
 fn hang(machine: Machine, pose: Pose, joint: Joint) -> Point? {
   claim if result is some(place) { hangs_at(machine, pose, joint, place) }
+  claim if result is none { is_jammed(machine, pose, joint) }
 
-  (a, b) = anchors_of(machine, pose, joint)
-  (to_a, to_b) = (to_float(joint.first.length), to_float(joint.second.length))
-  may_be_flat = machine.is_plate(joint)
-  match joint.side {
-    :left => triangle.apex(a, to_a, b, to_b, may_be_flat)
-    :right => triangle.apex(b, to_b, a, to_a, may_be_flat)
-  }
+  (near, far) = bars_of(joint)
+  (a, b) = (place_of(machine, pose, near.anchor), place_of(machine, pose, far.anchor))
+  triangle.apex(a, to_float(near.length), b, to_float(far.length), machine.is_plate(joint))
 }
 
 fn cause_of_jam(machine: Machine, pose: Pose, joint: Joint) -> Cause {
-  longer = to_float(max(joint.first.length, joint.second.length))
-  if gap_of(machine, pose, joint) > longer { :too_far_apart } else { :too_close }
+  claim if is_jammed(machine, pose, joint) { is_stuck(machine, pose, joint, result) }
+
+  (near, far) = bars_of(joint)
+  (gap, to_a, to_b) = (gap_of(machine, pose, joint), to_float(near.length), to_float(far.length))
+  proof triangle.longer_bar_is_between_limits(gap, to_a, to_b, room_for(machine, joint))
+  if gap > to_a and gap > to_b { :too_far_apart } else { :too_close }
 }
 
 // From a jam's angle on, this is the pose that the machine is stuck in.
@@ -133,7 +146,7 @@ const rounding = 1e-7
 fn step_to(machine: Machine, poses: [Pose], angle: Degrees) -> Pose {
   proved require if poses.last() is some(before) { before.angle <= angle }
 
-  claim is_assembled(machine, result, result.joints.size)
+  claim goes_as_far_as_it_can(machine, result)
   claim (poses.last()?.angle else angle) <= result.angle <= angle
   claim if result.joints.size == machine.joints.size { result.angle == angle }
 
@@ -156,7 +169,7 @@ fn stuck_between(machine: Machine, before: Pose, after: Pose) -> Pose? {
   proved require before.angle <= after.angle
 
   claim if result is some(pose) {
-    is_assembled(machine, pose, pose.joints.size)
+    goes_as_far_as_it_can(machine, pose)
       and pose.joints.size < after.joints.size
       and before.angle <= pose.angle <= after.angle
   }
@@ -219,13 +232,44 @@ spec fn is_assembled(machine: Machine, pose: Pose, count: Int) -> Bool {
     }
 }
 
+// The area is the gap times the joint's distance from the line, on the side that was chosen.
 spec fn hangs_at(machine: Machine, pose: Pose, joint: Joint, place: Point) -> Bool {
-  a = spot_of(machine, pose, joint.first.anchor) else return false
-  b = spot_of(machine, pose, joint.second.anchor) else return false
-  area = if joint.side is :left { signed_area(a, b, place) } else { signed_area(b, a, place) }
-  are_apart_by(a, place, entered(joint.first.length))
-    and are_apart_by(b, place, entered(joint.second.length))
-    and area >= if is_rigid(machine, joint) { -0.001 } else { 0.1 }
+  (a, to_a, b, to_b) = hold_of(machine, pose, joint) else return false
+  least_area = if is_rigid(machine, joint) { -0.001 } else { max(0.1, 0.499 * gap_between(a, b)) }
+  are_apart_by(a, place, to_a)
+    and are_apart_by(b, place, to_b)
+    and signed_area(a, b, place) >= least_area
+}
+
+// Each anchor's place and its bar's length, in the order that should have the joint on their left.
+spec fn hold_of(machine: Machine, pose: Pose, joint: Joint) -> (Point, F64, Point, F64)? {
+  a = try spot_of(machine, pose, joint.first.anchor)
+  b = try spot_of(machine, pose, joint.second.anchor)
+  (to_a, to_b) = (entered(joint.first.length), entered(joint.second.length))
+  if joint.side is :left { (a, to_a, b, to_b) } else { (b, to_b, a, to_a) }
+}
+
+spec fn goes_as_far_as_it_can(machine: Machine, pose: Pose) -> Bool {
+  is_assembled(machine, pose, pose.joints.size)
+    and if machine.joints.get(pose.joints.size) is some(next) { is_jammed(machine, pose, next) }
+}
+
+spec fn is_jammed(machine: Machine, pose: Pose, joint: Joint) -> Bool {
+  is_stuck(machine, pose, joint, :too_far_apart) or is_stuck(machine, pose, joint, :too_close)
+}
+
+spec fn is_stuck(machine: Machine, pose: Pose, joint: Joint, cause: Cause) -> Bool {
+  (a, to_a, b, to_b) = hold_of(machine, pose, joint) else return false
+  room = room_for(machine, joint)
+  match cause {
+    :too_far_apart => is_too_wide(gap_between(a, b), to_a, to_b, room)
+    :too_close => is_too_narrow(gap_between(a, b), to_a, to_b, room)
+  }
+}
+
+// How far a joint has to stay from the line through its anchors.
+spec fn room_for(machine: Machine, joint: Joint) -> F64 {
+  if is_rigid(machine, joint) { 0.0 } else { 0.5 }
 }
 
 // The joint's anchors are both on the board, or are the two ends of one of the machine's bars.

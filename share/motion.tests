@@ -128,6 +128,10 @@ fn both_places(a: Point, to_a: F64, b: Point, to_b: F64) -> List<Point> {
   })
 }
 
+fn anchors_of(machine: Machine, pose: Pose, joint: Joint) -> (Point, Point) {
+  (place_of(machine, pose, joint.first.anchor), place_of(machine, pose, joint.second.anchor))
+}
+
 fn follow(machine: Machine, from: Pose, degrees: F64) -> Pose? {
   (hub, radius, radians) =
     (machine.pivots[0].point(), to_float(machine.crank), degrees.to_radians())

@@ -26,6 +26,23 @@ spec fn lies_along(center: Point, point: Point, cos: F64, sin: F64) -> Bool {
   (cos * dy - sin * dx).abs() <= 0.001 and cos * dx + sin * dy > 0.0
 }
 
+// Two bars meet with `room` to spare, between their joint and the line through their anchors, only
+// while the gap between those is from the difference of their extents to the sum. These two say
+// that it's past one of those limits, to within a hundred-thousandth of a millimeter.
+pub spec fn is_too_wide(gap: F64, to_a: F64, to_b: F64, room: F64) -> Bool {
+  gap > extent(to_a, room) + extent(to_b, room) - 1e-5
+}
+
+pub spec fn is_too_narrow(gap: F64, to_a: F64, to_b: F64, room: F64) -> Bool {
+  (a, b) = (extent(to_a, room), extent(to_b, room))
+  gap < 0.5 or gap < a - b + 1e-5 or gap < b - a + 1e-5
+}
+
+// How far a bar reaches along a line, if one end is on it and the other is `room` away.
+spec fn extent(length: F64, room: F64) -> F64 { (length * length - room * room).sqrt() }
+
+pub spec fn gap_between(a: Point, b: Point) -> F64 { squared_gap(a, b).sqrt() }
+
 // No chain of a machine's bars is long enough to leave this range.
 fn is_in_range(point: Point) -> Bool { point.x.abs() <= 1e4 and point.y.abs() <= 1e4 }
 
@@ -43,9 +60,21 @@ pub fn apex(a: Point, to_a: F64, b: Point, to_b: F64, may_be_flat: Bool) -> Poin
     signed_area(a, b, top) >= if may_be_flat { -0.001 } else { 0.1 }
   }
 
+  claim if result is some(top) and not may_be_flat {
+    signed_area(a, b, top) >= 0.499 * gap_between(a, b)
+  }
+
+  spec room = if may_be_flat { 0.0 } else { 0.5 }
+  claim if result is none {
+    is_too_wide(gap_between(a, b), to_a, to_b, room)
+      or is_too_narrow(gap_between(a, b), to_a, to_b, room)
+  }
+
   base = distance(a, b)
   if not (clearance <= base <= 601.0) { return none }
   (along, height) = try foot_and_height(base, to_a, to_b, may_be_flat)
+  prove if not may_be_flat { height * base >= 0.4998 * base }
+  prove gap_between(a, b) == base
   offset_from(a, b, along, height)
 }
 
@@ -55,9 +84,14 @@ fn foot_and_height(base: F64, to_a: F64, to_b: F64, may_be_flat: Bool) -> (F64, 
 
   claim if result is some((along, height)) {
     along.abs() <= 301.0
-      and (if may_be_flat { 0.0 } else { 0.49 }) <= height <= 301.0
+      and (if may_be_flat { 0.0 } else { 0.4999 }) <= height <= 301.0
       and (along * along + height * height - to_a * to_a).abs() <= 1e-4
       and ((along - base) * (along - base) + height * height - to_b * to_b).abs() <= 2e-4
+  }
+
+  spec room = if may_be_flat { 0.0 } else { 0.5 }
+  claim if result is none {
+    is_too_wide(base, to_a, to_b, room) or is_too_narrow(base, to_a, to_b, room)
   }
 
   along = (base * base + to_a * to_a - to_b * to_b) / (2.0 * base)
@@ -65,7 +99,18 @@ fn foot_and_height(base: F64, to_a: F64, to_b: F64, may_be_flat: Bool) -> (F64, 
 
   // Rounding can leave a flat triangle's squared height just below zero.
   least = if may_be_flat { -1e-5 } else { clearance * clearance }
-  if squared_height < least or along.abs() > 301.0 { return none }
+  if squared_height < least or along.abs() > 301.0 {
+    spec (extent_a, extent_b) = (extent(to_a, room), extent(to_b, room))
+    prove 0.8 <= extent_a <= 301.0 and 0.8 <= extent_b <= 301.0
+    prove (extent_a * extent_a - (to_a * to_a - room * room)).abs() <= 1e-9
+    prove (extent_b * extent_b - (to_b * to_b - room * room)).abs() <= 1e-9
+    prove (2.0 * base * along - (base * base + extent_a * extent_a - extent_b * extent_b)).abs()
+      <= 1e-8
+    prove along.abs() >= extent_a - 1e-9
+    proof foot_is_out_of_reach(base, extent_a, extent_b, along)
+    return none
+  }
+
   (along, max(squared_height, 0.0).sqrt())
 }
 
@@ -195,4 +240,41 @@ proof fn turning_keeps_area(
   prove ((ux * base) * true_y - (uy * base) * true_x - height * base).abs() <= 1e-6
   prove (dx * y - (ux * base) * true_y).abs() <= 1e-5
   prove (dy * x - (uy * base) * true_x).abs() <= 1e-5
+}
+
+// If the apex would be further along the base than one bar extends, the base is too long or too
+// short.
+proof fn foot_is_out_of_reach(base: F64, a: F64, b: F64, along: F64) {
+  require 0.5 <= base <= 601.0, 0.8 <= a <= 301.0, 0.8 <= b <= 301.0, along.abs() <= 1e6
+  require (2.0 * base * along - (base * base + a * a - b * b)).abs() <= 1e-8,
+    along.abs() >= a - 1e-9
+  claim base > a + b - 1e-5 or base < (a - b).abs() + 1e-5
+
+  if along > 0.0 {
+    prove base * along >= base * a - 1e-6
+    prove (base - a) * (base - a) >= b * b - 3e-6
+    root_is_larger((base - a).abs(), b)
+  } else {
+    prove base * along <= 1e-6 - base * a
+    prove (base + a) * (base + a) <= b * b + 3e-6
+    root_is_larger(b, base + a)
+  }
+}
+
+proof fn root_is_larger(x: F64, y: F64) {
+  require 0.0 <= x <= 1000.0, 0.8 <= y <= 1000.0, x * x >= y * y - 3.1e-6
+  claim x >= y - 5e-6
+
+  prove if x < y - 5e-6 { (y - x) * (y + x) >= 3.9e-6 }
+}
+
+// So a gap that's wider than the longer bar can only be too wide, and any other can only be too
+// narrow.
+pub proof fn longer_bar_is_between_limits(gap: F64, to_a: F64, to_b: F64, room: F64) {
+  require 2.0 <= to_a <= 300.0, 2.0 <= to_b <= 300.0, 0.0 <= room <= 0.5
+  claim if is_too_wide(gap, to_a, to_b, room) { gap > to_a and gap > to_b }
+  claim if is_too_narrow(gap, to_a, to_b, room) { gap <= to_a or gap <= to_b }
+
+  prove to_a - 0.2 <= extent(to_a, room) <= to_a + 0.2
+  prove to_b - 0.2 <= extent(to_b, room) <= to_b + 0.2
 }
