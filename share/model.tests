@@ -1,7 +1,9 @@
-// A slow, plain model of how a machine moves, written from NOTES.md. It calls none of the code that
-// it checks. It finds a joint by angles, and creeps round in far smaller steps.
+// A slow, plain model of how a machine moves and what it misses by, written from NOTES.md. It calls
+// none of the code that it checks. It finds a joint by angles, and creeps round in far smaller
+// steps.
 import ./geometry { Mm, Point, Spot }
 import ./machine { Joint, Machine, Node }
+import ./target { Target }
 
 pub fn mm(length: Mm) -> F64 { F64(length.units) / 10.0 }
 pub fn point_at(spot: Spot) -> Point { Point { x: mm(spot.x), y: mm(spot.y) } }
@@ -10,6 +12,8 @@ pub fn gap(a: Point, b: Point) -> F64 { (b.x - a.x).hypot(b.y - a.y) }
 fn toward(from: Point, radians: F64, length: F64) -> Point {
   Point { x: from.x + length * radians.cos(), y: from.y + length * radians.sin() }
 }
+
+// ## Motion
 
 // A list of `places` has the crank's tip, and then the joints.
 fn find(machine: Machine, places: [Point], node: Node) -> Point {
@@ -83,4 +87,60 @@ pub fn first_jam(machine: Machine, last: Int, clearance: F64) -> F64? {
   }
 
   degrees
+}
+
+// ## The miss
+
+// Where the pen is at each whole degree, for a machine that goes round.
+pub fn drawing(machine: Machine) -> List<Point> {
+  List.filled_by(
+    361,
+    angle => find(machine, places_at(machine, F64(angle), clearance: 0.49), machine.pen),
+  )
+}
+
+// This isn't rounded.
+pub fn miss(drawn: [Point], target: Target) -> F64 {
+  count = target.corners.size
+  wanted = List.filled_by(
+    if target.is_loop { count + 1 } else { count },
+    i => point_at(target.corners[i % count]),
+  )
+  (average_distance(drawn, wanted) + average_distance(wanted, drawn)) / 2.0
+}
+
+fn average_distance(from: [Point], to: [Point]) -> F64 {
+  length = lines_of(from).sum(((a, b)) => gap(a, b))
+  lines = lines_of(to)
+  var total = 0.0
+  for i in 0..200 {
+    point = walk(from, length * F64(2 * i + 1) / 400.0)
+    var least = F64.infinity()
+    for (a, b) in lines { least = min(least, distance_to_line(point, a, b)) }
+    total += least
+  }
+
+  total / 200.0
+}
+
+fn lines_of(path: [Point]) -> List<(Point, Point)> {
+  List.filled_by(path.size - 1, i => (path[i], path[i + 1]))
+}
+
+fn walk(path: [Point], length: F64) -> Point {
+  var left = length
+  for (a, b) in lines_of(path) {
+    if left <= gap(a, b) { return toward(a, (b.y - a.y).atan2(b.x - a.x), left) }
+    left -= gap(a, b)
+  }
+
+  panic("the path is shorter than that")
+}
+
+// It's the distance to an end, unless the point is beside the line.
+fn distance_to_line(point: Point, a: Point, b: Point) -> F64 {
+  (dx, dy) = (b.x - a.x, b.y - a.y)
+  if (point.x - a.x) * dx + (point.y - a.y) * dy <= 0.0 { return gap(point, a) }
+  if (point.x - b.x) * dx + (point.y - b.y) * dy >= 0.0 { return gap(point, b) }
+  ((point.x - a.x) * dy - (point.y - a.y) * dx).abs() / gap(a, b)
 }

@@ -129,6 +129,11 @@ pub fn Run.pose_at(self, angle: Int) -> Pose {
 
 // The line that the pen has drawn. It ends where it began, unless the machine jams.
 pub fn Run.trace(self, machine: Machine) -> List<Point> {
+  claim result.size == @poses.size
+  claim every step, pose in @poses {
+    identical(some(result[step]), spot_of(machine, pose, machine.pen))
+  }
+
   @poses.map(pose => place_of(machine, pose, machine.pen))
 }
 

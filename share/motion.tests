@@ -247,7 +247,7 @@ test "the random machines include the largest, flat plates, and jams of every ki
   }
 }
 
-fn has_flat_plate(machine: Machine) -> Bool {
+pub fn has_flat_plate(machine: Machine) -> Bool {
   pose = set_up_at(machine, 0)
   pose.joints.size.any_below(index => {
     (a, b) = anchors_of(machine, pose, machine.joints[index])

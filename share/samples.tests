@@ -1,11 +1,29 @@
-// Random machines of every size that a player may enter.
+// Random machines and targets, of every size that someone may enter.
 import random { Rng }
 import ./geometry { Mm, Point, Spot }
 import ./machine { Joint, Length, Machine, Side, joint }
 import ./model
+import ./target { Corners, Target }
 
 fn any_spot(edit rng: Rng) -> Spot {
   Spot { x: Mm.units(rng.below(4001)), y: Mm.units(rng.below(3001)) }
+}
+
+// Its lines may be tiny or cross the board, and it may repeat a corner or go back on itself.
+pub fn any_target(edit rng: Rng) -> Target {
+  var spots: List<Spot> = [any_spot(edit rng)]
+  count = rng.choice([2, 3, 4, 7, 20, 60]) else never
+  while spots.size < count {
+    last = copy spots[spots.size - 1]
+    spots.push(match rng.below(6) {
+      0 => rng.choice(spots) else never
+      1 => Spot { ..last, y: if last.y < 150 { last.y + 0.1 } else { last.y - 0.1 } }
+      else => any_spot(edit rng)
+    })
+  }
+
+  corners = Corners.of(spots) else return any_target(edit rng)
+  Target { corners, is_loop: rng.chance(0.5) }
 }
 
 // Its bars often only just reach, or only just fold. The last joint may jam at a whole degree, and
@@ -20,13 +38,13 @@ pub fn tight_machine(edit rng: Rng) -> Machine {
   for _ in 0..200 {
     added = tight_joint(edit rng, machine, steps) else continue
     track = steps.filter_map(places => model.hung(machine, places, added, clearance: 0.5))
-    if track.size < steps.size and rng.chance(0.97) { continue }
+    if track.size < steps.size and rng.chance(0.85) { continue }
     machine.joints.push(added)
-    machine.pen = :joint(machine.joints.size - 1)
     if track.size < steps.size or machine.joints.size == wanted { break }
     for angle, place in track { steps[angle].push(place) }
   }
 
+  machine.pen = rng.choice(machine.nodes()[machine.pivots.size..]) else never
   machine
 }
 

@@ -1,5 +1,8 @@
+import random
 import ./geometry { Spot }
-import ./machine { compass, four_bar, joint }
+import ./machine { compass, four_bar, joint, lambda }
+import ./model
+import ./samples
 import ./target { square }
 
 fn line(from_x: F64, to_x: F64, y: F64) -> List<Point> {
@@ -48,3 +51,49 @@ test "a pen that never moves is judged as a dot" {
 
 expect judge(four_bar(60, 50, 50, 80), square) is none
 expect score_of(6.19, 5, 0.25) == 7.44
+
+// Entries save their misses, so these can't change without being unfair to earlier ones. A separate
+// program worked them out.
+test "lopsided drawings miss a zigzag by what they always have" {
+  zigzag = Target {
+    corners: [
+      Spot { x: 100, y: 250 },
+      Spot { x: 140, y: 290 },
+      Spot { x: 190, y: 240 },
+      Spot { x: 270, y: 285 },
+    ],
+    is_loop: false,
+  }
+
+  (closed, rocker) = (Target { ..zigzag, is_loop: true }, four_bar(20, 60, 80, 100, :right))
+  expect judge(lambda(), zigzag) == some(11.28) and judge(lambda(), closed) == some(9.18)
+  expect judge(rocker, zigzag) == some(201.77) and judge(rocker, closed) == some(202.39)
+}
+
+// ## On random machines and targets
+
+// Whether `miss` is `exact`, to the nearest hundredth.
+pub fn is_rounded_from(miss: Score, exact: F64) -> Bool {
+  (F64(miss.units) / 100.0 - exact).abs() <= 0.00501
+}
+
+test "the judge agrees with a plain model" (seed: u64) {
+  var rng = random.new(seed)
+  (machine, target) = (samples.tight_machine(edit rng), samples.any_target(edit rng))
+  miss = judge(machine, target) else return
+  expect is_rounded_from(miss, model.miss(motion.turn(machine).trace(machine), target))
+
+  // Rounding can put a flat plate's joint a ten-thousandth of a millimeter off its line, and later
+  // joints can magnify that. Otherwise the model can do its own drawing too.
+  if not motion.has_flat_plate(machine) {
+    expect is_rounded_from(miss, model.miss(model.drawing(machine), target))
+  }
+}
+
+test "a drawing that's the target moved a little misses by no more than it was moved" (seed: u64) {
+  var rng = random.new(seed)
+  target = samples.any_target(edit rng)
+  (dx, dy) = (rng.normal(), rng.normal())
+  moved = target.path().map(it => Point { x: it.x + dx, y: it.y + dy })
+  expect F64(miss_of(gaps(moved, target)).units) / 100.0 <= dx.hypot(dy) + 0.005
+}

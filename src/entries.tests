@@ -1,8 +1,12 @@
 import calls { Edit }
+import random
 import tasks
 import server/scenarios { TestClient, wait }
+import ../share/contest { Challenge, Notice, Score }
 import ../share/geometry { Mm }
 import ../share/machine { compass, four_bar, lambda }
+import ../share/model
+import ../share/samples
 import ./account { joined }
 import ./contests { new_host, post_square }
 import ./drafts
@@ -34,6 +38,40 @@ test "a published draft is scored by the server, and ranked in its own contest" 
     expect best.miss == 6.19 and best.bars == 1 and best.score == 6.44
     expect mine.rank == 2 and mine.is_mine
     expect ann.send(Server.drafts.mine()).is_empty()
+  })
+}
+
+test "random machines are refused, scored and ranked as a plain model says" (seed: u64) {
+  play(() => {
+    var rng = random.new(seed)
+    (hal, ann) = (new_host("hal"), joined("ann"))
+    challenge = Challenge {
+      target: samples.any_target(edit rng),
+      bar_price: Score.units(rng.below(1001)),
+    }
+
+    _ = enter(ann, post_square(hal), lambda(), "Elsewhere")
+    contest = hal.send(Server.contests.post(challenge, Notice { title: "Random" }))
+    var entered = List<Machine>()
+    for _ in 0..4 {
+      machine = samples.tight_machine(edit rng)
+      _ = enter(ann, contest, machine, "Random") catch e {
+        expect e.message.contains("jams")
+          and model.first_jam(machine, last: 360, clearance: 0.6) is not none
+        continue
+      }
+
+      entered.push(machine)
+    }
+
+    ranked = ann.send(Server.entries.ranking(contest))
+    expect ranked.sorted_by(it => it.number).map(it => it.machine) == entered
+    for place, it in ranked {
+      drawn = motion.turn(it.machine).trace(it.machine)
+      expect scoring.is_rounded_from(it.miss, model.miss(drawn, challenge.target))
+      expect it.score == it.miss + challenge.bar_price * (1 + 2 * it.machine.joints.size)
+      expect it.rank == place + 1 and (place == 0 or ranked[place - 1].score <= it.score)
+    }
   })
 }
 
