@@ -26,6 +26,22 @@ pub Standing is fields.Fields
 
 // Gives the best first.
 pub fn ranked(db: State, user: User, contest: Int) -> List<Result> {
+  // It has the contest's own entries and no others, each with its saved miss and its own bars.
+  claim if succeeds {
+    every it in result {
+      db.entries.row(it.number) is some(entry)
+        and entry.contest == contest
+        and it.miss == entry.miss
+        and it.bars == 1 + 2 * entry.machine.joints.size
+    }
+  }
+
+  claim if succeeds {
+    every number: Int {
+      if db.entries.row(number)?.contest == contest { result.any(it => it.number == number) }
+    }
+  }
+
   results = access.entries_in(db, user, contest).map(((number, entry)) => {
     Result { number, miss: entry.miss, bars: entry.machine.bar_count() }
   })
