@@ -3,12 +3,13 @@ import server/access_test { Customer }
 import server/request_search
 import server/scenarios { TestClient, anonymous }
 import server/two_worlds
-import ../share/machine { compass, lambda }
+import ../share/machine { compass, four_bar, lambda }
 import ./account { joined, signed_in }
 import ./contests { post_square }
+import ./credits { improve }
 import ./entries { enter }
 import ./main { play }
-import ./people { invited }
+import ./people { id_of, invited }
 import ./drafts
 
 // This fails if a user can see or change what's another's, or use what's only for staff. It finds
@@ -56,6 +57,9 @@ test "nobody can tell what's in another player's draft" with scenarios {
     )
 
     work_on_drafts(bo, contest)
+
+    // A refusal mustn't tell him that her draft has the same machine.
+    _ = enter(bo, contest, lambda(), "Bo's")
   })
 }
 
@@ -88,7 +92,12 @@ fn set_up_users(name: Str) -> Customer {
   contest = post_square(admin)
   work_on_drafts(user, contest)
   work_on_drafts(leaver, contest)
-  _ = enter(user, contest, lambda(), "{name}'s machine")
+  entry = enter(user, contest, lambda(), "{name}'s machine")
+  _ = improve(user, entry, contest, four_bar(20, 60, 80, 100, :right), "{name}'s copy")
+  admin.send(Server.people.invite("Guest", "guest-{name}@example.com", :player))
+  guest_id = id_of(admin, "guest-{name}")
+  admin.send(Server.people.set_role(guest_id, :host))
+  admin.send(Server.people.withdraw(guest_id))
   Customer {
     people: [user],
     staff: [copy admin, copy clerk],  // They may see every user's data.
