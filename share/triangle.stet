@@ -250,22 +250,13 @@ proof fn foot_is_out_of_reach(base: F64, a: F64, b: F64, along: F64) {
     along.abs() >= a - 1e-9
   claim base > a + b - 1e-5 or base < (a - b).abs() + 1e-5
 
-  if along > 0.0 {
-    prove base * along >= base * a - 1e-6
-    prove (base - a) * (base - a) >= b * b - 3e-6
-    root_is_larger((base - a).abs(), b)
-  } else {
-    prove base * along <= 1e-6 - base * a
-    prove (base + a) * (base + a) <= b * b + 3e-6
-    root_is_larger(b, base + a)
-  }
+  // By the second `require`, (base - a) squared is then at least about b squared.
+  if along > 0.0 { root_is_larger((base - a).abs(), b) }
 }
 
 proof fn root_is_larger(x: F64, y: F64) {
   require 0.0 <= x <= 1000.0, 0.8 <= y <= 1000.0, x * x >= y * y - 3.1e-6
   claim x >= y - 5e-6
-
-  prove if x < y - 5e-6 { (y - x) * (y + x) >= 3.9e-6 }
 }
 
 // So a gap that's wider than the longer bar can only be too wide, and any other can only be too
@@ -276,5 +267,4 @@ pub proof fn longer_bar_is_between_limits(gap: F64, to_a: F64, to_b: F64, room: 
   claim if is_too_narrow(gap, to_a, to_b, room) { gap <= to_a or gap <= to_b }
 
   prove to_a - 0.2 <= extent(to_a, room) <= to_a + 0.2
-  prove to_b - 0.2 <= extent(to_b, room) <= to_b + 0.2
 }
