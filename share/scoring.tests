@@ -81,7 +81,12 @@ test "the judge agrees with a plain model" (seed: u64) {
   var rng = random.new(seed)
   (machine, target) = (samples.tight_machine(edit rng), samples.any_target(edit rng))
   miss = judge(machine, target) else return
-  expect is_rounded_from(miss, model.miss(motion.turn(machine).trace(machine), target))
+  trace = motion.turn(machine).trace(machine)
+  exact = model.miss(trace, target)
+  expect is_rounded_from(miss, exact)
+
+  // A slip that's far under a hundredth would still tip a close ranking now and then.
+  expect (gaps(trace, target).sum(it => model.gap(it.from, it.to)) / 400.0 - exact).abs() < 1e-9
 
   // Rounding can put a flat plate's joint a ten-thousandth of a millimeter off its line, and later
   // joints can magnify that. Otherwise the model can do its own drawing too.

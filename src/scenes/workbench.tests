@@ -1,6 +1,7 @@
 import calls { Edit }
 import test_tabs { BrowserTab, css }
 import server/scenarios { TestClient, becomes_true, wait }
+import /share/geometry { Spot }
 import /share/machine { Machine, compass, four_bar, joint, lambda }
 import ../account { joined }
 import ../contests { new_host, post_square }
@@ -89,6 +90,21 @@ test "a jam is reported with its angle and joint, and the crank stops there" {
     expect tab.texts(css(".angle")) == ["90°"] and tab.is_visible("Turn the crank")
     expect tab.attribute(css(".loose.first"), "points") == "100.00,160.00 140.00,130.00"
     expect tab.attribute(css(".loose.second"), "points") == "180.00,100.00 140.00,130.00"
+  })
+}
+
+test "a jam between two steps is reported at the later one, and drawn where it's stuck" {
+  play(() => {
+    var machine = four_bar(150, 200, 200, 80)
+    machine.pivots[1] = Spot { x: 331, y: 195.6 }
+    (_, tab) = open_workbench(machine)
+    expect verdict(tab).starts_with("J1 jams at 203°. C and P2 are too far apart")
+    tab.click("Turn the crank")
+    wait(4s)
+    expect tab.texts(css(".angle")) == ["203°"]
+
+    // The crank's tip is at 202.5°.
+    expect tab.attribute(css(".loose.first"), "points") == "-38.58,42.60 146.21,119.10"
   })
 }
 
