@@ -85,7 +85,11 @@ pub State is saved_state.Stored {
     State { names: _, contests: _, drafts: _, entries: _ } = after
     reader = private_rows.read_as(tx.user_id)
 
-    tx.guard_rule("only a host can set someone else's name", rules.names_are_own(before, after, tx))
+    kept_own_names = tx.keeps_rule(
+      "only a host can set someone else's name",
+      rules.names_are_own(before, after, tx),
+    )
+    proved require kept_own_names
 
     kept_names = tx.keeps_rule(
       "a published designer's name is never changed or removed",
