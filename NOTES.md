@@ -22,6 +22,7 @@ The brief is silent on these. Each says what the app does today.
 - Bars keep their lengths.
 - A joint never flips to its mirror position.
 - A machine that can't go on stops, and the jam is reported with its angle and its joint.
+- A machine is only stopped if that joint really is stuck there, for the reason that's given.
 
 ### Contests and entries
 - A contest's target and its price for a bar never change.

@@ -7,23 +7,28 @@ A host posts a target path. Players connect bars and pivots so that one turning 
 Open http://127.0.0.1:8081, sign in with those, and post a contest. Anyone can join as a player, with a mailed code that `stet run` prints. On the People screen an admin makes hosts, and can demote or disable other admins. The server also starts with no settings, but then nobody can post. It's written in Stet, and `stet run --watch` and the tests need Node 22.15 or later.
 
 ## What's proved
-`stet prove` shows these for every input. The ones about saved data hold for every mutation, given that Stet's store works as it says.
+`stet prove` shows these for every input, of each call that returns. The ones about saved data hold for every mutation, given that Stet's store works as it says. They don't cover rows that an earlier release saved.
 
 | Proved | Only tested |
 |-|-|
-| At each one-degree step, every bar is within 0.001 mm of its length, rounding included, and every joint is on the side that its designer chose. A flat plate's joint may be over the line by a rounding error | That nothing jams or flips between two steps, which is compared with a finer model on random machines. Which joints count as plates |
-| A crank goes all the way round, or else the report has the angle where it stopped and the first joint that wasn't placed | That the jam is real, its cause, and that the crank points at the angle that's shown |
-| An entry's saved miss is what the judge gives its machine, and the judge gives none to a machine that jams | The judge's measure of closeness, against answers that were worked out by hand |
-| A ranking is in order of score, bars and age, and nobody is above an entry that's at least as close with fewer bars | Gathering a contest's entries, and counting their bars |
-| A published entry is never changed or removed, and is in its publisher's name | Refusing a machine that's already in the contest |
-| A draft never changes its source, and an entry has its draft's machine and source. The chain of credit runs from that source to the original, and skips nobody | That copying records the right source, and the names that are shown |
+| At each one-degree step, the crank points at that angle, every bar is within 0.001 mm of its length, rounding included, and every joint is on the side that its designer chose. A joint is at least 0.499 mm from the line through its anchors, unless those are two pivots or the ends of a bar. Such a plate's joint may be over the line by a rounding error | That no jam or flip is passed over between two steps. The crank looks closer wherever a joint is near a limit, up to 100 times in a step, but that's an estimate. Stet's sine and cosine are trusted |
+| A crank goes all the way round, or else the report is of a real jam. At the angle that's given, or within the degree before it, the joint that's named is stuck, and its anchors are too far apart or too close, as the report says. That's to within 0.00001 mm | That a flat plate, which is right at that limit, isn't taken for a jam. The report's words |
+| An entry's saved miss is what the judge gives its machine, and the judge gives none to just the machines that are reported to jam. The drawing is the pen's place at each step | The judge's measure of closeness |
+| A contest's ranking has all of its entries and no others, with their own misses and bars. It's in order of score, bars and age, and nobody is above an entry that's at least as close with fewer bars | That it's ranked at its own contest's price, and the ranks, scores and names that it shows |
+| A published entry is never changed or removed, and is in its publisher's name. It has its draft's contest, machine and source, and uses that draft up | Refusing a machine that's already in the contest, and the limits on drafts and entries |
+| A copy starts with the machine of the entry that was asked for, and has that entry as its source. A draft never changes its source or its contest. The credits run from a source to the original, skip nobody, and have each entry's title and designer | That a draft's or an entry's screen asks for the credits of its own source |
+| Every entry's designer has a name, and from then on nobody changes or removes it. Only a host or an admin sets anyone else's name | That they can only rename or withdraw someone who hasn't accepted an invitation |
 | Only a host posts a contest, and only they or an admin change it. Its target and price never change. Once it has closed, it takes no entries and never changes | Comparing the time with the deadline |
 | Only its owner changes a draft. Queries and mutations can only open one through a function that refuses anyone else | That they pass it the caller, and that no reply gives away what's in a draft |
+
+A server that refused everything would keep the rules about saved data too, so it's the tests that show that a fair request is accepted. That a copy's source is an earlier entry is checked at run time, at each change and on the rows that a new release starts with.
+
+The motion and the miss are compared with a plain model, share/model.tests, which calls none of their code. Its random machines have up to 6 pivots, 12 joints and a 300 mm crank, with bars that often only just reach or fold, and its targets have up to 60 points. The miss is also checked against answers that were worked out separately.
 
 Nothing about the page is proved. Its tests, in src/scenes/, read back scores, ranks and drawings, and try stale tabs, lost replies and outages. `stet test --scripts` also runs the built server, on the largest machines and in Chromium.
 
 ## Where things are
-- share/ has the machine, its motion and its score, which the page and the server both run. Start at machine.stet and motion.stet.
+- share/ has the machine, its motion and its score, which the page and the server both run. Start at machine.stet and motion.stet. samples.tests draws the random machines and targets.
 - src/ is the server. state.stet has the data and its rules, and access.stet says who may see what.
 - site/ is the page, with the drawings in src/drawing/ and the editor in src/workbench/.
 - NOTES.md has the rules in a user's words, and the open questions.
