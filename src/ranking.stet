@@ -20,7 +20,7 @@ pub fn rank(results: [Result], bar_price: BarPrice) -> List<Result> {
   results.sorted_by(it => (it.score(bar_price).units, it.bars, it.number))
 }
 
-spec fn may_come_before(a: Result, b: Result, bar_price: BarPrice) -> Bool {
+pub spec fn may_come_before(a: Result, b: Result, bar_price: BarPrice) -> Bool {
   (score_a, score_b) =
     (a.miss.units + bar_price.units * a.bars, b.miss.units + bar_price.units * b.bars)
   score_a < score_b

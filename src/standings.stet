@@ -42,6 +42,13 @@ pub fn ranked(db: State, user: User, contest: Int) -> List<Result> {
     }
   }
 
+  // They're in order at this contest's price for a bar.
+  claim if succeeds {
+    db.contests.row(contest) is some(saved) and every i in 1..result.size {
+      ranking.may_come_before(result[i - 1], result[i], saved.challenge.bar_price)
+    }
+  }
+
   results = access.entries_in(db, user, contest).map(((number, entry)) => {
     Result { number, miss: entry.miss, bars: entry.machine.bar_count() }
   })
