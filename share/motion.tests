@@ -29,6 +29,25 @@ test "Chebyshev's lambda draws a straight line for half a turn" {
   expect trace[90..271].all(point => 259.99 < point.y < 260.4)
 }
 
+test "flat plates don't make the pen shake" {
+  // All of this turns as one piece. J3 and J5 hang from points 1 mm apart, which magnifies errors.
+  machine = Machine {
+    ..compass(2),
+    joints: [
+      joint(:pivot(0), 200, :crank, 198),
+      joint(:pivot(0), 199, :crank, 197),
+      joint(:joint(1), 200, :joint(0), 200),
+      joint(:pivot(0), 281.7, :joint(0), 199),
+      joint(:joint(2), 300, :joint(3), 300),
+    ],
+    pen: :joint(4),
+  }
+
+  trace = turn(machine).trace(machine)
+  strides = List.filled_by(360, step => distance(trace[step], trace[step + 1]))
+  expect (strides.max() else never) - (strides.min() else never) < 1e-4
+}
+
 test "a joint jams when its bars are pulled straight" {
   // The anchors are 100 apart at 90°, as a triangle of 60, 80 and 100 shows.
   expect jam_of(four_bar(60, 50, 50, 80)) == some(("J1 jams at 90°", :too_far_apart))
