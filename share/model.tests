@@ -47,8 +47,9 @@ pub fn hung(machine: Machine, places: [Point], joint: Joint, clearance: F64) -> 
     return none
   }
 
-  opening =
-    ((base * base + to_a * to_a - to_b * to_b) / (2.0 * base * to_a)).clamp(-1.0, 1.0).acos()
+  cosine = (base * base + to_a * to_a - to_b * to_b) / (2.0 * base * to_a)
+  is_in_line = base > to_a + to_b - 1e-9 or base < (to_a - to_b).abs() + 1e-9
+  opening = (if is_in_line { cosine.round() } else { cosine }).acos()
   if to_a * opening.sin() < clearance
       and not are_tied(machine, joint.first.anchor, joint.second.anchor) {
     return none

@@ -2,7 +2,8 @@
 import ./geometry { Mm, Point, Spot, distance, to_float }
 import ./machine { Bar, Joint, Machine, Node }
 import ./triangle {
-  are_apart_by, clearance, gap_between, is_too_narrow, is_too_wide, lies_toward, signed_area,
+  are_apart_by, clearance, gap_between, is_flat, is_too_narrow, is_too_wide, lies_toward,
+  signed_area,
 }
 
 pub const full_turn = 360
@@ -265,6 +266,7 @@ spec fn is_jammed(machine: Machine, pose: Pose, joint: Joint) -> Bool {
 
 spec fn is_stuck(machine: Machine, pose: Pose, joint: Joint, cause: Cause) -> Bool {
   (a, to_a, b, to_b) = hold_of(machine, pose, joint) else return false
+  if is_rigid(machine, joint) and is_flat(gap_between(a, b), to_a, to_b) { return false }
   room = room_for(machine, joint)
   match cause {
     :too_far_apart => is_too_wide(gap_between(a, b), to_a, to_b, room)

@@ -266,7 +266,7 @@ test "the random machines include the largest, flat plates, and jams of every ki
   }
 }
 
-pub fn has_flat_plate(machine: Machine) -> Bool {
+fn has_flat_plate(machine: Machine) -> Bool {
   pose = set_up_at(machine, 0)
   pose.joints.size.any_below(index => {
     (a, b) = anchors_of(machine, pose, machine.joints[index])

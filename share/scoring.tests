@@ -88,11 +88,8 @@ test "the judge agrees with a plain model" (seed: u64) {
   // A slip that's far under a hundredth would still tip a close ranking now and then.
   expect (gaps(trace, target).sum(it => model.gap(it.from, it.to)) / 400.0 - exact).abs() < 1e-9
 
-  // Rounding can put a flat plate's joint a ten-thousandth of a millimeter off its line, and later
-  // joints can magnify that. Otherwise the model can do its own drawing too.
-  if not motion.has_flat_plate(machine) {
-    expect is_rounded_from(miss, model.miss(model.drawing(machine), target))
-  }
+  // The model does its own drawing too.
+  expect is_rounded_from(miss, model.miss(model.drawing(machine), target))
 }
 
 test "a drawing that's the target moved a little misses by no more than it was moved" (seed: u64) {

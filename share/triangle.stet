@@ -38,6 +38,11 @@ pub spec fn is_too_narrow(gap: F64, to_a: F64, to_b: F64, room: F64) -> Bool {
   gap < 0.5 or gap < a - b + 1e-5 or gap < b - a + 1e-5
 }
 
+// The bars meet on the line through their anchors, to within rounding.
+pub spec fn is_flat(gap: F64, to_a: F64, to_b: F64) -> Bool {
+  gap >= 0.5 and ((gap - (to_a + to_b)).abs() <= 1e-8 or (gap - (to_a - to_b).abs()).abs() <= 1e-8)
+}
+
 // How far a bar reaches along a line, if one end is on it and the other is `room` away.
 spec fn extent(length: F64, room: F64) -> F64 { (length * length - room * room).sqrt() }
 
@@ -70,6 +75,10 @@ pub fn apex(a: Point, to_a: F64, b: Point, to_b: F64, may_be_flat: Bool) -> Poin
       or is_too_narrow(gap_between(a, b), to_a, to_b, room)
   }
 
+  claim if may_be_flat and is_flat(gap_between(a, b), to_a, to_b) {
+    result is some(top) and signed_area(a, b, top).abs() <= 1e-4
+  }
+
   base = distance(a, b)
   if not (clearance <= base <= 601.0) { return none }
   (along, height) = try foot_and_height(base, to_a, to_b, may_be_flat)
@@ -92,6 +101,10 @@ fn foot_and_height(base: F64, to_a: F64, to_b: F64, may_be_flat: Bool) -> (F64, 
   spec room = if may_be_flat { 0.0 } else { 0.5 }
   claim if result is none {
     is_too_wide(base, to_a, to_b, room) or is_too_narrow(base, to_a, to_b, room)
+  }
+
+  claim if may_be_flat and is_flat(base, to_a, to_b) {
+    result is some((_, height)) and height == 0.0
   }
 
   along = (base * base + to_a * to_a - to_b * to_b) / (2.0 * base)
