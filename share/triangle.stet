@@ -84,7 +84,10 @@ pub fn apex(a: Point, to_a: F64, b: Point, to_b: F64, may_be_flat: Bool) -> Poin
   (along, height) = try foot_and_height(base, to_a, to_b, may_be_flat)
   prove if not may_be_flat { height * base >= 0.4998 * base }
   prove gap_between(a, b) == base
-  offset_from(a, b, along, height)
+  top = offset_from(a, b, along, height)
+  spec from_b = (along - base) * (along - base) + height * height
+  proof errors_add_up(squared_gap(b, top), from_b, to_b * to_b)
+  top
 }
 
 // How far along a triangle's base its apex is, and how far above it.
@@ -107,11 +110,15 @@ fn foot_and_height(base: F64, to_a: F64, to_b: F64, may_be_flat: Bool) -> (F64, 
     result is some((_, height)) and height == 0.0
   }
 
+  // The square root below would turn the base's rounding error into a wobble that people could see.
+  if may_be_flat {
+    if is_nearly(base, to_a + to_b) or is_nearly(base, to_a - to_b) { return (to_a, 0.0) }
+    if is_nearly(base, to_b - to_a) { return (-to_a, 0.0) }
+  }
+
   along = (base * base + to_a * to_a - to_b * to_b) / (2.0 * base)
   squared_height = to_a * to_a - along * along
-
-  // Rounding can leave a flat triangle's squared height just below zero.
-  least = if may_be_flat { -1e-5 } else { clearance * clearance }
+  least = if may_be_flat { 0.0 } else { clearance * clearance }
   if squared_height < least or along.abs() > 301.0 {
     spec (extent_a, extent_b) = (extent(to_a, room), extent(to_b, room))
     prove 0.8 <= extent_a <= 301.0 and 0.8 <= extent_b <= 301.0
@@ -124,8 +131,11 @@ fn foot_and_height(base: F64, to_a: F64, to_b: F64, may_be_flat: Bool) -> (F64, 
     return none
   }
 
-  (along, max(squared_height, 0.0).sqrt())
+  (along, squared_height.sqrt())
 }
+
+// With measurements in tenths, a plate that isn't flat is at least 100 times this far from it.
+fn is_nearly(a: F64, b: F64) -> Bool { (a - b).abs() <= 1e-7 }
 
 // Goes `along` from `a` toward `b`, and then `height` to the left.
 fn offset_from(a: Point, b: Point, along: F64, height: F64) -> Point {
@@ -174,6 +184,11 @@ fn go_along(center: Point, cos: F64, sin: F64, radius: F64) -> Point {
 }
 
 // ## Lemmas
+
+proof fn errors_add_up(a: F64, b: F64, c: F64) {
+  require (a - b).abs() <= 1e-4, (b - c).abs() <= 2e-4, 0.0 <= c <= 1e5
+  claim (a - c).abs() <= 0.001
+}
 
 spec fn is_unit(ux: F64, uy: F64) -> Bool {
   (ux * ux + uy * uy - 1.0).abs() <= 1e-13 and ux.abs() <= 1.01 and uy.abs() <= 1.01
