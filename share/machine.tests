@@ -45,6 +45,36 @@ pub fn lambda() -> Machine {
   machine
 }
 
+// Each joint's anchors pass so close that it whips round, faster than the joint before. None of them
+// jams, but at 140.07° the ninth moves too fast for a float to tell one angle from the next.
+pub fn whip(joint_count: Size) -> Machine {
+  joints = [
+    joint(:crank, 169, :pivot(1), 169, :right),
+    joint(:joint(0), 215, :pivot(2), 215, :right),
+    joint(:joint(1), 268, :pivot(3), 268),
+    joint(:joint(2), 270, :pivot(4), 270),
+    joint(:joint(3), 270, :pivot(5), 270, :right),
+    joint(:joint(4), 260, :joint(1), 260, :right),
+    joint(:joint(5), 268, :pivot(4), 268, :right),
+    joint(:joint(5), 269, :pivot(3), 269),
+    joint(:joint(7), 298, :joint(6), 298),
+  ]
+
+  Machine {
+    pivots: [
+      Spot { x: 328.4, y: 181.4 },
+      Spot { x: 248, y: 180.2 },
+      Spot { x: 101, y: 264.8 },
+      Spot { x: 314.4, y: 282.5 },
+      Spot { x: 96.9, y: 124.2 },
+      Spot { x: 353.4, y: 42 },
+    ],
+    crank: 79.8,
+    joints: copy joints[..joint_count],
+    pen: :crank,
+  }
+}
+
 test "the crank is one bar, and each joint adds two" {
   expect compass(50).bar_count() == 1 and lambda().bar_count() == 5
 }

@@ -1,6 +1,6 @@
 import random
 import ./geometry
-import ./machine { Side, compass, four_bar, joint, lambda }
+import ./machine { Side, compass, four_bar, joint, lambda, whip }
 import ./model
 import ./samples
 
@@ -128,6 +128,33 @@ test "a near miss doesn't hide a jam that comes just after it" {
   }
 
   expect jam_of(machine) == some(("J5 jams at 180°", :too_close))
+}
+
+test "a jam is found while an earlier joint whips round" {
+  // The crank's tip just misses P2, so J1 swings half a turn, and passes 1.9 mm from P3 on the way.
+  machine = Machine {
+    pivots: [Spot { x: 44.1, y: 244.7 }, Spot { x: 86.4, y: 93.6 }, Spot { x: 130.5, y: 246.6 }],
+    crank: 157.6,
+    joints: [
+      joint(:crank, 157.3, :pivot(1), 157.3, :right),
+      joint(:joint(0), 161.3, :pivot(2), 158.5),
+    ],
+    pen: :joint(1),
+  }
+
+  expect jam_of(machine) == some(("J2 jams at 287°", :too_close))
+}
+
+test "a jam is found even if it takes hundreds of looks" {
+  var machine = whip(5)
+  expect jam_of(machine) is none
+  machine.joints.push(joint(:joint(4), 280.4, :pivot(3), 253.1))
+  expect jam_of(machine) == some(("J6 jams at 141°", :too_close))
+}
+
+test "a machine that can't be followed isn't said to go round" {
+  expect turn(whip(8)).jam is none
+  expect turn(whip(9)).jam?.angle == 141
 }
 
 // ## Against a plain model
