@@ -90,6 +90,17 @@ pub fn first_jam(machine: Machine, last: Int, clearance: F64) -> F64? {
   degrees
 }
 
+// The last point's places between two angles, at most 10 mm apart, as far as a float can show them.
+pub fn track(machine: Machine, from: F64, to: F64) -> List<Point> {
+  (start, end) = (last_place(machine, from), last_place(machine, to))
+  if gap(start, end) <= 10.0 or to - from < 1e-12 { return [end] }
+  track(machine, from, (from + to) / 2.0) + track(machine, (from + to) / 2.0, to)
+}
+
+pub fn last_place(machine: Machine, degrees: F64) -> Point {
+  places_at(machine, degrees).last() else never
+}
+
 // ## The miss
 
 // Where the pen is at each whole degree, for a machine that goes round.

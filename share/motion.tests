@@ -300,3 +300,21 @@ fn has_flat_plate(machine: Machine) -> Bool {
     geometry.leftward(a, b, pose.joints[index]).abs() < 0.01
   })
 }
+
+// ## On machines that whip round
+
+test "a joint is caught wherever it passes a trap, however fast it's going" (seed: u64) {
+  var rng = random.new(seed)
+  degrees = 1.0 + 358.0 * rng.float()
+  (machine, step) = (samples.whipping_machine(edit rng, degrees), degrees.ceil())
+  if model.first_jam(machine, last: 360, clearance: 0.51) is not none { return }
+  expect turn(machine).jam is none
+
+  // The trap's bars can't fold to less than 1 mm, and its pivot is right on the pen's way.
+  for place in model.track(machine, step - 1.0, step) {
+    var trapped = copy machine
+    trapped.pivots.push(place.spot() else continue)
+    trapped.joints.push(joint(machine.pen, 300, :pivot(machine.pivots.size), 299))
+    expect turn(trapped).jam is some(jam) and F64(jam.angle) <= step
+  }
+}

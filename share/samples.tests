@@ -65,3 +65,27 @@ fn tight_joint(edit rng: Rng, machine: Machine, steps: [List<Point>]) -> Joint? 
     joint(a, shorter, b, longer, side)
   }
 }
+
+// It has up to three joints. Each hangs from the last point and from a pivot that this only just
+// misses, so it whips round. The last one does so at about this angle.
+pub fn whipping_machine(edit rng: Rng, degrees: F64) -> Machine {
+  crank = Mm.units(300 + rng.below(2700))
+  var machine = Machine { pivots: [any_spot(edit rng)], crank, joints: [], pen: :crank }
+  for _ in 0..=rng.below(3) {
+    (here, ahead) = (model.last_place(machine, degrees), model.last_place(machine, degrees + 1e-9))
+    across = (ahead.x - here.x).atan2(here.y - ahead.y)
+    miss = if rng.chance(0.5) { 0.7 + 2.0 * rng.float() } else { -0.7 - 2.0 * rng.float() }
+    pivot = Point { x: here.x + miss * across.cos(), y: here.y + miss * across.sin() }.spot()
+      else return whipping_machine(edit rng, degrees)
+
+    // The last point moves on a circle, so it's never further from the pivot than across that.
+    radius = machine.joints.last()?.second.length else crank
+    length = Length.of(radius + Mm.units(20 + rng.below(400))) else return whipping_machine(edit rng, degrees)
+    side: Side = if rng.chance(0.5) { :left } else { :right }
+    machine.pivots.push(pivot)
+    machine.joints.push(joint(machine.pen, length, :pivot(machine.pivots.size - 1), length, side))
+    machine.pen = :joint(machine.joints.size - 1)
+  }
+
+  machine
+}
