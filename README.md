@@ -11,8 +11,8 @@ Open http://127.0.0.1:8081, sign in with those, and post a contest. Anyone can j
 
 | Proved | Only tested |
 |-|-|
-| At each one-degree step, the crank points at that angle, every bar is within 0.001 mm of its length, rounding included, and every joint is on the side that its designer chose. A joint is at least 0.499 mm from the line through its anchors, unless those are two pivots or the ends of a bar. Such a plate's joint may be over the line by a rounding error | That no jam or flip is passed over between two steps. The crank looks closer wherever a joint is near a limit, up to 100 times in a step, but that's an estimate. Stet's sine and cosine are trusted |
-| A crank goes all the way round, or else the report is of a real jam. At the angle that's given, or within the degree before it, the joint that's named is stuck, and its anchors are too far apart or too close, as the report says. That's to within 0.00001 mm | That a flat plate, which is right at that limit, isn't taken for a jam. The report's words |
+| At each one-degree step, the crank points at that angle, every bar is within 0.001 mm of its length, rounding included, and every joint is on the side that its designer chose. A joint is at least 0.499 mm from the line through its anchors, unless those are two pivots or the ends of a bar. Such a plate's joint may be over the line by a rounding error | That no jam or flip is passed over between two steps. The crank looks closer wherever a joint is near a limit or whips round, but that's an estimate. Stet's sine and cosine are trusted |
+| A crank goes all the way round, or else the report is of a real jam, or says that the machine is too sudden to follow. It says that just when the search has counted over 1,500 stretches in doubt. For a real jam, at the angle that's given, or within the degree before it, the joint that's named is stuck, and its anchors are too far apart or too close, as the report says. That's to within 0.00001 mm. A plate that's within 0.00000001 mm of flat isn't taken for a jam | That rounding keeps a flat plate that close, and that an ordinary machine is never too sudden. The report's words |
 | An entry's saved miss is what the judge gives its machine, and the judge gives none to just the machines that are reported to jam. The drawing is the pen's place at each step | The judge's measure of closeness |
 | A contest's ranking has all of its entries and no others, with their own misses and bars. It's in order of score at that contest's price, then bars and age, and nobody is above an entry that's at least as close with fewer bars | The ranks, scores and names that are then sent to the page |
 | A published entry is never changed or removed, and is in its publisher's name. It has its draft's contest, machine and source, and uses that draft up | Refusing a machine that's already in the contest, and the limits on drafts and entries |
@@ -23,7 +23,7 @@ Open http://127.0.0.1:8081, sign in with those, and post a contest. Anyone can j
 
 A server that refused everything would keep the rules about saved data too, so it's the tests that show that a fair request is accepted. That a copy's source is an earlier entry is checked at run time, at each change and on the rows that a new release starts with.
 
-The motion and the miss are compared with a plain model, share/model.tests, which calls none of their code. Its random machines have up to 6 pivots, 12 joints and a 300 mm crank, with bars that often only just reach or fold, and its targets have up to 60 points. The miss is also checked against answers that were worked out separately.
+The motion and the miss are compared with a plain model, share/model.tests, which calls none of their code. Its random machines have up to 6 pivots, 12 joints and a 300 mm crank, with bars that often only just reach or fold, and its targets have up to 60 points. Others whip round within a degree, past a joint that's set to jam on the way. The miss is also checked against answers that were worked out separately.
 
 Nothing about the page is proved. Its tests, in src/scenes/, read back scores, ranks and drawings, and try stale tabs, lost replies and outages. `stet test --scripts` also runs the built server, on the largest machines and in Chromium.
 

@@ -13,15 +13,17 @@ pub type Degrees = F64 where 0.0 <= it <= 360.0
 // Where the moving points are at one angle of the crank.
 pub data Pose { angle: Degrees, crank: Point, joints: List<Point> }
 
-// What's wrong with the two points that a jammed joint hangs from.
-pub type Cause = too_far_apart | too_close
+// What's wrong with the two points that a jammed joint hangs from. With `too_sudden`, they move so
+// wildly that there's no telling whether it gets through.
+pub type Cause = too_far_apart | too_close | too_sudden
 
 // `pose` has the machine where it's stuck, as far as the joint before the one that jammed. That's
 // at `angle`, or on the way there from the step before.
 pub data Jam { angle: Int, joint: Size, cause: Cause, pose: Pose }
 
-// There's a pose for each angle from 0 to 360, or else for each one before the jam.
-pub data Run { poses: List<Pose>, jam: Jam? }
+// There's a pose for each angle from 0 to 360, or else for each one before the jam. `halvings`
+// counts the stretches between two steps that were in doubt.
+pub data Run { poses: List<Pose>, jam: Jam?, halvings: Int }
 
 pub fn Jam.message(self) -> Text { "{Node.joint(@joint).label()} jams at {@angle}°" }
 
@@ -53,23 +55,31 @@ pub fn turn(machine: Machine) -> Run {
 
   // No machine is stopped for nothing. The joint really is stuck there, for the reason that's
   // given.
-  claim if result.jam is some(jam) {
+  claim if result.jam is some(jam) and jam.cause is not :too_sudden {
     is_stuck(machine, jam.pose, machine.joints[jam.joint], jam.cause)
   }
 
-  var poses = List<Pose>()
+  // The search never gives up early, and a machine that it gives up on doesn't go round.
+  claim (result.jam?.cause == :too_sudden) == (result.halvings > 1_500)
+
+  var poses = List<Pose>(), halvings = 0
   for angle in 0..=full_turn {
-    pose = step_to(machine, poses, F64(angle))
+    pose = step_to(machine, poses, F64(angle), edit halvings)
     if pose.joints.size < machine.joints.size {
       joint = pose.joints.size
-      cause = cause_of_jam(machine, pose, machine.joints[joint])
-      return Run { poses, jam: Jam { angle, joint, cause, pose } }
+      cause: Cause = if halvings > max_halvings {
+        :too_sudden
+      } else {
+        cause_of_jam(machine, pose, machine.joints[joint])
+      }
+
+      return Run { poses, jam: Jam { angle, joint, cause, pose }, halvings }
     }
 
     poses.push(pose)
   }
 
-  Run { poses, jam: none }
+  Run { poses, jam: none, halvings }
 }
 
 // The machine at one angle, whether or not its crank could get there. It may lack later joints.
@@ -115,6 +125,7 @@ fn hang(machine: Machine, pose: Pose, joint: Joint) -> Point? {
 }
 
 fn cause_of_jam(machine: Machine, pose: Pose, joint: Joint) -> Cause {
+  claim result is not :too_sudden
   claim if is_jammed(machine, pose, joint) { is_stuck(machine, pose, joint, result) }
 
   (near, far) = bars_of(joint)
@@ -142,57 +153,70 @@ pub fn Run.trace(self, machine: Machine) -> List<Point> {
 // A joint can jam and come free again within a degree, or its anchors can pass each other, so that
 // it would jump to its mirror position. Neither shows in the poses at whole degrees.
 
-// This keeps the work for one step small, whatever machine is sent.
-const max_looks = 100
+// This keeps the work for a turn small, whatever machine is sent. An entry can't be taken back, so
+// a machine that needs more is stopped, and isn't given the benefit of the doubt.
+const max_halvings = 1_500
 
 // A gap that's only over its limit by this much isn't worth a closer look.
 const rounding = 1e-7
 
 // The pose at the next whole degree, unless one of its joints is stuck on the way there.
-fn step_to(machine: Machine, poses: [Pose], angle: Degrees) -> Pose {
+fn step_to(machine: Machine, poses: [Pose], angle: Degrees, edit halvings: Int) -> Pose {
   proved require if poses.last() is some(before) { before.angle <= angle }
+  proved require halvings <= max_halvings
 
-  claim goes_as_far_as_it_can(machine, result)
+  claim is_assembled(machine, result, result.joints.size)
+  claim halvings > max_halvings or goes_as_far_as_it_can(machine, result)
   claim (poses.last()?.angle else angle) <= result.angle <= angle
-  claim if result.joints.size == machine.joints.size { result.angle == angle }
+  claim if result.joints.size == machine.joints.size {
+    result.angle == angle and halvings <= max_halvings
+  }
 
   after = assemble(machine, angle)
   before = poses.last() else return after
 
   // Nearly always, the last two steps show that there's nothing to look for.
   if poses.size >= 2
-      and stay_clear(machine, after.joints.size, poses[poses.size - 2], before, after) {
+      and first_in_doubt(machine, after.joints.size, poses[poses.size - 2], before, after) is none {
     return after
   }
 
-  stuck_between(machine, before, after) else after
+  stuck_between(machine, before, after, edit halvings) else after
 }
 
 // Looks for a pose on the way that has fewer joints than `after`, by halving each stretch that's in
-// doubt. The widest go first, so a near miss can't use up the looks that would have found a real
-// jam.
-fn stuck_between(machine: Machine, before: Pose, after: Pose) -> Pose? {
-  proved require before.angle <= after.angle
+// doubt, the widest first. If the halvings run out, it gives a pose that stops short of the joint
+// that's still in doubt.
+fn stuck_between(machine: Machine, before: Pose, after: Pose, edit halvings: Int) -> Pose? {
+  proved require before.angle <= after.angle, halvings <= max_halvings
 
   claim if result is some(pose) {
-    goes_as_far_as_it_can(machine, pose)
+    is_assembled(machine, pose, pose.joints.size)
+      and (halvings > max_halvings or goes_as_far_as_it_can(machine, pose))
       and pose.joints.size < after.joints.size
       and before.angle <= pose.angle <= after.angle
+  } else {
+    halvings <= max_halvings
   }
 
-  var doubts: List<(Pose, Pose)> = [(before, after)]
-  for look in 0..max_looks {
+  var doubts = Deque<(Pose, Pose)>()
+  doubts.push_back((before, after))
+  while doubts.pop_front() is some((from, to)) {
+    invariant halvings <= max_halvings
     invariant every doubt in doubts {
       before.angle <= doubt.0.angle <= doubt.1.angle <= after.angle
     }
 
-    (from, to) = copy try doubts.get(look)
     middle = assemble(machine, halfway(from.angle, to.angle))
     if middle.joints.size < after.joints.size { return middle }
-    if not stay_clear(machine, after.joints.size, from, middle, to) {
-      doubts.push((from, middle))
-      doubts.push((middle, to))
+    joint = first_in_doubt(machine, after.joints.size, from, middle, to) else continue
+    halvings += 1
+    if halvings > max_halvings {
+      return Pose { ..middle, joints: copy middle.joints[..joint] }
     }
+
+    doubts.push_back((from, middle))
+    doubts.push_back((middle, to))
   }
 
   none
@@ -205,17 +229,38 @@ fn halfway(from: Degrees, to: Degrees) -> Degrees {
   min(max((from + to) / 2.0, from), to)
 }
 
-// Whether, for the first `count` joints, the gap between the anchors keeps well within its limits
-// from `from` to `to`. A gap that only curves one way strays from a steady change by at most twice
-// what it does in the middle. This allows for eight times, since some curve both ways.
-fn stay_clear(machine: Machine, count: Size, from: Pose, middle: Pose, to: Pose) -> Bool {
-  machine.joints[..count].all(joint => {
-    if machine.is_plate(joint) { return true }
-    (first, last) = (gap_of(machine, from, joint), gap_of(machine, to, joint))
-    stray = 8.0 * (gap_of(machine, middle, joint) - (first + last) / 2.0).abs() - rounding
-    (a, b) = (extent_of(joint.first), extent_of(joint.second))
-    max((a - b).abs(), clearance) <= min(first, last) - stray and max(first, last) + stray <= a + b
+// The first of `count` joints that may be stuck somewhere from `from` to `to`.
+fn first_in_doubt(machine: Machine, count: Size, from: Pose, middle: Pose, to: Pose) -> Size? {
+  claim if result is some(index) { index < count }
+
+  machine.joints[..count].find_where(joint => {
+    (first, between, last) =
+      (span_of(machine, from, joint), span_of(machine, middle, joint), span_of(machine, to, joint))
+    if not (is_small_change(first, between) and is_small_change(between, last)) { return true }
+    not machine.is_plate(joint) and not stays_clear(joint, first.gap, between.gap, last.gap)
   })
+}
+
+// The way from a joint's first anchor to its second, and how long that is.
+data Span { way: Point, gap: F64 }
+
+fn span_of(machine: Machine, pose: Pose, joint: Joint) -> Span {
+  (a, b) =
+    (place_of(machine, pose, joint.first.anchor), place_of(machine, pose, joint.second.anchor))
+  Span { way: Point { x: b.x - a.x, y: b.y - a.y }, gap: distance(a, b) }
+}
+
+// If a joint's anchors swing by more than this, which is about 11°, three poses say too little
+// about it or about the joints after it.
+fn is_small_change(a: Span, b: Span) -> Bool { distance(a.way, b.way) <= 0.2 * min(a.gap, b.gap) }
+
+// Whether the gap between a joint's anchors keeps well within its limits. A gap that only curves
+// one way strays from a steady change by at most twice what it does in the middle. This allows for
+// eight times, since some curve both ways.
+fn stays_clear(joint: Joint, first: F64, middle: F64, last: F64) -> Bool {
+  stray = 8.0 * (middle - (first + last) / 2.0).abs() - rounding
+  (a, b) = (extent_of(joint.first), extent_of(joint.second))
+  max((a - b).abs(), clearance) <= min(first, last) - stray and max(first, last) + stray <= a + b
 }
 
 // How far a bar reaches along the line through the anchors, when its joint is only just clear of
@@ -271,6 +316,7 @@ spec fn is_stuck(machine: Machine, pose: Pose, joint: Joint, cause: Cause) -> Bo
   match cause {
     :too_far_apart => is_too_wide(gap_between(a, b), to_a, to_b, room)
     :too_close => is_too_narrow(gap_between(a, b), to_a, to_b, room)
+    :too_sudden => false
   }
 }
 

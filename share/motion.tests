@@ -154,7 +154,7 @@ test "a jam is found even if it takes hundreds of looks" {
 
 test "a machine that can't be followed isn't said to go round" {
   expect turn(whip(8)).jam is none
-  expect turn(whip(9)).jam?.angle == 141
+  expect jam_of(whip(9)) == some(("J9 jams at 141°", :too_sudden))
 }
 
 // ## Against a plain model
@@ -248,6 +248,7 @@ test "a jam is only reported if the joint's bars are about to line up, or can't 
   match jam.cause {
     :too_far_apart => expect distance(a, b) > to_a + to_b - 0.01
     :too_close => expect distance(a, b) < (to_a - to_b).abs() + 2.0
+    :too_sudden => panic("the search gave up on an ordinary machine")
   }
 }
 
@@ -277,17 +278,18 @@ test "a joint is stuck where it's said to be, and for the reason that's given" (
     match jam.cause {
       :too_far_apart => expect gap > to_a + to_b - 0.14
       :too_close => expect gap < max((to_a - to_b).abs() + 0.07, 0.51)
+      :too_sudden => panic("the search gave up on an ordinary machine")
     }
   }
 }
 
-test "the random machines include the largest, flat plates, and jams of every kind" {
+test "the random machines include the largest, flat plates, and real jams of every kind" {
   var rng = random.new(1), machines = List<Machine>()
   for _ in 0..300 { machines.push(samples.tight_machine(edit rng)) }
   expect machines.any(it => it.joints.size == 12 and it.pivots.size == 6 and it.crank > 200)
   expect machines.any(machine => turn(machine).jam is none and has_flat_plate(machine))
   jams = machines.filter_map(machine => turn(machine).jam)
-  for cause in Cause.all {
+  for cause in [Cause.too_far_apart, :too_close] {
     expect jams.any(jam => jam.cause == cause and jam.pose.angle == F64(jam.angle))
     expect jams.any(jam => jam.cause == cause and jam.pose.angle < F64(jam.angle))
   }

@@ -2,7 +2,7 @@ import calls { Edit }
 import test_tabs { BrowserTab, css }
 import server/scenarios { TestClient, becomes_true, wait }
 import /share/geometry { Spot }
-import /share/machine { Machine, compass, four_bar, joint, lambda }
+import /share/machine { Machine, compass, four_bar, joint, lambda, whip }
 import ../account { joined }
 import ../contests { new_host, post_square }
 import ../drafts
@@ -105,6 +105,16 @@ test "a jam between two steps is reported at the later one, and drawn where it's
 
     // The crank's tip is at 202.5°.
     expect tab.attribute(css(".loose.first"), "points") == "-38.58,42.60 146.21,119.10"
+  })
+}
+
+test "a machine that's too sudden to follow is explained, and can't be published" {
+  play(() => {
+    (ann, tab) = open_workbench(whip(9))
+    expect verdict(tab).starts_with("J9 jams at 141°. The machine whips about too suddenly")
+    tab.type("Crank angle", "141")
+    expect tab.texts(css(".stuck .pin")) == ["J9"] and tab.is_disabled("Publish")
+    expect enter(ann, 1, whip(9), "Whip") fails e and e.message.starts_with("J9 jams at 141°.")
   })
 }
 

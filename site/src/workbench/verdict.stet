@@ -14,6 +14,7 @@ pub view JamReport(machine: Machine, jam: Jam) {
       match jam.cause {
         :too_far_apart => " {@anchors} are too far apart for its bars. Try longer ones."
         :too_close => " {@anchors} come too close for its bars. Even them out, or move the points apart."
+        :too_sudden => " The machine whips about too suddenly for the crank to follow. Keep each joint's two points further apart."
       }
     </span>
   </p>
