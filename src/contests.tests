@@ -1,4 +1,4 @@
-import server/scenarios { TestClient, anonymous, kill, start, wait }
+import server/scenarios { TestClient, anonymous, kill, move_clock, start, wait }
 import ../share/machine { compass }
 import ../share/target
 import ./account { joined, signed_in }
@@ -112,6 +112,19 @@ test "a contest that has closed, by hand or by its deadline, takes no entries an
     reopening = Edit.of(closed.notice, Notice { ..closed.notice, deadline: none })
     expect signed_in("admin").send(Server.contests.update(contest, reopening)) fails e
       and e.message == "This contest has closed, so it can't be changed."
+  })
+}
+
+test "a contest stays closed if the server's clock is set back" {
+  play(() => {
+    hal = new_host("hal")
+    contest = post_square(hal, deadline: Clock.now() + 1h)
+    if each(true, false) { hal.send(Server.contests.close(contest)) } else { wait(1h + 5s) }
+    move_clock(-1m)
+    kill()
+    start([])
+    expect enter(hal, contest, compass(50), "Late") fails e and e.message.contains("has closed")
+    expect not hal.send(Server.contests.one(contest)).is_open
   })
 }
 
