@@ -1,4 +1,5 @@
 import server/scenarios { TestClient, anonymous, kill, move_clock, start, wait }
+import ../share/geometry { Mm }
 import ../share/machine { compass }
 import ../share/target
 import ./account { joined, signed_in }
@@ -125,6 +126,38 @@ test "a contest stays closed if the server's clock is set back" {
     start([])
     expect enter(hal, contest, compass(50), "Late") fails e and e.message.contains("has closed")
     expect not hal.send(Server.contests.one(contest)).is_open
+  })
+}
+
+type Event = close | put_off | enter | clock_ahead | clock_back | restart
+type Events = List<Event> where 6 <= it.size <= 12
+
+test "once a contest has been seen closed, its screen never changes again" (events: Events) {
+  play(() => {
+    hal = new_host("hal")
+    contest = post_square(hal, deadline: Clock.now() + 30m)
+    var ending: (ShownContest, List<Standing>)? = none
+    for i, event in events {
+      seen = hal.send(Server.contests.one(contest)).notice
+      later = Notice { ..seen, deadline: seen.deadline.map(it => it + 10m) }
+      match event {
+        :close => _ = hal.post_call(Server.contests.close(contest))
+        :put_off => _ = hal.post_call(Server.contests.update(contest, Edit.of(seen, later)))
+        :enter => _ = enter(hal, contest, compass(Mm.units(100 + i)), "Circle") catch e {
+          expect ending is not none and e.message.contains("has closed")
+        }
+        :clock_ahead => move_clock(1h)
+        :clock_back => move_clock(-1h)
+        :restart => {
+          kill()
+          start([])
+        }
+      }
+
+      wait(3s)
+      screen = (hal.send(Server.contests.one(contest)), hal.send(Server.entries.ranking(contest)))
+      if ending is some(it) { expect screen == it } else if not screen.0.is_open { ending = screen }
+    }
   })
 }
 
