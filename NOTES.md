@@ -27,7 +27,7 @@ The brief is silent on these. Each says what the app does today.
 
 ### Contests and entries
 - A contest's target and its price for a bar never change.
-- A contest that has closed takes no more entries, and never opens again.
+- A contest that has closed takes no more entries, and never opens again, even if the server's clock is set back.
 - A machine that jams can't be published.
 - An entry's score is worked out by the server, from the machine itself.
 - Nobody ranks above an entry that is at least as close and has fewer bars.

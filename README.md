@@ -18,7 +18,7 @@ Open http://127.0.0.1:8081, sign in with those, and post a contest. Anyone can j
 | A published entry is never changed or removed, and is in its publisher's name. It has its draft's contest, machine and source, and uses that draft up | Refusing a machine that's already in the contest, and the limits on drafts and entries |
 | A copy starts with the machine of the entry that was asked for, and has that entry as its source. A draft never changes its source or its contest. The credits run from a source to the original, skip nobody, and have each entry's title and designer | That a draft's or an entry's screen asks for the credits of its own source |
 | Every entry's designer has a name, and from then on nobody changes or removes it. Only a host or an admin sets anyone else's name | That they can only rename or withdraw someone who hasn't accepted an invitation |
-| Only a host posts a contest, and only they or an admin change it. Its target and price never change. Once it has closed, it takes no entries and never changes | Comparing the time with the deadline |
+| Only a host posts a contest, and only they or an admin change it. Its target and price never change. While it's marked as closed or past its deadline, it takes no entries, and nothing changes but that it gets the mark, which is for good | Comparing the time with the deadline. That it gets the mark as its host closes it, or within seconds of its deadline, so that a clock that's set back can't reopen it |
 | Only its owner changes a draft. Queries and mutations can only open one through a function that refuses anyone else | That they pass it the caller, and that no reply gives away what's in a draft |
 
 A server that refused everything would keep the rules about saved data too, so it's the tests that show that a fair request is accepted. That a copy's source is an earlier entry is checked at run time, at each change and on the rows that a new release starts with.

@@ -17,7 +17,4 @@ pub data Challenge { target: Target, bar_price: BarPrice }
 // What a host may edit. A contest with no deadline is open until they close it.
 pub data Notice { title: Title, brief: Remarks = "", deadline: Moment? = none }
 
-pub fn Notice.is_open(self, now: Moment) -> Bool {
-  deadline = @deadline else return true
-  now < deadline
-}
+pub fn Notice.is_overdue(self, now: Moment) -> Bool { @deadline is some(deadline) and deadline <= now }

@@ -25,7 +25,7 @@ pub fn contest_to_change(db: State, tx: Tx, number: Int) -> Contest {
     fail calls.forbidden("Only this contest's host or an admin can change it.")
   }
 
-  if not saved.notice.is_open(tx.now) {
+  if not saved.is_open(tx.now) {
     fail calls.invalid("This contest has closed, so it can't be changed.")
   }
 

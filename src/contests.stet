@@ -1,12 +1,13 @@
 // Posting contests, running them and listing them.
 import calls { Edit }
 import server/backend { Now, Staff, Tx, User }
+import server/jobs
 import ../share/contest { Challenge, Notice }
 import ./access
 import ./account
 import ./standings
 import ./standings { Standing }
-import ./state { Contest, State }
+import ./state { Contest, State, database }
 
 pub data ShownContest {
   key number: Int,
@@ -26,7 +27,7 @@ pub fn shown(db: State, user: User, number: Int, now: Moment) -> ShownContest {
     host: account.name_of(db, contest.host_id),
     challenge: contest.challenge,
     notice: contest.notice,
-    is_open: contest.notice.is_open(now),
+    is_open: contest.is_open(now),
     may_manage: access.may_manage(user.id, user.role, contest),
   }
 }
@@ -79,11 +80,24 @@ export mutation update(
 export mutation close(_host: Staff, edit db: State, edit tx: Tx, number: Int) {
   var contest = access.contest_to_change(db, tx, number)
   contest.notice.deadline = tx.now
+  contest.has_closed = true
   db.contests.put(number, contest)
 }
 
+// Saves that each contest has closed, as its deadline passes.
+pub fn close_when_due() {
+  jobs.when_due(database, db => db.contests.times(it => it.closes), close_if_overdue)
+}
+
+fn close_if_overdue(edit db: State, edit tx: Tx, number: Int) {
+  contest = db.contests.get(number) else panic("a contest that's due is there")
+  if contest.notice.is_overdue(tx.now) {
+    db.contests.put(number, Contest { ..contest, has_closed: true })
+  }
+}
+
 fn check_deadline(notice: Notice, now: Moment) {
-  if not notice.is_open(now) {
+  if notice.is_overdue(now) {
     fail calls.invalid("That time has already passed.", field: "deadline")
   }
 }

@@ -70,7 +70,7 @@ export mutation publish(
   draft = access.own_draft(db, user, draft_id)
   seen.check_unchanged(draft.machine)
   contest = access.contest(db, user, draft.contest)
-  if not contest.notice.is_open(tx.now) {
+  if not contest.is_open(tx.now) {
     fail calls.invalid("This contest has closed, so it takes no more entries.")
   }
 

@@ -25,6 +25,7 @@ pub fn add(edit router: backend.Router) {
   people.add_routes(edit router)
   reset.add_routes(edit router)
   backend.add_sign_out(edit router, database)
+  router.background(() => contests.close_when_due())
   router.background(() => account_mail.send_codes(database))
   router.background(() => account_mail.send_links(database))
 }

@@ -3,7 +3,7 @@ import server/private_rows { Reader }
 import server/saved_state { Tx }
 import ../share/scoring
 import ./roles { Role }
-import ./state { State }
+import ./state { Contest, State }
 
 // ## Names
 
@@ -35,13 +35,22 @@ pub fn challenges_stay(before: State, after: State) -> Bool {
 }
 
 pub fn contests_are_own(before: State, after: State, tx: Tx) -> Bool {
-  after.contests.all_old_rows(before.contests, contest => {
-    contest.host_id == tx.user_id or tx.role >= Role.admin.rank()
+  after.contests.all_changes(before.contests, (_, was, now) => {
+    contest = was else return true
+    contest.host_id == tx.user_id or tx.role >= Role.admin.rank() or only_marks_closed(contest, now, tx)
   })
 }
 
 pub fn contests_were_open(before: State, after: State, tx: Tx) -> Bool {
-  after.contests.all_old_rows(before.contests, contest => contest.notice.is_open(tx.now))
+  after.contests.all_changes(before.contests, (_, was, now) => {
+    contest = was else return true
+    contest.is_open(tx.now) or only_marks_closed(contest, now, tx)
+  })
+}
+
+// The change saves that a deadline has passed, and nothing else.
+fn only_marks_closed(was: Contest, now: read Contest?, tx: Tx) -> Bool {
+  was.notice.is_overdue(tx.now) and now == some(Contest { ..was, has_closed: true })
 }
 
 // ## Drafts
@@ -93,7 +102,7 @@ pub fn entered_in_time(before: State, after: State, tx: Tx) -> Bool {
     before.entries,
     entry => entry.contest,
     number => {
-      before.contests.get(number) is some(contest) and contest.notice.is_open(tx.now)
+      before.contests.get(number) is some(contest) and contest.is_open(tx.now)
     },
   )
 }

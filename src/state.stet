@@ -13,7 +13,21 @@ import ./rules
 pub type UserName = Text
   where not it.is_blank() and it.char_count() <= 100, "Enter a name of up to 100 characters."
 
-pub data Contest { host_id: Text, challenge: Challenge, notice: Notice }
+// The clock can be set back, so a deadline alone wouldn't keep a contest closed. `has_closed` is
+// set by its host, or by a job just after the deadline.
+pub data Contest { host_id: Text, challenge: Challenge, notice: Notice, has_closed: Bool = false }
+
+pub fn Contest.is_open(self, now: Moment) -> Bool {
+  not @has_closed and not @notice.is_overdue(now)
+}
+
+pub data ContestIndexes { closes: store.Due }
+
+pub ContestIndexes is store.Indexes<Int, Contest> {
+  fn add_keys(edit self, _number: Int, contest: Contest) {
+    if not contest.has_closed { @closes.add(contest.notice.deadline) }
+  }
+}
 
 // In a draft or an entry, `source` is the entry that it was copied from.
 pub data Draft { contest: Int, source: Int?, machine: Machine, edited: Moment }
@@ -49,7 +63,7 @@ pub type State {
   pub names: store.Table<Text, UserName> = store.Table(),
 
   // Contests are numbered from 1.
-  pub contests: store.Table<Int, Contest> = store.Table(),
+  pub contests: store.Table<Int, Contest, store.InMemory, ContestIndexes> = store.Table(),
 
   // By their owner's id, and then their own.
   pub drafts: store.Table<(Text, Text), Private<Draft>> = store.Table(),

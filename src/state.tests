@@ -33,8 +33,8 @@ fn entry_of(designer_id: Str) -> Entry {
   }
 }
 
-// Hal hosts contests 1 and 8. Bo has an entry in the first, and Ann has copied it. Contest 9 has
-// just closed.
+// Hal hosts contests 1 and 8. Bo has an entry in the first, and Ann has copied it. Contest 9's
+// deadline has just passed, and contest 7 is marked as closed.
 fn sample_state() -> State {
   var sample = State {}
   sample.names.insert("ann", "ann")
@@ -46,6 +46,7 @@ fn sample_state() -> State {
   var closed = contest_of("hal")
   closed.notice.deadline = Moment.epoch()
   sample.contests.insert(9, closed)
+  sample.contests.insert(7, Contest { ..contest_of("hal"), has_closed: true })
   sample
 }
 
@@ -106,6 +107,18 @@ test "only its host or an admin changes a contest" {
 test "a contest that has closed never changes" {
   expect broken_rule("hal", host, db => db.contests.put(9, contest_of("hal")))
     .contains("has closed")
+  expect broken_rule("hal", host, db => db.contests.put(7, contest_of("hal")))
+    .contains("has closed")
+}
+
+test "a job may save that a deadline has passed, and nothing more" {
+  marked = Contest { ..(sample_state().contests.get(9) else never), has_closed: true }
+  expect broken_rule("", db => db.contests.put(9, marked)) == ""
+  renamed = Contest { ..marked, notice: Notice { ..marked.notice, title: "Box" } }
+  expect broken_rule("", db => db.contests.put(9, renamed)).contains("only its host")
+  expect broken_rule("hal", host, db => db.contests.put(9, renamed)).contains("has closed")
+  early = Contest { ..contest_of("hal"), has_closed: true }
+  expect broken_rule("", db => db.contests.put(1, early)).contains("only its host")
 }
 
 test "only its owner changes a draft" {
@@ -127,7 +140,7 @@ test "nobody publishes in someone else's name" {
 }
 
 test "only an open contest takes entries" {
-  late = Entry { ..entry_of("ann"), contest: each(9, 2) }
+  late = Entry { ..entry_of("ann"), contest: each(9, 7, 2) }
   expect broken_rule("ann", db => db.entries.put(2, late)).contains("open contest")
 }
 
