@@ -210,6 +210,20 @@ test "changes that are still on their way are saved, though the player has left 
   })
 }
 
+test "a change isn't lost by following a link before its save has failed" {
+  play(() => {
+    (ann, tab) = open_workbench(compass(50))
+    tab.set_network(:offline)
+    set(tab, "Crank length", "60")
+    tab.click("Your account")
+    wait(1m)
+    tab.set_network(:ok)
+    expect tab.address().starts_with("/drafts/") and tab.value("Crank length") == "60.0"
+    tab.click("Save again")
+    expect saved_machine(ann) == compass(60) and tab.address().starts_with("/drafts/")
+  })
+}
+
 test "a second tab follows the first" {
   play(() => {
     (ann, laptop) = open_workbench(compass(50))
@@ -232,5 +246,20 @@ test "if two tabs change a draft at once, the later one asks which to keep" {
     (choice, kept) = each(("Keep this one", compass(70)), ("Use the other", compass(60)))
     phone.click(choice)
     expect saved_machine(ann) == kept and phone.value("Crank length") == "{kept.crank}"
+  })
+}
+
+test "a tab that undoes its side of a clash shows the other tab's machine" {
+  play(() => {
+    (ann, laptop) = open_workbench(compass(50))
+    phone = ann.open_tab(laptop.address(), browser: "phone")
+    phone.set_network(:late_request(2s))
+    set(phone, "Crank length", "70")
+    set(laptop, "Crank length", "60")
+    wait(5s)
+    phone.set_network(:ok)
+    phone.click("Undo")
+    expect phone.is_visible("Saved") and saved_machine(ann) == compass(60)
+    expect phone.value("Crank length") == "60.0"
   })
 }
