@@ -34,8 +34,8 @@ test "what's on the workbench is saved, or is still there and says that it isn't
       :outage => :offline
     })
 
-    // The cranks that the other device saved after this tab's last move.
-    var shown = "50.0", overwrites = List<Text>()
+    // `replaced` has the cranks that the server had when the other device saved over them.
+    var shown = "50.0", replaced = List<Text>()
     for i, move in [Move.change] + moves {
       if not is_at_workbench(tab) { break }
       crank = Mm.units(600 + 10 * i)
@@ -43,14 +43,14 @@ test "what's on the workbench is saved, or is still there and says that it isn't
         :change => set(tab, "Crank length", "{crank}")
         :undo => if tab.is_enabled("Undo") { tab.click("Undo") }
         :change_elsewhere => {
+          replaced.push("{saved_machine(ann).crank}")
           change_elsewhere(ann, crank)
-          overwrites.push("{crank}")
         }
         :pause => wait(40s)
         :leave => tab.click("Your account")
       }
 
-      if move is :change | :undo { (shown, overwrites) = (tab.value("Crank length"), []) }
+      if move is :change | :undo { shown = tab.value("Crank length") }
     }
 
     wait(40s)
@@ -58,7 +58,7 @@ test "what's on the workbench is saved, or is still there and says that it isn't
     wait(40s)
     saved = "{saved_machine(ann).crank}"
     if not is_at_workbench(tab) {
-      expect saved == shown or overwrites.has(saved)
+      expect saved == shown or replaced.has(shown)
     } else if tab.is_visible("Saved") {
       expect tab.value("Crank length") == saved
     } else {

@@ -181,6 +181,8 @@ test "changes are saved once and in order, whatever the network does" {
     wait(45s)
     expect tab.is_visible("Saved") and tab.value("Crank length") == "53.0"
     expect saved_machine(ann) == compass(53)
+    tab.click("Undo")
+    expect tab.value("Crank length") == "52.0"
   })
 }
 
@@ -199,7 +201,7 @@ test "work that's done in an outage stays on the screen, and can be saved afterw
   })
 }
 
-test "changes that are still on their way are saved, though the player has left the screen" {
+test "a link is followed once the changes that are on their way have been saved" {
   play(() => {
     (ann, tab) = open_workbench(compass(50))
     tab.set_network(:late_request(3s))
@@ -230,6 +232,8 @@ test "a second tab follows the first" {
     phone = ann.open_tab(laptop.address(), browser: "phone")
     set(laptop, "Crank length", "60")
     expect becomes_true(5s, () => phone.value("Crank length") == "60.0")
+    set(phone, "Crank length", "50")
+    expect becomes_true(5s, () => laptop.value("Crank length") == "50.0")
   })
 }
 

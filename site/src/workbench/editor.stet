@@ -5,6 +5,8 @@ import extra/undo
 import ../../../src/drafts
 import /share/machine { Machine }
 
+const leave_unsaved = "Your latest changes haven't been saved. Leave anyway?"
+
 // `stored` is the machine that the server has.
 pub helper editor(draft_id: Text, stored: Machine) {
   pub var machine = stored
@@ -20,8 +22,12 @@ pub helper editor(draft_id: Text, stored: Machine) {
   pub live can_undo = @history.can_undo()
   pub live can_redo = @history.can_redo()
 
+  // A link waits for a save that's on its way, since that may yet fail.
+  live leaving = router.hold_before_leaving(save.running, leave_unsaved)
+
+  // If another tab's change comes while there's work to save here, it's shown once there isn't.
   task follow_other_tabs {
-    restart on stored
+    restart on (stored, @is_saved)
 
     if @is_saved and stored != @base { use_stored() }
   }
@@ -29,7 +35,7 @@ pub helper editor(draft_id: Text, stored: Machine) {
   task guard_unsaved_work {
     run while @problem is not none
 
-    await router.ask_before_leaving("Your latest changes haven't been saved. Leave anyway?")
+    await router.ask_before_leaving(leave_unsaved)
   }
 
   pub fn change(changed: Machine) {
@@ -73,11 +79,14 @@ pub helper editor(draft_id: Text, stored: Machine) {
       sent = @machine
       await Server.drafts.save(draft_id, Edit.of(@base, sent)) catch failure {
         @problem = failure
+        @leaving.cancel()
         return
       }
 
       @base = sent
     }
+
+    @leaving.go_on()
   }
 }
 
