@@ -1,5 +1,5 @@
 import /share/geometry { distance }
-import /share/machine { compass, lambda }
+import /share/machine { compass, joint, lambda }
 import /share/target { square }
 
 test "enlarging scales every bar, and the gap between the pivots" {
@@ -7,6 +7,17 @@ test "enlarging scales every bar, and the gap between the pivots" {
   expect larger.crank == 42 and larger.joints.map(it => it.first.length) == [105, 210]
   expect larger.joints.map(it => it.second.length) == [105, 105]
   expect larger.pivots[1].x - larger.pivots[0].x == 84
+}
+
+test "the guide's straight-line machine still goes round when it's enlarged" {
+  machine = Machine {
+    pivots: [Spot { x: 100, y: 100 }, Spot { x: 150, y: 100 }],
+    crank: 25,
+    joints: [joint(:crank, 62.5, :pivot(1), 62.5), joint(:crank, 125, :joint(0), 62.5)],
+    pen: :joint(1),
+  }
+
+  expect motion.turn(apply(machine, :enlarge) else never).jam is none
 }
 
 test "turning left lifts the pivot that's on the right" {
