@@ -1,5 +1,6 @@
-import /share/geometry { distance }
-import /share/machine { compass, joint, lambda }
+import random
+import /share/geometry { Mm, distance, leftward }
+import /share/machine { compass, Node, joint, lambda }
 import /share/target { square }
 
 test "enlarging scales every bar, and the gap between the pivots" {
@@ -18,6 +19,40 @@ test "the guide's straight-line machine still goes round when it's enlarged" {
   }
 
   expect motion.turn(apply(machine, :enlarge) else never).jam is none
+}
+
+// Each joint makes a flat plate with any earlier bar, so the whole machine is one straight arm.
+fn straight_arm(seed: u64) -> Machine {
+  var rng = random.new(seed)
+  var machine = compass(Mm.units(100 + rng.below(500)))
+  var bars: List<(Node, Node, Mm)> = [(:pivot(0), :crank, machine.crank)]
+  for index in 0..4 {
+    (one, other, base) = rng.choice(bars) else never
+    (a, b) = if rng.chance(0.5) { (one, other) } else { (other, one) }
+    to_a = Mm.units(100 + rng.below(500))
+    to_b = if rng.chance(0.5) { base + to_a } else { Mm.units((base - to_a).units.abs()) }
+    if to_b < 5 { break }
+    machine.joints.push(joint(a, to_a, b, to_b))
+    bars.extend([(a, Node.joint(index), to_a), (b, Node.joint(index), to_b)])
+  }
+
+  machine
+}
+
+test "a straight arm stays straight, and in proportion, whatever is done to it" (
+  seed: u64,
+  change: Change,
+) {
+  machine = straight_arm(seed)
+  changed = apply(machine, change) else return
+  expect motion.turn(changed).jam is none
+  (was, now) = (motion.set_up_at(machine, 0), motion.set_up_at(changed, 0))
+  for index, place in now.joints {
+    hub = changed.pivots[0].point()
+    expect leftward(hub, now.crank, place).abs() < 1e-6
+    reach = distance(machine.pivots[0].point(), was.joints[index])
+    expect (distance(hub, place) - reach * change.scale).abs() < 0.3
+  }
 }
 
 test "turning left lifts the pivot that's on the right" {
