@@ -49,6 +49,7 @@ The brief is silent on these. Each says what the app does today.
 - The lowest score wins. A tie goes to fewer bars, and then to the earlier entry.
 - A contest closes at its deadline, if it has one, or when its host closes it. Until then its title, brief and deadline can be edited. It's never deleted.
 - An entry can be copied to any contest. A draft for a closed contest can be worked on, but not published.
+- Resizing a whole machine rounds each measurement to a tenth. A flat plate on a bar stays flat, but a machine that only just went round may jam.
 - A draft is saved at each change, and publishing uses it up. If two tabs change it at once, the later one asks which to keep. A link waits for a save that's on its way, and isn't followed if that fails.
 - A player has at most 50 drafts, and 100 entries in each contest.
 - Hosts can invite players and disable them. A disabled designer's entries and credits stay.

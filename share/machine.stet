@@ -69,14 +69,20 @@ pub fn Machine.nodes(self) -> List<Node> { @nodes_before(@joints.size) }
 // Whether a joint's anchors are held at a fixed distance, by a bar or by the board. The three
 // points then move as one rigid plate, which can't fold over even if it's flat.
 pub fn Machine.is_plate(self, joint: Joint) -> Bool {
-  (a, b) = (joint.first.anchor, joint.second.anchor)
-  (a is :pivot(_) and b is :pivot(_)) or @has_bar(a, b) or @has_bar(b, a)
+  (joint.first.anchor is :pivot(_) and joint.second.anchor is :pivot(_)) or @base_of(joint) is not none
 }
 
-fn Machine.has_bar(self, from: Node, to: Node) -> Bool {
+// The length of the bar that joins a joint's anchors, if one does.
+pub fn Machine.base_of(self, joint: Joint) -> Length? {
+  (a, b) = (joint.first.anchor, joint.second.anchor)
+  if @bar_from(a, b) is some(length) { length } else { @bar_from(b, a) }
+}
+
+fn Machine.bar_from(self, from: Node, to: Node) -> Length? {
   match to {
-    :pivot(_) => false
-    :crank => from == :pivot(0)
-    :joint(index) => @joints[index].hangs_from(from)
+    :crank if from == :pivot(0) => @crank
+    :joint(index) if from == @joints[index].first.anchor => @joints[index].first.length
+    :joint(index) if from == @joints[index].second.anchor => @joints[index].second.length
+    else => none
   }
 }

@@ -4,6 +4,7 @@ import /share/machine { Bar, Joint, Length, Machine }
 import /share/motion
 import /share/target { Target }
 import ../drawing/frame { Frame }
+import ./edits { with_joint }
 
 pub table Change | label: Str         | degrees: F64 | scale: F64 {
   turn_left      | "Turn left by 5°"  | 5.0          | 1.0
@@ -81,13 +82,31 @@ fn with_pivots(machine: Machine, move: fn(Point) -> Point) -> Machine? {
 }
 
 fn resized(machine: Machine, scale: F64) -> Machine? {
-  var joints = copy machine.joints
-  for edit joint in joints {
-    joint.first.length = try scaled(joint.first.length, scale)
-    joint.second.length = try scaled(joint.second.length, scale)
+  var sized = Machine { ..machine, crank: try scaled(machine.crank, scale) }
+  for index, joint in machine.joints {
+    first = try scaled(joint.first.length, scale)
+    second = try second_length(machine, sized, joint, first, scale)
+    sized = with_joint(sized, index, Joint {
+      ..joint,
+      first: Bar { ..joint.first, length: first },
+      second: Bar { ..joint.second, length: second },
+    })
   }
 
-  Machine { ..machine, crank: try scaled(machine.crank, scale), joints }
+  sized
+}
+
+// A flat plate would bend or jam if its three sides were rounded separately, so its last side
+// follows from the other two.
+fn second_length(was: Machine, sized: Machine, joint: Joint, first: Length, scale: F64) -> Length? {
+  if was.base_of(joint) is some(old_base) and sized.base_of(joint) is some(base) {
+    (a, b) = (joint.first.length, joint.second.length)
+    if b == old_base + a { return Length.of(base + first) }
+    if b == old_base - a { return Length.of(base - first) }
+    if b == a - old_base { return Length.of(first - base) }
+  }
+
+  scaled(joint.second.length, scale)
 }
 
 fn scaled(length: Length, scale: F64) -> Length? { Length.of(to_mm(to_float(length) * scale)) }
