@@ -87,6 +87,25 @@ test "dragging the board pans it, and changes nothing" {
   })
 }
 
+test "the keyboard can pan the board too" {
+  play(() => {
+    (_, tab) = open_workbench(compass(20))
+    fitted = view_of(tab)
+    expect fitted == "116.67 -212.50 166.67 125.00"
+    tab.focus(css(".canvas .sheet"))
+    for key in ["+", "ArrowRight", "ArrowUp", "0"] {
+      before = view_of(tab)
+      tab.press(key)
+      expect view_of(tab) != before
+    }
+
+    expect view_of(tab) == fitted
+    tab.press("ArrowRight")
+    tab.press("ArrowUp")
+    expect view_of(tab) == "133.33 -225.00 166.67 125.00" and tab.is_disabled("Undo")
+  })
+}
+
 test "the whole machine can be resized, unless that would break a limit" {
   play(() => {
     (ann, tab) = open_workbench(compass(280))
