@@ -89,12 +89,21 @@ pub view Canvas(
     @frame = @frame.after(gestures.wheel(event), event.width)
   }
 
+  // A key moves by a share of the frame, so any size will do if it has the frame's shape.
+  fn pan_by_key(event: KeyEvent) {
+    gesture = gestures.key(event, @frame.width, @frame.height()) else return
+    event.prevent_default()
+    if gesture.scale == 0.0 { fit() } else { @frame = @frame.after(gesture, @frame.width) }
+  }
+
   <div class="canvas" class.dragging={@grip is not none}>
     children()
     <Sheet
       frame={@frame}
       role="img"
       aria-label="Your machine"
+      tabindex="0"
+      on.keydown={pan_by_key(event)}
       on.pointerdown={press(event)}
       on.pointermove={move(event)}
       on.pointerup={release(event)}

@@ -61,6 +61,7 @@ pub view Tools(editor: editor) {
       <div class="stack">
         <p>"Drag any point to reshape the machine. Drag the pen's path to move all of it."</p>
         <p>"Drag the board to pan. To zoom, pinch, or scroll with Ctrl held."</p>
+        <p>"While the board has the focus, the arrow keys pan, + and - zoom, and 0 shows all."</p>
         <shortcuts.Sheet commands={commands}/>
       </div>
     </menus.Popover>
