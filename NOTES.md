@@ -7,7 +7,7 @@ The brief is silent on these. Each says what the app does today.
 - **May a host enter their own contest?** Yes, like any player.
 - **Is it a copy if someone types in another person's machine by hand?** The app can't tell. It only refuses a machine that is already in the contest, number for number.
 - **Should a machine that's too sudden to follow be refused?** It is, though it may not really jam, since an entry can't be taken back. That takes many joints that each whip round faster than the last.
-- **What about an entry that was published before a brief jam in it could be found?** It keeps its score and its rank, since an entry never changes. Its drawing stops at the jam, and a copy of it has to be mended before it's published.
+- **What about an entry that was published before a brief jam in it could be found?** It keeps its score and its rank, since an entry never changes. Its drawing stops at the jam and reports it, and a copy of it has to be mended before it's published.
 
 ## Rules that must always hold
 

@@ -30,5 +30,10 @@ pub view Player(machine: Machine, target: Target, label: Str) {
     </Zoomable>
     <CrankControls crank={@turning}/>
     <Legend shows_gaps={edit @shows_gaps}/>
+    if @run.jam is some(jam) {
+      <p class="alert warning">
+        "{jam.message()}. That wasn't found until after this entry was published, so it keeps its score."
+      </p>
+    }
   </div>
 }
