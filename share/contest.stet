@@ -17,4 +17,6 @@ pub data Challenge { target: Target, bar_price: BarPrice }
 // What a host may edit. A contest with no deadline is open until they close it.
 pub data Notice { title: Title, brief: Remarks = "", deadline: Moment? = none }
 
-pub fn Notice.is_overdue(self, now: Moment) -> Bool { @deadline is some(deadline) and deadline <= now }
+pub fn Notice.is_overdue(self, now: Moment) -> Bool {
+  @deadline is some(deadline) and deadline <= now
+}

@@ -69,7 +69,8 @@ pub fn Machine.nodes(self) -> List<Node> { @nodes_before(@joints.size) }
 // Whether a joint's anchors are held at a fixed distance, by a bar or by the board. The three
 // points then move as one rigid plate, which can't fold over even if it's flat.
 pub fn Machine.is_plate(self, joint: Joint) -> Bool {
-  (joint.first.anchor is :pivot(_) and joint.second.anchor is :pivot(_)) or @base_of(joint) is not none
+  (joint.first.anchor is :pivot(_) and joint.second.anchor is :pivot(_))
+    or @base_of(joint) is not none
 }
 
 // The length of the bar that joins a joint's anchors, if one does.

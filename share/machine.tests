@@ -45,8 +45,8 @@ pub fn lambda() -> Machine {
   machine
 }
 
-// Each joint's anchors pass so close that it whips round, faster than the joint before. None of them
-// jams, but at 140.07° the ninth moves too fast for a float to tell one angle from the next.
+// Each joint's anchors pass so close that it whips round, faster than the joint before. None of
+// them jams, but at 140.07° the ninth moves too fast for a float to tell one angle from the next.
 pub fn whip(joint_count: Size) -> Machine {
   joints = [
     joint(:crank, 169, :pivot(1), 169, :right),

@@ -80,7 +80,8 @@ pub fn whipping_machine(edit rng: Rng, degrees: F64) -> Machine {
 
     // The last point moves on a circle, so it's never further from the pivot than across that.
     radius = machine.joints.last()?.second.length else crank
-    length = Length.of(radius + Mm.units(20 + rng.below(400))) else return whipping_machine(edit rng, degrees)
+    length = Length.of(radius + Mm.units(20 + rng.below(400)))
+      else return whipping_machine(edit rng, degrees)
     side: Side = if rng.chance(0.5) { :left } else { :right }
     machine.pivots.push(pivot)
     machine.joints.push(joint(machine.pen, length, :pivot(machine.pivots.size - 1), length, side))

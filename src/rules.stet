@@ -37,7 +37,9 @@ pub fn challenges_stay(before: State, after: State) -> Bool {
 pub fn contests_are_own(before: State, after: State, tx: Tx) -> Bool {
   after.contests.all_changes(before.contests, (_, was, now) => {
     contest = was else return true
-    contest.host_id == tx.user_id or tx.role >= Role.admin.rank() or only_marks_closed(contest, now, tx)
+    contest.host_id == tx.user_id
+      or tx.role >= Role.admin.rank()
+      or only_marks_closed(contest, now, tx)
   })
 }
 
