@@ -41,6 +41,11 @@ test "only hosts can tell what a member's email address is" with scenarios {
       () => admin.post_call(Server.people.invite("Ann", "ann@example.com", :player)),
       () => admin.post_call(Server.people.invite("Ann", "amy@example.com", :player)),
     )
+
+    contest = post_square(admin)
+    work_on_drafts(bo, contest)
+    _ = enter(bo, contest, lambda(), "Bo's")
+    expect post_square(bo) fails e and e.kind is :forbidden
   })
 }
 
