@@ -14,7 +14,7 @@ Open http://127.0.0.1:8081, sign in with those, and post a contest. Anyone can j
 | At each one-degree step, the crank points at that angle, every bar is within 0.001 mm of its length, rounding included, and every joint is on the side that its designer chose. A joint is at least 0.499 mm from the line through its anchors, unless those are two pivots or the ends of a bar. Such a plate's joint may be over the line by a rounding error | That no jam or flip is passed over between two steps. The crank looks closer wherever a joint is near a limit or whips round, but that's an estimate. Stet's sine and cosine are trusted |
 | A crank goes all the way round, or else the report is of a real jam, or says that the machine is too sudden to follow. It says that just when the search has counted over 1,500 stretches in doubt. For a real jam, at the angle that's given, or within the degree before it, the joint that's named is stuck, and its anchors are too far apart or too close, as the report says. That's to within 0.00001 mm. A plate that's within 0.00000001 mm of flat isn't taken for a jam | That rounding keeps a flat plate that close, and that an ordinary machine is never too sudden. The report's words |
 | An entry's saved miss is what the judge gives its machine, and the judge gives none to just the machines that are reported to jam. The drawing is the pen's place at each step | The judge's measure of closeness |
-| A contest's ranking has all of its entries and no others, with their own misses and bars. It's in order of score at that contest's price, then bars and age, and nobody is above an entry that's at least as close with fewer bars | The ranks, scores and names that are then sent to the page |
+| A contest's ranking has each of its entries once and no others, with their own misses and bars. It's in order of score at that contest's price, then bars and age, and nobody is above an entry that's at least as close with fewer bars | The ranks, scores and names that are then sent to the page |
 | A published entry is never changed or removed, and is in its publisher's name. It has its draft's contest, machine and source, and uses that draft up | Refusing a machine that's already in the contest, and the limits on drafts and entries |
 | A copy starts with the machine of the entry that was asked for, and has that entry as its source. A draft never changes its source or its contest. The credits run from a source to the original, skip nobody, and have each entry's title and designer | That a draft's or an entry's screen asks for the credits of its own source |
 | Every entry's designer has a name, and from then on nobody changes or removes it. Only a host or an admin sets anyone else's name | That they can only rename or withdraw someone who hasn't accepted an invitation |

@@ -42,6 +42,9 @@ pub fn ranked(db: State, user: User, contest: Int) -> List<Result> {
     }
   }
 
+  // None is there twice, which would push the rest down.
+  claim if succeeds { result.all_distinct(it => it.number) }
+
   // They're in order at this contest's price for a bar.
   claim if succeeds {
     db.contests.row(contest) is some(saved) and every i in 1..result.size {
@@ -53,7 +56,10 @@ pub fn ranked(db: State, user: User, contest: Int) -> List<Result> {
     Result { number, miss: entry.miss, bars: entry.machine.bar_count() }
   })
 
-  ranking.rank(results, access.contest(db, user, contest).challenge.bar_price)
+  prove results.all_distinct(it => it.number)
+  in_order = ranking.rank(results, access.contest(db, user, contest).challenge.bar_price)
+  proof permutation_distinct(in_order, results, it => it.number)
+  in_order
 }
 
 // `place` is the entry's position in `ranked`, counted from 0.
