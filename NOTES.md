@@ -2,10 +2,12 @@
 
 ## Open questions
 The brief is silent on these. Each says what the app does today.
+- **Should the drawing follow the pen between two steps?** It doesn't. The pen's places at whole degrees are joined by straight lines, and that's what is scored. A pen that whips round can be 85 mm from that line, so a player could use a whip to draw a straight edge. Following the pen would be fairer, but would judge new entries differently from published ones.
+- **May two people have the same name?** They may, so a player can join under a rival's name or as "Admin", and rankings and credits show nothing else to tell them apart. Someone who is invited keeps the name that the host typed.
 - **How do closeness and bars weigh against each other?** A score is the average miss plus a price for each bar, which the host sets. A price of 0 ranks by closeness alone, with bars breaking ties.
 - **Can a rude entry be taken down?** No, since a published entry never changes. A host can only disable its designer's account.
 - **May a host enter their own contest?** Yes, like any player.
-- **Is it a copy if someone types in another person's machine by hand?** The app can't tell. It only refuses a machine that is already in the contest, number for number.
+- **Is it a copy if someone types in another person's machine by hand?** No, it's shown as an original design, with no credit. The app only refuses a machine that is already in the contest, number for number. So it takes the very same machine in another contest, or with a spare pivot in the same one. It could refuse those or add the credit, but two people can also reach the same simple machine by themselves.
 - **Should a machine that's too sudden to follow be refused?** It is, though it may not really jam, since an entry can't be taken back. That takes many joints that each whip round faster than the last.
 - **What about an entry that was published before a brief jam in it could be found?** It keeps its score and its rank, since an entry never changes. Its drawing stops at the jam and reports it, and a copy of it has to be mended before it's published.
 
