@@ -1,7 +1,7 @@
 import calls { Edit }
 import test_tabs { BrowserTab, css }
 import server/scenarios { TestClient, becomes_true, wait }
-import /share/geometry { Spot }
+import /share/geometry { Point, Spot }
 import /share/machine { Machine, compass, four_bar, joint, lambda, whip }
 import ../account { joined }
 import ../contests { new_host, post_square }
@@ -25,6 +25,14 @@ pub fn saved_machine(owner: TestClient) -> Machine {
 pub fn set(tab: BrowserTab, field: Str, text: Str) {
   tab.type(field, text)
   tab.press("enter")
+}
+
+// The corners of a line that's drawn.
+pub fn points_of(tab: BrowserTab, selector: Str) -> List<Point> {
+  (tab.attribute(css(selector), "points") else "").words().list().map(word => {
+    (x, some(y)) = word.cut(',') else never
+    Point { x: x.to_float() else never, y: y.to_float() else never }
+  })
 }
 
 fn verdict(tab: BrowserTab) -> Text { copy tab.texts(css(".verdict"))[0] }
@@ -108,13 +116,27 @@ test "a jam between two steps is reported at the later one, and drawn where it's
   })
 }
 
-test "a machine that's too sudden to follow is explained, and can't be published" {
+test "a machine that's too sudden to follow can't be published, and isn't said to jam" {
   play(() => {
-    (ann, tab) = open_workbench(whip(9))
-    expect verdict(tab).starts_with("J9 jams at 141°. The machine whips about too suddenly")
+    report = "J9 moves too suddenly to follow at 141°"
+    (ann, tab) = open_workbench(Machine { ..whip(9), pen: :joint(8) })
+    expect verdict(tab) == "{report}. Keep each joint's two points further apart."
+    expect not tab.screen().contains("jam")
     tab.type("Crank angle", "141")
     expect tab.texts(css(".stuck .pin")) == ["J9"] and tab.is_disabled("Publish")
-    expect enter(ann, 1, whip(9), "Whip") fails e and e.message.starts_with("J9 jams at 141°.")
+
+    // Its bars are drawn meeting, since they do.
+    (first, second) = (points_of(tab, ".loose.first"), points_of(tab, ".loose.second"))
+    expect first[1] == second[1]
+    for (address, list) in [("/workshop", ".progress"), ("/contests/1", ".my-drafts a")] {
+      tab.visit(address)
+      expect tab.texts(css(list)) == [report]
+    }
+
+    expect enter(ann, 1, saved_machine(ann), "Whip") fails e
+      and e.message == "{report}. An entry has to go all the way round."
+    expect enter(ann, 1, four_bar(30, 100, 30, 100), "Stuck") fails e
+      and e.message == "J1 jams at 0°. An entry has to go all the way round."
   })
 }
 
