@@ -59,6 +59,15 @@ pub fn turn(machine: Machine) -> Run {
     is_stuck(machine, jam.pose, machine.joints[jam.joint], jam.cause)
   }
 
+  // Whatever is called a jam is a real one, and the report has its joint and its angle.
+  claim if result.jam is some(jam) {
+    if is_jammed(machine, jam.pose, machine.joints[jam.joint]) and jam.cause is not :too_sudden {
+      jam.message() == "J{jam.joint + 1} jams at {jam.angle}°"
+    } else {
+      jam.message() == "J{jam.joint + 1} moves too suddenly to follow at {jam.angle}°"
+    }
+  }
+
   // The search never gives up early, and a machine that it gives up on doesn't go round.
   claim (result.jam?.cause == :too_sudden) == (result.halvings > 1_500)
 
