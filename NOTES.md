@@ -8,7 +8,6 @@ The brief is silent on these. Each says what the app does today.
 - **Can a rude entry be taken down?** No, since a published entry never changes. A host can only disable its designer's account.
 - **May a host enter their own contest?** Yes, like any player.
 - **Is it a copy if someone types in another person's machine by hand?** No, it's shown as an original design, with no credit. The app only refuses a machine that is already in the contest, number for number. So it takes the very same machine in another contest, or with a spare pivot in the same one. It could refuse those or add the credit, but two people can also reach the same simple machine by themselves.
-- **Should a machine that's too sudden to follow be refused?** It is, though it may not really jam, since an entry can't be taken back. That takes many joints that each whip round faster than the last.
 - **What about an entry that was published before a brief jam in it could be found?** It keeps its score and its rank, since an entry never changes. Its drawing stops at the jam and reports it, and a copy of it has to be mended before it's published.
 
 ## Rules that must always hold
@@ -25,12 +24,12 @@ The brief is silent on these. Each says what the app does today.
 - Bars keep their lengths.
 - A joint never flips to its mirror position.
 - A machine that can't go on stops, and the jam is reported with its angle and its joint.
-- A machine is only stopped if that joint really is stuck there, for the reason that's given, or else it's said to be too sudden to follow.
+- Whatever is called a jam is a real one, with its angle and joint. The only other reason to stop a machine is that it's too sudden to follow.
 
 ### Contests and entries
 - A contest's target and its price for a bar never change.
 - A contest that has closed takes no more entries, and never opens again, even if the server's clock is set back.
-- A machine that jams can't be published.
+- A machine that jams, or is too sudden to follow, can't be published.
 - An entry's score is worked out by the server, from the machine itself.
 - Nobody ranks above an entry that is at least as close and has fewer bars.
 - A published entry is never changed or removed.
@@ -45,7 +44,7 @@ The brief is silent on these. Each says what the app does today.
 - A machine has up to 6 pivots and 12 joints, and a bar is 2 to 300 mm long. The crank is one bar, and each joint is two. Bars may cross.
 - The crank turns about the first pivot, counterclockwise from the right. The pen is on its tip or on a joint.
 - A joint jams if its bars can't meet, if it comes within 0.5 mm of the line through its two anchors, or if those come within 0.5 mm of each other. A jam between two steps is reported at the later one, and the machine is drawn where it's stuck. If several joints jam within one step, one of them is named.
-- Between two steps, the crank looks closer wherever a joint is near a limit or whips round. A machine that needs this over 1,500 times in a turn is too sudden to follow, and is stopped like one that jams.
+- Between two steps, the crank looks closer wherever a joint is near a limit or whips round. A machine that needs this over 1,500 times in a turn is too sudden to follow. It's stopped, with a report such as "J9 moves too suddenly to follow at 141°", which never calls that a jam.
 - If a joint's anchors are two pivots, or are joined by a bar, the three are a rigid plate, which may be flat.
 - The miss is the average distance from 200 evenly spaced points on each path to the other path, to a hundredth of a millimeter.
 - The lowest score wins. A tie goes to fewer bars, and then to the earlier entry.

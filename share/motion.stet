@@ -13,19 +13,24 @@ pub type Degrees = F64 where 0.0 <= it <= 360.0
 // Where the moving points are at one angle of the crank.
 pub data Pose { angle: Degrees, crank: Point, joints: List<Point> }
 
-// What's wrong with the two points that a jammed joint hangs from. With `too_sudden`, they move so
-// wildly that there's no telling whether it gets through.
+// A joint jams if the two points that it hangs from are too far apart or too close. `too_sudden`
+// isn't a jam: the joint moves so wildly that it can't be followed, and it may well get through.
 pub type Cause = too_far_apart | too_close | too_sudden
 
-// `pose` has the machine where it's stuck, as far as the joint before the one that jammed. That's
+// `pose` has the machine where it stopped, as far as the joint before the one that's named. That's
 // at `angle`, or on the way there from the step before.
-pub data Jam { angle: Int, joint: Size, cause: Cause, pose: Pose }
+pub data Stop { angle: Int, joint: Size, cause: Cause, pose: Pose }
 
-// There's a pose for each angle from 0 to 360, or else for each one before the jam. `halvings`
+// There's a pose for each angle from 0 to 360, or else for each one before the stop. `halvings`
 // counts the stretches between two steps that were in doubt.
-pub data Run { poses: List<Pose>, jam: Jam?, halvings: Int }
+pub data Run { poses: List<Pose>, stop: Stop?, halvings: Int }
 
-pub fn Jam.message(self) -> Text { "{Node.joint(@joint).label()} jams at {@angle}°" }
+pub fn Stop.message(self) -> Text {
+  match @cause {
+    :too_far_apart | :too_close => "J{@joint + 1} jams at {@angle}°"
+    :too_sudden => "J{@joint + 1} moves too suddenly to follow at {@angle}°"
+  }
+}
 
 pub fn place_of(machine: Machine, pose: Pose, node: Node) -> Point {
   match node {
@@ -43,33 +48,33 @@ pub fn turn(machine: Machine) -> Run {
   claim every step, pose in result.poses { pose.angle == F64(step) }
 
   // The crank either goes all the way round, or stops at the angle and the joint that are reported.
-  claim if result.jam is some(jam) {
-    jam.angle == result.poses.size
-      and jam.angle <= 360
-      and max(F64(jam.angle) - 1.0, 0.0) <= jam.pose.angle <= F64(jam.angle)
-      and jam.joint < machine.joints.size
-      and is_assembled(machine, jam.pose, jam.joint)
+  claim if result.stop is some(stop) {
+    stop.angle == result.poses.size
+      and stop.angle <= 360
+      and max(F64(stop.angle) - 1.0, 0.0) <= stop.pose.angle <= F64(stop.angle)
+      and stop.joint < machine.joints.size
+      and is_assembled(machine, stop.pose, stop.joint)
   } else {
     result.poses.size == 361
   }
 
   // No machine is stopped for nothing. The joint really is stuck there, for the reason that's
   // given.
-  claim if result.jam is some(jam) and jam.cause is not :too_sudden {
-    is_stuck(machine, jam.pose, machine.joints[jam.joint], jam.cause)
+  claim if result.stop is some(stop) and stop.cause is not :too_sudden {
+    is_stuck(machine, stop.pose, machine.joints[stop.joint], stop.cause)
   }
 
   // Whatever is called a jam is a real one, and the report has its joint and its angle.
-  claim if result.jam is some(jam) {
-    if is_jammed(machine, jam.pose, machine.joints[jam.joint]) and jam.cause is not :too_sudden {
-      jam.message() == "J{jam.joint + 1} jams at {jam.angle}°"
+  claim if result.stop is some(stop) {
+    if is_jammed(machine, stop.pose, machine.joints[stop.joint]) and stop.cause is not :too_sudden {
+      stop.message() == "J{stop.joint + 1} jams at {stop.angle}°"
     } else {
-      jam.message() == "J{jam.joint + 1} moves too suddenly to follow at {jam.angle}°"
+      stop.message() == "J{stop.joint + 1} moves too suddenly to follow at {stop.angle}°"
     }
   }
 
   // The search never gives up early, and a machine that it gives up on doesn't go round.
-  claim (result.jam?.cause == :too_sudden) == (result.halvings > 1_500)
+  claim (result.stop?.cause == :too_sudden) == (result.halvings > 1_500)
 
   var poses = List<Pose>(), halvings = 0
   for angle in 0..=full_turn {
@@ -82,13 +87,13 @@ pub fn turn(machine: Machine) -> Run {
         cause_of_jam(machine, pose, machine.joints[joint])
       }
 
-      return Run { poses, jam: Jam { angle, joint, cause, pose }, halvings }
+      return Run { poses, stop: Stop { angle, joint, cause, pose }, halvings }
     }
 
     poses.push(pose)
   }
 
-  Run { poses, jam: none, halvings }
+  Run { poses, stop: none, halvings }
 }
 
 // The machine at one angle, whether or not its crank could get there. It may lack later joints.
@@ -124,7 +129,8 @@ fn gap_of(machine: Machine, pose: Pose, joint: Joint) -> F64 {
   distance(place_of(machine, pose, near.anchor), place_of(machine, pose, far.anchor))
 }
 
-fn hang(machine: Machine, pose: Pose, joint: Joint) -> Point? {
+// Where a joint goes, if the points that it hangs from are in this pose. It's none if it's jammed.
+pub fn hang(machine: Machine, pose: Pose, joint: Joint) -> Point? {
   claim if result is some(place) { hangs_at(machine, pose, joint, place) }
   claim if result is none { is_jammed(machine, pose, joint) }
 
@@ -143,12 +149,12 @@ fn cause_of_jam(machine: Machine, pose: Pose, joint: Joint) -> Cause {
   if gap > to_a and gap > to_b { :too_far_apart } else { :too_close }
 }
 
-// From a jam's angle on, this is the pose that the machine is stuck in.
+// From a stop's angle on, this is the pose that the machine stopped in.
 pub fn Run.pose_at(self, angle: Int) -> Pose {
-  @poses.get(angle) else (@jam?.pose else panic("only a jam cuts a run short"))
+  @poses.get(angle) else (@stop?.pose else panic("only a stop cuts a run short"))
 }
 
-// The line that the pen has drawn. It ends where it began, unless the machine jams.
+// The line that the pen has drawn. It ends where it began, unless the machine stops.
 pub fn Run.trace(self, machine: Machine) -> List<Point> {
   claim result.size == @poses.size
   claim every step, pose in @poses {

@@ -6,9 +6,9 @@ import ./samples
 
 fn is_at(point: Point, x: F64, y: F64) -> Bool { distance(point, Point { x, y }) < 0.001 }
 
-fn jam_of(machine: Machine) -> (Text, Cause)? {
-  jam = try turn(machine).jam
-  (jam.message(), jam.cause)
+fn stop_of(machine: Machine) -> (Text, Cause)? {
+  stop = try turn(machine).stop
+  (stop.message(), stop.cause)
 }
 
 test "a lone crank draws a circle, counterclockwise" {
@@ -50,33 +50,33 @@ test "flat plates don't make the pen shake" {
 
 test "a joint jams when its bars are pulled straight" {
   // The anchors are 100 apart at 90°, as a triangle of 60, 80 and 100 shows.
-  expect jam_of(four_bar(60, 50, 50, 80)) == some(("J1 jams at 90°", :too_far_apart))
-  expect jam_of(four_bar(20, 30, 30, 200)) == some(("J1 jams at 0°", :too_far_apart))
+  expect stop_of(four_bar(60, 50, 50, 80)) == some(("J1 jams at 90°", :too_far_apart))
+  expect stop_of(four_bar(20, 30, 30, 200)) == some(("J1 jams at 0°", :too_far_apart))
 }
 
 test "a joint jams when its bars fold flat" {
   // The second pivot is above the first. The anchors are within 50 once sin(angle) > 11/14.
   var machine = four_bar(30, 120, 70, 80)
   machine.pivots[1] = Spot { x: 100, y: 170 }
-  expect jam_of(machine) == some(("J1 jams at 52°", :too_close))
+  expect stop_of(machine) == some(("J1 jams at 52°", :too_close))
 }
 
 test "the jam names the joint that's stuck, and not an earlier one" {
   var machine = four_bar(60, 100, 100, 80)
   machine.joints.push(joint(:crank, 50, :pivot(1), 50))
-  expect jam_of(machine) == some(("J2 jams at 90°", :too_far_apart))
+  expect stop_of(machine) == some(("J2 jams at 90°", :too_far_apart))
 }
 
 test "bars that only just line up are a jam, since the joint could go either way" {
-  expect jam_of(four_bar(20, 60, 60, 100)) == some(("J1 jams at 179°", :too_far_apart))
-  expect jam_of(four_bar(20, 60, 60.1, 100)) is none
+  expect stop_of(four_bar(20, 60, 60, 100)) == some(("J1 jams at 179°", :too_far_apart))
+  expect stop_of(four_bar(20, 60, 60.1, 100)) is none
 }
 
 test "anchors that pass each other between two steps are a jam, and not a flip" {
   // The crank's tip passes over P2 at 53.5°, and is 0.8 mm from it at both 53° and 54°.
   var machine = four_bar(100, 120, 120, 80)
   machine.pivots[1] = Spot { x: 159.5, y: 180.4 }
-  expect jam_of(machine) == some(("J1 jams at 54°", :too_close))
+  expect stop_of(machine) == some(("J1 jams at 54°", :too_close))
 }
 
 test "bars that fold flat and open again between two steps are a jam" {
@@ -93,7 +93,7 @@ test "bars that fold flat and open again between two steps are a jam" {
     pen: :joint(3),
   }
 
-  expect jam_of(machine) == some(("J4 jams at 122°", :too_close))
+  expect stop_of(machine) == some(("J4 jams at 122°", :too_close))
 }
 
 test "bars that are pulled straight only between two steps are a jam" {
@@ -101,14 +101,14 @@ test "bars that are pulled straight only between two steps are a jam" {
   var machine = four_bar(150, 200, 200, 80)
   machine.pivots[1] = Spot { x: 331, y: 195.6 }
   expect set_up_at(machine, each(202, 203)).joints.size == 1
-  expect jam_of(machine) == some(("J1 jams at 203°", :too_far_apart))
+  expect stop_of(machine) == some(("J1 jams at 203°", :too_far_apart))
 }
 
 test "anchors that pass each other were too close, however far apart they are at the next step" {
   // The crank's tip passes over P2 at 0.2°, and is 4.2 mm from it at 1°.
   var machine = four_bar(300, 3, 3, 80)
   machine.pivots[1] = Spot { x: 400, y: 101 }
-  expect jam_of(machine) == some(("J1 jams at 1°", :too_close))
+  expect stop_of(machine) == some(("J1 jams at 1°", :too_close))
 }
 
 test "a near miss doesn't hide a jam that comes just after it" {
@@ -127,7 +127,7 @@ test "a near miss doesn't hide a jam that comes just after it" {
     pen: :joint(4),
   }
 
-  expect jam_of(machine) == some(("J5 jams at 180°", :too_close))
+  expect stop_of(machine) == some(("J5 jams at 180°", :too_close))
 }
 
 test "a jam is found while an earlier joint whips round" {
@@ -142,19 +142,19 @@ test "a jam is found while an earlier joint whips round" {
     pen: :joint(1),
   }
 
-  expect jam_of(machine) == some(("J2 jams at 287°", :too_close))
+  expect stop_of(machine) == some(("J2 jams at 287°", :too_close))
 }
 
 test "a jam is found even if it takes hundreds of looks" {
   var machine = whip(5)
-  expect jam_of(machine) is none
+  expect stop_of(machine) is none
   machine.joints.push(joint(:joint(4), 280.4, :pivot(3), 253.1))
-  expect jam_of(machine) == some(("J6 jams at 141°", :too_close))
+  expect stop_of(machine) == some(("J6 jams at 141°", :too_close))
 }
 
 test "a machine that can't be followed isn't said to go round" {
-  expect turn(whip(8)).jam is none
-  expect jam_of(whip(9)) == some(("J9 jams at 141°", :too_sudden))
+  expect turn(whip(8)).stop is none
+  expect stop_of(whip(9)) == some(("J9 moves too suddenly to follow at 141°", :too_sudden))
 }
 
 // ## Against a plain model
@@ -241,11 +241,11 @@ test "a machine moves as a real one would, and no jam or flip hides between two 
 
 test "a jam is only reported if the joint's bars are about to line up, or can't meet" (seed: u64) {
   machine = random_machine(seed)
-  jam = turn(machine).jam else return
-  stuck = machine.joints[jam.joint]
-  (a, b) = anchors_of(machine, jam.pose, stuck)
+  stop = turn(machine).stop else return
+  stuck = machine.joints[stop.joint]
+  (a, b) = anchors_of(machine, stop.pose, stuck)
   (to_a, to_b) = (to_float(stuck.first.length), to_float(stuck.second.length))
-  match jam.cause {
+  match stop.cause {
     :too_far_apart => expect distance(a, b) > to_a + to_b - 0.01
     :too_close => expect distance(a, b) < (to_a - to_b).abs() + 2.0
     :too_sudden => panic("the search gave up on an ordinary machine")
@@ -268,14 +268,14 @@ test "a joint is stuck where it's said to be, and for the reason that's given" (
   var rng = random.new(seed)
   for _ in 0..20 {
     machine = samples.tight_machine(edit rng)
-    jam = turn(machine).jam else continue
-    expect F64(jam.angle - 1) < jam.pose.angle <= F64(jam.angle)
+    stop = turn(machine).stop else continue
+    expect F64(stop.angle - 1) < stop.pose.angle <= F64(stop.angle)
     (stuck, places) =
-      (machine.joints[jam.joint], model.places_at(machine, jam.pose.angle, clearance: 0.49))
+      (machine.joints[stop.joint], model.places_at(machine, stop.pose.angle, clearance: 0.49))
     expect model.hung(machine, places, stuck, clearance: 0.51) is none
     gap = model.gap_for(machine, places, stuck.first.anchor, stuck.second.anchor)
     (to_a, to_b) = (model.mm(stuck.first.length), model.mm(stuck.second.length))
-    match jam.cause {
+    match stop.cause {
       :too_far_apart => expect gap > to_a + to_b - 0.14
       :too_close => expect gap < max((to_a - to_b).abs() + 0.07, 0.51)
       :too_sudden => panic("the search gave up on an ordinary machine")
@@ -287,11 +287,11 @@ test "the random machines include the largest, flat plates, and real jams of eve
   var rng = random.new(1), machines = List<Machine>()
   for _ in 0..300 { machines.push(samples.tight_machine(edit rng)) }
   expect machines.any(it => it.joints.size == 12 and it.pivots.size == 6 and it.crank > 200)
-  expect machines.any(machine => turn(machine).jam is none and has_flat_plate(machine))
-  jams = machines.filter_map(machine => turn(machine).jam)
+  expect machines.any(machine => turn(machine).stop is none and has_flat_plate(machine))
+  jams = machines.filter_map(machine => turn(machine).stop)
   for cause in [Cause.too_far_apart, :too_close] {
-    expect jams.any(jam => jam.cause == cause and jam.pose.angle == F64(jam.angle))
-    expect jams.any(jam => jam.cause == cause and jam.pose.angle < F64(jam.angle))
+    expect jams.any(stop => stop.cause == cause and stop.pose.angle == F64(stop.angle))
+    expect jams.any(stop => stop.cause == cause and stop.pose.angle < F64(stop.angle))
   }
 }
 
@@ -310,13 +310,13 @@ test "a joint is caught wherever it passes a trap, however fast it's going" (see
   degrees = 1.0 + 358.0 * rng.float()
   (machine, step) = (samples.whipping_machine(edit rng, degrees), degrees.ceil())
   if model.first_jam(machine, last: 360, clearance: 0.51) is not none { return }
-  expect turn(machine).jam is none
+  expect turn(machine).stop is none
 
   // The trap's bars can't fold to less than 1 mm, and its pivot is right on the pen's way.
   for place in model.track(machine, step - 1.0, step) {
     var trapped = copy machine
     trapped.pivots.push(place.spot() else continue)
     trapped.joints.push(joint(machine.pen, 300, :pivot(machine.pivots.size), 299))
-    expect turn(trapped).jam is some(jam) and F64(jam.angle) <= step
+    expect turn(trapped).stop is some(stop) and F64(stop.angle) <= step
   }
 }

@@ -23,12 +23,12 @@ pub fn miss_of(gaps: [Gap]) -> Score {
   Score.units((average * 100.0).round().to_int() else panic("a machine stays near the board"))
 }
 
-// A machine that jams has no miss.
+// A machine that stops has no miss.
 pub fn judge(machine: Machine, target: Target) -> Score? {
-  claim (result is none) == (motion.turn(machine).jam is not none)
+  claim (result is none) == (motion.turn(machine).stop is not none)
 
   run = motion.turn(machine)
-  if run.jam is not none { return none }
+  if run.stop is not none { return none }
   miss_of(gaps(run.trace(machine), target))
 }
 

@@ -19,7 +19,7 @@ main.workbench { padding-top: 1rem }
 .parts > header { display: flex; align-items: center; justify-content: space-between; margin-block: 0.75rem 0.4rem }
 .parts > header h2 { margin: 0 }
 .part { display: grid; grid-template-columns: auto minmax(0, 1fr) 3.75rem; gap: 0.6rem; align-items: start; padding: 0.4rem; border-top: 1px solid var(--border) }
-.part.jammed { background: color-mix(in srgb, var(--destructive) 9%, transparent) }
+.part.stopped { background: color-mix(in srgb, var(--destructive) 9%, transparent) }
 .part > .tag { margin-top: 0.2rem }
 .part > div:not(.part-buttons) { display: grid; gap: 0.3rem }
 .part .fields { display: grid; grid-template-columns: 1fr 1fr; gap: 0.6rem; align-items: center }

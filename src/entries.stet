@@ -76,7 +76,8 @@ export mutation publish(
 
   check_room(db, user, draft.contest, draft.machine)
   if not db.names.has(tx.user_id) { panic("every account is given a name") }
-  miss = scoring.judge(draft.machine, contest.challenge.target) else fail jam_refusal(draft.machine)
+  miss =
+    scoring.judge(draft.machine, contest.challenge.target) else fail stop_refusal(draft.machine)
   number = db.entries.size() + 1
   db.entries.insert(number, Entry {
     contest: draft.contest,
@@ -110,7 +111,7 @@ fn check_room(db: State, user: User, contest: Int, machine: Machine) {
   }
 }
 
-fn jam_refusal(machine: Machine) -> calls.CallError {
-  jam = motion.turn(machine).jam else panic("only a machine that jams has no score")
-  calls.invalid("{jam.message()}. An entry has to go all the way round.")
+fn stop_refusal(machine: Machine) -> calls.CallError {
+  stop = motion.turn(machine).stop else panic("only a machine that stops has no score")
+  calls.invalid("{stop.message()}. An entry has to go all the way round.")
 }

@@ -41,4 +41,4 @@ fn hung(first: Node, to_first: Length, second: Node, to_second: Length, side: Si
   }
 }
 
-expect motion.turn(walking_leg).jam is none
+expect motion.turn(walking_leg).stop is none

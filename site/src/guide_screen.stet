@@ -34,7 +34,12 @@ view GuideScreen() at "/guide" in Shell {
         </Topic>
         <Topic title="Jams">
           <p>
-            "The crank turns a degree at a time. If a joint's bars can't meet, or line up so that it could flip over, the machine jams, and you're told the angle and the joint. So does one that whips about too suddenly to follow. Only a machine that goes all the way round can be published."
+            "The crank turns a degree at a time. If a joint's bars can't meet, or line up so that it could flip over, the machine jams, and you're told the angle and the joint. Only a machine that goes all the way round can be published."
+          </p>
+        </Topic>
+        <Topic title="Sudden moves">
+          <p>
+            "A machine is also stopped if a joint moves too suddenly to follow. It may well get through, but it can't be checked, so it can't be published."
           </p>
         </Topic>
         <Topic title="Scores">

@@ -1,7 +1,7 @@
 import /share/contest { BarPrice, Score }
 import /share/scoring { score_of }
 
-// A score, and the sum that gives it. `miss` is none for a machine that jams.
+// A score, and the sum that gives it. `miss` is none for a machine that stops.
 pub view ScoreCard(miss: Score?, bars: Int, bar_price: BarPrice) {
   <dl class="score-card">
     <div>

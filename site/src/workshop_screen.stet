@@ -69,7 +69,7 @@ view DraftCard(draft: ShownDraft) {
 pub fn progress_of(draft: ShownDraft) -> Text {
   (challenge, bars) = (draft.contest.challenge, draft.machine.bar_count())
   run = motion.turn(draft.machine)
-  if run.jam is some(jam) { return jam.message() }
+  if run.stop is some(stop) { return stop.message() }
   miss = scoring.miss_of(scoring.gaps(run.trace(draft.machine), challenge.target))
   "Scores {scoring.score_of(miss, bars, challenge.bar_price)} with {bars.with_noun("bar")}"
 }

@@ -92,7 +92,7 @@ test "a jam is reported with its angle and joint, and the crank stops there" {
     expect verdict(tab)
       == "J1 jams at 90°. C and P2 are too far apart for its bars. Try longer ones."
     expect tab.texts(css(".score-card dd")) == ["–", "0.75", "–"]
-    expect tab.texts(css(".jammed .tag")) == ["J1"]
+    expect tab.texts(css(".stopped .tag")) == ["J1"]
     tab.click("Turn the crank")
     wait(3s)
     expect tab.texts(css(".angle")) == ["90°"] and tab.is_visible("Turn the crank")

@@ -4,11 +4,11 @@ import /share/motion { full_turn }
 
 const degrees_per_second = 80.0
 
-// If a machine jams, its crank stops at `jam_angle`.
-pub helper crank(jam_angle: Int?, starts_turning: Bool) {
+// If a machine doesn't go round, its crank stops at `stop_angle`.
+pub helper crank(stop_angle: Int?, starts_turning: Bool) {
   var position = 0.0
   pub var is_turning = false
-  pub live angle = @position.to_int_clamped(0, jam_angle else full_turn)
+  pub live angle = @position.to_int_clamped(0, stop_angle else full_turn)
 
   task start {
     if starts_turning and not Window.matches_media("(prefers-reduced-motion: reduce)") {
@@ -30,7 +30,7 @@ pub helper crank(jam_angle: Int?, starts_turning: Bool) {
   }
 
   fn advance(degrees: F64) {
-    if jam_angle is some(stop) and @position + degrees >= F64(stop) {
+    if stop_angle is some(stop) and @position + degrees >= F64(stop) {
       set(stop)
     } else {
       @position = (@position + degrees).floor_mod(F64(full_turn))
@@ -41,7 +41,7 @@ pub helper crank(jam_angle: Int?, starts_turning: Bool) {
   pub fn set(degrees: Int) { (@position, @is_turning) = (F64(degrees), false) }
 
   pub fn toggle() {
-    if jam_angle == some(@angle) { @position = 0.0 }
+    if stop_angle == some(@angle) { @position = 0.0 }
     @is_turning = not @is_turning
   }
 }

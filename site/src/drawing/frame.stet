@@ -33,7 +33,7 @@ pub fn Frame.around(points: [Point]) -> Frame {
 pub fn Frame.fitting(machine: Machine, run: Run, target: Target) -> Frame {
   var points = target.path() + machine.pivots.map(pivot => pivot.point())
   for pose in run.poses { points.extend(pose.joints + [pose.crank]) }
-  if run.jam is some(jam) { points.extend(jam.pose.joints + [jam.pose.crank]) }
+  if run.stop is some(stop) { points.extend(stop.pose.joints + [stop.pose.crank]) }
   Frame.around(points)
 }
 

@@ -1,11 +1,11 @@
 // A machine at one angle of its crank.
 import /share/geometry { Point, between, distance, to_float }
 import /share/machine { Joint, Machine, Node }
-import /share/motion { Pose, place_of }
+import /share/motion { Pose, hang, place_of }
 import ./frame { Frame }
 import ./sheet { Line }
 
-// In the pose of a jam, the stuck joint is drawn with its bars apart, and later ones aren't drawn.
+// In the pose of a stop, the joint that's named is marked, and later ones aren't drawn.
 pub view Linkage(machine: Machine, pose: Pose, frame: Frame) {
   live hub = machine.pivots[0].point()
 
@@ -52,9 +52,11 @@ view StuckJoint(machine: Machine, pose: Pose, frame: Frame) {
   </g>
 }
 
-// Where the stuck joint's two bars end, if each keeps its length and reaches for the other.
+// Where the stopped joint's two bars end, if each keeps its length and reaches for the other. They
+// meet unless it has jammed.
 pub fn loose_ends(machine: Machine, pose: Pose) -> (Point, Point) {
   joint = machine.joints[pose.joints.size]
+  if hang(machine, pose, joint) is some(place) { return (place, place) }
   (a, b) =
     (place_of(machine, pose, joint.first.anchor), place_of(machine, pose, joint.second.anchor))
   (to_a, to_b) = (to_float(joint.first.length), to_float(joint.second.length))

@@ -15,14 +15,14 @@ pub view Player(machine: Machine, target: Target, label: Str) {
   live path = target.path()
   live frame = Frame.fitting(machine, @run, target)
 
-  // An entry never changes, so one stays that an earlier release let through with a brief jam.
-  live turning = crank(jam_angle: @run.jam?.angle, starts_turning: true)
+  // An entry never changes, so one stays that an earlier release let through and this one stops.
+  live turning = crank(stop_angle: @run.stop?.angle, starts_turning: true)
   var shows_gaps = false
 
   <div class="stage">
     <Zoomable label={label}>
       <Sheet frame={@frame} role="img" aria-label={label}>
-        if @shows_gaps and @run.jam is none { <Gaps gaps={scoring.gaps(@trace, target)}/> }
+        if @shows_gaps and @run.stop is none { <Gaps gaps={scoring.gaps(@trace, target)}/> }
         <Line class="target" points={@path}/>
         <Line class="trace" points={@trace}/>
         <Linkage machine={machine} pose={@run.pose_at(@turning.angle)} frame={@frame}/>
@@ -30,9 +30,9 @@ pub view Player(machine: Machine, target: Target, label: Str) {
     </Zoomable>
     <CrankControls crank={@turning}/>
     <Legend shows_gaps={edit @shows_gaps}/>
-    if @run.jam is some(jam) {
+    if @run.stop is some(stop) {
       <p class="alert warning">
-        "{jam.message()}. That wasn't found until after this entry was published, so it keeps its score."
+        "{stop.message()}. That wasn't found until after this entry was published, so it keeps its score."
       </p>
     }
   </div>

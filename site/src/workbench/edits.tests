@@ -6,7 +6,7 @@ test "a pivot and two joints make a crank into a four-bar linkage that goes roun
   machine = add_joint(add_joint(add_pivot(compass(25))))
   expect machine.pivots[1] == Spot { x: 145, y: 150 }
   expect machine.joints == [joint(:crank, 56, :pivot(1), 56), joint(:crank, 39, :joint(0), 39)]
-  expect machine.pen == :joint(1) and motion.turn(machine).jam is none
+  expect machine.pen == :joint(1) and motion.turn(machine).stop is none
 }
 
 test "a point that something hangs from can't be removed" {
@@ -63,7 +63,7 @@ test "any series of edits leaves a machine" (steps: List<Step>) {
   var machine = lambda()
   for step in steps {
     (run, nodes) = (motion.turn(machine), machine.nodes())
-    pose = run.jam?.pose else run.poses[0]
+    pose = run.stop?.pose else run.poses[0]
     match step {
       :add_pivot if machine.pivots.size < 6 => machine = add_pivot(machine)
       :add_joint if machine.joints.size < 12 => machine = add_joint(machine)

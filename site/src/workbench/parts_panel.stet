@@ -7,8 +7,8 @@ import /share/motion { Pose }
 import ./editor { editor }
 import ./edits
 
-// `pose` is the one that's showing, and `jammed` is the joint that jams, if any does.
-pub view PartsPanel(editor: editor, pose: Pose, jammed: Size?) {
+// `pose` is the one that's showing, and `stopped` is the joint that stops the crank, if any does.
+pub view PartsPanel(editor: editor, pose: Pose, stopped: Size?) {
   live machine = editor.machine
 
   <div class="parts" tabindex="-1">
@@ -54,7 +54,7 @@ pub view PartsPanel(editor: editor, pose: Pose, jammed: Size?) {
         pose={pose}
         index={index}
         joint={joint}
-        is_jammed={jammed == index}
+        is_stopped={stopped == index}
       />
     }
   </div>
@@ -93,7 +93,7 @@ view PivotRow(editor: editor, index: Size, spot: Spot) {
   </PartRow>
 }
 
-view JointRow(editor: editor, pose: Pose, index: Size, joint: Joint, is_jammed: Bool) {
+view JointRow(editor: editor, pose: Pose, index: Size, joint: Joint, is_stopped: Bool) {
   live name = Node.joint(index).label()
   live earlier = editor.machine.nodes_before(index)
   live first = joint.first.anchor
@@ -109,7 +109,7 @@ view JointRow(editor: editor, pose: Pose, index: Size, joint: Joint, is_jammed: 
     editor.change(edits.rehang(editor.machine, pose, index, new_first, new_second))
   }
 
-  <PartRow editor={editor} node={:joint(index)} class.jammed={is_jammed}>
+  <PartRow editor={editor} node={:joint(index)} class.stopped={is_stopped}>
     <BarFields
       name="{@name} first"
       bar={joint.first}

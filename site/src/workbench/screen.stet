@@ -15,7 +15,7 @@ import ./editor { SaveProblem, editor }
 import ./finishing { DeleteButton, PublishButton }
 import ./parts_panel { PartsPanel }
 import ./tools { Tools, commands, run_shortcut }
-import ./verdict { JamReport, Prospects }
+import ./verdict { Prospects, StopReport }
 
 view WorkbenchScreen(id: Text) at "/drafts/{id}" in Shell {
   live draft = await Server.drafts.one(id)
@@ -31,9 +31,9 @@ view Workbench(draft: ShownDraft, rivals: List<Standing>?) {
   live challenge = draft.contest.challenge
   live run = motion.turn(@machine)
   live trace = @run.trace(@machine)
-  live gaps = if @run.jam is none { scoring.gaps(@trace, @challenge.target) } else { [] }
-  live miss = if @run.jam is none { some(scoring.miss_of(@gaps)) } else { none }
-  live turning = crank(jam_angle: @run.jam?.angle, starts_turning: false)
+  live gaps = if @run.stop is none { scoring.gaps(@trace, @challenge.target) } else { [] }
+  live miss = if @run.stop is none { some(scoring.miss_of(@gaps)) } else { none }
+  live turning = crank(stop_angle: @run.stop?.angle, starts_turning: false)
   live pose = @run.pose_at(@turning.angle)
   var shows_gaps = false
   var keys = shortcuts.Listener()
@@ -61,7 +61,7 @@ view Workbench(draft: ShownDraft, rivals: List<Standing>?) {
         }
       </span>
       <DeleteButton draft={draft} editor={@editing}/>
-      <PublishButton draft={draft} editor={@editing} is_jammed={@run.jam is not none}/>
+      <PublishButton draft={draft} editor={@editing} is_stopped={@run.stop is not none}/>
     </header>
     <SaveProblem editor={@editing}/>
     <div class="stage-and-side">
@@ -81,8 +81,8 @@ view Workbench(draft: ShownDraft, rivals: List<Standing>?) {
       <div class="side-column">
         <div class="stack judgment" role="status">
           <ScoreCard miss={@miss} bars={@machine.bar_count()} bar_price={@challenge.bar_price}/>
-          if @run.jam is some(jam) {
-            <JamReport machine={@machine} jam={jam}/>
+          if @run.stop is some(stop) {
+            <StopReport machine={@machine} stop={stop}/>
           } else if not draft.contest.is_open {
             <p class="alert warning verdict">
               "The contest has closed. You can go on tinkering, but you can't publish."
@@ -96,7 +96,7 @@ view Workbench(draft: ShownDraft, rivals: List<Standing>?) {
             />
           }
         </div>
-        <PartsPanel editor={@editing} pose={@pose} jammed={@run.jam?.joint}/>
+        <PartsPanel editor={@editing} pose={@pose} stopped={@run.stop?.joint}/>
         if not draft.credits.is_empty() {
           <div>
             <h2>"Built on"</h2>

@@ -2,19 +2,19 @@
 import ../../../src/standings { Standing }
 import /share/contest { Score }
 import /share/machine { Machine }
-import /share/motion { Jam }
+import /share/motion { Stop }
 
-pub view JamReport(machine: Machine, jam: Jam) {
-  live joint = machine.joints[jam.joint]
+pub view StopReport(machine: Machine, stop: Stop) {
+  live joint = machine.joints[stop.joint]
   live anchors = "{@joint.first.anchor.label()} and {@joint.second.anchor.label()}"
 
   <p class="alert danger verdict">
     <span>
-      <b>"{jam.message()}."</b>
-      match jam.cause {
+      <b>"{stop.message()}."</b>
+      match stop.cause {
         :too_far_apart => " {@anchors} are too far apart for its bars. Try longer ones."
         :too_close => " {@anchors} come too close for its bars. Even them out, or move the points apart."
-        :too_sudden => " The machine whips about too suddenly for the crank to follow. Keep each joint's two points further apart."
+        :too_sudden => " Keep each joint's two points further apart."
       }
     </span>
   </p>

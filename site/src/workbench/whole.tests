@@ -18,7 +18,7 @@ test "the guide's straight-line machine still goes round when it's enlarged" {
     pen: :joint(1),
   }
 
-  expect motion.turn(apply(machine, :enlarge) else never).jam is none
+  expect motion.turn(apply(machine, :enlarge) else never).stop is none
 }
 
 // Each joint makes a flat plate with any earlier bar, so the whole machine is one straight arm.
@@ -45,7 +45,7 @@ test "a straight arm stays straight, and in proportion, whatever is done to it" 
 ) {
   machine = straight_arm(seed)
   changed = apply(machine, change) else return
-  expect motion.turn(changed).jam is none
+  expect motion.turn(changed).stop is none
   (was, now) = (motion.set_up_at(machine, 0), motion.set_up_at(changed, 0))
   for index, place in now.joints {
     hub = changed.pivots[0].point()
@@ -85,5 +85,5 @@ test "the starter is drawn over its target" {
 
 test "the starter goes round, whatever the target" (a: Spot, b: Spot) {
   if a == b { return }
-  expect motion.turn(starter_for(Target { corners: [a, b], is_loop: false })).jam is none
+  expect motion.turn(starter_for(Target { corners: [a, b], is_loop: false })).stop is none
 }
