@@ -45,6 +45,16 @@ pub fn lambda() -> Machine {
   machine
 }
 
+// The crank's tip just misses P2, so J1 swings nearly half a turn about it between 0° and 1°.
+pub fn near_miss() -> Machine {
+  Machine {
+    pivots: [Spot { x: 100, y: 150 }, Spot { x: 200.6, y: 150.9 }],
+    crank: 100,
+    joints: [joint(:crank, 105, :pivot(1), 105)],
+    pen: :joint(0),
+  }
+}
+
 // Each joint's anchors pass so close that it whips round, faster than the joint before. None of
 // them jams, but at 140.07° the ninth moves too fast for a float to tell one angle from the next.
 pub fn whip(joint_count: Size) -> Machine {

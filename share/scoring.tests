@@ -3,7 +3,7 @@ import ./geometry { Spot }
 import ./machine { compass, four_bar, joint, lambda }
 import ./model
 import ./samples
-import ./target { square }
+import ./target { ready_made_line, square }
 
 fn line(from_x: F64, to_x: F64, y: F64) -> List<Point> {
   [Point { x: from_x, y }, Point { x: to_x, y }]
@@ -68,6 +68,17 @@ test "lopsided drawings miss a zigzag by what they always have" {
   (closed, rocker) = (Target { ..zigzag, is_loop: true }, four_bar(20, 60, 80, 100, :right))
   expect judge(lambda(), zigzag) == some(11.28) and judge(lambda(), closed) == some(9.18)
   expect judge(rocker, zigzag) == some(201.77) and judge(rocker, closed) == some(202.39)
+}
+
+test "a machine whose pen keeps close to the lines between its steps misses by what it always has" {
+  machine = Machine {
+    pivots: [Spot { x: 140, y: 60 }, Spot { x: 200, y: 60 }],
+    crank: 30,
+    joints: [joint(:crank, 75, :pivot(1), 75), joint(:crank, 150, :joint(0), 75)],
+    pen: :joint(1),
+  }
+
+  expect judge(machine, ready_made_line) == some(5.5)
 }
 
 // ## On random machines and targets

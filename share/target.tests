@@ -11,6 +11,11 @@ pub const square = Target {
   is_loop: true,
 }
 
+pub const ready_made_line = Target {
+  corners: [Spot { x: 140, y: 180 }, Spot { x: 260, y: 180 }],
+  is_loop: false,
+}
+
 test "only a loop's path goes back to its first corner" {
   expect square.path().size == 5 and square.path()[4] == square.path()[0]
   expect Target { ..square, is_loop: false }.path().size == 4

@@ -12,7 +12,7 @@ import ./workbench { open_workbench, set }
 
 with scenarios, test_tabs
 
-fn publish(tab: BrowserTab, title: Str) {
+pub fn publish(tab: BrowserTab, title: Str) {
   tab.click("Publish")
   tab.type("Title", title)
   tab.click("Publish for good")
