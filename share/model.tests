@@ -101,15 +101,64 @@ pub fn last_place(machine: Machine, degrees: F64) -> Point {
   places_at(machine, degrees).last() else never
 }
 
-// ## The miss
+// ## The pen's line
+
+fn pen_at(machine: Machine, degrees: F64) -> Point {
+  find(machine, places_at(machine, degrees, clearance: 0.49), machine.pen)
+}
 
 // Where the pen is at each whole degree, for a machine that goes round.
-pub fn drawing(machine: Machine) -> List<Point> {
-  List.filled_by(
-    361,
-    angle => find(machine, places_at(machine, F64(angle), clearance: 0.49), machine.pen),
-  )
+pub fn whole_degrees(machine: Machine) -> List<Point> {
+  List.filled_by(361, angle => pen_at(machine, F64(angle)))
 }
+
+// Where the pen really goes, as far as the angle `last`. No step is over a twentieth of a degree,
+// or moves the pen by over 0.1 mm or another point by over 0.4 mm.
+pub fn pen_path(machine: Machine, last: Int = 360) -> List<Point> {
+  var degrees = 0.0, step = 0.05, places = places_at(machine, 0.0, clearance: 0.49)
+  var path: List<Point> = [find(machine, places, machine.pen)]
+  while degrees < F64(last) {
+    further = min(degrees + step, F64(last))
+    next = places_at(machine, further, clearance: 0.49)
+    pen = find(machine, next, machine.pen)
+    is_small = gap(path[path.size - 1], pen) <= 0.1
+      and next.size.all_below(i => gap(places[i], next[i]) <= 0.4)
+    if is_small or step < 1e-13 {
+      (degrees, step, places) = (further, min(step * 1.1, 0.05), next)
+      path.push(pen)
+    } else {
+      step /= 2.0
+    }
+  }
+
+  path
+}
+
+// Whether each path is within `limit` of the other, between its corners too.
+pub fn are_within(a: [Point], b: [Point], limit: F64) -> Bool {
+  is_within(a, b, limit) and is_within(b, a, limit)
+}
+
+// It tries a place every tenth of a millimeter, first against the line that was near the last one.
+fn is_within(path: [Point], other: [Point], limit: F64) -> Bool {
+  lines = lines_of(other)
+  var near = 0
+  for (a, b) in lines_of(path) {
+    count = (gap(a, b) / 0.1).to_int_clamped() + 1
+    for i in 0..count {
+      place = toward(a, (b.y - a.y).atan2(b.x - a.x), gap(a, b) * F64(i) / F64(count))
+      var tried = 0
+      while distance_to_line(place, lines[near].0, lines[near].1) > limit {
+        (near, tried) = ((near + 1) % lines.size, tried + 1)
+        if tried == lines.size { return false }
+      }
+    }
+  }
+
+  true
+}
+
+// ## The miss
 
 // This isn't rounded.
 pub fn miss(drawn: [Point], target: Target) -> F64 {
@@ -122,11 +171,11 @@ pub fn miss(drawn: [Point], target: Target) -> F64 {
 }
 
 fn average_distance(from: [Point], to: [Point]) -> F64 {
-  length = lines_of(from).sum(((a, b)) => gap(a, b))
-  lines = lines_of(to)
+  (walked, lines) = (lines_of(from), lines_of(to))
+  length = walked.sum(((a, b)) => gap(a, b))
   var total = 0.0
   for i in 0..200 {
-    point = walk(from, length * F64(2 * i + 1) / 400.0)
+    point = walk(walked, length * F64(2 * i + 1) / 400.0)
     var least = F64.infinity()
     for (a, b) in lines { least = min(least, distance_to_line(point, a, b)) }
     total += least
@@ -139,9 +188,9 @@ fn lines_of(path: [Point]) -> List<(Point, Point)> {
   List.filled_by(path.size - 1, i => (path[i], path[i + 1]))
 }
 
-fn walk(path: [Point], length: F64) -> Point {
+fn walk(lines: [(Point, Point)], length: F64) -> Point {
   var left = length
-  for (a, b) in lines_of(path) {
+  for (a, b) in lines {
     if left <= gap(a, b) { return toward(a, (b.y - a.y).atan2(b.x - a.x), left) }
     left -= gap(a, b)
   }

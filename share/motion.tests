@@ -320,3 +320,25 @@ test "a joint is caught wherever it passes a trap, however fast it's going" (see
     expect turn(trapped).stop is some(stop) and F64(stop.angle) <= step
   }
 }
+
+// ## The pen's line
+
+fn check_line(machine: Machine) {
+  run = turn(machine)
+  expect run.stop?.cause != :too_sudden
+  if run.poses.size < 2 { return }
+  path = model.pen_path(machine, last: run.poses.size - 1)
+
+  // The page rounds each corner to a hundredth, which can take up the rest of 0.1 mm.
+  expect model.are_within(run.trace(machine), path, 0.092)
+}
+
+test "the line is where the pen goes, and leaves none of that out" (seed: u64) {
+  var rng = random.new(seed)
+  check_line(samples.tight_machine(edit rng))
+}
+
+test "the line is where the pen goes, however it whips round" (seed: u64) {
+  var rng = random.new(seed)
+  check_line(samples.whipping_machine(edit rng, 1.0 + 358.0 * rng.float()))
+}

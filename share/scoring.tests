@@ -100,7 +100,7 @@ test "the judge agrees with a plain model" (seed: u64) {
   expect (gaps(trace, target).sum(it => model.gap(it.from, it.to)) / 400.0 - exact).abs() < 1e-9
 
   // The model does its own drawing too.
-  expect is_rounded_from(miss, model.miss(model.drawing(machine), target))
+  expect is_rounded_from(miss, model.miss(model.whole_degrees(machine), target))
 }
 
 test "a drawing that's the target moved a little misses by no more than it was moved" (seed: u64) {
