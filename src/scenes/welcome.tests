@@ -20,6 +20,7 @@ test "the guide is linked from the top bar" {
   play(() => {
     tab = joined("ann").open_tab("/")
     tab.click("How it works")
-    expect tab.texts(css("h2")) == ["The parts", "Jams", "Scores", "Copying", "One to try"]
+    expect tab.texts(css("h2"))
+      == ["The parts", "Jams", "Sudden moves", "Scores", "Copying", "One to try"]
   })
 }
