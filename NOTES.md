@@ -2,7 +2,6 @@
 
 ## Open questions
 The brief is silent on these. Each says what the app does today.
-- **Should the drawing follow the pen between two steps?** It doesn't. The pen's places at whole degrees are joined by straight lines, and that's what is scored. A pen that whips round can be 85 mm from that line, so a player could use a whip to draw a straight edge. Following the pen would be fairer, but would judge new entries differently from published ones.
 - **May two people have the same name?** They may, so a player can join under a rival's name or as "Admin", and rankings and credits show nothing else to tell them apart. Someone who is invited keeps the name that the host typed.
 - **How do closeness and bars weigh against each other?** A score is the average miss plus a price for each bar, which the host sets. A price of 0 ranks by closeness alone, with bars breaking ties.
 - **Can a rude entry be taken down?** No, since a published entry never changes. A host can only disable its designer's account.
@@ -23,6 +22,7 @@ The brief is silent on these. Each says what the app does today.
 - A machine has fixed pivots and exactly one crank, and each joint hangs from two different, earlier points.
 - Bars keep their lengths.
 - A joint never flips to its mirror position.
+- The line that's drawn and scored is the one that the pen draws. It's within 0.1 mm of where the pen really goes, and leaves none of that out.
 - A machine that can't go on stops, and the jam is reported with its angle and its joint.
 - Whatever is called a jam is a real one, with its angle and joint. The only other reason to stop a machine is that it's too sudden to follow.
 
@@ -44,7 +44,8 @@ The brief is silent on these. Each says what the app does today.
 - A machine has up to 6 pivots and 12 joints, and a bar is 2 to 300 mm long. The crank is one bar, and each joint is two. Bars may cross.
 - The crank turns about the first pivot, counterclockwise from the right. The pen is on its tip or on a joint.
 - A joint jams if its bars can't meet, if it comes within 0.5 mm of the line through its two anchors, or if those come within 0.5 mm of each other. A jam between two steps is reported at the later one, and the machine is drawn where it's stuck. If several joints jam within one step, one of them is named.
-- Between two steps, the crank looks closer wherever a joint is near a limit or whips round. A machine that needs this over 1,500 times in a turn is too sudden to follow. It's stopped, with a report such as "J9 moves too suddenly to follow at 141°", which never calls that a jam.
+- Between two steps, the crank looks closer wherever a joint is near a limit or whips round. It also looks closer wherever the pen's path bends. A machine that needs over 1,500 looks for jams in a turn, or over 10,000 for its pen, is too sudden to follow. It's stopped, with a report such as "J9 moves too suddenly to follow at 141°", which never calls that a jam.
+- If the straight lines between the pen's places at whole degrees and the pen's real path are each within 0.05 mm of the other, those lines are what's drawn and scored. A machine that stops is drawn as far as the last whole degree before that.
 - If a joint's anchors are two pivots, or are joined by a bar, the three are a rigid plate, which may be flat.
 - The miss is the average distance from 200 evenly spaced points on each path to the other path, to a hundredth of a millimeter.
 - The lowest score wins. A tie goes to fewer bars, and then to the earlier entry.

@@ -1,6 +1,8 @@
 // Turns a machine's crank, a degree at a time. The page and the server both run this.
+import ./geometry
 import ./geometry { Mm, Point, Spot, distance, to_float }
 import ./machine { Bar, Joint, Machine, Node }
+import ./paths
 import ./triangle {
   are_apart_by, clearance, gap_between, is_flat, is_too_narrow, is_too_wide, lies_toward,
   signed_area,
@@ -21,9 +23,12 @@ pub type Cause = too_far_apart | too_close | too_sudden
 // at `angle`, or on the way there from the step before.
 pub data Stop { angle: Int, joint: Size, cause: Cause, pose: Pose }
 
-// There's a pose for each angle from 0 to 360, or else for each one before the stop. `halvings`
-// counts the stretches between two steps that were in doubt.
-pub data Run { poses: List<Pose>, stop: Stop?, halvings: Int }
+// There's a pose for each angle from 0 to 360, or else for each one before the stop. `followed` has
+// those too, and as many between them as it takes to follow the pen.
+pub data Run { poses: List<Pose>, followed: List<Pose>, stop: Stop?, halvings: Halvings }
+
+// How many stretches between two steps were in doubt, when looking for a jam and for the pen.
+pub data Halvings { for_jams: Int = 0, for_pen: Int = 0 }
 
 pub fn Stop.message(self) -> Text {
   match @cause {
@@ -74,26 +79,46 @@ pub fn turn(machine: Machine) -> Run {
   }
 
   // The search never gives up early, and a machine that it gives up on doesn't go round.
-  claim (result.stop?.cause == :too_sudden) == (result.halvings > 1_500)
+  claim (result.stop?.cause == :too_sudden)
+    == (result.halvings.for_jams > 1_500 or result.halvings.for_pen > 10_000)
 
-  var poses = List<Pose>(), halvings = 0
+  // The pen is only followed to where the machine really goes, in order, and no step is left out.
+  claim every pose in result.followed { is_assembled(machine, pose, machine.joints.size) }
+  claim every i in 1..result.followed.size {
+    result.followed[i - 1].angle <= result.followed[i].angle
+  }
+
+  claim every pose in result.poses { result.followed.any(it => it.angle == pose.angle) }
+
+  var poses = List<Pose>(), followed = List<Pose>(), halvings = Halvings {}
   for angle in 0..=full_turn {
-    pose = step_to(machine, poses, F64(angle), edit halvings)
+    invariant halvings.for_jams <= max_halvings and halvings.for_pen <= max_pen_halvings
+    invariant every it in followed { poses.last() is some(last) and it.angle <= last.angle }
+
+    var pose = step_to(machine, poses, F64(angle), edit halvings.for_jams)
+    var way = List<Pose>()
+    if pose.joints.size == machine.joints.size
+        and follow_pen(machine, poses, pose, edit way, edit halvings.for_pen) is some(short) {
+      pose = short
+    }
+
     if pose.joints.size < machine.joints.size {
       joint = pose.joints.size
-      cause: Cause = if halvings > max_halvings {
+      cause: Cause = if halvings.for_jams > max_halvings or halvings.for_pen > max_pen_halvings {
         :too_sudden
       } else {
         cause_of_jam(machine, pose, machine.joints[joint])
       }
 
-      return Run { poses, stop: Stop { angle, joint, cause, pose }, halvings }
+      return Run { poses, followed, stop: Stop { angle, joint, cause, pose }, halvings }
     }
 
+    followed.append(way)
+    followed.push(pose)
     poses.push(pose)
   }
 
-  Run { poses, stop: none, halvings }
+  Run { poses, followed, stop: none, halvings }
 }
 
 // The machine at one angle, whether or not its crank could get there. It may lack later joints.
@@ -156,12 +181,14 @@ pub fn Run.pose_at(self, angle: Int) -> Pose {
 
 // The line that the pen has drawn. It ends where it began, unless the machine stops.
 pub fn Run.trace(self, machine: Machine) -> List<Point> {
-  claim result.size == @poses.size
-  claim every step, pose in @poses {
-    identical(some(result[step]), spot_of(machine, pose, machine.pen))
-  }
+  claim joins_pen_places(machine, @poses, result) or joins_pen_places(machine, @followed, result)
 
-  @poses.map(pose => place_of(machine, pose, machine.pen))
+  steps = @poses.map(pose => place_of(machine, pose, machine.pen))
+  path = @followed.map(pose => place_of(machine, pose, machine.pen))
+
+  // The steps alone will do if they make the same drawing. More corners would move the miss a
+  // little, and entries that were judged by their steps have saved theirs.
+  if paths.are_close(steps, path) { steps } else { path }
 }
 
 // ## Between two steps
@@ -285,6 +312,87 @@ fn extent_of(bar: Bar) -> F64 {
   (length * length - clearance * clearance).sqrt()
 }
 
+// ## Following the pen
+// A pen can whip round an arc within a degree, so a straight line between two steps may be one that
+// it never draws. The line that's drawn has to be within 0.1 mm of the pen's real path.
+
+// This is counted apart from the search for jams, so that neither takes from the other.
+const max_pen_halvings = 10_000
+
+// How far the pen may stray from a straight line between two poses that it has been followed to.
+const max_bend = 0.01
+
+// Adds to `way` the poses that the pen's line needs between the last step and `after`. If it comes
+// on a jam, or the halvings run out, it gives a pose that stops short of the joint that's at fault.
+fn follow_pen(
+  machine: Machine,
+  poses: [Pose],
+  after: Pose,
+  edit way: List<Pose>,
+  edit halvings: Int,
+) -> Pose? {
+  proved require if poses.last() is some(before) { before.angle <= after.angle }
+  proved require is_assembled(machine, after, machine.joints.size)
+  proved require way.is_empty(), halvings <= max_pen_halvings
+
+  spec start = poses.last()?.angle else after.angle
+  claim if result is some(pose) {
+    is_assembled(machine, pose, pose.joints.size)
+      and (halvings > max_pen_halvings or goes_as_far_as_it_can(machine, pose))
+      and pose.joints.size < machine.joints.size
+      and start <= pose.angle <= after.angle
+  } else {
+    halvings <= max_pen_halvings and lies_between(machine, way, start, after.angle)
+  }
+
+  // A degree of the longest crank's circle is only 0.012 mm from straight.
+  :joint(pen) = machine.pen else return none
+  var from = copy poses.last() else return none
+
+  // Each stretch has the bend of the one that it's half of. A pen that swerves one way and then the
+  // other can be dead on line in the middle, but not for both.
+  first_bend = if poses.size >= 2 {
+    bend_of(machine, poses[poses.size - 2], from, after)
+  } else {
+    F64.infinity()
+  }
+
+  var ahead: List<(Pose, F64)> = [(after, first_bend)]
+  while ahead.pop() is some((to, wider_bend)) {
+    invariant halvings <= max_pen_halvings and start <= from.angle <= after.angle
+    invariant lies_between(machine, way, start, from.angle)
+    invariant every i, it in ahead {
+      is_assembled(machine, it.0, machine.joints.size)
+        and from.angle <= it.0.angle <= after.angle
+        and every j in 0..i { it.0.angle <= ahead[j].0.angle }
+    }
+
+    middle = assemble(machine, halfway(from.angle, to.angle))
+    if middle.joints.size < machine.joints.size { return middle }
+    bend = bend_of(machine, from, middle, to)
+
+    // Halving a smooth stretch leaves a quarter of its bend.
+    if max(bend, wider_bend / 4.0) <= max_bend
+        and first_in_doubt(machine, pen + 1, from, middle, to) is none {
+      if not ahead.is_empty() { way.push(to) }
+      from = to
+    } else {
+      halvings += 1
+      if halvings > max_pen_halvings { return Pose { ..middle, joints: copy middle.joints[..pen] } }
+      ahead.push((to, bend))
+      ahead.push((middle, bend))
+    }
+  }
+
+  none
+}
+
+// How far the pen is, halfway through a stretch, from where a steady, straight move would have it.
+fn bend_of(machine: Machine, from: Pose, middle: Pose, to: Pose) -> F64 {
+  (start, end) = (place_of(machine, from, machine.pen), place_of(machine, to, machine.pen))
+  distance(place_of(machine, middle, machine.pen), geometry.between(start, end, 0.5))
+}
+
 // ## What the claims mean
 
 // The pose has the crank and the first `count` joints, each where its bars and its side say.
@@ -353,6 +461,21 @@ spec fn is_rigid(machine: Machine, joint: Joint) -> Bool {
 spec fn spans(joint: Joint, a: Node, b: Node) -> Bool {
   (joint.first.anchor == a and joint.second.anchor == b)
     or (joint.first.anchor == b and joint.second.anchor == a)
+}
+
+// The poses are whole, and in order from one angle to the other.
+spec fn lies_between(machine: Machine, poses: [Pose], from: F64, to: F64) -> Bool {
+  every i, pose in poses {
+    is_assembled(machine, pose, machine.joints.size)
+      and from <= pose.angle <= to
+      and (i == 0 or poses[i - 1].angle <= pose.angle)
+  }
+}
+
+spec fn joins_pen_places(machine: Machine, poses: [Pose], line: [Point]) -> Bool {
+  line.size == poses.size and every i, pose in poses {
+    identical(some(line[i]), spot_of(machine, pose, machine.pen))
+  }
 }
 
 spec fn spot_of(machine: Machine, pose: Pose, node: Node) -> Point? {

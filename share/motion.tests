@@ -323,6 +323,21 @@ test "a joint is caught wherever it passes a trap, however fast it's going" (see
 
 // ## The pen's line
 
+test "a pen that takes too much work to follow is too sudden, though nothing jams" {
+  expect stop_of(Machine { ..whip(4), pen: :joint(3) }) is none
+
+  // Near 180.9°, J5 magnifies rounding errors until they hide where it goes.
+  expect stop_of(Machine { ..whip(5), pen: :joint(4) })
+    == some(("J5 moves too suddenly to follow at 181°", :too_sudden))
+}
+
+test "a calm pen is drawn by its steps, however the joints before it whip round" {
+  var machine = whip(8)
+  machine.joints.push(joint(:pivot(0), 100, :crank, 100))
+  machine.pen = :joint(8)
+  expect turn(machine).stop is none and turn(machine).trace(machine).size == 361
+}
+
 fn check_line(machine: Machine) {
   run = turn(machine)
   expect run.stop?.cause != :too_sudden

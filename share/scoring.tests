@@ -90,7 +90,13 @@ pub fn is_rounded_from(miss: Score, exact: F64) -> Bool {
 
 test "the judge agrees with a plain model" (seed: u64) {
   var rng = random.new(seed)
-  (machine, target) = (samples.tight_machine(edit rng), samples.any_target(edit rng))
+  machine = if rng.chance(0.8) {
+    samples.tight_machine(edit rng)
+  } else {
+    samples.whipping_machine(edit rng, 1.0 + 358.0 * rng.float())
+  }
+
+  target = samples.any_target(edit rng)
   miss = judge(machine, target) else return
   trace = motion.turn(machine).trace(machine)
   exact = model.miss(trace, target)
@@ -99,8 +105,13 @@ test "the judge agrees with a plain model" (seed: u64) {
   // A slip that's far under a hundredth would still tip a close ranking now and then.
   expect (gaps(trace, target).sum(it => model.gap(it.from, it.to)) / 400.0 - exact).abs() < 1e-9
 
-  // The model does its own drawing too.
-  expect is_rounded_from(miss, model.miss(model.whole_degrees(machine), target))
+  // The model does its own drawing too. If the steps are close to it, they alone give the miss.
+  (steps, path) = (model.whole_degrees(machine), model.pen_path(machine))
+  if model.are_within(steps, path, 0.05) {
+    expect is_rounded_from(miss, model.miss(steps, target))
+  } else {
+    expect (F64(miss.units) / 100.0 - model.miss(path, target)).abs() <= 0.1
+  }
 }
 
 test "a drawing that's the target moved a little misses by no more than it was moved" (seed: u64) {

@@ -2,7 +2,7 @@
 import test_server { TestRequest, TestResponse }
 import test_tabs { css, open_tab, wait }
 import /share/geometry { Spot }
-import /share/machine { Bar, four_bar, whip }
+import /share/machine { Bar, four_bar, near_miss, whip }
 
 const old_entry = `
   {"remarks": "", "credits": [], "copies": [],
@@ -74,4 +74,11 @@ test "an entry that's too sudden to follow isn't said to jam"
   tab = open_tab("/entries/1")
   expect tab.has_text(css("main"), "J9 moves too suddenly to follow at 141°.")
   expect not tab.screen().contains("jam")
+}
+
+test "an entry that was judged by its steps keeps its miss, and is drawn as its pen goes"
+    with test_tabs, Server = OldServer { machine: near_miss() } {
+  tab = open_tab("/entries/1")
+  expect tab.texts(css(".score-card dd"))[0] == "40.00 mm"
+  expect (tab.attribute(css(".trace"), "points") else "").words().list().size > 361
 }

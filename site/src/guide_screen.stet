@@ -39,7 +39,7 @@ view GuideScreen() at "/guide" in Shell {
         </Topic>
         <Topic title="Sudden moves">
           <p>
-            "A machine is also stopped if a joint moves too suddenly to follow. It may well get through, but it can't be checked, so it can't be published."
+            "The pen is followed between steps too, however fast it whips round. A machine is stopped if a joint moves too suddenly to follow. It may well get through, but it can't be checked, so it can't be published."
           </p>
         </Topic>
         <Topic title="Scores">
