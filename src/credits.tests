@@ -1,5 +1,6 @@
 import calls { Edit, Seen }
 import server/scenarios { TestClient, kill, start, wait }
+import ../share/geometry { Mm }
 import ../share/machine { Machine, compass, lambda }
 import ./account { joined, signed_in }
 import ./contests { new_host, post_square }
@@ -37,6 +38,49 @@ test "a copy credits the whole chain, and no other branch" {
     expect credited(bo, first).is_empty()
     expect bo.send(Server.entries.one(first)).copies.map(it => it.title) == ["Second", "Aside"]
     expect bo.send(Server.entries.one(first)).standing.machine == compass(20)
+  })
+}
+
+type Alias = ann | numbered | backward
+type Player = first | second | third
+type Publishers = List<(Player, Bool)> where it.size <= 6
+
+table name_for(alias: Alias) -> Str {
+  :ann      => "Ann"
+  :numbered => "Ann #1"
+  :backward => "\u{202e}nnA"
+}
+
+test "a designer is always shown with their place among those who have published" (
+  first: Alias,
+  second: Alias,
+  third: Alias,
+  publishers: Publishers,
+) {
+  play(() => {
+    (aliases, admin) = ([first, second, third], signed_in("admin"))
+    players = Player.all.map(it => joined(it.name, alias: name_for(aliases[Int(it)])))
+    _ = (post_square(admin), post_square(admin))
+
+    // Each entry is a copy of the one before, in either contest.
+    var order = List<Player>(), bylines = List<Text>()
+    for i, (player, is_elsewhere) in publishers {
+      (client, machine) = (players[Int(player)], compass(Mm.units(100 + i)))
+      contest = if is_elsewhere { 2 } else { 1 }
+      entry = if i == 0 {
+        enter(client, contest, machine, "Circle")
+      } else {
+        improve(client, i, contest, machine, "Circle")
+      }
+
+      if not order.has(player) { order.push(player) }
+      name = name_for(aliases[Int(player)]).replace("\u{202e}", "")
+      bylines.push("{name} #{(order.find(player) else never) + 1}")
+      ranked = admin.send(Server.entries.ranking(1)) + admin.send(Server.entries.ranking(2))
+      expect ranked.sorted_by(it => it.number).map(it => it.designer) == bylines
+      credits = admin.send(Server.entries.one(entry)).credits
+      expect credits.reversed().map(it => it.designer) == bylines[..i]
+    }
   })
 }
 

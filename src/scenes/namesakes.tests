@@ -57,3 +57,50 @@ test "designers who share a name are told apart by the order in which they first
     check_numbers(office)
   })
 }
+
+test "no name or title, however long or odd, hides a designer's number" {
+  set_time_limit(120s)
+  play(() => {
+    odd = each("W".repeat(60), "\u{fdfd}".repeat(60), "\u{2069}\u{202e}Ann", "\u{5d0}\u{5df}\n#7")
+    (admin, ann) = (signed_in("admin"), joined("ann", alias: odd + odd.first_bytes(30)))
+    contest = post_square(admin)
+    entry = improve(ann, enter(ann, contest, compass(40), odd), contest, compass(50), odd)
+    draft = admin.send(Server.drafts.copy_entry(entry, contest))
+    _ = admin.send(Server.drafts.copy_entry(entry, contest))
+    tab = admin.open_tab("/")
+    for width in [360, 1280] {
+      tab.resize(width, 800)
+      for (address, count) in [
+        ("/", 1),
+        ("/contests/1", 3),
+        ("/contests/1?tab=family", 3),
+        ("/entries/1", 2),
+        ("/entries/2", 2),
+        ("/workshop", 2),
+        ("/people", 1),
+        ("/drafts/{draft}", 2),
+      ] {
+        tab.visit(address)
+        expect tab.texts(css(".designer-number")) == List.filled(count, "#1")
+        check_in_sight(tab, width)
+      }
+    }
+  })
+}
+
+// Each number is after its name and clear of it, and is inside whatever might cut it off.
+fn check_in_sight(tab: BrowserTab, width: Int) {
+  names = tab.bounding_boxes(css(".designer > .name"))
+  for i, number in tab.bounding_boxes(css(".designer-number")) {
+    expect number.width > 10.0 and 0.0 <= number.x and number.x + number.width <= F64(width)
+    expect number.x >= names[i].x + names[i].width or number.y >= names[i].y + names[i].height
+  }
+
+  for holder in [".tile", "td", "[role=treeitem]"] {
+    boxes = tab.bounding_boxes(css("{holder}:has(.designer-number)"))
+    for i, number in tab.bounding_boxes(css("{holder} .designer-number")) {
+      expect boxes[i].x <= number.x and number.x + number.width <= boxes[i].x + boxes[i].width
+      expect boxes[i].y <= number.y and number.y + number.height <= boxes[i].y + boxes[i].height
+    }
+  }
+}
