@@ -2,7 +2,6 @@
 
 ## Open questions
 The brief is silent on these. Each says what the app does today.
-- **May two people have the same name?** They may, so a player can join under a rival's name or as "Admin", and rankings and credits show nothing else to tell them apart. Someone who is invited keeps the name that the host typed.
 - **How do closeness and bars weigh against each other?** A score is the average miss plus a price for each bar, which the host sets. A price of 0 ranks by closeness alone, with bars breaking ties.
 - **Can a rude entry be taken down?** No, since a published entry never changes. A host can only disable its designer's account.
 - **May a host enter their own contest?** Yes, like any player.
@@ -37,6 +36,7 @@ The brief is silent on these. Each says what the app does today.
 - A copy starts with the machine of the entry that it credits.
 - Every copy credits the whole chain of earlier designers, and its owner can't drop the credit.
 - Once someone has published, their name is never changed or removed, by them or by anyone else.
+- Two different designers never look the same in a ranking or a credit. Each has a number, from 1, in the order of their first published entry across all contests, and it never changes.
 
 ## Other rules
 - The board is 400 by 300 mm, with y pointing up, and measurements go to a tenth of a millimeter. Pivots and targets are on the board, and joints may swing off it.
@@ -54,4 +54,5 @@ The brief is silent on these. Each says what the app does today.
 - Resizing a whole machine rounds each measurement to a tenth. A flat plate on a bar stays flat, but a machine that only just went round may jam.
 - A draft is saved at each change, and publishing uses it up. If two tabs change it at once, the later one asks which to keep. A link waits for a save that's on its way, and isn't followed if that fails.
 - A player has at most 50 drafts, and 100 entries in each contest.
-- Hosts can invite players and disable them. A disabled designer's entries and credits stay.
+- Names may repeat. A designer's number follows their name, as in "Ann #2", wherever an entry's designer is named and on the People screen. It's drawn as a badge, and the People screen says who hasn't published, so a name such as "Ann #2" can't pass for one. A designer's name is shown without the invisible characters that turn text round.
+- Hosts can invite players and disable them. Someone who is invited keeps the name that the host typed. A disabled designer's entries and credits stay.

@@ -53,6 +53,11 @@ dialog .credits { max-height: 9rem; overflow-y: auto }
 .tag { display: inline-grid; flex: none; place-items: center; width: 2rem; height: 1.6rem; border-radius: 0.8rem; background: var(--board); color: var(--chalk); font-size: 0.78rem }
 .tag.pen { background: var(--ink); color: var(--blueprint) }
 
+/* A name can't draw outside its box, and the number is a badge, which no name can pass for. */
+.designer, .name { display: inline-block; max-width: 100% }
+.name { overflow: clip; overflow-wrap: anywhere }
+.designer-number { padding-inline: 0.3em; border-radius: 0.3em; background: var(--board); color: var(--chalk); font-size: 0.9em; font-weight: 600; white-space: nowrap }
+
 /* A contest's entries. */
 .ranking-search { margin-bottom: 0.5rem }
 .rank { display: inline-grid; flex: none; place-items: center; min-width: 1.75rem; height: 1.75rem; border-radius: 1rem; font-weight: 600 }
@@ -64,6 +69,9 @@ dialog .credits { max-height: 9rem; overflow-y: auto }
 .entry-cell .sheet { flex: none; width: 4rem; border-radius: 0.3rem }
 .entry-cell .sheet :is(.target, .trace) { stroke-width: 1.25; stroke-dasharray: none }
 .family-tree { max-height: 70vh }
+.tree-entry { display: flex; align-items: baseline; gap: 0.3em; min-width: 0; white-space: nowrap }
+.tree-entry :is(.title, .name) { min-width: 0; overflow: clip; text-overflow: ellipsis }
+.tree-entry .designer { display: contents }
 .corners { columns: 8rem; color: var(--muted-foreground); font-variant-numeric: tabular-nums; list-style-position: inside; padding: 0 }
 
 /* Signing in */

@@ -2,25 +2,25 @@
 // change, so following those links always finds the same chain.
 import server/backend { User }
 import ./access
-import ./account
+import ./designers
 import ./state { State }
 
 pub data Credit { key number: Int, title: Text, designer: Text }
 
 pub fn credit(db: State, user: User, number: Int) -> Credit {
   entry = access.entry(db, user, number)
-  Credit { number, title: entry.title, designer: account.name_of(db, entry.designer_id) }
+  Credit { number, title: entry.title, designer: designers.byline_of(db, entry.designer_id) }
 }
 
 // Everyone before a copy of `source`, from that entry back to the original design.
 pub fn credits_for(db: State, user: User, source: Int?) -> List<Credit> {
   claim succeeds and is_chain(db, source, result.map(it => it.number))
 
-  // Each credit has its own entry's title, and the name of whoever published that entry.
+  // Each credit has its own entry's title, and the name and number of whoever published that entry.
   claim succeeds and every it in result {
     db.entries.row(it.number) is some(entry)
       and it.title == entry.title
-      and if db.names.row(entry.designer_id) is some(name) { it.designer == name }
+      and designers.is_byline_of(db, entry.designer_id, it.designer)
   }
 
   chain(db, source).map(number => credit(db, user, number))

@@ -34,7 +34,7 @@ test "a copy credits the whole chain, and no other branch" {
     fourth = improve(cy, third, contest, lambda(), "Nothing left of it")
     kill()
     start([])
-    expect credited(bo, fourth) == ["Third by ann", "Second by bo", "First by ann"]
+    expect credited(bo, fourth) == ["Third by ann #1", "Second by bo #2", "First by ann #1"]
     expect credited(bo, first).is_empty()
     expect bo.send(Server.entries.one(first)).copies.map(it => it.title) == ["Second", "Aside"]
     expect bo.send(Server.entries.one(first)).standing.machine == compass(20)
@@ -91,10 +91,10 @@ test "a copy starts as the same machine, and can't be published until it's chang
       Server.drafts.copy_entry(enter(joined("ann"), contest, lambda(), "Lambda"), contest)
     )
     draft = bo.send(Server.drafts.one(id))
-    expect draft.machine == lambda() and draft.credits.map(it => it.designer) == ["ann"]
+    expect draft.machine == lambda() and draft.credits.map(it => it.designer) == ["ann #1"]
     expect bo.send(Server.entries.publish(id, Seen.of(lambda()), "Mine")) fails e
       and e.message
-        == "ann has already entered this very machine, as “Lambda”. Change something first."
+        == "ann #1 has already entered this very machine, as “Lambda”. Change something first."
   })
 }
 
@@ -104,7 +104,8 @@ test "the credit follows a copy from a closed contest into an open one" {
     (old_contest, new_contest) = (post_square(hal, deadline: Clock.now() + 1h), post_square(hal))
     original = enter(joined("ann"), old_contest, lambda(), "Lambda")
     wait(2h)
-    expect credited(bo, improve(bo, original, new_contest, lambda(), "Again")) == ["Lambda by ann"]
+    expect credited(bo, improve(bo, original, new_contest, lambda(), "Again"))
+      == ["Lambda by ann #1"]
   })
 }
 
@@ -113,7 +114,8 @@ test "a designer whose account is disabled is still credited" {
     (contest, (ann, ann_id), bo) = (post_square(new_host("hal")), invited("ann"), joined("bo"))
     original = enter(ann, contest, lambda(), "Lambda")
     signed_in("admin").send(Server.people.set_disabled(ann_id, true))
-    expect credited(bo, improve(bo, original, contest, compass(50), "Circle")) == ["Lambda by ann"]
+    expect credited(bo, improve(bo, original, contest, compass(50), "Circle"))
+      == ["Lambda by ann #1"]
   })
 }
 
@@ -131,7 +133,7 @@ test "a designer keeps their name if someone invites them again or withdraws the
       expect staff.send(Server.people.withdraw(ann_id)) fails e and e.code == "in_use"
     }
 
-    expect credited(bo, second) == ["Lambda by ann"]
+    expect credited(bo, second) == ["Lambda by ann #1"]
   })
 }
 

@@ -6,10 +6,10 @@ import ../share/machine { Machine }
 import ../share/motion
 import ../share/scoring
 import ./access
-import ./account
 import ./contests
 import ./contests { ShownContest }
 import ./credits { Credit, credit, credits_for }
+import ./designers
 import ./standings
 import ./standings { Standing }
 import ./state { Entry, State }
@@ -91,6 +91,7 @@ export mutation publish(
     published: tx.now,
   })
 
+  designers.give_number(edit db, tx.user_id)
   db.drafts.remove((tx.user_id, draft_id))
   number
 }
@@ -98,7 +99,7 @@ export mutation publish(
 fn check_room(db: State, user: User, contest: Int, machine: Machine) {
   rivals = access.entries_in(db, user, contest)
   if rivals.first_where(((_, entry)) => entry.machine == machine) is some((_, twin)) {
-    designer = account.name_of(db, twin.designer_id)
+    designer = designers.byline_of(db, twin.designer_id)
     fail calls.invalid(
       "{designer} has already entered this very machine, as “{twin.title}”. Change something first."
     )

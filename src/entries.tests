@@ -34,7 +34,7 @@ test "a published draft is scored by the server, and ranked in its own contest" 
     expect titles(ann, first) == ["Snug", "Small"] and titles(ann, second) == ["Elsewhere"]
 
     [best, mine] = ann.send(Server.entries.ranking(first)) else never
-    expect (best.rank, best.designer, best.is_mine) == (1, "bo", false)
+    expect (best.rank, best.designer, best.is_mine) == (1, "bo #2", false)
     expect best.miss == 6.19 and best.bars == 1 and best.score == 6.44
     expect mine.rank == 2 and mine.is_mine
     expect ann.send(Server.drafts.mine()).is_empty()

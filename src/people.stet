@@ -11,6 +11,7 @@ import server/password_reset
 import ./account
 import ./account { UserName }
 import ./account_mail
+import ./designers
 import ./roles
 import ./roles { Role }
 import ./state { database, State }
@@ -30,6 +31,7 @@ pub fn add_first_admin() {
 pub data Person {
   key id: Text,
   name: Text,
+  byline: Text?,  // Their name and number, once they have published.
   email: Text,
   role: Role,
   is_invited: Bool,
@@ -41,6 +43,7 @@ export query list(staff: Staff) -> List<Person> {
   database.members().list().items.map(member => Person {
     id: member.id,
     name: account.name_of(database.state(), member.id),
+    byline: designers.find_byline(database.state(), member.id),
     email: member.name,
     role: roles.with_rank(member.role),
     is_invited: member.invited,

@@ -18,6 +18,28 @@ pub fn designers_names_stay(before: State, after: State) -> Bool {
   })
 }
 
+// ## Designers' numbers
+
+pub fn entries_are_numbered(before: State, after: State) -> Bool {
+  after.entries.all_new_values(
+    before.entries,
+    entry => entry.designer_id,
+    id => after.designers.count_by(it => it.user, id) > 0,
+  )
+}
+
+pub fn numbers_stay(before: State, after: State) -> Bool {
+  after.designers.all_old_rows(before.designers, _ => false)
+}
+
+pub fn numbers_are_earned(before: State, after: State) -> Bool {
+  after.designers.all_changes(before.designers, (number, _, added) => {
+    id = added else return true
+    before.designers.size() < number <= after.designers.size()
+      and after.entries.count_by(it => it.designer, id) > 0
+  })
+}
+
 // ## Contests
 
 pub fn posted_by_hosts(before: State, after: State, tx: Tx) -> Bool {

@@ -4,7 +4,7 @@ import server/backend { User }
 import ../share/contest { Score }
 import ../share/machine { Machine }
 import ./access
-import ./account
+import ./designers
 import ./ranking { Result }
 import ./state { State }
 
@@ -63,18 +63,23 @@ pub fn ranked(db: State, user: User, contest: Int) -> List<Result> {
 }
 
 // `place` is the entry's position in `ranked`, counted from 0.
-pub fn standing(db: State, user: User, place: Size, result: Result) -> Standing {
-  entry = access.entry(db, user, result.number)
+pub fn standing(db: State, user: User, place: Size, ranked_as: Result) -> Standing {
+  claim if succeeds {
+    db.entries.row(result.number) is some(saved)
+      and designers.is_byline_of(db, saved.designer_id, result.designer)
+  }
+
+  entry = access.entry(db, user, ranked_as.number)
   Standing {
-    number: result.number,
+    number: ranked_as.number,
     rank: place + 1,
     title: entry.title,
-    designer: account.name_of(db, entry.designer_id),
+    designer: designers.byline_of(db, entry.designer_id),
     is_mine: entry.designer_id == user.id,
     machine: entry.machine,
-    miss: result.miss,
-    bars: result.bars,
-    score: result.score(access.contest(db, user, entry.contest).challenge.bar_price),
+    miss: ranked_as.miss,
+    bars: ranked_as.bars,
+    score: ranked_as.score(access.contest(db, user, entry.contest).challenge.bar_price),
     source: entry.source,
     published: entry.published,
   }

@@ -58,6 +58,12 @@ pub EntryIndexes is store.Indexes<Int, Entry> {
   }
 }
 
+pub data DesignerIndexes { user: store.Index<Text> }
+
+pub DesignerIndexes is store.Indexes<Size, Text> {
+  fn add_keys(edit self, _number: Size, user_id: Text) { @user.add_unique(user_id) }
+}
+
 pub type State {
   // By user id. Show these to others, and not email addresses.
   pub names: store.Table<Text, UserName> = store.Table(),
@@ -70,6 +76,10 @@ pub type State {
 
   // Entries are numbered from 1, across all the contests.
   pub entries: store.Table<Int, Entry, store.InMemory, EntryIndexes> = store.Table(),
+
+  // Each designer's user id, by their number. Those are from 1, in the order of their first
+  // entries.
+  pub designers: store.Table<Size, Text, store.InMemory, DesignerIndexes> = store.Table(),
 }
 
 pub State is store.Tables
@@ -96,7 +106,7 @@ pub State is saved_state.Stored {
   // nothing is saved. Each `proved require` shows that no mutation ever breaks its rule.
   fn rules(before: State, after: State, edit tx: saved_state.Tx) {
     // A new table won't compile until it's listed here, as a reminder to give it rules.
-    State { names: _, contests: _, drafts: _, entries: _ } = after
+    State { names: _, contests: _, drafts: _, entries: _, designers: _ } = after
     reader = private_rows.read_as(tx.user_id)
 
     kept_own_names = tx.keeps_rule(
@@ -166,6 +176,19 @@ pub State is saved_state.Stored {
       rules.entries_are_signed(before, after),
     )
     proved require kept_signatures
+
+    kept_numbered =
+      tx.keeps_rule("an entry's designer has a number", rules.entries_are_numbered(before, after))
+    proved require kept_numbered
+
+    kept_numbers =
+      tx.keeps_rule("a designer's number never changes", rules.numbers_stay(before, after))
+    proved require kept_numbers
+
+    tx.guard_rule(
+      "numbers are given in order, to those who have published",
+      rules.numbers_are_earned(before, after),
+    )
 
     kept_deadlines =
       tx.keeps_rule("only an open contest takes entries", rules.entered_in_time(before, after, tx))

@@ -43,6 +43,7 @@ fn sample_state() -> State {
   sample.contests.insert(8, contest_of("hal"))
   sample.drafts.insert(("ann", "a"), draft_of("ann"))
   sample.entries.insert(1, Entry { ..entry_of("bo"), source: none })
+  sample.designers.insert(1, "bo")
   var closed = contest_of("hal")
   closed.notice.deadline = Moment.epoch()
   sample.contests.insert(9, closed)
@@ -59,8 +60,13 @@ fn broken_rule(user_id: Str, role: Int = 0, make_edit: fn(edit State)) -> Text {
   if tx.broken_rule is some(rule) { "{rule.text()}" } else { "" }
 }
 
-fn publish_draft(edit db: State, entry: Entry, number: Int = 2) {
+fn add_entry(edit db: State, entry: Entry, number: Int = 2) {
   db.entries.put(number, entry)
+  db.designers.put(2, entry.designer_id)
+}
+
+fn publish_draft(edit db: State, entry: Entry, number: Int = 2) {
+  add_entry(edit db, entry, number)
   db.drafts.remove(("ann", "a"))
 }
 
@@ -79,6 +85,26 @@ test "a published designer's name is never changed or removed" {
 
 test "an entry's designer has a name to show" {
   expect broken_rule("cy", db => db.entries.put(2, entry_of("cy"))).contains("name to show")
+}
+
+test "an entry's designer has a number" {
+  expect broken_rule("ann", db => db.entries.put(2, entry_of("ann"))).contains("has a number")
+}
+
+test "a designer's number never changes" {
+  expect broken_rule("bo", db => db.designers.remove(1)).contains("number never changes")
+  expect broken_rule("ann", db => db.designers.put(1, "ann")).contains("number never changes")
+}
+
+test "numbers are given in order, to those who have published" {
+  expect broken_rule("ann", db => db.designers.put(2, "ann")).contains("given in order")
+  number = each(0, 3)
+  rule = broken_rule("ann", db => {
+    db.entries.put(2, entry_of("ann"))
+    db.designers.put(number, "ann")
+  })
+
+  expect rule.contains("given in order")
 }
 
 test "only a host posts a contest, in their own name" {
@@ -141,14 +167,14 @@ test "nobody publishes in someone else's name" {
 
 test "only an open contest takes entries" {
   late = Entry { ..entry_of("ann"), contest: each(9, 7, 2) }
-  expect broken_rule("ann", db => db.entries.put(2, late)).contains("open contest")
+  expect broken_rule("ann", db => add_entry(edit db, late)).contains("open contest")
 }
 
 test "an entry goes all the way round, and has its true miss" {
   flattered = Entry { ..entry_of("ann"), miss: 6.18 }
   jammed = Entry { ..entry_of("ann"), machine: four_bar(60, 50, 50, 80) }
   entry = each(flattered, jammed)
-  expect broken_rule("ann", db => db.entries.put(2, entry)).contains("true miss")
+  expect broken_rule("ann", db => add_entry(edit db, entry)).contains("true miss")
 }
 
 test "a draft never forgets its contest, or what it was copied from" {
@@ -173,11 +199,11 @@ test "an entry has its draft's contest, machine and credit" {
   miss = scoring.judge(compass(40), square.target) else never
   swapped = Entry { ..entry_of("ann"), machine: compass(40), miss }
   entry = each(misplaced, uncredited, undrafted, swapped)
-  expect broken_rule("ann", db => db.entries.put(2, entry)).contains("machine and credit")
+  expect broken_rule("ann", db => add_entry(edit db, entry)).contains("machine and credit")
 }
 
 test "publishing uses up the draft" {
-  expect broken_rule("ann", db => db.entries.put(2, entry_of("ann"))).contains("uses up")
+  expect broken_rule("ann", db => add_entry(edit db, entry_of("ann"))).contains("uses up")
 }
 
 test "a copy's source is an earlier entry" {

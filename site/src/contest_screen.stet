@@ -8,6 +8,7 @@ import ../../src/drafts { ShownDraft }
 import ../../src/entries
 import ../../src/standings { Standing }
 import ./contest_status { ContestStatus }
+import ./designer { Designer }
 import ./drawing/frame { Frame }
 import ./drawing/player { Player }
 import ./drawing/sheet { Line, Sheet }
@@ -84,7 +85,7 @@ view Showcase(contest: ShownContest, leader: Standing?) {
     <div>
       <h2>
         if contest.is_open { "In the lead: " } else { "The winner: " }
-        <a href="/entries/{best.number}">"{best.title} by {best.designer}"</a>
+        <a href="/entries/{best.number}">"{best.title} by "<Designer byline={best.designer}/></a>
       </h2>
       <Player machine={best.machine} target={@target} label="The best machine, drawing its path"/>
     </div>

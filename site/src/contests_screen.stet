@@ -3,6 +3,7 @@ import icons { Icon }
 import ../../src/account
 import ../../src/contests { ListedContest }
 import ./contest_status { ContestStatus }
+import ./designer { Designer }
 import ./drawing/sheet { Thumbnail }
 import ./layout { Shell }
 
@@ -61,7 +62,10 @@ view ContestCard(listed: ListedContest) {
       <p class="leader">
         if listed.leader is some(leader) {
           <Icon name={icons.trophy}/>
-          "{leader.designer} {if @contest.is_open { "leads" } else { "won" }} with {leader.score}"
+          <span>
+            <Designer byline={leader.designer}/>
+            " {if @contest.is_open { "leads" } else { "won" }} with {leader.score}"
+          </span>
         } else if @contest.is_open {
           "Be the first to enter."
         }

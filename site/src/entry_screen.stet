@@ -4,6 +4,7 @@ import ../../src/entries
 import /share/machine { Machine, Node }
 import ./copy_buttons { CopyButtons }
 import ./credit_list { CreditList }
+import ./designer { Designer }
 import ./drawing/player { Player }
 import ./layout { BackLink, Shell }
 import ./score_card { ScoreCard }
@@ -20,7 +21,9 @@ view EntryScreen(number: Int) at "/entries/{number}" in Shell {
         <BackLink contest={@contest}/>
         <h1>{@standing.title}</h1>
         <p>
-          "Rank {@standing.rank} · Published by {@standing.designer} on {locale.date_time(@standing.published)}"
+          "Rank {@standing.rank} · Published by "
+          <Designer byline={@standing.designer}/>
+          " on {locale.date_time(@standing.published)}"
         </p>
       </hgroup>
       <CopyButtons entry={number} contest={@contest.number}/>

@@ -6,7 +6,7 @@ import /share/machine { Bar, four_bar, near_miss, whip }
 
 const old_entry = `
   {"remarks": "", "credits": [], "copies": [],
-   "standing": {"number": 1, "rank": 1, "title": "Old", "designer": "ann", "is_mine": false,
+   "standing": {"number": 1, "rank": 1, "title": "Old", "designer": "ann #1", "is_mine": false,
      "miss": 40, "bars": 3, "score": 40, "source": null, "published": "2027-01-01T00:00:00Z",
      "machine": MACHINE},
    "contest": {"number": 1, "host": "hal", "is_open": true, "may_manage": false,

@@ -2,6 +2,7 @@
 import ../../src/account
 import ../../src/people { Person }
 import ../../src/roles { Role }
+import ./designer { Designer, Name }
 import ./layout { Field, Shell }
 
 view PeopleScreen() at "/people" in Shell {
@@ -43,10 +44,15 @@ view PeopleScreen() at "/people" in Shell {
 view PersonRow(person: Person, is_admin: Bool) {
   <li tabindex="-1">
     <div>
-      "{person.name} ({person.email})"
+      if person.byline is some(byline) {
+        <Designer byline={byline}/>
+      } else {
+        <Name name={person.name}/>
+      }
+      " ({person.email})"
       <small>
         {person.role.name}
-        if person.is_invited { ", invited" }
+        if person.is_invited { ", invited" } else if person.byline is none { ", hasn't published" }
       </small>
     </div>
     if person.may_change {

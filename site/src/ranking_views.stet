@@ -5,6 +5,7 @@ import extra/tree_view
 import extra/viewers/trees
 import ../../src/standings { Standing }
 import /share/target { Target }
+import ./designer { Designer }
 import ./drawing/sheet { Thumbnail }
 
 pub view RankingTable(standings: List<Standing>, target: Target, has_search: Bool = true) {
@@ -41,7 +42,7 @@ view EntryCell(standing: Standing, target: Target) {
     <div>
       <a class="row-link" href="/entries/{standing.number}">{standing.title}</a>
       <small class="muted">
-        {standing.designer}
+        <Designer byline={standing.designer}/>
         if standing.is_mine { " (you)" }
       </small>
     </div>
@@ -52,20 +53,34 @@ view EntryCell(standing: Standing, target: Target) {
 pub view FamilyTree(standings: List<Standing>) {
   live outline = trees.from_records(
     standings.sorted_by(it => it.number),
-    it => trees.Item {
-      id: "{it.number}",
-      label: "{it.title} by {it.designer}",
-      detail: "{it.score}",
-      starts_open: true,
-    },
+    it => trees.Item { id: "{it.number}", label: "{it.title} by {it.designer}", starts_open: true },
     it => it.source.map(source => "{source}"),
   )
   live tree =
     tree_view.tree(@outline, selects_branches: true, on.select: router.push("/entries/{value}"))
 
+  live by_id = Map.of(standings, it => ("{it.number}", it))
+
   if standings.is_empty() {
     <p class="empty">"Each copy will show here, under the entry that it was made from."</p>
   } else {
-    <tree_view.Rows tree={@tree} label="Family tree" class="family-tree"/>
+    <tree_view.Rows tree={@tree} label="Family tree" class="family-tree">
+      view row(it) {
+        <tree_view.TreeRow tree={@tree} row={it}>
+          if @by_id.get(it.id) is some(standing) { <TreeEntry standing={standing}/> }
+        </tree_view.TreeRow>
+      }
+    </tree_view.Rows>
   }
+}
+
+// A row has one line, so a long title or name is cut short, and the designer's number isn't.
+view TreeEntry(standing: Standing) {
+  <span class="tree-entry">
+    <span class="title">{standing.title}</span>
+    " by "
+    <Designer byline={standing.designer}/>
+    " "
+    <span class="muted">"{standing.score}"</span>
+  </span>
 }

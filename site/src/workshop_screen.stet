@@ -5,6 +5,7 @@ import ../../src/entries
 import /share/motion
 import /share/scoring
 import ./contest_status { ContestStatus }
+import ./designer { Designer }
 import ./drawing/sheet { Thumbnail }
 import ./layout { Shell }
 import ./ranking_views { RankingTable }
@@ -59,7 +60,7 @@ view DraftCard(draft: ShownDraft) {
       <h3><a href="/drafts/{draft.id}">{draft.contest.notice.title}</a></h3>
       <p class="progress">{progress_of(draft)}</p>
       if draft.credits.first() is some(source) {
-        <p class="muted">"Copied from {source.title} by {source.designer}"</p>
+        <p class="muted">"Copied from {source.title} by "<Designer byline={source.designer}/></p>
       }
       <p class="muted">"Edited " <RelativeTime at={draft.edited} is_past={true}/></p>
     </div>

@@ -41,11 +41,11 @@ test "the ranking has each entry's rank, designer, miss, bars and score" {
     tab.click("Square")
     expect tab.texts(css(".rank")) == ["1", "2", "3", "4"]
     expect tab.texts(css(".entry-cell a")) == ["Lean", "Plate", "Tiny", "Tinier"]
-    expect tab.texts(css(".entry-cell small")) == ["ann (you)", "bo", "ann (you)", "bo"]
+    expect tab.texts(css(".entry-cell small")) == ["ann #1 (you)", "bo #2", "ann #1 (you)", "bo #2"]
     expect column(tab, 2)[..2] == ["6.19", "6.19"]
     expect column(tab, 3) == ["1", "3", "1", "1"]
     expect column(tab, 4)[..2] == ["6.44", "6.94"]
-    expect tab.texts(css("h2")) == ["In the lead: Lean by ann"]
+    expect tab.texts(css("h2")) == ["In the lead: Lean by ann #1"]
     expect tab.has_text(css(".terms"), "plus 0.25 for each bar")
     tab.click("The target's 4 points")
     expect tab.texts(css(".corners li"))
@@ -71,9 +71,9 @@ test "a new entry takes the lead on everyone's screen, and wins when the contest
     tab = joined("ann").open_tab("/contests/{post_square(hal)}")
     expect tab.is_visible("Nobody has entered yet.") and tab.count(css(".target")) == 1
     _ = enter(bo, 1, compass(50), "Snug")
-    expect becomes_true(5s, () => tab.texts(css("h2")) == ["In the lead: Snug by bo"])
+    expect becomes_true(5s, () => tab.texts(css("h2")) == ["In the lead: Snug by bo #1"])
     hal.send(Server.contests.close(1))
-    expect becomes_true(5s, () => tab.texts(css("h2")) == ["The winner: Snug by bo"])
+    expect becomes_true(5s, () => tab.texts(css("h2")) == ["The winner: Snug by bo #1"])
   })
 }
 

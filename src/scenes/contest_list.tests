@@ -26,7 +26,7 @@ test "each card has its target, its leader and its count, and closed contests co
     expect tab.texts(css(".tile h3")) == ["Busy", "Over"]
     expect tab.texts(css(".tile .muted"))
       == ["Hosted by hal · 2 entries", "Hosted by hal · 1 entry"]
-    expect tab.texts(css(".leader")) == ["ann leads with 6.44", "bo won with 6.44"]
+    expect tab.texts(css(".leader")) == ["ann #2 leads with 6.44", "bo #1 won with 6.44"]
     expect tab.attribute(css("[aria-label='Open contests'] .target"), "points")
       == "150.00,100.00 250.00,100.00 250.00,200.00 150.00,200.00 150.00,100.00"
     drawn = tab.attribute(css("[aria-label='Open contests'] .trace"), "points") else ""

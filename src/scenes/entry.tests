@@ -18,11 +18,12 @@ test "an entry shows its rank, its sum, its whole chain of credit and its copies
     _ = improve(ann, third, contest, lambda(), "Fourth")
 
     tab = bo.open_tab("/entries/{third}")
-    expect tab.has_text(css("hgroup"), "Rank 2 · Published by cy on Mar 1, 2027")
+    expect tab.has_text(css("hgroup"), "Rank 2 · Published by cy #3 on Mar 1, 2027")
     expect tab.texts(css(".score-card dt")) == ["Miss", "1 bar at 0.25", "Score"]
     expect tab.texts(css(".score-card dd")) == ["6.19 mm", "0.25", "6.44"]
-    expect tab.texts(css("[aria-label='Earlier designs'] p")) == ["Second by bo", "First by ann"]
-    expect tab.texts(css("[aria-label=Copies] p")) == ["Fourth by ann"]
+    expect tab.texts(css("[aria-label='Earlier designs'] p"))
+      == ["Second by bo #2", "First by ann #1"]
+    expect tab.texts(css("[aria-label=Copies] p")) == ["Fourth by ann #1"]
 
     tab.click("First")
     expect tab.is_visible("Nothing. This is an original design.")

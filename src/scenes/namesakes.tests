@@ -97,6 +97,7 @@ fn check_in_sight(tab: BrowserTab, width: Int) {
   }
 
   for holder in [".tile", "td", "[role=treeitem]"] {
+    if tab.count(css("{holder} .designer-number")) == 0 { continue }
     boxes = tab.bounding_boxes(css("{holder}:has(.designer-number)"))
     for i, number in tab.bounding_boxes(css("{holder} .designer-number")) {
       expect boxes[i].x <= number.x and number.x + number.width <= boxes[i].x + boxes[i].width

@@ -48,17 +48,18 @@ test "a player copies an entry, is told to change it, and publishes it with the 
     )
     tab = joined("cy").open_tab("/entries/{second}")
     tab.click("Copy and improve")
-    expect tab.texts(css(".credits p")) == ["Second by bo", "First by ann"]
+    expect tab.texts(css(".credits p")) == ["Second by bo #2", "First by ann #1"]
     publish(tab, "Third")
     expect tab.is_visible(
-      "bo has already entered this very machine, as “Second”. Change something first."
+      "bo #2 has already entered this very machine, as “Second”. Change something first."
     )
 
     tab.click("Not yet")
     set(tab, "Crank length", "50")
     publish(tab, "Third")
     expect tab.texts(css("h1")) == ["Third"] and tab.has_text(css("hgroup"), "Rank 1")
-    expect tab.texts(css("[aria-label='Earlier designs'] p")) == ["Second by bo", "First by ann"]
+    expect tab.texts(css("[aria-label='Earlier designs'] p"))
+      == ["Second by bo #2", "First by ann #1"]
   })
 }
 
@@ -73,7 +74,7 @@ test "an entry can be copied to another contest, if that's open" {
     expect tab.texts(css("[role=menuitem]")) == ["Rematch"]
     tab.click("Rematch")
     expect tab.texts(css(".back")) == ["Rematch"]
-      and tab.texts(css(".credits p")) == ["Snug by ann"]
+      and tab.texts(css(".credits p")) == ["Snug by ann #1"]
   })
 }
 

@@ -23,7 +23,7 @@ test "the workshop has a player's own drafts and entries, and nobody else's" {
     tab.click("My workshop")
     expect tab.texts(css(".tile h3")) == ["Second", "First"]
     expect tab.texts(css(".progress")) == ["J1 jams at 90°", "Scores 6.44 with 1 bar"]
-    expect tab.is_visible("Copied from Snug by bo")
+    expect tab.is_visible("Copied from Snug by bo #1")
     expect tab.texts(css("h2")) == ["Your entries in First"]
     expect tab.texts(css(".entry-cell a")) == ["Small"] and tab.texts(css(".rank")) == ["2"]
     tab.click("Second")
