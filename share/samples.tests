@@ -1,7 +1,7 @@
 // Random machines and targets, of every size that someone may enter.
 import random { Rng }
 import ./geometry { Mm, Point, Spot }
-import ./machine { Joint, Length, Machine, Side, joint }
+import ./machine { Joint, Length, Machine, Node, Side, joint }
 import ./model
 import ./target { Corners, Target }
 
@@ -89,4 +89,25 @@ pub fn whipping_machine(edit rng: Rng, degrees: F64) -> Machine {
   }
 
   machine
+}
+
+// The same machine, with some joints' bars written the other way round, and often a spare pivot.
+pub fn disguised(edit rng: Rng, machine: Machine) -> Machine {
+  var pivots = copy machine.pivots, joints = List<Joint>()
+  spare = if pivots.size < 6 and rng.chance(0.7) { 1 + rng.below(pivots.size) } else { 6 }
+  if spare < 6 { pivots.insert(spare, any_spot(edit rng)) }
+  for it in machine.joints {
+    (a, b) = (moved_past(it.first.anchor, spare), moved_past(it.second.anchor, spare))
+    joints.push(if rng.chance(0.5) {
+      joint(a, it.first.length, b, it.second.length, it.side)
+    } else {
+      joint(b, it.second.length, a, it.first.length, if it.side is :left { :right } else { :left })
+    })
+  }
+
+  Machine { ..machine, pivots, joints }
+}
+
+fn moved_past(node: Node, spare: Int) -> Node {
+  if node is :pivot(index) and index >= spare { :pivot(index + 1) } else { node }
 }

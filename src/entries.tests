@@ -75,6 +75,23 @@ test "random machines are refused, scored and ranked as a plain model says" (see
   })
 }
 
+test "no way of writing a rival's machine gets it into their contest" (seed: u64) {
+  play(() => {
+    var rng = random.new(seed)
+    (hal, ann, bo) = (new_host("hal"), joined("ann"), joined("bo"))
+    (contest, other) = (post_square(hal), post_square(hal))
+    var machine = samples.tight_machine(edit rng)
+    while motion.turn(machine).stop is not none { machine = samples.tight_machine(edit rng) }
+    _ = enter(ann, contest, samples.disguised(edit rng, machine), "Hers")
+    for _ in 0..3 {
+      expect enter(bo, contest, samples.disguised(edit rng, machine), "His") fails e
+        and e.message.starts_with("ann #1 has already entered this very machine, as “Hers”.")
+    }
+
+    _ = enter(bo, other, samples.disguised(edit rng, machine), "His")
+  })
+}
+
 test "a machine that jams is refused with its angle and joint, and stays a draft" {
   play(() => {
     (contest, ann) = (post_square(new_host("hal")), joined("ann"))
