@@ -5,7 +5,6 @@ The brief is silent on these. Each says what the app does today.
 - **How do closeness and bars weigh against each other?** A score is the average miss plus a price for each bar, which the host sets. A price of 0 ranks by closeness alone, with bars breaking ties.
 - **Can a rude entry be taken down?** No, since a published entry never changes. A host can only disable its designer's account.
 - **May a host enter their own contest?** Yes, like any player.
-- **Is it a copy if someone types in another person's machine by hand?** No, it's shown as an original design, with no credit. The app only refuses a machine that is already in the contest, number for number. So it takes the very same machine in another contest, or with a spare pivot in the same one. It could refuse those or add the credit, but two people can also reach the same simple machine by themselves.
 - **What about an entry that was published before a brief jam in it could be found?** It keeps its score and its rank, since an entry never changes. Its drawing stops at the jam and reports it, and a copy of it has to be mended before it's published.
 
 ## Rules that must always hold
@@ -29,6 +28,7 @@ The brief is silent on these. Each says what the app does today.
 - A contest's target and its price for a bar never change.
 - A contest that has closed takes no more entries, and never opens again, even if the server's clock is set back.
 - A machine that jams, or is too sudden to follow, can't be published.
+- A contest doesn't take a machine that it already has. Two are the same if they match number for number once pivots that hold no bar are left out, whichever of a joint's two bars is written first, with its side turned to match.
 - An entry's score is worked out by the server, from the machine itself.
 - Nobody ranks above an entry that is at least as close and has fewer bars.
 - A published entry is never changed or removed.
@@ -50,6 +50,8 @@ The brief is silent on these. Each says what the app does today.
 - The miss is the average distance from 200 evenly spaced points on each path to the other path, to a hundredth of a millimeter.
 - The lowest score wins. A tie goes to fewer bars, and then to the earlier entry.
 - A contest closes at its deadline, if it has one, or when its host closes it. Until then its title, brief and deadline can be edited. It's never deleted.
+- If a machine is already in the contest, the workbench names the first entry that has it, in place of a rank. Twins that an earlier release published stay.
+- Any other retyped machine is accepted, in another contest too, since two people can reach the same design. An entry with no credits says "It wasn't copied from another entry."
 - An entry can be copied to any contest. A draft for a closed contest can be worked on, but not published.
 - Resizing a whole machine rounds each measurement to a tenth. A flat plate on a bar stays flat, but a machine that only just went round may jam.
 - A draft is saved at each change, and publishing uses it up. If two tabs change it at once, the later one asks which to keep. A link waits for a save that's on its way, and isn't followed if that fails.

@@ -98,11 +98,19 @@ pub fn disguised(edit rng: Rng, machine: Machine) -> Machine {
   if spare < 6 { pivots.insert(spare, any_spot(edit rng)) }
   for it in machine.joints {
     (a, b) = (moved_past(it.first.anchor, spare), moved_past(it.second.anchor, spare))
-    joints.push(if rng.chance(0.5) {
-      joint(a, it.first.length, b, it.second.length, it.side)
-    } else {
-      joint(b, it.second.length, a, it.first.length, if it.side is :left { :right } else { :left })
-    })
+    joints.push(
+      if rng.chance(0.5) {
+        joint(a, it.first.length, b, it.second.length, it.side)
+      } else {
+        joint(
+          b,
+          it.second.length,
+          a,
+          it.first.length,
+          if it.side is :left { :right } else { :left },
+        )
+      }
+    )
   }
 
   Machine { ..machine, pivots, joints }

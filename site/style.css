@@ -32,7 +32,7 @@
 .back { display: inline-flex; align-items: center; gap: 0.3rem; text-decoration: none }
 .prose { white-space: pre-line; overflow-wrap: anywhere }
 .prose + .contest-columns { margin-top: 1.5rem }
-h1, h2 { overflow-wrap: anywhere }
+h1, h2, dialog { overflow-wrap: anywhere }
 textarea.points { height: 8rem; field-sizing: fixed; font-variant-numeric: tabular-nums }
 
 /* The miss, plus the bars, equals the score. */

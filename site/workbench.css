@@ -11,7 +11,7 @@ main.workbench { padding-top: 1rem }
 .judgment { --gap: 0.5rem }
 
 /* It keeps its height, so that the fields below don't move as the verdict changes. */
-.verdict { display: flex; align-items: center; min-height: 4.25rem; margin: 0 }
+.verdict { display: flex; align-items: center; min-height: 4.25rem; margin: 0; overflow-wrap: anywhere }
 .save-problem { display: flex; flex-wrap: wrap; align-items: center; gap: 0.5rem }
 .save-problem p { flex: 1 1 16rem; margin: 0 }
 

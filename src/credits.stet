@@ -12,7 +12,7 @@ pub fn credit(db: State, user: User, number: Int) -> Credit {
   Credit { number, title: entry.title, designer: designers.byline_of(db, entry.designer_id) }
 }
 
-// Everyone before a copy of `source`, from that entry back to the original design.
+// Everyone before a copy of `source`, from that entry back to one that wasn't copied.
 pub fn credits_for(db: State, user: User, source: Int?) -> List<Credit> {
   claim succeeds and is_chain(db, source, result.map(it => it.number))
 

@@ -57,7 +57,7 @@ export mutation copy_entry(
   contest: Int,
 ) -> Text {
   // `State.rules` can't see which entry was asked for, so it would take a copy with no source for
-  // an original design.
+  // a machine that was typed in.
   claim if succeeds {
     db.drafts.row((tx.user_id, result)) is some(row)
       and db.entries.row(entry) is some(copied)

@@ -5,6 +5,7 @@ import ../share/contest { Remarks, Title }
 import ../share/machine { Machine }
 import ../share/motion
 import ../share/scoring
+import ../share/twins { are_twins }
 import ./access
 import ./contests
 import ./contests { ShownContest }
@@ -97,8 +98,16 @@ export mutation publish(
 }
 
 fn check_room(db: State, user: User, contest: Int, machine: Machine) {
+  claim if succeeds {
+    every number: Int {
+      if db.entries.row(number) is some(rival) and rival.contest == contest {
+        not are_twins(rival.machine, machine)
+      }
+    }
+  }
+
   rivals = access.entries_in(db, user, contest)
-  if rivals.first_where(((_, entry)) => entry.machine == machine) is some((_, twin)) {
+  if rivals.first_where(((_, entry)) => are_twins(entry.machine, machine)) is some((_, twin)) {
     designer = designers.byline_of(db, twin.designer_id)
     fail calls.invalid(
       "{designer} has already entered this very machine, as “{twin.title}”. Change something first."

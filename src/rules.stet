@@ -2,6 +2,7 @@
 import server/private_rows { Reader }
 import server/saved_state { Tx }
 import ../share/scoring
+import ../share/twins { are_twins }
 import ./roles { Role }
 import ./state { Contest, State }
 
@@ -136,6 +137,14 @@ pub fn truly_judged(before: State, after: State) -> Bool {
     entry = added else return true
     contest = after.contests.get(entry.contest) else return false
     scoring.judge(entry.machine, contest.challenge.target) == some(entry.miss)
+  })
+}
+
+pub fn entries_are_new(before: State, after: State) -> Bool {
+  after.entries.all_changes(before.entries, (_, _, added) => {
+    entry = added else return true
+    rivals = before.entries.all_with_key(it => it.contest, entry.contest).values()
+    not rivals.any(rival => are_twins(rival.machine, entry.machine))
   })
 }
 

@@ -200,6 +200,12 @@ pub State is saved_state.Stored {
     )
     proved require kept_scores
 
+    kept_novelty = tx.keeps_rule(
+      "a contest doesn't take a machine that it already has",
+      rules.entries_are_new(before, after),
+    )
+    proved require kept_novelty
+
     kept_credit = tx.keeps_rule(
       "an entry has its draft's contest, machine and credit",
       rules.true_to_drafts(before, after, reader),

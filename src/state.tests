@@ -33,8 +33,8 @@ fn entry_of(designer_id: Str) -> Entry {
   }
 }
 
-// Hal hosts contests 1 and 8. Bo has an entry in the first, and Ann has copied it. Contest 9's
-// deadline has just passed, and contest 7 is marked as closed.
+// Hal hosts contests 1 and 8. Bo has an entry in contest 9, whose deadline has just passed, and Ann
+// has copied it into contest 1. Contest 7 is marked as closed.
 fn sample_state() -> State {
   var sample = State {}
   sample.names.insert("ann", "ann")
@@ -42,7 +42,7 @@ fn sample_state() -> State {
   sample.contests.insert(1, contest_of("hal"))
   sample.contests.insert(8, contest_of("hal"))
   sample.drafts.insert(("ann", "a"), draft_of("ann"))
-  sample.entries.insert(1, Entry { ..entry_of("bo"), source: none })
+  sample.entries.insert(1, Entry { ..entry_of("bo"), contest: 9, source: none })
   sample.designers.insert(1, "bo")
   var closed = contest_of("hal")
   closed.notice.deadline = Moment.epoch()
@@ -175,6 +175,16 @@ test "an entry goes all the way round, and has its true miss" {
   jammed = Entry { ..entry_of("ann"), machine: four_bar(60, 50, 50, 80) }
   entry = each(flattered, jammed)
   expect broken_rule("ann", db => add_entry(edit db, entry)).contains("true miss")
+}
+
+test "a contest doesn't take a machine that it already has" {
+  var before = sample_state(), tx = saved_state.fake_tx("ann", Moment.epoch(), 0)
+  spare = Machine { ..compass(50), pivots: compass(50).pivots + compass(50).pivots }
+  before.entries.put(1, Entry { ..entry_of("bo"), source: none, machine: spare })
+  var after = copy before
+  publish_draft(edit after, entry_of("ann"))
+  saved_state.run_rules(before, after, edit tx)
+  expect tx.broken_rule is some(rule) and "{rule.text()}".contains("already has")
 }
 
 test "a draft never forgets its contest, or what it was copied from" {

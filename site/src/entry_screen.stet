@@ -44,7 +44,7 @@ view EntryScreen(number: Int) at "/entries/{number}" in Shell {
         <div>
           <h2>"Built on"</h2>
           if @entry.credits.is_empty() {
-            <p class="muted">"Nothing. This is an original design."</p>
+            <p class="muted">"It wasn't copied from another entry."</p>
           }
           <CreditList class="chain" aria-label="Earlier designs" credits={@entry.credits}/>
         </div>

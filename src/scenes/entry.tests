@@ -26,7 +26,7 @@ test "an entry shows its rank, its sum, its whole chain of credit and its copies
     expect tab.texts(css("[aria-label=Copies] p")) == ["Fourth by ann #1"]
 
     tab.click("First")
-    expect tab.is_visible("Nothing. This is an original design.")
+    expect tab.is_visible("It wasn't copied from another entry.")
   })
 }
 

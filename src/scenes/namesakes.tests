@@ -7,6 +7,7 @@ import ../credits { improve }
 import ../drafts
 import ../entries { enter }
 import ../main { play }
+import ./publishing { publish }
 
 with scenarios, test_tabs
 
@@ -78,12 +79,16 @@ test "no name or title, however long or odd, hides a designer's number" {
         ("/entries/2", 2),
         ("/workshop", 2),
         ("/people", 1),
-        ("/drafts/{draft}", 2),
+        ("/drafts/{draft}", 3),
       ] {
         tab.visit(address)
         expect tab.texts(css(".designer-number")) == List.filled(count, "#1")
         check_in_sight(tab, width)
       }
+
+      publish(tab, "Twin")
+      expect tab.has_text(css("dialog"), "#1 has already entered")
+      expect not tab.overflows_horizontally(css("dialog"))
     }
   })
 }

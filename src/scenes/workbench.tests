@@ -72,7 +72,10 @@ test "the score and the rank follow each change" {
   play(() => {
     (_, tab) = open_workbench(compass(20))
     bo = joined("bo")
-    _ = (enter(bo, 1, compass(50), "Snug"), enter(bo, 1, compass(5), "Tiny"))
+
+    // This ties with `compass(50)`, and isn't the same machine.
+    snug = Machine { ..compass(50), pivots: [Spot { x: 200.1, y: 150 }] }
+    _ = (enter(bo, 1, snug, "Snug"), enter(bo, 1, compass(5), "Tiny"))
     wait(2s)
     set(tab, "Crank length", "50")
     expect tab.texts(css(".score-card dd")) == ["6.19 mm", "0.25", "6.44"]

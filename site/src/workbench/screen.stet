@@ -15,7 +15,7 @@ import ./editor { SaveProblem, editor }
 import ./finishing { DeleteButton, PublishButton }
 import ./parts_panel { PartsPanel }
 import ./tools { Tools, commands, run_shortcut }
-import ./verdict { Prospects, StopReport }
+import ./verdict { Prospects, StopReport, TwinReport, twin_among }
 
 view WorkbenchScreen(id: Text) at "/drafts/{id}" in Shell {
   live draft = await Server.drafts.one(id)
@@ -33,6 +33,7 @@ view Workbench(draft: ShownDraft, rivals: List<Standing>?) {
   live trace = @run.trace(@machine)
   live gaps = if @run.stop is none { scoring.gaps(@trace, @challenge.target) } else { [] }
   live miss = if @run.stop is none { some(scoring.miss_of(@gaps)) } else { none }
+  live twin = if rivals is some(known) { twin_among(known, @machine) } else { none }
   live turning = crank(stop_angle: @run.stop?.angle, starts_turning: false)
   live pose = @run.pose_at(@turning.angle)
   var shows_gaps = false
@@ -87,6 +88,8 @@ view Workbench(draft: ShownDraft, rivals: List<Standing>?) {
             <p class="alert warning verdict">
               "The contest has closed. You can go on tinkering, but you can't publish."
             </p>
+          } else if @twin is some(twin) {
+            <TwinReport twin={twin}/>
           } else if @miss is some(miss) and rivals is some(known) {
             bars = @machine.bar_count()
             <Prospects

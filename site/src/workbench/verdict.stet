@@ -3,6 +3,8 @@ import ../../../src/standings { Standing }
 import /share/contest { Score }
 import /share/machine { Machine }
 import /share/motion { Stop }
+import /share/twins { are_twins }
+import ../designer { Designer }
 
 pub view StopReport(machine: Machine, stop: Stop) {
   live joint = machine.joints[stop.joint]
@@ -16,6 +18,22 @@ pub view StopReport(machine: Machine, stop: Stop) {
         :too_close => " {@anchors} come too close for its bars. Even them out, or move the points apart."
         :too_sudden => " Keep each joint's two points further apart."
       }
+    </span>
+  </p>
+}
+
+// If there are several, this is the first that was published, as it is in the server's refusal.
+pub fn twin_among(rivals: [Standing], machine: Machine) -> Standing? {
+  rivals.filter(it => are_twins(it.machine, machine)).min_by(it => it.number)
+}
+
+pub view TwinReport(twin: Standing) {
+  <p class="alert warning verdict">
+    <span>
+      <b>"It goes all the way round."</b>
+      " "
+      <Designer byline={twin.designer}/>
+      " has already entered this very machine, as “{twin.title}”. Change something first."
     </span>
   </p>
 }
