@@ -1,5 +1,6 @@
 #!/usr/bin/env python3
-"""Fills a contest with a chain of 100 copies, each of 25 bars, and reads it back after a restart."""
+"""Fills a contest with a chain of 100 copies, each of 25 bars, and reads it back after a restart.
+Then makes 50 drafts from the end of a chain of 1,000, and weighs their list."""
 import contextlib
 import http.client
 import json
@@ -26,6 +27,7 @@ class Client:
         assert reply.status == 200, (name, reply.status, body)
         if cookie := reply.getheader("set-cookie"):
             self.headers["cookie"] = cookie.split(";")[0]
+        self.reply_size = len(body)
         return json.loads(body)
 
 
@@ -82,6 +84,26 @@ def publish_chain(client):
     return contest, entry
 
 
+def lone_crank(number):
+    return {"pivots": [{"x": 200, "y": 150}], "crank": (20 + number) / 10, "joints": [], "pen": "crank"}
+
+
+def publish_long_chain(client):
+    """A player has at most 100 entries in a contest, so this takes ten."""
+    line = {"corners": [{"x": 140, "y": 180}, {"x": 260, "y": 180}], "is_loop": False}
+    challenge, entry = {"target": line, "bar_price": 0}, None
+    for i in range(1000):
+        if i % 100 == 0:
+            contest = client.call("contests/post", challenge=challenge, notice={"title": "Line"})
+        if entry is None:
+            draft = client.call("drafts/start", contest=contest, machine=lone_crank(i))
+        else:
+            draft = client.call("drafts/copy_entry", entry=entry, contest=contest)
+            client.call("drafts/save", id=draft, change={"was": lone_crank(i - 1), "now": lone_crank(i)})
+        entry = client.call("entries/publish", draft_id=draft, seen=lone_crank(i), title=f"Copy {i + 1}")
+    return contest, entry
+
+
 with tempfile.TemporaryDirectory() as folder:
     with signed_in_to_server(folder) as client:
         contest, last_entry = publish_chain(client)
@@ -95,3 +117,12 @@ for entry in ranking:
     assert abs(entry["miss"] - abs(int(entry["title"]) - 50)) <= 0.1, entry
     assert abs(entry["score"] - entry["miss"] - 250) < 1e-9, entry
 assert [credit["title"] for credit in credits] == [str(radius) for radius in range(12, 111)]
+
+with tempfile.TemporaryDirectory() as folder, signed_in_to_server(folder) as client:
+    contest, last_entry = publish_long_chain(client)
+    drafts = [client.call("drafts/copy_entry", entry=last_entry, contest=contest) for _ in range(50)]
+    listed = client.call("drafts/mine")
+    assert client.reply_size < 100_000, client.reply_size
+    assert len(listed) == 50 and all('"Copy 1000"' in json.dumps(draft) for draft in listed)
+    credits = client.call("drafts/one", id=drafts[0])["credits"]
+    assert [credit["title"] for credit in credits] == [f"Copy {i}" for i in range(1000, 0, -1)]
