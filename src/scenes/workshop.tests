@@ -1,8 +1,10 @@
 import test_tabs { css }
 import server/scenarios { wait }
+import /share/geometry { Mm }
 import /share/machine { compass, four_bar }
 import ../account { joined }
 import ../contests { new_host, post_square }
+import ../credits { improve }
 import ../drafts
 import ../entries { enter }
 import ../main { play }
@@ -31,6 +33,36 @@ test "the workshop has a player's own drafts and entries, and nobody else's" {
 
     tab.visit("/contests/{first}")
     expect tab.texts(css(".my-drafts a")) == ["Scores 6.44 with 1 bar"]
+  })
+}
+
+type ChainLength = Int where 2 <= it <= 9
+
+test "what a screen fetches for a draft doesn't grow with its chain, but the workbench has it all" (
+  length: ChainLength,
+) {
+  play(() => {
+    (hal, ann, bo, cy) = (new_host("hal"), joined("ann"), joined("bo"), joined("cy"))
+    (chained, contest) = (post_square(hal), post_square(hal))
+    _ = enter(ann, chained, compass(10), "Copy 1")
+    for i in 2..=length {
+      _ = improve(ann, i - 1, chained, compass(Mm.units(100 + i)), "Copy {i}")
+    }
+
+    _ = bo.send(Server.drafts.copy_entry(1, contest))
+    draft = cy.send(Server.drafts.copy_entry(length, contest))
+    for address in ["/workshop", "/contests/{contest}"] {
+      (short, long) = (bo.open_tab(address), cy.open_tab(address))
+      expect long.received_text().size == short.received_text().size
+    }
+
+    tab = cy.open_tab("/workshop")
+    expect tab.is_visible("Copied from Copy {length} by ann #1")
+    tab.visit("/drafts/{draft}")
+    chain = List.filled_by(length, i => "Copy {length - i} by ann #1")
+    expect tab.texts(css(".credits p")) == chain
+    tab.click("Publish")
+    expect tab.texts(css("dialog .credits p")) == chain
   })
 }
 
