@@ -55,6 +55,7 @@ The brief is silent on these. Each says what the app does today.
 - An entry can be copied to any contest. A draft for a closed contest can be worked on, but not published.
 - Resizing a whole machine rounds each measurement to a tenth. A flat plate on a bar stays flat, but a machine that only just went round may jam.
 - A draft is saved at each change, and publishing uses it up. If two tabs change it at once, the later one asks which to keep. A link waits for a save that's on its way, and isn't followed if that fails.
+- A list of drafts names only the entry that each was copied from. The workbench, the publishing dialog and the entry give the whole chain.
 - A player has at most 50 drafts, and 100 entries in each contest.
 - Names may repeat. A designer's number follows their name, as in "Ann #2", wherever an entry's designer is named and on the People screen. It's drawn as a badge, and the People screen says who hasn't published, so a name such as "Ann #2" can't pass for one. A designer's name is shown without the invisible characters that turn text round.
 - Hosts can invite players and disable them. Someone who is invited keeps the name that the host typed. A disabled designer's entries and credits stay.

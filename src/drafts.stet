@@ -6,33 +6,40 @@ import ../share/machine { Machine }
 import ./access
 import ./contests
 import ./contests { ShownContest }
-import ./credits { Credit, credits_for }
+import ./credits { Credit, credit, credits_for }
 import ./state { Draft, State }
 
 const max_drafts = 50
 
-pub data ShownDraft {
+pub data ShownDraft { key id: Text, contest: ShownContest, machine: Machine, credits: List<Credit> }
+
+// A chain of credits can be any length, so a list has only the entry that each was copied from.
+pub data ListedDraft {
   key id: Text,
   contest: ShownContest,
   machine: Machine,
-  credits: List<Credit>,
+  source: Credit?,
   edited: Moment,
 }
 
-fn shown(db: State, user: User, id: Str, draft: Draft, now: Moment) -> ShownDraft {
-  contest = contests.shown(db, user, draft.contest, now)
-  credits = credits_for(db, user, draft.source)
-  ShownDraft { id, contest, machine: draft.machine, credits, edited: draft.edited }
-}
-
 // Gives the most recently edited first.
-export query mine(user: User, db: State, now: Now) -> List<ShownDraft> {
-  drafts = access.own_drafts(db, user).map(((id, draft)) => shown(db, user, id, draft, now))
+export query mine(user: User, db: State, now: Now) -> List<ListedDraft> {
+  drafts = access.own_drafts(db, user).map(((id, draft)) => ListedDraft {
+    id,
+    contest: contests.shown(db, user, draft.contest, now),
+    machine: draft.machine,
+    source: draft.source.map(number => credit(db, user, number)),
+    edited: draft.edited,
+  })
+
   drafts.sorted_by(draft => draft.edited).reversed()
 }
 
 export query one(user: User, db: State, now: Now, id: Text) -> ShownDraft {
-  shown(db, user, id, access.own_draft(db, user, id), now)
+  draft = access.own_draft(db, user, id)
+  contest = contests.shown(db, user, draft.contest, now)
+  credits = credits_for(db, user, draft.source)
+  ShownDraft { id, contest, machine: draft.machine, credits }
 }
 
 // Returns the new draft's id.

@@ -4,7 +4,7 @@ import router
 import widgets/relative_time { RelativeTime }
 import widgets/tabs
 import ../../src/contests { ShownContest }
-import ../../src/drafts { ShownDraft }
+import ../../src/drafts { ListedDraft }
 import ../../src/entries
 import ../../src/standings { Standing }
 import ./contest_status { ContestStatus }
@@ -98,7 +98,7 @@ view Showcase(contest: ShownContest, leader: Standing?) {
   }
 }
 
-view MyDrafts(drafts: [ShownDraft]) {
+view MyDrafts(drafts: [ListedDraft]) {
   if not drafts.is_empty() {
     <div class="my-drafts">
       <h2>"Your drafts"</h2>

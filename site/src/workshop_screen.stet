@@ -1,6 +1,6 @@
 // A player's own drafts and entries.
 import widgets/relative_time { RelativeTime }
-import ../../src/drafts { ShownDraft }
+import ../../src/drafts { ListedDraft }
 import ../../src/entries
 import /share/motion
 import /share/scoring
@@ -53,13 +53,13 @@ view WorkshopScreen() at "/workshop" in Shell {
   </main>
 }
 
-view DraftCard(draft: ShownDraft) {
+view DraftCard(draft: ListedDraft) {
   <li class="tile">
     <Thumbnail target={draft.contest.challenge.target} machine={draft.machine}/>
     <div>
       <h3><a href="/drafts/{draft.id}">{draft.contest.notice.title}</a></h3>
       <p class="progress">{progress_of(draft)}</p>
-      if draft.credits.first() is some(source) {
+      if draft.source is some(source) {
         <p class="muted">"Copied from {source.title} by "<Designer byline={source.designer}/></p>
       }
       <p class="muted">"Edited " <RelativeTime at={draft.edited} is_past={true}/></p>
@@ -67,7 +67,7 @@ view DraftCard(draft: ShownDraft) {
   </li>
 }
 
-pub fn progress_of(draft: ShownDraft) -> Text {
+pub fn progress_of(draft: ListedDraft) -> Text {
   (challenge, bars) = (draft.contest.challenge, draft.machine.bar_count())
   run = motion.turn(draft.machine)
   if run.stop is some(stop) { return stop.message() }
