@@ -1,11 +1,7 @@
 # Notes
 
 ## Open questions
-The brief is silent on these. Each says what the app does today.
-- **How do closeness and bars weigh against each other?** A score is the average miss plus a price for each bar, which the host sets. A price of 0 ranks by closeness alone, with bars breaking ties.
-- **Can a rude entry be taken down?** No, since a published entry never changes. A host can only disable its designer's account.
-- **May a host enter their own contest?** Yes, like any player.
-- **What about an entry that was published before a brief jam in it could be found?** It keeps its score and its rank, since an entry never changes. Its drawing stops at the jam and reports it, and a copy of it has to be mended before it's published.
+- **Does a machine keep its old miss if its pen stays on the old lines, but those also have an edge that it never draws?** It doesn't. A pen that swings slowly along an arc and whips back is always near the old lines, yet one of those cuts across the arc. The line has to be the pen's, so the 0.05 mm is measured both ways.
 
 ## Rules that must always hold
 
@@ -48,10 +44,14 @@ The brief is silent on these. Each says what the app does today.
 - If the straight lines between the pen's places at whole degrees and the pen's real path are each within 0.05 mm of the other, those lines are what's drawn and scored. A machine that stops is drawn as far as the last whole degree before that.
 - If a joint's anchors are two pivots, or are joined by a bar, the three are a rigid plate, which may be flat.
 - The miss is the average distance from 200 evenly spaced points on each path to the other path, to a hundredth of a millimeter.
+- A score is the miss plus a price for each bar, which the host sets. A price of 0 ranks by closeness alone.
 - The lowest score wins. A tie goes to fewer bars, and then to the earlier entry.
 - A contest closes at its deadline, if it has one, or when its host closes it. Until then its title, brief and deadline can be edited. It's never deleted.
 - If a machine is already in the contest, the workbench names the first entry that has it, in place of a rank. Twins that an earlier release published stay.
 - Any other retyped machine is accepted, in another contest too, since two people can reach the same design. An entry with no credits says "It wasn't copied from another entry."
+- A host may enter their own contest, like any player.
+- No entry can be taken down, even a rude one. A host can only disable its designer's account.
+- An entry keeps the miss and the rank that an earlier release gave it, though it's drawn as its pen really goes. If it's now found to jam or to be too sudden, its drawing stops there and reports that. A copy of it is judged afresh.
 - An entry can be copied to any contest. A draft for a closed contest can be worked on, but not published.
 - Resizing a whole machine rounds each measurement to a tenth. A flat plate on a bar stays flat, but a machine that only just went round may jam.
 - A draft is saved at each change, and publishing uses it up. If two tabs change it at once, the later one asks which to keep. A link waits for a save that's on its way, and isn't followed if that fails.
