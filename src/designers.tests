@@ -1,8 +1,13 @@
+import calls { Seen }
+import tasks
 import server/scenarios { TestClient, kill, start }
+import ../share/geometry { Mm }
 import ../share/machine { compass }
-import ./account { signed_in }
+import ./account { joined, signed_in }
+import ./contests { post_square }
+import ./drafts
 import ./entries { enter }
-import ./main { play_on }
+import ./main { play, play_on }
 
 // The release before designers had numbers saved this. Ann, Bo and Cy joined in that order. Then Cy
 // published Rocker in contest 2, Bo Whip and Cy Honest in contest 1, and Bo Twin in contest 2. Whip
@@ -27,5 +32,23 @@ test "entries from an earlier release keep their misses and order, and count tow
     expect ranking(ann, 1) == ["Whip by bo #2: 10.16", "Honest by cy #1: 26.49"]
     expect ranking(ann, 2)
       == ["Snug by ann #3: 6.19", "Rocker by cy #1: 32.22", "Twin by bo #2: 32.22"]
+  })
+}
+
+test "namesakes who first publish at the same time are numbered in their entries' order"
+    with scenarios {
+  play(() => {
+    simulate(only: [], () => {
+      contest = post_square(signed_in("admin"))
+      players = ["ann", "bo", "cy"].map(name => joined(name, alias: "Ann"))
+      machines = List.filled_by(3, i => compass(Mm.units(100 + i)))
+      ids = List.filled_by(3, i => players[i].send(Server.drafts.start(contest, machines[i])))
+      _ = tasks.map_index(3, i => {
+        players[i].post_call(Server.entries.publish(ids[i], Seen.of(machines[i]), "Circle"))
+      })
+
+      entries = players[0].send(Server.entries.ranking(contest)).sorted_by(it => it.number)
+      expect entries.map(it => it.designer) == ["Ann #1", "Ann #2", "Ann #3"]
+    })
   })
 }
