@@ -1,7 +1,7 @@
 # Notes
 
 ## Open questions
-- **Does a machine keep its old miss if its pen stays on the old lines, but those also have an edge that it never draws?** It doesn't. A pen that swings slowly along an arc and whips back is always near the old lines, yet one of those cuts across the arc. The line has to be the pen's, so the 0.05 mm is measured both ways.
+None.
 
 ## Rules that must always hold
 
@@ -17,19 +17,21 @@
 - Bars keep their lengths.
 - A joint never flips to its mirror position.
 - The line that's drawn and scored is the one that the pen draws. It's within 0.1 mm of where the pen really goes, and leaves none of that out.
+- All that the pen draws while it's down is scored, and nothing else is.
 - A machine that can't go on stops, and the jam is reported with its angle and its joint.
 - Whatever is called a jam is a real one, with its angle and joint. The only other reason to stop a machine is that it's too sudden to follow.
 
 ### Contests and entries
 - A contest's target and its price for a bar never change.
+- Whether a contest lets the pen lift never changes, and one that doesn't has no entry that lifts it.
 - A contest that has closed takes no more entries, and never opens again, even if the server's clock is set back.
-- A machine that jams, or is too sudden to follow, can't be published.
-- A contest doesn't take a machine that it already has. Two are the same if they match number for number once pivots that hold no bar are left out, whichever of a joint's two bars is written first, with its side turned to match.
+- A published machine goes all the way round, whether its pen is up or down. One that jams, or is too sudden to follow, can't be published.
+- A contest doesn't take a machine that it already has. Two are the same if they match number for number once pivots that hold no bar are left out, whichever of a joint's two bars is written first, with its side turned to match. Machines that differ only in their stroke aren't the same.
 - An entry's score is worked out by the server, from the machine itself.
 - Nobody ranks above an entry that is at least as close and has fewer bars.
 - A published entry is never changed or removed.
 - A draft stays in the contest that it was started for, and is published there.
-- A copy starts with the machine of the entry that it credits.
+- A copy starts with the machine of the entry that it credits, stroke included, in any contest.
 - Every copy credits the whole chain of earlier designers, and its owner can't drop the credit.
 - Once someone has published, their name is never changed or removed, by them or by anyone else.
 - Two different designers never look the same in a ranking or a credit. Each has a number, from 1, in the order of their first published entry across all contests, and it never changes.
@@ -39,9 +41,13 @@
 - A target has 2 to 60 points, and is either open or a loop. A click on the board adds a point, to the nearest 5 mm.
 - A machine has up to 6 pivots and 12 joints, and a bar is 2 to 300 mm long. The crank is one bar, and each joint is two. Bars may cross.
 - The crank turns about the first pivot, counterclockwise from the right. The pen is on its tip or on a joint.
+- The pen is down all the way round, as it is in a new design, or for one stroke. That runs counterclockwise from one whole degree to a different one, both from 0 to 359, through 0° if need be and with both ends included. Nothing joins its ends, and lifting costs no bars.
+- A host chooses whether the pen may lift as they post a contest. The box starts unticked. The ready-made straight line ticks it, and swapping that line for another shape unticks it. Contests, entries and drafts from before the pen could lift keep it down.
 - A joint jams if its bars can't meet, if it comes within 0.5 mm of the line through its two anchors, or if those come within 0.5 mm of each other. A jam between two steps is reported at the later one, and the machine is drawn where it's stuck. If several joints jam within one step, one of them is named.
 - Between two steps, the crank looks closer wherever a joint is near a limit or whips round. It also looks closer wherever the pen's path bends. A machine that needs over 1,500 looks for jams in a turn, or over 10,000 for its pen, is too sudden to follow. It's stopped, with a report such as "J9 moves too suddenly to follow at 141°", which never calls that a jam.
-- If the straight lines between the pen's places at whole degrees and the pen's real path are each within 0.05 mm of the other, those lines are what's drawn and scored. A machine that stops is drawn as far as the last whole degree before that.
+- If the straight lines between the pen's places at whole degrees and the pen's real path are each within 0.05 mm of the other, those lines are what's drawn and scored. That's measured both ways, and over the stroke alone. A machine that stops is drawn as far as the last whole degree before that.
+- The workbench marks the angle of a stop on the crank's circle, and its report can turn the crank there.
+- On the workbench, an entry and a contest's leader, the way that a lifted pen goes is faint and is named in the legend, and the pen looks lifted there. Thumbnails and "Show the gaps" use only the stroke.
 - If a joint's anchors are two pivots, or are joined by a bar, the three are a rigid plate, which may be flat.
 - The miss is the average distance from 200 evenly spaced points on each path to the other path, to a hundredth of a millimeter.
 - A score is the miss plus a price for each bar, which the host sets. A price of 0 ranks by closeness alone.
@@ -53,6 +59,10 @@
 - No entry can be taken down, even a rude one. A host can only disable its designer's account.
 - An entry keeps the miss and the rank that an earlier release gave it, though it's drawn as its pen really goes. If it's now found to jam or to be too sudden, its drawing stops there and reports that. A copy of it is judged afresh.
 - An entry can be copied to any contest. A draft for a closed contest can be worked on, but not published.
+- Where the pen has to stay down, the workbench doesn't offer to lift it. A copy that lifts it can be worked on, but has no score or rank and can't be published. The workbench and the lists of drafts say why, and one button puts the pen down all the way round, keeping the credits.
+- A stroke's angles are typed, or its ends are dragged along the pen's path. An angle that's typed while the other is blank or the same isn't saved, and waits in its field for the other. If a point lies on an end, the point is dragged by its pin and the end by the ring around that.
+- "Trim to the target" is for an open target, where the pen may lift. It finds the whole degree at which the pen is nearest to each end of the target, the lower one in a tie. Of the two strokes between those it takes the one with the lower miss, or in a tie the one that starts lower. If that's no better than the present miss, or the angles are equal, or the machine stops, it changes nothing and says why.
+- Turn, Mirror, Enlarge and Shrink work about the middle of the box around the stroke, and keep the same piece of the curve drawn, so Turn and Mirror change its angles.
 - Resizing a whole machine rounds each measurement to a tenth. A flat plate on a bar stays flat, but a machine that only just went round may jam.
 - A draft is saved at each change, and publishing uses it up. If two tabs change it at once, the later one asks which to keep. A link waits for a save that's on its way, and isn't followed if that fails.
 - A list of drafts names only the entry that each was copied from. The workbench, the publishing dialog and the entry give the whole chain.
