@@ -12,7 +12,7 @@ pub type Score = Decimal(2)
 pub type BarPrice = Score where 0 <= it <= 10, "Enter a price from 0 to 10."
 
 // What entries are judged by. Their scores depend on it, so it never changes.
-pub data Challenge { target: Target, bar_price: BarPrice }
+pub data Challenge { target: Target, bar_price: BarPrice, pen_may_lift: Bool = false }
 
 // What a host may edit. A contest with no deadline is open until they close it.
 pub data Notice { title: Title, brief: Remarks = "", deadline: Moment? = none }

@@ -45,6 +45,16 @@ pub fn lambda() -> Machine {
   machine
 }
 
+// A smaller lambda, whose straight half lies along the ready-made line.
+pub fn fitted_lambda() -> Machine {
+  Machine {
+    pivots: [Spot { x: 140, y: 60 }, Spot { x: 200, y: 60 }],
+    crank: 30,
+    joints: [joint(:crank, 75, :pivot(1), 75), joint(:crank, 150, :joint(0), 75)],
+    pen: :joint(1),
+  }
+}
+
 // The crank's tip just misses P2, so J1 swings nearly half a turn about it between 0° and 1°.
 pub fn near_miss() -> Machine {
   Machine {

@@ -1,6 +1,6 @@
 import random
 import ./geometry { Spot }
-import ./machine { compass, four_bar, joint, lambda }
+import ./machine { compass, fitted_lambda, four_bar, joint, lambda }
 import ./model
 import ./samples
 import ./target { ready_made_line, square }
@@ -71,14 +71,7 @@ test "lopsided drawings miss a zigzag by what they always have" {
 }
 
 test "a machine whose pen keeps close to the lines between its steps misses by what it always has" {
-  machine = Machine {
-    pivots: [Spot { x: 140, y: 60 }, Spot { x: 200, y: 60 }],
-    crank: 30,
-    joints: [joint(:crank, 75, :pivot(1), 75), joint(:crank, 150, :joint(0), 75)],
-    pen: :joint(1),
-  }
-
-  expect judge(machine, ready_made_line) == some(5.5)
+  expect judge(fitted_lambda(), ready_made_line) == some(5.5)
 }
 
 // ## On random machines and targets

@@ -128,7 +128,7 @@ pub State is saved_state.Stored {
     proved require kept_hosts
 
     kept_challenges = tx.keeps_rule(
-      "a contest's target and price never change",
+      "a contest's target, its price and whether its pen may lift never change",
       rules.challenges_stay(before, after),
     )
     proved require kept_challenges

@@ -113,13 +113,15 @@ test "only a host posts a contest, in their own name" {
   expect broken_rule("ida", host, db => db.contests.put(2, contest_of("hal"))).contains("own name")
 }
 
-test "a contest's target and price never change" {
-  var cheaper = contest_of("hal"), opened = contest_of("hal")
+test "a contest's target, its price and whether its pen may lift never change" {
+  var cheaper = contest_of("hal"), opened = contest_of("hal"), freed = contest_of("hal")
   cheaper.challenge.bar_price = 0
   opened.challenge.target.is_loop = false
-  changed = each(cheaper, opened)
-  expect broken_rule("hal", host, db => db.contests.put(1, changed)).contains("never change")
-  expect broken_rule("hal", host, db => db.contests.remove(1)).contains("never change")
+  freed.challenge.pen_may_lift = true
+  changed = each(cheaper, opened, freed)
+  (who, role) = each(("hal", host), ("ida", Role.admin.rank()))
+  expect broken_rule(who, role, db => db.contests.put(1, changed)).contains("never change")
+  expect broken_rule(who, role, db => db.contests.remove(1)).contains("never change")
 }
 
 test "only its host or an admin changes a contest" {

@@ -7,7 +7,7 @@ import ../../src/contests { ShownContest }
 import ../../src/drafts { ListedDraft }
 import ../../src/entries
 import ../../src/standings { Standing }
-import ./contest_status { ContestStatus }
+import ./contest_status { ContestStatus, PenRule }
 import ./designer { Designer }
 import ./drawing/frame { Frame }
 import ./drawing/player { Player }
@@ -121,6 +121,7 @@ view Terms(contest: ShownContest) {
     <p>
       "A score is the average gap between the pen's path and the target, plus {contest.challenge.bar_price} for each bar. The lowest wins."
     </p>
+    <PenRule challenge={contest.challenge}/>
     <details>
       <summary>"The target's {@corners.size} points"</summary>
       <ol class="corners">

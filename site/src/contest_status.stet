@@ -1,6 +1,7 @@
 import locale
 import widgets/relative_time { RelativeTime }
 import ../../src/contests { ShownContest }
+import /share/contest { Challenge }
 
 // Says whether a contest is open, and until when.
 pub view ContestStatus(contest: ShownContest) {
@@ -11,4 +12,14 @@ pub view ContestStatus(contest: ShownContest) {
       some(deadline) => "Closed {locale.date_time(deadline)}"
     }
   </span>
+}
+
+pub view PenRule(challenge: Challenge, ...p) {
+  <p ...>
+    if challenge.pen_may_lift {
+      "In this contest, the pen may lift for part of the turn."
+    } else {
+      "In this contest, the pen stays down all the way round."
+    }
+  </p>
 }

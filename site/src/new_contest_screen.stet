@@ -27,11 +27,18 @@ view NewContestScreen() at "/post" in Shell {
 view NewContestForm() {
   var typed = ""
   var is_loop = true
+  var pen_may_lift = false
+
+  // The straight line's tick goes when the line does, but a host's own tick stays.
+  fn start_from(shape: Shape) {
+    if shape is :line or @typed == Shape.line.text() { @pen_may_lift = shape is :line }
+    (@typed, @is_loop) = (shape.text(), shape.is_loop)
+  }
 
   fn post(title: Title, brief: Remarks, points: Text, bar_price: BarPrice, deadline: Moment?) {
     target = Target { corners: read_corners(points), is_loop: @is_loop }
-    number =
-      await Server.contests.post(Challenge { target, bar_price }, Notice { title, brief, deadline })
+    challenge = Challenge { target, bar_price, pen_may_lift: @pen_may_lift }
+    number = await Server.contests.post(challenge, Notice { title, brief, deadline })
     router.push("/contests/{number}")
   }
 
@@ -42,13 +49,7 @@ view NewContestForm() {
       <div class="row" role="group" aria-label="Ready-made shapes">
         <span class="muted">"Start from"</span>
         for shape in Shape.all {
-          <button
-            type="button"
-            class="small"
-            on.click={(@typed, @is_loop) = (shape.text(), shape.is_loop)}
-          >
-            {shape.label}
-          </button>
+          <button type="button" class="small" on.click={start_from(shape)}>{shape.label}</button>
         }
       </div>
     </div>
@@ -73,12 +74,16 @@ view NewContestForm() {
         <input type="checkbox" checked={edit @is_loop}/> "Join the last point to the first"
       </label>
       <div>
+        <label><input type="checkbox" checked={edit @pen_may_lift}/> "The pen may lift"</label>
+        <small class="muted">"Designers can then leave part of the turn undrawn and unscored."</small>
+      </div>
+      <div>
         <Field label="Price of a bar" name="bar_price" inputmode="decimal" value="0.10" required/>
         <small class="muted">"Each bar adds this many millimeters to an entry's score."</small>
       </div>
       <Field label="Deadline, if any" name="deadline" type="datetime-local"/>
       <footer>
-        <p class="muted">"The points and the price can't be changed afterward."</p>
+        <p class="muted">"The points, the price and whether the pen may lift can't be changed afterward."</p>
         <button class="primary">"Post contest"</button>
       </footer>
     </div>

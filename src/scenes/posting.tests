@@ -36,6 +36,8 @@ test "a host types a target, is told of each mistake, and posts it" {
     posted = hal.send(Server.contests.one(1))
     expect posted.challenge.target.corners == [Spot { x: 100, y: 100 }, Spot { x: 200, y: 120.5 }]
     expect not posted.challenge.target.is_loop and posted.challenge.bar_price == 0.5
+    expect not posted.challenge.pen_may_lift
+    expect tab.is_visible("In this contest, the pen stays down all the way round.")
     expect posted.notice.deadline == time.parse("2027-04-01T12:00:00Z")
   })
 }
@@ -49,6 +51,30 @@ test "a host starts from a shape, and adds a point by clicking on the board" {
     tab.pointer_up()
     expect tab.value("Points") == "140, 180\n260, 180\n300.0, 90.0"
     expect not tab.is_checked("Join the last point to the first")
+  })
+}
+
+test "the straight line lets the pen lift, and the contest says so" {
+  play(() => {
+    hal = new_host("hal")
+    tab = hal.open_tab("/post")
+    expect not tab.is_checked("The pen may lift")
+    tab.click("Straight line")
+    expect tab.is_checked("The pen may lift")
+    tab.type("Title", "Line")
+    tab.click("Post contest")
+    expect tab.is_visible("In this contest, the pen may lift for part of the turn.")
+    expect hal.send(Server.contests.one(1)).challenge.pen_may_lift
+  })
+}
+
+test "another shape takes away the straight line's tick, but not the host's own" {
+  play(() => {
+    tab = new_host("hal").open_tab("/post")
+    for button in ["Straight line", "Heart"] { tab.click(button) }
+    expect not tab.is_checked("The pen may lift")
+    for button in ["The pen may lift", "Square"] { tab.click(button) }
+    expect tab.is_checked("The pen may lift")
   })
 }
 
