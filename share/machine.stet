@@ -39,8 +39,20 @@ pub fn Joint.hangs_from(self, node: Node) -> Bool {
   @first.anchor == node or @second.anchor == node
 }
 
-// The crank turns about the first pivot.
-pub data Machine { pivots: List<Spot>, crank: Length, joints: List<Joint>, pen: Node }
+pub type Angle = Int where 0 <= it <= 359, "An angle has to be a whole number from 0 to 359."
+
+// The part of a turn that the pen is down for. It runs counterclockwise, through 0° if need be, and
+// includes both ends.
+pub data Stroke { from: Angle, to: Angle } where from != to, "The two angles have to be different."
+
+// The crank turns about the first pivot. With no stroke, the pen is down all the way round.
+pub data Machine {
+  pivots: List<Spot>,
+  crank: Length,
+  joints: List<Joint>,
+  pen: Node,
+  stroke: Stroke? = none,
+}
   where 1 <= pivots.size <= max_pivots and joints.size <= max_joints,
     "A machine has from 1 to 6 pivots, and up to 12 joints.",
     hang_in_order(joints, pivots.size), "Each joint has to hang from earlier points.",

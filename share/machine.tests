@@ -14,6 +14,10 @@ pub fn joint(
   }
 }
 
+pub fn stroked(machine: Machine, from: Angle, to: Angle) -> Machine {
+  Machine { ..machine, stroke: Stroke { from, to } }
+}
+
 // A lone crank, which draws a circle about the middle of the board.
 pub fn compass(radius: Length) -> Machine {
   Machine { pivots: [Spot { x: 200, y: 150 }], crank: radius, joints: [], pen: :crank }

@@ -107,15 +107,30 @@ fn pen_at(machine: Machine, degrees: F64) -> Point {
   find(machine, places_at(machine, degrees, clearance: 0.49), machine.pen)
 }
 
-// Where the pen is at each whole degree, for a machine that goes round.
-pub fn whole_degrees(machine: Machine) -> List<Point> {
-  List.filled_by(361, angle => pen_at(machine, F64(angle)))
+// The angles at which the pen comes down and goes up. The crank just keeps turning past 360°.
+pub fn down_and_up(machine: Machine) -> (Int, Int) {
+  stroke = machine.stroke else return (0, 360)
+  var last: Int = stroke.from
+  while last % 360 != stroke.to { last += 1 }
+  (stroke.from, last)
 }
 
-// Where the pen really goes, as far as the angle `last`. No step is over a twentieth of a degree,
+// Where the pen is at each whole degree that it's down for, in a machine that goes round.
+pub fn whole_degrees(machine: Machine) -> List<Point> {
+  (first, last) = down_and_up(machine)
+  List.filled_by(last - first + 1, step => pen_at(machine, F64(first + step)))
+}
+
+// What the pen really draws, in a machine that goes round.
+pub fn pen_path(machine: Machine) -> List<Point> {
+  (first, last) = down_and_up(machine)
+  pen_way(machine, first, last)
+}
+
+// Where the pen really goes from one angle to a later one. No step is over a twentieth of a degree,
 // or moves the pen by over 0.1 mm or another point by over 0.4 mm.
-pub fn pen_path(machine: Machine, last: Int = 360) -> List<Point> {
-  var degrees = 0.0, step = 0.05, places = places_at(machine, 0.0, clearance: 0.49)
+pub fn pen_way(machine: Machine, first: Int, last: Int) -> List<Point> {
+  var degrees = F64(first), step = 0.05, places = places_at(machine, F64(first), clearance: 0.49)
   var path: List<Point> = [find(machine, places, machine.pen)]
   while degrees < F64(last) {
     further = min(degrees + step, F64(last))

@@ -179,12 +179,27 @@ pub fn Run.pose_at(self, angle: Int) -> Pose {
   @poses.get(angle) else (@stop?.pose else panic("only a stop cuts a run short"))
 }
 
-// The line that the pen has drawn. It ends where it began, unless the machine stops.
+// The line that the pen draws while it's down. Nothing joins the ends of a stroke.
 pub fn Run.trace(self, machine: Machine) -> List<Point> {
-  claim joins_pen_places(machine, @poses, result) or joins_pen_places(machine, @followed, result)
+  stroke = machine.stroke else return line_through(machine, @poses, @followed)
+  @line_between(machine, stroke.from, stroke.to)
+}
 
-  steps = @poses.map(pose => place_of(machine, pose, machine.pen))
-  path = @followed.map(pose => place_of(machine, pose, machine.pen))
+fn Run.line_between(self, machine: Machine, from: Int, to: Int) -> List<Point> {
+  line_through(machine, passed(@poses, from, to), passed(@followed, from, to))
+}
+
+// The poses that the crank passes on its way from one angle to another, in that order.
+fn passed(poses: [Pose], from: Int, to: Int) -> List<Pose> {
+  if from <= to { return poses.filter(it => F64(from) <= it.angle <= F64(to)) }
+  poses.filter(it => F64(from) <= it.angle) + poses.filter(it => it.angle <= F64(to))
+}
+
+fn line_through(machine: Machine, poses: [Pose], followed: [Pose]) -> List<Point> {
+  claim joins_pen_places(machine, poses, result) or joins_pen_places(machine, followed, result)
+
+  steps = poses.map(pose => place_of(machine, pose, machine.pen))
+  path = followed.map(pose => place_of(machine, pose, machine.pen))
 
   // The steps alone will do if they make the same drawing. More corners would move the miss a
   // little, and entries that were judged by their steps have saved theirs.

@@ -1,7 +1,7 @@
 // Random machines and targets, of every size that someone may enter.
 import random { Rng }
 import ./geometry { Mm, Point, Spot }
-import ./machine { Joint, Length, Machine, Node, Side, joint }
+import ./machine { Joint, Length, Machine, Node, Side, joint, stroked }
 import ./model
 import ./target { Corners, Target }
 
@@ -89,6 +89,15 @@ pub fn whipping_machine(edit rng: Rng, degrees: F64) -> Machine {
   }
 
   machine
+}
+
+// The same machine, with its pen down for a stroke that's often tiny, nearly whole or ends near
+// `degrees` or 0°.
+pub fn with_any_stroke(edit rng: Rng, machine: Machine, degrees: Int = 0) -> Machine {
+  end = rng.choice([0, degrees, degrees + 1, rng.below(360), rng.below(360)]) else never
+  length = rng.choice([1, 2, 359, 1 + rng.below(359), 1 + rng.below(359)]) else never
+  from = if rng.chance(0.5) { end } else { end - length }
+  stroked(machine, from.floor_mod(360), (from + length).floor_mod(360))
 }
 
 // The same machine, with some joints' bars written the other way round, and often a spare pivot.

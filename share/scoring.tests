@@ -1,9 +1,9 @@
 import random
 import ./geometry { Spot }
-import ./machine { compass, fitted_lambda, four_bar, joint, lambda }
+import ./machine { compass, fitted_lambda, four_bar, joint, lambda, near_miss, stroked }
 import ./model
 import ./samples
-import ./target { ready_made_line, square }
+import ./target { false_edge, ready_made_line, square, upright }
 
 fn line(from_x: F64, to_x: F64, y: F64) -> List<Point> {
   [Point { x: from_x, y }, Point { x: to_x, y }]
@@ -74,6 +74,19 @@ test "a machine whose pen keeps close to the lines between its steps misses by w
   expect judge(fitted_lambda(), ready_made_line) == some(5.5)
 }
 
+test "only the stroke is scored, and it matters which way round it runs" {
+  expect judge(stroked(fitted_lambda(), 90, 270), ready_made_line) == some(0.15)
+  expect judge(stroked(fitted_lambda(), 270, 90), ready_made_line) == some(18.89)
+  expect judge(stroked(compass(50), 300, 60), upright) == some(8.02)
+  expect judge(stroked(compass(50), 60, 300), upright) == some(51.97)
+}
+
+test "a stroke isn't scored as a straight line between its ends" {
+  machine = stroked(near_miss(), 0, 1)
+  expect judge(machine, false_edge) is some(miss) and 28.72 <= miss <= 28.92
+  expect miss_of(gaps(model.whole_degrees(machine), false_edge)) == 0.13
+}
+
 // ## On random machines and targets
 
 // Whether `miss` is `exact`, to the nearest hundredth.
@@ -90,6 +103,11 @@ test "the judge agrees with a plain model" (seed: u64) {
   }
 
   target = samples.any_target(edit rng)
+  check_judge(machine, target)
+  check_judge(samples.with_any_stroke(edit rng, machine), target)
+}
+
+fn check_judge(machine: Machine, target: Target) {
   miss = judge(machine, target) else return
   trace = motion.turn(machine).trace(machine)
   exact = model.miss(trace, target)

@@ -16,6 +16,15 @@ pub const ready_made_line = Target {
   is_loop: false,
 }
 
+// The right side of the square, which `compass(50)` touches at 0°.
+pub const upright = Target { corners: square.corners[1..3], is_loop: false }
+
+// The straight edge that `near_miss` seems to draw between 0° and 1°, and doesn't.
+pub const false_edge = Target {
+  corners: [Spot { x: 113, y: 209 }, Spot { x: 285, y: 213 }],
+  is_loop: false,
+}
+
 test "only a loop's path goes back to its first corner" {
   expect square.path().size == 5 and square.path()[4] == square.path()[0]
   expect Target { ..square, is_loop: false }.path().size == 4

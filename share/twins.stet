@@ -6,7 +6,7 @@ import ./machine { Bar, Machine, Node }
 // joint's bars is written first.
 pub fn are_twins(a: Machine, b: Machine) -> Bool {
   // The workbench asks this of every entry as a point is dragged, and most differ at a glance.
-  a.crank == b.crank and a.pen == b.pen and parts_of(a) == parts_of(b)
+  a.crank == b.crank and a.pen == b.pen and a.stroke == b.stroke and parts_of(a) == parts_of(b)
 }
 
 // Each joint is on the left for someone who looks from its first bar's anchor to its second's.

@@ -1,6 +1,6 @@
 import random
 import ./geometry { Mm }
-import ./machine { compass, four_bar, joint, lambda }
+import ./machine { compass, four_bar, joint, lambda, stroked }
 import ./samples
 
 test "a machine is its own twin, however it's written" (seed: u64) {
@@ -38,6 +38,18 @@ test "any change to a part that's in use makes another machine" (seed: u64) {
   }
 
   expect not are_twins(machine, samples.disguised(edit rng, changed))
+}
+
+test "machines that differ only in their stroke aren't twins" {
+  machine = stroked(lambda(), 90, 270)
+  expect are_twins(machine, machine)
+  other = each(
+    lambda(),
+    stroked(lambda(), 270, 90),
+    stroked(lambda(), 91, 270),
+    stroked(lambda(), 90, 269),
+  )
+  expect not are_twins(machine, other)
 }
 
 test "a spare joint, or pivots in another order, make another machine" {

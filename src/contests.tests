@@ -2,6 +2,7 @@ import server/scenarios { TestClient, anonymous, kill, move_clock, start, wait }
 import ../share/geometry { Mm }
 import ../share/machine { compass }
 import ../share/target
+import ../share/target { Target }
 import ./account { joined, signed_in }
 import ./entries { enter }
 import ./main { play }
@@ -16,6 +17,12 @@ pub fn new_host(name: Str) -> TestClient { invited(name, :host).0 }
 // Returns the contest's number.
 pub fn post_square(host: TestClient, title: Str = "Square", deadline: Moment? = none) -> Int {
   host.send(Server.contests.post(square, Notice { title, deadline }))
+}
+
+// The admin posts a contest where a bar costs 0.10. Returns its number.
+pub fn post_target(wanted: Target = target.ready_made_line, pen_may_lift: Bool = true) -> Int {
+  challenge = Challenge { target: wanted, bar_price: 0.1, pen_may_lift }
+  signed_in("admin").send(Server.contests.post(challenge, Notice { title: "Open" }))
 }
 
 test "a host posts contests, and players see the newest first" {

@@ -81,7 +81,7 @@ test "a caller who goes round the page can't save a machine that makes no sense"
     sound = """
       \{"contest":1,"machine":\{"pivots":[\{"x":"1","y":"1"}],"crank":"9","pen":"crank","joints":[\{
       "first":\{"anchor":"crank","length":"20"},"second":\{"anchor":\{"pivot":0},"length":"20"},
-      "side":"left"}]}}
+      "side":"left"}],"stroke":\{"from":0,"to":90}}}
       """
     expect ann.post("/_calls/drafts/start", sound).status() == 200
     for (part, spoiled, reason) in [
@@ -91,6 +91,10 @@ test "a caller who goes round the page can't save a machine that makes no sense"
       (`"pen":"crank"`, `"pen":{"joint":1}`, "The pen has to be"),
       (`"crank":"9"`, `"crank":"0"`, "from 2 to 300"),
       (`"x":"1"`, `"x":"401"`, "from 0 to 400"),
+      (`"from":0`, `"from":90`, "have to be different"),
+      (`"to":90`, `"to":360`, "from 0 to 359"),
+      (`"from":0`, `"from":-1`, "from 0 to 359"),
+      (`"from":0`, `"from":0.5`, "whole number"),
     ] {
       reply = ann.post("/_calls/drafts/start", sound.replace(part, spoiled))
       expect reply.status() == 400 and reply.contains(reason)

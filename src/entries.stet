@@ -75,6 +75,10 @@ export mutation publish(
     fail calls.invalid("This contest has closed, so it takes no more entries.")
   }
 
+  if not contest.challenge.allows(draft.machine) {
+    fail calls.invalid("This machine lifts its pen, which has to stay down in this contest.")
+  }
+
   check_room(db, user, draft.contest, draft.machine)
   if not db.names.has(tx.user_id) { panic("every account is given a name") }
   miss =

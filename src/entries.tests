@@ -1,14 +1,15 @@
 import calls { Edit }
 import random
 import tasks
-import server/scenarios { TestClient, wait }
+import server/scenarios { TestClient, kill, start, wait }
 import ../share/contest { Challenge, Notice, Score }
-import ../share/geometry { Mm }
-import ../share/machine { compass, four_bar, lambda }
+import ../share/geometry { Mm, Spot }
+import ../share/machine { compass, fitted_lambda, four_bar, lambda, stroked }
 import ../share/model
 import ../share/samples
 import ./account { joined }
-import ./contests { new_host, post_square }
+import ./contests { new_host, post_square, post_target }
+import ./credits { improve }
 import ./drafts
 import ./main { play }
 
@@ -97,6 +98,64 @@ test "a machine that jams is refused with its angle and joint, and stays a draft
     (contest, ann) = (post_square(new_host("hal")), joined("ann"))
     expect enter(ann, contest, four_bar(60, 50, 50, 80), "Stuck") fails e
       and e.message == "J1 jams at 90°. An entry has to go all the way round."
+    expect titles(ann, contest).is_empty() and ann.send(Server.drafts.mine()).size == 1
+  })
+}
+
+test "a machine that jams while its pen is up is refused" {
+  play(() => {
+    expect enter(
+      joined("ann"),
+      post_target(),
+      stroked(four_bar(30, 60, 60, 100), 0, 90),
+      "Stuck",
+    ) fails e and e.message == "J1 jams at 126°. An entry has to go all the way round."
+  })
+}
+
+test "a machine that lifts its pen for the way back beats a plain arc, after a restart too" {
+  play(() => {
+    (contest, ann) = (post_target(), joined("ann"))
+    arc = Machine {
+      ..four_bar(56, 170, 183, 100),
+      pivots: [Spot { x: 60, y: 100 }, Spot { x: 200, y: 0 }],
+    }
+
+    _ = enter(ann, contest, arc, "Arc")
+    _ = enter(ann, contest, stroked(fitted_lambda(), 90, 270), "Lambda")
+    if each(false, true) {
+      kill()
+      start([])
+    }
+
+    ranked = ann.send(Server.entries.ranking(contest))
+    expect ranked.map(it => "{it.title}: {it.miss}, {it.score}")
+      == ["Lambda: 0.15, 0.65", "Arc: 3.13, 3.43"]
+    expect ranked.map(it => it.machine) == [stroked(fitted_lambda(), 90, 270), arc]
+  })
+}
+
+test "a copy is a twin until its stroke is changed, and then credits its source" {
+  play(() => {
+    (contest, bo, hers) = (post_target(), joined("bo"), stroked(fitted_lambda(), 90, 270))
+    entry = enter(joined("ann"), contest, hers, "Lambda")
+    for twin in [copy hers, Machine { ..hers, pivots: hers.pivots + [Spot { x: 10, y: 10 }] }] {
+      expect improve(bo, entry, contest, twin, "Mine") fails e
+        and e.message.starts_with("ann #1 has already entered this very machine")
+    }
+
+    for (machine, miss) in [(stroked(hers, 90, 180), "7.61"), (fitted_lambda(), "5.50")] {
+      shown = bo.send(Server.entries.one(improve(bo, entry, contest, machine, "Mine")))
+      expect "{shown.standing.miss}" == miss and shown.credits.map(it => it.designer) == ["ann #1"]
+    }
+  })
+}
+
+test "where the pen stays down, a machine that lifts it is refused, and stays a draft" {
+  play(() => {
+    (contest, ann) = (post_target(pen_may_lift: false), joined("ann"))
+    expect enter(ann, contest, stroked(fitted_lambda(), 90, 270), "Lambda") fails e
+      and e.message == "This machine lifts its pen, which has to stay down in this contest."
     expect titles(ann, contest).is_empty() and ann.send(Server.drafts.mine()).size == 1
   })
 }

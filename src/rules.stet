@@ -140,6 +140,14 @@ pub fn truly_judged(before: State, after: State) -> Bool {
   })
 }
 
+pub fn pens_stay_down(before: State, after: State) -> Bool {
+  after.entries.all_changes(before.entries, (_, _, added) => {
+    entry = added else return true
+    contest = after.contests.get(entry.contest) else return false
+    entry.machine.stroke is none or contest.challenge.pen_may_lift
+  })
+}
+
 pub fn entries_are_new(before: State, after: State) -> Bool {
   after.entries.all_changes(before.entries, (_, _, added) => {
     entry = added else return true

@@ -200,6 +200,12 @@ pub State is saved_state.Stored {
     )
     proved require kept_scores
 
+    kept_pens = tx.keeps_rule(
+      "a contest where the pen stays down has no entry that lifts it",
+      rules.pens_stay_down(before, after),
+    )
+    proved require kept_pens
+
     kept_novelty = tx.keeps_rule(
       "a contest doesn't take a machine that it already has",
       rules.entries_are_new(before, after),

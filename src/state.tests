@@ -1,6 +1,6 @@
 // These tests break each rule in `State.rules` on purpose. The mutations never do, so nothing else
 // would notice if a rule were weakened or removed.
-import ../share/machine { compass, four_bar }
+import ../share/machine { compass, four_bar, stroked }
 import ../share/scoring
 import ./contests { square }
 
@@ -179,6 +179,17 @@ test "an entry goes all the way round, and has its true miss" {
   expect broken_rule("ann", db => add_entry(edit db, entry)).contains("true miss")
 }
 
+test "a contest where the pen stays down has no entry that lifts it" {
+  machine = stroked(compass(50), 0, 90)
+  lifting = Entry {
+    ..entry_of("ann"),
+    machine,
+    miss: scoring.judge(machine, square.target) else never,
+  }
+
+  expect broken_rule("ann", db => add_entry(edit db, lifting)).contains("stays down")
+}
+
 test "a contest doesn't take a machine that it already has" {
   var before = sample_state(), tx = saved_state.fake_tx("ann", Moment.epoch(), 0)
   spare = Machine { ..compass(50), pivots: compass(50).pivots + compass(50).pivots }
@@ -200,7 +211,11 @@ test "a copy starts with the machine of the entry that it credits" {
   changed = draft_of("ann", machine: compass(40))
   expect broken_rule("ann", db => db.drafts.put(key, draft_of("ann", contest: 8))) == ""
   expect broken_rule("ann", db => db.drafts.put(("ann", "a"), changed)) == ""
-  false_copy = each(copy changed, draft_of("ann", source: 2))
+  false_copy = each(
+    copy changed,
+    draft_of("ann", source: 2),
+    draft_of("ann", machine: stroked(compass(50), 0, 90)),
+  )
   expect broken_rule("ann", db => db.drafts.put(key, false_copy)).contains("a copy starts")
 }
 

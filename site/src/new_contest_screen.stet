@@ -75,7 +75,9 @@ view NewContestForm() {
       </label>
       <div>
         <label><input type="checkbox" checked={edit @pen_may_lift}/> "The pen may lift"</label>
-        <small class="muted">"Designers can then leave part of the turn undrawn and unscored."</small>
+        <small class="muted">
+          "Designers can then leave part of the turn undrawn and unscored."
+        </small>
       </div>
       <div>
         <Field label="Price of a bar" name="bar_price" inputmode="decimal" value="0.10" required/>
@@ -83,7 +85,9 @@ view NewContestForm() {
       </div>
       <Field label="Deadline, if any" name="deadline" type="datetime-local"/>
       <footer>
-        <p class="muted">"The points, the price and whether the pen may lift can't be changed afterward."</p>
+        <p class="muted">
+          "The points, the price and whether the pen may lift can't be changed afterward."
+        </p>
         <button class="primary">"Post contest"</button>
       </footer>
     </div>

@@ -74,8 +74,8 @@ pub fn remove(machine: Machine, removed: Node) -> Machine {
   if removed is :joint(index) { _ = joints.remove(index) }
   last: Node = if joints.is_empty() { :crank } else { :joint(joints.size - 1) }
   Machine {
+    ..machine,
     pivots,
-    crank: machine.crank,
     joints: joints.map(joint => Joint {
       first: Bar { ..joint.first, anchor: renumbered(joint.first.anchor, removed) },
       second: Bar { ..joint.second, anchor: renumbered(joint.second.anchor, removed) },

@@ -1,4 +1,4 @@
-import /share/machine { compass, four_bar, joint, lambda }
+import /share/machine { compass, four_bar, joint, lambda, stroked }
 
 fn pose_at(machine: Machine, angle: Int) -> Pose { copy motion.turn(machine).poses[angle] }
 
@@ -29,6 +29,11 @@ test "removing a point renumbers the later ones" {
   }
 
   expect remove(remove(padded, :pivot(1)), :joint(0)) == lambda()
+}
+
+test "adding and removing points leaves the stroke as it was" {
+  machine = stroked(lambda(), 90, 270)
+  expect remove(remove(add_pivot(add_joint(machine)), :pivot(2)), :joint(2)) == machine
 }
 
 test "a removed joint leaves the pen to the last one, or else to the crank" {
