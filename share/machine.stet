@@ -66,6 +66,12 @@ fn hang_in_order(joints: [Joint], pivot_count: Size) -> Bool {
   })
 }
 
+// 360° is the same place as 0°.
+pub fn Machine.is_pen_down_at(self, degrees: F64) -> Bool {
+  stroke = @stroke else return true
+  (degrees - F64(stroke.from)).floor_mod(360.0) <= F64((stroke.to - stroke.from).floor_mod(360))
+}
+
 // The crank counts as a bar. The board, which holds the pivots, doesn't.
 pub fn Machine.bar_count(self) -> Int { 1 + 2 * @joints.size }
 

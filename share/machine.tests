@@ -103,6 +103,20 @@ test "the crank is one bar, and each joint adds two" {
   expect compass(50).bar_count() == 1 and lambda().bar_count() == 5
 }
 
+test "the pen is down at both ends of its stroke, and 360° is 0°" {
+  angles = [0.0, 0.5, 60.0, 60.5, 299.5, 300.0, 359.5, 360.0]
+  expect angles.all(it => compass(50).is_pen_down_at(it))
+  (from, to, expected) = each(
+    (300, 60, "0 0.5 60 300 359.5 360"),
+    (60, 300, "60 60.5 299.5 300"),
+    (0, 60, "0 0.5 60 360"),
+    (300, 0, "0 300 359.5 360"),
+  )
+  machine = stroked(compass(50), from, to)
+  expect angles.filter(it => machine.is_pen_down_at(it))
+    == expected.words().list().map(it => it.to_float() else never)
+}
+
 test "points are named in order" {
   expect lambda().nodes().map(node => node.label()) == ["P1", "P2", "C", "J1", "J2"]
   expect lambda().nodes_before(1).map(node => node.label()) == ["P1", "P2", "C", "J1"]

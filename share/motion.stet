@@ -181,8 +181,33 @@ pub fn Run.pose_at(self, angle: Int) -> Pose {
 
 // The line that the pen draws while it's down. Nothing joins the ends of a stroke.
 pub fn Run.trace(self, machine: Machine) -> List<Point> {
-  stroke = machine.stroke else return line_through(machine, @poses, @followed)
+  // A stop can leave a stroke in two pieces, which `drawn` keeps apart.
+  require @stop is none or machine.stroke is none
+
+  stroke = machine.stroke else return @whole_way(machine)
   @line_between(machine, stroke.from, stroke.to)
+}
+
+// The trace, or the pieces of it that the pen draws before the machine stops.
+pub fn Run.drawn(self, machine: Machine) -> List<List<Point>> {
+  stroke = machine.stroke else return [@trace(machine)]
+  @lines_between(machine, stroke.from, stroke.to)
+}
+
+// The rest of the pen's way.
+pub fn Run.lifted(self, machine: Machine) -> List<List<Point>> {
+  stroke = machine.stroke else return []
+  @lines_between(machine, stroke.to, stroke.from)
+}
+
+// Everywhere that the pen goes, up or down. It ends where it began, unless the machine stops.
+pub fn Run.whole_way(self, machine: Machine) -> List<Point> {
+  line_through(machine, @poses, @followed)
+}
+
+fn Run.lines_between(self, machine: Machine, from: Int, to: Int) -> List<List<Point>> {
+  if from < to or @stop is none { return [@line_between(machine, from, to)] }
+  [@line_between(machine, 0, to), @line_between(machine, from, full_turn)]
 }
 
 fn Run.line_between(self, machine: Machine, from: Int, to: Int) -> List<Point> {

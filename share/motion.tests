@@ -401,3 +401,14 @@ test "the line of a stroke is all that the pen draws while it's down, and nothin
   if run.stop is not none { return }
   expect model.are_within(run.trace(machine), model.pen_path(machine), 0.092)
 }
+
+test "a stop leaves a gap in a stroke that passes 0°, and nothing joins the pieces" {
+  machine = stroked(four_bar(30, 60, 60, 100), 100, 20)
+  (run, steps) =
+    (turn(machine), List.filled_by(126, angle => model.last_place(machine, F64(angle))))
+  [early, late] = run.drawn(machine) else never
+  expect model.are_within(early, steps[..21], 0.05)
+    and model.are_within(late, model.pen_way(machine, 100, 125), 0.092)
+  [lifted] = run.lifted(machine) else never
+  expect model.are_within(lifted, steps[20..101], 0.05)
+}

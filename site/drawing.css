@@ -17,6 +17,7 @@
 .sheet .rulers { fill: #a9c3e6; font-size: 12px; pointer-events: none }
 .sheet .target { fill: none; stroke: var(--target); stroke-width: 2.5; stroke-dasharray: 6 7 }
 .sheet .trace { fill: none; stroke: var(--ink); stroke-width: 2.5 }
+.sheet .lifted-way { fill: none; stroke: var(--ink); stroke-width: 1.5; opacity: 0.4 }
 .sheet.thumbnail { background: radial-gradient(var(--board), var(--blueprint)) }
 .sheet .corner { fill: var(--chalk); font-size: 12px }
 .sheet .gaps { stroke: #ffffff73; stroke-width: 1 }
@@ -31,6 +32,7 @@
 .sheet .stuck .pin circle { stroke: var(--jam) }
 .sheet .pin circle { fill: var(--blueprint); stroke: var(--chalk); stroke-width: 2.5 }
 .sheet .pin.pen circle { fill: var(--ink) }
+.sheet .pin.pen.lifted circle { fill: var(--blueprint); stroke: var(--ink); stroke-dasharray: 3.4; filter: drop-shadow(3px 5px 1.5px #000a) }
 .sheet .pin .stand { fill: #6e8fbd; stroke: #a9c3e6; stroke-width: 2 }
 .sheet .pin text { fill: var(--chalk); stroke: var(--board); stroke-width: 4; paint-order: stroke; font-size: 14px; font-weight: 600 }
 @container (width < 32rem) {
@@ -46,4 +48,5 @@
 .legend > span::before { content: ""; display: inline-block; width: 1.5rem; margin-inline-end: 0.4rem; vertical-align: middle }
 .legend .key-target::before { border-top: 3px dashed light-dark(#3d86d6, var(--target)) }
 .legend .key-trace::before { border-top: 3px solid var(--ink) }
+.legend .key-lifted::before { border-top: 2px solid var(--ink); opacity: 0.45 }
 .legend label { margin-inline-start: auto; font-weight: 400 }

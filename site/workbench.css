@@ -31,7 +31,7 @@ main.workbench { padding-top: 1rem }
 
 .canvas { position: relative }
 .canvas .sheet { touch-action: none; cursor: move }
-.canvas .sheet :is(.pin circle, .trace) { cursor: grab }
+.canvas .sheet :is(.pin circle, .trace, .lifted-way) { cursor: grab }
 .canvas .pin circle:hover { stroke: var(--brass); stroke-width: 5 }
 .canvas.dragging .sheet, .canvas.dragging .sheet * { cursor: grabbing }
 .tools { position: absolute; top: 0.6rem; inset-inline-end: 0.6rem; display: flex; gap: 0.25rem }

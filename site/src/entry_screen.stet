@@ -69,7 +69,10 @@ view PartsList(machine: Machine) {
       <li>
         <b class="tag" class.pen={node == machine.pen}>{node.label()}</b>
         <span>
-          {describe(machine, node)} if node == machine.pen { ", with the pen" }
+          {describe(machine, node)} if node == machine.pen {
+            ", with the pen"
+            if machine.stroke is some(stroke) { " down from {stroke.from}° to {stroke.to}°" }
+          }
         </span>
       </li>
     }

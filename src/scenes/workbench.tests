@@ -3,8 +3,9 @@ import test_tabs { BrowserTab, css }
 import server/scenarios { TestClient, becomes_true, wait }
 import /share/geometry { Point, Spot }
 import /share/machine { Machine, compass, four_bar, joint, lambda, whip }
+import /share/target { Target, ready_made_line }
 import ../account { joined }
-import ../contests { new_host, post_square }
+import ../contests { new_host, post_square, post_target }
 import ../drafts
 import ../entries { enter }
 import ../main { play }
@@ -14,6 +15,13 @@ with scenarios, test_tabs
 // Returns Ann, and her tab with this machine on its workbench. The target is the square.
 pub fn open_workbench(machine: Machine) -> (TestClient, BrowserTab) {
   (contest, ann) = (post_square(new_host("hal")), joined("ann"))
+  tab = ann.open_tab("/drafts/{ann.send(Server.drafts.start(contest, machine))}")
+  (ann, tab)
+}
+
+// The same, in a contest on an open target.
+pub fn open_on_line(machine: Machine, target: Target = ready_made_line) -> (TestClient, BrowserTab) {
+  (contest, ann) = (post_target(target), joined("ann"))
   tab = ann.open_tab("/drafts/{ann.send(Server.drafts.start(contest, machine))}")
   (ann, tab)
 }

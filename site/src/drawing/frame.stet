@@ -31,7 +31,7 @@ pub fn Frame.around(points: [Point]) -> Frame {
 
 // Shows the target, and everywhere that the machine goes.
 pub fn Frame.fitting(machine: Machine, run: Run, target: Target) -> Frame {
-  var points = target.path() + machine.pivots.map(pivot => pivot.point()) + run.trace(machine)
+  var points = target.path() + machine.pivots.map(pivot => pivot.point()) + run.whole_way(machine)
   for pose in run.poses { points.extend(pose.joints + [pose.crank]) }
   if run.stop is some(stop) { points.extend(stop.pose.joints + [stop.pose.crank]) }
   Frame.around(points)

@@ -22,6 +22,7 @@ pub view Linkage(machine: Machine, pose: Pose, frame: Frame) {
       <Pin
         node={node}
         is_pen={node == machine.pen}
+        class.lifted={node == machine.pen and not machine.is_pen_down_at(pose.angle)}
         transform={frame.marker_at(place_of(machine, pose, node))}
       />
     }

@@ -7,11 +7,10 @@ import /share/target { Target }
 import ./crank { CrankControls, crank }
 import ./frame { Frame }
 import ./linkage { Linkage }
-import ./sheet { Gaps, Legend, Line, Sheet }
+import ./sheet { Gaps, Legend, Line, PenPath, Sheet }
 
 pub view Player(machine: Machine, target: Target, label: Str) {
   live run = motion.turn(machine)
-  live trace = @run.trace(machine)
   live path = target.path()
   live frame = Frame.fitting(machine, @run, target)
 
@@ -22,14 +21,14 @@ pub view Player(machine: Machine, target: Target, label: Str) {
   <div class="stage">
     <Zoomable label={label}>
       <Sheet frame={@frame} role="img" aria-label={label}>
-        if @shows_gaps and @run.stop is none { <Gaps gaps={scoring.gaps(@trace, target)}/> }
+        if @shows_gaps and @run.stop is none { <Gaps gaps={scoring.gaps(@run.trace(machine), target)}/> }
         <Line class="target" points={@path}/>
-        <Line class="trace" points={@trace}/>
+        <PenPath machine={machine} run={@run}/>
         <Linkage machine={machine} pose={@run.pose_at(@turning.angle)} frame={@frame}/>
       </Sheet>
     </Zoomable>
     <CrankControls crank={@turning}/>
-    <Legend shows_gaps={edit @shows_gaps}/>
+    <Legend machine={machine} shows_gaps={edit @shows_gaps}/>
     if @run.stop is some(stop) {
       <p class="alert warning">
         "{stop.message()}. That wasn't found until after this entry was published, so it keeps its score."

@@ -2,6 +2,7 @@
 import /share/geometry { Point, board_height, board_width }
 import /share/machine { Machine }
 import /share/motion
+import /share/motion { Run }
 import /share/scoring { Gap }
 import /share/target { Target }
 import ./frame { Frame }
@@ -52,6 +53,15 @@ pub view Line(points: [Point], ...polyline) {
   <polyline points={points.map(coordinates).join(" ")} .../>
 }
 
+// What the pen draws, over the rest of its way, which is faint.
+pub view PenPath(machine: Machine, run: Run) {
+  live drawn = run.drawn(machine)
+  live lifted = run.lifted(machine)
+
+  for i, line in @lifted key i { <Line class="lifted-way" points={line}/> }
+  for i, line in @drawn key i { <Line class="trace" points={line}/> }
+}
+
 // A hair for each of the distances that the miss is the average of.
 pub view Gaps(gaps: [Gap]) {
   <path
@@ -62,26 +72,27 @@ pub view Gaps(gaps: [Gap]) {
 
 fn coordinates(point: Point) -> Text { "{point.x.to_fixed(2)},{point.y.to_fixed(2)}" }
 
-pub view Legend(edit shows_gaps: Bool) {
+pub view Legend(machine: Machine, edit shows_gaps: Bool) {
   <div class="legend">
     <span class="key-target">"Target"</span>
     <span class="key-trace">"Pen's path"</span>
+    if machine.stroke is not none { <span class="key-lifted">"Pen lifted"</span> }
     <label><input type="checkbox" role="switch" checked={edit @shows_gaps}/> "Show the gaps"</label>
   </div>
 }
 
 // A small picture of a target, with what a machine draws over it.
 pub view Thumbnail(target: Target, machine: read Machine? = none) {
-  live trace = if machine is some(it) { motion.turn(it).trace(it) } else { [] }
+  live drawn = if machine is some(it) { motion.turn(it).drawn(it) } else { [] }
 
   <svg
     class="sheet thumbnail"
-    viewBox={Frame.around(target.path() + @trace).view_box()}
+    viewBox={Frame.around(target.path() + @drawn.flatten()).view_box()}
     aria-hidden="true"
   >
     <g transform="scale(1 -1)">
       <Line class="target" points={target.path()}/>
-      <Line class="trace" points={@trace}/>
+      for i, line in @drawn key i { <Line class="trace" points={line}/> }
     </g>
   </svg>
 }

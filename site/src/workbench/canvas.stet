@@ -9,7 +9,7 @@ import /share/target { Target }
 import ../drawing/crank { crank }
 import ../drawing/frame { Frame, narrowest }
 import ../drawing/linkage { Linkage }
-import ../drawing/sheet { Gaps, Line, Sheet }
+import ../drawing/sheet { Gaps, Line, PenPath, Sheet }
 import ./editor { editor }
 import ./grip { Grip, grab }
 
@@ -27,7 +27,6 @@ pub view Canvas(
   var grip: Grip? = none
   var gripping_pointer = 0
   var held_angle = 0
-  live trace = run.trace(editor.machine)
 
   // A drag may pass through machines that jam. The crank stays put meanwhile, or what's held would
   // jump away from the pointer.
@@ -53,7 +52,7 @@ pub view Canvas(
     if event.button != 0 or @grip is not none { return }
     reach = (if event.touch { 26.0 } else { 14.0 }) * @frame.width / event.width
     found = if @pointers.count() == 0 {
-      grab(editor.machine, @pose, @trace, point_of(event), reach)
+      grab(editor.machine, @pose, run.whole_way(editor.machine), point_of(event), reach)
     } else {
       none
     }
@@ -112,7 +111,7 @@ pub view Canvas(
     >
       <Gaps gaps={gaps}/>
       <Line class="target" points={target.path()}/>
-      <Line class="trace" points={@trace}/>
+      <PenPath machine={editor.machine} run={run}/>
       <Linkage machine={editor.machine} pose={@pose} frame={@frame}/>
     </Sheet>
     <buttons.Buttons

@@ -30,8 +30,7 @@ view Workbench(draft: ShownDraft, rivals: List<Standing>?) {
   live machine = @editing.machine
   live challenge = draft.contest.challenge
   live run = motion.turn(@machine)
-  live trace = @run.trace(@machine)
-  live gaps = if @run.stop is none { scoring.gaps(@trace, @challenge.target) } else { [] }
+  live gaps = if @run.stop is none { scoring.gaps(@run.trace(@machine), @challenge.target) } else { [] }
   live miss = if @run.stop is none { some(scoring.miss_of(@gaps)) } else { none }
   live twin = if rivals is some(known) { twin_among(known, @machine) } else { none }
   live turning = crank(stop_angle: @run.stop?.angle, starts_turning: false)
@@ -77,7 +76,7 @@ view Workbench(draft: ShownDraft, rivals: List<Standing>?) {
           <Tools editor={@editing}/>
         </Canvas>
         <CrankControls crank={@turning}/>
-        <Legend shows_gaps={edit @shows_gaps}/>
+        <Legend machine={@machine} shows_gaps={edit @shows_gaps}/>
       </div>
       <div class="side-column">
         <div class="stack judgment" role="status">

@@ -65,7 +65,7 @@ const four_bar = Machine {
 }
 
 fn frame_of_drawing(machine: Machine) -> Frame {
-  trace = motion.turn(machine).trace(machine)
+  trace = motion.turn(machine).drawn(machine).flatten()
   Frame.around(if trace.is_empty() { [machine.pivots[0].point()] } else { trace })
 }
 
