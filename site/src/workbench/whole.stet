@@ -1,28 +1,41 @@
 // Changes to a whole machine, which move, turn or resize its drawing and keep the drawing's shape.
 import /share/geometry { Point, Spot, to_float, to_mm }
-import /share/machine { Bar, Joint, Length, Machine }
+import /share/machine { Bar, Joint, Length, Machine, Stroke }
 import /share/motion
 import /share/target { Target }
 import ../drawing/frame { Frame }
 import ./edits { with_joint }
 
-pub table Change | label: Str         | degrees: F64 | scale: F64 {
-  turn_left      | "Turn left by 5°"  | 5.0          | 1.0
-  turn_right     | "Turn right by 5°" | -5.0         | 1.0
-  enlarge        | "Enlarge by 5%"    | 0.0          | 1.05
-  shrink         | "Shrink by 5%"     | 0.0          | 0.95
-  mirror         | "Mirror"           | 0.0          | 1.0
+pub table Change | label: Str         | degrees: Int | scale: F64 {
+  turn_left      | "Turn left by 5°"  | 5            | 1.0
+  turn_right     | "Turn right by 5°" | -5           | 1.0
+  enlarge        | "Enlarge by 5%"    | 0            | 1.05
+  shrink         | "Shrink by 5%"     | 0            | 0.95
+  mirror         | "Mirror"           | 0            | 1.0
 }
 
 // The drawing's middle stays where it is. Like the other functions here, this returns none if a
 // pivot would leave the board, or a bar would be too long or too short.
 pub fn apply(machine: Machine, change: Change) -> Machine? {
   middle = frame_of_drawing(machine).center
-  if change is :mirror { return mirrored(machine, middle.x) }
+  restroked = Machine { ..machine, stroke: machine.stroke.map(it => same_piece(it, change)) }
+  if change is :mirror { return mirrored(restroked, middle.x) }
   with_pivots(
-    try resized(machine, change.scale),
-    point => swung(point, middle, change.degrees, change.scale),
+    try resized(restroked, change.scale),
+    point => swung(point, middle, F64(change.degrees), change.scale),
   )
+}
+
+// The stroke that draws the same piece of the curve after a change. A mirrored machine draws it
+// backward, so its ends swap.
+fn same_piece(stroke: Stroke, change: Change) -> Stroke {
+  (from, to) = if change is :mirror {
+    (180 - stroke.to, 180 - stroke.from)
+  } else {
+    (stroke.from + change.degrees, stroke.to + change.degrees)
+  }
+
+  Stroke { from: from.floor_mod(360), to: to.floor_mod(360) }
 }
 
 pub fn shifted(machine: Machine, dx: F64, dy: F64) -> Machine? {

@@ -1,6 +1,8 @@
 import random
 import /share/geometry { Mm, distance, leftward }
-import /share/machine { compass, Node, joint, lambda }
+import /share/machine { compass, Node, joint, lambda, stroked }
+import /share/model
+import /share/samples
 import /share/target { square }
 
 test "enlarging scales every bar, and the gap between the pivots" {
@@ -71,6 +73,37 @@ test "mirroring swaps the pivots' places and the joints' sides" {
 test "no change moves the drawing's middle far" (change: Change) {
   changed = apply(four_bar, change) else never
   expect distance(frame_of_drawing(changed).center, frame_of_drawing(four_bar).center) < 1.5
+}
+
+test "a change works about the middle of the stroke, and moves its angles to suit" {
+  machine = stroked(compass(50), 0, 90)
+  flipped = apply(machine, :mirror) else never
+  expect flipped == Machine { ..stroked(machine, 90, 180), pivots: [Spot { x: 250, y: 150 }] }
+  expect apply(flipped, :mirror) == machine
+  expect apply(machine, :turn_right)?.stroke == Stroke { from: 355, to: 85 }
+  expect apply(machine, :enlarge)
+    == Machine { ..machine, crank: 52.5, pivots: [Spot { x: 198.8, y: 148.8 }] }
+}
+
+test "with the pen down all the way round, a lone crank stays where it is" (change: Change) {
+  changed = apply(compass(50), change) else never
+  expect changed == Machine { ..compass(50), crank: changed.crank }
+}
+
+test "the same piece of the curve is drawn after any change" (seed: u64, change: Change) {
+  var rng = random.new(seed)
+  machine = samples.with_any_stroke(edit rng, four_bar)
+  (was, now) =
+    (model.whole_degrees(machine), model.whole_degrees(apply(machine, change) else never))
+  middle = Frame.around(was).center
+  wanted = if change is :mirror {
+    was.reversed().map(it => Point { x: 2.0 * middle.x - it.x, y: it.y })
+  } else {
+    was.map(it => swung(it, middle, F64(change.degrees), change.scale))
+  }
+
+  // Each measurement has been rounded to a tenth.
+  expect now.size == wanted.size and now.size.all_below(i => distance(now[i], wanted[i]) < 0.4)
 }
 
 test "a change that would break a limit isn't made" {
