@@ -29,6 +29,12 @@ main.workbench { padding-top: 1rem }
 .part-buttons { display: flex; justify-content: end; margin-top: 0.15rem }
 .part-buttons [aria-pressed=true] { background: var(--ink); color: var(--blueprint) }
 
+.stroke-panel { display: grid; gap: 0.5rem }
+.stroke-panel p { margin: 0 }
+.stroke-fields, .stroke-fields label { display: flex; align-items: center; gap: 0.5rem; white-space: nowrap }
+.stroke-fields label { flex: 0 1 6rem; gap: 0.2rem; min-width: 0; font-weight: 400 }
+.stroke-fields input { width: 100%; min-width: 0; font-variant-numeric: tabular-nums }
+
 .canvas { position: relative }
 .canvas .sheet { touch-action: none; cursor: move }
 .canvas .sheet :is(.pin circle, .trace, .lifted-way) { cursor: grab }

@@ -70,6 +70,11 @@ view DraftCard(draft: ListedDraft) {
 pub fn progress_of(draft: ListedDraft) -> Text {
   (challenge, bars) = (draft.contest.challenge, draft.machine.bar_count())
   run = motion.turn(draft.machine)
+  if not challenge.allows(draft.machine) {
+    lead: Text = if run.stop is some(stop) { "{stop.message()}, and" } else { "No score:" }
+    return "{lead} the pen has to stay down in this contest"
+  }
+
   if run.stop is some(stop) { return stop.message() }
   miss = scoring.miss_of(scoring.gaps(run.trace(draft.machine), challenge.target))
   "Scores {scoring.score_of(miss, bars, challenge.bar_price)} with {bars.with_noun("bar")}"

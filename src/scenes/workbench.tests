@@ -20,7 +20,10 @@ pub fn open_workbench(machine: Machine) -> (TestClient, BrowserTab) {
 }
 
 // The same, in a contest on an open target.
-pub fn open_on_line(machine: Machine, target: Target = ready_made_line) -> (TestClient, BrowserTab) {
+pub fn open_on_line(
+  machine: Machine,
+  target: Target = ready_made_line,
+) -> (TestClient, BrowserTab) {
   (contest, ann) = (post_target(target), joined("ann"))
   tab = ann.open_tab("/drafts/{ann.send(Server.drafts.start(contest, machine))}")
   (ann, tab)

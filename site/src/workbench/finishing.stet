@@ -10,12 +10,12 @@ import ../credit_list { CreditList }
 import ../layout { Field }
 import ./editor { editor }
 
-pub view PublishButton(draft: ShownDraft, editor: editor, is_stopped: Bool) {
+pub view PublishButton(draft: ShownDraft, editor: editor, has_score: Bool) {
   var is_asking = false
 
   <button
     class="primary"
-    disabled={is_stopped or not draft.contest.is_open}
+    disabled={not has_score or not draft.contest.is_open}
     on.click={@is_asking = true}
   >
     <Icon name={icons.send}/>"Publish"

@@ -14,8 +14,9 @@ import ./canvas { Canvas }
 import ./editor { SaveProblem, editor }
 import ./finishing { DeleteButton, PublishButton }
 import ./parts_panel { PartsPanel }
+import ./stroke_panel { StrokePanel }
 import ./tools { Tools, commands, run_shortcut }
-import ./verdict { Prospects, StopReport, TwinReport, twin_among }
+import ./verdict { LiftingReport, Prospects, StopReport, TwinReport, twin_among }
 
 view WorkbenchScreen(id: Text) at "/drafts/{id}" in Shell {
   live draft = await Server.drafts.one(id)
@@ -31,7 +32,8 @@ view Workbench(draft: ShownDraft, rivals: List<Standing>?) {
   live challenge = draft.contest.challenge
   live run = motion.turn(@machine)
   live gaps = if @run.stop is none { scoring.gaps(@run.trace(@machine), @challenge.target) } else { [] }
-  live miss = if @run.stop is none { some(scoring.miss_of(@gaps)) } else { none }
+  live is_allowed = @challenge.allows(@machine)
+  live miss = if @run.stop is none and @is_allowed { some(scoring.miss_of(@gaps)) } else { none }
   live twin = if rivals is some(known) { twin_among(known, @machine) } else { none }
   live turning = crank(stop_angle: @run.stop?.angle, starts_turning: false)
   live pose = @run.pose_at(@turning.angle)
@@ -61,7 +63,7 @@ view Workbench(draft: ShownDraft, rivals: List<Standing>?) {
         }
       </span>
       <DeleteButton draft={draft} editor={@editing}/>
-      <PublishButton draft={draft} editor={@editing} is_stopped={@run.stop is not none}/>
+      <PublishButton draft={draft} editor={@editing} has_score={@miss is not none}/>
     </header>
     <SaveProblem editor={@editing}/>
     <div class="stage-and-side">
@@ -81,6 +83,7 @@ view Workbench(draft: ShownDraft, rivals: List<Standing>?) {
       <div class="side-column">
         <div class="stack judgment" role="status">
           <ScoreCard miss={@miss} bars={@machine.bar_count()} bar_price={@challenge.bar_price}/>
+          if not @is_allowed { <LiftingReport/> }
           if @run.stop is some(stop) {
             <StopReport machine={@machine} stop={stop}/>
           } else if not draft.contest.is_open {
@@ -98,6 +101,7 @@ view Workbench(draft: ShownDraft, rivals: List<Standing>?) {
             />
           }
         </div>
+        <StrokePanel editor={@editing} challenge={@challenge}/>
         <PartsPanel editor={@editing} pose={@pose} stopped={@run.stop?.joint}/>
         if not draft.credits.is_empty() {
           <div>

@@ -22,6 +22,15 @@ pub view StopReport(machine: Machine, stop: Stop) {
   </p>
 }
 
+pub view LiftingReport() {
+  <p class="alert warning verdict">
+    <span>
+      <b>"This machine lifts its pen, which has to stay down in this contest."</b>
+      " Until you put it down, it has no score and can't be published."
+    </span>
+  </p>
+}
+
 // If there are several, this is the first that was published, as it is in the server's refusal.
 pub fn twin_among(rivals: [Standing], machine: Machine) -> Standing? {
   rivals.filter(it => are_twins(it.machine, machine)).min_by(it => it.number)

@@ -1,0 +1,140 @@
+import calls { Seen }
+import test_tabs { BrowserTab, css }
+import server/scenarios
+import /share/machine { compass, fitted_lambda, four_bar, stroked }
+import /share/target { upright }
+import ../account { joined }
+import ../contests { post_target }
+import ../drafts
+import ../entries { enter }
+import ../main { play }
+import ./publishing { publish }
+import ./workbench { open_on_line, saved_machine, set }
+
+with scenarios, test_tabs
+
+const put_down = "Put the pen down all the way round"
+
+fn type_stroke(tab: BrowserTab, from: Str, to: Str) {
+  set(tab, "Pen down from", from)
+  set(tab, "Pen down to", to)
+}
+
+fn angles(tab: BrowserTab) -> (Text, Text) {
+  (tab.value("Pen down from"), tab.value("Pen down to"))
+}
+
+fn sum(tab: BrowserTab) -> List<Text> { tab.texts(css(".score-card dd")) }
+
+test "a new design has its pen down, and the workbench says whether it may lift" {
+  play(() => {
+    (ann, may_lift) = (joined("ann"), each(true, false))
+    tab = ann.open_tab("/contests/{post_target(pen_may_lift: may_lift)}")
+    tab.click("Design a machine")
+    expect saved_machine(ann).stroke is none
+    expect tab.is_visible("In this contest, the pen may lift for part of the turn.") == may_lift
+    expect tab.is_visible("In this contest, the pen stays down all the way round.") != may_lift
+    expect tab.is_visible("Pen down from") == may_lift
+  })
+}
+
+test "a stroke is typed, turned round, saved and undone like any other change" {
+  play(() => {
+    (ann, tab) = open_on_line(fitted_lambda())
+    expect angles(tab) == ("", "") and tab.is_disabled(put_down)
+    set(tab, "Pen down from", "90")
+    expect tab.is_visible("Enter the other angle too. The pen is still down all the way round.")
+    set(tab, "Pen down to", "270")
+    expect sum(tab) == ["0.15 mm", "0.50", "0.65"] and tab.count(css(".stroke-panel .warning")) == 0
+
+    type_stroke(tab, "270", "90")
+    expect sum(tab)[0] == "18.89 mm" and saved_machine(ann) == stroked(fitted_lambda(), 270, 90)
+    tab.click(put_down)
+    expect angles(tab) == ("", "") and saved_machine(ann) == fitted_lambda()
+
+    for _ in 0..2 { tab.click("Undo") }
+    expect angles(tab) == ("90", "270") and saved_machine(ann) == stroked(fitted_lambda(), 90, 270)
+    tab.reload()
+    expect angles(tab) == ("90", "270") and sum(tab)[0] == "0.15 mm"
+  })
+}
+
+test "an angle that isn't a whole degree from 0 to 359 is explained, and isn't saved" {
+  play(() => {
+    (ann, tab) = open_on_line(stroked(compass(50), 0, 90), upright)
+    (field, text) = each(
+      ("Pen down to", "360"),
+      ("Pen down from", "-1"),
+      ("Pen down from", "0.5"),
+      ("Pen down to", ""),
+    )
+    set(tab, field, text)
+    expect tab.is_visible("An angle has to be a whole number from 0 to 359.")
+    expect angles(tab) == ("0", "90") and saved_machine(ann) == stroked(compass(50), 0, 90)
+  })
+}
+
+test "two angles that are the same are explained, and aren't saved" {
+  play(() => {
+    (ann, tab) = open_on_line(stroked(compass(50), 0, 90), upright)
+    set(tab, "Pen down from", "90")
+    expect tab.is_visible(
+      "The two angles have to be different. The pen is still down from 0° to 90°."
+    )
+    expect saved_machine(ann) == stroked(compass(50), 0, 90) and tab.is_disabled("Undo")
+
+    // The fields show the next stroke, however it's made.
+    tab.click("Whole machine")
+    tab.click("Mirror")
+    expect angles(tab) == ("90", "180") and tab.value("P1 x") == "250.0"
+    expect tab.count(css(".stroke-panel .warning")) == 0
+  })
+}
+
+// ## Where the pen has to stay down
+
+const lifting_report = "This machine lifts its pen, which has to stay down in this contest. Until you put it down, it has no score and can't be published."
+
+test "a copy that lifts its pen has no score until one button puts it down, and keeps its credit" {
+  play(() => {
+    (ann, bo, hers) = (joined("ann"), joined("bo"), stroked(fitted_lambda(), 90, 270))
+    entry = enter(ann, post_target(), hers, "Lambda")
+    (was, strict) = (ann.send(Server.entries.one(entry)).standing, post_target(pen_may_lift: false))
+    id = bo.send(Server.drafts.copy_entry(entry, strict))
+    expect bo.send(Server.entries.publish(id, Seen.of(hers), "Mine")) fails e
+      and e.message.contains("has to stay down")
+
+    tab = bo.open_tab("/")
+    for (address, list) in [("/workshop", ".progress"), ("/contests/{strict}", ".my-drafts a")] {
+      tab.visit(address)
+      expect tab.texts(css(list)) == ["No score: the pen has to stay down in this contest"]
+    }
+
+    tab.visit("/drafts/{id}")
+    expect angles(tab) == ("90", "270") and sum(tab) == ["–", "0.50", "–"]
+    expect tab.texts(css(".verdict")) == [lifting_report] and tab.is_disabled("Publish")
+
+    // It can be worked on meanwhile.
+    set(tab, "Crank length", "29")
+    expect saved_machine(bo).crank == 29 and saved_machine(bo).stroke == hers.stroke
+    tab.click("Undo")
+
+    tab.click(put_down)
+    expect sum(tab)[0] == "5.50 mm" and tab.has_text(css(".verdict"), "It would take the lead.")
+    publish(tab, "Mine")
+    expect sum(tab)[0] == "5.50 mm" and tab.texts(css(".credits p")) == ["Lambda by ann #1"]
+    expect ann.send(Server.entries.one(entry)).standing == was
+  })
+}
+
+test "a draft that both jams and lifts its pen is told of both" {
+  play(() => {
+    (contest, ann) = (post_target(pen_may_lift: false), joined("ann"))
+    id = ann.send(Server.drafts.start(contest, stroked(four_bar(30, 60, 60, 100), 0, 90)))
+    tab = ann.open_tab("/drafts/{id}")
+    expect tab.is_visible(lifting_report) and tab.is_visible("J1 jams at 126°.")
+    tab.visit("/workshop")
+    expect tab.texts(css(".progress"))
+      == ["J1 jams at 126°, and the pen has to stay down in this contest"]
+  })
+}
