@@ -205,6 +205,11 @@ pub fn Run.whole_way(self, machine: Machine) -> List<Point> {
   line_through(machine, @poses, @followed)
 }
 
+// Where the pen is at each whole degree from 0 to 359, or at each before the stop.
+pub fn Run.pen_steps(self, machine: Machine) -> List<Point> {
+  @poses[..min(@poses.size, full_turn)].map(pose => place_of(machine, pose, machine.pen))
+}
+
 fn Run.lines_between(self, machine: Machine, from: Int, to: Int) -> List<List<Point>> {
   if from < to or @stop is none { return [@line_between(machine, from, to)] }
   [@line_between(machine, 0, to), @line_between(machine, from, full_turn)]

@@ -1,8 +1,9 @@
 import calls { Seen }
 import test_tabs { BrowserTab, css }
 import server/scenarios
+import /share/geometry { Spot }
 import /share/machine { compass, fitted_lambda, four_bar, stroked }
-import /share/target { upright }
+import /share/target { Target, square, upright }
 import ../account { joined }
 import ../contests { post_target }
 import ../drafts
@@ -91,6 +92,48 @@ test "two angles that are the same are explained, and aren't saved" {
   })
 }
 
+// ## Trimming
+
+const trim = "Trim to the target"
+
+test "the lambda is trimmed to its straight half, once, and one Undo takes that back" {
+  play(() => {
+    (ann, tab) = open_on_line(fitted_lambda())
+    expect sum(tab)[0] == "5.50 mm"
+    tab.click(trim)
+    expect angles(tab) == ("90", "270") and sum(tab) == ["0.15 mm", "0.50", "0.65"]
+    tab.click(trim)
+    expect tab.is_visible(
+      "Nothing was changed. From 90° to 270° it misses by 0.15, which is no better."
+    )
+    expect saved_machine(ann) == stroked(fitted_lambda(), 90, 270)
+    tab.click("Undo")
+    expect sum(tab)[0] == "5.50 mm"
+      and saved_machine(ann) == fitted_lambda()
+      and tab.is_disabled("Undo")
+  })
+}
+
+test "trimming says why it has changed nothing" {
+  play(() => {
+    ray = Target { corners: [Spot { x: 200, y: 210 }, Spot { x: 200, y: 290 }], is_loop: false }
+    (machine, reason) = each(
+      (compass(50), "The pen is nearest to both ends of the target at 90°."),
+      (four_bar(30, 60, 60, 100), "The machine has to go all the way round first."),
+    )
+    (_, tab) = open_on_line(machine, ray)
+    tab.click(trim)
+    expect tab.is_visible("Nothing was changed. {reason}") and tab.is_disabled("Undo")
+  })
+}
+
+test "a loop can have a stroke, but has no ends to trim it to" {
+  play(() => {
+    (_, tab) = open_on_line(compass(50), square)
+    expect tab.is_visible("Pen down from") and not tab.is_visible(trim)
+  })
+}
+
 // ## Where the pen has to stay down
 
 const lifting_report = "This machine lifts its pen, which has to stay down in this contest. Until you put it down, it has no score and can't be published."
@@ -113,6 +156,7 @@ test "a copy that lifts its pen has no score until one button puts it down, and 
     tab.visit("/drafts/{id}")
     expect angles(tab) == ("90", "270") and sum(tab) == ["–", "0.50", "–"]
     expect tab.texts(css(".verdict")) == [lifting_report] and tab.is_disabled("Publish")
+    expect not tab.is_visible(trim)
 
     // It can be worked on meanwhile.
     set(tab, "Crank length", "29")

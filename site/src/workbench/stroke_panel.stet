@@ -1,18 +1,31 @@
-// When the pen is down, as two angles to type in.
+// When the pen is down, as two angles that are typed in or found by trimming.
 import widgets/toasts
 import /share/contest { Challenge }
 import /share/machine { Angle, Machine, Stroke }
 import ../contest_status { PenRule }
 import ./editor { editor }
+import ./trimming { trimmed }
 
 pub view StrokePanel(editor: editor, challenge: Challenge) {
   live is_lifting = editor.machine.stroke is not none
+
+  fn trim() {
+    machine = trimmed(editor.machine, challenge.target) catch untrimmed {
+      toasts.show("Nothing was changed. {untrimmed.reason()}")
+      return
+    }
+
+    editor.change(machine)
+  }
 
   <div class="parts stroke-panel" tabindex="-1">
     <PenRule class="muted" challenge={challenge}/>
     if challenge.pen_may_lift or @is_lifting {
       <StrokeFields editor={editor}/>
       <div class="row">
+        if challenge.pen_may_lift and not challenge.target.is_loop {
+          <button class="small" on.click={trim()}>"Trim to the target"</button>
+        }
         <button
           class="small"
           disabled={not @is_lifting}
