@@ -37,8 +37,9 @@ main.workbench { padding-top: 1rem }
 
 .canvas { position: relative }
 .canvas .sheet { touch-action: none; cursor: move }
-.canvas .sheet :is(.pin circle, .trace, .lifted-way) { cursor: grab }
-.canvas .pin circle:hover { stroke: var(--brass); stroke-width: 5 }
+.canvas .sheet :is(.pin circle, .trace, .lifted-way, .stroke-end) { cursor: grab }
+.stroke-end circle { fill: #ff8a7033; stroke: var(--ink); stroke-width: 2 }
+.canvas :is(.pin, .stroke-end) circle:hover { stroke: var(--brass); stroke-width: 5 }
 .canvas.dragging .sheet, .canvas.dragging .sheet * { cursor: grabbing }
 .tools { position: absolute; top: 0.6rem; inset-inline-end: 0.6rem; display: flex; gap: 0.25rem }
 @container (width < 30rem) { .tools { position: static; justify-content: end; margin-bottom: 0.5rem } }

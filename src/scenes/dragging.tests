@@ -1,9 +1,10 @@
 import test_tabs { BrowserTab, css }
 import server/scenarios
 import /share/geometry { Mm, Spot }
-import /share/machine { compass, four_bar, lambda }
+import /share/machine { compass, four_bar, lambda, stroked }
+import /share/target { square }
 import ../main { play }
-import ./workbench { open_workbench, saved_machine }
+import ./workbench { open_on_line, open_workbench, saved_machine }
 
 with scenarios, test_tabs
 
@@ -64,6 +65,38 @@ test "dragging a pivot moves only that, and dragging the pen's path moves the wh
       and saved_machine(ann).joints == lambda().joints
     expect is_about(saved_machine(ann).pivots[1].x, 210)
       and is_about(saved_machine(ann).pivots[1].y, 80)
+  })
+}
+
+test "either end of a stroke is dragged along the pen's path, as one step to undo" {
+  play(() => {
+    (ann, tab) = open_on_line(stroked(compass(50), 90, 180), square)
+    drag(tab, (200.0, 200.0), (240.0, 190.0))
+    expect saved_machine(ann) == stroked(compass(50), 45, 180)
+    drag(tab, (150.0, 150.0), (200.0, 95.0))
+    expect saved_machine(ann) == stroked(compass(50), 45, 270) and tab.value("Pen down to") == "270"
+    for _ in 0..2 { tab.click("Undo") }
+    expect saved_machine(ann) == stroked(compass(50), 90, 180) and tab.is_disabled("Undo")
+  })
+}
+
+test "where the pen is on an end of its stroke, the ring drags the end and the pin drags the pen" {
+  play(() => {
+    (ann, tab) = open_on_line(stroked(compass(50), 0, 90), square)
+    drag(tab, (252.5, 150.0), (242.5, 110.0))
+    expect saved_machine(ann) == stroked(compass(50), 315, 90)
+    tab.click("Undo")
+    drag(tab, (250.0, 150.0), (240.0, 150.0))
+    expect is_about(saved_machine(ann).crank, 40) and tab.value("Pen down from") == "0"
+  })
+}
+
+test "dragging the faint part of the path moves the whole machine, and keeps its stroke" {
+  play(() => {
+    (ann, tab) = open_on_line(stroked(compass(50), 0, 90), square)
+    drag(tab, (150.0, 150.0), (160.0, 150.0))
+    moved = saved_machine(ann)
+    expect is_about(moved.pivots[0].x, 210) and moved.stroke == stroked(moved, 0, 90).stroke
   })
 }
 

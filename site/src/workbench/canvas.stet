@@ -12,6 +12,7 @@ import ../drawing/linkage { Linkage }
 import ../drawing/sheet { Gaps, Line, PenPath, Sheet }
 import ./editor { editor }
 import ./grip { Grip, grab }
+import ./stroke_ends { StrokeEnds }
 
 // Its children are drawn over its top corner.
 pub view Canvas(
@@ -27,6 +28,7 @@ pub view Canvas(
   var grip: Grip? = none
   var gripping_pointer = 0
   var held_angle = 0
+  live steps = run.pen_steps(editor.machine)
 
   // A drag may pass through machines that jam. The crank stays put meanwhile, or what's held would
   // jump away from the pointer.
@@ -52,7 +54,7 @@ pub view Canvas(
     if event.button != 0 or @grip is not none { return }
     reach = (if event.touch { 26.0 } else { 14.0 }) * @frame.width / event.width
     found = if @pointers.count() == 0 {
-      grab(editor.machine, @pose, run.whole_way(editor.machine), point_of(event), reach)
+      grab(editor.machine, @pose, run, point_of(event), reach)
     } else {
       none
     }
@@ -66,7 +68,7 @@ pub view Canvas(
     if @pointers.move(event) is some(gesture) { @frame = @frame.after(gesture, event.width) }
     held = @grip else return
     if event.id != @gripping_pointer { return }
-    if held.dragged_to(point_of(event)) is some(dragged) { editor.preview(dragged) }
+    if held.dragged_to(point_of(event), editor.machine) is some(dragged) { editor.preview(dragged) }
     if held.crank_angle(point_of(event)) is some(angle) {
       @held_angle = angle
       crank.set(angle)
@@ -112,6 +114,7 @@ pub view Canvas(
       <Gaps gaps={gaps}/>
       <Line class="target" points={target.path()}/>
       <PenPath machine={editor.machine} run={run}/>
+      <StrokeEnds machine={editor.machine} steps={@steps} frame={@frame}/>
       <Linkage machine={editor.machine} pose={@pose} frame={@frame}/>
     </Sheet>
     <buttons.Buttons

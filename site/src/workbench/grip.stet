@@ -1,38 +1,51 @@
 // What the pointer has hold of, and what dragging that does to the machine.
 import /share/geometry { Point, distance }
 import /share/machine { Machine, Node }
-import /share/motion { Pose, place_of }
+import /share/motion { Pose, Run, place_of }
 import ../drawing/linkage { loose_ends }
 import ./edits
+import ./stroke_ends { End, ends_of }
 import ./whole
 
-pub type Held = point(Node) | drawing
+pub type Held = point(Node) | end(end: End, steps: List<Point>, reach: F64) | drawing
 
 // `machine` and `pose` are as they were when the drag began, so its errors don't add up. `place` is
 // where the held thing was then, and `pressed` is where the pointer was.
 pub data Grip { held: Held, machine: Machine, pose: Pose, place: Point, pressed: Point }
 
-// Takes hold of the nearest point within `reach`, or else of the pen's path.
-pub fn grab(machine: Machine, pose: Pose, trace: [Point], pressed: Point, reach: F64) -> Grip? {
+// Takes hold of the nearest point or end of the stroke within `reach`, or else of the pen's path.
+pub fn grab(machine: Machine, pose: Pose, run: Run, pressed: Point, reach: F64) -> Grip? {
   var points =
     machine.nodes_before(pose.joints.size).map(node => (node, place_of(machine, pose, node)))
   if pose.joints.size < machine.joints.size {
     points.push((:joint(pose.joints.size), loose_ends(machine, pose).0))
   }
 
-  if points.min_by(((_, it)) => distance(it, pressed).ordered_bits()) is some((node, place))
-      and distance(place, pressed) <= reach {
+  // The pen passes over both ends. There its pin is the point, and the ring around that is the end.
+  steps = run.pen_steps(machine)
+  if nearest_of(points, pressed, reach / 2.0) is none
+      and nearest_of(ends_of(machine, steps), pressed, reach) is some((end, place)) {
+    return Grip { held: :end(end, steps, reach), machine, pose, place, pressed }
+  }
+
+  if nearest_of(points, pressed, reach) is some((node, place)) {
     return Grip { held: :point(node), machine, pose, place, pressed }
   }
 
-  if not trace.any(point => distance(point, pressed) <= reach * 0.6) { return none }
+  if not run.whole_way(machine).any(point => distance(point, pressed) <= reach * 0.6) { return none }
   Grip { held: :drawing, machine, pose, place: pressed, pressed }
 }
 
-// Returns none if the machine can't go there.
-pub fn Grip.dragged_to(self, pointer: Point) -> Machine? {
+fn nearest_of<T: Copy>(things: [(T, Point)], pressed: Point, reach: F64) -> (T, Point)? {
+  nearest = try things.min_by(((_, it)) => distance(it, pressed).ordered_bits())
+  if distance(nearest.1, pressed) <= reach { nearest } else { none }
+}
+
+// `shown` is the machine so far in this drag. Returns none if the machine can't go there.
+pub fn Grip.dragged_to(self, pointer: Point, shown: Machine) -> Machine? {
   match @held {
     :point(node) => edits.move(@machine, @pose, node, @place_under(pointer))
+    :end(end, steps, reach) => end.slid_to(@place_under(pointer), shown, steps, slack: reach)
     :drawing => whole.shifted(@machine, pointer.x - @pressed.x, pointer.y - @pressed.y)
   }
 }

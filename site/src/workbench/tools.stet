@@ -60,6 +60,7 @@ pub view Tools(editor: editor) {
       view label() { <Icon name={icons.circle_question_mark}/> }
       <div class="stack">
         <p>"Drag any point to reshape the machine. Drag the pen's path to move all of it."</p>
+        <p>"If the pen lifts, drag the ring at either end of its stroke along the path."</p>
         <p>"Drag the board to pan. To zoom, pinch, or scroll with Ctrl held."</p>
         <p>"While the board has the focus, the arrow keys pan, + and - zoom, and 0 shows all."</p>
         <shortcuts.Sheet commands={commands}/>
