@@ -11,7 +11,8 @@ main.workbench { padding-top: 1rem }
 .judgment { --gap: 0.5rem }
 
 /* It keeps its height, so that the fields below don't move as the verdict changes. */
-.verdict { display: flex; align-items: center; min-height: 4.25rem; margin: 0; overflow-wrap: anywhere }
+.verdict { display: flex; align-items: center; min-height: 4.75rem; margin: 0; padding-block: 0.5rem; overflow-wrap: anywhere }
+.verdict button { flex: none; margin-inline-start: auto }
 .save-problem { display: flex; flex-wrap: wrap; align-items: center; gap: 0.5rem }
 .save-problem p { flex: 1 1 16rem; margin: 0 }
 

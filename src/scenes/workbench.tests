@@ -2,7 +2,7 @@ import calls { Edit }
 import test_tabs { BrowserTab, css }
 import server/scenarios { TestClient, becomes_true, wait }
 import /share/geometry { Point, Spot }
-import /share/machine { Machine, compass, four_bar, joint, lambda, whip }
+import /share/machine { Machine, compass, four_bar, joint, lambda, stroked, whip }
 import /share/target { Target, ready_made_line }
 import ../account { joined }
 import ../contests { new_host, post_square, post_target }
@@ -46,7 +46,7 @@ pub fn points_of(tab: BrowserTab, selector: Str) -> List<Point> {
   })
 }
 
-fn verdict(tab: BrowserTab) -> Text { copy tab.texts(css(".verdict"))[0] }
+fn verdict(tab: BrowserTab) -> Text { copy tab.texts(css(".verdict > span"))[0] }
 
 test "a new design starts as a four-bar linkage that goes round" {
   play(() => {
@@ -115,6 +115,21 @@ test "a jam is reported with its angle and joint, and the crank stops there" {
   })
 }
 
+test "a stop is marked on the crank's circle, and its report turns the crank there" {
+  play(() => {
+    (_, tab) = open_on_line(stroked(four_bar(30, 60, 60, 100), 0, 90))
+    expect verdict(tab).starts_with("J1 jams at 126°.") and tab.is_disabled("Publish")
+    expect tab.texts(css(".angle")) == ["0°"] and tab.texts(css(".stop-mark")) == ["126°"]
+    expect (tab.attribute(css(".stop-mark"), "transform") else "").starts_with(
+      "translate(82.37 124.27)"
+    )
+    tab.click("Turn to 126°")
+    expect tab.texts(css(".angle")) == ["126°"] and tab.texts(css(".stuck .pin")) == ["J1"]
+    set(tab, "Crank length", "15")
+    expect tab.count(css(".stop-mark, .verdict button")) == 0
+  })
+}
+
 test "a jam between two steps is reported at the later one, and drawn where it's stuck" {
   play(() => {
     var machine = four_bar(150, 200, 200, 80)
@@ -136,6 +151,7 @@ test "a machine that's too sudden to follow can't be published, and isn't said t
     (ann, tab) = open_workbench(Machine { ..whip(9), pen: :joint(8) })
     expect verdict(tab) == "{report}. Keep each joint's two points further apart."
     expect not tab.screen().contains("jam")
+    expect tab.texts(css(".stop-mark")) == ["141°"]
     tab.type("Crank angle", "141")
     expect tab.texts(css(".stuck .pin")) == ["J9"] and tab.is_disabled("Publish")
 

@@ -29,6 +29,19 @@ pub view Linkage(machine: Machine, pose: Pose, frame: Frame) {
   </g>
 }
 
+// Marks on the crank's circle where the machine stops.
+pub view StopMark(machine: Machine, angle: Int, frame: Frame) {
+  live radians = F64(angle).to_radians()
+  live place = along_heading(machine.pivots[0].point(), @radians, to_float(machine.crank))
+
+  <g class="stop-mark" transform={frame.marker_at(@place)}>
+    <g class="marker">
+      <path d="M-13 0H13" transform="rotate({-angle})"/>
+      <text x={32.0 * @radians.cos()} y={-26.0 * @radians.sin()}>"{angle}°"</text>
+    </g>
+  </g>
+}
+
 view Bars(machine: Machine, pose: Pose, joint: Joint, place: Point) {
   live corners = [
     place_of(machine, pose, joint.first.anchor),

@@ -8,7 +8,7 @@ import /share/scoring { Gap }
 import /share/target { Target }
 import ../drawing/crank { crank }
 import ../drawing/frame { Frame, narrowest }
-import ../drawing/linkage { Linkage }
+import ../drawing/linkage { Linkage, StopMark }
 import ../drawing/sheet { Gaps, Line, PenPath, Sheet }
 import ./editor { editor }
 import ./grip { Grip, grab }
@@ -115,6 +115,7 @@ pub view Canvas(
       <Line class="target" points={target.path()}/>
       <PenPath machine={editor.machine} run={run}/>
       <StrokeEnds machine={editor.machine} steps={@steps} frame={@frame}/>
+      if run.stop is some(stop) { <StopMark machine={editor.machine} angle={stop.angle} frame={@frame}/> }
       <Linkage machine={editor.machine} pose={@pose} frame={@frame}/>
     </Sheet>
     <buttons.Buttons

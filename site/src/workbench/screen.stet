@@ -85,7 +85,7 @@ view Workbench(draft: ShownDraft, rivals: List<Standing>?) {
           <ScoreCard miss={@miss} bars={@machine.bar_count()} bar_price={@challenge.bar_price}/>
           if not @is_allowed { <LiftingReport/> }
           if @run.stop is some(stop) {
-            <StopReport machine={@machine} stop={stop}/>
+            <StopReport machine={@machine} stop={stop} on.turn={@turning.set(stop.angle)}/>
           } else if not draft.contest.is_open {
             <p class="alert warning verdict">
               "The contest has closed. You can go on tinkering, but you can't publish."

@@ -6,7 +6,7 @@ import /share/motion { Stop }
 import /share/twins { are_twins }
 import ../designer { Designer }
 
-pub view StopReport(machine: Machine, stop: Stop) {
+pub view StopReport(machine: Machine, stop: Stop, on.turn) {
   live joint = machine.joints[stop.joint]
   live anchors = "{@joint.first.anchor.label()} and {@joint.second.anchor.label()}"
 
@@ -19,6 +19,7 @@ pub view StopReport(machine: Machine, stop: Stop) {
         :too_sudden => " Keep each joint's two points further apart."
       }
     </span>
+    <button class="small" on.click={on.turn()}>"Turn to {stop.angle}°"</button>
   </p>
 }
 
