@@ -32,6 +32,8 @@ main.workbench { padding-top: 1rem }
 
 .stroke-panel { display: grid; gap: 0.5rem }
 .stroke-panel p { margin: 0 }
+/* It's below the buttons, or it would move one away as it's pressed. */
+.stroke-panel .warning { order: 1 }
 .stroke-fields, .stroke-fields label { display: flex; align-items: center; gap: 0.5rem; white-space: nowrap }
 .stroke-fields label { flex: 0 1 6rem; gap: 0.2rem; min-width: 0; font-weight: 400 }
 .stroke-fields input { width: 100%; min-width: 0; font-variant-numeric: tabular-nums }
