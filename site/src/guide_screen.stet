@@ -52,6 +52,16 @@ view GuideScreen() at "/guide" in Shell {
             "The lowest score wins. A tie goes to fewer bars, and then to whoever published first."
           </p>
         </Topic>
+        <Topic title="Lifting the pen">
+          <p>
+            "If a contest says that the pen may lift, yours can be down for just one "
+            <b>"stroke"</b>
+            ", counterclockwise from one angle of the crank to another. Only the stroke is scored, the rest of the way is drawn faintly, and lifting costs no bars. The crank still has to go all the way round."
+          </p>
+          <p>
+            "Type the two angles, or drag the stroke's ends. For an open target, “Trim to the target” ends the stroke where the pen is nearest to the target's ends."
+          </p>
+        </Topic>
         <Topic title="Copying">
           <p>
             "A published entry never changes. Anyone may copy it and improve it, and the copy credits every designer before them."
@@ -59,7 +69,7 @@ view GuideScreen() at "/guide" in Shell {
         </Topic>
         <Topic title="One to try">
           <p>
-            "Chebyshev drew a nearly straight line with five bars. Put P2 50 mm to the right of P1, and make the crank 25. Hang J1 62.5 from both C and P2, on the left. Hang J2 125 from C and 62.5 from J1, and give it the pen."
+            "Chebyshev drew a nearly straight line with five bars. Put P2 50 mm to the right of P1, and make the crank 25. Hang J1 62.5 from both C and P2, on the left. Hang J2 125 from C and 62.5 from J1, and give it the pen. It's straight from 90° to 270°."
           </p>
         </Topic>
       </div>

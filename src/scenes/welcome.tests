@@ -21,6 +21,6 @@ test "the guide is linked from the top bar" {
     tab = joined("ann").open_tab("/")
     tab.click("How it works")
     expect tab.texts(css("h2"))
-      == ["The parts", "Jams", "Sudden moves", "Scores", "Copying", "One to try"]
+      == ["The parts", "Jams", "Sudden moves", "Scores", "Lifting the pen", "Copying", "One to try"]
   })
 }
