@@ -35,6 +35,7 @@
 .sheet .pin.pen.lifted circle { fill: var(--blueprint); stroke: var(--ink); stroke-dasharray: 3.4; filter: drop-shadow(3px 5px 1.5px #000a) }
 .sheet .pin .stand { fill: #6e8fbd; stroke: #a9c3e6; stroke-width: 2 }
 .sheet :is(.pin, .stop-mark) text { fill: var(--chalk); stroke: var(--board); stroke-width: 4; paint-order: stroke; font-size: 14px; font-weight: 600 }
+.sheet .stop-mark { pointer-events: none }
 .sheet .stop-mark path { stroke: var(--jam); stroke-width: 4 }
 .sheet .stop-mark text { text-anchor: middle; dominant-baseline: central }
 @container (width < 32rem) {

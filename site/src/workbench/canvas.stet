@@ -115,8 +115,8 @@ pub view Canvas(
       <Line class="target" points={target.path()}/>
       <PenPath machine={editor.machine} run={run}/>
       <StrokeEnds machine={editor.machine} steps={@steps} frame={@frame}/>
-      if run.stop is some(stop) { <StopMark machine={editor.machine} angle={stop.angle} frame={@frame}/> }
       <Linkage machine={editor.machine} pose={@pose} frame={@frame}/>
+      if run.stop is some(stop) { <StopMark machine={editor.machine} angle={stop.angle} frame={@frame}/> }
     </Sheet>
     <buttons.Buttons
       can_zoom_in={@frame.width > narrowest}
