@@ -21,7 +21,9 @@ pub view Player(machine: Machine, target: Target, label: Str) {
   <div class="stage">
     <Zoomable label={label}>
       <Sheet frame={@frame} role="img" aria-label={label}>
-        if @shows_gaps and @run.stop is none { <Gaps gaps={scoring.gaps(@run.trace(machine), target)}/> }
+        if @shows_gaps and @run.stop is none {
+          <Gaps gaps={scoring.gaps(@run.trace(machine), target)}/>
+        }
         <Line class="target" points={@path}/>
         <PenPath machine={machine} run={@run}/>
         <Linkage machine={machine} pose={@run.pose_at(@turning.angle)} frame={@frame}/>

@@ -116,7 +116,9 @@ pub view Canvas(
       <PenPath machine={editor.machine} run={run}/>
       <StrokeEnds machine={editor.machine} steps={@steps} frame={@frame}/>
       <Linkage machine={editor.machine} pose={@pose} frame={@frame}/>
-      if run.stop is some(stop) { <StopMark machine={editor.machine} angle={stop.angle} frame={@frame}/> }
+      if run.stop is some(stop) {
+        <StopMark machine={editor.machine} angle={stop.angle} frame={@frame}/>
+      }
     </Sheet>
     <buttons.Buttons
       can_zoom_in={@frame.width > narrowest}

@@ -32,7 +32,10 @@ pub fn grab(machine: Machine, pose: Pose, run: Run, pressed: Point, reach: F64) 
     return Grip { held: :point(node), machine, pose, place, pressed }
   }
 
-  if not run.whole_way(machine).any(point => distance(point, pressed) <= reach * 0.6) { return none }
+  if not run.whole_way(machine).any(point => distance(point, pressed) <= reach * 0.6) {
+    return none
+  }
+
   Grip { held: :drawing, machine, pose, place: pressed, pressed }
 }
 

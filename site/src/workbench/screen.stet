@@ -31,7 +31,12 @@ view Workbench(draft: ShownDraft, rivals: List<Standing>?) {
   live machine = @editing.machine
   live challenge = draft.contest.challenge
   live run = motion.turn(@machine)
-  live gaps = if @run.stop is none { scoring.gaps(@run.trace(@machine), @challenge.target) } else { [] }
+  live gaps = if @run.stop is none {
+    scoring.gaps(@run.trace(@machine), @challenge.target)
+  } else {
+    []
+  }
+
   live is_allowed = @challenge.allows(@machine)
   live miss = if @run.stop is none and @is_allowed { some(scoring.miss_of(@gaps)) } else { none }
   live twin = if rivals is some(known) { twin_among(known, @machine) } else { none }

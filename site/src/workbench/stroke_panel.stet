@@ -69,7 +69,11 @@ view StrokeFields(editor: editor) {
   </div>
   if @waiting is some((from, to)) {
     <p class="warning" role="alert">
-      if from == to { "The two angles have to be different. " } else { "Enter the other angle too. " }
+      if from == to {
+        "The two angles have to be different. "
+      } else {
+        "Enter the other angle too. "
+      }
       if @stroke is some(kept) {
         "The pen is still down from {kept.from}° to {kept.to}°."
       } else {
