@@ -84,10 +84,7 @@ pub fn turn(machine: Machine) -> Run {
 
   // The pen is only followed to where the machine really goes, in order, and no step is left out.
   claim every pose in result.followed { is_assembled(machine, pose, machine.joints.size) }
-  claim every i in 1..result.followed.size {
-    result.followed[i - 1].angle <= result.followed[i].angle
-  }
-
+  claim are_in_order(result.followed)
   claim every pose in result.poses { result.followed.any(it => it.angle == pose.angle) }
 
   var poses = List<Pose>(), followed = List<Pose>(), halvings = Halvings {}
@@ -184,6 +181,19 @@ pub fn Run.trace(self, machine: Machine) -> List<Point> {
   // A stop can leave a stroke in two pieces, which `drawn` keeps apart.
   require @stop is none or machine.stroke is none
 
+  // The corners are all the pen's places from the stroke's start to its end, in order.
+  claim if machine.stroke is some(stroke) {
+    joins_pen_places(machine, passed(@poses, stroke.from, stroke.to), result)
+      or joins_pen_places(machine, passed(@followed, stroke.from, stroke.to), result)
+  } else {
+    joins_pen_places(machine, @poses, result) or joins_pen_places(machine, @followed, result)
+  }
+
+  // Nobody is scored on a place that their pen only passes while it's up.
+  claim every corner in result {
+    is_drawn_in(machine, @poses, corner) or is_drawn_in(machine, @followed, corner)
+  }
+
   stroke = machine.stroke else return @whole_way(machine)
   @line_between(machine, stroke.from, stroke.to)
 }
@@ -221,6 +231,21 @@ fn Run.line_between(self, machine: Machine, from: Int, to: Int) -> List<Point> {
 
 // The poses that the crank passes on its way from one angle to another, in that order.
 fn passed(poses: [Pose], from: Int, to: Int) -> List<Pose> {
+  require 0 <= from <= 360, 0 <= to <= 360
+
+  claim every pose in result {
+    poses.any(it => identical(it, pose)) and is_on_way(pose.angle, from, to)
+  }
+
+  claim every pose in poses {
+    if is_on_way(pose.angle, from, to) { result.any(it => identical(it, pose)) }
+  }
+
+  // The line never goes back, as it would if something joined its ends.
+  claim if are_in_order(poses) {
+    every i in 1..result.size { comes_no_later(result[i - 1].angle, result[i].angle, from) }
+  }
+
   if from <= to { return poses.filter(it => F64(from) <= it.angle <= F64(to)) }
   poses.filter(it => F64(from) <= it.angle) + poses.filter(it => it.angle <= F64(to))
 }
@@ -514,6 +539,27 @@ spec fn lies_between(machine: Machine, poses: [Pose], from: F64, to: F64) -> Boo
     is_assembled(machine, pose, machine.joints.size)
       and from <= pose.angle <= to
       and (i == 0 or poses[i - 1].angle <= pose.angle)
+  }
+}
+
+// A crank that starts at `start` gets to `a` no later than to `b`. It only gets to an angle that's
+// below its start by going through 0°.
+spec fn comes_no_later(a: F64, b: F64, start: Int) -> Bool {
+  if (a < F64(start)) == (b < F64(start)) { a <= b } else { b < F64(start) }
+}
+
+spec fn are_in_order(poses: [Pose]) -> Bool {
+  every later in 0..poses.size {
+    every i in 0..later { poses[i].angle <= poses[later].angle }
+  }
+}
+
+spec fn is_on_way(angle: F64, from: Int, to: Int) -> Bool { comes_no_later(angle, F64(to), from) }
+
+spec fn is_drawn_in(machine: Machine, poses: [Pose], place: Point) -> Bool {
+  any pose in poses {
+    identical(some(place), spot_of(machine, pose, machine.pen))
+      and if machine.stroke is some(stroke) { is_on_way(pose.angle, stroke.from, stroke.to) }
   }
 }
 

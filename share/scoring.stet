@@ -27,6 +27,11 @@ pub fn miss_of(gaps: [Gap]) -> Score {
 pub fn judge(machine: Machine, target: Target) -> Score? {
   claim (result is none) == (motion.turn(machine).stop is not none)
 
+  // It's the trace that's measured, which has only what the pen draws while it's down.
+  claim if result is some(miss) {
+    miss == miss_of(gaps(motion.turn(machine).trace(machine), target))
+  }
+
   run = motion.turn(machine)
   if run.stop is not none { return none }
   miss_of(gaps(run.trace(machine), target))
