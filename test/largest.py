@@ -1,6 +1,7 @@
 #!/usr/bin/env python3
 """Fills a contest with a chain of 100 copies, each of 25 bars, and reads it back after a restart.
-Then makes 50 drafts from the end of a chain of 1,000, and weighs their list."""
+Then makes 50 drafts from the end of a chain of 1,000, and weighs their list.
+Then fills a contest with 100 long strokes of one machine of 25 bars, and restarts again."""
 import contextlib
 import http.client
 import json
@@ -104,6 +105,16 @@ def publish_long_chain(client):
     return contest, entry
 
 
+def publish_strokes(client):
+    challenge = {"target": circle_of_60_points(), "bar_price": 10, "pen_may_lift": True}
+    contest = client.call("contests/post", challenge=challenge, notice={"title": "Circle"})
+    for lifted in range(1, 101):
+        lifting = machine(50) | {"stroke": {"from": 200 + lifted, "to": 200}}
+        draft = client.call("drafts/start", contest=contest, machine=lifting)
+        client.call("entries/publish", draft_id=draft, seen=lifting, title=str(lifted))
+    return contest
+
+
 with tempfile.TemporaryDirectory() as folder:
     with signed_in_to_server(folder) as client:
         contest, last_entry = publish_chain(client)
@@ -126,3 +137,17 @@ with tempfile.TemporaryDirectory() as folder, signed_in_to_server(folder) as cli
     assert len(listed) == 50 and all('"Copy 1000"' in json.dumps(draft) for draft in listed)
     credits = client.call("drafts/one", id=drafts[0])["credits"]
     assert [credit["title"] for credit in credits] == [f"Copy {i}" for i in range(1000, 0, -1)]
+
+with tempfile.TemporaryDirectory() as folder:
+    with signed_in_to_server(folder) as client:
+        contest = publish_strokes(client)
+    with signed_in_to_server(folder) as client:
+        ranking = client.call("entries/ranking", contest=contest)
+
+assert len(ranking) == 100
+for entry in ranking:
+    lifted = int(entry["title"])
+    assert entry["machine"]["stroke"] == {"from": 200 + lifted, "to": 200}, entry
+    # The arc that isn't drawn is a chord away from the nearer end of the stroke.
+    expected = 100 / math.pi * (1 - math.cos(math.radians(lifted) / 4))
+    assert abs(entry["miss"] - expected) <= 0.1, (entry, expected)

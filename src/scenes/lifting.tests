@@ -92,6 +92,23 @@ test "two angles that are the same are explained, and aren't saved" {
   })
 }
 
+test "nothing that's clicked or typed at random breaks a workbench with a stroke" {
+  set_time_limit(5m)
+  play(() => {
+    (_, tab) = open_on_line(stroked(fitted_lambda(), 300, 60))
+    tab.set_frame_rate(4)
+    tab.run_random_steps(60)
+  })
+}
+
+test "a stroke's fields and a stop's report fit a phone" {
+  play(() => {
+    (_, tab) = open_on_line(stroked(four_bar(30, 60, 60, 100), 300, 120))
+    tab.resize(360, 800)
+    expect not tab.overflows_horizontally(css("html"))
+  })
+}
+
 // ## Trimming
 
 const trim = "Trim to the target"
