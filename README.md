@@ -1,6 +1,6 @@
 # The Linkage Drawing Contest
 
-A host posts a target path. Players connect bars and pivots so that one turning crank draws it, by typing measurements or dragging points, and see the score or the jam as they go. Published entries are ranked by closeness and number of bars. Anyone may copy one and improve it, and the copy credits every designer before it.
+A host posts a target path. Players connect bars and pivots so that one turning crank draws it, by typing measurements or dragging points, and see the score or the jam as they go. If the host allows it, the pen can lift for the way back, and only its stroke is scored. Published entries are ranked by closeness and number of bars. Anyone may copy one and improve it, and the copy credits every designer before it.
 
     ADMIN_EMAIL=you@example.com ADMIN_PASSWORD=a-long-password stet run --watch
 
@@ -13,31 +13,34 @@ Open http://127.0.0.1:8081, sign in with those, and post a contest. Anyone can j
 |-|-|
 | At each one-degree step, the crank points at that angle, every bar is within 0.001 mm of its length, rounding included, and every joint is on the side that its designer chose. A joint is at least 0.499 mm from the line through its anchors, unless those are two pivots or the ends of a bar. Such a plate's joint may be over the line by a rounding error | That no jam or flip is passed over between two steps. The crank looks closer wherever a joint is near a limit or whips round, but that's an estimate. Stet's sine and cosine are trusted |
 | A crank goes all the way round, or else the report says either that a joint jams or that it moves too suddenly to follow, and gives the joint and the angle. It says the second just when over 1,500 stretches were in doubt for jams, or over 10,000 for the pen. Whatever it calls a jam is a real one: at the angle that's given, or within the degree before it, the joint that's named is stuck, and its anchors are too far apart or too close, as the report says. That's to within 0.00001 mm. A plate that's within 0.00000001 mm of flat isn't taken for a jam | That rounding keeps a flat plate that close, and that an ordinary machine is never too sudden. That each screen shows the report, and adds nothing that calls a sudden move a jam |
-| An entry's saved miss is what the judge gives its machine, and the judge gives none to just the machines that are stopped. The corners of the line are places where the pen really is, in order, and include every step | That the line between its corners is within 0.1 mm of the pen and leaves none of its path out, and that a pen that keeps to its steps' lines is judged by those. The judge's measure of closeness |
+| An entry's saved miss is what the judge gives its machine, and the judge gives none to just the machines that are stopped, whether the pen is up or down there. The line that it measures has corners only where the pen really is while it's down. They're in order from the stroke's start to its end, and include every step of the stroke | That the line between its corners is within 0.1 mm of the pen and leaves none of its stroke out, and that a pen that keeps to its steps' lines is judged by those. The judge's measure of closeness. That a stroke makes no difference to where a machine stops |
+| A contest where the pen stays down takes no entry that lifts it | That such a draft shows no score or rank, and says why. That a contest from before the pen could lift keeps it down |
+| "Trim to the target" changes nothing but the stroke, and only if that lowers the miss | Which stroke it finds, and that it trims whenever that one is better |
 | A contest's ranking has each of its entries once and no others, with their own misses and bars. It's in order of score at that contest's price, then bars and age, and nobody is above an entry that's at least as close with fewer bars | The ranks and scores that are then sent to the page |
 | A published entry is never changed or removed, and is in its publisher's name. It has its draft's contest, machine and source, and uses that draft up. A contest takes no twin of an entry that it has | Telling which machines are twins, and the limits on drafts and entries |
 | A copy starts with the machine of the entry that was asked for, and has that entry as its source. A draft never changes its source or its contest. The credits run from a source back to an entry that wasn't copied, skip nobody, and have each entry's title and designer | That a draft's or an entry's screen asks for the credits of its own source, and that a list of drafts doesn't grow with their chains |
 | Every entry's designer has a name, and from then on nobody changes or removes it. Only a host or an admin sets anyone else's name | That they can only rename or withdraw someone who hasn't accepted an invitation |
 | Every new entry's designer has a number, which never changes and is nobody else's. A ranking and a credit give the designer's own number, after the last #, whatever their name is | That numbers follow the order of first entries, counting those from earlier releases. That the page keeps the number in sight |
-| Only a host posts a contest, and only they or an admin change it. Its target and price never change. While it's marked as closed or past its deadline, it takes no entries, and nothing changes but that it gets the mark, which is for good | Comparing the time with the deadline. That it gets the mark as its host closes it, or within seconds of its deadline, so that a clock that's set back can't reopen it |
+| Only a host posts a contest, and only they or an admin change it. Its target, its price and whether its pen may lift never change. While it's marked as closed or past its deadline, it takes no entries, and nothing changes but that it gets the mark, which is for good | Comparing the time with the deadline. That it gets the mark as its host closes it, or within seconds of its deadline, so that a clock that's set back can't reopen it |
 | Only its owner changes a draft. Queries and mutations can only open one through a function that refuses anyone else | That they pass it the caller, and that no reply gives away what's in a draft |
 
 A server that refused everything would keep the rules about saved data too, so it's the tests that show that a fair request is accepted. That a copy's source is an earlier entry is checked at run time, at each change and on the rows that a new release starts with. That a new number is the next one, and goes to someone who has published, is checked at each change.
 
-The motion and the miss are compared with a plain model, share/model.tests, which calls none of their code. Its random machines have up to 6 pivots, 12 joints and a 300 mm crank, with bars that often only just reach or fold, and its targets have up to 60 points. Others whip round within a degree, some past a joint that's set to jam on the way. The model creeps after the pen a tenth of a millimeter at a time, and the line is compared with that both ways. The miss is also checked against answers that were worked out separately.
+The motion and the miss are compared with a plain model, share/model.tests, which calls none of their code. Its random machines have up to 6 pivots, 12 joints and a 300 mm crank, with bars that often only just reach or fold, and its targets have up to 60 points. Others whip round within a degree, some past a joint that's set to jam on the way. Each kind is tried with a stroke too, which is often tiny, nearly whole or ends at 0°. The model creeps after the pen a tenth of a millimeter at a time, and the line is compared with that both ways. The miss is also checked against answers that were worked out separately.
 
-Nothing about the page is proved. Its tests, in src/scenes/, read back scores, ranks and drawings, and try stale tabs, lost replies and outages. `stet test --scripts` also runs the built server, on the largest machines, on a chain of 1,000 copies and in Chromium.
+Nothing else about the page is proved. Its tests, in src/scenes/, read back scores, ranks and drawings, and try stale tabs, lost replies and outages. `stet test --scripts` also runs the built server, on the largest machines, with strokes and without, on a chain of 1,000 copies and in Chromium.
 
 ## Limits
 - **Following the pen is an estimate.** Each degree is halved until the pen is within 0.01 mm of a straight line and no joint before it is near a limit or whipping round. A swerve that shows in none of those looks would be missed.
 - **A machine that takes too much work to follow is refused as too sudden,** though it may go round. That's over 10,000 halvings in a turn for its pen, or over 1,500 for jams. It takes about five joints that each whip round faster than the last, so that rounding errors hide where the pen goes.
 - **A machine that stops is drawn as far as the last whole degree** before the stop.
+- **Trimming only tries the two strokes between the target's ends,** so another stroke may do better.
 - **Entries from before the pen was followed keep their miss and their order.** One that drew a false edge keeps the place that this won, though it's now drawn as its pen goes, and a copy of it gets the true miss.
-- **Only a twin in the same contest is refused.** That's a machine that matches number for number, apart from pivots that hold no bar and the order of a joint's two bars. Any other retyped machine is accepted with no credits, such as one that's moved by 0.1 mm, has its pivots in another order or is in another contest, since two people can reach the same design. So "It wasn't copied from another entry." only means that nobody pressed Copy. Twins that are already published stay.
+- **Only a twin in the same contest is refused.** That's a machine that matches number for number, apart from pivots that hold no bar and the order of a joint's two bars. Any other retyped machine is accepted with no credits, such as one that's moved by 0.1 mm, has a stroke that's a degree longer, has its pivots in another order or is in another contest, since two people can reach the same design. So "It wasn't copied from another entry." only means that nobody pressed Copy. Twins that are already published stay.
 
 ## Where things are
 - share/ has the machine, its motion and its score, which the page and the server both run. Start at machine.stet and motion.stet. samples.tests draws the random machines and targets.
-- src/ is the server. state.stet has the data and its rules, and access.stet says who may see what. earlier_release/ is a small store that an earlier release saved, which a test upgrades.
+- src/ is the server. state.stet has the data and its rules, and access.stet says who may see what. earlier_release/ has two small stores that earlier releases saved, which tests upgrade.
 - site/ is the page, with the drawings in src/drawing/ and the editor in src/workbench/.
 - NOTES.md has the rules in a user's words, and the open questions.
 
@@ -53,5 +56,6 @@ For a hosting service, run `stet release --verify --target x86_64-linux-gnu` and
 - STET_BEHIND_PROXY=https says that a proxy in front of it handles TLS. With no proxy, as on a local network, set it to `none`. Passwords and cookies then travel unencrypted.
 - DATA is the folder that it saves in, which has to be on a disk that lasts. After the first start, set DATA_THERE=1, so that it won't start empty if that disk is missing. Back it up with `out/backup --from FOLDER --to NEW_FOLDER`, and never with cp.
 - The first start on data from before designers had numbers gives them theirs. A release from before then won't start on that data, unless you let it drop the numbers, which the next upgrade gives out again in the same order.
+- Data from before the pen could lift opens as it is. A release from before then won't start once a contest lets the pen lift or a draft has a stroke. To go back, restore a backup, since dropping the strokes would leave entries with misses that their whole loops didn't earn.
 - ADMIN_EMAIL and ADMIN_PASSWORD add an admin. Use an address that's yours, since its mail can reset the password. If no admin can sign in, a new address adds another.
 - SMTP is the mail relay's HOST:PORT, and SMTP_LOGIN is user:password@HOST if it needs a login. MAIL_FROM is the sender's address, and SITE_URL is where a mail's links lead.
