@@ -3,9 +3,10 @@ import server/access_test { Customer }
 import server/request_search
 import server/scenarios { TestClient, anonymous }
 import server/two_worlds
+import ../share/contest { Challenge, Notice }
 import ../share/machine { compass, four_bar, lambda, stroked }
 import ./account { joined, signed_in }
-import ./contests { post_square, post_target }
+import ./contests { post_square, square }
 import ./credits { improve }
 import ./entries { enter }
 import ./main { play }
@@ -76,13 +77,18 @@ test "no request breaks a rule" (seed: request_search.Seed) with scenarios {
 // The tests can't make up a machine, so this shows them a working call of each kind.
 fn work_on_drafts(player: TestClient, contest: Int) {
   _ = player.send(Server.drafts.start(contest, compass(50)))
-  lifting = player.send(Server.drafts.start(contest, stroked(compass(50), 0, 90)))
-  _ = player.send(
-    Server.drafts.save(lifting, Edit.of(stroked(compass(50), 0, 90), stroked(lambda(), 90, 270)))
-  )
   id = player.send(Server.drafts.start(contest, compass(50)))
   _ = player.send(Server.drafts.save(id, Edit.of(compass(50), lambda())))
   player.send(Server.drafts.delete(id, Seen.of(lambda())))
+}
+
+fn enter_stroke(player: TestClient, host: TestClient) {
+  challenge = Challenge { ..square, pen_may_lift: true }
+  contest = host.send(Server.contests.post(challenge, Notice { title: "Corner" }))
+  (first, second) = (stroked(compass(50), 0, 90), stroked(compass(50), 350, 10))
+  id = player.send(Server.drafts.start(contest, first))
+  _ = player.send(Server.drafts.save(id, Edit.of(first, second)))
+  _ = player.send(Server.entries.publish(id, Seen.of(second), "Stroke"))
 }
 
 // List what a lower role may use after `except`, so that a route that's added later is refused too.
@@ -103,7 +109,7 @@ fn set_up_users(name: Str) -> Customer {
   work_on_drafts(leaver, contest)
   entry = enter(user, contest, lambda(), "{name}'s machine")
   _ = improve(user, entry, contest, four_bar(20, 60, 80, 100, :right), "{name}'s copy")
-  _ = enter(user, post_target(), stroked(lambda(), 90, 270), "{name}'s stroke")
+  enter_stroke(user, admin)
   admin.send(Server.people.invite("Guest", "guest-{name}@example.com", :player))
   guest_id = id_of(admin, "guest-{name}")
   admin.send(Server.people.set_role(guest_id, :host))
