@@ -1,7 +1,7 @@
 # Notes
 
 ## Open questions
-None.
+- Is it right that a duplicate of a copy keeps its credits? The ticket doesn't say. It keeps them, or Duplicate would be a way to drop a credit. If the copy has been worked on, its duplicate then credits an entry without starting from that entry's machine. So "a copy starts with the machine of the entry that it credits" is taken to be about pressing Copy, and a duplicate carries on from where its original has got to. The stricter reading would refuse to duplicate a copy once it has been changed.
 
 ## Rules that must always hold
 
@@ -9,6 +9,7 @@ None.
 - A visitor sees nothing but the sign-in screens. Anyone may join, as a player.
 - A player sees every contest and every published entry. They design, copy and publish in their own name only.
 - Nobody but its owner can see or change a draft, not even an admin.
+- Only its owner can duplicate a draft, and the duplicate is theirs alone. Anyone else gets the answer for a draft that doesn't exist.
 - A host is a player who may also post contests. A contest is changed only by its own host or by an admin.
 - An admin gives out roles. Only hosts and admins see email addresses.
 
@@ -33,6 +34,8 @@ None.
 - A draft stays in the contest that it was started for, and is published there.
 - A copy starts with the machine of the entry that it credits, stroke included, in any contest.
 - Every copy credits the whole chain of earlier designers, and its owner can't drop the credit.
+- A duplicate starts with its original's machine, stroke included, and has just its original's credits, in any contest.
+- Duplicating never changes the original, and one press makes one draft at most.
 - Once someone has published, their name is never changed or removed, by them or by anyone else.
 - Two different designers never look the same in a ranking or a credit. Each has a number, from 1, in the order of their first published entry across all contests, and it never changes.
 
@@ -65,7 +68,9 @@ None.
 - Turn, Mirror, Enlarge and Shrink work about the middle of the box around the stroke, and keep the same piece of the curve drawn, so Turn and Mirror change its angles.
 - Resizing a whole machine rounds each measurement to a tenth. A flat plate on a bar stays flat, but a machine that only just went round may jam.
 - A draft is saved at each change, and publishing uses it up. If two tabs change it at once, the later one asks which to keep. A link waits for a save that's on its way, and isn't followed if that fails.
+- "Duplicate" offers the draft's own contest, even if that has closed, and then each other open contest, newest first. One that closes just as it's chosen still gets the duplicate. Any machine can be duplicated, even one that jams. The duplicate opens with nothing to undo, and is a draft like any other, judged by its own contest.
+- Duplicating waits for a save that's on its way, and tries again one that has failed. If the save fails, or another tab has changed the machine unseen, nothing is duplicated and the workbench says why.
 - A list of drafts names only the entry that each was copied from. The workbench, the publishing dialog and the entry give the whole chain.
-- A player has at most 50 drafts, and 100 entries in each contest.
+- A player has at most 50 drafts, counting duplicates, and 100 entries in each contest.
 - Names may repeat. A designer's number follows their name, as in "Ann #2", wherever an entry's designer is named and on the People screen. It's drawn as a badge, and the People screen says who hasn't published, so a name such as "Ann #2" can't pass for one. A designer's name is shown without the invisible characters that turn text round.
 - Hosts can invite players and disable them. Someone who is invited keeps the name that the host typed. A disabled designer's entries and credits stay.
