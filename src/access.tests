@@ -26,6 +26,7 @@ test "each route keeps users apart" with scenarios {
     :shared("/_calls/entries/one"),
     :shared_input("POST /_calls/drafts/copy_entry", "entry"),
     :shared_input("POST /_calls/drafts/copy_entry", "contest"),
+    :shared_input("POST /_calls/drafts/duplicate", "contest"),
     :shared_input("POST /_calls/drafts/start", "contest"),
   ])
 }
@@ -76,8 +77,8 @@ test "no request breaks a rule" (seed: request_search.Seed) with scenarios {
 
 // The tests can't make up a machine, so this shows them a working call of each kind.
 fn work_on_drafts(player: TestClient, contest: Int) {
-  _ = player.send(Server.drafts.start(contest, compass(50)))
-  id = player.send(Server.drafts.start(contest, compass(50)))
+  original = player.send(Server.drafts.start(contest, compass(50)))
+  id = player.send(Server.drafts.duplicate(original, Seen.of(compass(50)), contest))
   _ = player.send(Server.drafts.save(id, Edit.of(compass(50), lambda())))
   player.send(Server.drafts.delete(id, Seen.of(lambda())))
 }

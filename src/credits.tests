@@ -109,6 +109,22 @@ test "the credit follows a copy from a closed contest into an open one" {
   })
 }
 
+test "a duplicate of a copy credits the same chain, changed or not, and outlives its original" {
+  play(() => {
+    (hal, ann, bo) = (new_host("hal"), joined("ann"), joined("bo"))
+    (home, away) = (post_square(hal), post_square(hal))
+    second = improve(bo, enter(ann, home, compass(20), "First"), home, compass(30), "Second")
+    original = ann.send(Server.drafts.copy_entry(second, home))
+    (machine, contest) = each((compass(30), away), (lambda(), away), (lambda(), home))
+    _ = ann.send(Server.drafts.save(original, Edit.of(compass(30), machine)))
+    duplicate = ann.send(Server.drafts.duplicate(original, Seen.of(machine), contest))
+    ann.send(Server.drafts.delete(original, Seen.of(machine)))
+    again = ann.send(Server.drafts.duplicate(duplicate, Seen.of(machine), contest))
+    entry = ann.send(Server.entries.publish(again, Seen.of(machine), "Third"))
+    expect credited(bo, entry) == ["Second by bo #2", "First by ann #1"]
+  })
+}
+
 test "a designer whose account is disabled is still credited" {
   play(() => {
     (contest, (ann, ann_id), bo) = (post_square(new_host("hal")), invited("ann"), joined("bo"))

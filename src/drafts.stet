@@ -81,6 +81,22 @@ export mutation copy_entry(
   add(edit db, edit tx, Draft { contest, source: entry, machine, edited: tx.now })
 }
 
+// Starts a draft from one of the player's own, for its contest or for another. Returns the new
+// draft's id. `seen` is the machine that the player means to duplicate.
+export mutation duplicate(
+  user: User,
+  edit db: State,
+  edit tx: Tx,
+  id: Text,
+  seen: Seen<Machine>,
+  contest: Int,
+) -> Text {
+  original = access.own_draft(db, user, id)
+  seen.check_unchanged(original.machine)
+  _ = access.contest(db, user, contest)
+  add(edit db, edit tx, Draft { ..original, contest, edited: tx.now })
+}
+
 fn add(edit db: State, edit tx: Tx, take draft: Draft) -> Text {
   if db.drafts.count_under(tx.user_id) >= max_drafts {
     fail calls.invalid("You have {max_drafts} drafts. Delete one to make room for another.")

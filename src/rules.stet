@@ -4,7 +4,7 @@ import server/saved_state { Tx }
 import ../share/scoring
 import ../share/twins { are_twins }
 import ./roles { Role }
-import ./state { Contest, State }
+import ./state { Contest, Draft, State }
 
 // ## Names
 
@@ -100,7 +100,16 @@ pub fn true_to_sources(before: State, after: State, reader: Reader) -> Bool {
     (none, some(row)) = (was, now) else return true
     draft = row.read(reader) else return false
     source = draft.source else return true
-    before.entries.get(source) is some(entry) and entry.machine == draft.machine
+    before.entries.get(source)?.machine == draft.machine or is_duplicate(before, draft, reader)
+  })
+}
+
+// Its owner already has a draft with the same machine and the same credit.
+fn is_duplicate(before: State, draft: Draft, reader: Reader) -> Bool {
+  before.drafts.all().under(reader.owner).values().any(row => {
+    row.read(reader) is some(original)
+      and original.source == draft.source
+      and original.machine == draft.machine
   })
 }
 

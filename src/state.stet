@@ -156,7 +156,7 @@ pub State is saved_state.Stored {
     proved require kept_origins
 
     kept_copies = tx.keeps_rule(
-      "a copy starts with the machine of the entry that it credits",
+      "a copy starts with the machine of the entry that it credits, or duplicates a draft that credits it",
       rules.true_to_sources(before, after, reader),
     )
     proved require kept_copies

@@ -219,6 +219,26 @@ test "a copy starts with the machine of the entry that it credits" {
   expect broken_rule("ann", db => db.drafts.put(key, false_copy)).contains("a copy starts")
 }
 
+test "a duplicate of a changed copy has the machine and the credit of one of its owner's drafts" {
+  var before = sample_state()
+  before.entries.put(2, Entry { ..entry_of("bo"), contest: 8, source: none })
+  before.drafts.put(("ann", "a"), draft_of("ann", machine: compass(40)))
+  before.drafts.put(("ann", "b"), draft_of("ann", source: none, machine: compass(30)))
+  (added, is_allowed) = each(
+    (draft_of("ann", machine: compass(40)), true),
+    (draft_of("ann", contest: 8, machine: compass(40)), true),
+    (draft_of("ann", source: 2, machine: compass(40)), false),
+    (draft_of("ann", machine: compass(30)), false),
+    (draft_of("ann", machine: stroked(compass(40), 0, 90)), false),
+    (draft_of("bo", machine: compass(40)), false),
+  )
+  var after = copy before, tx = saved_state.fake_tx(added.owner, Moment.epoch(), 0)
+  after.drafts.put((added.owner, "c"), added)
+  saved_state.run_rules(before, after, edit tx)
+  expect (tx.broken_rule is none) == is_allowed
+  if tx.broken_rule is some(rule) { expect "{rule.text()}".contains("a copy starts") }
+}
+
 test "an entry has its draft's contest, machine and credit" {
   misplaced = Entry { ..entry_of("ann"), contest: 8 }
   uncredited = Entry { ..entry_of("ann"), source: none }
