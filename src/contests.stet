@@ -20,6 +20,16 @@ pub data ShownContest {
 
 pub data ListedContest { contest: ShownContest, entry_count: Int, leader: Standing? }
 
+pub data ContestChoice { key number: Int, title: Text }
+
+// Gives the newest first.
+pub fn open_ones(db: State, user: User, now: Moment) -> List<ContestChoice> {
+  access.contest_numbers(db, user).reversed().filter_map(number => {
+    contest = access.contest(db, user, number)
+    if contest.is_open(now) { ContestChoice { number, title: contest.notice.title } } else { none }
+  })
+}
+
 pub fn shown(db: State, user: User, number: Int, now: Moment) -> ShownContest {
   contest = access.contest(db, user, number)
   ShownContest {

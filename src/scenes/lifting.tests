@@ -14,18 +14,18 @@ import ./workbench { open_on_line, saved_machine, set }
 
 with scenarios, test_tabs
 
-const put_down = "Put the pen down all the way round"
+pub const put_down = "Put the pen down all the way round"
 
 fn type_stroke(tab: BrowserTab, from: Str, to: Str) {
   set(tab, "Pen down from", from)
   set(tab, "Pen down to", to)
 }
 
-fn angles(tab: BrowserTab) -> (Text, Text) {
+pub fn angles(tab: BrowserTab) -> (Text, Text) {
   (tab.value("Pen down from"), tab.value("Pen down to"))
 }
 
-fn sum(tab: BrowserTab) -> List<Text> { tab.texts(css(".score-card dd")) }
+pub fn sum(tab: BrowserTab) -> List<Text> { tab.texts(css(".score-card dd")) }
 
 test "a new design has its pen down, and the workbench says whether it may lift" {
   play(() => {
@@ -153,7 +153,7 @@ test "a loop can have a stroke, but has no ends to trim it to" {
 
 // ## Where the pen has to stay down
 
-const lifting_report = "This machine lifts its pen, which has to stay down in this contest. Until you put it down, it has no score and can't be published."
+pub const lifting_report = "This machine lifts its pen, which has to stay down in this contest. Until you put it down, it has no score and can't be published."
 
 test "a copy that lifts its pen has no score until one button puts it down, and keeps its credit" {
   play(() => {

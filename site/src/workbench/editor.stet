@@ -70,6 +70,14 @@ pub helper editor(draft_id: Text, stored: Machine) {
     save()
   }
 
+  // Waits for a save that's on its way, or tries again one that failed. Returns whether the server
+  // then has the machine that's showing.
+  pub fn finish_saving() -> Bool {
+    save()
+    await until not save.running
+    @is_saved
+  }
+
   // Changes that are made while one is on its way go together in the next.
   pub action save() {
     skip if running

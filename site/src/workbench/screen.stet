@@ -11,6 +11,7 @@ import ../drawing/sheet { Legend }
 import ../layout { BackLink, Shell }
 import ../score_card { ScoreCard }
 import ./canvas { Canvas }
+import ./duplicating { DuplicateMenu }
 import ./editor { SaveProblem, editor }
 import ./finishing { DeleteButton, PublishButton }
 import ./parts_panel { PartsPanel }
@@ -67,6 +68,7 @@ view Workbench(draft: ShownDraft, rivals: List<Standing>?) {
           "Not saved"
         }
       </span>
+      <DuplicateMenu draft={draft} editor={@editing}/>
       <DeleteButton draft={draft} editor={@editing}/>
       <PublishButton draft={draft} editor={@editing} has_score={@miss is not none}/>
     </header>

@@ -1,0 +1,41 @@
+// Makes a second draft from the one that's on the workbench, and opens it.
+import calls { Seen }
+import icons { Icon }
+import router
+import widgets/menus
+import widgets/toasts
+import ../../../src/drafts { ShownDraft }
+import ./editor { editor }
+
+// The id of a duplicate that's being opened. The original stays on the screen until it has loaded.
+var opening: Text? = none
+
+pub view DuplicateMenu(draft: ShownDraft, editor: editor) {
+  task announce_duplicate {
+    if @opening == draft.id {
+      @opening = none
+      toasts.show("This is the duplicate. The original is in My workshop.", kind: :success)
+    }
+  }
+
+  action duplicate(contest: Int) {
+    skip if running
+
+    if not await editor.finish_saving() {
+      toasts.show("Nothing was duplicated, since your latest changes haven't been saved.", kind: :warning)
+      return
+    }
+
+    id = await Server.drafts.duplicate(draft.id, Seen.of(editor.machine), contest)
+    @opening = id
+    router.push("/drafts/{id}")
+  }
+
+  <menus.Menu class="ghost" aria-busy={duplicate.running}>
+    view label() { "Duplicate" <Icon name={icons.chevron_down}/> }
+    <menus.MenuItem on.click={duplicate(draft.contest.number)}>"In this contest"</menus.MenuItem>
+    for other in draft.other_contests {
+      <menus.MenuItem on.click={duplicate(other.number)}>{other.title}</menus.MenuItem>
+    }
+  </menus.Menu>
+}
