@@ -1,7 +1,8 @@
+import test_server
 import test_tabs { BrowserTab, css, role }
-import server/scenarios { TestClient, kill, start, wait }
+import server/scenarios { TestClient, becomes_true, kill, start, wait }
 import /share/contest { Challenge, Notice }
-import /share/machine { Machine, compass, fitted_lambda, four_bar, stroked }
+import /share/machine { Length, Machine, compass, fitted_lambda, four_bar, stroked }
 import /share/target { upright }
 import ../account { joined, signed_in }
 import ../contests { post_target }
@@ -155,5 +156,151 @@ test "the 50th draft can be a duplicate, and the 51st is refused" {
     duplicate(tab)
     expect tab.is_visible("You have 50 drafts. Delete one to make room for another.")
     expect tab.address() == fiftieth and not tab.is_visible(message) and machines(ann).size == 50
+  })
+}
+
+// ## Saves and replies that are late or lost
+
+const unsaved = "Nothing was duplicated, since your latest changes haven't been saved."
+
+fn with_crank(crank: Length) -> Machine { Machine { ..straight_lambda(), crank } }
+
+test "a change that's still being saved is waited for" {
+  play(() => {
+    (ann, tab) = open_on_line(straight_lambda())
+    original = tab.address()
+    tab.set_network(each(:late_request(1s), :late_reply(1s), :lost_request(2), :lost_reply(2)))
+    tab.type("Crank length", "29")
+    duplicate(tab)
+    expect tab.is_visible("Saving…") and tab.address() == original
+    expect becomes_true(30s, () => tab.is_visible(message))
+    expect sum(tab)[0] == "0.94 mm" and machines(ann) == [with_crank(29), with_crank(29)]
+    tab.visit(original)
+    expect sum(tab)[0] == "0.94 mm"
+  })
+}
+
+test "if that save fails nothing is duplicated, then or later, until the next press" {
+  play(() => {
+    (ann, tab) = open_on_line(straight_lambda())
+    original = tab.address()
+    tab.set_network(:offline)
+    set(tab, "Crank length", "29")
+    duplicate(tab)
+    expect becomes_true(1m, () => tab.is_visible(unsaved))
+    expect tab.is_visible("Not saved") and tab.has_text(css(".save-problem"), "server")
+    tab.set_network(:ok)
+    wait(1m)
+    expect tab.address() == original and machines(ann) == [straight_lambda()]
+
+    if each(true, false) {
+      tab.click("Save again")
+      expect tab.address() == original and machines(ann) == [with_crank(29)]
+    }
+
+    duplicate(tab)
+    expect tab.is_visible(message) and machines(ann) == [with_crank(29), with_crank(29)]
+  })
+}
+
+test "a tab that's behind another duplicates neither machine, and says why" {
+  play(() => {
+    (ann, laptop) = open_on_line(straight_lambda())
+    phone = ann.open_tab(laptop.address(), browser: "phone")
+    phone.set_network(:late_request(1s))
+    has_own_change = each(true, false)
+    if has_own_change { set(phone, "Crank length", "29") }
+    duplicate(phone)
+    set(laptop, "Crank length", "28")
+    wait(3s)
+    expect machines(ann) == [with_crank(28)] and phone.address() == laptop.address()
+    expect phone.is_visible(unsaved) == has_own_change
+    expect phone.has_text(role(:alert), "changed")
+  })
+}
+
+test "one press makes one draft, whatever becomes of the request or its reply" {
+  play(() => {
+    (ann, tab) = open_on_line(straight_lambda())
+    tab.set_network(
+      each(:lost_reply(1), :lost_reply(3), :lost_request(1), :late_request(5s), :repeat(5s))
+    )
+    duplicate(tab)
+    expect becomes_true(1m, () => tab.is_visible(message))
+    wait(1m)
+    expect machines(ann) == [straight_lambda(), straight_lambda()]
+  })
+}
+
+test "one press makes one draft if no reply ever comes, and so does an impatient second" {
+  play(() => {
+    (ann, tab) = open_on_line(straight_lambda())
+    tab.set_network(:lost_reply(test_server.every_time))
+    for _ in 0..2 {
+      duplicate(tab)
+      wait(1s)
+    }
+
+    wait(2m)
+    tab.set_network(:ok)
+    wait(1m)
+    expect machines(ann) == [straight_lambda(), straight_lambda()]
+  })
+}
+
+test "the original isn't called the duplicate while that's loading" {
+  play(() => {
+    (_, tab) = open_on_line(straight_lambda())
+    original = tab.address()
+    set(tab, "Crank length", "29")
+    tab.set_network(:lost_request(test_server.every_time), only: "drafts/one")
+    duplicate(tab)
+    expect becomes_true(30s, () => tab.address() != original)
+    expect tab.is_enabled("Undo") and not tab.is_visible(message)
+    tab.set_network(:ok)
+    expect becomes_true(30s, () => tab.is_visible(message))
+    expect tab.is_disabled("Undo")
+  })
+}
+
+test "a change that's made after the press stays with the original, and isn't left unsaved" {
+  play(() => {
+    (ann, tab) = open_on_line(straight_lambda())
+    original = tab.address()
+    tab.set_network(:late_reply(1s))
+    duplicate(tab)
+    set(tab, "Crank length", "29")
+    if each(true, false) {
+      expect becomes_true(5s, () => tab.is_visible(message))
+      expect tab.value("Crank length") == "30.0"
+    } else {
+      tab.set_network(:lost_request(test_server.every_time), only: "drafts/save")
+      expect becomes_true(
+        2m,
+        () => tab.is_visible(
+          "The duplicate is in My workshop. This is the original, whose latest changes haven't been saved."
+        ),
+      )
+      expect tab.address() == original and tab.value("Crank length") == "29.0"
+      tab.set_network(:ok)
+      tab.click("Save again")
+    }
+
+    expect machines(ann).map(it => it.crank).sorted() == [29, 30]
+  })
+}
+
+test "a player who has gone to another screen meanwhile is left there" {
+  play(() => {
+    (ann, tab) = open_on_line(straight_lambda())
+    tab.set_network(:late_reply(1s))
+    if each(true, false) { set(tab, "Crank length", "29") }
+    duplicate(tab)
+    tab.click(each("How it works", "My workshop"))
+    wait(10s)
+    expect not tab.address().starts_with("/drafts/") and machines(ann).size == 2
+    tab.click("My workshop")
+    tab.click(css(".tile:first-child a"))
+    expect not tab.is_visible(message)
   })
 }

@@ -27,6 +27,14 @@ pub view DuplicateMenu(draft: ShownDraft, editor: editor) {
     }
 
     id = await Server.drafts.duplicate(draft.id, Seen.of(editor.machine), contest)
+    if router.segments().last() != draft.id { return }  // The player has gone elsewhere.
+
+    // The original may have been changed meanwhile, and nothing holds up a move that code makes.
+    if not await editor.finish_saving() {
+      toasts.show("The duplicate is in My workshop. This is the original, whose latest changes haven't been saved.", kind: :warning)
+      return
+    }
+
     @opening = id
     router.push("/drafts/{id}")
   }
