@@ -29,7 +29,8 @@
 @media (width < 60rem) { .stage-and-side, .contest-columns { grid-template-columns: minmax(0, 1fr) } }
 .side-column { display: grid; grid-template-columns: minmax(0, 1fr); gap: 1.5rem }
 .side-column h2 { margin-bottom: 0.5rem; font-size: 1.05rem }
-.back { display: inline-flex; align-items: center; gap: 0.3rem; text-decoration: none }
+.back { display: inline-flex; align-items: center; gap: 0.3rem; text-decoration: none; overflow-wrap: anywhere }
+.back svg { flex: none }
 .prose { white-space: pre-line; overflow-wrap: anywhere }
 .prose + .contest-columns { margin-top: 1.5rem }
 h1, h2, dialog { overflow-wrap: anywhere }

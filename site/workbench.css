@@ -1,6 +1,7 @@
 /* The drawing stays in sight, and fits the window's height, while the parts scroll beside it. */
 @media (width >= 60rem) {
   .workbench .stage-and-side { grid-template-columns: minmax(0, max(30rem, (100dvh - 16.5rem) * 4 / 3)) minmax(22rem, 1fr) }
+  .workbench > header hgroup { flex: 1 }
   .workbench .stage { position: sticky; top: 4.25rem }
   .judgment { position: sticky; top: 3.25rem; z-index: 1; margin-top: -1rem; padding-block: 1rem 0.5rem; background: var(--background) }
   .parts :is(input, select, button) { scroll-margin-top: 15rem }
@@ -8,6 +9,7 @@
 main.workbench { padding-top: 1rem }
 .workbench > header + * { margin-top: 1rem }
 .workbench .side-column { gap: 0.75rem }
+.duplicate-choices [role=menuitem] { flex: none; max-width: 26rem; padding-block: 0.3rem; white-space: normal; overflow-wrap: anywhere }
 .judgment { --gap: 0.5rem }
 
 /* It keeps its height, so that the fields below don't move as the verdict changes. */

@@ -304,3 +304,29 @@ test "a player who has gone to another screen meanwhile is left there" {
     expect not tab.is_visible(message)
   })
 }
+
+// ## On a phone
+
+fn fits_phone(tab: BrowserTab, target: Str) -> Bool {
+  box = tab.bounding_box(target)
+  0.0 <= box.x and box.x + box.width <= 360.0 and not tab.overflows_horizontally(target)
+}
+
+test "the buttons and the choices fit a phone, however a title of 60 characters is made up" {
+  play(() => {
+    title = each("W".repeat(60), "The longest and straightest line that any linkage ever drew!")
+    (admin, ann) = (signed_in("admin"), joined("ann"))
+    (contest, _) = (post_upright(admin, title), post_upright(admin, title))
+    tab = ann.open_tab("/drafts/{ann.send(Server.drafts.start(contest, compass(50)))}")
+    tab.resize(360, 800)
+    for button in ["Duplicate", "Delete", "Publish"] { expect fits_phone(tab, button) }
+    expect not tab.overflows_horizontally(css("html"))
+    tab.click("Duplicate")
+    for part in [role(:menu), role(:menuitem, here), role(:menuitem, title)] {
+      expect fits_phone(tab, part)
+    }
+
+    tab.click(role(:menuitem, title))
+    expect tab.is_visible(message) and not tab.overflows_horizontally(css("html"))
+  })
+}

@@ -39,7 +39,7 @@ pub view DuplicateMenu(draft: ShownDraft, editor: editor) {
     router.push("/drafts/{id}")
   }
 
-  <menus.Menu class="ghost" aria-busy={duplicate.running}>
+  <menus.Menu class="ghost" popup_class="duplicate-choices" aria-busy={duplicate.running}>
     view label() { "Duplicate" <Icon name={icons.chevron_down}/> }
     <menus.MenuItem on.click={duplicate(draft.contest.number)}>"In this contest"</menus.MenuItem>
     for other in draft.other_contests {
