@@ -67,6 +67,11 @@ view GuideScreen() at "/guide" in Shell {
             "A published entry never changes. Anyone may copy it and improve it, and the copy credits every designer before them."
           </p>
         </Topic>
+        <Topic title="Duplicating">
+          <p>
+            "To try a risky idea, press “Duplicate” on the workbench. That makes a second draft, in the same contest or in another that's open, and leaves the original as it is. The duplicate keeps any credits, and is judged by its own contest."
+          </p>
+        </Topic>
         <Topic title="One to try">
           <p>
             "Chebyshev drew a nearly straight line with five bars. Put P2 50 mm to the right of P1, and make the crank 25. Hang J1 62.5 from both C and P2, on the left. Hang J2 125 from C and 62.5 from J1, and give it the pen. It's straight from 90° to 270°."

@@ -20,7 +20,9 @@ test "the guide is linked from the top bar" {
   play(() => {
     tab = joined("ann").open_tab("/")
     tab.click("How it works")
-    expect tab.texts(css("h2"))
-      == ["The parts", "Jams", "Sudden moves", "Scores", "Lifting the pen", "Copying", "One to try"]
+    expect tab.texts(css("h2")) == [
+      "The parts", "Jams", "Sudden moves", "Scores", "Lifting the pen", "Copying", "Duplicating",
+      "One to try",
+    ]
   })
 }
