@@ -57,6 +57,7 @@ dialog .credits { max-height: 9rem; overflow-y: auto }
 /* A name can't draw outside its box, and the number is a badge, which no name can pass for. */
 .designer, .name { display: inline-block; max-width: 100% }
 .name { overflow: clip; overflow-wrap: anywhere }
+a :is(.designer, .name) { text-decoration: inherit } /* A link doesn't underline such a box by itself. */
 .designer-number { padding-inline: 0.3em; border-radius: 0.3em; background: var(--board); color: var(--chalk); font-size: 0.9em; font-weight: 600; white-space: nowrap }
 
 /* A contest's entries. */
