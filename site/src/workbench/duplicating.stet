@@ -22,16 +22,23 @@ pub view DuplicateMenu(draft: ShownDraft, editor: editor) {
     skip if running
 
     if not await editor.finish_saving() {
-      toasts.show("Nothing was duplicated, since your latest changes haven't been saved.", kind: :warning)
+      toasts.show(
+        "Nothing was duplicated, since your latest changes haven't been saved.",
+        kind: :warning,
+      )
       return
     }
 
+    // allow(unchecked-edit): the duplicate is to have whatever machine is showing by now.
     id = await Server.drafts.duplicate(draft.id, Seen.of(editor.machine), contest)
     if router.segments().last() != draft.id { return }  // The player has gone elsewhere.
 
     // The original may have been changed meanwhile, and nothing holds up a move that code makes.
     if not await editor.finish_saving() {
-      toasts.show("The duplicate is in My workshop. This is the original, whose latest changes haven't been saved.", kind: :warning)
+      toasts.show(
+        "The duplicate is in My workshop. This is the original, whose latest changes haven't been saved.",
+        kind: :warning,
+      )
       return
     }
 
