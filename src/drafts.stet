@@ -98,6 +98,35 @@ export mutation duplicate(
   seen: Seen<Machine>,
   contest: Int,
 ) -> Text {
+  // The original is the caller's own, with the machine that they saw. The duplicate is theirs too,
+  // and has that machine and the original's credit.
+  claim if succeeds {
+    (old db).drafts.row((tx.user_id, id)) is some(stored)
+      and access.open(user, stored) is some(was)
+      and was.machine == seen.value
+      and db.drafts.row((tx.user_id, result)) is some(row)
+      and row == Private(tx.user_id, Draft {
+        contest,
+        source: was.source,
+        machine: was.machine,
+        edited: tx.now,
+      })
+  }
+
+  // No draft that was already there is changed or lost, whether or not the call is refused.
+  claim every key: (Text, Text) {
+    if (old db).drafts.row(key) is some(row) { db.drafts.row(key) == some(row) }
+  }
+
+  // It makes no draft but the duplicate.
+  claim every key: (Text, Text) {
+    if (old db).drafts.row(key) is none and db.drafts.row(key) is not none {
+      succeeds and key == (tx.user_id, result)
+    }
+  }
+
+  // A proof doesn't know that these two are always the same.
+  if user.id != tx.user_id { panic("a change is made for its caller") }
   original = access.own_draft(db, user, id)
   seen.check_unchanged(original.machine)
   _ = access.contest(db, user, contest)
