@@ -21,6 +21,7 @@ test "each route keeps users apart" with scenarios {
     :shared("/_calls/account/join"),
     :shared("/_calls/reset/*"),
     :shared("/_calls/contests/list"),
+    :shared("/_calls/contests/open_ones"),
     :shared("/_calls/contests/one"),
     :shared("/_calls/entries/ranking"),
     :shared("/_calls/entries/one"),

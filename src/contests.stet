@@ -22,14 +22,6 @@ pub data ListedContest { contest: ShownContest, entry_count: Int, leader: Standi
 
 pub data ContestChoice { key number: Int, title: Text }
 
-// Gives the newest first.
-pub fn open_ones(db: State, user: User, now: Moment) -> List<ContestChoice> {
-  access.contest_numbers(db, user).reversed().filter_map(number => {
-    contest = access.contest(db, user, number)
-    if contest.is_open(now) { ContestChoice { number, title: contest.notice.title } } else { none }
-  })
-}
-
 pub fn shown(db: State, user: User, number: Int, now: Moment) -> ShownContest {
   contest = access.contest(db, user, number)
   ShownContest {
@@ -51,6 +43,14 @@ export query list(user: User, db: State, now: Now) -> List<ListedContest> {
       entry_count: results.size,
       leader: results.first().map(best => standings.standing(db, user, 0, best)),
     }
+  })
+}
+
+// Gives the newest first. Unlike `list` it ranks no entries, since the workbench asks at each save.
+export query open_ones(user: User, db: State, now: Now) -> List<ContestChoice> {
+  access.contest_numbers(db, user).reversed().filter_map(number => {
+    contest = access.contest(db, user, number)
+    if contest.is_open(now) { ContestChoice { number, title: contest.notice.title } } else { none }
   })
 }
 

@@ -5,19 +5,13 @@ import server/private_rows { Private }
 import ../share/machine { Machine }
 import ./access
 import ./contests
-import ./contests { ContestChoice, ShownContest }
+import ./contests { ShownContest }
 import ./credits { Credit, credit, credits_for }
 import ./state { Draft, State }
 
 const max_drafts = 50
 
-pub data ShownDraft {
-  key id: Text,
-  contest: ShownContest,
-  machine: Machine,
-  credits: List<Credit>,
-  other_contests: List<ContestChoice>,  // The open ones, which it can be duplicated to.
-}
+pub data ShownDraft { key id: Text, contest: ShownContest, machine: Machine, credits: List<Credit> }
 
 // A chain of credits can be any length, so a list has only the entry that each was copied from.
 pub data ListedDraft {
@@ -45,8 +39,7 @@ export query one(user: User, db: State, now: Now, id: Text) -> ShownDraft {
   draft = access.own_draft(db, user, id)
   contest = contests.shown(db, user, draft.contest, now)
   credits = credits_for(db, user, draft.source)
-  other_contests = contests.open_ones(db, user, now).filter(it => it.number != draft.contest)
-  ShownDraft { id, contest, machine: draft.machine, credits, other_contests }
+  ShownDraft { id, contest, machine: draft.machine, credits }
 }
 
 // Returns the new draft's id.

@@ -4,13 +4,14 @@ import icons { Icon }
 import router
 import widgets/menus
 import widgets/toasts
+import ../../../src/contests { ContestChoice }
 import ../../../src/drafts { ShownDraft }
 import ./editor { editor }
 
 // The id of a duplicate that's being opened. The original stays on the screen until it has loaded.
 var opening: Text? = none
 
-pub view DuplicateMenu(draft: ShownDraft, editor: editor) {
+pub view DuplicateMenu(draft: ShownDraft, editor: editor, open_contests: [ContestChoice]) {
   task announce_duplicate {
     if @opening == draft.id {
       @opening = none
@@ -49,7 +50,7 @@ pub view DuplicateMenu(draft: ShownDraft, editor: editor) {
   <menus.Menu class="ghost" popup_class="duplicate-choices" aria-busy={duplicate.running}>
     view label() { "Duplicate" <Icon name={icons.chevron_down}/> }
     <menus.MenuItem on.click={duplicate(draft.contest.number)}>"In this contest"</menus.MenuItem>
-    for other in draft.other_contests {
+    for other in open_contests if other.number != draft.contest.number {
       <menus.MenuItem on.click={duplicate(other.number)}>{other.title}</menus.MenuItem>
     }
   </menus.Menu>

@@ -1,5 +1,6 @@
 // Where a player designs a machine.
 import widgets/shortcuts
+import ../../../src/contests { ContestChoice }
 import ../../../src/drafts { ShownDraft }
 import ../../../src/entries
 import ../../../src/standings { Standing }
@@ -21,13 +22,14 @@ import ./verdict { LiftingReport, Prospects, StopReport, TwinReport, twin_among 
 
 view WorkbenchScreen(id: Text) at "/drafts/{id}" in Shell {
   live draft = await Server.drafts.one(id)
+  live open_contests = await Server.contests.open_ones()
   live rivals = Server.entries.ranking(@draft.contest.number)
 
   <title>"Workbench"</title>
-  <Workbench key={id} draft={@draft} rivals={@rivals}/>
+  <Workbench key={id} draft={@draft} open_contests={@open_contests} rivals={@rivals}/>
 }
 
-view Workbench(draft: ShownDraft, rivals: List<Standing>?) {
+view Workbench(draft: ShownDraft, open_contests: [ContestChoice], rivals: List<Standing>?) {
   live editing = editor(draft.id, draft.machine)
   live machine = @editing.machine
   live challenge = draft.contest.challenge
@@ -68,7 +70,7 @@ view Workbench(draft: ShownDraft, rivals: List<Standing>?) {
           "Not saved"
         }
       </span>
-      <DuplicateMenu draft={draft} editor={@editing}/>
+      <DuplicateMenu draft={draft} editor={@editing} open_contests={open_contests}/>
       <DeleteButton draft={draft} editor={@editing}/>
       <PublishButton draft={draft} editor={@editing} has_score={@miss is not none}/>
     </header>
