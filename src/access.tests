@@ -71,6 +71,25 @@ test "nobody can tell what's in another player's draft" with scenarios {
   })
 }
 
+test "nobody can tell which draft another player has duplicated, or where to" with scenarios {
+  set_time_limit(5m)
+  two_worlds.run(play, worlds => {
+    (admin, ann, bo) = (signed_in("admin"), joined("ann"), joined("bo"))
+    (home, away) = (post_square(admin), post_square(admin))
+    first = ann.send(Server.drafts.start(home, lambda()))
+    second = ann.send(Server.drafts.start(home, compass(50)))
+    _ = worlds.secretly_either(
+      owner: ann,
+      outsiders: [bo, admin, anonymous()],
+      () => ann.post_call(Server.drafts.duplicate(first, Seen.of(lambda()), home)),
+      () => ann.post_call(Server.drafts.duplicate(second, Seen.of(compass(50)), away)),
+    )
+
+    work_on_drafts(bo, away)
+    _ = enter(bo, away, compass(50), "Bo's")
+  })
+}
+
 test "no request breaks a rule" (seed: request_search.Seed) with scenarios {
   set_time_limit(5m)
   request_search.run(play, seed, set_up_users)

@@ -1,6 +1,7 @@
 #!/usr/bin/env python3
 """Fills a contest with a chain of 100 copies, each of 25 bars, and reads it back after a restart.
 Then makes 50 drafts from the end of a chain of 1,000, and weighs their list.
+Then changes one to 25 bars, and replaces the rest with its duplicates.
 Then fills a contest with 100 long strokes of one machine of 25 bars, and restarts again."""
 import contextlib
 import http.client
@@ -137,6 +138,16 @@ with tempfile.TemporaryDirectory() as folder, signed_in_to_server(folder) as cli
     assert len(listed) == 50 and all('"Copy 1000"' in json.dumps(draft) for draft in listed)
     credits = client.call("drafts/one", id=drafts[0])["credits"]
     assert [credit["title"] for credit in credits] == [f"Copy {i}" for i in range(1000, 0, -1)]
+
+    changed = machine(50) | {"stroke": {"from": 201, "to": 200}}
+    client.call("drafts/save", id=drafts[-1], change={"was": lone_crank(999), "now": changed})
+    for draft in drafts[:-1]:
+        client.call("drafts/delete", id=draft, seen=lone_crank(999))
+        duplicate = client.call("drafts/duplicate", id=drafts[-1], seen=changed, contest=1)
+    original, shown = (client.call("drafts/one", id=draft) for draft in (drafts[-1], duplicate))
+    assert shown["machine"] == original["machine"] and shown["credits"] == credits
+    assert [other["number"] for other in client.call("contests/open_ones")] == list(range(10, 0, -1))
+    assert len(client.call("drafts/mine")) == 50
 
 with tempfile.TemporaryDirectory() as folder:
     with signed_in_to_server(folder) as client:
