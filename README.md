@@ -1,6 +1,6 @@
 # The Linkage Drawing Contest
 
-A host posts a target path. Players connect bars and pivots so that one turning crank draws it, by typing measurements or dragging points, and see the score or the jam as they go. If the host allows it, the pen can lift for the way back, and only its stroke is scored. Published entries are ranked by closeness and number of bars. Anyone may copy one and improve it, and the copy credits every designer before it.
+A host posts a target path. Players connect bars and pivots so that one turning crank draws it, by typing measurements or dragging points, and see the score or the jam as they go. If the host allows it, the pen can lift for the way back, and only its stroke is scored. A draft can be duplicated, to try an idea or to enter another contest. Published entries are ranked by closeness and number of bars. Anyone may copy one and improve it, and the copy credits every designer before it.
 
     ADMIN_EMAIL=you@example.com ADMIN_PASSWORD=a-long-password stet run --watch
 
@@ -19,6 +19,7 @@ Open http://127.0.0.1:8081, sign in with those, and post a contest. Anyone can j
 | A contest's ranking has each of its entries once and no others, with their own misses and bars. It's in order of score at that contest's price, then bars and age, and nobody is above an entry that's at least as close with fewer bars | The ranks and scores that are then sent to the page |
 | A published entry is never changed or removed, and is in its publisher's name. It has its draft's contest, machine and source, and uses that draft up. A contest takes no twin of an entry that it has | Telling which machines are twins, and the limits on drafts and entries |
 | A copy starts with the machine of the entry that was asked for, and has that entry as its source. A draft never changes its source or its contest. The credits run from a source back to an entry that wasn't copied, skip nobody, and have each entry's title and designer | That a draft's or an entry's screen asks for the credits of its own source, and that a list of drafts doesn't grow with their chains |
+| A duplicate is made from a draft of the caller's own, and is theirs. It's in the contest that was asked for, with its original's source and machine, which is the one that the caller sent. Duplicating changes no draft that was there, and adds no other. Any new draft that credits an entry has that entry's machine, or the machine and source of another of its owner's drafts | That the page waits for a save and then sends the machine that's showing, and which contests it offers. That a request that's sent again makes no second draft, that duplicates count toward the 50, and that a stranger gets the answer for a draft that doesn't exist |
 | Every entry's designer has a name, and from then on nobody changes or removes it. Only a host or an admin sets anyone else's name | That they can only rename or withdraw someone who hasn't accepted an invitation |
 | Every new entry's designer has a number, which never changes and is nobody else's. A ranking and a credit give the designer's own number, after the last #, whatever their name is | That numbers follow the order of first entries, counting those from earlier releases. That the page keeps the number in sight |
 | Only a host posts a contest, and only they or an admin change it. Its target, its price and whether its pen may lift never change. While it's marked as closed or past its deadline, it takes no entries, and nothing changes but that it gets the mark, which is for good | Comparing the time with the deadline. That it gets the mark as its host closes it, or within seconds of its deadline, so that a clock that's set back can't reopen it |
@@ -28,7 +29,7 @@ A server that refused everything would keep the rules about saved data too, so i
 
 The motion and the miss are compared with a plain model, share/model.tests, which calls none of their code. Its random machines have up to 6 pivots, 12 joints and a 300 mm crank, with bars that often only just reach or fold, and its targets have up to 60 points. Others whip round within a degree, some past a joint that's set to jam on the way. Each kind is tried with a stroke too, which is often tiny, nearly whole or ends at 0°. The model creeps after the pen a tenth of a millimeter at a time, and the line is compared with that both ways. The miss is also checked against answers that were worked out separately.
 
-Nothing else about the page is proved. Its tests, in src/scenes/, read back scores, ranks and drawings, and try stale tabs, lost replies and outages. `stet test --scripts` also runs the built server, on the largest machines, with strokes and without, on a chain of 1,000 copies and in Chromium.
+Nothing else about the page is proved. Its tests, in src/scenes/, read back scores, ranks and drawings, and try stale tabs, lost replies and outages. `stet test --scripts` also runs the built server, on the largest machines, with strokes and without, on a chain of 1,000 copies with duplicates at its end, and in Chromium.
 
 ## Limits
 - **Following the pen is an estimate.** Each degree is halved until the pen is within 0.01 mm of a straight line and no joint before it is near a limit or whipping round. A swerve that shows in none of those looks would be missed.
