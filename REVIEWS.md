@@ -35,3 +35,43 @@ README.md or NOTES.md names each of these, so they aren't counted as bugs.
 - **Size:** with over 90 entries and 50 drafts of 25 bars that whip round, a contest opened in 2 s and My workshop in 3 s.
 
 One blemish: at 360 pixels, "Copy to another contest" has to be scrolled sideways to read a long title, which Duplicate's menu wraps.
+
+## 2027-01-09, a second look, of 995c245
+The code is the same as above, so those three bugs are still there. Three more were found, all on the page, and the last two are small. Each was seen in Chromium against the built server, at 1,300 pixels.
+
+### Bugs, worst first
+
+**4. A target that's clicked out on the board is lost, with no warning, if the host looks at another screen.**
+- **Input:** on "Post a contest", click 40 points on the board. Follow "How it works", and press Back. Or reload.
+- **Right:** the points are still there, or the page asks before it's left. Points that were typed do come back, with the rest of the form, and the form offers clicking as another way to enter them.
+- **Seen:** nothing asks, the form comes back empty, and there's no message. If a title and a brief were typed as well, those fields are emptied too, and a notice quotes them but not the points. Starting from a ready-made shape empties the form in the same way.
+
+**5. On a workbench that's zoomed in, dragging the pen's path often pans the board instead.**
+- **Input:** open the lambda, with its pen down all the way round. Pan until the top of its arc is in the middle, press "Zoom in" three times, and drag the line.
+- **Right:** the whole machine moves. The Tips say "Drag the pen's path to move all of it", and the pointer shows a hand there. Zooming in is how a player lines a path up to a tenth of a millimeter.
+- **Seen:** of 20 drags from evenly spaced places on the line, between the pen's places at 12° and 13°, 12 panned the board and left the machine as it was. It was 6 after two presses, 16 after four, and none after one.
+
+**6. Past 24 copies, the family tree no longer shows who copied whom.**
+- **Input:** publish E0, and a chain of copies from E1 to E29, in one contest. Then publish a second copy of E25, as "Fork", and open "Family tree".
+- **Right:** "Fork" can be seen to come from E25, as it would be nearer the top. That's what the tree is for, and one player who keeps improving their own entry makes such a chain.
+- **Seen:** every row from E24 on has the same indent. "Fork" is straight below E29, and nothing on the screen ties it to E25. An entry's own credits are right. Unlike bug 3, this needs no narrow screen.
+
+### For the owner to decide
+NOTES.md allows both of these, so they aren't counted as bugs.
+- **A host can make themselves the winner.** Hal posted a contest with a month to run, entered it and closed it at once. Its card says "Hal #1 won with 6.00", and no screen says that it was closed early.
+- **Any host can lock out any player, and can undo an admin's ban.** Hal disabled Ann, who had nothing to do with his contest, and she couldn't sign in. When an admin disabled her, Hal let her back in.
+
+### What was tried, and held
+- **Larger machines:** about 10,500 random ones of up to 12 joints, many with tight bars and half with strokes, were compared with a separate model that steps by 0.02° or less, on targets of up to 60 points. Every miss was within 0.12 mm, and none was called too sudden. All 240 jams agreed in their angle. In 15 the report named another joint than the first to jam within that degree, as NOTES.md allows. None of 2,700 chains of 12 plates, flat or not, with bars from 2 to 300 mm, was stopped.
+- **Accounts and roles:** joining, invitations, a used link, a host acting on an admin, a host who's demoted with the People screen open, two admins removing each other at once, and a session that ends in the middle of a save.
+- **Hosting:** posting with its replies lost, a price in German, a deadline that's half typed, cleared or in another time zone, and closing during ten calls to publish. None of 1,250 calls with an odd value got a 500.
+- **The workbench:** 502, 404 and 429 from a proxy, Back during a save, nine tabs, two saves of different parts, "Not yet" while publishing, and a drag that ends off the board.
+- **Running it:** two servers on one folder, a missing folder, and a store that's cut short or has a bit changed. The release from before the pen could lift refused newer data, and its page couldn't drop a stroke.
+- **Size:** with 2,000 entries in one chain, the contest, its tree, the last entry and a copy of that each opened in under 2 s.
+
+Not tried: `stet deploy docker`, the backups and the verifying in `stet release --verify`, which need tools that weren't installed. The release itself passed.
+
+Three blemishes:
+- A host with a Hebrew name scrambles their contest's card, where the count of entries lands before the name, as in "Hosted by 2 · NAME entries".
+- A host's name of 100 letters with no space makes their contest's screen 1,337 pixels wide on a phone.
+- With 150 ms of delay, pressing "Delete" straight after typing a length does nothing the first time.
