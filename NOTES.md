@@ -1,7 +1,7 @@
 # Notes
 
 ## Open questions
-- Is it right that a duplicate of a copy keeps its credits? The ticket doesn't say. It keeps them, or Duplicate would be a way to drop a credit. If the copy has been worked on, its duplicate then credits an entry without starting from that entry's machine. So "a copy starts with the machine of the entry that it credits" is taken to be about pressing Copy, and a duplicate carries on from where its original has got to. The stricter reading would refuse to duplicate a copy once it has been changed.
+None.
 
 ## Rules that must always hold
 
@@ -32,9 +32,9 @@
 - Nobody ranks above an entry that is at least as close and has fewer bars.
 - A published entry is never changed or removed.
 - A draft stays in the contest that it was started for, and is published there.
-- A copy starts with the machine of the entry that it credits, stroke included, in any contest.
+- Pressing Copy starts a draft with the machine of the entry that it credits, stroke included, in any contest.
 - Every copy credits the whole chain of earlier designers, and its owner can't drop the credit.
-- A duplicate starts with its original's machine, stroke included, and has just its original's credits, in any contest.
+- A duplicate starts with its original's machine, stroke included, and has just its original's credits, in any contest. So a duplicate of a copy keeps them all, however much the copy has changed.
 - Duplicating never changes the original, and one press makes one draft at most.
 - Once someone has published, their name is never changed or removed, by them or by anyone else.
 - Two different designers never look the same in a ranking or a credit. Each has a number, from 1, in the order of their first published entry across all contests, and it never changes.
