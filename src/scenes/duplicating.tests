@@ -20,7 +20,7 @@ const message = "This is the duplicate. The original is in My workshop."
 
 fn straight_lambda() -> Machine { stroked(fitted_lambda(), 90, 270) }
 
-fn duplicate(tab: BrowserTab, choice: Str = here) {
+pub fn duplicate(tab: BrowserTab, choice: Str = here) {
   tab.click("Duplicate")
   tab.click(role(:menuitem, choice))
 }
