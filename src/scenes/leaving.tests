@@ -102,3 +102,128 @@ test "a workbench with nothing unsaved goes when its draft does" {
     expect tab.texts(css("h1")) == ["That draft has been published or deleted, or it isn't yours."]
   })
 }
+
+// ## Any change, on any way out
+
+type Exit = duplicate | link | back | back_to_stale_draft | deleted_elsewhere
+type Change = button | length | tool | trim | undo_key
+
+// The parts and the pen's path, which each kind of change alters.
+fn drawing(tab: BrowserTab) -> (List<Text>, Text?) {
+  (tab.texts(css(".part .tag")), tab.attribute(css(".trace"), "points"))
+}
+
+// Returns Ann, and a tab that has a screen to go back to and a step to undo.
+fn open_with_history() -> (TestClient, BrowserTab) {
+  (ann, tab) = open_on_line(fitted_lambda())
+  tab.click("My workshop")
+  tab.click(css(".tile a"))
+  set(tab, "Crank length", "31")
+  (ann, tab)
+}
+
+// Afterward the workbench is still showing, and is about to give way.
+fn begin_exit(exit: Exit, ann: TestClient, tab: BrowserTab) {
+  (id, saved) = (id_of(tab.address()), saved_machine(ann))
+  match exit {
+    :duplicate => {
+      tab.set_network(:late_reply(3s), only: "drafts/one")
+      duplicate(tab)
+      expect becomes_true(1s, () => id_of(tab.address()) != id)
+    }
+    :link | :back => {
+      tab.set_network(:late_reply(3s), only: "drafts/mine")
+      if exit is :link { tab.click("My workshop") } else { tab.back() }
+    }
+    :back_to_stale_draft => {
+      tab.click("How it works")
+      _ = ann.send(Server.drafts.save(id, Edit.of(saved, fitted_lambda())))
+      tab.set_network(:late_reply(3s), only: "drafts/one")
+      tab.back()
+    }
+    :deleted_elsewhere => {
+      tab.set_network(:offline)
+      ann.send(Server.drafts.delete(id, Seen.of(saved)))
+    }
+  }
+}
+
+fn try_change(change: Change, tab: BrowserTab) {
+  match change {
+    :button => if tab.is_enabled("Add a pivot") { tab.click("Add a pivot") }
+    :length => if tab.is_enabled("Crank length") { set(tab, "Crank length", "29") }
+    :tool => if tab.is_enabled("Whole machine") {
+      tab.click("Whole machine")
+      tab.click("Enlarge by 5%")
+    }
+    :trim => if tab.is_enabled("Trim to the target") { tab.click("Trim to the target") }
+    :undo_key => tab.press_in(css(".canvas .sheet"), "control+z")
+  }
+}
+
+// Either the tab still shows `taken` and says that it isn't saved, or else the draft has it.
+fn check_kept(taken: (List<Text>, Text?), address: Str, ann: TestClient, tab: BrowserTab) {
+  if tab.is_visible("Not saved") {
+    expect tab.address() == address and drawing(tab) == taken
+  } else {
+    expect drawing(ann.open_tab(address, browser: "phone")) == taken
+  }
+}
+
+test "whatever the workbench takes on its way out is saved, or stays and says that it isn't" {
+  set_time_limit(5m)
+  play(() => {
+    (ann, tab) = open_with_history()
+    (address, before) = (tab.address(), drawing(tab))
+    begin_exit(each(Exit.all), ann, tab)
+    if each(true, false) { tab.set_network(:offline) }
+    try_change(each(Change.all), tab)
+    taken = drawing(tab)
+    mend_after_outage(tab)
+    if taken != before { check_kept(taken, address, ann, tab) }
+  })
+}
+
+test "so is a drag that's under way as the workbench is left" {
+  set_time_limit(2m)
+  play(() => {
+    (ann, tab) = open_with_history()
+    (address, board, by_back) = (tab.address(), css(".canvas .sheet"), each(true, false))
+    if not by_back {
+      tab.set_network(:late_reply(1s))
+      duplicate(tab)
+    }
+
+    tab.point_at(board, 200.0, -60.0)
+    tab.pointer_down()
+    tab.point_at(board, 202.0, -60.0)
+    tab.set_network(:late_reply(3s), only: if by_back { "drafts/mine" } else { "drafts/one" })
+    if by_back { tab.back() }
+    wait(1.5s)
+    tab.set_network(:offline)
+    tab.point_at(board, 204.0, -60.0)
+    tab.pointer_up()
+    taken = drawing(tab)
+    mend_after_outage(tab)
+    check_kept(taken, address, ann, tab)
+  })
+}
+
+test "a length that's typed and not yet entered is saved or quoted as the workbench goes" {
+  play(() => {
+    (ann, tab) = open_with_history()
+    (address, by_back) = (tab.address(), each(true, false))
+    if not by_back {
+      tab.set_network(:late_reply(1s))
+      duplicate(tab)
+    }
+
+    tab.type("Crank length", "29")
+    tab.set_network(:late_reply(3s), only: if by_back { "drafts/mine" } else { "drafts/one" })
+    if by_back { tab.back() }
+    wait(10s)
+    expect tab.address() != address
+    expect ann.send(Server.drafts.one(id_of(address))).machine.crank == 29
+      or tab.has_text(css("#notices"), "You had typed: “29”")
+  })
+}
