@@ -39,6 +39,9 @@ None.
 - Once someone has published, their name is never changed or removed, by them or by anyone else.
 - Two different designers never look the same in a ranking or a credit. Each has a number, from 1, in the order of their first published entry across all contests, and it never changes.
 
+### Work in progress
+- A change that the workbench has taken is saved, or stays on the screen marked "Not saved" until its player gives it up.
+
 ## Other rules
 - The board is 400 by 300 mm, with y pointing up, and measurements go to a tenth of a millimeter. Pivots and targets are on the board, and joints may swing off it.
 - A target has 2 to 60 points, and is either open or a loop. A click on the board adds a point, to the nearest 5 mm.
@@ -67,7 +70,9 @@ None.
 - "Trim to the target" is for an open target, where the pen may lift. It finds the whole degree at which the pen is nearest to each end of the target, the lower one in a tie. Of the two strokes between those it takes the one with the lower miss, or in a tie the one that starts lower. If that's no better than the present miss, or the angles are equal, or the machine stops, it changes nothing and says why.
 - Turn, Mirror, Enlarge and Shrink work about the middle of the box around the stroke, and keep the same piece of the curve drawn, so Turn and Mirror change its angles.
 - Resizing a whole machine rounds each measurement to a tenth. A flat plate on a bar stays flat, but a machine that only just went round may jam.
-- A draft is saved at each change, and publishing uses it up. If two tabs change it at once, the later one asks which to keep. A link waits for a save that's on its way, and isn't followed if that fails.
+- A draft is saved at each change, and publishing uses it up. If two tabs change it at once, the later one asks which to keep.
+- A link or Back first enters a number that has been typed, and waits for the save. It isn't followed if that fails. Once the next screen has begun to load, the workbench is dimmed and takes no changes.
+- If a draft is published or deleted in another tab, a workbench that has unsaved changes stays, below a message that says so, though they can no longer be saved.
 - "Duplicate" offers the draft's own contest, even if that has closed, and then each other open contest, newest first. One that closes just as it's chosen still gets the duplicate. Any machine can be duplicated, even one that jams. The duplicate opens with nothing to undo, and is a draft like any other, judged by its own contest.
 - Duplicating waits for a save that's on its way, and tries again one that has failed. If the save fails, or another tab has changed the machine unseen, nothing is duplicated and the workbench says why. A change that's made while the duplicate is on its way belongs to the original. If that can't be saved, or the player has gone to another screen, the duplicate is made but isn't opened.
 - A list of drafts names only the entry that each was copied from. The workbench, the publishing dialog and the entry give the whole chain.

@@ -256,10 +256,10 @@ test "the original isn't called the duplicate while that's loading" {
     tab.set_network(:lost_request(test_server.every_time), only: "drafts/one")
     duplicate(tab)
     expect becomes_true(30s, () => tab.address() != original)
-    expect tab.is_enabled("Undo") and not tab.is_visible(message)
+    expect tab.is_disabled("Crank length") and not tab.is_visible(message)
     tab.set_network(:ok)
     expect becomes_true(30s, () => tab.is_visible(message))
-    expect tab.is_disabled("Undo")
+    expect tab.is_disabled("Undo") and tab.is_enabled("Crank length")
   })
 }
 

@@ -209,7 +209,7 @@ test "so is a drag that's under way as the workbench is left" {
   })
 }
 
-test "a length that's typed and not yet entered is saved or quoted as the workbench goes" {
+test "a length that's typed and not yet entered is saved as the workbench goes" {
   play(() => {
     (ann, tab) = open_with_history()
     (address, by_back) = (tab.address(), each(true, false))
@@ -224,6 +224,5 @@ test "a length that's typed and not yet entered is saved or quoted as the workbe
     wait(10s)
     expect tab.address() != address
     expect ann.send(Server.drafts.one(id_of(address))).machine.crank == 29
-      or tab.has_text(css("#notices"), "You had typed: “29”")
   })
 }

@@ -1,4 +1,5 @@
 // The machine that's on the workbench. Each change is a step to undo, and is saved at once.
+import browser
 import calls { CallError, Edit }
 import router
 import extra/undo
@@ -18,12 +19,25 @@ pub helper editor(draft_id: Text, stored: Machine) {
   // Why the last save failed.
   pub var problem: CallError? = none
 
+  // A field has text that hasn't been entered yet.
+  var is_typing = false
+
   pub live is_saved = @machine == @base and not save.running
   pub live can_undo = @history.can_undo()
   pub live can_redo = @history.can_redo()
 
-  // A link waits for a save that's on its way, since that may yet fail.
-  live leaving = router.hold_before_leaving(save.running, leave_unsaved)
+  // The next screen is loading. It won't wait for a save, so no change is taken.
+  pub live is_closing = router.shown_url() != router.url
+
+  // A link or Back waits for the work in hand to be saved, since that may yet fail.
+  live is_at_work = @problem is none and (@is_typing or not @is_saved)
+  live leaving = router.hold_before_leaving(@is_at_work, leave_unsaved)
+
+  task leave_once_saved {
+    run while @leaving.is_held
+
+    if await finish_saving() { @leaving.go_on() } else { @leaving.cancel() }
+  }
 
   // If another tab's change comes while there's work to save here, it's shown once there isn't.
   task follow_other_tabs {
@@ -39,12 +53,17 @@ pub helper editor(draft_id: Text, stored: Machine) {
   }
 
   pub fn change(changed: Machine) {
+    if @is_closing { return }
     @history.change(edit @machine, it => { it = changed })
     save()
   }
 
+  pub fn set_typing(is_on: Bool) { @is_typing = is_on }
+
   // Shows a machine partway through a drag, which is one step once it's kept.
-  pub fn preview(changed: Machine) { @machine = changed }
+  pub fn preview(changed: Machine) {
+    if not @is_closing { @machine = changed }
+  }
 
   pub fn keep_preview(before: Machine) {
     if @machine != before { @history.record(before) }
@@ -52,11 +71,11 @@ pub helper editor(draft_id: Text, stored: Machine) {
   }
 
   pub fn undo() {
-    if @history.undo(edit @machine) { save() }
+    if not @is_closing and @history.undo(edit @machine) { save() }
   }
 
   pub fn redo() {
-    if @history.redo(edit @machine) { save() }
+    if not @is_closing and @history.redo(edit @machine) { save() }
   }
 
   // These two settle a clash with another tab.
@@ -70,12 +89,17 @@ pub helper editor(draft_id: Text, stored: Machine) {
     save()
   }
 
-  // Waits for a save that's on its way, or tries again one that failed. Returns whether the server
-  // then has the machine that's showing.
+  // Enters what has been typed, and waits for a save that's on its way, or tries again one that
+  // failed. Returns whether the server then has the machine that's showing.
   pub fn finish_saving() -> Bool {
-    save()
-    await until not save.running
-    @is_saved
+    loop {
+      if @is_typing and document.active_element?.as<HTMLElement>() is some(field) { field.blur() }
+      @is_typing = false
+      await next_draw()
+      save()
+      await until not save.running
+      if not @is_typing { return @is_saved }
+    }
   }
 
   // Changes that are made while one is on its way go together in the next.
@@ -87,14 +111,11 @@ pub helper editor(draft_id: Text, stored: Machine) {
       sent = @machine
       await Server.drafts.save(draft_id, Edit.of(@base, sent)) catch failure {
         @problem = failure
-        @leaving.cancel()
         return
       }
 
       @base = sent
     }
-
-    @leaving.go_on()
   }
 }
 

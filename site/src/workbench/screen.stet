@@ -1,9 +1,9 @@
 // Where a player designs a machine.
+import calls
 import widgets/shortcuts
-import ../../../src/contests { ContestChoice }
+import ../../../src/contests
 import ../../../src/drafts { ShownDraft }
 import ../../../src/entries
-import ../../../src/standings { Standing }
 import /share/motion
 import /share/scoring
 import ../credit_list { CreditList }
@@ -20,16 +20,29 @@ import ./stroke_panel { StrokePanel }
 import ./tools { Tools, commands, run_shortcut }
 import ./verdict { LiftingReport, Prospects, StopReport, TwinReport, twin_among }
 
-view WorkbenchScreen(id: Text) at "/drafts/{id}" in Shell {
-  live draft = await Server.drafts.one(id)
-  live open_contests = await Server.contests.open_ones()
-  live rivals = Server.entries.ranking(@draft.contest.number)
+// A screen starts over if Back finds its results out of date, and goes if they're refused. Unsaved
+// work has to outlast both, so the workbench is in a layout, and the screen only waits for it.
+view DraftLayout(id: Text, children: view()) at "/drafts/{id}" in Shell {
+  live latest = Server.drafts.one(id)
+  live last_seen = calls.keep_previous(@latest)
 
-  <title>"Workbench"</title>
-  <Workbench key={id} draft={@draft} open_contests={@open_contests} rivals={@rivals}/>
+  children()
+  if @last_seen.value is some(draft) {
+    <Workbench key={draft.id} draft={draft} is_gone={@latest.failure?.kind == :not_found}/>
+  }
 }
 
-view Workbench(draft: ShownDraft, open_contests: [ContestChoice], rivals: List<Standing>?) {
+view WorkbenchScreen(id: Text) at "/drafts/{id}" in DraftLayout {
+  live _draft = await Server.drafts.one(id)
+  live _open_contests = await Server.contests.open_ones()
+
+  <title>"Workbench"</title>
+}
+
+// A draft that `is_gone` has been published or deleted.
+view Workbench(draft: ShownDraft, is_gone: Bool) {
+  live open_contests = Server.contests.open_ones()
+  live rivals = Server.entries.ranking(draft.contest.number)
   live editing = editor(draft.id, draft.machine)
   live machine = @editing.machine
   live challenge = draft.contest.challenge
@@ -42,12 +55,13 @@ view Workbench(draft: ShownDraft, open_contests: [ContestChoice], rivals: List<S
 
   live is_allowed = @challenge.allows(@machine)
   live miss = if @run.stop is none and @is_allowed { some(scoring.miss_of(@gaps)) } else { none }
-  live twin = if rivals is some(known) { twin_among(known, @machine) } else { none }
+  live twin = if @rivals is some(known) { twin_among(known, @machine) } else { none }
   live turning = crank(stop_angle: @run.stop?.angle, starts_turning: false)
   live pose = @run.pose_at(@turning.angle)
   var shows_gaps = false
   var keys = shortcuts.Listener()
 
+  if is_gone and @editing.is_saved { return }
   <main
     class="flow workbench"
     on.keydown={
@@ -70,12 +84,19 @@ view Workbench(draft: ShownDraft, open_contests: [ContestChoice], rivals: List<S
           "Not saved"
         }
       </span>
-      <DuplicateMenu draft={draft} editor={@editing} open_contests={open_contests}/>
+      <DuplicateMenu draft={draft} editor={@editing} open_contests={@open_contests else []}/>
       <DeleteButton draft={draft} editor={@editing}/>
       <PublishButton draft={draft} editor={@editing} has_score={@miss is not none}/>
     </header>
     <SaveProblem editor={@editing}/>
-    <div class="stage-and-side">
+    <fieldset
+      class="stage-and-side"
+      role="none"
+      disabled={@editing.is_closing}
+      on.input={@editing.set_typing(true)}
+      on.change={@editing.set_typing(false)}
+      on.focusout={@editing.set_typing(false)}
+    >
       <div class="stage">
         <Canvas
           editor={@editing}
@@ -101,7 +122,7 @@ view Workbench(draft: ShownDraft, open_contests: [ContestChoice], rivals: List<S
             </p>
           } else if @twin is some(twin) {
             <TwinReport twin={twin}/>
-          } else if @miss is some(miss) and rivals is some(known) {
+          } else if @miss is some(miss) and @rivals is some(known) {
             bars = @machine.bar_count()
             <Prospects
               score={scoring.score_of(miss, bars, @challenge.bar_price)}
@@ -119,6 +140,6 @@ view Workbench(draft: ShownDraft, open_contests: [ContestChoice], rivals: List<S
           </div>
         }
       </div>
-    </div>
+    </fieldset>
   </main>
 }
