@@ -1,13 +1,15 @@
 // Whatever a player, their other device and the network do, the workbench tells the truth about
 // what is saved, and isn't left with work that isn't.
 import calls { Edit }
-import test_tabs { BrowserTab }
-import server/scenarios { TestClient, wait }
+import test_server
+import test_tabs { BrowserTab, css }
+import server/scenarios { TestClient, becomes_true, wait }
 import /share/geometry { Mm }
-import /share/machine { compass }
+import /share/machine { compass, fitted_lambda }
 import ../drafts
 import ../main { play }
-import ./workbench { open_workbench, saved_machine, set }
+import ./lifting { sum }
+import ./workbench { open_on_line, open_workbench, saved_machine, set }
 
 with scenarios, test_tabs
 
@@ -64,5 +66,69 @@ test "what's on the workbench is saved, or is still there and says that it isn't
     } else {
       expect tab.is_visible("Not saved") and tab.value("Crank length") == shown
     }
+  })
+}
+
+// ## A save that arrives, and whose replies are lost
+
+const clash = "This draft has been changed in another tab, so your change wasn't saved."
+
+fn lose_replies_to(crank: Str, tab: BrowserTab) {
+  tab.set_network(:lost_reply(test_server.every_time), only: "drafts/save")
+  set(tab, "Crank length", crank)
+  expect becomes_true(2m, () => tab.is_visible("Not saved"))
+}
+
+test "a player goes on from their own save, though its replies were lost" {
+  play(() => {
+    (ann, tab) = open_on_line(fitted_lambda())
+    lose_replies_to("29", tab)
+    expect saved_machine(ann).crank == 29
+    tab.set_network(:ok)
+    (step, crank, miss) = each(
+      ("Undo", "30.0", "5.50 mm"),
+      ("Save again", "29.0", "5.98 mm"),
+      ("28", "28.0", "6.51 mm"),
+    )
+    if step == "28" { set(tab, "Crank length", step) } else { tab.click(step) }
+    for _ in 0..2 {
+      wait(5s)
+      expect tab.value("Crank length") == crank and sum(tab)[0] == miss
+      expect tab.is_visible("Saved") and not tab.screen().contains("another tab")
+      tab.reload()
+    }
+  })
+}
+
+test "another tab's change on top of that save is asked about, even if it only takes it back" {
+  play(() => {
+    (ann, tab) = open_on_line(fitted_lambda())
+    phone = ann.open_tab(tab.address(), browser: "phone")
+    (theirs, is_early) = (each("27.0", "30.0"), each(true, false))
+    tab.set_network(:lost_reply(test_server.every_time), only: "drafts/save")
+    set(tab, "Crank length", "29")
+    wait(if is_early { 5s } else { 1m })
+    expect phone.value("Crank length") == "29.0" and tab.is_visible("Saving…") == is_early
+    set(phone, "Crank length", theirs)
+    expect becomes_true(2m, () => tab.is_visible("Not saved"))
+    tab.set_network(:ok)
+    set(tab, "Crank length", "28")
+    wait(5s)
+    expect tab.is_visible(clash) and "{saved_machine(ann).crank}" == theirs
+    tab.click("Keep this one")
+    expect tab.is_visible("Saved") and saved_machine(ann).crank == 28
+  })
+}
+
+test "another tab's change that comes as a point is held is asked about" {
+  play(() => {
+    (ann, tab) = open_workbench(compass(50))
+    tab.point_at(css(".canvas .sheet"), 200.0, -150.0)
+    tab.pointer_down()
+    change_elsewhere(ann, 27)
+    wait(3s)
+    tab.point_at(css(".canvas .sheet"), 204.0, -150.0)
+    tab.pointer_up()
+    expect tab.is_visible(clash) and saved_machine(ann) == compass(27)
   })
 }
