@@ -132,3 +132,67 @@ test "another tab's change that comes as a point is held is asked about" {
     expect tab.is_visible(clash) and saved_machine(ann) == compass(27)
   })
 }
+
+// ## Who is blamed, whatever becomes of each save
+
+type Fate = answered | replies_lost | requests_lost | outage
+type Deed = change | undo | redo | save_again | change_elsewhere
+data Turn { deed: Deed, fate: Fate, is_waited_for: Bool }
+type Turns = List<Turn> where 3 <= it.size <= 6
+
+fn arrange(fate: Fate, tab: BrowserTab) {
+  always = test_server.every_time
+  match fate {
+    :answered => tab.set_network(:ok)
+    :replies_lost => tab.set_network(:lost_reply(always), only: "drafts/save", optional: true)
+    :requests_lost => tab.set_network(:lost_request(always), only: "drafts/save", optional: true)
+    :outage => tab.set_network(:offline)
+  }
+}
+
+fn click_if_offered(tab: BrowserTab, button: Str) {
+  if tab.is_visible(button) and tab.is_enabled(button) { tab.click(button) }
+}
+
+test "another tab is blamed for its own changes alone, and none is overwritten unseen" (
+  first_fate: Fate,
+  turns: Turns,
+) {
+  set_time_limit(5m)
+  play(() => {
+    (ann, tab) = open_workbench(compass(50))
+    first = Turn { deed: :change, fate: first_fate, is_waited_for: true }
+    mend = Turn { deed: :save_again, fate: :answered, is_waited_for: true }
+
+    // `unseen` is the other tab's crank, until this tab has shown it as saved.
+    var shown = "50.0", unseen: Text? = none
+    for i, turn in [first] + turns + [mend, mend] {
+      arrange(turn.fate, tab)
+      crank = Mm.units(600 + 10 * i)
+      match turn.deed {
+        :change => set(tab, "Crank length", "{crank}")
+        :undo => click_if_offered(tab, "Undo")
+        :redo => click_if_offered(tab, "Redo")
+        :save_again => click_if_offered(tab, "Save again")
+        :change_elsewhere => {
+          change_elsewhere(ann, crank)
+          unseen = "{crank}"
+        }
+      }
+
+      if turn.deed is not :change_elsewhere { shown = tab.value("Crank length") }
+      wait(if turn.is_waited_for { 1m } else { 1s })
+      (now_shown, saved) = (tab.value("Crank length"), "{saved_machine(ann).crank}")
+      if unseen is some(theirs) {
+        expect saved == theirs
+        if now_shown == theirs and tab.is_visible("Saved") { (shown, unseen) = (now_shown, none) }
+      } else {
+        expect not tab.is_visible(clash) and now_shown == shown
+        if tab.is_visible("Saved") { expect saved == shown }
+      }
+    }
+
+    if unseen is not none { tab.click("Keep this one") }
+    expect tab.is_visible("Saved") and "{saved_machine(ann).crank}" == shown
+  })
+}
