@@ -41,6 +41,7 @@ None.
 
 ### Work in progress
 - A change that the workbench has taken is saved, or stays on the screen marked "Not saved" until its player gives it up.
+- The workbench blames another tab only if another tab or device has changed the draft, and never overwrites such a change without asking.
 
 ## Other rules
 - The board is 400 by 300 mm, with y pointing up, and measurements go to a tenth of a millimeter. Pivots and targets are on the board, and joints may swing off it.
@@ -71,6 +72,7 @@ None.
 - Turn, Mirror, Enlarge and Shrink work about the middle of the box around the stroke, and keep the same piece of the curve drawn, so Turn and Mirror change its angles.
 - Resizing a whole machine rounds each measurement to a tenth. A flat plate on a bar stays flat, but a machine that only just went round may jam.
 - A draft is saved at each change, and publishing uses it up. If two tabs change it at once, the later one asks which to keep.
+- A save that's never answered leaves the workbench "Not saved", even if it arrived, until the next change, Undo or "Save again" is answered.
 - A link or Back first enters a number that has been typed, and waits for the save. It isn't followed if that fails. Once the next screen has begun to load, the workbench is dimmed and takes no changes.
 - If a draft is published or deleted in another tab, a workbench that has unsaved changes stays, below a message that says so, though they can no longer be saved.
 - "Duplicate" offers the draft's own contest, even if that has closed, and then each other open contest, newest first. One that closes just as it's chosen still gets the duplicate. Any machine can be duplicated, even one that jams. The duplicate opens with nothing to undo, and is a draft like any other, judged by its own contest.

@@ -11,7 +11,13 @@ import ./state { Draft, State }
 
 const max_drafts = 50
 
-pub data ShownDraft { key id: Text, contest: ShownContest, machine: Machine, credits: List<Credit> }
+pub data ShownDraft {
+  key id: Text,
+  contest: ShownContest,
+  machine: Machine,
+  credits: List<Credit>,
+  edited: Moment,
+}
 
 // A chain of credits can be any length, so a list has only the entry that each was copied from.
 pub data ListedDraft {
@@ -39,7 +45,7 @@ export query one(user: User, db: State, now: Now, id: Text) -> ShownDraft {
   draft = access.own_draft(db, user, id)
   contest = contests.shown(db, user, draft.contest, now)
   credits = credits_for(db, user, draft.source)
-  ShownDraft { id, contest, machine: draft.machine, credits }
+  ShownDraft { id, contest, machine: draft.machine, credits, edited: draft.edited }
 }
 
 // Returns the new draft's id.

@@ -168,6 +168,10 @@ test "another tab is blamed for its own changes alone, and none is overwritten u
     var shown = "50.0", unseen: Text? = none
     for i, turn in [first] + turns + [mend, mend] {
       arrange(turn.fate, tab)
+      if unseen == tab.value("Crank length") and tab.is_visible("Saved") {
+        (shown, unseen) = (tab.value("Crank length"), none)
+      }
+
       crank = Mm.units(600 + 10 * i)
       match turn.deed {
         :change => set(tab, "Crank length", "{crank}")
@@ -185,7 +189,6 @@ test "another tab is blamed for its own changes alone, and none is overwritten u
       (now_shown, saved) = (tab.value("Crank length"), "{saved_machine(ann).crank}")
       if unseen is some(theirs) {
         expect saved == theirs
-        if now_shown == theirs and tab.is_visible("Saved") { (shown, unseen) = (now_shown, none) }
       } else {
         expect not tab.is_visible(clash) and now_shown == shown
         if tab.is_visible("Saved") { expect saved == shown }

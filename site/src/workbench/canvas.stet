@@ -62,6 +62,7 @@ pub view Canvas(
     if found is none { return @pointers.press(event) }
     (@grip, @gripping_pointer, @held_angle) = (found, event.id, crank.angle)
     crank.set(@held_angle)
+    editor.start_preview()
   }
 
   fn move(event: PointerEvent) {

@@ -3,26 +3,47 @@ import browser
 import calls { CallError, Edit }
 import router
 import extra/undo
-import ../../../src/drafts
+import ../../../src/drafts { ShownDraft }
 import /share/machine { Machine }
 
 const leave_unsaved = "Your latest changes haven't been saved. Leave anyway?"
 
-// `stored` is the machine that the server has.
-pub helper editor(draft_id: Text, stored: Machine) {
-  pub var machine = stored
+// A save that's never answered may or may not have been made. So unless another tab has changed the
+// draft, it has one of `machines`, of which the oldest is first. `before` is the draft as it was
+// when the newest was sent.
+data Doubt { machines: List<Machine>, before: ShownDraft }
+
+// A draft that has been saved since then has left that machine behind. If it has it again, that's
+// another tab's doing.
+fn Doubt.still_possible(self, now: ShownDraft) -> List<Machine> {
+  earlier = @machines[..@machines.size - 1]
+  if now.edited != @before.edited and earlier.find(@before.machine) is some(i) {
+    return @machines[i + 1..]
+  }
+
+  @machines
+}
+
+fn is_clash(failure: CallError) -> Bool { failure.code == "changed_elsewhere" }
+
+// `stored` is the draft as the server has it.
+pub helper editor(stored: ShownDraft) {
+  pub var machine = stored.machine
   var history = undo.History<Machine>.new(max_steps: 200)
 
   // What the server had when this tab last agreed with it.
-  var base = stored
+  var base = stored.machine
+  var doubt: Doubt? = none
 
   // Why the last save failed.
   pub var problem: CallError? = none
 
   // A field has text that hasn't been entered yet.
   var is_typing = false
+  var is_dragging = false
 
-  pub live is_saved = @machine == @base and not save.running
+  live needs_saving = @machine != @base or @doubt is not none
+  pub live is_saved = not @needs_saving and not save.running
   pub live can_undo = @history.can_undo()
   pub live can_redo = @history.can_redo()
 
@@ -39,11 +60,11 @@ pub helper editor(draft_id: Text, stored: Machine) {
     if await finish_saving() { @leaving.go_on() } else { @leaving.cancel() }
   }
 
-  // If another tab's change comes while there's work to save here, it's shown once there isn't.
+  // If another tab's change comes while there's work in hand here, it's shown once there isn't.
   task follow_other_tabs {
-    restart on (stored, @is_saved)
+    restart on (stored.machine, @is_saved, @is_dragging)
 
-    if @is_saved and stored != @base { use_stored() }
+    if @is_saved and not @is_dragging and stored.machine != @base { use_stored() }
   }
 
   task guard_unsaved_work {
@@ -60,12 +81,15 @@ pub helper editor(draft_id: Text, stored: Machine) {
 
   pub fn set_typing(is_on: Bool) { @is_typing = is_on }
 
+  pub fn start_preview() { @is_dragging = true }
+
   // Shows a machine partway through a drag, which is one step once it's kept.
   pub fn preview(changed: Machine) {
     if not @is_closing { @machine = changed }
   }
 
   pub fn keep_preview(before: Machine) {
+    @is_dragging = false
     if @machine != before { @history.record(before) }
     save()
   }
@@ -81,11 +105,11 @@ pub helper editor(draft_id: Text, stored: Machine) {
   // These two settle a clash with another tab.
   pub fn use_stored() {
     @history.record(@machine)
-    (@machine, @base, @problem) = (stored, stored, none)
+    (@machine, @base, @doubt, @problem) = (stored.machine, stored.machine, none, none)
   }
 
   pub fn keep_mine() {
-    @base = stored
+    (@base, @doubt) = (stored.machine, none)
     save()
   }
 
@@ -107,14 +131,35 @@ pub helper editor(draft_id: Text, stored: Machine) {
     skip if running
 
     @problem = none
-    while @machine != @base {
-      sent = @machine
-      await Server.drafts.save(draft_id, Edit.of(@base, sent)) catch failure {
+    while @needs_saving {
+      await send(@machine) catch failure {
         @problem = failure
         return
       }
+    }
+  }
 
-      @base = sent
+  // The server only saves over the machine that it's told of, so each that may be this tab's own is
+  // tried. If it refuses them all, the draft has another tab's.
+  fn send(take sent: Machine) {
+    var before = stored, bases: List<Machine> = [@base]
+    if @doubt is some(doubt) {
+      before = await Server.drafts.one(stored.id)
+      bases = doubt.still_possible(before)
+    }
+
+    for i, was in bases {
+      await Server.drafts.save(stored.id, Edit.of(was, sent)) catch failure {
+        if is_clash(failure) and i < bases.size - 1 { continue }
+        if failure.kind is :uncertain | :failed {
+          @doubt = Doubt { machines: bases + [sent], before }
+        }
+
+        fail failure
+      }
+
+      (@base, @doubt) = (sent, none)
+      return
     }
   }
 }
@@ -122,7 +167,7 @@ pub helper editor(draft_id: Text, stored: Machine) {
 pub view SaveProblem(editor: editor) {
   if editor.problem is some(problem) {
     <div class="alert warning save-problem" role="alert">
-      if problem.code == "changed_elsewhere" {
+      if is_clash(problem) {
         <p>"This draft has been changed in another tab, so your change wasn't saved."</p>
         <button class="small" on.click={editor.keep_mine()}>"Keep this one"</button>
         <button class="small" on.click={editor.use_stored()}>"Use the other"</button>

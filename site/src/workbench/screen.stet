@@ -43,7 +43,7 @@ view WorkbenchScreen(id: Text) at "/drafts/{id}" in DraftLayout {
 view Workbench(draft: ShownDraft, is_gone: Bool) {
   live open_contests = Server.contests.open_ones()
   live rivals = Server.entries.ranking(draft.contest.number)
-  live editing = editor(draft.id, draft.machine)
+  live editing = editor(draft)
   live machine = @editing.machine
   live challenge = draft.contest.challenge
   live run = motion.turn(@machine)
