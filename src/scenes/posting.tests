@@ -1,4 +1,4 @@
-import test_tabs { css }
+import test_tabs { BrowserTab, css }
 import time
 import server/scenarios
 import /share/geometry { Spot }
@@ -84,5 +84,59 @@ test "a player isn't offered the form" {
     expect not tab.is_visible("Post a contest")
     tab.visit("/post")
     expect tab.is_visible("Only a host can post a contest. An admin can make you one.")
+  })
+}
+
+// ## A form that's left before it's posted
+
+const loop_box = "Join the last point to the first"
+
+// The drawing's own y points down.
+fn click_board(tab: BrowserTab, x: F64, y: F64) {
+  tab.point_at(css(".sheet"), x, -y)
+  tab.pointer_down()
+  tab.pointer_up()
+}
+
+fn look_at_guide(tab: BrowserTab) {
+  tab.click("How it works")
+  tab.back()
+}
+
+test "clicked points come back after a link and Back, and after a reload, until they're posted" {
+  play(() => {
+    hal = new_host("hal")
+    tab = hal.open_tab("/post")
+    tab.type("Title", "Ramp")
+    for (x, y) in [(100.0, 90.0), (120.0, 90.0), (140.0, 120.0)] { click_board(tab, x, y) }
+    for is_reload in [false, true] {
+      if is_reload { tab.reload() } else { look_at_guide(tab) }
+      expect tab.value("Title") == "Ramp"
+      expect tab.value("Points") == "100.0, 90.0\n120.0, 90.0\n140.0, 120.0"
+      expect tab.attribute(css(".target"), "points")
+        == "100.00,90.00 120.00,90.00 140.00,120.00 100.00,90.00"
+    }
+
+    tab.click("Post contest")
+    expect hal.send(Server.contests.one(1)).challenge.target.corners.size == 3
+    tab.click("Contests")
+    tab.click("Post a contest")
+    for _ in 0..2 {
+      expect tab.value("Title") == "" and tab.value("Points") == ""
+      tab.reload()
+    }
+
+    expect tab.browser_messages().is_empty()
+  })
+}
+
+test "so does a ready-made shape, with its two boxes" {
+  play(() => {
+    tab = new_host("hal").open_tab("/post")
+    tab.type("Title", "Ramp")
+    tab.click("Straight line")
+    if each(true, false) { tab.reload() } else { look_at_guide(tab) }
+    expect tab.value("Title") == "Ramp" and tab.value("Points") == "140, 180\n260, 180"
+    expect not tab.is_checked(loop_box) and tab.is_checked("The pen may lift")
   })
 }
