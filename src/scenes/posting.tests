@@ -1,6 +1,6 @@
 import test_tabs { BrowserTab, css }
 import time
-import server/scenarios
+import server/scenarios { wait }
 import /share/geometry { Spot }
 import ../account { joined }
 import ../contests { new_host }
@@ -138,5 +138,70 @@ test "so does a ready-made shape, with its two boxes" {
     if each(true, false) { tab.reload() } else { look_at_guide(tab) }
     expect tab.value("Title") == "Ramp" and tab.value("Points") == "140, 180\n260, 180"
     expect not tab.is_checked(loop_box) and tab.is_checked("The pen may lift")
+  })
+}
+
+type Filling = field(Size) | box(Bool) | board(u8) | shape(Bool) | refused_post
+type Fillings = List<Filling> where 1 <= it.size <= 5
+type Absence = back | link | reload | closed_tab
+
+// Some of these wouldn't be accepted, and have to come back all the same.
+const typing = [
+  ("Title", "Ramp"),
+  ("Brief", "Go up,\nand stop."),
+  ("Points", "100, 100\n200,"),
+  ("Points", "100, 100\n200, 120.5"),
+  ("Price of a bar", "0.x"),
+  ("Price of a bar", "0.5"),
+  ("Deadline, if any", "2027-04-01T12:00"),
+]
+
+fn fill(filling: Filling, tab: BrowserTab) {
+  match filling {
+    :field(i) => tab.type(typing[i % typing.size].0, typing[i % typing.size].1)
+    :box(is_first) => tab.click(if is_first { loop_box } else { "The pen may lift" })
+    :board(x) => click_board(tab, F64(x), 90.0)
+    :shape(is_line) => tab.click(if is_line { "Straight line" } else { "Heart" })
+    :refused_post => {
+      tab.type("Deadline, if any", "2027-02-01T12:00")
+      tab.click("Post contest")
+    }
+  }
+}
+
+fn whole_form(tab: BrowserTab) -> (List<Text>, Bool, Bool, Text?) {
+  (
+    typing.map(it => tab.value(it.0)),
+    tab.is_checked(loop_box),
+    tab.is_checked("The pen may lift"),
+    tab.attribute(css(".target"), "points"),
+  )
+}
+
+test "however the form was filled in and left, all of it comes back, or else the page asked" (
+  fillings: Fillings,
+  absence: Absence,
+  is_storage_full: Bool,
+) {
+  set_time_limit(5m)
+  play(() => {
+    hal = new_host("hal")
+    var tab = hal.open_tab("/post")
+    tab.set_storage_full(is_storage_full)
+    tab.set_allowed(:dialogs, true)
+    for filling in fillings { fill(filling, tab) }
+    before = whole_form(tab)
+    match absence {
+      :back => look_at_guide(tab)
+      :link => for link in ["Contests", "Post a contest"] { tab.click(link) }
+      :reload => tab.reload()
+      :closed_tab => {
+        tab.close()
+        tab = hal.open_tab("/post")
+      }
+    }
+
+    wait(1s)
+    if tab.browser_messages().is_empty() { expect whole_form(tab) == before }
   })
 }
