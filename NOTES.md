@@ -42,10 +42,12 @@ None.
 ### Work in progress
 - A change that the workbench has taken is saved, or stays on the screen marked "Not saved" until its player gives it up.
 - The workbench blames another tab only if another tab or device has changed the draft, and never overwrites such a change without asking.
+- A host's unposted target is never lost without warning.
 
 ## Other rules
 - The board is 400 by 300 mm, with y pointing up, and measurements go to a tenth of a millimeter. Pivots and targets are on the board, and joints may swing off it.
 - A target has 2 to 60 points, and is either open or a loop. A click on the board adds a point, to the nearest 5 mm.
+- "Post a contest" keeps the whole form on the host's device until it's posted or discarded, and puts it back when they return. A second tab offers to continue it. One that isn't opened for six months is erased.
 - A machine has up to 6 pivots and 12 joints, and a bar is 2 to 300 mm long. The crank is one bar, and each joint is two. Bars may cross.
 - The crank turns about the first pivot, counterclockwise from the right. The pen is on its tip or on a joint.
 - The pen is down all the way round, as it is in a new design, or for one stroke. That runs counterclockwise from one whole degree to a different one, both from 0 to 359, through 0° if need be and with both ends included. Nothing joins its ends, and lifting costs no bars.

@@ -1,9 +1,11 @@
 // Where a host posts a contest. Its target can be typed, clicked out or started from a shape.
+import drafts
+import editing { Draft }
 import router
 import ../../src/account
 import ../../src/contests
 import /share/contest { BarPrice, Challenge, Notice, Remarks, Title }
-import /share/geometry { Point }
+import /share/geometry { Point, Spot }
 import /share/target { Target }
 import ./drawing/frame { whole_board }
 import ./drawing/sheet { Line, Sheet }
@@ -21,31 +23,60 @@ view NewContestScreen() at "/post" in Shell {
     } else {
       <p>"Only a host can post a contest. An admin can make you one."</p>
     }
+    <drafts.UnsavedDrafts/>
   </main>
 }
 
+data Posting {
+  title: Title,
+  brief: Remarks,
+  points: Text,
+  is_loop: Bool,
+  pen_may_lift: Bool,
+  bar_price: BarPrice,
+  deadline: Moment?,
+}
+
+// Returns the contest's number.
+fn post(posting: Posting) -> Int {
+  Posting { title, brief, points, is_loop, pen_may_lift, bar_price, deadline } = posting
+  target = Target { corners: read_corners(points), is_loop }
+  challenge = Challenge { target, bar_price, pen_may_lift }
+  await Server.contests.post(challenge, Notice { title, brief, deadline })
+}
+
+// All of it stays on the device until it's posted, whether it was typed or clicked.
 view NewContestForm() {
-  var typed = ""
-  var is_loop = true
-  var pen_may_lift = false
+  var draft = Draft<Posting>.blank().preset((edit new) => {
+    new.is_loop.set(true)
+    new.bar_price.set(0.10)
+  })
+
+  live points = @draft.points.text()
 
   // The straight line's tick goes when the line does, but a host's own tick stays.
   fn start_from(shape: Shape) {
-    if shape is :line or @typed == Shape.line.text() { @pen_may_lift = shape is :line }
-    (@typed, @is_loop) = (shape.text(), shape.is_loop)
+    if shape is :line or @points == Shape.line.text() { @draft.pen_may_lift.set(shape is :line) }
+    @draft.points.set(shape.text())
+    @draft.is_loop.set(shape.is_loop)
   }
 
-  fn post(title: Title, brief: Remarks, points: Text, bar_price: BarPrice, deadline: Moment?) {
-    target = Target { corners: read_corners(points), is_loop: @is_loop }
-    challenge = Challenge { target, bar_price, pen_may_lift: @pen_may_lift }
-    number = await Server.contests.post(challenge, Notice { title, brief, deadline })
-    router.push("/contests/{number}")
-  }
-
-  // allow(unchecked-edit): It only adds a contest, so it shows nothing that it replaces.
-  <form class="stage-and-side" key={1} on.submit={await post(form)}>
+  <form
+    class="stage-and-side"
+    edits={edit @draft}
+    key={1}
+    on.submit={
+      number = await post(form)
+      form.reset()
+      router.push("/contests/{number}")
+    }
+  >
     <div class="stage">
-      <TargetPicker typed={edit @typed} is_loop={@is_loop}/>
+      <TargetPicker
+        typed={@points}
+        is_loop={@draft.is_loop.value() == true}
+        on.add={@draft.points.set(with_spot(@points, value))}
+      />
       <div class="row" role="group" aria-label="Ready-made shapes">
         <span class="muted">"Start from"</span>
         for shape in Shape.all {
@@ -54,16 +85,16 @@ view NewContestForm() {
       </div>
     </div>
     <div class="stack">
-      <Field label="Title" name="title" required autocomplete="off"/>
-      <label>"Brief" <textarea name="brief" rows="2"></textarea></label>
+      <drafts.Autosave name="new contest"/>
+      <Field label="Title" value={edit @draft.title} required autocomplete="off"/>
+      <label>"Brief" <textarea rows="2" value={edit @draft.brief}></textarea></label>
       <div>
         <label>
           "Points"
           <textarea
             class="points"
-            name="points"
             placeholder="140, 180"
-            value={edit @typed}
+            value={edit @draft.points}
           ></textarea>
         </label>
         <small class="muted">
@@ -71,19 +102,19 @@ view NewContestForm() {
         </small>
       </div>
       <label>
-        <input type="checkbox" checked={edit @is_loop}/> "Join the last point to the first"
+        <input type="checkbox" checked={edit @draft.is_loop}/> "Join the last point to the first"
       </label>
       <div>
-        <label><input type="checkbox" checked={edit @pen_may_lift}/> "The pen may lift"</label>
+        <label><input type="checkbox" checked={edit @draft.pen_may_lift}/> "The pen may lift"</label>
         <small class="muted">
           "Designers can then leave part of the turn undrawn and unscored."
         </small>
       </div>
       <div>
-        <Field label="Price of a bar" name="bar_price" inputmode="decimal" value="0.10" required/>
+        <Field label="Price of a bar" inputmode="decimal" value={edit @draft.bar_price} required/>
         <small class="muted">"Each bar adds this many millimeters to an entry's score."</small>
       </div>
-      <Field label="Deadline, if any" name="deadline" type="datetime-local"/>
+      <Field label="Deadline, if any" type="datetime-local" value={edit @draft.deadline}/>
       <footer>
         <p class="muted">
           "The points, the price and whether the pen may lift can't be changed afterward."
@@ -96,8 +127,8 @@ view NewContestForm() {
 
 // Draws what has been typed so far, and adds a point wherever the board is clicked. Someone
 // with no pointer types the same points, so the drawing isn't a control.
-view TargetPicker(edit typed: Text, is_loop: Bool) {
-  live corners = (read_spots(@typed) catch _ { [] }).map(spot => spot.point())
+view TargetPicker(typed: Str, is_loop: Bool, on.add: Spot) {
+  live corners = (read_spots(typed) catch _ { [] }).map(spot => spot.point())
   live path = if is_loop and @corners.first() is some(start) {
     @corners + [start]
   } else {
@@ -108,7 +139,7 @@ view TargetPicker(edit typed: Text, is_loop: Bool) {
   fn add_point(point: Point) {
     spot = Point { x: (point.x / 5.0).round() * 5.0, y: (point.y / 5.0).round() * 5.0 }.spot()
       else return
-    @typed = with_spot(@typed, spot)
+    on.add(spot)
   }
 
   <Sheet

@@ -23,7 +23,8 @@ test "a host types a target, is told of each mistake, and posts it" {
     tab.type("Price of a bar", "0.5")
     tab.type("Deadline, if any", "2027-02-01T12:00")
     tab.click("Post contest")
-    expect tab.is_visible("Line 2 is off the board, which is 400 wide and 300 high.")
+    expect tab.texts(css("label:has(.points) + .field-error"))
+      == ["Line 2 is off the board, which is 400 wide and 300 high."]
 
     tab.type("Points", "100, 100\n200, 120.5")
     expect tab.attribute(css(".target"), "points") == "100.00,100.00 200.00,120.50"
@@ -138,6 +139,22 @@ test "so does a ready-made shape, with its two boxes" {
     if each(true, false) { tab.reload() } else { look_at_guide(tab) }
     expect tab.value("Title") == "Ramp" and tab.value("Points") == "140, 180\n260, 180"
     expect not tab.is_checked(loop_box) and tab.is_checked("The pen may lift")
+  })
+}
+
+test "a contest that's posted as its host looks away isn't offered again" {
+  play(() => {
+    hal = new_host("hal")
+    tab = hal.open_tab("/post")
+    tab.type("Title", "Ramp")
+    tab.click("Heart")
+    tab.set_network(each(:late_reply(1s), :lost_reply(2)))
+    tab.click("Post contest")
+    tab.click("How it works")
+    wait(1m)
+    for link in ["Contests", "Post a contest"] { tab.click(link) }
+    expect hal.send(Server.contests.list()).size == 1
+    expect tab.value("Points") == "" and not tab.screen().contains("Ramp")
   })
 }
 
