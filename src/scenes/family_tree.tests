@@ -1,0 +1,55 @@
+// However deep a row of the family tree is, it says which entry it is, whose, and what it copied.
+import test_tabs { BrowserTab, css }
+import server/scenarios { TestClient }
+import /share/geometry { Mm }
+import /share/machine { Machine, compass }
+import ../account { joined }
+import ../contests { post_target }
+import ../credits { improve }
+import ../entries { enter }
+import ../main { play }
+
+with scenarios, test_tabs
+
+fn nth_machine(i: Int) -> Machine { compass(Mm.units(100 + 10 * i)) }
+
+// Publishes E0, and a chain of copies up to `last`. So E0 is entry 1.
+fn publish_chain(designer: TestClient, contest: Int, last: Int) {
+  _ = enter(designer, contest, nth_machine(0), "E0")
+  for i in 1..=last { _ = improve(designer, i, contest, nth_machine(i), "E{i}") }
+}
+
+// The window is tall, since only the rows that are near it are drawn.
+fn open_tree(viewer: TestClient, width: Int) -> BrowserTab {
+  tab = viewer.open_tab("/contests/1")
+  tab.resize(width, 4000)
+  tab.click("Family tree")
+  tab
+}
+
+// Nothing is cut short, squeezed away or off the side of the screen.
+fn check_readable(tab: BrowserTab, width: Int) {
+  for part in ["", "[role=treeitem]", ".tree-entry", ".title", ".name", ".designer-number"] {
+    target = css(".family-tree {part}")
+    expect not tab.overflows_horizontally(target)
+    for box in tab.bounding_boxes(target) {
+      expect box.width > 5.0 and 0.0 <= box.x and box.x + box.width <= F64(width)
+    }
+  }
+}
+
+test "a long chain and its fork can be read in full, on a phone or a wide screen" {
+  set_time_limit(2m)
+  play(() => {
+    (contest, ann, bo) = (post_target(), joined("ann", alias: "Ann"), joined("bo", alias: "Bo"))
+    (width, last, forked) = each((360, 15, 12), (1300, 29, 25))
+    publish_chain(ann, contest, last)
+    _ = improve(bo, forked + 1, contest, compass(60), "Fork")
+    tab = open_tree(ann, width)
+    check_readable(tab, width)
+    rows = tab.texts(css("[role=treeitem]"))
+    expect rows.size == last + 2
+    expect rows[13] == "E13 by Ann #1 25.78 Copied from E12"
+    expect rows[last + 1] == "Fork by Bo #2 29.93 Copied from E{forked}"
+  })
+}
