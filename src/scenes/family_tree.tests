@@ -36,6 +36,10 @@ fn check_readable(tab: BrowserTab, width: Int) {
       expect box.width > 5.0 and 0.0 <= box.x and box.x + box.width <= F64(width)
     }
   }
+
+  // The indent leaves the words most of their row.
+  tree = tab.bounding_box(css(".family-tree"))
+  expect tab.bounding_boxes(css(".tree-entry")).all(box => box.x - tree.x < tree.width / 3.0)
 }
 
 test "a long chain and its fork can be read in full, on a phone or a wide screen" {
@@ -51,5 +55,60 @@ test "a long chain and its fork can be read in full, on a phone or a wide screen
     expect rows.size == last + 2
     expect rows[13] == "E13 by Ann #1 25.78 Copied from E12"
     expect rows[last + 1] == "Fork by Bo #2 29.93 Copied from E{forked}"
+  })
+}
+
+// ## Any tree, on any screen
+
+type Depth = Int where 0 <= it <= 30
+type Width = Int where 320 <= it <= 1400
+type Wording = plain | padded | sentence | one_long_word
+data Fork { source: u8, wording: Wording, has_long_name: Bool }
+type Forks = List<Fork> where 1 <= it.size <= 6
+
+// Any of these may repeat.
+table title_for(wording: Wording) -> Str {
+  :plain         => "E0"
+  :padded        => " E0 "
+  :sentence      => "The longest and straightest line that any linkage ever drew!"
+  :one_long_word => "WWWWWWWWWWWWWWWWWWWWWWWWWWWWWWWWWWWWWWWWWWWWWWWWWWWWWWWWWWWW"
+}
+
+// An entry, and then each of its copies with theirs. Entries count from 0 here.
+fn in_tree_order(sources: [Int?], entry: Int) -> List<Int> {
+  var order: List<Int> = [entry]
+  for i, source in sources {
+    if source == entry { order.extend(in_tree_order(sources, i)) }
+  }
+
+  order
+}
+
+test "each row can be read, and names its source in a way that fits no other row" (
+  depth: Depth,
+  forks: Forks,
+  width: Width,
+) {
+  set_time_limit(5m)
+  play(() => {
+    (contest, ann, bo) = (post_target(), joined("ann"), joined("bo", alias: "W".repeat(100)))
+    publish_chain(ann, contest, depth)
+    var sources = List.filled_by(depth + 1, i => if i == 0 { none } else { some(i - 1) })
+    for fork in forks {
+      source = sources.size - 1 - Int(fork.source) % sources.size
+      designer = if fork.has_long_name { bo } else { ann }
+      _ = improve(designer, source + 1, contest, nth_machine(sources.size), title_for(fork.wording))
+      sources.push(source)
+    }
+
+    tab = open_tree(ann, width)
+    check_readable(tab, width)
+    (order, rows) = (in_tree_order(sources, 0), tab.texts(css("[role=treeitem]")))
+    names = rows.map(row => Text(row.cut_text(" by ").0))
+    expect rows.size == sources.size and Set.of(names).size == names.size
+    for i, entry in order {
+      named = sources[entry].map(source => copy names[order.find(source) else never])
+      expect rows[i].cut_text(" Copied from ").1.map(it => Text(it)) == named
+    }
   })
 }
