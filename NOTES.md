@@ -79,6 +79,7 @@ None.
 - If a draft is published or deleted in another tab, a workbench that has unsaved changes stays, below a message that says so, though they can no longer be saved.
 - "Duplicate" offers the draft's own contest, even if that has closed, and then each other open contest, newest first. One that closes just as it's chosen still gets the duplicate. Any machine can be duplicated, even one that jams. The duplicate opens with nothing to undo, and is a draft like any other, judged by its own contest.
 - Duplicating waits for a save that's on its way, and tries again one that has failed. If the save fails, or another tab has changed the machine unseen, nothing is duplicated and the workbench says why. A change that's made while the duplicate is on its way belongs to the original. If that can't be saved, or the player has gone to another screen, the duplicate is made but isn't opened.
+- In the family tree, a copy says which entry of the contest it was copied from, and entries that share a title also give their numbers, as in "Lambda (entry 7)". Rows wrap, and stop indenting when they run short of room.
 - A list of drafts names only the entry that each was copied from. The workbench, the publishing dialog and the entry give the whole chain.
 - A player has at most 50 drafts, counting duplicates, and 100 entries in each contest.
 - Names may repeat. A designer's number follows their name, as in "Ann #2", wherever an entry's designer is named and on the People screen. It's drawn as a badge, and the People screen says who hasn't published, so a name such as "Ann #2" can't pass for one. A designer's name is shown without the invisible characters that turn text round.

@@ -71,9 +71,11 @@ a :is(.designer, .name) { text-decoration: inherit } /* A link doesn't underline
 .entry-cell .sheet { flex: none; width: 4rem; border-radius: 0.3rem }
 .entry-cell .sheet :is(.target, .trace) { stroke-width: 1.25; stroke-dasharray: none }
 .family-tree { max-height: 70vh }
-.tree-entry { display: flex; align-items: baseline; gap: 0.3em; min-width: 0; white-space: nowrap }
-.tree-entry :is(.title, .name) { min-width: 0; overflow: clip; text-overflow: ellipsis }
-.tree-entry .designer { display: contents }
+/* A row wraps, and its indent stops while there's still room for its words. */
+.family-tree .tree-row { height: auto; padding-block: 0.2rem }
+.family-tree .tree-arrow { padding-inline-start: min(var(--depth) * 1rem + 0.25rem, 100% - 17rem) }
+.tree-entry { display: block; min-width: 0; white-space: normal; overflow-wrap: anywhere }
+.tree-entry small { display: block }
 .corners { columns: 8rem; color: var(--muted-foreground); font-variant-numeric: tabular-nums; list-style-position: inside; padding: 0 }
 
 /* Signing in */

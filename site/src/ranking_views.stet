@@ -60,6 +60,7 @@ pub view FamilyTree(standings: List<Standing>) {
     tree_view.tree(@outline, selects_branches: true, on.select: router.push("/entries/{value}"))
 
   live by_id = Map.of(standings, it => ("{it.number}", it))
+  live repeated = repeated_titles(standings)
 
   if standings.is_empty() {
     <p class="empty">"Each copy will show here, under the entry that it was made from."</p>
@@ -67,20 +68,45 @@ pub view FamilyTree(standings: List<Standing>) {
     <tree_view.Rows tree={@tree} label="Family tree" class="family-tree">
       view row(it) {
         <tree_view.TreeRow tree={@tree} row={it}>
-          if @by_id.get(it.id) is some(standing) { <TreeEntry standing={standing}/> }
+          if @by_id.get(it.id) is some(standing) {
+            source = if standing.source is some(number) { @by_id.get("{number}") } else { none }
+            <TreeEntry standing={standing} source={source} repeated={@repeated}/>
+          }
         </tree_view.TreeRow>
       }
     </tree_view.Rows>
   }
 }
 
-// A row has one line, so a long title or name is cut short, and the designer's number isn't.
-view TreeEntry(standing: Standing) {
+// Deep rows all have the same indent, so each names its source.
+view TreeEntry(standing: Standing, source: read Standing?, repeated: Set<Text>) {
   <span class="tree-entry">
-    <span class="title">{standing.title}</span>
+    <EntryName standing={standing} repeated={repeated}/>
     " by "
     <Designer byline={standing.designer}/>
     " "
     <span class="muted">"{standing.score}"</span>
+    if source is some(copied) {
+      " "
+      <small class="muted">"Copied from "<EntryName standing={copied} repeated={repeated}/></small>
+    }
   </span>
+}
+
+// The entry's number tells it from others that have its title.
+view EntryName(standing: Standing, repeated: Set<Text>) {
+  <bdi class="title">{standing.title}</bdi>
+  if repeated.has(shown_title(standing)) { " "<i class="muted">"(entry {standing.number})"</i> }
+}
+
+// A page shows a run of spaces as one.
+fn shown_title(standing: Standing) -> Text { standing.title.words().list().join(" ") }
+
+fn repeated_titles(standings: [Standing]) -> Set<Text> {
+  var seen = Set<Text>(), repeated = Set<Text>()
+  for title in standings.map(shown_title) {
+    if seen.has(title) { repeated.add(title) } else { seen.add(title) }
+  }
+
+  repeated
 }

@@ -19,10 +19,9 @@ fn publish_chain(designer: TestClient, contest: Int, last: Int) {
   for i in 1..=last { _ = improve(designer, i, contest, nth_machine(i), "E{i}") }
 }
 
-// The window is tall, since only the rows that are near it are drawn.
 fn open_tree(viewer: TestClient, width: Int) -> BrowserTab {
   tab = viewer.open_tab("/contests/1")
-  tab.resize(width, 4000)
+  tab.resize(width, 800)
   tab.click("Family tree")
   tab
 }
@@ -37,9 +36,9 @@ fn check_readable(tab: BrowserTab, width: Int) {
     }
   }
 
-  // The indent leaves the words most of their row.
+  // The indent leaves the words a line of a useful length.
   tree = tab.bounding_box(css(".family-tree"))
-  expect tab.bounding_boxes(css(".tree-entry")).all(box => box.x - tree.x < tree.width / 3.0)
+  expect tab.bounding_boxes(css(".tree-entry")).all(box => tree.x + tree.width - box.x > 240.0)
 }
 
 test "a long chain and its fork can be read in full, on a phone or a wide screen" {
