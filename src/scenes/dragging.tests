@@ -1,7 +1,7 @@
 import test_tabs { BrowserTab, css }
 import server/scenarios
 import /share/geometry { Mm, Spot }
-import /share/machine { compass, four_bar, lambda, stroked }
+import /share/machine { Machine, compass, fitted_lambda, four_bar, lambda, stroked }
 import /share/target { square }
 import ../main { play }
 import ./workbench { open_on_line, open_workbench, saved_machine }
@@ -117,6 +117,39 @@ test "dragging the board pans it, and changes nothing" {
     expect view_of(tab) != fitted and tab.is_disabled("Undo")
     tab.click("Show all")
     expect view_of(tab) == fitted
+  })
+}
+
+// Pans until `place` is in the middle, by dragging the empty board just below it.
+fn center_on(tab: BrowserTab, place: (F64, F64)) {
+  [left, top, width, height] =
+    view_of(tab).words().list().map(it => it.to_float() else never) else never
+  point_at(tab, (place.0, place.1 - 10.0))
+  tab.pointer_down()
+  point_at(tab, (left + width / 2.0, -top - height / 2.0 - 10.0))
+  tab.pointer_up()
+}
+
+test "zoomed in, a drag from anywhere on the path moves the machine, and one beside it pans" {
+  set_time_limit(2m)
+  play(() => {
+    (ann, tab) = open_on_line(fitted_lambda())
+    tab.resize(1300, 800)
+    center_on(tab, (230.0, 203.5))
+    for _ in 0..3 { tab.click("Zoom in") }
+    zoomed = view_of(tab)
+    for (x, y) in [(229.2, 203.8), (229.8, 203.6), (230.3, 203.5), (230.9, 203.4)] {
+      drag(tab, (x, y), (x, y - 2.0))
+      moved = saved_machine(ann)
+      expect moved.pivots.map(it => it.x) == [140, 200]
+      expect moved.pivots.all(it => 57.9 <= it.y <= 58.1)
+      expect Machine { ..moved, pivots: fitted_lambda().pivots } == fitted_lambda()
+      tab.click("Undo")
+    }
+
+    expect view_of(tab) == zoomed
+    drag(tab, (230.0, 198.0), (230.0, 196.0))
+    expect view_of(tab) != zoomed and saved_machine(ann) == fitted_lambda()
   })
 }
 
