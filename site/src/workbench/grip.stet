@@ -1,5 +1,5 @@
 // What the pointer has hold of, and what dragging that does to the machine.
-import /share/geometry { Point, distance }
+import /share/geometry { Point, distance, nearest_between }
 import /share/machine { Machine, Node }
 import /share/motion { Pose, Run, place_of }
 import ../drawing/linkage { loose_ends }
@@ -32,11 +32,19 @@ pub fn grab(machine: Machine, pose: Pose, run: Run, pressed: Point, reach: F64) 
     return Grip { held: :point(node), machine, pose, place, pressed }
   }
 
-  if not run.whole_way(machine).any(point => distance(point, pressed) <= reach * 0.6) {
-    return none
+  path = run.drawn(machine) + run.lifted(machine)
+  if not path.any(line => passes_near(line, pressed, reach * 0.6)) { return none }
+  Grip { held: :drawing, machine, pose, place: pressed, pressed }
+}
+
+// Its corners may be far apart on the screen, so what's between them counts too.
+fn passes_near(line: [Point], pressed: Point, reach: F64) -> Bool {
+  for i, corner in line {
+    nearest = nearest_between(line[max(i - 1, 0)], corner, pressed)
+    if distance(nearest, pressed) <= reach { return true }
   }
 
-  Grip { held: :drawing, machine, pose, place: pressed, pressed }
+  false
 }
 
 fn nearest_of<T: Copy>(things: [(T, Point)], pressed: Point, reach: F64) -> (T, Point)? {
