@@ -307,7 +307,7 @@ test "a player who has gone to another screen meanwhile is left there" {
 
 // ## On a phone
 
-fn fits_phone(tab: BrowserTab, target: Str) -> Bool {
+pub fn fits_phone(tab: BrowserTab, target: Str) -> Bool {
   box = tab.bounding_box(target)
   0.0 <= box.x and box.x + box.width <= 360.0 and not tab.overflows_horizontally(target)
 }

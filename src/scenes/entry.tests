@@ -1,4 +1,4 @@
-import test_tabs { css }
+import test_tabs { css, role }
 import server/scenarios { wait }
 import /share/machine { compass, lambda }
 import ../account { joined }
@@ -6,6 +6,7 @@ import ../contests { new_host, post_square }
 import ../credits { improve }
 import ../entries { enter }
 import ../main { play }
+import ./duplicating { fits_phone }
 
 with scenarios, test_tabs
 
@@ -73,5 +74,19 @@ test "the crank turns by itself, until it's stopped" {
 test "an entry that doesn't exist says so" {
   play(() => {
     expect joined("ann").open_tab("/entries/7").is_visible("There's no such entry.")
+  })
+}
+
+test "the contests that an entry can be copied to fit a phone, however long their titles are" {
+  play(() => {
+    title = each("The great midwinter straight line challenge for beginners 27", "W".repeat(60))
+    (hal, ann) = (new_host("hal"), joined("ann"))
+    entry = enter(ann, post_square(hal), compass(50), "Snug")
+    _ = post_square(hal, title)
+    tab = ann.open_tab("/entries/{entry}")
+    tab.resize(360, 800)
+    tab.click("Copy to another contest")
+    for part in [role(:menu), role(:menuitem, title)] { expect fits_phone(tab, part) }
+    expect not tab.overflows_horizontally(css("html"))
   })
 }
