@@ -35,6 +35,7 @@
 .prose + .contest-columns { margin-top: 1.5rem }
 h1, h2, dialog { overflow-wrap: anywhere }
 textarea.points { height: 8rem; field-sizing: fixed; font-variant-numeric: tabular-nums }
+.contest-choices [role=menuitem] { flex: none; max-width: 26rem; padding-block: 0.3rem; white-space: normal; overflow-wrap: anywhere }
 
 /* The miss, plus the bars, equals the score. */
 .score-card { display: grid; grid-template-columns: 1fr 1fr 1fr; margin: 0; border: 1px solid var(--border); border-radius: var(--radius); background: var(--card) }

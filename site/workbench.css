@@ -11,7 +11,6 @@ main.workbench { padding-top: 1rem }
 .workbench > fieldset { min-width: 0; padding: 0; border: 0 }
 .workbench > fieldset:disabled .canvas { opacity: 0.5 }
 .workbench .side-column { gap: 0.75rem }
-.duplicate-choices [role=menuitem] { flex: none; max-width: 26rem; padding-block: 0.3rem; white-space: normal; overflow-wrap: anywhere }
 .judgment { --gap: 0.5rem }
 
 /* It keeps its height, so that the fields below don't move as the verdict changes. */

@@ -17,7 +17,7 @@ pub view CopyButtons(entry: Int, contest: Int) {
 
   <div class="row">
     if not @others.is_empty() {
-      <menus.Menu>
+      <menus.Menu popup_class="contest-choices">
         view label() {
           "Copy to another contest" <Icon name={icons.chevron_down}/>
         }

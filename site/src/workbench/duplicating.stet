@@ -47,7 +47,7 @@ pub view DuplicateMenu(draft: ShownDraft, editor: editor, open_contests: [Contes
     router.push("/drafts/{id}")
   }
 
-  <menus.Menu class="ghost" popup_class="duplicate-choices" aria-busy={duplicate.running}>
+  <menus.Menu class="ghost" popup_class="contest-choices" aria-busy={duplicate.running}>
     view label() { "Duplicate" <Icon name={icons.chevron_down}/> }
     <menus.MenuItem on.click={duplicate(draft.contest.number)}>"In this contest"</menus.MenuItem>
     for other in open_contests if other.number != draft.contest.number {
