@@ -100,6 +100,20 @@ test "a workbench with nothing unsaved goes when its draft does" {
     ann.send(Server.drafts.delete(id_of(tab.address()), Seen.of(fitted_lambda())))
     wait(5s)
     expect tab.texts(css("h1")) == ["That draft has been published or deleted, or it isn't yours."]
+    tab.set_network(:late_reply(3s), only: "drafts/mine")
+    tab.click("My workshop")
+    expect not tab.is_visible("Workbench")
+  })
+}
+
+test "one whose own button ended its draft stays until the next screen has come" {
+  play(() => {
+    (_, tab) = open_on_line(fitted_lambda())
+    tab.set_network(:late_reply(3s), only: "contests/one")
+    for button in ["Delete", "Delete it"] { tab.click(button) }
+    expect tab.texts(css("h1")) == ["Workbench"] and tab.is_disabled("Add a pivot")
+    wait(5s)
+    expect tab.texts(css("h1")) == ["Open"]
   })
 }
 

@@ -61,7 +61,16 @@ view Workbench(draft: ShownDraft, is_gone: Bool) {
   var shows_gaps = false
   var keys = shortcuts.Listener()
 
-  if is_gone and @editing.is_saved { return }
+  // If it was published or deleted here, it stays until the next screen has loaded.
+  var has_given_way = false
+
+  task give_way {
+    run while is_gone and @editing.is_saved and not @editing.is_closing
+
+    @has_given_way = true
+  }
+
+  if @has_given_way { return }
   <main
     class="flow workbench"
     on.keydown={
