@@ -133,6 +133,17 @@ test "another tab's change that comes as a point is held is asked about" {
   })
 }
 
+test "so is one that comes as a length is being typed" {
+  play(() => {
+    (ann, tab) = open_workbench(compass(50))
+    tab.type("Crank length", "28")
+    change_elsewhere(ann, 27)
+    wait(3s)
+    tab.press("enter")
+    expect tab.is_visible(clash) and saved_machine(ann) == compass(27)
+  })
+}
+
 // ## Who is blamed, whatever becomes of each save
 
 type Fate = answered | replies_lost | requests_lost | outage
