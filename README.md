@@ -35,7 +35,7 @@ Two rules aren't proved, but are checked at every change. A copy credits an earl
 
 The motion and the miss are compared with a plain model, share/model.tests, which calls none of their code. Its random machines have up to 6 pivots, 12 joints and a 300 mm crank, with bars that often only just reach or fold, and its targets have up to 60 points. Others whip round within a degree, some past a joint that's set to jam on the way. Each kind is tried with a stroke too, which is often tiny, nearly whole or ends at 0°. The model creeps after the pen a tenth of a millimeter at a time, and the line is compared with that both ways. The miss is also checked against answers that were worked out separately.
 
-The page runs the same code for motion and scores. Apart from that and trimming, nothing about it is proved, including what it shows and whether it saves each change. Its tests, in src/scenes/, read back scores, ranks, reports and drawings, and try stale tabs, lost replies and outages. `stet test --scripts` also runs the built server, on the largest machines, with strokes and without, on a chain of 1,000 copies with duplicates at its end, and in Chromium.
+The page runs the same code for motion and scores. Apart from that and trimming, nothing about it is proved, including what it shows and whether it saves each change. Its tests, in src/scenes/, read back scores, ranks, reports and drawings, and try stale tabs, lost replies and outages. They try each kind of change on each way out of the workbench, and draw random saves from two tabs on a bad network, ways of filling in and leaving a host's form, and family trees on screens of any width. The pen's path is pressed at random places, at any zoom. `stet test --scripts` also runs the built server, on the largest machines, with strokes and without, on a chain of 1,000 copies with duplicates at its end, and in Chromium.
 
 ## Limits
 - **Following the pen is an estimate.** Each degree is halved until the pen is within 0.01 mm of a straight line and no joint before it is near a limit or whipping round. A swerve that shows in none of those looks would be missed.
@@ -44,6 +44,8 @@ The page runs the same code for motion and scores. Apart from that and trimming,
 - **Trimming only tries the two strokes between the target's ends,** so another stroke may do better.
 - **Entries from before the pen was followed keep their miss and their order.** One that drew a false edge keeps the place that this won, though it's now drawn as its pen goes, and a copy of it gets the true miss.
 - **Only a twin in the same contest is refused.** That's a machine that matches number for number, apart from pivots that hold no bar and the order of a joint's two bars. Any other retyped machine is accepted with no credits, such as one that's moved by 0.1 mm, has a stroke that's a degree longer, has its pivots in another order or is in another contest, since two people can reach the same design. So "It wasn't copied from another entry." only means that nobody pressed Copy. Twins that are already published stay.
+- **Another tab's change is known by its machine.** If it leaves just the machine that this tab last had, or one that this tab sent without getting an answer, the next save may replace it with no question.
+- **Unsaved changes are only in their tab.** The browser is told to ask before that's closed or reloaded, but a phone may not, and signing out in another tab doesn't.
 
 ## Where things are
 - share/ has the machine, its motion and its score, which the page and the server both run. Start at machine.stet and motion.stet. samples.tests draws the random machines and targets.
@@ -51,7 +53,7 @@ The page runs the same code for motion and scores. Apart from that and trimming,
 - site/ is the page, with the drawings in src/drawing/ and the editor in src/workbench/.
 - NOTES.md has the rules in a user's words, and the open questions. REVIEWS.md has what reviewers found.
 
-The page uses Stet's look, data_table, tree_view, zoomable, gestures, undo and several widgets. It leaves these parts:
+The page uses Stet's look, data_table, tree_view, zoomable, gestures, undo, drafts and several widgets. It leaves these parts:
 - `Zoomable` on the workbench, where a drag has to move a point and the board has no edges. That uses extra/gestures with zoomable's buttons.
 - data_table for the list of parts, since a pivot, the crank and a joint have different fields.
 - panes, since the drawing has a fixed shape and is already as large as the window allows.

@@ -1,4 +1,5 @@
 # Reviews
+Bugs 1 to 6 have since been fixed, and so has the blemish in "Copy to another contest". The owner has left the six points that were for them as NOTES.md has them.
 
 ## 2027-01-09, of 2720111
 Three bugs were found, all on the page. Each was seen in Chromium against the built server, and the first two in scenes as well. "The lambda" is P1 (140, 60), P2 (200, 60), crank 30, J1 75 from C and 75 from P2, and J2 150 from C and 75 from J1, both on the left.
