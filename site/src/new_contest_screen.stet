@@ -91,11 +91,7 @@ view NewContestForm() {
       <div>
         <label>
           "Points"
-          <textarea
-            class="points"
-            placeholder="140, 180"
-            value={edit @draft.points}
-          ></textarea>
+          <textarea class="points" placeholder="140, 180" value={edit @draft.points}></textarea>
         </label>
         <small class="muted">
           "Put x and y on each line, in millimeters, or click on the board."
@@ -105,7 +101,9 @@ view NewContestForm() {
         <input type="checkbox" checked={edit @draft.is_loop}/> "Join the last point to the first"
       </label>
       <div>
-        <label><input type="checkbox" checked={edit @draft.pen_may_lift}/> "The pen may lift"</label>
+        <label>
+          <input type="checkbox" checked={edit @draft.pen_may_lift}/> "The pen may lift"
+        </label>
         <small class="muted">
           "Designers can then leave part of the turn undrawn and unscored."
         </small>
