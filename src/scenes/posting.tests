@@ -151,6 +151,7 @@ test "a contest that's posted as its host looks away isn't offered again" {
     tab.set_network(each(:late_reply(1s), :lost_reply(2)))
     tab.click("Post contest")
     tab.click("How it works")
+    tab.set_frame_rate(1)  // The guide's machine keeps turning.
     wait(1m)
     for link in ["Contests", "Post a contest"] { tab.click(link) }
     expect hal.send(Server.contests.list()).size == 1
