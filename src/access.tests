@@ -6,7 +6,7 @@ import server/two_worlds
 import ../share/contest { Challenge, Notice }
 import ../share/machine { compass, four_bar, lambda, stroked }
 import ./account { joined, signed_in }
-import ./contests { post_square, square }
+import ./contests { on_square, post_contest }
 import ./credits { improve }
 import ./entries { enter }
 import ./main { play }
@@ -45,10 +45,10 @@ test "only hosts can tell what a member's email address is" with scenarios {
       () => admin.post_call(Server.people.invite("Ann", "amy@example.com", :player)),
     )
 
-    contest = post_square(admin)
+    contest = post_contest(admin, on_square)
     work_on_drafts(bo, contest)
     _ = enter(bo, contest, lambda(), "Bo's")
-    expect post_square(bo) fails e and e.kind is :forbidden
+    expect post_contest(bo, on_square) fails e and e.kind is :forbidden
   })
 }
 
@@ -56,7 +56,7 @@ test "nobody can tell what's in another player's draft" with scenarios {
   set_time_limit(5m)
   two_worlds.run(play, worlds => {
     (admin, ann, bo) = (signed_in("admin"), joined("ann"), joined("bo"))
-    contest = post_square(admin)
+    contest = post_contest(admin, on_square)
     _ = worlds.secretly_either(
       owner: ann,
       outsiders: [bo, admin, anonymous()],
@@ -75,7 +75,7 @@ test "nobody can tell which draft another player has duplicated, or where to" wi
   set_time_limit(5m)
   two_worlds.run(play, worlds => {
     (admin, ann, bo) = (signed_in("admin"), joined("ann"), joined("bo"))
-    (home, away) = (post_square(admin), post_square(admin))
+    (home, away) = (post_contest(admin, on_square), post_contest(admin, on_square))
     first = ann.send(Server.drafts.start(home, lambda()))
     second = ann.send(Server.drafts.start(home, compass(50)))
     _ = worlds.secretly_either(
@@ -104,8 +104,7 @@ fn work_on_drafts(player: TestClient, contest: Int) {
 }
 
 fn enter_stroke(player: TestClient, host: TestClient) {
-  challenge = Challenge { ..square, pen_may_lift: true }
-  contest = host.send(Server.contests.post(challenge, Notice { title: "Corner" }))
+  contest = post_contest(host, Challenge { ..on_square, pen_may_lift: true }, "Corner")
   (first, second) = (stroked(compass(50), 0, 90), stroked(compass(50), 350, 10))
   id = player.send(Server.drafts.start(contest, first))
   _ = player.send(Server.drafts.save(id, Edit.of(first, second)))
@@ -125,7 +124,7 @@ fn set_up_users(name: Str) -> Customer {
   expect signed_out.post("/_calls/sign_out", "").status() == 204
   ((clerk, _), (leaver, leaver_id)) =
     (invited("clerk-{name}", :host), invited("left-{name}", :host))
-  contest = post_square(admin)
+  contest = post_contest(admin, on_square)
   work_on_drafts(user, contest)
   work_on_drafts(leaver, contest)
   entry = enter(user, contest, lambda(), "{name}'s machine")

@@ -10,41 +10,48 @@ import ./people { invited }
 
 with scenarios
 
-pub const square = Challenge { target: target.square, bar_price: 0.25 }
+pub const on_square = Challenge { target: target.square, bar_price: 0.25 }
+pub const on_line = lifting_on(target.ready_made_line)
+pub const on_line_pen_down = Challenge { ..on_line, pen_may_lift: false }
+
+// The pen may lift, and a bar costs 0.10.
+pub fn lifting_on(wanted: Target) -> Challenge {
+  Challenge { target: wanted, bar_price: 0.1, pen_may_lift: true }
+}
 
 pub fn new_host(name: Str) -> TestClient { invited(name, :host).0 }
 
 // Returns the contest's number.
-pub fn post_square(host: TestClient, title: Str = "Square", deadline: Moment? = none) -> Int {
-  host.send(Server.contests.post(square, Notice { title, deadline }))
-}
-
-// The admin posts a contest where a bar costs 0.10. Returns its number.
-pub fn post_target(wanted: Target = target.ready_made_line, pen_may_lift: Bool = true) -> Int {
-  challenge = Challenge { target: wanted, bar_price: 0.1, pen_may_lift }
-  signed_in("admin").send(Server.contests.post(challenge, Notice { title: "Open" }))
+pub fn post_contest(
+  host: TestClient,
+  challenge: Challenge,
+  title: Str = "Open",
+  deadline: Moment? = none,
+) -> Int {
+  host.send(Server.contests.post(challenge, Notice { title, deadline }))
 }
 
 test "a host posts contests, and players see the newest first" {
   play(() => {
     hal = new_host("hal")
-    expect post_square(hal, "First") == 1 and post_square(hal, "Second") == 2
+    expect post_contest(hal, on_square, "First") == 1
+      and post_contest(hal, on_square, "Second") == 2
     listed = joined("ann").send(Server.contests.list()).map(it => it.contest)
     expect listed.map(it => "{it.notice.title} by {it.host}") == ["Second by hal", "First by hal"]
-    expect listed[0].challenge == square and listed[0].is_open
+    expect listed[0].challenge == on_square and listed[0].is_open
   })
 }
 
 test "a player can't post a contest, and a visitor can't see any" {
   play(() => {
-    expect post_square(joined("ann")) fails e and e.kind is :forbidden
+    expect post_contest(joined("ann"), on_square) fails e and e.kind is :forbidden
     expect anonymous().send(Server.contests.list()) fails e and e.kind is :signed_out
   })
 }
 
 test "a deadline can't be in the past" {
   play(() => {
-    expect post_square(new_host("hal"), deadline: Clock.now() - 1m) fails e
+    expect post_contest(new_host("hal"), on_square, deadline: Clock.now() - 1m) fails e
       and e.message == "That time has already passed."
   })
 }
@@ -53,10 +60,10 @@ test "a contest is posted once, even if it's sent again after the server is kill
   play(() => {
     hal = new_host("hal")
     same_call = hal.with_header("idempotency-key", "k1")
-    _ = post_square(same_call)
+    _ = post_contest(same_call, on_square)
     kill()
     start([])
-    expect post_square(same_call) == 1
+    expect post_contest(same_call, on_square) == 1
     expect hal.send(Server.contests.list()).size == 1
   })
 }
@@ -69,7 +76,7 @@ fn renaming(viewer: TestClient, contest: Int, title: Str) -> calls.ExportCall<No
 test "a contest is changed only by its own host or an admin, and the page is told just that" {
   play(() => {
     ((hal, hal_id), admin) = (invited("hal", :host), signed_in("admin"))
-    contest = post_square(hal)
+    contest = post_contest(hal, on_square)
     for manager in [copy hal, copy admin] {
       expect manager.send(Server.contests.one(contest)).may_manage
       _ = manager.send(renaming(manager, contest, "Box"))
@@ -89,7 +96,7 @@ test "a contest is changed only by its own host or an admin, and the page is tol
 test "an edit from a screen that's behind doesn't undo a newer one" {
   play(() => {
     hal = new_host("hal")
-    contest = post_square(hal)
+    contest = post_contest(hal, on_square)
     late = renaming(hal, contest, "Late")
     _ = signed_in("admin").send(renaming(hal, contest, "Box"))
     expect hal.send(late) fails e and e.code == "changed_elsewhere"
@@ -99,7 +106,7 @@ test "an edit from a screen that's behind doesn't undo a newer one" {
 test "a deadline can be put off while the contest is open, but not set in the past" {
   play(() => {
     hal = new_host("hal")
-    contest = post_square(hal, deadline: Clock.now() + 1h)
+    contest = post_contest(hal, on_square, deadline: Clock.now() + 1h)
     seen = hal.send(Server.contests.one(contest)).notice
     backdated = Edit.of(seen, Notice { ..seen, deadline: Clock.now() - 1h })
     expect hal.send(Server.contests.update(contest, backdated)) fails e and e.field == "deadline"
@@ -112,7 +119,7 @@ test "a deadline can be put off while the contest is open, but not set in the pa
 test "a contest that has closed, by hand or by its deadline, takes no entries and never reopens" {
   play(() => {
     hal = new_host("hal")
-    contest = post_square(hal, deadline: Clock.now() + 1h)
+    contest = post_contest(hal, on_square, deadline: Clock.now() + 1h)
     if each(true, false) { hal.send(Server.contests.close(contest)) } else { wait(1h) }
     closed = hal.send(Server.contests.one(contest))
     expect not closed.is_open
@@ -126,7 +133,7 @@ test "a contest that has closed, by hand or by its deadline, takes no entries an
 test "a contest stays closed if the server's clock is set back" {
   play(() => {
     hal = new_host("hal")
-    contest = post_square(hal, deadline: Clock.now() + 1h)
+    contest = post_contest(hal, on_square, deadline: Clock.now() + 1h)
     if each(true, false) { hal.send(Server.contests.close(contest)) } else { wait(1h + 5s) }
     move_clock(-1m)
     kill()
@@ -142,7 +149,7 @@ type Events = List<Event> where 6 <= it.size <= 12
 test "once a contest has been seen closed, its screen never changes again" (events: Events) {
   play(() => {
     hal = new_host("hal")
-    contest = post_square(hal, deadline: Clock.now() + 30m)
+    contest = post_contest(hal, on_square, deadline: Clock.now() + 30m)
     var ending: (ShownContest, List<Standing>)? = none
     for i, event in events {
       seen = hal.send(Server.contests.one(contest)).notice
@@ -171,7 +178,7 @@ test "once a contest has been seen closed, its screen never changes again" (even
 test "the list has each contest's leader and its number of entries" {
   play(() => {
     (hal, ann) = (new_host("hal"), joined("ann"))
-    (busy, _) = (post_square(hal), post_square(hal))
+    (busy, _) = (post_contest(hal, on_square), post_contest(hal, on_square))
     for (machine, title) in [(compass(20), "Small"), (compass(50), "Snug"), (compass(90), "Big")] {
       _ = enter(ann, busy, machine, title)
     }

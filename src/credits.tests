@@ -3,7 +3,7 @@ import server/scenarios { TestClient, kill, start, wait }
 import ../share/geometry { Mm }
 import ../share/machine { Machine, compass, lambda }
 import ./account { joined, signed_in }
-import ./contests { new_host, post_square }
+import ./contests { new_host, on_square, post_contest }
 import ./drafts
 import ./entries { enter }
 import ./main { play }
@@ -25,7 +25,7 @@ fn credited(player: TestClient, entry: Int) -> List<Text> {
 
 test "a copy credits the whole chain, and no other branch" {
   play(() => {
-    contest = post_square(new_host("hal"))
+    contest = post_contest(new_host("hal"), on_square)
     (ann, bo, cy) = (joined("ann"), joined("bo"), joined("cy"))
     first = enter(ann, contest, compass(20), "First")
     second = improve(bo, first, contest, compass(30), "Second")
@@ -60,7 +60,7 @@ test "a designer is always shown with their place among those who have published
   play(() => {
     (aliases, admin) = ([first, second, third], signed_in("admin"))
     players = Player.all.map(it => joined(it.name, alias: name_for(aliases[Int(it)])))
-    _ = (post_square(admin), post_square(admin))
+    _ = (post_contest(admin, on_square), post_contest(admin, on_square))
 
     // Each entry is a copy of the one before, in either contest.
     var order = List<Player>(), bylines = List<Text>()
@@ -86,7 +86,7 @@ test "a designer is always shown with their place among those who have published
 
 test "a copy starts as the same machine, and can't be published until it's changed" {
   play(() => {
-    (contest, bo) = (post_square(new_host("hal")), joined("bo"))
+    (contest, bo) = (post_contest(new_host("hal"), on_square), joined("bo"))
     id = bo.send(
       Server.drafts.copy_entry(enter(joined("ann"), contest, lambda(), "Lambda"), contest)
     )
@@ -101,7 +101,8 @@ test "a copy starts as the same machine, and can't be published until it's chang
 test "the credit follows a copy from a closed contest into an open one" {
   play(() => {
     (hal, bo) = (new_host("hal"), joined("bo"))
-    (old_contest, new_contest) = (post_square(hal, deadline: Clock.now() + 1h), post_square(hal))
+    (old_contest, new_contest) =
+      (post_contest(hal, on_square, deadline: Clock.now() + 1h), post_contest(hal, on_square))
     original = enter(joined("ann"), old_contest, lambda(), "Lambda")
     wait(2h)
     expect credited(bo, improve(bo, original, new_contest, lambda(), "Again"))
@@ -112,7 +113,7 @@ test "the credit follows a copy from a closed contest into an open one" {
 test "a duplicate of a copy credits the same chain, changed or not, and outlives its original" {
   play(() => {
     (hal, ann, bo) = (new_host("hal"), joined("ann"), joined("bo"))
-    (home, away) = (post_square(hal), post_square(hal))
+    (home, away) = (post_contest(hal, on_square), post_contest(hal, on_square))
     second = improve(bo, enter(ann, home, compass(20), "First"), home, compass(30), "Second")
     original = ann.send(Server.drafts.copy_entry(second, home))
     (machine, contest) = each((compass(30), away), (lambda(), away), (lambda(), home))
@@ -127,7 +128,8 @@ test "a duplicate of a copy credits the same chain, changed or not, and outlives
 
 test "a designer whose account is disabled is still credited" {
   play(() => {
-    (contest, (ann, ann_id), bo) = (post_square(new_host("hal")), invited("ann"), joined("bo"))
+    (contest, (ann, ann_id), bo) =
+      (post_contest(new_host("hal"), on_square), invited("ann"), joined("bo"))
     original = enter(ann, contest, lambda(), "Lambda")
     signed_in("admin").send(Server.people.set_disabled(ann_id, true))
     expect credited(bo, improve(bo, original, contest, compass(50), "Circle"))
@@ -138,7 +140,7 @@ test "a designer whose account is disabled is still credited" {
 test "a designer keeps their name if someone invites them again or withdraws them" {
   play(() => {
     ((ann, ann_id), hal, bo) = (invited("ann"), new_host("hal"), joined("bo"))
-    contest = post_square(hal)
+    contest = post_contest(hal, on_square)
     second = improve(bo, enter(ann, contest, lambda(), "Lambda"), contest, compass(50), "Circle")
     if each(false, true) { hal.send(Server.people.set_disabled(ann_id, true)) }
     for staff in [hal, signed_in("admin")] {
@@ -155,7 +157,7 @@ test "a designer keeps their name if someone invites them again or withdraws the
 
 test "only an entry that exists can be copied, and only into a contest that does" {
   play(() => {
-    (contest, ann) = (post_square(new_host("hal")), joined("ann"))
+    (contest, ann) = (post_contest(new_host("hal"), on_square), joined("ann"))
     entry = enter(ann, contest, lambda(), "Lambda")
     expect ann.send(Server.drafts.copy_entry(2, contest)) fails e
       and e.message == "There's no such entry."

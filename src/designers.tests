@@ -4,7 +4,7 @@ import server/scenarios { TestClient, kill, start }
 import ../share/geometry { Mm }
 import ../share/machine { compass }
 import ./account { joined, signed_in }
-import ./contests { post_square }
+import ./contests { on_square, post_contest }
 import ./drafts
 import ./entries { enter }
 import ./main { play, play_on }
@@ -39,7 +39,7 @@ test "namesakes who first publish at the same time are numbered in their entries
     with scenarios {
   play(() => {
     simulate(only: [], () => {
-      contest = post_square(signed_in("admin"))
+      contest = post_contest(signed_in("admin"), on_square)
       players = ["ann", "bo", "cy"].map(name => joined(name, alias: "Ann"))
       machines = List.filled_by(3, i => compass(Mm.units(100 + i)))
       ids = List.filled_by(3, i => players[i].send(Server.drafts.start(contest, machines[i])))

@@ -2,7 +2,7 @@ import tasks
 import server/scenarios { TestClient, kill, start, wait }
 import ../share/machine { compass, lambda }
 import ./account { joined, signed_in }
-import ./contests { new_host, post_square }
+import ./contests { new_host, on_square, post_contest }
 import ./main { play }
 import ./entries
 
@@ -12,7 +12,7 @@ fn machine_in(owner: TestClient, id: Str) -> Machine { owner.send(Server.drafts.
 
 test "a player starts a draft, saves it, finds it after a restart, and deletes it" {
   play(() => {
-    (contest, ann) = (post_square(new_host("hal")), joined("ann"))
+    (contest, ann) = (post_contest(new_host("hal"), on_square), joined("ann"))
     id = ann.send(Server.drafts.start(contest, compass(50)))
     _ = ann.send(Server.drafts.save(id, Edit.of(compass(50), lambda())))
     kill()
@@ -25,7 +25,7 @@ test "a player starts a draft, saves it, finds it after a restart, and deletes i
 
 test "the draft that was edited last is listed first" {
   play(() => {
-    (contest, ann) = (post_square(new_host("hal")), joined("ann"))
+    (contest, ann) = (post_contest(new_host("hal"), on_square), joined("ann"))
     ids = [compass(10), compass(20), compass(30)].map(machine => {
       wait(1s)
       ann.send(Server.drafts.start(contest, machine))
@@ -39,7 +39,7 @@ test "the draft that was edited last is listed first" {
 
 test "a tab that's behind can't overwrite or delete newer work" {
   play(() => {
-    (contest, ann) = (post_square(new_host("hal")), joined("ann"))
+    (contest, ann) = (post_contest(new_host("hal"), on_square), joined("ann"))
     id = ann.send(Server.drafts.start(contest, compass(50)))
     _ = ann.send(Server.drafts.save(id, Edit.of(compass(50), lambda())))
     expect ann.send(Server.drafts.save(id, Edit.of(compass(50), compass(60)))) fails e
@@ -53,7 +53,7 @@ test "a tab that's behind can't overwrite or delete newer work" {
 test "nobody else can see or change a draft, not even its host or an admin" {
   play(() => {
     (hal, ann) = (new_host("hal"), joined("ann"))
-    id = ann.send(Server.drafts.start(post_square(hal), lambda()))
+    id = ann.send(Server.drafts.start(post_contest(hal, on_square), lambda()))
     for other in [joined("bo"), hal, signed_in("admin")] {
       expect other.send(Server.drafts.mine()).is_empty()
       expect other.send(Server.drafts.one(id)) fails e and e.kind is :not_found
@@ -67,7 +67,7 @@ test "nobody else can see or change a draft, not even its host or an admin" {
 
 test "a draft needs a contest, and a player has at most 50" {
   play(() => {
-    (contest, ann) = (post_square(new_host("hal")), joined("ann"))
+    (contest, ann) = (post_contest(new_host("hal"), on_square), joined("ann"))
     expect ann.send(Server.drafts.start(2, lambda())) fails e
       and e.message == "There's no such contest."
     for _ in 0..50 { _ = ann.send(Server.drafts.start(contest, compass(50))) }
@@ -79,7 +79,7 @@ test "a draft needs a contest, and a player has at most 50" {
 
 test "a caller who goes round the page can't save a machine that makes no sense" {
   play(() => {
-    (_, ann) = (post_square(new_host("hal")), joined("ann"))
+    (_, ann) = (post_contest(new_host("hal"), on_square), joined("ann"))
     sound = """
       \{"contest":1,"machine":\{"pivots":[\{"x":"1","y":"1"}],"crank":"9","pen":"crank","joints":[\{
       "first":\{"anchor":"crank","length":"20"},"second":\{"anchor":\{"pivot":0},"length":"20"},
@@ -109,7 +109,7 @@ test "a caller who goes round the page can't save a machine that makes no sense"
 test "duplicating leaves the original as it was, and so does whatever befalls the other draft" {
   play(() => {
     (hal, ann) = (new_host("hal"), joined("ann"))
-    (home, away) = (post_square(hal), post_square(hal))
+    (home, away) = (post_contest(hal, on_square), post_contest(hal, on_square))
     original = ann.send(Server.drafts.start(home, lambda()))
     was = ann.send(Server.drafts.mine())
     wait(1m)
@@ -134,7 +134,7 @@ test "duplicating leaves the original as it was, and so does whatever befalls th
 
 test "a duplicate needs a contest, and a machine that its owner has seen" {
   play(() => {
-    (contest, ann) = (post_square(new_host("hal")), joined("ann"))
+    (contest, ann) = (post_contest(new_host("hal"), on_square), joined("ann"))
     id = ann.send(Server.drafts.start(contest, lambda()))
     expect ann.send(Server.drafts.duplicate(id, Seen.of(lambda()), 2)) fails e
       and e.message == "There's no such contest."
@@ -147,7 +147,7 @@ test "a duplicate needs a contest, and a machine that its owner has seen" {
 test "anyone else who duplicates a draft or opens its duplicate is told that there's none" {
   play(() => {
     (hal, ann) = (new_host("hal"), joined("ann"))
-    contest = post_square(hal)
+    contest = post_contest(hal, on_square)
     original = ann.send(Server.drafts.start(contest, lambda()))
     duplicate = ann.send(Server.drafts.duplicate(original, Seen.of(lambda()), contest))
     for other in [joined("bo"), hal, signed_in("admin")] {
@@ -175,7 +175,7 @@ test "anyone else who duplicates a draft or opens its duplicate is told that the
 test "of four tabs that duplicate at once with room for one, one gets it and the rest are told" {
   set_time_limit(120s)
   play(() => {
-    (contest, ann) = (post_square(new_host("hal")), joined("ann"))
+    (contest, ann) = (post_contest(new_host("hal"), on_square), joined("ann"))
     ids = List.filled_by(49, _ => ann.send(Server.drafts.start(contest, compass(50))))
     simulate(only: [], () => {
       replies = tasks.map_index(4, i => {
@@ -192,7 +192,7 @@ test "of four tabs that duplicate at once with room for one, one gets it and the
 
 test "a draft is duplicated once, even if the server crashes or its disk fails" {
   play(() => {
-    (contest, ann) = (post_square(new_host("hal")), joined("ann"))
+    (contest, ann) = (post_contest(new_host("hal"), on_square), joined("ann"))
     original = ann.send(Server.drafts.start(contest, lambda()))
     same_call = ann.with_header("idempotency-key", "duplicate")
     duplicating = Server.drafts.duplicate(original, Seen.of(lambda()), contest)

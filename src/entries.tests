@@ -7,8 +7,8 @@ import ../share/geometry { Mm, Spot }
 import ../share/machine { compass, fitted_lambda, four_bar, lambda, stroked }
 import ../share/model
 import ../share/samples
-import ./account { joined }
-import ./contests { new_host, post_square, post_target }
+import ./account { joined, signed_in }
+import ./contests { new_host, on_line, on_line_pen_down, on_square, post_contest }
 import ./credits { improve }
 import ./drafts
 import ./main { play }
@@ -28,7 +28,7 @@ fn titles(player: TestClient, contest: Int) -> List<Text> {
 test "a published draft is scored by the server, and ranked in its own contest" {
   play(() => {
     (hal, ann, bo) = (new_host("hal"), joined("ann"), joined("bo"))
-    (first, second) = (post_square(hal), post_square(hal))
+    (first, second) = (post_contest(hal, on_square), post_contest(hal, on_square))
     _ = enter(ann, first, compass(20), "Small")
     _ = enter(bo, first, compass(50), "Snug")
     _ = enter(bo, second, compass(55), "Elsewhere")
@@ -51,8 +51,8 @@ test "random machines are refused, scored and ranked as a plain model says" (see
       bar_price: Score.units(rng.below(1001)),
     }
 
-    _ = enter(ann, post_square(hal), lambda(), "Elsewhere")
-    contest = hal.send(Server.contests.post(challenge, Notice { title: "Random" }))
+    _ = enter(ann, post_contest(hal, on_square), lambda(), "Elsewhere")
+    contest = post_contest(hal, challenge, "Random")
     var entered = List<Machine>()
     for _ in 0..4 {
       machine = samples.tight_machine(edit rng)
@@ -80,7 +80,7 @@ test "no way of writing a rival's machine gets it into their contest" (seed: u64
   play(() => {
     var rng = random.new(seed)
     (hal, ann, bo) = (new_host("hal"), joined("ann"), joined("bo"))
-    (contest, other) = (post_square(hal), post_square(hal))
+    (contest, other) = (post_contest(hal, on_square), post_contest(hal, on_square))
     var machine = samples.tight_machine(edit rng)
     while motion.turn(machine).stop is not none { machine = samples.tight_machine(edit rng) }
     _ = enter(ann, contest, samples.disguised(edit rng, machine), "Hers")
@@ -95,7 +95,7 @@ test "no way of writing a rival's machine gets it into their contest" (seed: u64
 
 test "a machine that jams is refused with its angle and joint, and stays a draft" {
   play(() => {
-    (contest, ann) = (post_square(new_host("hal")), joined("ann"))
+    (contest, ann) = (post_contest(new_host("hal"), on_square), joined("ann"))
     expect enter(ann, contest, four_bar(60, 50, 50, 80), "Stuck") fails e
       and e.message == "J1 jams at 90°. An entry has to go all the way round."
     expect titles(ann, contest).is_empty() and ann.send(Server.drafts.mine()).size == 1
@@ -106,7 +106,7 @@ test "a machine that jams while its pen is up is refused" {
   play(() => {
     expect enter(
       joined("ann"),
-      post_target(),
+      post_contest(signed_in("admin"), on_line),
       stroked(four_bar(30, 60, 60, 100), 0, 90),
       "Stuck",
     ) fails e and e.message == "J1 jams at 126°. An entry has to go all the way round."
@@ -115,7 +115,7 @@ test "a machine that jams while its pen is up is refused" {
 
 test "a machine that lifts its pen for the way back beats a plain arc, after a restart too" {
   play(() => {
-    (contest, ann) = (post_target(), joined("ann"))
+    (contest, ann) = (post_contest(signed_in("admin"), on_line), joined("ann"))
     arc = Machine {
       ..four_bar(56, 170, 183, 100),
       pivots: [Spot { x: 60, y: 100 }, Spot { x: 200, y: 0 }],
@@ -137,7 +137,8 @@ test "a machine that lifts its pen for the way back beats a plain arc, after a r
 
 test "a copy is a twin until its stroke is changed, and then credits its source" {
   play(() => {
-    (contest, bo, hers) = (post_target(), joined("bo"), stroked(fitted_lambda(), 90, 270))
+    (contest, bo, hers) =
+      (post_contest(signed_in("admin"), on_line), joined("bo"), stroked(fitted_lambda(), 90, 270))
     entry = enter(joined("ann"), contest, hers, "Lambda")
     for twin in [copy hers, Machine { ..hers, pivots: hers.pivots + [Spot { x: 10, y: 10 }] }] {
       expect improve(bo, entry, contest, twin, "Mine") fails e
@@ -153,7 +154,7 @@ test "a copy is a twin until its stroke is changed, and then credits its source"
 
 test "where the pen stays down, a machine that lifts it is refused, and stays a draft" {
   play(() => {
-    (contest, ann) = (post_target(pen_may_lift: false), joined("ann"))
+    (contest, ann) = (post_contest(signed_in("admin"), on_line_pen_down), joined("ann"))
     expect enter(ann, contest, stroked(fitted_lambda(), 90, 270), "Lambda") fails e
       and e.message == "This machine lifts its pen, which has to stay down in this contest."
     expect titles(ann, contest).is_empty() and ann.send(Server.drafts.mine()).size == 1
@@ -162,7 +163,8 @@ test "where the pen stays down, a machine that lifts it is refused, and stays a 
 
 test "nothing is published after the deadline, even if it was begun before" {
   play(() => {
-    (contest, ann) = (post_square(new_host("hal"), deadline: Clock.now() + 1h), joined("ann"))
+    (contest, ann) =
+      (post_contest(new_host("hal"), on_square, deadline: Clock.now() + 1h), joined("ann"))
     wait(59m)
     _ = enter(ann, contest, compass(50), "In time")
     id = ann.send(Server.drafts.start(contest, lambda()))
@@ -174,7 +176,7 @@ test "nothing is published after the deadline, even if it was begun before" {
 
 test "a draft is published only by its owner, only as they saw it, and only once" {
   play(() => {
-    (contest, ann) = (post_square(new_host("hal")), joined("ann"))
+    (contest, ann) = (post_contest(new_host("hal"), on_square), joined("ann"))
     id = ann.send(Server.drafts.start(contest, compass(50)))
     _ = ann.send(Server.drafts.save(id, Edit.of(compass(50), lambda())))
     publishing = Server.entries.publish(id, Seen.of(lambda()), "Lambda")
@@ -192,7 +194,7 @@ test "a draft is published only by its owner, only as they saw it, and only once
 test "of four players who publish the same machine at once, one gets it and the rest are told" {
   play(() => {
     simulate(only: [], () => {
-      contest = post_square(new_host("hal"))
+      contest = post_contest(new_host("hal"), on_square)
       players = ["ann", "bo", "cy", "di"].map(name => joined(name))
       ids = players.map(player => player.send(Server.drafts.start(contest, compass(50))))
       replies = tasks.map_index(players.size, i => {
@@ -207,7 +209,7 @@ test "of four players who publish the same machine at once, one gets it and the 
 
 test "an entry is published once, even if the server crashes or its disk fails" {
   play(() => {
-    (contest, ann) = (post_square(new_host("hal")), joined("ann"))
+    (contest, ann) = (post_contest(new_host("hal"), on_square), joined("ann"))
     id = ann.send(Server.drafts.start(contest, compass(50)))
     same_call = ann.with_header("idempotency-key", "publish")
     publishing = Server.entries.publish(id, Seen.of(compass(50)), "Circle")
@@ -220,7 +222,7 @@ test "an entry is published once, even if the server crashes or its disk fails" 
 test "a player has at most 100 entries in a contest" {
   set_time_limit(120s)
   play(() => {
-    (contest, ann) = (post_square(new_host("hal")), joined("ann"))
+    (contest, ann) = (post_contest(new_host("hal"), on_square), joined("ann"))
     for i in 0..100 {
       _ = enter(ann, contest, compass(Mm.units(100 + i)), "Circle {i}")
     }
@@ -234,7 +236,8 @@ test "a player has at most 100 entries in a contest" {
 test "a player's own entries are listed by contest, with their ranks among everyone's" {
   play(() => {
     (hal, ann, bo) = (new_host("hal"), joined("ann"), joined("bo"))
-    (first, second, third) = (post_square(hal), post_square(hal), post_square(hal))
+    (first, second, third) =
+      (post_contest(hal, on_square), post_contest(hal, on_square), post_contest(hal, on_square))
     _ = (enter(ann, first, compass(20), "Small"), enter(ann, third, compass(20), "Small"))
     _ = (enter(bo, first, compass(50), "Snug"), enter(bo, second, compass(50), "Snug"))
     mine = ann.send(Server.entries.mine())

@@ -2,12 +2,12 @@
 // would notice if a rule were weakened or removed.
 import ../share/machine { compass, four_bar, stroked }
 import ../share/scoring
-import ./contests { square }
+import ./contests { on_square }
 
 const host = Role.host.rank()
 
 fn contest_of(host_id: Str) -> Contest {
-  Contest { host_id, challenge: square, notice: Notice { title: "Square" } }
+  Contest { host_id, challenge: on_square, notice: Notice { title: "Square" } }
 }
 
 fn draft_of(
@@ -184,7 +184,7 @@ test "a contest where the pen stays down has no entry that lifts it" {
   lifting = Entry {
     ..entry_of("ann"),
     machine,
-    miss: scoring.judge(machine, square.target) else never,
+    miss: scoring.judge(machine, on_square.target) else never,
   }
 
   expect broken_rule("ann", db => add_entry(edit db, lifting)).contains("stays down")
@@ -243,7 +243,7 @@ test "an entry has its draft's contest, machine and credit" {
   misplaced = Entry { ..entry_of("ann"), contest: 8 }
   uncredited = Entry { ..entry_of("ann"), source: none }
   undrafted = Entry { ..entry_of("ann"), draft_id: "b" }
-  miss = scoring.judge(compass(40), square.target) else never
+  miss = scoring.judge(compass(40), on_square.target) else never
   swapped = Entry { ..entry_of("ann"), machine: compass(40), miss }
   entry = each(misplaced, uncredited, undrafted, swapped)
   expect broken_rule("ann", db => add_entry(edit db, entry)).contains("machine and credit")

@@ -1,9 +1,8 @@
 import test_tabs { BrowserTab, css }
 import server/scenarios { TestClient, becomes_true }
-import /share/geometry { Spot }
 import /share/machine { Machine, compass, joint }
 import ../account { joined }
-import ../contests { new_host, post_square }
+import ../contests { new_host, on_square, post_contest }
 import ../credits { improve }
 import ../drafts
 import ../entries { enter }
@@ -18,7 +17,8 @@ fn wasteful_compass() -> Machine {
 
 // Returns Ann. Bo's entry is a copy of her first, and her second is a copy of his.
 fn hold_contest() -> TestClient {
-  (contest, ann, bo) = (post_square(new_host("hal")), joined("ann"), joined("bo"))
+  (contest, ann, bo) =
+    (post_contest(new_host("hal"), on_square, "Square"), joined("ann"), joined("bo"))
   first = enter(ann, contest, compass(5), "Tiny")
   _ = improve(
     ann,
@@ -68,7 +68,7 @@ test "the family tree puts each copy under its source, and opens an entry" {
 test "a new entry takes the lead on everyone's screen, and wins when the contest closes" {
   play(() => {
     (hal, bo) = (new_host("hal"), joined("bo"))
-    tab = joined("ann").open_tab("/contests/{post_square(hal)}")
+    tab = joined("ann").open_tab("/contests/{post_contest(hal, on_square)}")
     expect tab.is_visible("Nobody has entered yet.") and tab.count(css(".target")) == 1
     _ = enter(bo, 1, compass(50), "Snug")
     expect becomes_true(5s, () => tab.texts(css("h2")) == ["In the lead: Snug by bo #1"])

@@ -2,7 +2,7 @@ import test_tabs { css }
 import server/scenarios { becomes_true, wait }
 import /share/machine { compass }
 import ../account { joined }
-import ../contests { new_host, post_square }
+import ../contests { new_host, on_square, post_contest }
 import ../entries { enter }
 import ../main { play }
 
@@ -18,7 +18,7 @@ test "with no contests, a player is told to wait for a host" {
 test "each card has its target, its leader and its count, and closed contests come last" {
   play(() => {
     (hal, ann, bo) = (new_host("hal"), joined("ann"), joined("bo"))
-    (busy, over) = (post_square(hal, "Busy"), post_square(hal, "Over"))
+    (busy, over) = (post_contest(hal, on_square, "Busy"), post_contest(hal, on_square, "Over"))
     _ = (enter(bo, busy, compass(20), "Small"), enter(ann, busy, compass(50), "Snug"))
     _ = enter(bo, over, compass(50), "Snug")
     hal.send(Server.contests.close(over))
@@ -37,7 +37,7 @@ test "each card has its target, its leader and its count, and closed contests co
 test "a contest appears as it's posted, and closes at its deadline, with no reload" {
   play(() => {
     (hal, tab) = (new_host("hal"), joined("ann").open_tab("/"))
-    _ = post_square(hal, deadline: Clock.now() + 150s)
+    _ = post_contest(hal, on_square, "Square", deadline: Clock.now() + 150s)
     expect becomes_true(5s, () => tab.is_visible("Closes in 2 minutes"))
     wait(155s)
     expect tab.texts(css("[aria-label='Closed contests'] h3")) == ["Square"]

@@ -4,7 +4,8 @@ import /share/geometry { Mm, Spot }
 import /share/machine { Machine, compass, fitted_lambda, four_bar, lambda, stroked }
 import /share/target { square }
 import ../main { play }
-import ./workbench { open_on_line, open_workbench, saved_machine }
+import ./workbench { open_workbench, saved_machine }
+import ../contests { lifting_on, on_line, on_square }
 
 with scenarios, test_tabs
 
@@ -28,7 +29,7 @@ fn view_of(tab: BrowserTab) -> Text { tab.attribute(css(".canvas .sheet"), "view
 
 test "dragging a joint across its anchors sets its lengths and its side, as one step to undo" {
   play(() => {
-    (ann, tab) = open_workbench(four_bar(20, 80, 60, 120))
+    (ann, tab) = open_workbench(four_bar(20, 80, 60, 120), on_square)
     tab.click("Zoom out")
     drag(tab, (184.0, 148.0), (156.0, 52.0))
     dragged = saved_machine(ann)
@@ -46,7 +47,7 @@ test "dragging a joint across its anchors sets its lengths and its side, as one 
 
 test "dragging the crank's tip turns it and changes its length" {
   play(() => {
-    (ann, tab) = open_workbench(compass(50))
+    (ann, tab) = open_workbench(compass(50), on_square)
     drag(tab, (250.0, 150.0), (200.0, 110.0))
     expect is_about(saved_machine(ann).crank, 40) and tab.texts(css(".angle")) == ["270°"]
   })
@@ -54,7 +55,7 @@ test "dragging the crank's tip turns it and changes its length" {
 
 test "dragging a pivot moves only that, and dragging the pen's path moves the whole machine" {
   play(() => {
-    (ann, tab) = open_workbench(lambda())
+    (ann, tab) = open_workbench(lambda(), on_square)
     drag(tab, (180.0, 260.0), (200.0, 230.0))
     moved = saved_machine(ann)
     expect is_about(moved.pivots[0].x, 120) and is_about(moved.pivots[0].y, 70)
@@ -70,7 +71,7 @@ test "dragging a pivot moves only that, and dragging the pen's path moves the wh
 
 test "either end of a stroke is dragged along the pen's path, as one step to undo" {
   play(() => {
-    (ann, tab) = open_on_line(stroked(compass(50), 90, 180), square)
+    (ann, tab) = open_workbench(stroked(compass(50), 90, 180), lifting_on(square))
     drag(tab, (200.0, 200.0), (240.0, 190.0))
     expect saved_machine(ann) == stroked(compass(50), 45, 180)
     drag(tab, (150.0, 150.0), (200.0, 95.0))
@@ -82,7 +83,7 @@ test "either end of a stroke is dragged along the pen's path, as one step to und
 
 test "where the pen is on an end of its stroke, the ring drags the end and the pin drags the pen" {
   play(() => {
-    (ann, tab) = open_on_line(stroked(compass(50), 0, 90), square)
+    (ann, tab) = open_workbench(stroked(compass(50), 0, 90), lifting_on(square))
     drag(tab, (252.5, 150.0), (242.5, 110.0))
     expect saved_machine(ann) == stroked(compass(50), 315, 90)
     tab.click("Undo")
@@ -93,7 +94,7 @@ test "where the pen is on an end of its stroke, the ring drags the end and the p
 
 test "dragging the faint part of the path moves the whole machine, and keeps its stroke" {
   play(() => {
-    (ann, tab) = open_on_line(stroked(compass(50), 0, 90), square)
+    (ann, tab) = open_workbench(stroked(compass(50), 0, 90), lifting_on(square))
     drag(tab, (150.0, 150.0), (160.0, 150.0))
     moved = saved_machine(ann)
     expect is_about(moved.pivots[0].x, 210) and moved.stroke == stroked(moved, 0, 90).stroke
@@ -102,7 +103,7 @@ test "dragging the faint part of the path moves the whole machine, and keeps its
 
 test "a stuck joint can be dragged free" {
   play(() => {
-    (_, tab) = open_workbench(four_bar(10, 30, 30, 120))
+    (_, tab) = open_workbench(four_bar(10, 30, 30, 120), on_square)
     expect tab.has_text(css(".verdict"), "J1 jams at 0°.")
     drag(tab, (140.0, 100.0), (160.0, 160.0))
     expect tab.has_text(css(".verdict"), "It goes all the way round.")
@@ -111,7 +112,7 @@ test "a stuck joint can be dragged free" {
 
 test "dragging the board pans it, and changes nothing" {
   play(() => {
-    (_, tab) = open_workbench(compass(20))
+    (_, tab) = open_workbench(compass(20), on_square)
     fitted = view_of(tab)
     drag(tab, (240.0, 120.0), (220.0, 130.0))
     expect view_of(tab) != fitted and tab.is_disabled("Undo")
@@ -133,7 +134,7 @@ fn center_on(tab: BrowserTab, place: (F64, F64)) {
 test "zoomed in, a drag from anywhere on the path moves the machine, and one beside it pans" {
   set_time_limit(2m)
   play(() => {
-    (ann, tab) = open_on_line(fitted_lambda())
+    (ann, tab) = open_workbench(fitted_lambda(), on_line)
     tab.resize(1300, 800)
     center_on(tab, (230.0, 203.5))
     for _ in 0..3 { tab.click("Zoom in") }
@@ -155,7 +156,7 @@ test "zoomed in, a drag from anywhere on the path moves the machine, and one bes
 
 test "the keyboard can pan the board too" {
   play(() => {
-    (_, tab) = open_workbench(compass(20))
+    (_, tab) = open_workbench(compass(20), on_square)
     fitted = view_of(tab)
     expect fitted == "116.67 -212.50 166.67 125.00"
     tab.focus(css(".canvas .sheet"))
@@ -174,7 +175,7 @@ test "the keyboard can pan the board too" {
 
 test "the whole machine can be resized, unless that would break a limit" {
   play(() => {
-    (ann, tab) = open_workbench(compass(280))
+    (ann, tab) = open_workbench(compass(280), on_square)
     for _ in 0..2 {
       tab.click("Whole machine")
       tab.click("Enlarge by 5%")

@@ -5,11 +5,11 @@ import /share/geometry { Point, between, distance }
 import /share/machine { compass, four_bar, near_miss, stroked }
 import /share/target { false_edge, upright }
 import ../account { joined }
-import ../contests { new_host }
+import ../contests { lifting_on, new_host, on_line, post_contest }
 import ../drafts
 import ../main { play }
 import ./publishing { publish }
-import ./workbench { open_on_line, points_of }
+import ./workbench { open_workbench, points_of }
 
 with scenarios, test_tabs
 
@@ -31,7 +31,7 @@ fn shown_miss(tab: BrowserTab) -> Score {
 test "a pen that whips round an arc isn't drawn or scored as a straight edge" {
   play(() => {
     (challenge, ann) = (Challenge { target: false_edge, bar_price: 0 }, joined("ann"))
-    contest = new_host("hal").send(Server.contests.post(challenge, Notice { title: "Edge" }))
+    contest = post_contest(new_host("hal"), challenge, "Edge")
     tab = ann.open_tab("/drafts/{ann.send(Server.drafts.start(contest, near_miss()))}")
     promised = shown_miss(tab)
     expect 28.4 <= promised <= 28.6
@@ -49,7 +49,7 @@ test "a pen that whips round an arc isn't drawn or scored as a straight edge" {
 
 test "a stroke of one degree is drawn and scored as the arc that the pen whips round" {
   play(() => {
-    (_, tab) = open_on_line(stroked(near_miss(), 0, 1), false_edge)
+    (_, tab) = open_workbench(stroked(near_miss(), 0, 1), lifting_on(false_edge))
     expect 28.72 <= shown_miss(tab) <= 28.92
     check_arc(tab, ".trace", least_corners: 3)
   })
@@ -81,7 +81,7 @@ fn check_stage(tab: BrowserTab) {
 
 test "the rest of the way is faint on the workbench, an entry and a leader, and isn't in a thumbnail" {
   play(() => {
-    (_, tab) = open_on_line(stroked(compass(50), 300, 60), upright)
+    (_, tab) = open_workbench(stroked(compass(50), 300, 60), lifting_on(upright))
     expect shown_miss(tab) == 8.02
     check_stage(tab)
     publish(tab, "Bow")
@@ -99,7 +99,7 @@ test "the rest of the way is faint on the workbench, an entry and a leader, and 
 
 test "a pen that's down all the way round has nothing faint, and never looks lifted" {
   play(() => {
-    (_, tab) = open_on_line(compass(50))
+    (_, tab) = open_workbench(compass(50), on_line)
     tab.type("Crank angle", "180")
     expect tab.count(css(".lifted-way, .lifted")) == 0 and not tab.is_visible("Pen lifted")
   })
@@ -107,7 +107,7 @@ test "a pen that's down all the way round has nothing faint, and never looks lif
 
 test "a stroke that a jam cuts in two is drawn as two lines" {
   play(() => {
-    (_, tab) = open_on_line(stroked(four_bar(30, 60, 60, 100), 100, 20))
+    (_, tab) = open_workbench(stroked(four_bar(30, 60, 60, 100), 100, 20), on_line)
     expect tab.count(css(".trace")) == 2 and tab.count(css(".lifted-way")) == 1
     tab.visit("/workshop")
     expect tab.count(css(".trace")) == 2 and tab.texts(css(".progress")) == ["J1 jams at 126°"]

@@ -1,20 +1,20 @@
 import test_server
 import test_tabs { BrowserTab, css, role }
 import server/scenarios { TestClient, becomes_true, kill, start, wait }
-import /share/contest { Challenge, Notice }
 import /share/machine { Length, Machine, compass, fitted_lambda, four_bar, stroked }
 import /share/target { upright }
 import ../account { joined, signed_in }
-import ../contests { post_target }
+import ../contests { lifting_on, on_line, on_line_pen_down, post_contest }
 import ../drafts
 import ../entries { enter }
 import ../main { play }
 import ./lifting { angles, lifting_report, put_down, sum }
 import ./publishing { publish }
-import ./workbench { open_on_line, set }
+import ./workbench { open_workbench, set }
 
 with scenarios, test_tabs
 
+const on_upright = lifting_on(upright)
 const here = "In this contest"
 const message = "This is the duplicate. The original is in My workshop."
 
@@ -32,11 +32,6 @@ fn choices(tab: BrowserTab) -> List<Text> {
   offered
 }
 
-fn post_upright(admin: TestClient, title: Str, deadline: Moment? = none) -> Int {
-  challenge = Challenge { target: upright, bar_price: 0.1, pen_may_lift: true }
-  admin.send(Server.contests.post(challenge, Notice { title, deadline }))
-}
-
 // The most recently edited is first.
 fn machines(owner: TestClient) -> List<Machine> {
   owner.send(Server.drafts.mine()).map(it => it.machine)
@@ -44,7 +39,7 @@ fn machines(owner: TestClient) -> List<Machine> {
 
 test "a duplicate opens with nothing to undo, goes its own way, and outlives its original" {
   play(() => {
-    (_, tab) = open_on_line(fitted_lambda())
+    (_, tab) = open_workbench(fitted_lambda(), on_line)
     tab.click("Trim to the target")
     original = tab.address()
     expect tab.is_enabled("Undo") and choices(tab) == [here]
@@ -73,12 +68,12 @@ test "a duplicate opens with nothing to undo, goes its own way, and outlives its
 
 test "a draft that missed its deadline is duplicated to an open contest, and published there" {
   play(() => {
-    (ann, tab) = open_on_line(stroked(compass(50), 315, 45))
+    (ann, tab) = open_workbench(stroked(compass(50), 315, 45), on_line)
     (admin, original) = (signed_in("admin"), tab.address())
     expect sum(tab)[0] == "35.16 mm"
     admin.send(Server.contests.close(1))
-    admin.send(Server.contests.close(post_upright(admin, "Old")))
-    _ = post_upright(admin, "Upright")
+    admin.send(Server.contests.close(post_contest(admin, on_upright, "Old")))
+    _ = post_contest(admin, on_upright, "Upright")
     wait(5s)
     expect choices(tab) == [here, "Upright"]
     duplicate(tab, "Upright")
@@ -97,10 +92,10 @@ test "a draft that missed its deadline is duplicated to an open contest, and pub
 test "the other contests are offered newest first, for as long as they're open" {
   play(() => {
     admin = signed_in("admin")
-    _ = post_upright(admin, "Before")
-    (_, tab) = open_on_line(compass(50))
-    _ = post_upright(admin, "Brief", deadline: Clock.now() + 1m)
-    _ = post_upright(admin, "Latest")
+    _ = post_contest(admin, on_upright, "Before")
+    (_, tab) = open_workbench(compass(50), on_line)
+    _ = post_contest(admin, on_upright, "Brief", deadline: Clock.now() + 1m)
+    _ = post_contest(admin, on_upright, "Latest")
     wait(5s)
     expect choices(tab) == [here, "Latest", "Brief", "Before"]
     wait(1m)
@@ -110,8 +105,8 @@ test "the other contests are offered newest first, for as long as they're open" 
 
 test "a duplicate keeps its stroke where the pen has to stay down, and has no score until it's down" {
   play(() => {
-    _ = post_target(pen_may_lift: false)
-    (_, tab) = open_on_line(straight_lambda())
+    _ = post_contest(signed_in("admin"), on_line_pen_down)
+    (_, tab) = open_workbench(straight_lambda(), on_line)
     original = tab.address()
     duplicate(tab, "Open")
     expect angles(tab) == ("90", "270") and sum(tab) == ["–", "0.50", "–"]
@@ -125,7 +120,7 @@ test "a duplicate keeps its stroke where the pen has to stay down, and has no sc
 
 test "a machine that jams can be duplicated" {
   play(() => {
-    (_, tab) = open_on_line(four_bar(30, 60, 60, 100))
+    (_, tab) = open_workbench(four_bar(30, 60, 60, 100), on_line)
     duplicate(tab)
     expect tab.is_visible(message) and tab.is_visible("J1 jams at 126°.")
     tab.click("My workshop")
@@ -135,7 +130,7 @@ test "a machine that jams can be duplicated" {
 
 test "the duplicate of a changed copy shows its credits" {
   play(() => {
-    (contest, ann) = (post_target(), joined("ann"))
+    (contest, ann) = (post_contest(signed_in("admin"), on_line), joined("ann"))
     tab = ann.open_tab("/entries/{enter(joined("bo"), contest, straight_lambda(), "Lambda")}")
     tab.click("Copy and improve")
     set(tab, "Crank length", "29")
@@ -147,7 +142,7 @@ test "the duplicate of a changed copy shows its credits" {
 
 test "the 50th draft can be a duplicate, and the 51st is refused" {
   play(() => {
-    (ann, tab) = open_on_line(compass(50))
+    (ann, tab) = open_workbench(compass(50), on_line)
     for _ in 0..48 { _ = ann.send(Server.drafts.start(1, compass(10))) }
     duplicate(tab)
     expect tab.is_visible(message) and machines(ann).size == 50
@@ -167,7 +162,7 @@ fn with_crank(crank: Length) -> Machine { Machine { ..straight_lambda(), crank }
 
 test "a change that's still being saved is waited for" {
   play(() => {
-    (ann, tab) = open_on_line(straight_lambda())
+    (ann, tab) = open_workbench(straight_lambda(), on_line)
     original = tab.address()
     tab.set_network(each(:late_request(1s), :late_reply(1s), :lost_request(2), :lost_reply(2)))
     tab.type("Crank length", "29")
@@ -182,7 +177,7 @@ test "a change that's still being saved is waited for" {
 
 test "if that save fails nothing is duplicated, then or later, until the next press" {
   play(() => {
-    (ann, tab) = open_on_line(straight_lambda())
+    (ann, tab) = open_workbench(straight_lambda(), on_line)
     original = tab.address()
     tab.set_network(:offline)
     set(tab, "Crank length", "29")
@@ -205,7 +200,7 @@ test "if that save fails nothing is duplicated, then or later, until the next pr
 
 test "a tab that's behind another duplicates neither machine, and says why" {
   play(() => {
-    (ann, laptop) = open_on_line(straight_lambda())
+    (ann, laptop) = open_workbench(straight_lambda(), on_line)
     phone = ann.open_tab(laptop.address(), browser: "phone")
     phone.set_network(:late_request(1s))
     has_own_change = each(true, false)
@@ -221,7 +216,7 @@ test "a tab that's behind another duplicates neither machine, and says why" {
 
 test "one press makes one draft, whatever becomes of the request or its reply" {
   play(() => {
-    (ann, tab) = open_on_line(straight_lambda())
+    (ann, tab) = open_workbench(straight_lambda(), on_line)
     tab.set_network(
       each(:lost_reply(1), :lost_reply(3), :lost_request(1), :late_request(5s), :repeat(5s))
     )
@@ -234,7 +229,7 @@ test "one press makes one draft, whatever becomes of the request or its reply" {
 
 test "one press makes one draft if no reply ever comes, and so does an impatient second" {
   play(() => {
-    (ann, tab) = open_on_line(straight_lambda())
+    (ann, tab) = open_workbench(straight_lambda(), on_line)
     tab.set_network(:lost_reply(test_server.every_time))
     for _ in 0..2 {
       duplicate(tab)
@@ -250,7 +245,7 @@ test "one press makes one draft if no reply ever comes, and so does an impatient
 
 test "the original isn't called the duplicate while that's loading" {
   play(() => {
-    (_, tab) = open_on_line(straight_lambda())
+    (_, tab) = open_workbench(straight_lambda(), on_line)
     original = tab.address()
     set(tab, "Crank length", "29")
     tab.set_network(:lost_request(test_server.every_time), only: "drafts/one")
@@ -265,7 +260,7 @@ test "the original isn't called the duplicate while that's loading" {
 
 test "a change that's made after the press stays with the original, and isn't left unsaved" {
   play(() => {
-    (ann, tab) = open_on_line(straight_lambda())
+    (ann, tab) = open_workbench(straight_lambda(), on_line)
     original = tab.address()
     tab.set_network(:late_reply(1s))
     duplicate(tab)
@@ -292,7 +287,7 @@ test "a change that's made after the press stays with the original, and isn't le
 
 test "a player who has gone to another screen meanwhile is left there" {
   play(() => {
-    (ann, tab) = open_on_line(straight_lambda())
+    (ann, tab) = open_workbench(straight_lambda(), on_line)
     tab.set_network(:late_reply(1s))
     if each(true, false) { set(tab, "Crank length", "29") }
     duplicate(tab)
@@ -316,7 +311,7 @@ test "the buttons and the choices fit a phone, however a title of 60 characters 
   play(() => {
     title = each("W".repeat(60), "The longest and straightest line that any linkage ever drew!")
     (admin, ann) = (signed_in("admin"), joined("ann"))
-    (contest, _) = (post_upright(admin, title), post_upright(admin, title))
+    (contest, _) = (post_contest(admin, on_upright, title), post_contest(admin, on_upright, title))
     tab = ann.open_tab("/drafts/{ann.send(Server.drafts.start(contest, compass(50)))}")
     tab.resize(360, 800)
     for button in ["Duplicate", "Delete", "Publish"] { expect fits_phone(tab, button) }

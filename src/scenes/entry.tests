@@ -2,7 +2,7 @@ import test_tabs { css, role }
 import server/scenarios { wait }
 import /share/machine { compass, lambda }
 import ../account { joined }
-import ../contests { new_host, post_square }
+import ../contests { new_host, on_square, post_contest }
 import ../credits { improve }
 import ../entries { enter }
 import ../main { play }
@@ -12,7 +12,7 @@ with scenarios, test_tabs
 
 test "an entry shows its rank, its sum, its whole chain of credit and its copies" {
   play(() => {
-    contest = post_square(new_host("hal"))
+    contest = post_contest(new_host("hal"), on_square)
     (ann, bo, cy) = (joined("ann"), joined("bo"), joined("cy"))
     second = improve(bo, enter(ann, contest, compass(20), "First"), contest, compass(55), "Second")
     third = improve(cy, second, contest, compass(50), "Third")
@@ -34,7 +34,8 @@ test "an entry shows its rank, its sum, its whole chain of credit and its copies
 test "an entry's parts are listed, and drawn where they are at each angle" {
   play(() => {
     ann = joined("ann")
-    tab = ann.open_tab("/entries/{enter(ann, post_square(new_host("hal")), lambda(), "Lambda")}")
+    entry = enter(ann, post_contest(new_host("hal"), on_square), lambda(), "Lambda")
+    tab = ann.open_tab("/entries/{entry}")
     expect tab.texts(css(".parts-list span")) == [
       "Pivot at 100.0, 100.0",
       "Pivot at 180.0, 100.0",
@@ -60,7 +61,8 @@ test "an entry's parts are listed, and drawn where they are at each angle" {
 test "the crank turns by itself, until it's stopped" {
   play(() => {
     ann = joined("ann")
-    tab = ann.open_tab("/entries/{enter(ann, post_square(new_host("hal")), lambda(), "Lambda")}")
+    entry = enter(ann, post_contest(new_host("hal"), on_square), lambda(), "Lambda")
+    tab = ann.open_tab("/entries/{entry}")
     tab.click("Stop the crank")
     tab.type("Crank angle", "320")
     wait(1s)
@@ -81,8 +83,8 @@ test "the contests that an entry can be copied to fit a phone, however long thei
   play(() => {
     title = each("The great midwinter straight line challenge for beginners 27", "W".repeat(60))
     (hal, ann) = (new_host("hal"), joined("ann"))
-    entry = enter(ann, post_square(hal), compass(50), "Snug")
-    _ = post_square(hal, title)
+    entry = enter(ann, post_contest(hal, on_square), compass(50), "Snug")
+    _ = post_contest(hal, on_square, title)
     tab = ann.open_tab("/entries/{entry}")
     tab.resize(360, 800)
     tab.click("Copy to another contest")

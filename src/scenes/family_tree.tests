@@ -3,8 +3,8 @@ import test_tabs { BrowserTab, css }
 import server/scenarios { TestClient }
 import /share/geometry { Mm }
 import /share/machine { Machine, compass }
-import ../account { joined }
-import ../contests { post_target }
+import ../account { joined, signed_in }
+import ../contests { on_line, post_contest }
 import ../credits { improve }
 import ../entries { enter }
 import ../main { play }
@@ -44,7 +44,8 @@ fn check_readable(tab: BrowserTab, width: Int) {
 test "a long chain and its fork can be read in full, on a phone or a wide screen" {
   set_time_limit(2m)
   play(() => {
-    (contest, ann, bo) = (post_target(), joined("ann", alias: "Ann"), joined("bo", alias: "Bo"))
+    contest = post_contest(signed_in("admin"), on_line)
+    (ann, bo) = (joined("ann", alias: "Ann"), joined("bo", alias: "Bo"))
     (width, last, forked) = each((360, 15, 12), (1300, 29, 25))
     publish_chain(ann, contest, last)
     _ = improve(bo, forked + 1, contest, compass(60), "Fork")
@@ -90,7 +91,8 @@ test "each row can be read, and names its source in a way that fits no other row
 ) {
   set_time_limit(5m)
   play(() => {
-    (contest, ann, bo) = (post_target(), joined("ann"), joined("bo", alias: "W".repeat(100)))
+    contest = post_contest(signed_in("admin"), on_line)
+    (ann, bo) = (joined("ann"), joined("bo", alias: "W".repeat(100)))
     publish_chain(ann, contest, depth)
     var sources = List.filled_by(depth + 1, i => if i == 0 { none } else { some(i - 1) })
     for fork in forks {

@@ -1,7 +1,7 @@
 import test_tabs { css }
 import server/scenarios
 import ../account { joined }
-import ../contests { new_host, post_square }
+import ../contests { new_host, on_square, post_contest }
 import ../main { play }
 
 with scenarios, test_tabs
@@ -9,7 +9,7 @@ with scenarios, test_tabs
 test "a host edits their contest, and is stopped from backdating it" {
   play(() => {
     hal = new_host("hal")
-    tab = hal.open_tab("/contests/{post_square(hal)}")
+    tab = hal.open_tab("/contests/{post_contest(hal, on_square)}")
     tab.click("Edit")
     tab.type("Title", "Box")
     tab.type("Brief", "Mind the corners.")
@@ -26,7 +26,7 @@ test "a host edits their contest, and is stopped from backdating it" {
 test "a host closes their contest once they've confirmed, and its buttons go" {
   play(() => {
     hal = new_host("hal")
-    tab = hal.open_tab("/contests/{post_square(hal)}")
+    tab = hal.open_tab("/contests/{post_contest(hal, on_square)}")
     tab.click("Close contest")
     tab.click("Cancel")
     expect tab.texts(css("main > header button")) == ["Edit", "Close contest", "Design a machine"]
@@ -39,7 +39,7 @@ test "a host closes their contest once they've confirmed, and its buttons go" {
 
 test "a player or another host is only offered a design" {
   play(() => {
-    contest = post_square(new_host("hal"))
+    contest = post_contest(new_host("hal"), on_square)
     for other in [joined("ann"), new_host("ida")] {
       expect other.open_tab("/contests/{contest}").texts(css("main > header button"))
         == ["Design a machine"]

@@ -7,7 +7,8 @@ import ../drafts
 import ../main { play }
 import ./duplicating { duplicate }
 import ./lifting { sum }
-import ./workbench { open_on_line, saved_machine, set }
+import ./workbench { open_workbench, saved_machine, set }
+import ../contests { on_line }
 
 with scenarios, test_tabs
 
@@ -23,7 +24,7 @@ fn mend_after_outage(tab: BrowserTab) {
 
 test "no pivot is lost while a duplicate is loading" {
   play(() => {
-    (ann, tab) = open_on_line(fitted_lambda())
+    (ann, tab) = open_workbench(fitted_lambda(), on_line)
     original = tab.address()
     tab.set_network(:late_reply(3s), only: "drafts/one")
     duplicate(tab)
@@ -38,7 +39,7 @@ test "no pivot is lost while a duplicate is loading" {
 
 test "no length is lost while a link's screen is loading" {
   play(() => {
-    (ann, tab) = open_on_line(fitted_lambda())
+    (ann, tab) = open_workbench(fitted_lambda(), on_line)
     (link, query) =
       each(("My workshop", "drafts/mine"), ("Open", "contests/one"), ("Contests", "contests/list"))
     tab.set_network(:late_reply(3s), only: query)
@@ -52,7 +53,7 @@ test "no length is lost while a link's screen is loading" {
 
 test "a player who turns back before the next screen has come can go on working" {
   play(() => {
-    (ann, tab) = open_on_line(fitted_lambda())
+    (ann, tab) = open_workbench(fitted_lambda(), on_line)
     tab.set_network(:late_reply(3s), only: "drafts/mine")
     tab.click("My workshop")
     tab.back()
@@ -64,7 +65,7 @@ test "a player who turns back before the next screen has come can go on working"
 
 test "a change stays if Back has shown the draft as it was before another tab changed it" {
   play(() => {
-    (ann, tab) = open_on_line(fitted_lambda())
+    (ann, tab) = open_workbench(fitted_lambda(), on_line)
     id = id_of(tab.address())
     tab.click("How it works")
     _ = ann.send(Server.drafts.save(id, Edit.of(fitted_lambda(), compass(9))))
@@ -80,7 +81,7 @@ test "a change stays if Back has shown the draft as it was before another tab ch
 
 test "a change stays if its draft is deleted in another tab, until the player gives it up" {
   play(() => {
-    (ann, tab) = open_on_line(fitted_lambda())
+    (ann, tab) = open_workbench(fitted_lambda(), on_line)
     tab.set_network(:offline)
     tab.click("Add a pivot")
     ann.send(Server.drafts.delete(id_of(tab.address()), Seen.of(fitted_lambda())))
@@ -96,7 +97,7 @@ test "a change stays if its draft is deleted in another tab, until the player gi
 
 test "a workbench with nothing unsaved goes when its draft does" {
   play(() => {
-    (ann, tab) = open_on_line(fitted_lambda())
+    (ann, tab) = open_workbench(fitted_lambda(), on_line)
     ann.send(Server.drafts.delete(id_of(tab.address()), Seen.of(fitted_lambda())))
     wait(5s)
     expect tab.texts(css("h1")) == ["That draft has been published or deleted, or it isn't yours."]
@@ -108,7 +109,7 @@ test "a workbench with nothing unsaved goes when its draft does" {
 
 test "one whose own button ended its draft stays until the next screen has come" {
   play(() => {
-    (_, tab) = open_on_line(fitted_lambda())
+    (_, tab) = open_workbench(fitted_lambda(), on_line)
     tab.set_network(:late_reply(3s), only: "contests/one")
     for button in ["Delete", "Delete it"] { tab.click(button) }
     expect tab.texts(css("h1")) == ["Workbench"] and tab.is_disabled("Add a pivot")
@@ -129,7 +130,7 @@ fn drawing(tab: BrowserTab) -> (List<Text>, Text?) {
 
 // Returns Ann, and a tab that has a screen to go back to and a step to undo.
 fn open_with_history() -> (TestClient, BrowserTab) {
-  (ann, tab) = open_on_line(fitted_lambda())
+  (ann, tab) = open_workbench(fitted_lambda(), on_line)
   tab.click("My workshop")
   tab.click(css(".tile a"))
   set(tab, "Crank length", "31")

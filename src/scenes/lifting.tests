@@ -4,13 +4,13 @@ import server/scenarios
 import /share/geometry { Spot }
 import /share/machine { compass, fitted_lambda, four_bar, stroked }
 import /share/target { Target, square, upright }
-import ../account { joined }
-import ../contests { post_target }
+import ../account { joined, signed_in }
+import ../contests { lifting_on, on_line, on_line_pen_down, post_contest }
 import ../drafts
 import ../entries { enter }
 import ../main { play }
 import ./publishing { publish }
-import ./workbench { open_on_line, saved_machine, set }
+import ./workbench { open_workbench, saved_machine, set }
 
 with scenarios, test_tabs
 
@@ -30,7 +30,8 @@ pub fn sum(tab: BrowserTab) -> List<Text> { tab.texts(css(".score-card dd")) }
 test "a new design has its pen down, and the workbench says whether it may lift" {
   play(() => {
     (ann, may_lift) = (joined("ann"), each(true, false))
-    tab = ann.open_tab("/contests/{post_target(pen_may_lift: may_lift)}")
+    contest = post_contest(signed_in("admin"), if may_lift { on_line } else { on_line_pen_down })
+    tab = ann.open_tab("/contests/{contest}")
     tab.click("Design a machine")
     expect saved_machine(ann).stroke is none
     expect tab.is_visible("In this contest, the pen may lift for part of the turn.") == may_lift
@@ -41,7 +42,7 @@ test "a new design has its pen down, and the workbench says whether it may lift"
 
 test "a stroke is typed, turned round, saved and undone like any other change" {
   play(() => {
-    (ann, tab) = open_on_line(fitted_lambda())
+    (ann, tab) = open_workbench(fitted_lambda(), on_line)
     expect angles(tab) == ("", "") and tab.is_disabled(put_down)
     set(tab, "Pen down from", "90")
     expect tab.is_visible("Enter the other angle too. The pen is still down all the way round.")
@@ -62,7 +63,7 @@ test "a stroke is typed, turned round, saved and undone like any other change" {
 
 test "an angle that isn't a whole degree from 0 to 359 is explained, and isn't saved" {
   play(() => {
-    (ann, tab) = open_on_line(stroked(compass(50), 0, 90), upright)
+    (ann, tab) = open_workbench(stroked(compass(50), 0, 90), lifting_on(upright))
     (field, text) = each(
       ("Pen down to", "360"),
       ("Pen down from", "-1"),
@@ -77,7 +78,7 @@ test "an angle that isn't a whole degree from 0 to 359 is explained, and isn't s
 
 test "two angles that are the same are explained, and aren't saved" {
   play(() => {
-    (ann, tab) = open_on_line(stroked(compass(50), 0, 90), upright)
+    (ann, tab) = open_workbench(stroked(compass(50), 0, 90), lifting_on(upright))
     set(tab, "Pen down from", "90")
     expect tab.is_visible(
       "The two angles have to be different. The pen is still down from 0° to 90°."
@@ -95,7 +96,7 @@ test "two angles that are the same are explained, and aren't saved" {
 test "nothing that's clicked or typed at random breaks a workbench with a stroke" {
   set_time_limit(5m)
   play(() => {
-    (_, tab) = open_on_line(stroked(fitted_lambda(), 300, 60))
+    (_, tab) = open_workbench(stroked(fitted_lambda(), 300, 60), on_line)
     tab.set_frame_rate(4)
     tab.run_random_steps(60)
   })
@@ -103,7 +104,7 @@ test "nothing that's clicked or typed at random breaks a workbench with a stroke
 
 test "a stroke's fields and a stop's report fit a phone" {
   play(() => {
-    (_, tab) = open_on_line(stroked(four_bar(30, 60, 60, 100), 300, 120))
+    (_, tab) = open_workbench(stroked(four_bar(30, 60, 60, 100), 300, 120), on_line)
     tab.resize(360, 800)
     expect not tab.overflows_horizontally(css("html"))
   })
@@ -115,7 +116,7 @@ const trim = "Trim to the target"
 
 test "the lambda is trimmed to its straight half, once, and one Undo takes that back" {
   play(() => {
-    (ann, tab) = open_on_line(fitted_lambda())
+    (ann, tab) = open_workbench(fitted_lambda(), on_line)
     expect sum(tab)[0] == "5.50 mm"
     tab.click(trim)
     expect angles(tab) == ("90", "270") and sum(tab) == ["0.15 mm", "0.50", "0.65"]
@@ -138,7 +139,7 @@ test "trimming says why it has changed nothing" {
       (compass(50), "The pen is nearest to both ends of the target at 90°."),
       (four_bar(30, 60, 60, 100), "The machine has to go all the way round first."),
     )
-    (_, tab) = open_on_line(machine, ray)
+    (_, tab) = open_workbench(machine, lifting_on(ray))
     tab.click(trim)
     expect tab.is_visible("Nothing was changed. {reason}") and tab.is_disabled("Undo")
   })
@@ -146,7 +147,7 @@ test "trimming says why it has changed nothing" {
 
 test "a loop can have a stroke, but has no ends to trim it to" {
   play(() => {
-    (_, tab) = open_on_line(compass(50), square)
+    (_, tab) = open_workbench(compass(50), lifting_on(square))
     expect tab.is_visible("Pen down from") and not tab.is_visible(trim)
   })
 }
@@ -158,8 +159,11 @@ pub const lifting_report = "This machine lifts its pen, which has to stay down i
 test "a copy that lifts its pen has no score until one button puts it down, and keeps its credit" {
   play(() => {
     (ann, bo, hers) = (joined("ann"), joined("bo"), stroked(fitted_lambda(), 90, 270))
-    entry = enter(ann, post_target(), hers, "Lambda")
-    (was, strict) = (ann.send(Server.entries.one(entry)).standing, post_target(pen_may_lift: false))
+    entry = enter(ann, post_contest(signed_in("admin"), on_line), hers, "Lambda")
+    (was, strict) = (
+      ann.send(Server.entries.one(entry)).standing,
+      post_contest(signed_in("admin"), on_line_pen_down),
+    )
     id = bo.send(Server.drafts.copy_entry(entry, strict))
     expect bo.send(Server.entries.publish(id, Seen.of(hers), "Mine")) fails e
       and e.message.contains("has to stay down")
@@ -190,7 +194,7 @@ test "a copy that lifts its pen has no score until one button puts it down, and 
 
 test "a draft that both jams and lifts its pen is told of both" {
   play(() => {
-    (contest, ann) = (post_target(pen_may_lift: false), joined("ann"))
+    (contest, ann) = (post_contest(signed_in("admin"), on_line_pen_down), joined("ann"))
     id = ann.send(Server.drafts.start(contest, stroked(four_bar(30, 60, 60, 100), 0, 90)))
     tab = ann.open_tab("/drafts/{id}")
     expect tab.is_visible(lifting_report) and tab.is_visible("J1 jams at 126°.")

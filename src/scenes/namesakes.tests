@@ -2,7 +2,7 @@ import test_tabs { BrowserTab, css }
 import server/scenarios { kill, start }
 import /share/machine { compass }
 import ../account { joined, signed_in }
-import ../contests { post_square }
+import ../contests { on_square, post_contest }
 import ../credits { improve }
 import ../drafts
 import ../entries { enter }
@@ -35,7 +35,7 @@ test "designers who share a name are told apart by the order in which they first
     (ann, bo) = (joined("ann", alias: "Ann"), joined("bo", alias: "Bo"))
     (other_ann, mimic) = (joined("cy", alias: "Ann"), joined("di", alias: "Ann #2"))
     admin = signed_in("admin")
-    (earlier, contest) = (post_square(admin), post_square(admin))
+    (earlier, contest) = (post_contest(admin, on_square), post_contest(admin, on_square))
     _ = enter(bo, earlier, compass(50), "First")
     second = enter(ann, contest, compass(10), "Second")
     third = improve(other_ann, second, contest, compass(20), "Third")
@@ -64,7 +64,7 @@ test "no name or title, however long or odd, hides a designer's number" {
   play(() => {
     odd = each("W".repeat(60), "\u{fdfd}".repeat(60), "\u{2069}\u{202e}Ann", "\u{5d0}\u{5df}\n#7")
     (admin, ann) = (signed_in("admin"), joined("ann", alias: odd + odd.first_bytes(30)))
-    contest = post_square(admin)
+    contest = post_contest(admin, on_square)
     entry = improve(ann, enter(ann, contest, compass(40), odd), contest, compass(50), odd)
     draft = admin.send(Server.drafts.copy_entry(entry, contest))
     _ = admin.send(Server.drafts.copy_entry(entry, contest))

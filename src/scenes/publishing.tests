@@ -3,7 +3,7 @@ import test_tabs { BrowserTab, css }
 import server/scenarios { wait }
 import /share/machine { compass, four_bar }
 import ../account { joined, signed_in }
-import ../contests { new_host, post_square }
+import ../contests { new_host, on_square, post_contest }
 import ../credits { improve }
 import ../drafts
 import ../entries { enter }
@@ -20,7 +20,7 @@ pub fn publish(tab: BrowserTab, title: Str) {
 
 test "an entry gets the score that the workbench showed" {
   play(() => {
-    tab = joined("ann").open_tab("/contests/{post_square(new_host("hal"))}")
+    tab = joined("ann").open_tab("/contests/{post_contest(new_host("hal"), on_square)}")
     tab.click("Design a machine")
     set(tab, "J2 second length", "71.3")
     promised = tab.texts(css(".score-card dd"))
@@ -38,7 +38,7 @@ test "an entry gets the score that the workbench showed" {
 
 test "a player copies an entry, is told to change it, and publishes it with the whole credit" {
   play(() => {
-    (contest, ann) = (post_square(new_host("hal")), joined("ann"))
+    (contest, ann) = (post_contest(new_host("hal"), on_square), joined("ann"))
     second = improve(
       joined("bo"),
       enter(ann, contest, compass(20), "First"),
@@ -66,9 +66,9 @@ test "a player copies an entry, is told to change it, and publishes it with the 
 test "an entry can be copied to another contest, if that's open" {
   play(() => {
     (hal, ann) = (new_host("hal"), joined("ann"))
-    entry = enter(ann, post_square(hal), compass(50), "Snug")
-    hal.send(Server.contests.close(post_square(hal, "Over")))
-    _ = post_square(hal, "Rematch")
+    entry = enter(ann, post_contest(hal, on_square), compass(50), "Snug")
+    hal.send(Server.contests.close(post_contest(hal, on_square, "Over")))
+    _ = post_contest(hal, on_square, "Rematch")
     tab = ann.open_tab("/entries/{entry}")
     tab.click("Copy to another contest")
     expect tab.texts(css("[role=menuitem]")) == ["Rematch"]
@@ -80,7 +80,7 @@ test "an entry can be copied to another contest, if that's open" {
 
 test "a machine that jams isn't offered for publishing" {
   play(() => {
-    (_, tab) = open_workbench(four_bar(60, 50, 50, 80))
+    (_, tab) = open_workbench(four_bar(60, 50, 50, 80), on_square)
     expect tab.is_disabled("Publish")
     set(tab, "Crank length", "15")
     expect tab.is_enabled("Publish")
@@ -89,7 +89,7 @@ test "a machine that jams isn't offered for publishing" {
 
 test "a contest that closes while the form is open refuses the entry, and the draft is kept" {
   play(() => {
-    (ann, tab) = open_workbench(compass(50))
+    (ann, tab) = open_workbench(compass(50), on_square)
     tab.click("Publish")
     tab.type("Title", "Late")
     signed_in("admin").send(Server.contests.close(1))
@@ -104,7 +104,7 @@ test "a contest that closes while the form is open refuses the entry, and the dr
 
 test "a machine that another tab changes while the form is open isn't published unseen" {
   play(() => {
-    (ann, tab) = open_workbench(compass(50))
+    (ann, tab) = open_workbench(compass(50), on_square)
     tab.click("Publish")
     tab.type("Title", "Circle")
     id = copy ann.send(Server.drafts.mine())[0].id
@@ -118,7 +118,7 @@ test "a machine that another tab changes while the form is open isn't published 
 
 test "an entry is published once, even if the reply is lost" {
   play(() => {
-    (ann, tab) = open_workbench(compass(50))
+    (ann, tab) = open_workbench(compass(50), on_square)
     tab.set_network(each(:lost_request(1), :lost_reply(1), :repeat(5s)))
     publish(tab, "Circle")
     wait(15s)
@@ -129,7 +129,7 @@ test "an entry is published once, even if the reply is lost" {
 
 test "a draft is deleted only once its owner has confirmed" {
   play(() => {
-    (ann, tab) = open_workbench(compass(50))
+    (ann, tab) = open_workbench(compass(50), on_square)
     set(tab, "Crank length", "60")
     tab.click("Delete")
     tab.click("Cancel")

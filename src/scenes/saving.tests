@@ -9,7 +9,8 @@ import /share/machine { compass, fitted_lambda }
 import ../drafts
 import ../main { play }
 import ./lifting { sum }
-import ./workbench { open_on_line, open_workbench, saved_machine, set }
+import ./workbench { open_workbench, saved_machine, set }
+import ../contests { on_line, on_square }
 
 with scenarios, test_tabs
 
@@ -29,7 +30,7 @@ test "what's on the workbench is saved, or is still there and says that it isn't
   moves: Moves,
 ) {
   play(() => {
-    (ann, tab) = open_workbench(compass(50))
+    (ann, tab) = open_workbench(compass(50), on_square)
     tab.set_network(match trouble {
       :slow_request => :late_request(1s)
       :slow_reply => :late_reply(1s)
@@ -81,7 +82,7 @@ fn lose_replies_to(crank: Str, tab: BrowserTab) {
 
 test "a player goes on from their own save, though its replies were lost" {
   play(() => {
-    (ann, tab) = open_on_line(fitted_lambda())
+    (ann, tab) = open_workbench(fitted_lambda(), on_line)
     lose_replies_to("29", tab)
     expect saved_machine(ann).crank == 29
     tab.set_network(:ok)
@@ -102,7 +103,7 @@ test "a player goes on from their own save, though its replies were lost" {
 
 test "another tab's change on top of that save is asked about, even if it only takes it back" {
   play(() => {
-    (ann, tab) = open_on_line(fitted_lambda())
+    (ann, tab) = open_workbench(fitted_lambda(), on_line)
     phone = ann.open_tab(tab.address(), browser: "phone")
     (theirs, is_early) = (each("27.0", "30.0"), each(true, false))
     tab.set_network(:lost_reply(test_server.every_time), only: "drafts/save")
@@ -122,7 +123,7 @@ test "another tab's change on top of that save is asked about, even if it only t
 
 test "another tab's change that comes as a point is held is asked about" {
   play(() => {
-    (ann, tab) = open_workbench(compass(50))
+    (ann, tab) = open_workbench(compass(50), on_square)
     tab.point_at(css(".canvas .sheet"), 200.0, -150.0)
     tab.pointer_down()
     change_elsewhere(ann, 27)
@@ -135,7 +136,7 @@ test "another tab's change that comes as a point is held is asked about" {
 
 test "so is one that comes as a length is being typed" {
   play(() => {
-    (ann, tab) = open_workbench(compass(50))
+    (ann, tab) = open_workbench(compass(50), on_square)
     tab.type("Crank length", "28")
     change_elsewhere(ann, 27)
     wait(3s)
@@ -171,7 +172,7 @@ test "another tab is blamed for its own changes alone, and none is overwritten u
 ) {
   set_time_limit(5m)
   play(() => {
-    (ann, tab) = open_workbench(compass(50))
+    (ann, tab) = open_workbench(compass(50), on_square)
     first = Turn { deed: :change, fate: first_fate, is_waited_for: true }
     mend = Turn { deed: :save_again, fate: :answered, is_waited_for: true }
 

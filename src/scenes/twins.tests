@@ -3,14 +3,15 @@ import server/scenarios { TestClient }
 import /share/contest { Challenge, Notice }
 import /share/geometry { Spot }
 import /share/machine { Machine, four_bar, joint }
-import /share/target { ready_made_line }
 import ../account { joined }
-import ../contests { new_host }
+import ../contests { new_host, on_line_pen_down, post_contest }
 import ../drafts
 import ../entries { enter }
 import ../main { play }
 
 with scenarios, test_tabs
+
+const free_bars = Challenge { ..on_line_pen_down, bar_price: 0 }
 
 const rocker = four_bar(20, 80, 70, 100)
 const swapped = Machine { ..rocker, joints: [joint(:pivot(1), 70, :crank, 80, :right)] }
@@ -21,14 +22,9 @@ const with_spare = Machine {
   joints: [joint(:crank, 80, :pivot(2), 70)],
 }
 
-fn post_line(host: TestClient) -> Int {
-  challenge = Challenge { target: ready_made_line, bar_price: 0 }
-  host.send(Server.contests.post(challenge, Notice { title: "Line" }))
-}
-
 test "a rival's machine is named on the workbench and refused, however it's written" {
   play(() => {
-    (contest, bo) = (post_line(new_host("hal")), joined("bo"))
+    (contest, bo) = (post_contest(new_host("hal"), free_bars), joined("bo"))
     _ = enter(joined("ann"), contest, rocker, "Rocker")
     twin = each(swapped, with_spare, rocker)
     report = "ann #1 has already entered this very machine, as “Rocker”. Change something first."
@@ -42,7 +38,7 @@ test "a rival's machine is named on the workbench and refused, however it's writ
 
 test "swapping a joint's bars without turning its side makes another machine" {
   play(() => {
-    (contest, bo) = (post_line(new_host("hal")), joined("bo"))
+    (contest, bo) = (post_contest(new_host("hal"), free_bars), joined("bo"))
     _ = enter(joined("ann"), contest, rocker, "Rocker")
     mirrored = Machine { ..rocker, joints: [joint(:pivot(1), 70, :crank, 80, :left)] }
     tab = bo.open_tab("/drafts/{bo.send(Server.drafts.start(contest, mirrored))}")
@@ -55,8 +51,8 @@ test "swapping a joint's bars without turning its side makes another machine" {
 test "a machine that's typed into another contest is accepted, and isn't called an original" {
   play(() => {
     (hal, bo) = (new_host("hal"), joined("bo"))
-    _ = enter(joined("ann"), post_line(hal), rocker, "Rocker")
-    tab = bo.open_tab("/entries/{enter(bo, post_line(hal), rocker, "Mine")}")
+    _ = enter(joined("ann"), post_contest(hal, free_bars), rocker, "Rocker")
+    tab = bo.open_tab("/entries/{enter(bo, post_contest(hal, free_bars), rocker, "Mine")}")
     expect tab.is_visible("It wasn't copied from another entry.")
     expect tab.count(css(".credits li")) == 0 and not tab.screen().contains("original")
   })

@@ -1,10 +1,8 @@
 import test_tabs { css }
 import server/scenarios { kill, start, wait }
-import /share/contest { Challenge, Notice }
 import /share/machine { fitted_lambda }
-import /share/target { ready_made_line }
 import ../account { signed_in }
-import ../contests
+import ../contests { on_line, post_contest }
 import ../drafts
 import ../entries
 import ../main { play_on }
@@ -46,8 +44,7 @@ test "what was saved before the pen could lift keeps it down, and its misses, ra
 test "neither a host nor an admin can change whether the pen may lift, in an old contest or a new" {
   play_upgraded(() => {
     (hal, admin) = (signed_in("hal"), signed_in("admin"))
-    challenge = Challenge { target: ready_made_line, bar_price: 0.1, pen_may_lift: true }
-    later = hal.send(Server.contests.post(challenge, Notice { title: "Line" }))
+    later = post_contest(hal, on_line, "Line")
     (manager, (number, may_lift)) = (each(hal, admin), each((1, false), (later, true)))
     tab = manager.open_tab("/contests/{number}")
     tab.click("Edit")

@@ -1,30 +1,20 @@
 import calls { Edit }
 import test_tabs { BrowserTab, css }
 import server/scenarios { TestClient, becomes_true, wait }
+import /share/contest { Challenge }
 import /share/geometry { Point, Spot }
 import /share/machine { Machine, compass, four_bar, joint, lambda, stroked, whip }
-import /share/target { Target, ready_made_line }
-import ../account { joined }
-import ../contests { new_host, post_square, post_target }
+import ../account { joined, signed_in }
+import ../contests { new_host, on_line, on_square, post_contest }
 import ../drafts
 import ../entries { enter }
 import ../main { play }
 
 with scenarios, test_tabs
 
-// Returns Ann, and her tab with this machine on its workbench. The target is the square.
-pub fn open_workbench(machine: Machine) -> (TestClient, BrowserTab) {
-  (contest, ann) = (post_square(new_host("hal")), joined("ann"))
-  tab = ann.open_tab("/drafts/{ann.send(Server.drafts.start(contest, machine))}")
-  (ann, tab)
-}
-
-// The same, in a contest on an open target.
-pub fn open_on_line(
-  machine: Machine,
-  target: Target = ready_made_line,
-) -> (TestClient, BrowserTab) {
-  (contest, ann) = (post_target(target), joined("ann"))
+// Returns Ann, and her tab with this machine on its workbench. The admin hosts the contest.
+pub fn open_workbench(machine: Machine, challenge: Challenge) -> (TestClient, BrowserTab) {
+  (contest, ann) = (post_contest(signed_in("admin"), challenge), joined("ann"))
   tab = ann.open_tab("/drafts/{ann.send(Server.drafts.start(contest, machine))}")
   (ann, tab)
 }
@@ -50,7 +40,7 @@ fn verdict(tab: BrowserTab) -> Text { copy tab.texts(css(".verdict > span"))[0] 
 
 test "a new design starts as a four-bar linkage that goes round" {
   play(() => {
-    tab = joined("ann").open_tab("/contests/{post_square(new_host("hal"))}")
+    tab = joined("ann").open_tab("/contests/{post_contest(new_host("hal"), on_square)}")
     tab.click("Design a machine")
     expect tab.address().starts_with("/drafts/")
     expect verdict(tab) == "It goes all the way round. It would take the lead."
@@ -60,7 +50,7 @@ test "a new design starts as a four-bar linkage that goes round" {
 
 test "a player enters Chebyshev's lambda by hand, and it's all there after a reload" {
   play(() => {
-    (ann, tab) = open_workbench(compass(40))
+    (ann, tab) = open_workbench(compass(40), on_square)
     tab.click("Add a pivot")
     for (field, text) in [("P1 x", "100"), ("P1 y", "100"), ("P2 x", "180"), ("P2 y", "100")] {
       set(tab, field, text)
@@ -81,7 +71,7 @@ test "a player enters Chebyshev's lambda by hand, and it's all there after a rel
 
 test "the score and the rank follow each change" {
   play(() => {
-    (_, tab) = open_workbench(compass(20))
+    (_, tab) = open_workbench(compass(20), on_square)
     bo = joined("bo")
 
     // This ties with `compass(50)`, and isn't the same machine.
@@ -101,7 +91,7 @@ test "the score and the rank follow each change" {
 
 test "a jam is reported with its angle and joint, and the crank stops there" {
   play(() => {
-    (_, tab) = open_workbench(four_bar(60, 100, 100, 80))
+    (_, tab) = open_workbench(four_bar(60, 100, 100, 80), on_square)
     for field in ["J1 first length", "J1 second length"] { set(tab, field, "50") }
     expect verdict(tab)
       == "J1 jams at 90°. C and P2 are too far apart for its bars. Try longer ones."
@@ -117,7 +107,7 @@ test "a jam is reported with its angle and joint, and the crank stops there" {
 
 test "a stop is marked on the crank's circle, and its report turns the crank there" {
   play(() => {
-    (_, tab) = open_on_line(stroked(four_bar(30, 60, 60, 100), 0, 90))
+    (_, tab) = open_workbench(stroked(four_bar(30, 60, 60, 100), 0, 90), on_line)
     expect verdict(tab).starts_with("J1 jams at 126°.") and tab.is_disabled("Publish")
     expect tab.texts(css(".angle")) == ["0°"] and tab.texts(css(".stop-mark")) == ["126°"]
     expect (tab.attribute(css(".stop-mark"), "transform") else "").starts_with(
@@ -134,7 +124,7 @@ test "a jam between two steps is reported at the later one, and drawn where it's
   play(() => {
     var machine = four_bar(150, 200, 200, 80)
     machine.pivots[1] = Spot { x: 331, y: 195.6 }
-    (_, tab) = open_workbench(machine)
+    (_, tab) = open_workbench(machine, on_square)
     expect verdict(tab).starts_with("J1 jams at 203°. C and P2 are too far apart")
     tab.click("Turn the crank")
     wait(4s)
@@ -148,7 +138,7 @@ test "a jam between two steps is reported at the later one, and drawn where it's
 test "a machine that's too sudden to follow can't be published, and isn't said to jam" {
   play(() => {
     report = "J9 moves too suddenly to follow at 141°"
-    (ann, tab) = open_workbench(Machine { ..whip(9), pen: :joint(8) })
+    (ann, tab) = open_workbench(Machine { ..whip(9), pen: :joint(8) }, on_square)
     expect verdict(tab) == "{report}. Keep each joint's two points further apart."
     expect not tab.screen().contains("jam")
     expect tab.texts(css(".stop-mark")) == ["141°"]
@@ -172,7 +162,7 @@ test "a machine that's too sudden to follow can't be published, and isn't said t
 
 test "bars that can't fold far enough are explained, and drawn at their true lengths" {
   play(() => {
-    (_, tab) = open_workbench(four_bar(20, 120, 50, 80))
+    (_, tab) = open_workbench(four_bar(20, 120, 50, 80), on_square)
     expect verdict(tab).starts_with("J1 jams at 0°. C and P2 come too close for its bars.")
     expect tab.attribute(css(".loose.first"), "points") == "120.00,100.00 240.00,100.00"
     expect tab.attribute(css(".loose.second"), "points") == "180.00,100.00 230.00,100.00"
@@ -181,7 +171,7 @@ test "bars that can't fold far enough are explained, and drawn at their true len
 
 test "the pen's path follows each change, and a key turns the crank" {
   play(() => {
-    (_, tab) = open_workbench(compass(20))
+    (_, tab) = open_workbench(compass(20), on_square)
     tab.press("t")
     expect tab.is_visible("Stop the crank")
     set(tab, "Crank length", "30")
@@ -192,7 +182,7 @@ test "the pen's path follows each change, and a key turns the crank" {
 
 test "a joint's side, anchors and pen can be changed, and a point that's needed stays" {
   play(() => {
-    (ann, tab) = open_workbench(lambda())
+    (ann, tab) = open_workbench(lambda(), on_square)
     tab.click("Remove J1")
     expect tab.is_visible("J1 can't be removed. J2 hangs from it.")
     tab.click("Remove J2")
@@ -207,7 +197,7 @@ test "a joint's side, anchors and pen can be changed, and a point that's needed 
 
 test "a length that's out of range is explained, and isn't saved" {
   play(() => {
-    (ann, tab) = open_workbench(compass(50))
+    (ann, tab) = open_workbench(compass(50), on_square)
     set(tab, "Crank length", each("300.1", "1.9", "50.25", ""))
     expect tab.is_visible("Crank length has to be from 2.0 to 300.0, to one decimal place.")
     expect tab.value("Crank length") == "50.0" and saved_machine(ann) == compass(50)
@@ -217,7 +207,7 @@ test "a length that's out of range is explained, and isn't saved" {
 test "nothing that's clicked or typed at random breaks the page" {
   set_time_limit(5m)
   play(() => {
-    (_, tab) = open_workbench(lambda())
+    (_, tab) = open_workbench(lambda(), on_square)
     tab.set_frame_rate(4)
     tab.run_random_steps(80)
   })
@@ -227,7 +217,7 @@ test "nothing that's clicked or typed at random breaks the page" {
 
 test "changes are saved once and in order, whatever the network does" {
   play(() => {
-    (ann, tab) = open_workbench(compass(50))
+    (ann, tab) = open_workbench(compass(50), on_square)
     tab.set_network(each(:lost_request(1), :lost_reply(1), :late_request(3s), :repeat(5s)))
     for length in ["51", "52", "53"] { set(tab, "Crank length", length) }
     wait(45s)
@@ -240,7 +230,7 @@ test "changes are saved once and in order, whatever the network does" {
 
 test "work that's done in an outage stays on the screen, and can be saved afterward" {
   play(() => {
-    (ann, tab) = open_workbench(compass(50))
+    (ann, tab) = open_workbench(compass(50), on_square)
     tab.set_network(:offline)
     set(tab, "Crank length", "60")
     wait(1m)
@@ -255,7 +245,7 @@ test "work that's done in an outage stays on the screen, and can be saved afterw
 
 test "a link is followed once the changes that are on their way have been saved" {
   play(() => {
-    (ann, tab) = open_workbench(compass(50))
+    (ann, tab) = open_workbench(compass(50), on_square)
     tab.set_network(:late_request(3s))
     for length in ["51", "52"] { set(tab, "Crank length", length) }
     tab.click("How it works")
@@ -266,7 +256,7 @@ test "a link is followed once the changes that are on their way have been saved"
 
 test "a change isn't lost by following a link before its save has failed" {
   play(() => {
-    (ann, tab) = open_workbench(compass(50))
+    (ann, tab) = open_workbench(compass(50), on_square)
     tab.set_network(:offline)
     set(tab, "Crank length", "60")
     tab.click("Your account")
@@ -280,7 +270,7 @@ test "a change isn't lost by following a link before its save has failed" {
 
 test "a second tab follows the first" {
   play(() => {
-    (ann, laptop) = open_workbench(compass(50))
+    (ann, laptop) = open_workbench(compass(50), on_square)
     phone = ann.open_tab(laptop.address(), browser: "phone")
     set(laptop, "Crank length", "60")
     expect becomes_true(5s, () => phone.value("Crank length") == "60.0")
@@ -291,7 +281,7 @@ test "a second tab follows the first" {
 
 test "if two tabs change a draft at once, the later one asks which to keep" {
   play(() => {
-    (ann, laptop) = open_workbench(compass(50))
+    (ann, laptop) = open_workbench(compass(50), on_square)
     phone = ann.open_tab(laptop.address(), browser: "phone")
     phone.set_network(:late_request(2s))
     set(phone, "Crank length", "70")
@@ -307,7 +297,7 @@ test "if two tabs change a draft at once, the later one asks which to keep" {
 
 test "a tab that undoes its side of a clash shows the other tab's machine" {
   play(() => {
-    (ann, laptop) = open_workbench(compass(50))
+    (ann, laptop) = open_workbench(compass(50), on_square)
     phone = ann.open_tab(laptop.address(), browser: "phone")
     phone.set_network(:late_request(2s))
     set(phone, "Crank length", "70")

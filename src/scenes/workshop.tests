@@ -3,7 +3,7 @@ import server/scenarios { wait }
 import /share/geometry { Mm }
 import /share/machine { compass, four_bar }
 import ../account { joined }
-import ../contests { new_host, post_square }
+import ../contests { new_host, on_square, post_contest }
 import ../credits { improve }
 import ../drafts
 import ../entries { enter }
@@ -14,7 +14,8 @@ with scenarios, test_tabs
 test "the workshop has a player's own drafts and entries, and nobody else's" {
   play(() => {
     (hal, ann, bo) = (new_host("hal"), joined("ann"), joined("bo"))
-    (first, second) = (post_square(hal, "First"), post_square(hal, "Second"))
+    (first, second) =
+      (post_contest(hal, on_square, "First"), post_contest(hal, on_square, "Second"))
     _ = ann.send(Server.drafts.copy_entry(enter(bo, first, compass(50), "Snug"), first))
     _ = bo.send(Server.drafts.start(first, compass(9)))
     _ = enter(ann, first, compass(20), "Small")
@@ -43,7 +44,7 @@ test "what a screen fetches for a draft doesn't grow with its chain, but the wor
 ) {
   play(() => {
     (hal, ann, bo, cy) = (new_host("hal"), joined("ann"), joined("bo"), joined("cy"))
-    (chained, contest) = (post_square(hal), post_square(hal))
+    (chained, contest) = (post_contest(hal, on_square), post_contest(hal, on_square))
     _ = enter(ann, chained, compass(10), "Copy 1")
     for i in 2..=length {
       _ = improve(ann, i - 1, chained, compass(Mm.units(100 + i)), "Copy {i}")
@@ -75,7 +76,8 @@ test "an empty workshop says what to do" {
 
 test "someone else's workbench shows nothing of the draft" {
   play(() => {
-    id = joined("ann").send(Server.drafts.start(post_square(new_host("hal")), compass(50)))
+    id = joined("ann")
+      .send(Server.drafts.start(post_contest(new_host("hal"), on_square), compass(50)))
     tab = joined("bo").open_tab("/drafts/{id}")
     expect tab.texts(css("h1")) == ["That draft has been published or deleted, or it isn't yours."]
   })
