@@ -4,28 +4,21 @@ import /share/geometry { Mm, Spot }
 import /share/machine { Machine, compass, fitted_lambda, four_bar, lambda, stroked }
 import /share/target { square }
 import ../main { play }
-import ./workbench { open_workbench, saved_machine }
 import ../contests { lifting_on, on_line, on_square }
+import ./helpers { board, open_workbench, point_at, press_at, release_at, saved_machine }
 
 with scenarios, test_tabs
 
-// The drawing's own y points down.
-fn point_at(tab: BrowserTab, place: (F64, F64)) {
-  tab.point_at(css(".canvas .sheet"), place.0, -place.1)
-}
-
 fn drag(tab: BrowserTab, from: (F64, F64), to: (F64, F64)) {
-  point_at(tab, from)
-  tab.pointer_down()
+  press_at(tab, from)
   point_at(tab, ((from.0 + to.0) / 2.0, (from.1 + to.1) / 2.0))
-  point_at(tab, to)
-  tab.pointer_up()
+  release_at(tab, to)
 }
 
 // A pixel is about a third of a millimeter here.
 fn is_about(length: Mm, expected: Mm) -> Bool { expected - 0.5 <= length <= expected + 0.5 }
 
-fn view_of(tab: BrowserTab) -> Text { tab.attribute(css(".canvas .sheet"), "viewBox") else "" }
+fn view_of(tab: BrowserTab) -> Text { tab.attribute(board(), "viewBox") else "" }
 
 test "dragging a joint across its anchors sets its lengths and its side, as one step to undo" {
   play(() => {
@@ -125,10 +118,8 @@ test "dragging the board pans it, and changes nothing" {
 fn center_on(tab: BrowserTab, place: (F64, F64)) {
   [left, top, width, height] =
     view_of(tab).words().list().map(it => it.to_float() else never) else never
-  point_at(tab, (place.0, place.1 - 10.0))
-  tab.pointer_down()
-  point_at(tab, (left + width / 2.0, -top - height / 2.0 - 10.0))
-  tab.pointer_up()
+  press_at(tab, (place.0, place.1 - 10.0))
+  release_at(tab, (left + width / 2.0, -top - height / 2.0 - 10.0))
 }
 
 test "zoomed in, a drag from anywhere on the path moves the machine, and one beside it pans" {
@@ -159,7 +150,7 @@ test "the keyboard can pan the board too" {
     (_, tab) = open_workbench(compass(20), on_square)
     fitted = view_of(tab)
     expect fitted == "116.67 -212.50 166.67 125.00"
-    tab.focus(css(".canvas .sheet"))
+    tab.focus(board())
     for key in ["+", "ArrowRight", "ArrowUp", "0"] {
       before = view_of(tab)
       tab.press(key)

@@ -8,8 +8,7 @@ import ../account { joined }
 import ../contests { lifting_on, new_host, on_line, post_contest }
 import ../drafts
 import ../main { play }
-import ./publishing { publish }
-import ./workbench { open_workbench, points_of }
+import ./helpers { open_workbench, points_of, publish, shown_miss }
 
 with scenarios, test_tabs
 
@@ -24,21 +23,19 @@ fn check_arc(tab: BrowserTab, selector: Str, least_corners: Int = 361) {
   }
 }
 
-fn shown_miss(tab: BrowserTab) -> Score {
-  Score.read(tab.texts(css(".score-card dd"))[0].cut(' ').0) else never
-}
+fn miss_on_card(tab: BrowserTab) -> Score { Score.read(shown_miss(tab).cut(' ').0) else never }
 
 test "a pen that whips round an arc isn't drawn or scored as a straight edge" {
   play(() => {
     (challenge, ann) = (Challenge { target: false_edge, bar_price: 0 }, joined("ann"))
     contest = post_contest(new_host("hal"), challenge, "Edge")
     tab = ann.open_tab("/drafts/{ann.send(Server.drafts.start(contest, near_miss()))}")
-    promised = shown_miss(tab)
+    promised = miss_on_card(tab)
     expect 28.4 <= promised <= 28.6
     check_arc(tab, ".trace")
 
     publish(tab, "Whip")
-    expect tab.address() == "/entries/1" and shown_miss(tab) == promised
+    expect tab.address() == "/entries/1" and miss_on_card(tab) == promised
     check_arc(tab, ".trace")
     for address in ["/", "/contests/1", "/workshop"] {
       tab.visit(address)
@@ -50,7 +47,7 @@ test "a pen that whips round an arc isn't drawn or scored as a straight edge" {
 test "a stroke of one degree is drawn and scored as the arc that the pen whips round" {
   play(() => {
     (_, tab) = open_workbench(stroked(near_miss(), 0, 1), lifting_on(false_edge))
-    expect 28.72 <= shown_miss(tab) <= 28.92
+    expect 28.72 <= miss_on_card(tab) <= 28.92
     check_arc(tab, ".trace", least_corners: 3)
   })
 }
@@ -82,7 +79,7 @@ fn check_stage(tab: BrowserTab) {
 test "the rest of the way is faint on the workbench, an entry and a leader, and isn't in a thumbnail" {
   play(() => {
     (_, tab) = open_workbench(stroked(compass(50), 300, 60), lifting_on(upright))
-    expect shown_miss(tab) == 8.02
+    expect miss_on_card(tab) == 8.02
     check_stage(tab)
     publish(tab, "Bow")
     expect tab.is_visible("Crank, 50.0 from P1, with the pen down from 300° to 60°")

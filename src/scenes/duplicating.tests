@@ -8,9 +8,10 @@ import ../contests { lifting_on, on_line, on_line_pen_down, post_contest }
 import ../drafts
 import ../entries { enter }
 import ../main { play }
-import ./lifting { angles, lifting_report, put_down, sum }
-import ./publishing { publish }
-import ./workbench { open_workbench, set }
+import ./helpers {
+  choices_in, duplicate, fits_phone, lifting_report, open_workbench, publish, put_down, score_card,
+  set, shown_miss, stroke_angles,
+}
 
 with scenarios, test_tabs
 
@@ -19,18 +20,6 @@ const here = "In this contest"
 const message = "This is the duplicate. The original is in My workshop."
 
 fn straight_lambda() -> Machine { stroked(fitted_lambda(), 90, 270) }
-
-pub fn duplicate(tab: BrowserTab, choice: Str = here) {
-  tab.click("Duplicate")
-  tab.click(role(:menuitem, choice))
-}
-
-fn choices(tab: BrowserTab) -> List<Text> {
-  tab.click("Duplicate")
-  offered = tab.texts(role(:menuitem))
-  tab.press("escape")
-  offered
-}
 
 // The most recently edited is first.
 fn machines(owner: TestClient) -> List<Machine> {
@@ -42,13 +31,13 @@ test "a duplicate opens with nothing to undo, goes its own way, and outlives its
     (_, tab) = open_workbench(fitted_lambda(), on_line)
     tab.click("Trim to the target")
     original = tab.address()
-    expect tab.is_enabled("Undo") and choices(tab) == [here]
+    expect tab.is_enabled("Undo") and choices_in(tab, "Duplicate") == [here]
     duplicate(tab)
     second = tab.address()
     expect second != original and tab.is_visible(message)
-    expect sum(tab)[0] == "0.15 mm" and tab.is_disabled("Undo")
+    expect shown_miss(tab) == "0.15 mm" and tab.is_disabled("Undo")
     set(tab, "Pen down to", "180")
-    expect sum(tab)[0] == "7.61 mm"
+    expect shown_miss(tab) == "7.61 mm"
 
     scores: List<Text> = ["Scores 8.11 with 5 bars", "Scores 0.65 with 5 bars"]
     tab.click("My workshop")
@@ -62,7 +51,7 @@ test "a duplicate opens with nothing to undo, goes its own way, and outlives its
     tab.click("Delete")
     tab.click("Delete it")
     tab.click(css(".my-drafts a"))
-    expect tab.address() == second and sum(tab)[0] == "7.61 mm" and not tab.is_visible(message)
+    expect tab.address() == second and shown_miss(tab) == "7.61 mm" and not tab.is_visible(message)
   })
 }
 
@@ -70,19 +59,19 @@ test "a draft that missed its deadline is duplicated to an open contest, and pub
   play(() => {
     (ann, tab) = open_workbench(stroked(compass(50), 315, 45), on_line)
     (admin, original) = (signed_in("admin"), tab.address())
-    expect sum(tab)[0] == "35.16 mm"
+    expect shown_miss(tab) == "35.16 mm"
     admin.send(Server.contests.close(1))
     admin.send(Server.contests.close(post_contest(admin, on_upright, "Old")))
     _ = post_contest(admin, on_upright, "Upright")
     wait(5s)
-    expect choices(tab) == [here, "Upright"]
+    expect choices_in(tab, "Duplicate") == [here, "Upright"]
     duplicate(tab, "Upright")
-    expect tab.texts(css(".back")) == ["Upright"] and sum(tab)[0] == "6.19 mm"
+    expect tab.texts(css(".back")) == ["Upright"] and shown_miss(tab) == "6.19 mm"
     publish(tab, "Arc")
-    expect tab.address() == "/entries/1" and sum(tab) == ["6.19 mm", "0.10", "6.29"]
+    expect tab.address() == "/entries/1" and score_card(tab) == ["6.19 mm", "0.10", "6.29"]
 
     tab.visit(original)
-    expect sum(tab)[0] == "35.16 mm" and tab.is_disabled("Publish")
+    expect shown_miss(tab) == "35.16 mm" and tab.is_disabled("Publish")
     duplicate(tab)
     expect tab.is_visible(message) and tab.has_text(css(".verdict"), "The contest has closed.")
     expect ann.send(Server.drafts.mine()).map(it => it.contest.number) == [1, 1]
@@ -97,9 +86,9 @@ test "the other contests are offered newest first, for as long as they're open" 
     _ = post_contest(admin, on_upright, "Brief", deadline: Clock.now() + 1m)
     _ = post_contest(admin, on_upright, "Latest")
     wait(5s)
-    expect choices(tab) == [here, "Latest", "Brief", "Before"]
+    expect choices_in(tab, "Duplicate") == [here, "Latest", "Brief", "Before"]
     wait(1m)
-    expect choices(tab) == [here, "Latest", "Before"]
+    expect choices_in(tab, "Duplicate") == [here, "Latest", "Before"]
   })
 }
 
@@ -109,12 +98,12 @@ test "a duplicate keeps its stroke where the pen has to stay down, and has no sc
     (_, tab) = open_workbench(straight_lambda(), on_line)
     original = tab.address()
     duplicate(tab, "Open")
-    expect angles(tab) == ("90", "270") and sum(tab) == ["–", "0.50", "–"]
+    expect stroke_angles(tab) == ("90", "270") and score_card(tab) == ["–", "0.50", "–"]
     expect tab.texts(css(".verdict")) == [lifting_report]
     tab.click(put_down)
-    expect sum(tab)[0] == "5.50 mm"
+    expect shown_miss(tab) == "5.50 mm"
     tab.back()
-    expect tab.address() == original and sum(tab)[0] == "0.15 mm"
+    expect tab.address() == original and shown_miss(tab) == "0.15 mm"
   })
 }
 
@@ -169,9 +158,9 @@ test "a change that's still being saved is waited for" {
     duplicate(tab)
     expect tab.is_visible("Saving…") and tab.address() == original
     expect becomes_true(30s, () => tab.is_visible(message))
-    expect sum(tab)[0] == "0.94 mm" and machines(ann) == [with_crank(29), with_crank(29)]
+    expect shown_miss(tab) == "0.94 mm" and machines(ann) == [with_crank(29), with_crank(29)]
     tab.visit(original)
-    expect sum(tab)[0] == "0.94 mm"
+    expect shown_miss(tab) == "0.94 mm"
   })
 }
 
@@ -301,11 +290,6 @@ test "a player who has gone to another screen meanwhile is left there" {
 }
 
 // ## On a phone
-
-pub fn fits_phone(tab: BrowserTab, target: Str) -> Bool {
-  box = tab.bounding_box(target)
-  0.0 <= box.x and box.x + box.width <= 360.0 and not tab.overflows_horizontally(target)
-}
 
 test "the buttons and the choices fit a phone, however a title of 60 characters is made up" {
   play(() => {

@@ -6,7 +6,7 @@ import ../contests { new_host, on_square, post_contest }
 import ../credits { improve }
 import ../entries { enter }
 import ../main { play }
-import ./duplicating { fits_phone }
+import ./helpers { fits_phone, score_card }
 
 with scenarios, test_tabs
 
@@ -21,7 +21,7 @@ test "an entry shows its rank, its sum, its whole chain of credit and its copies
     tab = bo.open_tab("/entries/{third}")
     expect tab.has_text(css("hgroup"), "Rank 2 · Published by cy #3 on Mar 1, 2027")
     expect tab.texts(css(".score-card dt")) == ["Miss", "1 bar at 0.25", "Score"]
-    expect tab.texts(css(".score-card dd")) == ["6.19 mm", "0.25", "6.44"]
+    expect score_card(tab) == ["6.19 mm", "0.25", "6.44"]
     expect tab.texts(css("[aria-label='Earlier designs'] p"))
       == ["Second by bo #2", "First by ann #1"]
     expect tab.texts(css("[aria-label=Copies] p")) == ["Fourth by ann #1"]
@@ -43,7 +43,7 @@ test "an entry's parts are listed, and drawn where they are at each angle" {
       "100.0 from C and 100.0 from P2, on the left",
       "200.0 from C and 100.0 from J1, on the left, with the pen",
     ]
-    expect tab.texts(css(".score-card dd"))[1] == "1.25"
+    expect score_card(tab)[1] == "1.25"
 
     // At 180°, the triangles' sides are 60, 80 and 100.
     tab.type("Crank angle", "180")

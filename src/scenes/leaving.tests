@@ -5,10 +5,10 @@ import server/scenarios { TestClient, becomes_true, wait }
 import /share/machine { compass, fitted_lambda }
 import ../drafts
 import ../main { play }
-import ./duplicating { duplicate }
-import ./lifting { sum }
-import ./workbench { open_workbench, saved_machine, set }
 import ../contests { on_line }
+import ./helpers {
+  board, duplicate, open_workbench, point_at, press_at, release_at, saved_machine, set, shown_miss,
+}
 
 with scenarios, test_tabs
 
@@ -59,7 +59,7 @@ test "a player who turns back before the next screen has come can go on working"
     tab.back()
     wait(5s)
     set(tab, "Crank length", "29")
-    expect sum(tab)[0] == "5.98 mm" and saved_machine(ann).crank == 29
+    expect shown_miss(tab) == "5.98 mm" and saved_machine(ann).crank == 29
   })
 }
 
@@ -172,7 +172,7 @@ fn try_change(change: Change, tab: BrowserTab) {
       tab.click("Enlarge by 5%")
     }
     :trim => if tab.is_enabled("Trim to the target") { tab.click("Trim to the target") }
-    :undo_key => tab.press_in(css(".canvas .sheet"), "control+z")
+    :undo_key => tab.press_in(board(), "control+z")
   }
 }
 
@@ -203,21 +203,19 @@ test "so is a drag that's under way as the workbench is left" {
   set_time_limit(2m)
   play(() => {
     (ann, tab) = open_with_history()
-    (address, board, by_back) = (tab.address(), css(".canvas .sheet"), each(true, false))
+    (address, by_back) = (tab.address(), each(true, false))
     if not by_back {
       tab.set_network(:late_reply(1s))
       duplicate(tab)
     }
 
-    tab.point_at(board, 200.0, -60.0)
-    tab.pointer_down()
-    tab.point_at(board, 202.0, -60.0)
+    press_at(tab, (200.0, 60.0))
+    point_at(tab, (202.0, 60.0))
     tab.set_network(:late_reply(3s), only: if by_back { "drafts/mine" } else { "drafts/one" })
     if by_back { tab.back() }
     wait(1.5s)
     tab.set_network(:offline)
-    tab.point_at(board, 204.0, -60.0)
-    tab.pointer_up()
+    release_at(tab, (204.0, 60.0))
     taken = drawing(tab)
     mend_after_outage(tab)
     check_kept(taken, address, ann, tab)

@@ -9,23 +9,17 @@ import ../contests { lifting_on, on_line, on_line_pen_down, post_contest }
 import ../drafts
 import ../entries { enter }
 import ../main { play }
-import ./publishing { publish }
-import ./workbench { open_workbench, saved_machine, set }
+import ./helpers {
+  lifting_report, open_workbench, publish, put_down, saved_machine, score_card, set, shown_miss,
+  stroke_angles,
+}
 
 with scenarios, test_tabs
-
-pub const put_down = "Put the pen down all the way round"
 
 fn type_stroke(tab: BrowserTab, from: Str, to: Str) {
   set(tab, "Pen down from", from)
   set(tab, "Pen down to", to)
 }
-
-pub fn angles(tab: BrowserTab) -> (Text, Text) {
-  (tab.value("Pen down from"), tab.value("Pen down to"))
-}
-
-pub fn sum(tab: BrowserTab) -> List<Text> { tab.texts(css(".score-card dd")) }
 
 test "a new design has its pen down, and the workbench says whether it may lift" {
   play(() => {
@@ -43,21 +37,23 @@ test "a new design has its pen down, and the workbench says whether it may lift"
 test "a stroke is typed, turned round, saved and undone like any other change" {
   play(() => {
     (ann, tab) = open_workbench(fitted_lambda(), on_line)
-    expect angles(tab) == ("", "") and tab.is_disabled(put_down)
+    expect stroke_angles(tab) == ("", "") and tab.is_disabled(put_down)
     set(tab, "Pen down from", "90")
     expect tab.is_visible("Enter the other angle too. The pen is still down all the way round.")
     set(tab, "Pen down to", "270")
-    expect sum(tab) == ["0.15 mm", "0.50", "0.65"] and tab.count(css(".stroke-panel .warning")) == 0
+    expect score_card(tab) == ["0.15 mm", "0.50", "0.65"]
+      and tab.count(css(".stroke-panel .warning")) == 0
 
     type_stroke(tab, "270", "90")
-    expect sum(tab)[0] == "18.89 mm" and saved_machine(ann) == stroked(fitted_lambda(), 270, 90)
+    expect shown_miss(tab) == "18.89 mm" and saved_machine(ann) == stroked(fitted_lambda(), 270, 90)
     tab.click(put_down)
-    expect angles(tab) == ("", "") and saved_machine(ann) == fitted_lambda()
+    expect stroke_angles(tab) == ("", "") and saved_machine(ann) == fitted_lambda()
 
     for _ in 0..2 { tab.click("Undo") }
-    expect angles(tab) == ("90", "270") and saved_machine(ann) == stroked(fitted_lambda(), 90, 270)
+    expect stroke_angles(tab) == ("90", "270")
+      and saved_machine(ann) == stroked(fitted_lambda(), 90, 270)
     tab.reload()
-    expect angles(tab) == ("90", "270") and sum(tab)[0] == "0.15 mm"
+    expect stroke_angles(tab) == ("90", "270") and shown_miss(tab) == "0.15 mm"
   })
 }
 
@@ -72,7 +68,7 @@ test "an angle that isn't a whole degree from 0 to 359 is explained, and isn't s
     )
     set(tab, field, text)
     expect tab.is_visible("An angle has to be a whole number from 0 to 359.")
-    expect angles(tab) == ("0", "90") and saved_machine(ann) == stroked(compass(50), 0, 90)
+    expect stroke_angles(tab) == ("0", "90") and saved_machine(ann) == stroked(compass(50), 0, 90)
   })
 }
 
@@ -88,7 +84,7 @@ test "two angles that are the same are explained, and aren't saved" {
     // The fields show the next stroke, however it's made.
     tab.click("Whole machine")
     tab.click("Mirror")
-    expect angles(tab) == ("90", "180") and tab.value("P1 x") == "250.0"
+    expect stroke_angles(tab) == ("90", "180") and tab.value("P1 x") == "250.0"
     expect tab.count(css(".stroke-panel .warning")) == 0
   })
 }
@@ -117,16 +113,16 @@ const trim = "Trim to the target"
 test "the lambda is trimmed to its straight half, once, and one Undo takes that back" {
   play(() => {
     (ann, tab) = open_workbench(fitted_lambda(), on_line)
-    expect sum(tab)[0] == "5.50 mm"
+    expect shown_miss(tab) == "5.50 mm"
     tab.click(trim)
-    expect angles(tab) == ("90", "270") and sum(tab) == ["0.15 mm", "0.50", "0.65"]
+    expect stroke_angles(tab) == ("90", "270") and score_card(tab) == ["0.15 mm", "0.50", "0.65"]
     tab.click(trim)
     expect tab.is_visible(
       "Nothing was changed. From 90° to 270° it misses by 0.15, which is no better."
     )
     expect saved_machine(ann) == stroked(fitted_lambda(), 90, 270)
     tab.click("Undo")
-    expect sum(tab)[0] == "5.50 mm"
+    expect shown_miss(tab) == "5.50 mm"
       and saved_machine(ann) == fitted_lambda()
       and tab.is_disabled("Undo")
   })
@@ -154,8 +150,6 @@ test "a loop can have a stroke, but has no ends to trim it to" {
 
 // ## Where the pen has to stay down
 
-pub const lifting_report = "This machine lifts its pen, which has to stay down in this contest. Until you put it down, it has no score and can't be published."
-
 test "a copy that lifts its pen has no score until one button puts it down, and keeps its credit" {
   play(() => {
     (ann, bo, hers) = (joined("ann"), joined("bo"), stroked(fitted_lambda(), 90, 270))
@@ -175,7 +169,7 @@ test "a copy that lifts its pen has no score until one button puts it down, and 
     }
 
     tab.visit("/drafts/{id}")
-    expect angles(tab) == ("90", "270") and sum(tab) == ["–", "0.50", "–"]
+    expect stroke_angles(tab) == ("90", "270") and score_card(tab) == ["–", "0.50", "–"]
     expect tab.texts(css(".verdict")) == [lifting_report] and tab.is_disabled("Publish")
     expect not tab.is_visible(trim)
 
@@ -185,9 +179,9 @@ test "a copy that lifts its pen has no score until one button puts it down, and 
     tab.click("Undo")
 
     tab.click(put_down)
-    expect sum(tab)[0] == "5.50 mm" and tab.has_text(css(".verdict"), "It would take the lead.")
+    expect shown_miss(tab) == "5.50 mm" and tab.has_text(css(".verdict"), "It would take the lead.")
     publish(tab, "Mine")
-    expect sum(tab)[0] == "5.50 mm" and tab.texts(css(".credits p")) == ["Lambda by ann #1"]
+    expect shown_miss(tab) == "5.50 mm" and tab.texts(css(".credits p")) == ["Lambda by ann #1"]
     expect ann.send(Server.entries.one(entry)).standing == was
   })
 }

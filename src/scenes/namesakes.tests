@@ -7,7 +7,7 @@ import ../credits { improve }
 import ../drafts
 import ../entries { enter }
 import ../main { play }
-import ./publishing { publish }
+import ./helpers { publish }
 
 with scenarios, test_tabs
 

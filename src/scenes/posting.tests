@@ -5,8 +5,14 @@ import /share/geometry { Spot }
 import ../account { joined }
 import ../contests { new_host }
 import ../main { play }
+import ./helpers { board, press_at }
 
 with scenarios, test_tabs
+
+fn click_board(tab: BrowserTab, place: (F64, F64)) {
+  press_at(tab, place)
+  tab.pointer_up()
+}
 
 test "a host types a target, is told of each mistake, and posts it" {
   play(() => {
@@ -47,9 +53,7 @@ test "a host starts from a shape, and adds a point by clicking on the board" {
   play(() => {
     tab = new_host("hal").open_tab("/post")
     tab.click("Straight line")
-    tab.point_at(css(".sheet"), 300.0, -90.0)
-    tab.pointer_down()
-    tab.pointer_up()
+    click_board(tab, (300.0, 90.0))
     expect tab.value("Points") == "140, 180\n260, 180\n300.0, 90.0"
     expect not tab.is_checked("Join the last point to the first")
   })
@@ -92,13 +96,6 @@ test "a player isn't offered the form" {
 
 const loop_box = "Join the last point to the first"
 
-// The drawing's own y points down.
-fn click_board(tab: BrowserTab, x: F64, y: F64) {
-  tab.point_at(css(".sheet"), x, -y)
-  tab.pointer_down()
-  tab.pointer_up()
-}
-
 fn look_at_guide(tab: BrowserTab) {
   tab.click("How it works")
   tab.back()
@@ -109,7 +106,7 @@ test "clicked points come back after a link and Back, and after a reload, until 
     hal = new_host("hal")
     tab = hal.open_tab("/post")
     tab.type("Title", "Ramp")
-    for (x, y) in [(100.0, 90.0), (120.0, 90.0), (140.0, 120.0)] { click_board(tab, x, y) }
+    for place in [(100.0, 90.0), (120.0, 90.0), (140.0, 120.0)] { click_board(tab, place) }
     for is_reload in [false, true] {
       if is_reload { tab.reload() } else { look_at_guide(tab) }
       expect tab.value("Title") == "Ramp"
@@ -178,7 +175,7 @@ fn fill(filling: Filling, tab: BrowserTab) {
   match filling {
     :field(i) => tab.type(typing[i % typing.size].0, typing[i % typing.size].1)
     :box(is_first) => tab.click(if is_first { loop_box } else { "The pen may lift" })
-    :board(x) => click_board(tab, F64(x), 90.0)
+    :board(x) => click_board(tab, (F64(x), 90.0))
     :shape(is_line) => tab.click(if is_line { "Straight line" } else { "Heart" })
     :refused_post => {
       tab.type("Deadline, if any", "2027-02-01T12:00")

@@ -8,22 +8,16 @@ import ../credits { improve }
 import ../drafts
 import ../entries { enter }
 import ../main { play }
-import ./workbench { open_workbench, set }
+import ./helpers { open_workbench, publish, score_card, set }
 
 with scenarios, test_tabs
-
-pub fn publish(tab: BrowserTab, title: Str) {
-  tab.click("Publish")
-  tab.type("Title", title)
-  tab.click("Publish for good")
-}
 
 test "an entry gets the score that the workbench showed" {
   play(() => {
     tab = joined("ann").open_tab("/contests/{post_contest(new_host("hal"), on_square)}")
     tab.click("Design a machine")
     set(tab, "J2 second length", "71.3")
-    promised = tab.texts(css(".score-card dd"))
+    promised = score_card(tab)
     tab.click("Publish")
     tab.type("Title", "Bean")
     tab.type("How it works, if you'd like to say", "It's a plain four-bar.")
@@ -32,7 +26,7 @@ test "an entry gets the score that the workbench showed" {
       () => tab.click("Publish for good"),
     )
     expect tab.address() == "/entries/1" and tab.is_visible("It's a plain four-bar.")
-    expect tab.texts(css(".score-card dd")) == promised
+    expect score_card(tab) == promised
   })
 }
 

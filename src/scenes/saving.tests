@@ -8,9 +8,8 @@ import /share/geometry { Mm }
 import /share/machine { compass, fitted_lambda }
 import ../drafts
 import ../main { play }
-import ./lifting { sum }
-import ./workbench { open_workbench, saved_machine, set }
 import ../contests { on_line, on_square }
+import ./helpers { open_workbench, press_at, release_at, saved_machine, set, shown_miss }
 
 with scenarios, test_tabs
 
@@ -94,7 +93,7 @@ test "a player goes on from their own save, though its replies were lost" {
     if step == "28" { set(tab, "Crank length", step) } else { tab.click(step) }
     for _ in 0..2 {
       wait(5s)
-      expect tab.value("Crank length") == crank and sum(tab)[0] == miss
+      expect tab.value("Crank length") == crank and shown_miss(tab) == miss
       expect tab.is_visible("Saved") and not tab.screen().contains("another tab")
       tab.reload()
     }
@@ -124,12 +123,10 @@ test "another tab's change on top of that save is asked about, even if it only t
 test "another tab's change that comes as a point is held is asked about" {
   play(() => {
     (ann, tab) = open_workbench(compass(50), on_square)
-    tab.point_at(css(".canvas .sheet"), 200.0, -150.0)
-    tab.pointer_down()
+    press_at(tab, (200.0, 150.0))
     change_elsewhere(ann, 27)
     wait(3s)
-    tab.point_at(css(".canvas .sheet"), 204.0, -150.0)
-    tab.pointer_up()
+    release_at(tab, (204.0, 150.0))
     expect tab.is_visible(clash) and saved_machine(ann) == compass(27)
   })
 }

@@ -8,6 +8,7 @@ import ../contests { new_host, on_line_pen_down, post_contest }
 import ../drafts
 import ../entries { enter }
 import ../main { play }
+import ./helpers { shown_miss }
 
 with scenarios, test_tabs
 
@@ -31,7 +32,7 @@ test "a rival's machine is named on the workbench and refused, however it's writ
     expect enter(bo, contest, twin, "Mine") fails e and e.message == report
 
     tab = bo.open_tab("/drafts/{bo.send(Server.drafts.mine())[0].id}")
-    expect tab.texts(css(".score-card dd"))[0] == "31.76 mm"
+    expect shown_miss(tab) == "31.76 mm"
     expect tab.texts(css(".verdict")) == ["It goes all the way round. {report}"]
   })
 }

@@ -6,6 +6,7 @@ import ../contests { on_line, post_contest }
 import ../drafts
 import ../entries
 import ../main { play_on }
+import ./helpers { shown_miss }
 
 with scenarios, test_tabs
 
@@ -36,7 +37,7 @@ test "what was saved before the pen could lift keeps it down, and its misses, ra
     tab = bo.open_tab("/contests/1")
     expect tab.is_visible("In this contest, the pen stays down all the way round.")
     tab.click("Scores 6.00 with 5 bars")
-    expect tab.texts(css(".score-card dd"))[0] == "5.50 mm"
+    expect shown_miss(tab) == "5.50 mm"
     expect tab.texts(css(".credits p")) == ["Lambda by ann #1"]
   })
 }

@@ -9,32 +9,9 @@ import ../contests { new_host, on_line, on_square, post_contest }
 import ../drafts
 import ../entries { enter }
 import ../main { play }
+import ./helpers { open_workbench, points_of, saved_machine, score_card, set }
 
 with scenarios, test_tabs
-
-// Returns Ann, and her tab with this machine on its workbench. The admin hosts the contest.
-pub fn open_workbench(machine: Machine, challenge: Challenge) -> (TestClient, BrowserTab) {
-  (contest, ann) = (post_contest(signed_in("admin"), challenge), joined("ann"))
-  tab = ann.open_tab("/drafts/{ann.send(Server.drafts.start(contest, machine))}")
-  (ann, tab)
-}
-
-pub fn saved_machine(owner: TestClient) -> Machine {
-  copy owner.send(Server.drafts.mine())[0].machine
-}
-
-pub fn set(tab: BrowserTab, field: Str, text: Str) {
-  tab.type(field, text)
-  tab.press("enter")
-}
-
-// The corners of a line that's drawn.
-pub fn points_of(tab: BrowserTab, selector: Str) -> List<Point> {
-  (tab.attribute(css(selector), "points") else "").words().list().map(word => {
-    (x, some(y)) = word.cut(',') else never
-    Point { x: x.to_float() else never, y: y.to_float() else never }
-  })
-}
 
 fn verdict(tab: BrowserTab) -> Text { copy tab.texts(css(".verdict > span"))[0] }
 
@@ -79,7 +56,7 @@ test "the score and the rank follow each change" {
     _ = (enter(bo, 1, snug, "Snug"), enter(bo, 1, compass(5), "Tiny"))
     wait(2s)
     set(tab, "Crank length", "50")
-    expect tab.texts(css(".score-card dd")) == ["6.19 mm", "0.25", "6.44"]
+    expect score_card(tab) == ["6.19 mm", "0.25", "6.44"]
     expect verdict(tab)
       == "It goes all the way round. It would rank 2 of 3. The score to beat is 6.44."
     set(tab, "Crank length", "55")
@@ -95,7 +72,7 @@ test "a jam is reported with its angle and joint, and the crank stops there" {
     for field in ["J1 first length", "J1 second length"] { set(tab, field, "50") }
     expect verdict(tab)
       == "J1 jams at 90°. C and P2 are too far apart for its bars. Try longer ones."
-    expect tab.texts(css(".score-card dd")) == ["–", "0.75", "–"]
+    expect score_card(tab) == ["–", "0.75", "–"]
     expect tab.texts(css(".stopped .tag")) == ["J1"]
     tab.click("Turn the crank")
     wait(3s)
