@@ -5,7 +5,7 @@ import server/scenarios { TestClient, becomes_true, wait }
 import /share/machine { compass, fitted_lambda }
 import ../drafts
 import ../main { play }
-import ../contests { on_line }
+import ../contests { on_line, on_square }
 import ./helpers {
   board, duplicate, open_workbench, point_at, press_at, release_at, saved_machine, set, shown_miss,
 }
@@ -20,6 +20,31 @@ fn mend_after_outage(tab: BrowserTab) {
   wait(1m)
   tab.set_network(:ok)
   wait(1m)
+}
+
+test "a link is followed once the changes that are on their way have been saved" {
+  play(() => {
+    (ann, tab) = open_workbench(compass(50), on_square)
+    tab.set_network(:late_request(3s))
+    for length in ["51", "52"] { set(tab, "Crank length", length) }
+    tab.click("How it works")
+    wait(15s)
+    expect tab.address() == "/guide" and saved_machine(ann) == compass(52)
+  })
+}
+
+test "a change isn't lost by following a link before its save has failed" {
+  play(() => {
+    (ann, tab) = open_workbench(compass(50), on_square)
+    tab.set_network(:offline)
+    set(tab, "Crank length", "60")
+    tab.click("Your account")
+    wait(1m)
+    tab.set_network(:ok)
+    expect tab.address().starts_with("/drafts/") and tab.value("Crank length") == "60.0"
+    tab.click("Save again")
+    expect saved_machine(ann) == compass(60) and tab.address().starts_with("/drafts/")
+  })
 }
 
 test "no pivot is lost while a duplicate is loading" {

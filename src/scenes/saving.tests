@@ -13,14 +13,112 @@ import ./helpers { open_workbench, press_at, release_at, saved_machine, set, sho
 
 with scenarios, test_tabs
 
-type Trouble = slow_request | slow_reply | outage
-type Move = change | undo | change_elsewhere | pause | leave
-type Moves = List<Move> where 3 <= it.size <= 6
+test "changes are saved once and in order, whatever the network does" {
+  play(() => {
+    (ann, tab) = open_workbench(compass(50), on_square)
+    tab.set_network(each(:lost_request(1), :lost_reply(1), :late_request(3s), :repeat(5s)))
+    for length in ["51", "52", "53"] { set(tab, "Crank length", length) }
+    wait(45s)
+    expect tab.is_visible("Saved") and tab.value("Crank length") == "53.0"
+    expect saved_machine(ann) == compass(53)
+    tab.click("Undo")
+    expect tab.value("Crank length") == "52.0"
+  })
+}
+
+test "work that's done in an outage stays on the screen, and can be saved afterward" {
+  play(() => {
+    (ann, tab) = open_workbench(compass(50), on_square)
+    tab.set_network(:offline)
+    set(tab, "Crank length", "60")
+    wait(1m)
+    expect tab.is_visible("Not saved") and tab.value("Crank length") == "60.0"
+    tab.set_network(:ok)
+    tab.click("My workshop")
+    expect tab.browser_messages() == ["Your latest changes haven't been saved. Leave anyway?"]
+    tab.click("Save again")
+    expect tab.is_visible("Saved") and saved_machine(ann) == compass(60)
+  })
+}
+
+// ## Two tabs
+
+const clash = "This draft has been changed in another tab, so your change wasn't saved."
 
 fn change_elsewhere(ann: TestClient, crank: Mm) {
   draft = copy ann.send(Server.drafts.mine())[0]
   _ = ann.send(Server.drafts.save(draft.id, Edit.of(draft.machine, compass(crank))))
 }
+
+test "a second tab follows the first" {
+  play(() => {
+    (ann, laptop) = open_workbench(compass(50), on_square)
+    phone = ann.open_tab(laptop.address(), browser: "phone")
+    set(laptop, "Crank length", "60")
+    expect becomes_true(5s, () => phone.value("Crank length") == "60.0")
+    set(phone, "Crank length", "50")
+    expect becomes_true(5s, () => laptop.value("Crank length") == "50.0")
+  })
+}
+
+test "if two tabs change a draft at once, the later one asks which to keep" {
+  play(() => {
+    (ann, laptop) = open_workbench(compass(50), on_square)
+    phone = ann.open_tab(laptop.address(), browser: "phone")
+    phone.set_network(:late_request(2s))
+    set(phone, "Crank length", "70")
+    set(laptop, "Crank length", "60")
+    wait(5s)
+    phone.set_network(:ok)
+    expect saved_machine(ann) == compass(60) and phone.is_visible("Not saved")
+    (choice, kept) = each(("Keep this one", compass(70)), ("Use the other", compass(60)))
+    phone.click(choice)
+    expect saved_machine(ann) == kept and phone.value("Crank length") == "{kept.crank}"
+  })
+}
+
+test "a tab that undoes its side of a clash shows the other tab's machine" {
+  play(() => {
+    (ann, laptop) = open_workbench(compass(50), on_square)
+    phone = ann.open_tab(laptop.address(), browser: "phone")
+    phone.set_network(:late_request(2s))
+    set(phone, "Crank length", "70")
+    set(laptop, "Crank length", "60")
+    wait(5s)
+    phone.set_network(:ok)
+    phone.click("Undo")
+    expect phone.is_visible("Saved") and saved_machine(ann) == compass(60)
+    expect phone.value("Crank length") == "60.0"
+  })
+}
+
+test "another tab's change that comes as a point is held is asked about" {
+  play(() => {
+    (ann, tab) = open_workbench(compass(50), on_square)
+    press_at(tab, (200.0, 150.0))
+    change_elsewhere(ann, 27)
+    wait(3s)
+    release_at(tab, (204.0, 150.0))
+    expect tab.is_visible(clash) and saved_machine(ann) == compass(27)
+  })
+}
+
+test "so is one that comes as a length is being typed" {
+  play(() => {
+    (ann, tab) = open_workbench(compass(50), on_square)
+    tab.type("Crank length", "28")
+    change_elsewhere(ann, 27)
+    wait(3s)
+    tab.press("enter")
+    expect tab.is_visible(clash) and saved_machine(ann) == compass(27)
+  })
+}
+
+// ## Any moves, on a bad network
+
+type Trouble = slow_request | slow_reply | outage
+type Move = change | undo | change_elsewhere | pause | leave
+type Moves = List<Move> where 3 <= it.size <= 6
 
 fn is_at_workbench(tab: BrowserTab) -> Bool { tab.address().starts_with("/drafts/") }
 
@@ -71,8 +169,6 @@ test "what's on the workbench is saved, or is still there and says that it isn't
 
 // ## A save that arrives, and whose replies are lost
 
-const clash = "This draft has been changed in another tab, so your change wasn't saved."
-
 fn lose_replies_to(crank: Str, tab: BrowserTab) {
   tab.set_network(:lost_reply(test_server.every_time), only: "drafts/save")
   set(tab, "Crank length", crank)
@@ -117,28 +213,6 @@ test "another tab's change on top of that save is asked about, even if it only t
     expect tab.is_visible(clash) and "{saved_machine(ann).crank}" == theirs
     tab.click("Keep this one")
     expect tab.is_visible("Saved") and saved_machine(ann).crank == 28
-  })
-}
-
-test "another tab's change that comes as a point is held is asked about" {
-  play(() => {
-    (ann, tab) = open_workbench(compass(50), on_square)
-    press_at(tab, (200.0, 150.0))
-    change_elsewhere(ann, 27)
-    wait(3s)
-    release_at(tab, (204.0, 150.0))
-    expect tab.is_visible(clash) and saved_machine(ann) == compass(27)
-  })
-}
-
-test "so is one that comes as a length is being typed" {
-  play(() => {
-    (ann, tab) = open_workbench(compass(50), on_square)
-    tab.type("Crank length", "28")
-    change_elsewhere(ann, 27)
-    wait(3s)
-    tab.press("enter")
-    expect tab.is_visible(clash) and saved_machine(ann) == compass(27)
   })
 }
 

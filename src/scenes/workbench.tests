@@ -1,10 +1,8 @@
-import calls { Edit }
 import test_tabs { BrowserTab, css }
-import server/scenarios { TestClient, becomes_true, wait }
-import /share/contest { Challenge }
-import /share/geometry { Point, Spot }
+import server/scenarios { wait }
+import /share/geometry { Spot }
 import /share/machine { Machine, compass, four_bar, joint, lambda, stroked, whip }
-import ../account { joined, signed_in }
+import ../account { joined }
 import ../contests { new_host, on_line, on_square, post_contest }
 import ../drafts
 import ../entries { enter }
@@ -187,102 +185,5 @@ test "nothing that's clicked or typed at random breaks the page" {
     (_, tab) = open_workbench(lambda(), on_square)
     tab.set_frame_rate(4)
     tab.run_random_steps(80)
-  })
-}
-
-// ## Saving
-
-test "changes are saved once and in order, whatever the network does" {
-  play(() => {
-    (ann, tab) = open_workbench(compass(50), on_square)
-    tab.set_network(each(:lost_request(1), :lost_reply(1), :late_request(3s), :repeat(5s)))
-    for length in ["51", "52", "53"] { set(tab, "Crank length", length) }
-    wait(45s)
-    expect tab.is_visible("Saved") and tab.value("Crank length") == "53.0"
-    expect saved_machine(ann) == compass(53)
-    tab.click("Undo")
-    expect tab.value("Crank length") == "52.0"
-  })
-}
-
-test "work that's done in an outage stays on the screen, and can be saved afterward" {
-  play(() => {
-    (ann, tab) = open_workbench(compass(50), on_square)
-    tab.set_network(:offline)
-    set(tab, "Crank length", "60")
-    wait(1m)
-    expect tab.is_visible("Not saved") and tab.value("Crank length") == "60.0"
-    tab.set_network(:ok)
-    tab.click("My workshop")
-    expect tab.browser_messages() == ["Your latest changes haven't been saved. Leave anyway?"]
-    tab.click("Save again")
-    expect tab.is_visible("Saved") and saved_machine(ann) == compass(60)
-  })
-}
-
-test "a link is followed once the changes that are on their way have been saved" {
-  play(() => {
-    (ann, tab) = open_workbench(compass(50), on_square)
-    tab.set_network(:late_request(3s))
-    for length in ["51", "52"] { set(tab, "Crank length", length) }
-    tab.click("How it works")
-    wait(15s)
-    expect tab.address() == "/guide" and saved_machine(ann) == compass(52)
-  })
-}
-
-test "a change isn't lost by following a link before its save has failed" {
-  play(() => {
-    (ann, tab) = open_workbench(compass(50), on_square)
-    tab.set_network(:offline)
-    set(tab, "Crank length", "60")
-    tab.click("Your account")
-    wait(1m)
-    tab.set_network(:ok)
-    expect tab.address().starts_with("/drafts/") and tab.value("Crank length") == "60.0"
-    tab.click("Save again")
-    expect saved_machine(ann) == compass(60) and tab.address().starts_with("/drafts/")
-  })
-}
-
-test "a second tab follows the first" {
-  play(() => {
-    (ann, laptop) = open_workbench(compass(50), on_square)
-    phone = ann.open_tab(laptop.address(), browser: "phone")
-    set(laptop, "Crank length", "60")
-    expect becomes_true(5s, () => phone.value("Crank length") == "60.0")
-    set(phone, "Crank length", "50")
-    expect becomes_true(5s, () => laptop.value("Crank length") == "50.0")
-  })
-}
-
-test "if two tabs change a draft at once, the later one asks which to keep" {
-  play(() => {
-    (ann, laptop) = open_workbench(compass(50), on_square)
-    phone = ann.open_tab(laptop.address(), browser: "phone")
-    phone.set_network(:late_request(2s))
-    set(phone, "Crank length", "70")
-    set(laptop, "Crank length", "60")
-    wait(5s)
-    phone.set_network(:ok)
-    expect saved_machine(ann) == compass(60) and phone.is_visible("Not saved")
-    (choice, kept) = each(("Keep this one", compass(70)), ("Use the other", compass(60)))
-    phone.click(choice)
-    expect saved_machine(ann) == kept and phone.value("Crank length") == "{kept.crank}"
-  })
-}
-
-test "a tab that undoes its side of a clash shows the other tab's machine" {
-  play(() => {
-    (ann, laptop) = open_workbench(compass(50), on_square)
-    phone = ann.open_tab(laptop.address(), browser: "phone")
-    phone.set_network(:late_request(2s))
-    set(phone, "Crank length", "70")
-    set(laptop, "Crank length", "60")
-    wait(5s)
-    phone.set_network(:ok)
-    phone.click("Undo")
-    expect phone.is_visible("Saved") and saved_machine(ann) == compass(60)
-    expect phone.value("Crank length") == "60.0"
   })
 }
