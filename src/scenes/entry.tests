@@ -6,7 +6,7 @@ import ../contests { new_host, on_square, post_contest }
 import ../credits { improve }
 import ../entries { enter }
 import ../main { play }
-import ./helpers { fits_phone, score_card }
+import ./helpers { choices_in, fits_phone, score_card }
 
 with scenarios, test_tabs
 
@@ -76,6 +76,25 @@ test "the crank turns by itself, until it's stopped" {
 test "an entry that doesn't exist says so" {
   play(() => {
     expect joined("ann").open_tab("/entries/7").is_visible("There's no such entry.")
+  })
+}
+
+test "the other contests that it can be copied to come and go with no reload, newest first" {
+  play(() => {
+    (hal, ann, menu) = (new_host("hal"), joined("ann"), "Copy to another contest")
+    entry = enter(ann, post_contest(hal, on_square), compass(50), "Snug")
+    hal.send(Server.contests.close(1))
+    tab = ann.open_tab("/entries/{entry}")
+    tab.click("Stop the crank")
+    expect tab.is_enabled("Copy and improve") and not tab.is_visible(menu)
+
+    _ = post_contest(hal, on_square, "Second")
+    _ = post_contest(hal, on_square, "Brief", deadline: Clock.now() + 1m)
+    _ = post_contest(hal, on_square, "Latest")
+    wait(5s)
+    expect choices_in(tab, menu) == ["Latest", "Brief", "Second"]
+    wait(1m)
+    expect choices_in(tab, menu) == ["Latest", "Second"]
   })
 }
 

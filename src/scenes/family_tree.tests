@@ -58,6 +58,24 @@ test "a long chain and its fork can be read in full, on a phone or a wide screen
   })
 }
 
+test "a source in another contest is credited, but isn't in the tree" {
+  play(() => {
+    admin = signed_in("admin")
+    (first, second) = (post_contest(admin, on_line), post_contest(admin, on_line))
+    (ann, bo) = (joined("ann", alias: "Ann"), joined("bo", alias: "Bo"))
+    his = improve(bo, enter(ann, first, compass(10), "Ring"), second, compass(10), "Ring")
+    hers = improve(ann, his, second, compass(23), "Ring")
+    tab = ann.open_tab("/contests/{second}?tab=family")
+    expect tab.texts(css("[role=treeitem]")) == [
+      "Ring (entry 2) by Bo #2 32.28",
+      "Ring (entry 3) by Ann #1 25.78 Copied from Ring (entry 2)",
+    ]
+    expect tab.has_text(css("[role=treeitem][aria-level='2']"), "(entry 3)")
+    tab.visit("/entries/{hers}")
+    expect tab.texts(css("[aria-label='Earlier designs'] p")) == ["Ring by Bo #2", "Ring by Ann #1"]
+  })
+}
+
 // ## Any tree, on any screen
 
 type Depth = Int where 0 <= it <= 30

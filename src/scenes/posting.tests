@@ -1,8 +1,8 @@
-import test_tabs { BrowserTab, css }
+import test_tabs { BrowserTab, css, open_tab }
 import time
 import server/scenarios { wait }
 import /share/geometry { Spot }
-import ../account { joined }
+import ../account { joined, sign_in_by_form }
 import ../contests { new_host }
 import ../main { play }
 import ./helpers { board, press_at }
@@ -153,6 +153,44 @@ test "a contest that's posted as its host looks away isn't offered again" {
     for link in ["Contests", "Post a contest"] { tab.click(link) }
     expect hal.send(Server.contests.list()).size == 1
     expect tab.value("Points") == "" and not tab.screen().contains("Ramp")
+  })
+}
+
+test "a form that's discarded is as new, and stays so" {
+  play(() => {
+    tab = new_host("hal").open_tab("/post")
+    tab.type("Title", "Ramp")
+    tab.click("Straight line")
+    tab.type("Price of a bar", "0.5")
+    tab.reload()
+    tab.click("Discard")
+    for _ in 0..2 {
+      expect ["Title", "Points", "Price of a bar"].map(field => tab.value(field))
+        == ["", "", "0.10"]
+      expect tab.is_checked(loop_box) and not tab.is_checked("The pen may lift")
+      tab.reload()
+      expect not tab.is_visible("Discard")
+    }
+  })
+}
+
+test "after a sign-out, the form comes back for its own host and no other" {
+  play(() => {
+    _ = (new_host("hal"), new_host("ida"))
+    tab = open_tab("/post")
+    sign_in_by_form(tab, "hal", "a-password")
+    tab.type("Title", "Valentine")
+    tab.click("Heart")
+    tab.click("Sign out")
+    next = each("hal", "ida")
+    sign_in_by_form(tab, next, "a-password")
+    tab.click("Post a contest")
+    if next == "hal" {
+      expect tab.value("Title") == "Valentine" and tab.value("Points").lines().size == 16
+    } else {
+      expect tab.value("Title") == "" and tab.value("Points") == ""
+      expect not tab.screen().contains("Valentine") and not tab.is_visible("Discard")
+    }
   })
 }
 

@@ -1,7 +1,7 @@
 import test_tabs { BrowserTab, css }
 import server/scenarios { wait }
 import /share/geometry { Spot }
-import /share/machine { Machine, compass, four_bar, joint, lambda, stroked, whip }
+import /share/machine { Machine, compass, fitted_lambda, four_bar, joint, lambda, stroked, whip }
 import ../account { joined }
 import ../contests { new_host, on_line, on_square, post_contest }
 import ../drafts
@@ -176,6 +176,31 @@ test "a length that's out of range is explained, and isn't saved" {
     set(tab, "Crank length", each("300.1", "1.9", "50.25", ""))
     expect tab.is_visible("Crank length has to be from 2.0 to 300.0, to one decimal place.")
     expect tab.value("Crank length") == "50.0" and saved_machine(ann) == compass(50)
+  })
+}
+
+test "so is a pivot that's off the board" {
+  play(() => {
+    (ann, tab) = open_workbench(fitted_lambda(), on_line)
+    (field, text, most) =
+      each(("P2 x", "400.1", "400.0"), ("P2 y", "300.1", "300.0"), ("P2 x", "-0.1", "400.0"))
+    set(tab, field, text)
+    expect tab.is_visible("{field} has to be from 0.0 to {most}, to one decimal place.")
+    expect saved_machine(ann) == fitted_lambda()
+    set(tab, field, most)
+    expect tab.value(field) == most and saved_machine(ann) != fitted_lambda()
+  })
+}
+
+test "parts can be added until there are 6 pivots and 12 joints" {
+  play(() => {
+    (_, tab) = open_workbench(fitted_lambda(), on_line)
+    for _ in 0..4 { tab.click("Add a pivot") }
+    for _ in 0..10 { tab.click("Add a joint") }
+    expect tab.is_disabled("Add a pivot") and tab.is_disabled("Add a joint")
+    expect tab.is_visible("25 bars at 0.10") and score_card(tab)[1] == "2.50"
+    tab.click("Undo")
+    expect tab.is_enabled("Add a joint")
   })
 }
 
