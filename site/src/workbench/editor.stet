@@ -5,24 +5,9 @@ import router
 import extra/undo
 import ../../../src/drafts { ShownDraft }
 import /share/machine { Machine }
+import ./belief { Belief, unanswered }
 
 const leave_unsaved = "Your latest changes haven't been saved. Leave anyway?"
-
-// A save that's never answered may or may not have been made. So unless another tab has changed the
-// draft, it has one of `machines`, of which the oldest is first. `before` is the draft as it was
-// when the newest was sent.
-data Doubt { machines: List<Machine>, before: ShownDraft }
-
-// A draft that has been saved since then has left that machine behind. If it has it again, that's
-// another tab's doing.
-fn Doubt.still_possible(self, now: ShownDraft) -> List<Machine> {
-  earlier = @machines[..@machines.size - 1]
-  if now.edited != @before.edited and earlier.find(@before.machine) is some(i) {
-    return @machines[i + 1..]
-  }
-
-  @machines
-}
 
 fn is_clash(failure: CallError) -> Bool { failure.code == "changed_elsewhere" }
 
@@ -31,9 +16,7 @@ pub helper editor(stored: ShownDraft) {
   pub var machine = stored.machine
   var history = undo.History<Machine>.new(max_steps: 200)
 
-  // What the server had when this tab last agreed with it.
-  var base = stored.machine
-  var doubt: Doubt? = none
+  var belief = Belief.sure(stored.machine)
 
   // Why the last save failed.
   pub var problem: CallError? = none
@@ -42,7 +25,7 @@ pub helper editor(stored: ShownDraft) {
   var is_typing = false
   var is_dragging = false
 
-  live needs_saving = @machine != @base or @doubt is not none
+  live needs_saving = @belief != :sure(@machine)
   pub live is_saved = not @needs_saving and not save.running
   pub live can_undo = @history.can_undo()
   pub live can_redo = @history.can_redo()
@@ -64,7 +47,7 @@ pub helper editor(stored: ShownDraft) {
   task follow_other_tabs {
     restart on (stored.machine, @is_saved, @is_dragging)
 
-    if @is_saved and not @is_dragging and stored.machine != @base { use_stored() }
+    if @is_saved and not @is_dragging and stored.machine != @machine { use_stored() }
   }
 
   task guard_unsaved_work {
@@ -105,11 +88,11 @@ pub helper editor(stored: ShownDraft) {
   // These two settle a clash with another tab.
   pub fn use_stored() {
     @history.record(@machine)
-    (@machine, @base, @doubt, @problem) = (stored.machine, stored.machine, none, none)
+    (@machine, @belief, @problem) = (stored.machine, :sure(stored.machine), none)
   }
 
   pub fn keep_mine() {
-    (@base, @doubt) = (stored.machine, none)
+    @belief = :sure(stored.machine)
     save()
   }
 
@@ -142,23 +125,20 @@ pub helper editor(stored: ShownDraft) {
   // The server only saves over the machine that it's told of, so each that may be this tab's own is
   // tried. If it refuses them all, the draft has another tab's.
   fn send(take sent: Machine) {
-    var before = stored, bases: List<Machine> = [@base]
-    if @doubt is some(doubt) {
-      before = await Server.drafts.one(stored.id)
-      bases = doubt.still_possible(before)
-    }
-
-    for i, was in bases {
+    belief_then = @belief
+    before = if belief_then is :sure(_) { stored } else { await Server.drafts.one(stored.id) }
+    candidates = belief_then.candidates(before.edited)
+    for i, was in candidates {
       await Server.drafts.save(stored.id, Edit.of(was, sent)) catch failure {
-        if is_clash(failure) and i < bases.size - 1 { continue }
+        if is_clash(failure) and i < candidates.size - 1 { continue }
         if failure.kind is :uncertain | :failed {
-          @doubt = Doubt { machines: bases + [sent], before }
+          @belief = unanswered(sent, candidates, had: before.machine, edited: before.edited)
         }
 
         fail failure
       }
 
-      (@base, @doubt) = (sent, none)
+      @belief = :sure(sent)
       return
     }
   }
