@@ -62,14 +62,14 @@ pub view Canvas(
     if found is none { return @pointers.press(event) }
     (@grip, @gripping_pointer, @held_angle) = (found, event.id, crank.angle)
     crank.set(@held_angle)
-    editor.start_preview()
+    editor.begin_drag()
   }
 
   fn move(event: PointerEvent) {
     if @pointers.move(event) is some(gesture) { @frame = @frame.after(gesture, event.width) }
     held = @grip else return
     if event.id != @gripping_pointer { return }
-    if held.dragged_to(point_of(event), editor.machine) is some(dragged) { editor.preview(dragged) }
+    if held.dragged_to(point_of(event), editor.machine) is some(dragged) { editor.drag_to(dragged) }
     if held.crank_angle(point_of(event)) is some(angle) {
       @held_angle = angle
       crank.set(angle)
@@ -78,10 +78,9 @@ pub view Canvas(
 
   fn release(event: PointerEvent) {
     @pointers.cancel(event)
-    held = @grip else return
-    if event.id != @gripping_pointer { return }
+    if @grip is none or event.id != @gripping_pointer { return }
     @grip = none
-    editor.keep_preview(before: held.machine)
+    editor.end_drag()
   }
 
   // A plain turn of the wheel is left to scroll the page.

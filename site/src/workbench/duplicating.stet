@@ -7,11 +7,17 @@ import widgets/toasts
 import ../../../src/contests { ContestChoice }
 import ../../../src/drafts { ShownDraft }
 import ./editor { editor }
+import ./unsaved_work { guard }
 
 // The id of a duplicate that's being opened. The original stays on the screen until it has loaded.
 var opening: Text? = none
 
-pub view DuplicateMenu(draft: ShownDraft, editor: editor, open_contests: [ContestChoice]) {
+pub view DuplicateMenu(
+  draft: ShownDraft,
+  editor: editor,
+  guard: guard,
+  open_contests: [ContestChoice],
+) {
   task announce_duplicate {
     if @opening == draft.id {
       @opening = none
@@ -22,7 +28,7 @@ pub view DuplicateMenu(draft: ShownDraft, editor: editor, open_contests: [Contes
   action duplicate(contest: Int) {
     skip if running
 
-    if not await editor.finish_saving() {
+    if not await guard.finish_saving() {
       toasts.show(
         "Nothing was duplicated, since your latest changes haven't been saved.",
         kind: :warning,
@@ -35,7 +41,7 @@ pub view DuplicateMenu(draft: ShownDraft, editor: editor, open_contests: [Contes
     if router.segments().last() != draft.id { return }  // The player has gone elsewhere.
 
     // The original may have been changed meanwhile, and nothing holds up a move that code makes.
-    if not await editor.finish_saving() {
+    if not await guard.finish_saving() {
       toasts.show(
         "The duplicate is in My workshop. This is the original, whose latest changes haven't been saved.",
         kind: :warning,

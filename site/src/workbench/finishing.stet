@@ -9,8 +9,9 @@ import ../../../src/entries
 import ../credit_list { CreditList }
 import ../layout { Field }
 import ./editor { editor }
+import ./saver { saver }
 
-pub view PublishButton(draft: ShownDraft, editor: editor, has_score: Bool) {
+pub view PublishButton(draft: ShownDraft, editor: editor, saver: saver, has_score: Bool) {
   var is_asking = false
 
   <button
@@ -21,11 +22,11 @@ pub view PublishButton(draft: ShownDraft, editor: editor, has_score: Bool) {
     <Icon name={icons.send}/>"Publish"
   </button>
   if @is_asking {
-    <PublishDialog draft={draft} editor={editor} on.close={@is_asking = false}/>
+    <PublishDialog draft={draft} editor={editor} saver={saver} on.close={@is_asking = false}/>
   }
 }
 
-view PublishDialog(draft: ShownDraft, editor: editor, on.close) {
+view PublishDialog(draft: ShownDraft, editor: editor, saver: saver, on.close) {
   // If another tab changes the machine while this is open, the first press is stopped.
   live decision = calls.deciding_on(editor.machine)
 
@@ -50,23 +51,23 @@ view PublishDialog(draft: ShownDraft, editor: editor, on.close) {
         </div>
       }
       <p class="muted">"An entry can never be changed or taken back, and anyone may copy it."</p>
-      if editor.problem is not none {
+      if saver.problem is not none {
         <p class="danger">"Your latest changes have to be saved first."</p>
       }
       <footer>
-        <button class="primary" disabled={not editor.is_saved}>"Publish for good"</button>
+        <button class="primary" disabled={not saver.is_saved}>"Publish for good"</button>
         <button type="button" on.click={on.close()}>"Not yet"</button>
       </footer>
     </form>
   </dialog.Dialog>
 }
 
-pub view DeleteButton(draft: ShownDraft, editor: editor) {
+pub view DeleteButton(draft: ShownDraft, editor: editor, saver: saver) {
   live decision = calls.deciding_on(editor.machine)
 
   <button
     class="ghost"
-    disabled={not editor.is_saved}
+    disabled={not saver.is_saved}
     on.click={
       if await dialog.confirm("Delete this draft?", accept: "Delete it", is_destructive: true) {
         await Server.drafts.delete(draft.id, @decision.seen)

@@ -13,11 +13,13 @@ import ../layout { BackLink, Shell }
 import ../score_card { ScoreCard }
 import ./canvas { Canvas }
 import ./duplicating { DuplicateMenu }
-import ./editor { SaveProblem, editor }
+import ./editor { editor }
 import ./finishing { DeleteButton, PublishButton }
 import ./parts_panel { PartsPanel }
+import ./saver { SaveProblem, SaveState, saver }
 import ./stroke_panel { StrokePanel }
 import ./tools { Tools, commands, run_shortcut }
+import ./unsaved_work { GuardedFields, guard }
 import ./verdict { LiftingReport, Prospects, StopReport, TwinReport, twin_among }
 
 // A screen starts over if Back finds its results out of date, and goes if they're refused. Unsaved
@@ -43,7 +45,9 @@ view WorkbenchScreen(id: Text) at "/drafts/{id}" in DraftLayout {
 view Workbench(draft: ShownDraft, is_gone: Bool) {
   live open_contests = Server.contests.open_ones()
   live rivals = Server.entries.ranking(draft.contest.number)
-  live editing = editor(draft)
+  live editing = editor(draft.machine, unsaved_work.is_closing, on.change: @saving.save())
+  live saving = saver(draft, @editing)
+  live guarding = guard(@saving, is_gone)
   live machine = @editing.machine
   live challenge = draft.contest.challenge
   live run = motion.turn(@machine)
@@ -61,16 +65,7 @@ view Workbench(draft: ShownDraft, is_gone: Bool) {
   var shows_gaps = false
   var keys = shortcuts.Listener()
 
-  // If it was published or deleted here, it stays until the next screen has loaded.
-  var has_given_way = false
-
-  task give_way {
-    run while is_gone and @editing.is_saved and not @editing.is_closing
-
-    @has_given_way = true
-  }
-
-  if @has_given_way { return }
+  if @guarding.has_given_way { return }
   <main
     class="flow workbench"
     on.keydown={
@@ -84,28 +79,18 @@ view Workbench(draft: ShownDraft, is_gone: Bool) {
         <BackLink contest={draft.contest}/>
         <h1>"Workbench"</h1>
       </hgroup>
-      <span class="muted save-state">
-        if @editing.is_saved {
-          "Saved"
-        } else if @editing.problem is none {
-          "Saving…"
-        } else {
-          "Not saved"
-        }
-      </span>
-      <DuplicateMenu draft={draft} editor={@editing} open_contests={@open_contests else []}/>
-      <DeleteButton draft={draft} editor={@editing}/>
-      <PublishButton draft={draft} editor={@editing} has_score={@miss is not none}/>
+      <SaveState saver={@saving}/>
+      <DuplicateMenu
+        draft={draft}
+        editor={@editing}
+        guard={@guarding}
+        open_contests={@open_contests else []}
+      />
+      <DeleteButton draft={draft} editor={@editing} saver={@saving}/>
+      <PublishButton draft={draft} editor={@editing} saver={@saving} has_score={@miss is not none}/>
     </header>
-    <SaveProblem editor={@editing}/>
-    <fieldset
-      class="stage-and-side"
-      role="none"
-      disabled={@editing.is_closing}
-      on.input={@editing.set_typing(true)}
-      on.change={@editing.set_typing(false)}
-      on.focusout={@editing.set_typing(false)}
-    >
+    <SaveProblem saver={@saving}/>
+    <GuardedFields class="stage-and-side" guard={@guarding}>
       <div class="stage">
         <Canvas
           editor={@editing}
@@ -149,6 +134,6 @@ view Workbench(draft: ShownDraft, is_gone: Bool) {
           </div>
         }
       </div>
-    </fieldset>
+    </GuardedFields>
   </main>
 }
