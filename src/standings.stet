@@ -3,9 +3,9 @@ import fields
 import server/backend { User }
 import ../share/contest { Score }
 import ../share/machine { Machine }
+import ../share/ranking { Result }
 import ./access
 import ./designers
-import ./ranking { Result }
 import ./state { State }
 
 pub data Standing {

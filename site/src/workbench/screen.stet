@@ -117,10 +117,10 @@ view Workbench(draft: ShownDraft, is_gone: Bool) {
           } else if @twin is some(twin) {
             <TwinReport twin={twin}/>
           } else if @miss is some(miss) and @rivals is some(known) {
-            bars = @machine.bar_count()
             <Prospects
-              score={scoring.score_of(miss, bars, @challenge.bar_price)}
-              bars={bars}
+              miss={miss}
+              bars={@machine.bar_count()}
+              bar_price={@challenge.bar_price}
               rivals={known}
             />
           }

@@ -1,8 +1,9 @@
 // Tells a player whether their machine goes round, and how it would do.
 import ../../../src/standings { Standing }
-import /share/contest { Score }
+import /share/contest { BarPrice, Score }
 import /share/machine { Machine }
 import /share/motion { Stop }
+import /share/ranking { Result, rank_if_entered }
 import /share/twins { are_twins }
 import ../designer { Designer }
 
@@ -48,9 +49,9 @@ pub view TwinReport(twin: Standing) {
   </p>
 }
 
-pub view Prospects(score: Score, bars: Int, rivals: [Standing]) {
-  // An entry that's already there wins a tie.
-  live rank = 1 + rivals.count(rival => (rival.score.units, rival.bars) <= (score.units, bars))
+pub view Prospects(miss: Score, bars: Int, bar_price: BarPrice, rivals: [Standing]) {
+  live results = rivals.map(it => Result { number: it.number, miss: it.miss, bars: it.bars })
+  live rank = rank_if_entered(@results, miss, bars, bar_price)
 
   <p class="alert verdict" class.success={@rank == 1}>
     <span>
