@@ -14,9 +14,9 @@ import ./drawing/player { Player }
 import ./drawing/sheet { Line, Sheet }
 import ./host_tools { HostTools }
 import ./layout { Shell }
+import ./prospects { Progress }
 import ./ranking_views { FamilyTree, RankingTable }
 import ./workbench/whole { starter_for }
-import ./workshop_screen { progress_of }
 
 table Tab | label: Str {
   ranking | "Ranking"
@@ -105,7 +105,9 @@ view MyDrafts(drafts: [ListedDraft]) {
       <ul class="list">
         for draft in drafts {
           <li>
-            <a href="/drafts/{draft.id}">{progress_of(draft)}</a>
+            <a href="/drafts/{draft.id}">
+              <Progress machine={draft.machine} challenge={draft.contest.challenge}/>
+            </a>
             <RelativeTime class="muted end" at={draft.edited} is_past={true}/>
           </li>
         }

@@ -2,12 +2,11 @@
 import widgets/relative_time { RelativeTime }
 import ../../src/drafts { ListedDraft }
 import ../../src/entries
-import /share/motion
-import /share/scoring
 import ./contest_status { ContestStatus }
 import ./designer { Designer }
 import ./drawing/sheet { Thumbnail }
 import ./layout { Shell }
+import ./prospects { Progress }
 import ./ranking_views { RankingTable }
 
 view WorkshopScreen() at "/workshop" in Shell {
@@ -58,24 +57,13 @@ view DraftCard(draft: ListedDraft) {
     <Thumbnail target={draft.contest.challenge.target} machine={draft.machine}/>
     <div>
       <h3><a href="/drafts/{draft.id}">{draft.contest.notice.title}</a></h3>
-      <p class="progress">{progress_of(draft)}</p>
+      <p class="progress">
+        <Progress machine={draft.machine} challenge={draft.contest.challenge}/>
+      </p>
       if draft.source is some(source) {
         <p class="muted">"Copied from {source.title} by "<Designer byline={source.designer}/></p>
       }
       <p class="muted">"Edited " <RelativeTime at={draft.edited} is_past={true}/></p>
     </div>
   </li>
-}
-
-pub fn progress_of(draft: ListedDraft) -> Text {
-  (challenge, bars) = (draft.contest.challenge, draft.machine.bar_count())
-  run = motion.turn(draft.machine)
-  if not challenge.allows(draft.machine) {
-    lead: Text = if run.stop is some(stop) { "{stop.message()}, and" } else { "No score:" }
-    return "{lead} the pen has to stay down in this contest"
-  }
-
-  if run.stop is some(stop) { return stop.message() }
-  miss = scoring.miss_of(scoring.gaps(run.trace(draft.machine), challenge.target))
-  "Scores {scoring.score_of(miss, bars, challenge.bar_price)} with {bars.with_noun("bar")}"
 }

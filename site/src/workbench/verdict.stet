@@ -1,4 +1,6 @@
 // Tells a player whether their machine goes round, and how it would do.
+import ../../../src/contests { ShownContest }
+import ../../../src/entries
 import ../../../src/standings { Standing }
 import /share/contest { BarPrice, Score }
 import /share/machine { Machine }
@@ -6,8 +8,34 @@ import /share/motion { Stop }
 import /share/ranking { Result, rank_if_entered }
 import /share/twins { are_twins }
 import ../designer { Designer }
+import ../prospects { prospects }
 
-pub view StopReport(machine: Machine, stop: Stop, on.turn) {
+// A lifted pen is reported along with anything else. Of the rest, only the first that applies is.
+// `on.turn` asks for the crank to be turned to an angle.
+pub view Verdict(machine: Machine, contest: ShownContest, prospects: prospects, on.turn: Int) {
+  live rivals = Server.entries.ranking(contest.number)
+  live twin = if @rivals is some(known) { twin_among(known, machine) } else { none }
+
+  if prospects.lifts_pen_wrongly { <LiftingReport/> }
+  if prospects.run.stop is some(stop) {
+    <StopReport machine={machine} stop={stop} on.turn={on.turn(stop.angle)}/>
+  } else if not contest.is_open {
+    <p class="alert warning verdict">
+      "The contest has closed. You can go on tinkering, but you can't publish."
+    </p>
+  } else if @twin is some(twin) {
+    <TwinReport twin={twin}/>
+  } else if prospects.miss is some(miss) and @rivals is some(known) {
+    <RankReport
+      miss={miss}
+      bars={machine.bar_count()}
+      bar_price={contest.challenge.bar_price}
+      rivals={known}
+    />
+  }
+}
+
+view StopReport(machine: Machine, stop: Stop, on.turn) {
   live joint = machine.joints[stop.joint]
   live anchors = "{@joint.first.anchor.label()} and {@joint.second.anchor.label()}"
 
@@ -24,7 +52,7 @@ pub view StopReport(machine: Machine, stop: Stop, on.turn) {
   </p>
 }
 
-pub view LiftingReport() {
+view LiftingReport() {
   <p class="alert warning verdict">
     <span>
       <b>"This machine lifts its pen, which has to stay down in this contest."</b>
@@ -34,11 +62,11 @@ pub view LiftingReport() {
 }
 
 // If there are several, this is the first that was published, as it is in the server's refusal.
-pub fn twin_among(rivals: [Standing], machine: Machine) -> Standing? {
+fn twin_among(rivals: [Standing], machine: Machine) -> Standing? {
   rivals.filter(it => are_twins(it.machine, machine)).min_by(it => it.number)
 }
 
-pub view TwinReport(twin: Standing) {
+view TwinReport(twin: Standing) {
   <p class="alert warning verdict">
     <span>
       <b>"It goes all the way round."</b>
@@ -49,7 +77,7 @@ pub view TwinReport(twin: Standing) {
   </p>
 }
 
-pub view Prospects(miss: Score, bars: Int, bar_price: BarPrice, rivals: [Standing]) {
+view RankReport(miss: Score, bars: Int, bar_price: BarPrice, rivals: [Standing]) {
   live results = rivals.map(it => Result { number: it.number, miss: it.miss, bars: it.bars })
   live rank = rank_if_entered(@results, miss, bars, bar_price)
 
