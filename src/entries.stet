@@ -4,6 +4,7 @@ import server/backend { Now, Tx, User }
 import ../share/contest { Remarks, Title }
 import ../share/machine { Machine }
 import ../share/motion
+import ../share/refusals
 import ../share/scoring
 import ../share/twins { are_twins }
 import ./access
@@ -75,11 +76,9 @@ export mutation publish(
     fail calls.invalid("This contest has closed, so it takes no more entries.")
   }
 
-  if not contest.challenge.allows(draft.machine) {
-    fail calls.invalid("This machine lifts its pen, which has to stay down in this contest.")
-  }
+  if not contest.challenge.allows(draft.machine) { fail calls.invalid(refusals.lifted_pen) }
 
-  check_room(db, user, draft.contest, draft.machine)
+  check_against_rivals(db, user, draft.contest, draft.machine)
   if not db.names.has(tx.user_id) { panic("every account is given a name") }
   miss =
     scoring.judge(draft.machine, contest.challenge.target) else fail stop_refusal(draft.machine)
@@ -101,7 +100,7 @@ export mutation publish(
   number
 }
 
-fn check_room(db: State, user: User, contest: Int, machine: Machine) {
+fn check_against_rivals(db: State, user: User, contest: Int, machine: Machine) {
   claim if succeeds {
     every number: Int {
       if db.entries.row(number) is some(rival) and rival.contest == contest {
@@ -111,13 +110,17 @@ fn check_room(db: State, user: User, contest: Int, machine: Machine) {
   }
 
   rivals = access.entries_in(db, user, contest)
-  if rivals.first_where(((_, entry)) => are_twins(entry.machine, machine)) is some((_, twin)) {
-    designer = designers.byline_of(db, twin.designer_id)
-    fail calls.invalid(
-      "{designer} has already entered this very machine, as “{twin.title}”. Change something first."
-    )
-  }
+  check_no_twin(db, rivals, machine)
+  check_room(user, rivals)
+}
 
+fn check_no_twin(db: State, rivals: [(Int, Entry)], machine: Machine) {
+  (_, twin) = rivals.first_where(((_, entry)) => are_twins(entry.machine, machine)) else return
+  designer = designers.byline_of(db, twin.designer_id)
+  fail calls.invalid("{designer} {refusals.has_entered_twin(twin.title)}")
+}
+
+fn check_room(user: User, rivals: [(Int, Entry)]) {
   if rivals.count(((_, entry)) => entry.designer_id == user.id) >= max_entries {
     fail calls.invalid(
       "You have {max_entries} entries in this contest, which is the most that anyone may have."

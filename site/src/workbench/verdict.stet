@@ -6,6 +6,7 @@ import /share/contest { BarPrice, Score }
 import /share/machine { Machine }
 import /share/motion { Stop }
 import /share/ranking { Result, rank_if_entered }
+import /share/refusals
 import /share/twins { are_twins }
 import ../designer { Designer }
 import ../prospects { prospects }
@@ -55,7 +56,7 @@ view StopReport(machine: Machine, stop: Stop, on.turn) {
 view LiftingReport() {
   <p class="alert warning verdict">
     <span>
-      <b>"This machine lifts its pen, which has to stay down in this contest."</b>
+      <b>{refusals.lifted_pen}</b>
       " Until you put it down, it has no score and can't be published."
     </span>
   </p>
@@ -72,7 +73,7 @@ view TwinReport(twin: Standing) {
       <b>"It goes all the way round."</b>
       " "
       <Designer byline={twin.designer}/>
-      " has already entered this very machine, as “{twin.title}”. Change something first."
+      " {refusals.has_entered_twin(twin.title)}"
     </span>
   </p>
 }
