@@ -46,7 +46,7 @@ export query list(user: User, db: State, now: Now) -> List<ListedContest> {
   })
 }
 
-// Gives the newest first. Unlike `list` it ranks no entries, since the workbench asks at each save.
+// Gives the newest first. Unlike `list` it ranks no entries, since menus ask again at each change.
 export query open_ones(user: User, db: State, now: Now) -> List<ContestChoice> {
   access.contest_numbers(db, user).reversed().filter_map(number => {
     contest = access.contest(db, user, number)

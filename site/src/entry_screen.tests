@@ -46,7 +46,7 @@ OldServer is Server {
       "/_calls/entries/one" => old_entry.replace("MACHINE", machine_json(@machine))
       "/_calls/account/my_name" => `"bo"`
       "/_calls/account/is_staff" => "false"
-      "/_calls/contests/list" => "[]"
+      "/_calls/contests/open_ones" => "[]"
       else => return none
     }
 

@@ -1,23 +1,16 @@
 // Makes a second draft from the one that's on the workbench, and opens it.
 import calls { Seen }
-import icons { Icon }
 import router
-import widgets/menus
 import widgets/toasts
-import ../../../src/contests { ContestChoice }
 import ../../../src/drafts { ShownDraft }
+import ../contest_menu { ContestMenu }
 import ./editor { editor }
 import ./unsaved_work { guard }
 
 // The id of a duplicate that's being opened. The original stays on the screen until it has loaded.
 var opening: Text? = none
 
-pub view DuplicateMenu(
-  draft: ShownDraft,
-  editor: editor,
-  guard: guard,
-  open_contests: [ContestChoice],
-) {
+pub view DuplicateMenu(draft: ShownDraft, editor: editor, guard: guard) {
   task announce_duplicate {
     if @opening == draft.id {
       @opening = none
@@ -53,11 +46,12 @@ pub view DuplicateMenu(
     router.push("/drafts/{id}")
   }
 
-  <menus.Menu class="ghost" popup_class="contest-choices" aria-busy={duplicate.running}>
-    view label() { "Duplicate" <Icon name={icons.chevron_down}/> }
-    <menus.MenuItem on.click={duplicate(draft.contest.number)}>"In this contest"</menus.MenuItem>
-    for other in open_contests if other.number != draft.contest.number {
-      <menus.MenuItem on.click={duplicate(other.number)}>{other.title}</menus.MenuItem>
-    }
-  </menus.Menu>
+  <ContestMenu
+    class="ghost"
+    aria-busy={duplicate.running}
+    label="Duplicate"
+    own={draft.contest.number}
+    own_label="In this contest"
+    on.choose={duplicate(value)}
+  />
 }

@@ -41,7 +41,6 @@ view WorkbenchScreen(id: Text) at "/drafts/{id}" in DraftLayout {
 
 // A draft that `is_gone` has been published or deleted.
 view Workbench(draft: ShownDraft, is_gone: Bool) {
-  live open_contests = Server.contests.open_ones()
   live editing = editor(draft.machine, unsaved_work.is_closing, on.change: @saving.save())
   live saving = saver(draft, @editing)
   live guarding = guard(@saving, is_gone)
@@ -68,12 +67,7 @@ view Workbench(draft: ShownDraft, is_gone: Bool) {
         <h1>"Workbench"</h1>
       </hgroup>
       <SaveState saver={@saving}/>
-      <DuplicateMenu
-        draft={draft}
-        editor={@editing}
-        guard={@guarding}
-        open_contests={@open_contests else []}
-      />
+      <DuplicateMenu draft={draft} editor={@editing} guard={@guarding}/>
       <DeleteButton draft={draft} editor={@editing} saver={@saving}/>
       <PublishButton
         draft={draft}
