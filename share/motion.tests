@@ -1,7 +1,9 @@
 import random
 import ./geometry
-import ./machine { Side, compass, four_bar, joint, lambda, near_miss, stroked, whip }
+import ./geometry { Mm, Spot, distance, to_float }
+import ./machine { Joint, Side, compass, four_bar, joint, lambda, near_miss, stroked, whip }
 import ./model
+import ./poses { set_up_at }
 import ./samples
 
 fn is_at(point: Point, x: F64, y: F64) -> Bool { distance(point, Point { x, y }) < 0.001 }

@@ -1,7 +1,7 @@
 // A machine at one angle of its crank.
 import /share/geometry { Point, between, distance, to_float }
 import /share/machine { Joint, Machine, Node }
-import /share/motion { Pose, hang, place_of }
+import /share/poses { Pose, hang, place_of }
 import ./frame { Frame }
 import ./sheet { Line }
 

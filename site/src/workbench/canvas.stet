@@ -2,8 +2,8 @@
 import extra/gestures
 import extra/zoomable/buttons
 import /share/geometry { Point }
-import /share/motion
 import /share/motion { Run }
+import /share/poses { set_up_at }
 import /share/scoring { Gap }
 import /share/target { Target }
 import ../drawing/crank { crank }
@@ -35,7 +35,7 @@ pub view Canvas(
   live pose = if @grip is none {
     run.pose_at(crank.angle)
   } else {
-    motion.set_up_at(editor.machine, @held_angle)
+    set_up_at(editor.machine, @held_angle)
   }
 
   live part_count = editor.machine.nodes().size

@@ -2,7 +2,7 @@
 import /share/geometry { Point, Spot, distance, leftward, to_mm }
 import /share/machine { Bar, Joint, Length, Machine, Node }
 import /share/motion
-import /share/motion { Pose, place_of }
+import /share/poses { Pose, place_of }
 
 // The nearest length that a bar may have.
 pub fn bar_length(millimeters: F64) -> Length { to_mm(millimeters.clamp(2.0, 300.0)) }

@@ -1,7 +1,8 @@
 // What the pointer has hold of, and what dragging that does to the machine.
 import /share/geometry { Point, distance, nearest_between }
 import /share/machine { Machine, Node }
-import /share/motion { Pose, Run, place_of }
+import /share/motion { Run }
+import /share/poses { Pose, place_of }
 import ../drawing/linkage { loose_ends }
 import ./edits
 import ./stroke_ends { End, ends_of }

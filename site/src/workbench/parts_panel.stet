@@ -3,7 +3,7 @@ import icons { Icon }
 import widgets/toasts
 import /share/geometry { Mm, Spot }
 import /share/machine { Bar, Joint, Length, Machine, Node, Side, max_joints, max_pivots }
-import /share/motion { Pose }
+import /share/poses { Pose }
 import ./editor { editor }
 import ./edits
 

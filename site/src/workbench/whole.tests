@@ -2,6 +2,7 @@ import random
 import /share/geometry { Mm, distance, leftward }
 import /share/machine { compass, Node, joint, lambda, stroked }
 import /share/model
+import /share/poses { set_up_at }
 import /share/samples
 import /share/target { square }
 
@@ -48,7 +49,7 @@ test "a straight arm stays straight, and in proportion, whatever is done to it" 
   machine = straight_arm(seed)
   changed = apply(machine, change) else return
   expect motion.turn(changed).stop is none
-  (was, now) = (motion.set_up_at(machine, 0), motion.set_up_at(changed, 0))
+  (was, now) = (set_up_at(machine, 0), set_up_at(changed, 0))
   for index, place in now.joints {
     hub = changed.pivots[0].point()
     expect leftward(hub, now.crank, place).abs() < 1e-6
