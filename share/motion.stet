@@ -1,13 +1,12 @@
 // Turns a machine's crank, a degree at a time. The page and the server both run this.
+//
+// poses.stet places the points at each angle. Between two steps, jam_search.stet looks for a jam
+// and following.stet follows the pen. pen_lines.stet then cuts the result into lines.
 import ./following { follow_pen, max_pen_halvings }
 import ./geometry { Point }
 import ./jam_search { max_jam_halvings, step_to }
 import ./machine { Machine }
-import ./motion_spec {
-  are_in_order, comes_no_later, is_assembled, is_drawn_in, is_jammed, is_on_way, is_stuck,
-  joins_pen_places,
-}
-import ./paths
+import ./motion_spec { are_in_order, is_assembled, is_jammed, is_stuck }
 import ./poses { Cause, Pose, cause_of_jam, place_of }
 
 pub const full_turn = 360
@@ -109,87 +108,8 @@ pub fn Run.pose_at(self, angle: Int) -> Pose {
   @poses.get(angle) else (@stop?.pose else panic("only a stop cuts a run short"))
 }
 
-// The line that the pen draws while it's down. Nothing joins the ends of a stroke.
-pub fn Run.trace(self, machine: Machine) -> List<Point> {
-  // A stop can leave a stroke in two pieces, which `drawn` keeps apart.
-  require @stop is none or machine.stroke is none
-
-  // The corners are all the pen's places from the stroke's start to its end, in order.
-  claim if machine.stroke is some(stroke) {
-    joins_pen_places(machine, passed(@poses, stroke.from, stroke.to), result)
-      or joins_pen_places(machine, passed(@followed, stroke.from, stroke.to), result)
-  } else {
-    joins_pen_places(machine, @poses, result) or joins_pen_places(machine, @followed, result)
-  }
-
-  // Nobody is scored on a place that their pen only passes while it's up.
-  claim every corner in result {
-    is_drawn_in(machine, @poses, corner) or is_drawn_in(machine, @followed, corner)
-  }
-
-  stroke = machine.stroke else return @whole_way(machine)
-  @line_between(machine, stroke.from, stroke.to)
-}
-
-// The trace, or the pieces of it that the pen draws before the machine stops.
-pub fn Run.drawn(self, machine: Machine) -> List<List<Point>> {
-  stroke = machine.stroke else return [@trace(machine)]
-  @lines_between(machine, stroke.from, stroke.to)
-}
-
-// The rest of the pen's way.
-pub fn Run.lifted(self, machine: Machine) -> List<List<Point>> {
-  stroke = machine.stroke else return []
-  @lines_between(machine, stroke.to, stroke.from)
-}
-
-// Everywhere that the pen goes, up or down. It ends where it began, unless the machine stops.
-pub fn Run.whole_way(self, machine: Machine) -> List<Point> {
-  line_through(machine, @poses, @followed)
-}
-
-// Where the pen is at each whole degree from 0 to 359, or at each before the stop.
-pub fn Run.pen_steps(self, machine: Machine) -> List<Point> {
+// Where the pen is at each whole degree from 0 to 359, or at each before the stop. This is for
+// looking up an angle. For a line to draw or score, see pen_lines.stet.
+pub fn Run.pen_by_degree(self, machine: Machine) -> List<Point> {
   @poses[..min(@poses.size, full_turn)].map(pose => place_of(machine, pose, machine.pen))
-}
-
-fn Run.lines_between(self, machine: Machine, from: Int, to: Int) -> List<List<Point>> {
-  if from < to or @stop is none { return [@line_between(machine, from, to)] }
-  [@line_between(machine, 0, to), @line_between(machine, from, full_turn)]
-}
-
-fn Run.line_between(self, machine: Machine, from: Int, to: Int) -> List<Point> {
-  line_through(machine, passed(@poses, from, to), passed(@followed, from, to))
-}
-
-// The poses that the crank passes on its way from one angle to another, in that order.
-fn passed(poses: [Pose], from: Int, to: Int) -> List<Pose> {
-  require 0 <= from <= 360, 0 <= to <= 360
-
-  claim every pose in result {
-    poses.any(it => identical(it, pose)) and is_on_way(pose.angle, from, to)
-  }
-
-  claim every pose in poses {
-    if is_on_way(pose.angle, from, to) { result.any(it => identical(it, pose)) }
-  }
-
-  // The line never goes back, as it would if something joined its ends.
-  claim if are_in_order(poses) {
-    every i in 1..result.size { comes_no_later(result[i - 1].angle, result[i].angle, from) }
-  }
-
-  if from <= to { return poses.filter(it => F64(from) <= it.angle <= F64(to)) }
-  poses.filter(it => F64(from) <= it.angle) + poses.filter(it => it.angle <= F64(to))
-}
-
-fn line_through(machine: Machine, poses: [Pose], followed: [Pose]) -> List<Point> {
-  claim joins_pen_places(machine, poses, result) or joins_pen_places(machine, followed, result)
-
-  steps = poses.map(pose => place_of(machine, pose, machine.pen))
-  path = followed.map(pose => place_of(machine, pose, machine.pen))
-
-  // The steps alone will do if they make the same drawing. More corners would move the miss a
-  // little, and entries that were judged by their steps have saved theirs.
-  if paths.are_close(steps, path) { steps } else { path }
 }

@@ -1,20 +1,21 @@
 import random
 import ./geometry
 import ./geometry { Mm, Spot, distance, to_float }
-import ./machine { Joint, Side, compass, four_bar, joint, lambda, near_miss, stroked, whip }
+import ./machine { Joint, Side, compass, four_bar, joint, lambda, stroked, whip }
 import ./model
+import ./pen_lines
 import ./poses { set_up_at }
 import ./samples
 
-fn is_at(point: Point, x: F64, y: F64) -> Bool { distance(point, Point { x, y }) < 0.001 }
+pub fn is_at(point: Point, x: F64, y: F64) -> Bool { distance(point, Point { x, y }) < 0.001 }
 
-fn stop_of(machine: Machine) -> (Text, Cause)? {
+pub fn stop_of(machine: Machine) -> (Text, Cause)? {
   stop = try turn(machine).stop
   (stop.message(), stop.cause)
 }
 
 test "a lone crank draws a circle, counterclockwise" {
-  trace = turn(compass(50)).trace(compass(50))
+  trace = pen_lines.scored(turn(compass(50)), compass(50))
   expect is_at(trace[0], 250.0, 150.0) and is_at(trace[90], 200.0, 200.0)
   expect trace.size == 361 and is_at(trace[360], 250.0, 150.0)
 }
@@ -26,7 +27,7 @@ test "a joint's side picks one of its two places" {
 }
 
 test "Chebyshev's lambda draws a straight line for half a turn" {
-  trace = turn(lambda()).trace(lambda())
+  trace = pen_lines.scored(turn(lambda()), lambda())
   expect is_at(trace[90], 260.0, 260.0) and is_at(trace[180], 180.0, 260.0)
   expect trace[90..271].all(point => 259.99 < point.y < 260.4)
 }
@@ -45,7 +46,7 @@ test "flat plates don't make the pen shake" {
     pen: :joint(4),
   }
 
-  trace = turn(machine).trace(machine)
+  trace = pen_lines.scored(turn(machine), machine)
   strides = List.filled_by(360, step => distance(trace[step], trace[step + 1]))
   expect (strides.max() else never) - (strides.min() else never) < 1e-4
 }
@@ -323,7 +324,7 @@ test "a joint is caught wherever it passes a trap, however fast it's going" (see
   }
 }
 
-// ## The pen's line
+// ## Following the pen
 
 test "a pen that takes too much work to follow is too sudden, though nothing jams" {
   expect stop_of(Machine { ..whip(4), pen: :joint(3) }) is none
@@ -337,46 +338,7 @@ test "a calm pen is drawn by its steps, however the joints before it whip round"
   var machine = whip(8)
   machine.joints.push(joint(:pivot(0), 100, :crank, 100))
   machine.pen = :joint(8)
-  expect turn(machine).stop is none and turn(machine).trace(machine).size == 361
-}
-
-fn check_line(machine: Machine) {
-  run = turn(machine)
-  expect run.stop?.cause != :too_sudden
-  if run.poses.size < 2 { return }
-  path = model.pen_way(machine, 0, run.poses.size - 1)
-
-  // The page rounds each corner to a hundredth, which can take up the rest of 0.1 mm.
-  expect model.are_within(run.trace(machine), path, 0.092)
-}
-
-test "the line is where the pen goes, and leaves none of that out" (seed: u64) {
-  var rng = random.new(seed)
-  check_line(samples.tight_machine(edit rng))
-}
-
-test "the line is where the pen goes, however it whips round" (seed: u64) {
-  var rng = random.new(seed)
-  check_line(samples.whipping_machine(edit rng, 1.0 + 358.0 * rng.float()))
-}
-
-// ## A stroke
-
-test "a stroke runs counterclockwise, through 0° if need be, and has both its ends" {
-  machine = stroked(compass(50), 300, 60)
-  trace = turn(machine).trace(machine)
-  expect is_at(trace[0], 225.0, 106.699) and is_at(trace[60], 250.0, 150.0)
-  expect is_at(trace.last() else never, 225.0, 193.301) and trace.all(it => it.x > 224.999)
-}
-
-test "a stroke of one degree follows the pen round an arc" {
-  machine = stroked(near_miss(), 0, 1)
-  trace = turn(machine).trace(machine)
-  expect distance(trace[0], trace.last() else never) > 170.0
-  for i in 1..trace.size {
-    place = geometry.between(trace[i - 1], trace[i], 0.5)
-    expect 104.9 <= distance(place, machine.pivots[1].point()) <= 105.1
-  }
+  expect turn(machine).stop is none and pen_lines.scored(turn(machine), machine).size == 361
 }
 
 test "a jam or a sudden move stops a machine while its pen is up" {
@@ -384,33 +346,4 @@ test "a jam or a sudden move stops a machine while its pen is up" {
     == some(("J1 jams at 126°", :too_far_apart))
   expect stop_of(stroked(Machine { ..whip(5), pen: :joint(4) }, 0, 90))
     == some(("J5 moves too suddenly to follow at 181°", :too_sudden))
-}
-
-test "the line of a stroke is all that the pen draws while it's down, and nothing else" (
-  seed: u64,
-) {
-  var rng = random.new(seed)
-  degrees = 1.0 + 358.0 * rng.float()
-  whole = if rng.chance(0.5) {
-    samples.tight_machine(edit rng)
-  } else {
-    samples.whipping_machine(edit rng, degrees)
-  }
-
-  machine = samples.with_any_stroke(edit rng, whole, degrees.to_int_clamped())
-  run = turn(machine)
-  expect stop_of(machine) == stop_of(whole)
-  if run.stop is not none { return }
-  expect model.are_within(run.trace(machine), model.pen_path(machine), 0.092)
-}
-
-test "a stop leaves a gap in a stroke that passes 0°, and nothing joins the pieces" {
-  machine = stroked(four_bar(30, 60, 60, 100), 100, 20)
-  (run, steps) =
-    (turn(machine), List.filled_by(126, angle => model.last_place(machine, F64(angle))))
-  [early, late] = run.drawn(machine) else never
-  expect model.are_within(early, steps[..21], 0.05)
-    and model.are_within(late, model.pen_way(machine, 100, 125), 0.092)
-  [lifted] = run.lifted(machine) else never
-  expect model.are_within(lifted, steps[20..101], 0.05)
 }

@@ -1,6 +1,17 @@
 // Whether two paths, each of straight lines from corner to corner, make the same drawing.
 import ./geometry { Point, between, distance, nearest_between }
 
+// A pen is drawn by its steps if they're close to the line that it was followed along, and that
+// line is within about 0.01 mm of its real path (`max_bend` in following.stet). These two keep the
+// promises about that.
+//
+// - Steps within 0.05 mm of the real path are used. They're within 0.06 of the followed line, which
+//   is under `near`.
+// - What's drawn is within 0.1 mm of the real path. Steps that are used are within `far` of the
+//   followed line, and so within 0.09 of the path. The page's rounding adds less than 0.01.
+//
+// A walk along a path moves on by at least the difference of the two, so it's quicker the wider
+// that is.
 const near = 0.065
 const far = 0.08
 

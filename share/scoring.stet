@@ -3,6 +3,7 @@ import ./contest { BarPrice, Score }
 import ./geometry { Point, between, distance, nearest_between, squared_distance }
 import ./machine { Machine }
 import ./motion
+import ./pen_lines
 import ./target { Target }
 
 const samples_per_path = 200
@@ -27,14 +28,14 @@ pub fn miss_of(gaps: [Gap]) -> Score {
 pub fn judge(machine: Machine, target: Target) -> Score? {
   claim (result is none) == (motion.turn(machine).stop is not none)
 
-  // It's the trace that's measured, which has only what the pen draws while it's down.
+  // The line that's measured has only what the pen draws while it's down.
   claim if result is some(miss) {
-    miss == miss_of(gaps(motion.turn(machine).trace(machine), target))
+    miss == miss_of(gaps(pen_lines.scored(motion.turn(machine), machine), target))
   }
 
   run = motion.turn(machine)
   if run.stop is not none { return none }
-  miss_of(gaps(run.trace(machine), target))
+  miss_of(gaps(pen_lines.scored(run, machine), target))
 }
 
 // The lowest score wins.

@@ -2,6 +2,7 @@ import random
 import ./geometry { Spot }
 import ./machine { compass, fitted_lambda, four_bar, joint, lambda, near_miss, stroked }
 import ./model
+import ./pen_lines
 import ./samples
 import ./target { false_edge, ready_made_line, square, upright }
 
@@ -109,7 +110,7 @@ test "the judge agrees with a plain model" (seed: u64) {
 
 fn check_judge(machine: Machine, target: Target) {
   miss = judge(machine, target) else return
-  trace = motion.turn(machine).trace(machine)
+  trace = pen_lines.scored(motion.turn(machine), machine)
   exact = model.miss(trace, target)
   expect is_rounded_from(miss, exact)
 

@@ -6,6 +6,7 @@ import ../share/contest { Challenge, Notice, Score }
 import ../share/geometry { Mm, Spot }
 import ../share/machine { compass, fitted_lambda, four_bar, lambda, stroked }
 import ../share/model
+import ../share/pen_lines
 import ../share/samples
 import ./account { joined, signed_in }
 import ./contests { new_host, on_line, on_line_pen_down, on_square, post_contest }
@@ -68,7 +69,7 @@ test "random machines are refused, scored and ranked as a plain model says" (see
     ranked = ann.send(Server.entries.ranking(contest))
     expect ranked.sorted_by(it => it.number).map(it => it.machine) == entered
     for place, it in ranked {
-      drawn = motion.turn(it.machine).trace(it.machine)
+      drawn = pen_lines.scored(motion.turn(it.machine), it.machine)
       expect scoring.is_rounded_from(it.miss, model.miss(drawn, challenge.target))
       expect it.score == it.miss + challenge.bar_price * (1 + 2 * it.machine.joints.size)
       expect it.rank == place + 1 and (place == 0 or ranked[place - 1].score <= it.score)

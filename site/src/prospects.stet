@@ -2,6 +2,7 @@
 import /share/contest { Challenge }
 import /share/machine { Machine }
 import /share/motion
+import /share/pen_lines
 import /share/scoring
 
 // Each of these is only worked out if it's read.
@@ -11,7 +12,7 @@ pub helper prospects(machine: Machine, challenge: Challenge) {
 
   // They can be shown for any machine that goes round, even one that has no score.
   pub live gaps = if @run.stop is none {
-    scoring.gaps(@run.trace(machine), challenge.target)
+    scoring.gaps(pen_lines.scored(@run, machine), challenge.target)
   } else {
     []
   }

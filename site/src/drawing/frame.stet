@@ -4,6 +4,7 @@ import /share/geometry
 import /share/geometry { Point }
 import /share/machine { Machine }
 import /share/motion { Run }
+import /share/pen_lines
 import /share/target { Target }
 
 // Every drawing is three quarters as high as it's wide.
@@ -31,7 +32,8 @@ pub fn Frame.around(points: [Point]) -> Frame {
 
 // Shows the target, and everywhere that the machine goes.
 pub fn Frame.fitting(machine: Machine, run: Run, target: Target) -> Frame {
-  var points = target.path() + machine.pivots.map(pivot => pivot.point()) + run.whole_way(machine)
+  var points =
+    target.path() + machine.pivots.map(pivot => pivot.point()) + pen_lines.whole_way(run, machine)
   for pose in run.poses { points.extend(pose.joints + [pose.crank]) }
   if run.stop is some(stop) { points.extend(stop.pose.joints + [stop.pose.crank]) }
   Frame.around(points)

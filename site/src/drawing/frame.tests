@@ -27,7 +27,7 @@ test "what's under a pinch stays under it" {
 test "a machine's frame shows the arc that its pen whips round between two steps" {
   run = motion.turn(near_miss())
   frame = Frame.fitting(near_miss(), run, ready_made_line)
-  for place in run.trace(near_miss()) {
+  for place in pen_lines.scored(run, near_miss()) {
     expect (place.x - frame.center.x).abs() <= frame.width / 2.5 + 1e-9
     expect (place.y - frame.center.y).abs() <= frame.height() / 2.5 + 1e-9
   }

@@ -2,6 +2,7 @@
 import extra/zoomable { Zoomable }
 import /share/machine { Machine }
 import /share/motion
+import /share/pen_lines
 import /share/scoring
 import /share/target { Target }
 import ./crank { CrankControls, crank }
@@ -22,7 +23,7 @@ pub view Player(machine: Machine, target: Target, label: Str) {
     <Zoomable label={label}>
       <Sheet frame={@frame} role="img" aria-label={label}>
         if @shows_gaps and @run.stop is none {
-          <Gaps gaps={scoring.gaps(@run.trace(machine), target)}/>
+          <Gaps gaps={scoring.gaps(pen_lines.scored(@run, machine), target)}/>
         }
         <Line class="target" points={@path}/>
         <PenPath machine={machine} run={@run}/>

@@ -3,6 +3,7 @@ import /share/geometry { Point, board_height, board_width }
 import /share/machine { Machine }
 import /share/motion
 import /share/motion { Run }
+import /share/pen_lines
 import /share/scoring { Gap }
 import /share/target { Target }
 import ./frame { Frame }
@@ -55,8 +56,8 @@ pub view Line(points: [Point], ...polyline) {
 
 // What the pen draws, over the rest of its way, which is faint.
 pub view PenPath(machine: Machine, run: Run) {
-  live drawn = run.drawn(machine)
-  live lifted = run.lifted(machine)
+  live drawn = pen_lines.drawn(run, machine)
+  live lifted = pen_lines.lifted(run, machine)
 
   for i, line in @lifted key i { <Line class="lifted-way" points={line}/> }
   for i, line in @drawn key i { <Line class="trace" points={line}/> }
@@ -83,7 +84,7 @@ pub view Legend(machine: Machine, edit shows_gaps: Bool) {
 
 // A small picture of a target, with what a machine draws over it.
 pub view Thumbnail(target: Target, machine: read Machine? = none) {
-  live drawn = if machine is some(it) { motion.turn(it).drawn(it) } else { [] }
+  live drawn = if machine is some(it) { pen_lines.drawn(motion.turn(it), it) } else { [] }
 
   <svg
     class="sheet thumbnail"

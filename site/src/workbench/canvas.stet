@@ -28,7 +28,7 @@ pub view Canvas(
   var grip: Grip? = none
   var gripping_pointer = 0
   var held_angle = 0
-  live steps = run.pen_steps(editor.machine)
+  live steps = run.pen_by_degree(editor.machine)
 
   // A drag may pass through machines that jam. The crank stays put meanwhile, or what's held would
   // jump away from the pointer.

@@ -2,6 +2,7 @@
 import /share/geometry { Point, distance, nearest_between }
 import /share/machine { Machine, Node }
 import /share/motion { Run }
+import /share/pen_lines
 import /share/poses { Pose, place_of }
 import ../drawing/linkage { loose_ends }
 import ./edits
@@ -23,7 +24,7 @@ pub fn grab(machine: Machine, pose: Pose, run: Run, pressed: Point, reach: F64) 
   }
 
   // The pen passes over both ends. There its pin is the point, and the ring around that is the end.
-  steps = run.pen_steps(machine)
+  steps = run.pen_by_degree(machine)
   if nearest_of(points, pressed, reach / 2.0) is none
       and nearest_of(ends_of(machine, steps), pressed, reach) is some((end, place)) {
     return Grip { held: :end(end, steps, reach), machine, pose, place, pressed }
@@ -33,7 +34,7 @@ pub fn grab(machine: Machine, pose: Pose, run: Run, pressed: Point, reach: F64) 
     return Grip { held: :point(node), machine, pose, place, pressed }
   }
 
-  path = run.drawn(machine) + run.lifted(machine)
+  path = pen_lines.drawn(run, machine) + pen_lines.lifted(run, machine)
   if not path.any(line => passes_near(line, pressed, reach * 0.6)) { return none }
   Grip { held: :drawing, machine, pose, place: pressed, pressed }
 }

@@ -12,7 +12,7 @@ const reaches = [0.1, 0.4, 3.0, 30.0, 300.0]
 fn handles(machine: Machine, pose: Pose, run: Run) -> List<Point> {
   var places = machine.pivots.map(it => it.point()) + [pose.crank] + pose.joints
   if pose.joints.size < machine.joints.size { places.push(loose_ends(machine, pose).0) }
-  places + ends_of(machine, run.pen_steps(machine)).map(it => it.1)
+  places + ends_of(machine, run.pen_by_degree(machine)).map(it => it.1)
 }
 
 test "a press anywhere on the path holds the machine, unless a point or an end is in reach" (
@@ -24,7 +24,7 @@ test "a press anywhere on the path holds the machine, unless a point or an end i
   machine = if has_stroke { samples.with_any_stroke(edit rng, whole) } else { whole }
   run = motion.turn(machine)
   pose = run.pose_at(rng.below(360))
-  for line in run.drawn(machine) + run.lifted(machine) {
+  for line in pen_lines.drawn(run, machine) + pen_lines.lifted(run, machine) {
     if line.is_empty() { continue }
     for reach in reaches {
       i = rng.below(line.size)
@@ -49,7 +49,7 @@ test "a press that's out of reach of the path holds nothing" (degrees: u8, is_in
 test "nothing joins the two ends of a path that stops" {
   machine = four_bar(30, 60, 60, 100)
   run = motion.turn(machine)
-  way = run.whole_way(machine)
+  way = pen_lines.whole_way(run, machine)
   pressed = between(way[0], way[way.size - 1], 0.5)
   expect grab(machine, run.pose_at(0), run, pressed, 0.4) is none
 }

@@ -1,7 +1,7 @@
 import /share/machine { compass, four_bar, lambda, stroked }
 import /share/motion
 
-fn steps_of(machine: Machine) -> List<Point> { motion.turn(machine).pen_steps(machine) }
+fn steps_of(machine: Machine) -> List<Point> { motion.turn(machine).pen_by_degree(machine) }
 
 fn slid(machine: Machine, end: End, place: Point) -> (Int, Int)? {
   stroke = try (try end.slid_to(place, machine, steps_of(machine), slack: 5.0)).stroke

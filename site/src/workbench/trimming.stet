@@ -29,7 +29,7 @@ pub fn trimmed(machine: Machine, target: Target) -> Machine fails Untrimmed {
   }
 
   present = judge(machine, target) else fail Untrimmed.stops
-  places = motion.turn(machine).pen_steps(machine)
+  places = motion.turn(machine).pen_by_degree(machine)
   path = target.path()
   (a, b) = (nearest_angle(places, path[0]), nearest_angle(places, path[path.size - 1]))
   if a == b { fail Untrimmed.same_angle(a) }

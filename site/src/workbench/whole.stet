@@ -2,6 +2,7 @@
 import /share/geometry { Point, Spot, to_float, to_mm }
 import /share/machine { Bar, Joint, Length, Machine, Stroke }
 import /share/motion
+import /share/pen_lines
 import /share/target { Target }
 import ../drawing/frame { Frame }
 import ./edits { with_joint }
@@ -78,7 +79,7 @@ const four_bar = Machine {
 }
 
 fn frame_of_drawing(machine: Machine) -> Frame {
-  trace = motion.turn(machine).drawn(machine).flatten()
+  trace = pen_lines.drawn(motion.turn(machine), machine).flatten()
   Frame.around(if trace.is_empty() { [machine.pivots[0].point()] } else { trace })
 }
 
