@@ -10,13 +10,14 @@ import ../../src/standings { Standing }
 import ./contest_status { ContestStatus, PenRule }
 import ./designer { Designer }
 import ./drawing/frame { Frame }
-import ./drawing/player { Player }
+import ./drawing/playback { Playback }
 import ./drawing/sheet { Line, Sheet }
+import ./family_tree { FamilyTree }
 import ./host_tools { HostTools }
 import ./layout { Shell }
 import ./prospects { Progress }
-import ./ranking_views { FamilyTree, RankingTable }
-import ./workbench/whole { starter_for }
+import ./ranking_table { RankingTable }
+import ./workbench/starter { starter_for }
 
 table Tab | label: Str {
   ranking | "Ranking"
@@ -87,7 +88,7 @@ view Showcase(contest: ShownContest, leader: Standing?) {
         if contest.is_open { "In the lead: " } else { "The winner: " }
         <a href="/entries/{best.number}">"{best.title} by "<Designer byline={best.designer}/></a>
       </h2>
-      <Player machine={best.machine} target={@target} label="The best machine, drawing its path"/>
+      <Playback machine={best.machine} target={@target} label="The best machine, drawing its path"/>
     </div>
   } else {
     <div class="stage">

@@ -5,7 +5,7 @@ import /share/machine { Machine, Node }
 import ./copy_buttons { CopyButtons }
 import ./credit_list { CreditList }
 import ./designer { Designer }
-import ./drawing/player { Player }
+import ./drawing/playback { Playback }
 import ./layout { BackLink, Shell }
 import ./score_card { ScoreCard }
 
@@ -29,7 +29,7 @@ view EntryScreen(number: Int) at "/entries/{number}" in Shell {
       <CopyButtons entry={number} contest={@contest.number}/>
     </header>
     <div class="stage-and-side">
-      <Player
+      <Playback
         machine={@standing.machine}
         target={@contest.challenge.target}
         label="{@standing.title}, drawing its path"

@@ -3,10 +3,10 @@ import /share/geometry { Spot }
 import /share/machine { Bar, Joint, Length, Machine, Node, Side }
 import /share/motion
 import /share/target { Target }
-import ./drawing/player { Player }
+import ./drawing/playback { Playback }
 
 pub view Example() {
-  <Player machine={walking_leg} target={footstep} label="A walking leg, drawing a footstep"/>
+  <Playback machine={walking_leg} target={footstep} label="A walking leg, drawing a footstep"/>
 }
 
 const walking_leg = Machine {

@@ -7,7 +7,7 @@ import ./designer { Designer }
 import ./drawing/sheet { Thumbnail }
 import ./layout { Shell }
 import ./prospects { Progress }
-import ./ranking_views { RankingTable }
+import ./ranking_table { RankingTable }
 
 view WorkshopScreen() at "/workshop" in Shell {
   live my_drafts = await Server.drafts.mine()

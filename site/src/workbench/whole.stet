@@ -3,7 +3,6 @@ import /share/geometry { Point, Spot, to_float, to_mm }
 import /share/machine { Bar, Joint, Length, Machine, Stroke }
 import /share/motion
 import /share/pen_lines
-import /share/target { Target }
 import ../drawing/frame { Frame }
 import ./edits { with_joint }
 
@@ -45,57 +44,24 @@ pub fn shifted(machine: Machine, dx: F64, dy: F64) -> Machine? {
   with_pivots(machine, point => Point { x: point.x + x, y: point.y + y })
 }
 
-// A four-bar linkage whose drawing is about the target's size and lies over it, if that fits.
-pub fn starter_for(target: Target) -> Machine {
-  (wanted, drawn) = (Frame.around(target.path()), frame_of_drawing(four_bar))
-  scale = (wanted.width / drawn.width).clamp(0.3, 1.2)
-  (dx, dy) = (wanted.center.x - drawn.center.x, wanted.center.y - drawn.center.y)
-  sized = resized(four_bar, scale) else return four_bar
-  [0.0, 180.0, 90.0, 270.0]
-      .filter_map(degrees => with_pivots(sized, point => {
-        turned = swung(point, drawn.center, degrees, scale)
-        Point { x: turned.x + dx, y: turned.y + dy }
-      }))
-      .first()
-    else four_bar
-}
-
-const four_bar = Machine {
-  pivots: [Spot { x: 170, y: 70 }, Spot { x: 250, y: 70 }],
-  crank: 30,
-  joints: [
-    Joint {
-      first: Bar { anchor: :crank, length: 80 },
-      second: Bar { anchor: :pivot(1), length: 65 },
-      side: :left,
-    },
-    Joint {
-      first: Bar { anchor: :crank, length: 90 },
-      second: Bar { anchor: :joint(0), length: 55 },
-      side: :left,
-    },
-  ],
-  pen: :joint(1),
-}
-
-fn frame_of_drawing(machine: Machine) -> Frame {
+internal fn frame_of_drawing(machine: Machine) -> Frame {
   trace = pen_lines.drawn(motion.turn(machine), machine).flatten()
   Frame.around(if trace.is_empty() { [machine.pivots[0].point()] } else { trace })
 }
 
-fn swung(point: Point, about: Point, degrees: F64, scale: F64) -> Point {
+internal fn swung(point: Point, about: Point, degrees: F64, scale: F64) -> Point {
   (x, y) = ((point.x - about.x) * scale, (point.y - about.y) * scale)
   (cos, sin) = (degrees.to_radians().cos(), degrees.to_radians().sin())
   Point { x: about.x + x * cos - y * sin, y: about.y + x * sin + y * cos }
 }
 
-fn with_pivots(machine: Machine, move: fn(Point) -> Point) -> Machine? {
+internal fn with_pivots(machine: Machine, move: fn(Point) -> Point) -> Machine? {
   var pivots = List<Spot>()
   for pivot in machine.pivots { pivots.push(try move(pivot.point()).spot()) }
   Machine { ..machine, pivots }
 }
 
-fn resized(machine: Machine, scale: F64) -> Machine? {
+internal fn resized(machine: Machine, scale: F64) -> Machine? {
   var sized = Machine { ..machine, crank: try scaled(machine.crank, scale) }
   for index, joint in machine.joints {
     first = try scaled(joint.first.length, scale)

@@ -4,7 +4,7 @@ import /share/machine { compass, Node, joint, lambda, stroked }
 import /share/model
 import /share/poses { set_up_at }
 import /share/samples
-import /share/target { square }
+import ./starter { four_bar }
 
 test "enlarging scales every bar, and the gap between the pivots" {
   larger = apply(lambda(), :enlarge) else never
@@ -111,13 +111,4 @@ test "a change that would break a limit isn't made" {
   expect shifted(lambda(), 220.0, -100.0)?.pivots == [Spot { x: 320, y: 0 }, Spot { x: 400, y: 0 }]
   expect shifted(lambda(), 220.1, 0.0) is none
   expect apply(compass(300), :enlarge) is none and apply(compass(2), :shrink) is none
-}
-
-test "the starter is drawn over its target" {
-  expect distance(frame_of_drawing(starter_for(square)).center, Point { x: 200.0, y: 150.0 }) < 0.5
-}
-
-test "the starter goes round, whatever the target" (a: Spot, b: Spot) {
-  if a == b { return }
-  expect motion.turn(starter_for(Target { corners: [a, b], is_loop: false })).stop is none
 }

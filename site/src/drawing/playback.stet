@@ -10,7 +10,7 @@ import ./frame { Frame }
 import ./linkage { Linkage }
 import ./sheet { Gaps, Legend, Line, PenPath, Sheet }
 
-pub view Player(machine: Machine, target: Target, label: Str) {
+pub view Playback(machine: Machine, target: Target, label: Str) {
   live run = motion.turn(machine)
   live path = target.path()
   live frame = Frame.fitting(machine, @run, target)
