@@ -3,11 +3,11 @@
 // People enter every measurement to a tenth of a millimeter.
 pub type Mm = Decimal(1)
 
-pub const board_width = 400.0
-pub const board_height = 300.0
+pub const board_width = 400
+pub const board_height = 300
 
-pub type BoardX = Mm where 0 <= it <= 400, "x has to be from 0 to 400."
-pub type BoardY = Mm where 0 <= it <= 300, "y has to be from 0 to 300."
+pub type BoardX = Mm where 0 <= it <= board_width, "x has to be from 0 to 400."
+pub type BoardY = Mm where 0 <= it <= board_height, "y has to be from 0 to 300."
 
 // A place that someone has entered, which is always on the board.
 pub data Spot { x: BoardX, y: BoardY }

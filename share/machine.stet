@@ -3,8 +3,11 @@ import ./geometry { Mm, Spot }
 
 pub const max_pivots = 6
 pub const max_joints = 12
+pub const shortest_bar = 2
+pub const longest_bar = 300
 
-pub type Length = Mm where 2 <= it <= 300, "A bar has to be from 2 to 300 mm long."
+pub type Length = Mm
+  where shortest_bar <= it <= longest_bar, "A bar has to be from 2 to 300 mm long."
 
 // One of a machine's points. `crank` is the crank's tip, and the others count from 0.
 pub type Node = pivot(Size) | crank | joint(Size)

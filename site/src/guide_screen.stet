@@ -1,4 +1,5 @@
 // The rules, for someone who has never built a linkage.
+import /share/geometry { board_height, board_width }
 import ./example { Example }
 import ./layout { Shell }
 
@@ -17,7 +18,7 @@ view GuideScreen() at "/guide" in Shell {
         <Topic title="The parts">
           <p>
             <b>"Pivots"</b>
-            " (P1, P2…) are fixed to the board, which is 400 by 300 mm. The "
+            " (P1, P2…) are fixed to the board, which is {board_width} by {board_height} mm. The "
             <b>"crank"</b>
             " (C) turns about P1, counterclockwise from the right."
           </p>

@@ -1,6 +1,6 @@
 // A target as a host types it, with one point on each line.
 import calls
-import /share/geometry { BoardX, BoardY, Mm, Spot }
+import /share/geometry { BoardX, BoardY, Mm, Spot, board_height, board_width }
 import /share/target { Corners, max_points }
 
 // Fails with a message for the field called "points".
@@ -28,8 +28,9 @@ fn read_spot(line: Str, line_number: Int) -> Spot {
     "Line {line_number} should be x and y, to one decimal place, such as 120, 85.5."
   )
 
-  (some(board_x), some(board_y)) = (BoardX.of(x), BoardY.of(y))
-    else fail problem("Line {line_number} is off the board, which is 400 wide and 300 high.")
+  (some(board_x), some(board_y)) = (BoardX.of(x), BoardY.of(y)) else fail problem(
+    "Line {line_number} is off the board, which is {board_width} wide and {board_height} high."
+  )
 
   Spot { x: board_x, y: board_y }
 }

@@ -1,7 +1,7 @@
 // The part of the board that a drawing shows.
 import extra/gestures { Motion }
 import /share/geometry
-import /share/geometry { Point }
+import /share/geometry { Point, board_height, board_width }
 import /share/machine { Machine }
 import /share/motion { Run }
 import /share/pen_lines
@@ -16,7 +16,10 @@ const widest = 4000.0
 // Both are in millimeters.
 pub data Frame { center: Point, width: F64 }
 
-pub const whole_board = Frame { center: Point { x: 200.0, y: 150.0 }, width: 470.0 }
+pub const whole_board = Frame {
+  center: Point { x: F64(board_width) / 2.0, y: F64(board_height) / 2.0 },
+  width: 470.0,
+}
 
 // The smallest frame that shows all the points, with a margin round them.
 pub fn Frame.around(points: [Point]) -> Frame {

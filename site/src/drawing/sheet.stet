@@ -26,8 +26,8 @@ const bold_grid = grid_lines(50)
 
 fn grid_lines(spacing: Int) -> Text {
   var path = ""
-  for x in 0..=400 by spacing { path.add("M{x} 0V300") }
-  for y in 0..=300 by spacing { path.add("M0 {y}H400") }
+  for x in 0..=board_width by spacing { path.add("M{x} 0V{board_height}") }
+  for y in 0..=board_height by spacing { path.add("M0 {y}H{board_width}") }
   path
 }
 
@@ -37,12 +37,12 @@ view Rulers(frame: Frame) {
   live inner = frame.zoomed(1.15)
 
   <g class="rulers" aria-hidden="true">
-    for x in 0..=400 by 50 if (F64(x) - frame.center.x).abs() < @inner.width / 2.0 {
+    for x in 0..=board_width by 50 if (F64(x) - frame.center.x).abs() < @inner.width / 2.0 {
       <g transform={frame.marker_at(Point { x: F64(x), y: frame.bottom() })}>
         <text class="marker" y="-8" text-anchor="middle">"{x}"</text>
       </g>
     }
-    for y in 0..=300 by 50 if (F64(y) - frame.center.y).abs() < @inner.height() / 2.0 {
+    for y in 0..=board_height by 50 if (F64(y) - frame.center.y).abs() < @inner.height() / 2.0 {
       <g transform={frame.marker_at(Point { x: frame.left(), y: F64(y) })}>
         <text class="marker" x="7" y="4">"{y}"</text>
       </g>

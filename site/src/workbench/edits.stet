@@ -1,11 +1,13 @@
 // The changes that a player can make to a machine's parts. Each returns the changed machine.
-import /share/geometry { Point, Spot, distance, leftward, to_mm }
-import /share/machine { Bar, Joint, Length, Machine, Node }
+import /share/geometry { Point, Spot, board_width, distance, leftward, to_mm }
+import /share/machine { Bar, Joint, Length, Machine, Node, longest_bar, shortest_bar }
 import /share/motion
 import /share/poses { Pose, place_of }
 
 // The nearest length that a bar may have.
-pub fn bar_length(millimeters: F64) -> Length { to_mm(millimeters.clamp(2.0, 300.0)) }
+pub fn bar_length(millimeters: F64) -> Length {
+  to_mm(millimeters.clamp(shortest_bar, longest_bar))
+}
 
 pub fn with_pivot(machine: Machine, index: Size, spot: Spot) -> Machine {
   var pivots = copy machine.pivots
@@ -24,7 +26,8 @@ pub fn with_joint(machine: Machine, index: Size, joint: Joint) -> Machine {
 // The new pivot is beside the last one, toward the middle of the board.
 pub fn add_pivot(machine: Machine) -> Machine {
   last = machine.pivots[machine.pivots.size - 1].point()
-  beside = Point { x: last.x + if last.x < 200.0 { 45.0 } else { -55.0 }, y: last.y }
+  shift = if last.x < F64(board_width) / 2.0 { 45.0 } else { -55.0 }
+  beside = Point { x: last.x + shift, y: last.y }
   Machine { ..machine, pivots: machine.pivots + [beside.nearest_spot()] }
 }
 

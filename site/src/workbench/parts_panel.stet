@@ -1,8 +1,10 @@
 // The machine's measurements, as fields to type in.
 import icons { Icon }
 import widgets/toasts
-import /share/geometry { Mm, Spot }
-import /share/machine { Bar, Joint, Length, Machine, Node, Side, max_joints, max_pivots }
+import /share/geometry { Mm, Spot, board_height, board_width }
+import /share/machine {
+  Bar, Joint, Length, Machine, Node, Side, longest_bar, max_joints, max_pivots, shortest_bar,
+}
 import /share/poses { Pose }
 import ./editor { editor }
 import ./edits
@@ -75,7 +77,7 @@ view PivotRow(editor: editor, index: Size, spot: Spot) {
           label="{@name} x"
           number={spot.x}
           least={0}
-          most={400}
+          most={board_width}
           on.change={move_to(Spot { ..spot, x: value })}
         />
       </label>
@@ -85,7 +87,7 @@ view PivotRow(editor: editor, index: Size, spot: Spot) {
           label="{@name} y"
           number={spot.y}
           least={0}
-          most={300}
+          most={board_height}
           on.change={move_to(Spot { ..spot, y: value })}
         />
       </label>
@@ -158,7 +160,13 @@ view BarFields(name: Str, bar: Bar, choices: [Node], on.anchor: Node, on.length:
 
 view LengthField(label: Str, length: Length, on.change: Length) {
   <label>
-    <NumberField label={label} number={length} least={2} most={300} on.change={on.change(value)}/>
+    <NumberField
+      label={label}
+      number={length}
+      least={shortest_bar}
+      most={longest_bar}
+      on.change={on.change(value)}
+    />
     "mm"
   </label>
 }
